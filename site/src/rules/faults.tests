@@ -1,0 +1,38 @@
+import ./fixtures { Sketch, sketched, workshop }
+
+expect find(Plant.empty()) is none
+expect find(workshop()) is none
+
+test "a plant whose machines rely only on earlier ones is sound" (sketches: List<Sketch>) {
+  expect find(sketched(sketches)) is none
+}
+
+test "a ring is found through a switch, and only its own machines are named" {
+  var plant = workshop()
+  plant.machines[0].relies_on = [3]
+  plant.machines.reverse()
+  expect find(plant) == some(:ring(["Switch", "Camera"]))
+}
+
+test "a machine can't rely on itself" {
+  var plant = workshop()
+  plant.machines[2].relies_on = [2]
+  expect find(plant) == some(:ring(["App"]))
+}
+
+test "every cable has to lead somewhere" {
+  expect find(Plant { ..workshop(), circuits: [] }) == some(:no_circuit("Big"))
+  expect find(Plant { ..workshop(), batteries: [] }) == some(:no_battery("Switch"))
+  expect find(Plant { ..workshop(), machines: workshop().machines[1..] })
+    == some(:no_machine("Database"))
+}
+
+test "names and ids have to tell things apart" {
+  var plant = workshop()
+  plant.machines[3].name = "APP"
+  expect find(plant) == some(:same_name("APP"))
+  plant.machines[3].name = "\u{3000}"
+  expect find(plant) == some(:blank_name)
+  plant.machines[3].id = 200
+  expect find(plant) == some(:same_id)
+}

@@ -1,0 +1,112 @@
+// Plants for the tests to share.
+import ./plant { Battery, Circuit, Id, Machine, Plant }
+
+// The app relies on the database, and both are reached through the switch. The camera has a small
+// battery to itself, and the spare is off.
+pub fn workshop() -> Plant {
+  Plant {
+    circuits: [Circuit { id: 100, name: "Main", limit: 1000 }],
+    batteries: [
+      Battery { id: 200, name: "Big", circuit: 100, rated_watts: 600, rated_minutes: 30 },
+      Battery {
+        id: 201,
+        name: "Small",
+        circuit: 100,
+        rated_watts: 100,
+        rated_minutes: 10,
+        health: 50,
+      },
+    ],
+    machines: [
+      Machine { id: 0, name: "Switch", kind: :switch, battery: 200, watts: 100, start_watts: 100 },
+      Machine {
+        id: 1,
+        name: "Database",
+        battery: 200,
+        watts: 300,
+        start_watts: 700,
+        stop_minutes: 3,
+        start_minutes: 4,
+        switch: 0,
+      },
+      Machine {
+        id: 2,
+        name: "App",
+        battery: 200,
+        watts: 200,
+        start_watts: 400,
+        stop_minutes: 2,
+        start_minutes: 3,
+        relies_on: [1],
+        switch: 0,
+      },
+      Machine {
+        id: 3,
+        name: "Camera",
+        battery: 201,
+        watts: 100,
+        start_watts: 300,
+        start_minutes: 2,
+        switch: 0,
+      },
+      Machine {
+        id: 4,
+        name: "Spare",
+        battery: 200,
+        watts: 150,
+        start_watts: 250,
+        switch: 0,
+        is_on: false,
+      },
+    ],
+  }
+}
+
+pub type Small = Int where 0 <= it <= 7
+
+// The makings of one machine in a generated plant.
+pub data Sketch {
+  battery: Small,
+  load: Small,
+  surge: Small,
+  minutes: Small,
+  relies_on: Small?,
+  switch: Small?,
+  is_spare: Bool,
+}
+
+// Builds a sound plant of up to seven machines, whose ids are their positions. Its limits are
+// tight, so that batteries do run out and starts do have to wait.
+pub fn sketched(sketches: [Sketch]) -> Plant {
+  var machines = List<Machine>()
+  for at, sketch in sketches[..min(sketches.size, 7)] {
+    var machine = Machine {
+      id: at,
+      name: "Machine {at}",
+      battery: 200 + sketch.battery % 3,
+      watts: 50 + 50 * sketch.load,
+      start_watts: 50 + 50 * sketch.load + 100 * sketch.surge,
+      stop_minutes: 1 + sketch.minutes,
+      start_minutes: 8 - sketch.minutes,
+    }
+
+    if at > 0 and sketch.relies_on is some(n) { machine.relies_on.push(n % at) }
+    if at > 0 and sketch.switch is some(n) { machine.switch = n % at }
+    machine.is_on =
+      not (sketch.is_spare and at % 3 == 2) and machine.needed_ids().all(id => machines[id].is_on)
+    machines.push(machine)
+  }
+
+  Plant {
+    circuits: [
+      Circuit { id: 100, name: "East", limit: 1200 },
+      Circuit { id: 101, name: "West", limit: 900 },
+    ],
+    batteries: [
+      Battery { id: 200, name: "A", circuit: 100, rated_watts: 500, rated_minutes: 20 },
+      Battery { id: 201, name: "B", circuit: 100, rated_watts: 300, rated_minutes: 10 },
+      Battery { id: 202, name: "C", circuit: 101, rated_watts: 300, rated_minutes: 15 },
+    ],
+    machines,
+  }
+}
