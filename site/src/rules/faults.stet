@@ -1,8 +1,9 @@
 // Finds what would make a plant impossible to shut down, or its guide impossible to follow.
 import unicode
-import ./plant { Id, Machine, Plant }
+import ./plant { Id, Machine, Plant, max_machines }
 
 pub type Fault =
+  | too_many
   | same_id
   | blank_name
   | same_name(Text)
@@ -14,6 +15,7 @@ pub type Fault =
 pub type SoundPlant = Plant where find(it) is none
 
 pub fn find(plant: Plant) -> Fault? {
+  if plant.machines.size > max_machines { return :too_many }
   if Set.of(plant.ids()).size < plant.ids().size { return :same_id }
   if unclear_name(plant) is some(fault) { return fault }
   if loose_end(plant) is some(fault) { return fault }
@@ -52,7 +54,7 @@ fn loose_end(plant: Plant) -> Fault? {
 // Returns the names of machines that each rely on the next, where the last relies on the first.
 fn ring(machines: [Machine]) -> List<Text>? {
   tangled = without_grounded(machines)
-  var path = List<Machine>(), next = try tangled.first()
+  var path = List<Machine>(), next: read Machine = try tangled.first()
   loop {
     if path.find(next) is some(start) { return path[start..].map(it => it.name) }
     path.push(next)

@@ -1,4 +1,5 @@
 // Plants for the tests to share.
+import ./outage { Outage, Time }
 import ./plant { Battery, Circuit, Id, Machine, Plant }
 
 // The app relies on the database, and both are reached through the switch. The camera has a small
@@ -109,4 +110,21 @@ pub fn sketched(sketches: [Sketch]) -> Plant {
     ],
     machines,
   }
+}
+
+pub fn begun(plant: Plant) -> Outage { Outage.begin(plant, 0) else panic("its roll call is sound") }
+
+pub fn switch_off(edit outage: Outage, at: Size, now: Time) {
+  expect outage.make(:stop, at, now) and outage.make(:confirm_off, at, now)
+}
+
+// The plant after a whole shutdown, when the power has just come back.
+pub fn dark(plant: Plant) -> Outage {
+  var outage = begun(plant)
+  for at, machine in reverse plant.machines {
+    if machine.is_on { switch_off(edit outage, at, 0) }
+  }
+
+  outage.begin_restart()
+  outage
 }

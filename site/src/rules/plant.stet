@@ -2,6 +2,9 @@
 // on each other.
 import json { Json }
 
+// The plans are worked out afresh every second, which has to stay quick.
+pub const max_machines = 200
+
 pub type Id = Int where 0 <= it <= 1_000_000_000
 pub type Watts = Int where 1 <= it <= 1_000_000, "Enter whole watts, from 1 to 1,000,000."
 pub type Minutes = Int where 1 <= it <= 1440, "Enter whole minutes, from 1 to 1,440."

@@ -1,0 +1,226 @@
+// One shutdown and restart. No other file can change an Outage, so the page's three rules are
+// claims on this type, and hold whatever the planners propose or the technician presses.
+import json { Json }
+import ./plant { Battery, Circuit, Id, Machine, Plant, Watts, max_machines }
+
+// Seconds since 1970.
+pub type Time = Int
+
+pub type Draw = Int where 0 <= it <= 1_000_000
+
+// A machine that has `failed` didn't come up, and has been switched off again.
+pub type State = on | stopping | off | starting | failed
+pub type Phase = shutdown | restart
+
+// A machine, the circuit that its power cable leads back to, and how it's doing.
+pub data Unit { machine: Machine, circuit: Id, state: State, since: Time, went_dark: Time? = none }
+
+pub fn Unit.was_on(self) -> Bool { @machine.is_on }
+pub fn Unit.is_running(self) -> Bool { @state is :on | :stopping | :starting }
+pub fn Unit.needs(self, other: Unit) -> Bool { @machine.needs(other.machine.id) }
+
+pub fn Unit.draw(self) -> Draw {
+  match @state {
+    :on | :stopping => @machine.watts
+    :starting => @machine.start_watts
+    :off | :failed => 0
+  }
+}
+
+fn Unit.draw_on(self, circuit: Id) -> Draw {
+  if @circuit == circuit { @draw() } else { 0 }
+}
+
+pub fn load_on(units: [Unit], circuit: Id) -> Int {
+  require units.size <= max_machines
+  claim never panics
+  claim result == units.sum(unit => unit.draw_on(circuit))
+
+  var load = 0
+  for at, unit in units {
+    invariant 0 <= load <= at * 1_000_000
+
+    load += unit.draw_on(circuit)
+  }
+
+  load
+}
+
+pub type Outage {
+  pub readonly circuits: List<Circuit>,
+  pub readonly batteries: List<Battery>,
+  pub readonly units: List<Unit>,
+  pub readonly phase: Phase,
+}
+  claim @units.size <= max_machines
+  // Whatever a running machine relies on is fully on, and hasn't even begun to shut down.
+  // allow(slow-guard): There are at most max_machines.
+  claim every user in @units {
+    every used in @units {
+      if user.is_running() and user.needs(used) { used.state == :on }
+    }
+  }
+  // While any machine starts, all that's drawn from its circuit is within the limit.
+  // allow(slow-guard): There are at most max_machines.
+  claim every circuit in @circuits {
+    every unit in @units {
+      if unit.state == :starting and unit.circuit == circuit.id {
+        load_on(@units, circuit.id) <= circuit.limit
+      }
+    }
+  }
+  // A machine that was off beforehand is never started.
+  claim every unit in @units { unit.was_on() or unit.state == :off }
+
+pub Outage is Json
+
+// Returns a machine that's said to be on, and one that it needs which is said to be off.
+pub fn contradiction(machines: [Machine]) -> (Machine, Machine)? {
+  claim (result is none) == every user in machines {
+    every used in machines {
+      if user.is_on and user.needs(used.id) { used.is_on }
+    }
+  }
+
+  for user in machines {
+    for used in machines {
+      if user.is_on and not used.is_on and user.needs(used.id) { return (user, used) }
+    }
+  }
+
+  none
+}
+
+// Takes the roll call. The outage has its own copy of the plant from here on.
+pub fn Outage.begin(plant: Plant, now: Time) -> Outage? {
+  claim if result is some(outage) {
+    outage.circuits == plant.circuits
+      and outage.units.size == plant.machines.size
+      and every at, unit in outage.units { is_fresh(unit, plant.machines[at], plant) }
+  }
+
+  if plant.machines.size > max_machines or contradiction(plant.machines) is not none { return none }
+  var units = List<Unit>()
+  for machine in plant.machines {
+    battery = try plant.battery(machine.battery)
+    state: State = if machine.is_on { :on } else { :off }
+    units.push(Unit { machine, circuit: battery.circuit, state, since: now })
+  }
+
+  Outage { circuits: plant.circuits, batteries: plant.batteries, units, phase: :shutdown }
+}
+
+spec fn is_fresh(unit: Unit, machine: Machine, plant: Plant) -> Bool {
+  unit.machine == machine
+    and unit.is_running() == machine.is_on
+    and plant.battery(machine.battery)?.circuit == unit.circuit
+}
+
+// What the technician can say of one machine. `resume` takes back a shutdown that has begun.
+pub type Move = stop | resume | confirm_off | start | confirm_on | give_up
+
+table Move.leads_to(self) -> State {
+  :stop                  => :stopping
+  :resume or :confirm_on => :on
+  :confirm_off           => :off
+  :start                 => :starting
+  :give_up               => :failed
+}
+
+pub fn Outage.allows(self, move: Move, at: Size) -> Bool {
+  unit = @units.get(at) else return false
+  match move {
+    :stop => @phase == :shutdown and unit.state == :on and not @is_needed(unit)
+    :resume | :confirm_off => unit.state == :stopping
+    :start => @phase == :restart
+      and unit.was_on()
+      and not unit.is_running()
+      and @is_supplied(unit)
+      and @has_room(unit)
+    :confirm_on | :give_up => unit.state == :starting
+  }
+}
+
+fn Outage.is_needed(self, unit: Unit) -> Bool {
+  @units.any(other => other.is_running() and other.needs(unit))
+}
+
+fn Outage.is_supplied(self, unit: Unit) -> Bool {
+  @units.all(other => other.state == :on or not unit.needs(other))
+}
+
+fn Outage.has_room(self, unit: Unit) -> Bool {
+  peak = load_on(@units, unit.circuit) + unit.machine.start_watts
+  @circuits.all(circuit => circuit.id != unit.circuit or peak <= circuit.limit)
+}
+
+// Returns false, and changes nothing, if the move isn't allowed.
+pub fn Outage.make(edit self, move: Move, at: Size, now: Time) -> Bool {
+  claim result == old @allows(move, at)
+  claim if result { @units[at].state == move.leads_to() } else { identical(self, old self) }
+  claim identical(@circuits, old @circuits) and @units.size == old @units.size
+  claim every i, before in old @units {
+    @units[i].machine == before.machine
+      and @units[i].circuit == before.circuit
+      and (i == at or @units[i].state == before.state)
+  }
+
+  if not @allows(move, at) { return false }
+  edit unit = @units[at]
+  unit.state = move.leads_to()
+  unit.since = now
+  if move == :confirm_off { unit.went_dark = now }
+  true
+}
+
+// The power may come back before the shutdown is over, and then what's still on stays on.
+pub fn Outage.begin_restart(edit self) {
+  claim identical(@units, old @units) and identical(@circuits, old @circuits)
+
+  @phase = :restart
+}
+
+// Corrects a limit that was entered wrongly. It can't be put below what the circuit carries now.
+pub fn Outage.set_limit(edit self, circuit: Id, limit: Watts) -> Bool {
+  claim identical(@units, old @units)
+
+  at = @circuits.find_where(it => it.id == circuit) else return false
+  if limit < load_on(@units, circuit) { return false }
+  @circuits[at].limit = limit
+  true
+}
+
+// The positions of the machines to restart. `ranks` can change their order, and nothing else.
+pub fn Outage.restart_list(self, ranks: [Int]) -> List<Size> {
+  require ranks.size == @units.size
+  claim every at in result { at < @units.size }
+  claim every at, unit in @units {
+    result.count(it => it == at) == if unit.was_on() { 1 } else { 0 }
+  }
+
+  var list = List<Size>()
+  for at, unit in @units {
+    if unit.was_on() { list.push(at) }
+  }
+
+  list.sort_by(at => ranks[at])
+  list
+}
+
+pub fn Outage.positions_where(self, is_wanted: fn(Unit) -> Bool) -> List<Size> {
+  var found = List<Size>()
+  for at, unit in @units {
+    if is_wanted(unit) { found.push(at) }
+  }
+
+  found
+}
+
+pub fn Outage.circuit_of(self, unit: Unit) -> Circuit {
+  @circuits.first_where(it => it.id == unit.circuit) else panic("the plant was sound")
+}
+
+// When a shutdown or a start that's under way should be over.
+pub fn Unit.due(self) -> Time {
+  @since + 60 * if @state == :stopping { @machine.stop_minutes } else { @machine.start_minutes }
+}

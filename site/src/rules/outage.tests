@@ -1,0 +1,57 @@
+import ./fixtures { begun, dark, switch_off, workshop }
+
+const switch = 0
+const database = 1
+const app = 2
+const camera = 3
+const spare = 4
+
+fn switch_on(edit outage: Outage, at: Size) {
+  expect outage.make(:start, at, 0) and outage.make(:confirm_on, at, 0)
+}
+
+test "a roll call that contradicts itself is refused" {
+  var plant = workshop()
+  plant.machines[database].is_on = false
+  expect Outage.begin(plant, 0) is none
+}
+
+test "a machine stays on until those that rely on it are fully off" {
+  var outage = begun(workshop())
+  expect not outage.allows(:stop, database)
+  expect outage.make(:stop, app, 0) and not outage.allows(:stop, database)
+  expect outage.make(:confirm_off, app, 9) and outage.allows(:stop, database)
+}
+
+test "the switch stays on until the last machine that's reached through it is off" {
+  var outage = begun(workshop())
+  switch_off(edit outage, app, 0)
+  switch_off(edit outage, database, 0)
+  expect not outage.allows(:stop, switch)
+  switch_off(edit outage, camera, 0)
+  expect outage.allows(:stop, switch)
+}
+
+test "a start waits for what it needs, and then for room on its circuit" {
+  var outage = dark(workshop())
+  expect not outage.allows(:start, database)
+  switch_on(edit outage, switch)
+  expect outage.make(:start, database, 0) and load_on(outage.units, 100) == 800
+  expect not outage.allows(:start, camera)
+  expect outage.set_limit(100, 1099) and not outage.allows(:start, camera)
+  expect outage.set_limit(100, 1100) and outage.allows(:start, camera)
+  expect not outage.set_limit(100, 799)
+}
+
+test "a machine that failed draws nothing, and can be tried again" {
+  var outage = dark(workshop())
+  expect outage.make(:start, switch, 0) and outage.make(:give_up, switch, 0)
+  expect load_on(outage.units, 100) == 0 and outage.allows(:start, switch)
+}
+
+test "the spare is neither listed nor started" {
+  var outage = dark(workshop())
+  switch_on(edit outage, switch)
+  expect not outage.allows(:start, spare)
+  expect outage.restart_list([1, 2, 4, 3, 0]) == [switch, database, camera, app]
+}
