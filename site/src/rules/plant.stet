@@ -24,11 +24,12 @@ pub data Battery {
   health: Health = 100,
 }
 
+// These are in the order that machines are usually shut down in.
 pub table Kind | label: Str {
+  terminal     | "Line PC"
   server       | "Server"
   storage      | "Storage"
   switch       | "Network switch"
-  terminal     | "Line PC"
 }
 
 // `switch` is the network switch that's used to reach the machine, and `is_on` is its answer to the
