@@ -17,6 +17,7 @@ pub data Unit { machine: Machine, circuit: Id, state: State, since: Time, went_d
 
 pub fn Unit.was_on(self) -> Bool { @machine.is_on }
 pub fn Unit.is_running(self) -> Bool { @state is :on | :stopping | :starting }
+pub fn Unit.is_changing(self) -> Bool { @state is :stopping | :starting }
 pub fn Unit.needs(self, other: Unit) -> Bool { @machine.needs(other.machine.id) }
 
 pub fn Unit.draw(self) -> Draw {

@@ -1,0 +1,89 @@
+// Plans a staggered restart, by playing the rest of it through on a copy of the Outage.
+import ./headroom { Lookahead }
+import ./outage { Outage, Time, load_on }
+
+pub data Step { key at: Size, begins: Time, ends: Time }
+
+// Why a machine that's down shouldn't be started yet. Only the last is advice, and not a rule.
+pub type Hold = needs(List<Size>) | no_room | crowds_out(Size)
+
+// What each circuit carries for a while, in the order of the outage's circuits.
+pub data Span { begins: Time, ends: Time, loads: List<Int> }
+
+// A machine that's down has no step if it can't be started as things stand.
+pub data Plan { steps: List<Step> = [], spans: List<Span> = [], holds: Map<Size, Hold> = Map() }
+
+pub fn Plan.step_for(self, at: Size) -> Step? { @steps.first_where(it => it.at == at) }
+
+// The machines that a restart from complete darkness would have no room for.
+pub fn stranded(outage: Outage) -> List<Size> {
+  Lookahead(outage, outage.positions_where(it => it.was_on())).stranded
+}
+
+pub fn plan(outage: Outage, now: Time) -> Plan {
+  down = outage.positions_where(it => it.was_on() and it.state is not :on | :starting)
+  var ahead = Lookahead(outage, down), found = Plan {}
+  for at in down {
+    if hold_on(at, outage, ahead) is some(hold) { found.holds[at] = hold }
+  }
+
+  for at in outage.positions_where(it => it.state == :starting) {
+    found.steps.push(Step {
+      at,
+      begins: outage.units[at].since,
+      ends: max(outage.units[at].due(), now),
+    })
+  }
+
+  // Those that most others are waiting for go first, and then the hardest to fit.
+  queue = down.sorted_by(at => (-ahead.user_count(at), -outage.units[at].machine.start_watts))
+  var trial = copy outage, time = now
+  loop {
+    for at in queue {
+      if trial.units[at].state != :off or not trial.allows(:start, at) { continue }
+      if ahead.crowded_out_by(at) is none and trial.make(:start, at, time) {
+        ahead.note_start(at)
+        found.steps.push(Step { at, begins: time, ends: trial.units[at].due() })
+      }
+    }
+
+    ends = max(time, next_due(trial) else return found)
+    found.spans.push(Span {
+      begins: time,
+      ends,
+      loads: trial.circuits.map(it => load_on(trial.units, it.id)),
+    })
+
+    time = ends
+    confirm_due(edit trial, time)
+  }
+}
+
+fn hold_on(at: Size, outage: Outage, ahead: Lookahead) -> Hold? {
+  missing = outage.positions_where(it => it.state != :on and outage.units[at].needs(it))
+  if not missing.is_empty() { return :needs(missing) }
+  if not outage.allows(:start, at) { return :no_room }
+  :crowds_out(try ahead.crowded_out_by(at))
+}
+
+fn next_due(outage: Outage) -> Time? {
+  outage.positions_where(it => it.is_changing()).map(at => outage.units[at].due()).min()
+}
+
+// Supposes that each machine takes just as long as was entered.
+pub fn confirm_due(edit outage: Outage, now: Time) {
+  for at in outage.positions_where(it => it.is_changing() and it.due() <= now) {
+    _ = outage.make(
+      if outage.units[at].state == :stopping { :confirm_off } else { :confirm_on },
+      at,
+      now,
+    )
+  }
+}
+
+// The restart list, with those that are back first, and those that have no step last.
+pub fn listed(outage: Outage, found: Plan) -> List<Size> {
+  var ranks = outage.units.map(it => if it.state == :on { -1 } else { Int(found.steps.size) })
+  for rank, step in found.steps { ranks[step.at] = rank }
+  outage.restart_list(ranks)
+}

@@ -1,0 +1,72 @@
+import ./fixtures { Sketch, begun, dark, sketched, workshop }
+import ./plant { Plant, Watts }
+
+fn with_limit(limit: Watts) -> Plant {
+  var plant = workshop()
+  plant.circuits[0].limit = limit
+  plant
+}
+
+fn summary(outage: Outage, now: Time) -> List<Text> {
+  plan(outage, now).steps.map(it => "{outage.units[it.at].machine.name} {it.begins}-{it.ends}")
+}
+
+test "starts are staggered to fit the circuit" {
+  outage = dark(workshop())
+  expect summary(outage, 0) == ["Switch 0-60", "Database 60-300", "App 300-480", "Camera 480-600"]
+  expect plan(outage, 0).spans.map(it => it.loads[0]) == [100, 800, 800, 900]
+}
+
+test "starts overlap where there's room" {
+  expect summary(dark(with_limit(1100)), 0)
+    == ["Switch 0-60", "Database 60-300", "Camera 60-180", "App 300-480"]
+}
+
+test "a machine that fits is held if it would leave no room for a larger surge" {
+  var plant = with_limit(850)
+  plant.machines[2].start_watts = 200
+  plant.machines[3].start_watts = 100
+  var outage = dark(plant)
+  expect outage.make(:start, 0, 0) and outage.make(:confirm_on, 0, 0)
+  holds = plan(outage, 0).holds
+  expect holds.get(1) is none and holds[2] == :needs([1]) and holds[3] == :crowds_out(1)
+}
+
+test "a machine that can never fit stays on the list, with what relies on it" {
+  outage = dark(with_limit(799))
+  expect stranded(begun(with_limit(799))).sorted() == [1, 2]
+  expect summary(outage, 0) == ["Switch 0-60", "Camera 60-180"]
+  expect listed(outage, plan(outage, 0)) == [0, 3, 1, 2]
+}
+
+test "if the power comes back early, only what went down is started" {
+  var outage = begun(workshop())
+  expect outage.make(:stop, 2, 0)
+  outage.begin_restart()
+  expect summary(outage, 30) == ["App 120-300"]
+}
+
+// Tries every order, one machine at a time.
+fn some_order_works(outage: Outage) -> Bool {
+  down = outage.positions_where(it => it.was_on() and it.state == :off)
+  down.is_empty() or down.any(at => {
+    var next = copy outage
+    next.make(:start, at, 0) and next.make(:confirm_on, at, 0) and some_order_works(next)
+  })
+}
+
+test "the guide brings everything back if any order would" (sketches: List<Sketch>) {
+  var outage = dark(sketched(sketches)), now = 0
+  is_possible = some_order_works(outage)
+  expect stranded(outage).is_empty() == is_possible
+  loop {
+    for step in plan(outage, now).steps {
+      if step.begins == now { expect outage.make(:start, step.at, now) }
+    }
+
+    now = next_due(outage) else break
+    confirm_due(edit outage, now)
+  }
+
+  expect outage.units.all(it => it.was_on() == (it.state == :on)) == is_possible
+}
