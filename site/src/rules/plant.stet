@@ -79,3 +79,12 @@ pub fn Plant.machine(self, id: Id) -> Machine? { @machines.first_where(it => it.
 pub fn Plant.ids(self) -> List<Id> {
   @circuits.map(it => it.id) + @batteries.map(it => it.id) + @machines.map(it => it.id)
 }
+
+// The watts that a battery gives to the machines that are on.
+pub fn Plant.battery_load(self, battery: Id) -> Int {
+  @machines.sum(it => if it.is_on and it.battery == battery { Int(it.watts) } else { 0 })
+}
+
+pub fn Plant.circuit_load(self, circuit: Id) -> Int {
+  @batteries.sum(it => if it.circuit == circuit { @battery_load(it.id) } else { 0 })
+}
