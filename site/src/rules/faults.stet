@@ -72,3 +72,16 @@ fn without_grounded(machines: [Machine]) -> List<Machine> {
     if left.size == count { return left }
   }
 }
+
+pub fn Fault.explain(self) -> Text {
+  match self {
+    :too_many => "A plant can have at most {max_machines} machines."
+    :same_id => "Two things have the same id."
+    :blank_name => "Everything needs a name."
+    :same_name(name) => "Two things would be called {name}, and could be mixed up."
+    :no_circuit(battery) => "{battery} would be left without a circuit."
+    :no_battery(machine) => "{machine} would be left without a battery."
+    :no_machine(user) => "{user} would be left relying on a machine that isn't there."
+    :ring(names) => "These would rely on each other, so none could go off first: {(names + names[..1]).join(" → ")}."
+  }
+}

@@ -127,6 +127,7 @@ ul { margin: 0; padding: 0; list-style: none }
 }
 
 .board :global(small) { color: var(--dim); font-size: 0.78rem }
+.board :global(.corner) { position: absolute; top: 0.4rem; right: 0.4rem }
 .board :global(.runtime) { font-size: 1.7rem; line-height: 1.1; letter-spacing: -0.02em }
 
 @keyframes flow { to { background-position: 0 12px } }

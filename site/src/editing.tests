@@ -1,0 +1,94 @@
+import test_tabs { BrowserTab, css, open_tab, role }
+import ./app
+import ./pages { open_with }
+import ./rules/fixtures { workshop }
+import ./rules/plant { Plant }
+
+with test_tabs
+
+fn fill_in(tab: BrowserTab, button: Str, entries: [(Str, Str)]) {
+  tab.click(button)
+  for (label, text) in entries { tab.type(role(:field, label), text) }
+  tab.click("Save")
+}
+
+test "a plant is entered from nothing, and outlasts a reload" {
+  tab = open_with(Plant.empty())
+  expect tab.is_disabled("Add battery") and tab.is_disabled("Add machine")
+  fill_in(tab, "Add circuit", [("Name", "Main"), ("Limit (W)", "1500")])
+  fill_in(tab, "Add battery", [
+    ("Name", "UPS"), ("Rated minutes", "10"), ("At a load of (W)", "600"), ("Health (%)", "50"),
+  ])
+  fill_in(tab, "Add machine", [
+    ("Name", "Hub"), ("Kind", "Network switch"), ("Running (W)", "50"), ("Starting (W)", "60"),
+  ])
+  fill_in(tab, "Add machine", [
+    ("Name", " 生産管理 "), ("Reached through", "Hub"), ("Running (W)", "200"),
+    ("Starting (W)", "400"),
+  ])
+  tab.reload()
+  expect tab.texts(css(".breaker small")) == ["250 of 1,500 W"]
+  expect tab.texts(css(".battery p")) == ["12 min at 250 W"]
+  tab.hover(css("h4", text: "生産管理"))
+  expect tab.is_visible("生産管理 relies on Hub.")
+}
+
+test "saving a form untouched changes nothing" {
+  tab = open_with(workshop())
+  for name in ["Main", "Small", "App", "Spare", "Switch", "Camera"] {
+    fill_in(tab, "Edit {name}", [])
+  }
+
+  expect tab.is_disabled("Undo")
+}
+
+test "a half-filled form isn't saved, and is blank the next time" {
+  tab = open_with(workshop())
+  fill_in(tab, "Add machine", [("Name", "Half")])
+  tab.click("Cancel")
+  expect tab.count(css(".machine")) == 5
+  tab.click("Add machine")
+  expect tab.value("Name") == ""
+}
+
+test "a surge below the running load, and a name that's taken, are explained" {
+  tab = open_with(workshop())
+  fill_in(tab, "Edit App", [("Starting (W)", "199"), ("Name", "Camera")])
+  expect tab.texts(role(:alert))
+    == ["A machine draws at least as much starting as it does running."]
+  tab.type("Starting (W)", "200")
+  tab.click("Save")
+  expect tab.texts(role(:alert)) == ["Two things would be called Camera, and could be mixed up."]
+}
+
+test "machines can't be made to rely on each other" {
+  tab = open_with(workshop())
+  tab.click("Edit Database")
+  tab.type("Relies on", "ap")
+  tab.click(role(:option, "App"))
+  tab.click("Save")
+  expect tab.texts(role(:alert))
+    == ["These would rely on each other, so none could go off first: Database → App → Database."]
+}
+
+test "only what nothing relies on can be removed, and Undo brings it back" {
+  tab = open_with(workshop())
+  tab.click("Edit Small")
+  tab.click("Remove")
+  expect tab.texts(role(:alert)) == ["Camera would be left without a battery."]
+  tab.press("escape")
+  tab.click("Edit Camera")
+  tab.click("Remove")
+  expect tab.texts(css(".battery p")) == ["30 min at 600 W", "No load"]
+  tab.click("Undo")
+  expect tab.texts(css(".battery p")) == ["30 min at 600 W", "5 min at 100 W"]
+}
+
+test "Undo can't erase what another tab has done" {
+  first = open_with(workshop())
+  first.click("Spare is running")
+  second = open_tab("/")
+  second.click("Camera is running")
+  expect first.is_disabled("Undo") and not first.is_checked("Camera is running")
+  expect second.is_checked("Spare is running")
+}
