@@ -40,6 +40,10 @@ html, body { background: var(--paper); font-variant-numeric: tabular-nums }
   text-transform: uppercase;
 }
 
+.figures { display: flex; justify-content: space-between; gap: 1rem; padding-block: 0.8rem; border-block: 1px solid var(--border) }
+.figures dt { color: var(--muted-foreground); font-size: 0.8rem; font-weight: 400 }
+.figures dd { margin: 0; font-size: 1.4rem; font-weight: 700; letter-spacing: -0.02em }
+
 @media (max-width: 56rem) {
   .workspace { grid-template-columns: minmax(0, 1fr) }
 }

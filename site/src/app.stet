@@ -3,7 +3,7 @@ import icons { Icon }
 import widgets/tooltips
 import ./state
 import ./views/editor { Editor }
-import ./views/plant_board { AddButtons, PlantBoard }
+import ./views/prepare { Prepare }
 
 view Page() {
   <div class="page">
@@ -19,8 +19,7 @@ view Page() {
           "What was saved in this browser couldn't be read, so this is the example plant."
         </p>
       }
-      <div class="row"><AddButtons plant={state.plant}/></div>
-      <PlantBoard plant={state.plant}/>
+      <Prepare plant={state.plant}/>
     </main>
     <Editor/>
     <tooltips.Tooltips/>

@@ -217,6 +217,10 @@ pub fn Outage.positions_where(self, is_wanted: fn(Unit) -> Bool) -> List<Size> {
   found
 }
 
+pub fn Outage.names(self, positions: [Size]) -> List<Text> {
+  positions.map(at => @units[at].machine.name)
+}
+
 pub fn Outage.circuit_of(self, unit: Unit) -> Circuit {
   @circuits.first_where(it => it.id == unit.circuit) else panic("the plant was sound")
 }
