@@ -44,6 +44,17 @@ html, body { background: var(--paper); font-variant-numeric: tabular-nums }
 .figures dt { color: var(--muted-foreground); font-size: 0.8rem; font-weight: 400 }
 .figures dd { margin: 0; font-size: 1.4rem; font-weight: 700; letter-spacing: -0.02em }
 
+button.large { height: auto; min-height: 3rem; padding-block: 0.5rem; font-size: 1rem; white-space: normal; overflow-wrap: anywhere }
+
+/* This is the one thing to do now. */
+.panel.now { border-color: var(--primary); box-shadow: 0 0 0 1px var(--primary), 0 10px 24px -14px var(--primary) }
+.panel progress { width: 100% }
+
+.steps { padding: 0; list-style: none }
+.steps li { display: flex; align-items: center; gap: 0.7rem; margin: 0; padding-block: 0.55rem; border-top: 1px solid var(--border) }
+.steps li > div { display: grid; flex: 1; min-width: 0; overflow-wrap: anywhere }
+.steps .when { flex: 0 0 3rem; color: var(--muted-foreground); font-size: 0.82rem }
+
 @media (max-width: 56rem) {
   .workspace { grid-template-columns: minmax(0, 1fr) }
 }

@@ -9,3 +9,16 @@ pub fn open_with(plant: Plant) -> BrowserTab {
   tab.reload()
   tab
 }
+
+pub fn begin_with(plant: Plant) -> BrowserTab {
+  tab = open_with(plant)
+  tab.click("Begin the shutdown")
+  tab
+}
+
+pub fn shut_down(tab: BrowserTab, names: [Str]) {
+  for name in names {
+    tab.click("Shut down {name}")
+    tab.click("{name} is off")
+  }
+}

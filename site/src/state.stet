@@ -5,8 +5,10 @@ import extra/undo
 import ./rules/edits { Edit }
 import ./rules/example
 import ./rules/faults { SoundPlant }
+import ./rules/outage { Outage, Time }
+import ./rules/run { Event, Run }
 
-data Saved { plant: SoundPlant }
+data Saved { plant: SoundPlant, run: Run? = none }
 Saved is Json
 
 // The browser may well lose its own power, and the area :unsent outlasts that.
@@ -18,10 +20,24 @@ live slot = storage.slot(
 )
 
 var history = undo.History<Saved>.new(max_steps: 100)
+var clock = read_clock()
 
 pub live plant = @slot.value.plant
+pub live current_run = @slot.value.run
+pub live now = @clock
 pub live is_unreadable = @slot.is_unreadable
 pub live can_undo = @history.can_undo()
+
+fn read_clock() -> Time { Clock.now().ms() / 1000 }
+
+task tick {
+  run while @current_run is not none
+
+  loop {
+    @clock = read_clock()
+    await sleep(250ms)
+  }
+}
 
 // Saves a change, as one step for Undo.
 fn save(saved: Saved) {
@@ -38,6 +54,23 @@ pub fn undo_last() {
 // Returns why the change was refused, if it was.
 pub fn edit_plant(change: Edit) -> Text? {
   changed = edits.apply(@plant, change) catch fault { return fault.explain() }
-  save(Saved { plant: changed })
+  save(Saved { ..@slot.value, plant: changed })
   none
 }
+
+pub fn begin_run() {
+  @clock = read_clock()
+  outage = Outage.begin(@plant, @clock) else return
+  save(Saved { plant: @plant, run: Run { outage, began_at: @clock } })
+}
+
+// Returns false if the event was refused.
+pub fn report(event: Event) -> ignorable Bool {
+  var changed = copy (@current_run else return false)
+  @clock = read_clock()
+  if not changed.apply(event, @now) { return false }
+  save(Saved { plant: @plant, run: changed })
+  true
+}
+
+pub fn end_run() { save(Saved { plant: @plant, run: none }) }

@@ -217,6 +217,10 @@ pub fn Outage.positions_where(self, is_wanted: fn(Unit) -> Bool) -> List<Size> {
   found
 }
 
+pub fn Outage.plant(self) -> Plant {
+  Plant { circuits: @circuits, batteries: @batteries, machines: @units.map(it => it.machine) }
+}
+
 pub fn Outage.names(self, positions: [Size]) -> List<Text> {
   positions.map(at => @units[at].machine.name)
 }

@@ -58,6 +58,10 @@ ul { margin: 0; padding: 0; list-style: none }
 
 .breaker::before, .battery::before { bottom: 100%; left: 1.2rem; width: 3px; height: calc(1rem + 1px); background: var(--mains) }
 
+.gauge { min-width: 3rem; height: 0.6rem; border-radius: 3px; background: #0c121d; overflow: hidden }
+.gauge div { height: 100%; background: var(--power); transition: width 0.4s }
+.gauge.alarming div { background: var(--red) }
+
 /* Each machine draws the cable from the one above it, and the spur that turns in to its own card. */
 .drop { position: relative; padding: 0.6rem 0 0 1.5rem }
 .drop::before { top: 0; bottom: 0; left: 0.6rem; width: 3px }

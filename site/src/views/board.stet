@@ -94,6 +94,13 @@ view Drops(
   </ul>
 }
 
+// A bar for a figure that's also given in words.
+pub view Gauge(percent: Int, is_alarming: Bool) {
+  <div class="gauge" class.alarming={is_alarming}>
+    <div style.width="{min(percent, 100)}%"></div>
+  </div>
+}
+
 fn icon_for(kind: Kind) -> icons.Drawing {
   match kind {
     :terminal => icons.monitor

@@ -2,6 +2,7 @@
 import ../rules/outage
 import ../rules/plant { Plant }
 import ../rules/preview { Preview }
+import ../state
 import ./findings { Findings }
 import ./plant_board { AddButtons, PlantBoard }
 
@@ -51,5 +52,6 @@ view Readiness(plant: Plant) {
         "Every battery should last, and every machine has room to restart."
       </p>
     }
+    <button class="primary large" on.click={state.begin_run()}>"Begin the shutdown"</button>
   }
 }

@@ -1,0 +1,26 @@
+// An outage as the technician reports it, from the roll call on.
+import json { Json }
+import ./charge { Cut }
+import ./outage { Move, Outage, Time }
+
+pub data Run { outage: Outage, began_at: Time, cut: Cut? = none }
+pub Run is Json
+
+pub type Event = move(Move, Size) | power_cut
+
+// Returns false if the event was refused.
+pub fn Run.apply(edit self, event: Event, now: Time) -> Bool {
+  // Nothing that happens later changes the record of what was on beforehand.
+  claim @outage.units.size == old @outage.units.size
+  claim every at, before in old @outage.units { @outage.units[at].machine == before.machine }
+
+  match event {
+    :move(move, at) => return @outage.make(move, at, now)
+    :power_cut if @cut is none => @cut = Cut { at: now }
+    else => return false
+  }
+
+  true
+}
+
+pub fn Run.has_mains(self) -> Bool { @cut is none or @outage.phase == :restart }

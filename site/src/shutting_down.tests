@@ -1,0 +1,84 @@
+import test_tabs { css, open_tab, role, wait }
+import ./app
+import ./pages { begin_with, shut_down }
+import ./rules/fixtures { workshop }
+
+with test_tabs
+
+test "the weak battery's machine leads, and only what nothing relies on has a button" {
+  tab = begin_with(workshop())
+  expect tab.texts(css(".now h2")) == ["Camera"] and tab.is_visible("Brought forward for Small")
+  expect tab.texts(css(".steps b")) == ["App", "Database", "Switch"]
+  expect tab.texts(css(".steps .when")) == ["+1:00", "+3:00", "+6:00"]
+  expect tab.texts(css(".steps small"))
+    == ["Stays on for App", "Stays on for Database, App, and Camera"]
+  tab.click("Shut down App")
+  expect not tab.is_visible("Shut down Database")
+  tab.click("App is off")
+  expect tab.is_visible("Shut down Database") and tab.is_visible("Step 2 of 4")
+}
+
+test "batteries drain only after the cut, and gain minutes as each machine goes dark" {
+  tab = begin_with(workshop())
+  wait(1m)
+  expect tab.texts(css(".battery p")) == ["30 min at 600 W", "5 min at 100 W"]
+  tab.click("The power is cut")
+  tab.click("Shut down App")
+  wait(150s)
+  expect tab.texts(css(".battery p")) == ["27 min at 600 W", "2 min at 100 W"]
+  expect tab.has_text(css(".elapsed"), "of about 2:00, so check on it")
+  tab.click("App is off")
+
+  // 1,080,000 − 600 × 150 watt-seconds are left, which is 41¼ minutes at 400 W.
+  expect tab.texts(role(:timer)) == ["The power has been off for 2:30"]
+  expect tab.texts(css(".battery p")) == ["41 min at 400 W", "2 min at 100 W"]
+  expect tab.texts(css(".charge")) == ["91% now, 82% at the end", "50% now, 30% at the end"]
+  expect tab.texts(css(".machine small")) == ["100 W", "300 W", "Dark", "Off beforehand", "100 W"]
+}
+
+test "time passes while the page is closed" {
+  tab = begin_with(workshop())
+  tab.click("The power is cut")
+  tab.close()
+  wait(330s)
+  again = open_tab("/")
+  expect again.texts(css(".battery p")) == ["24 min at 600 W", "Empty at 100 W"]
+  expect again.texts(css(".finding")) == ["Small won't last until its machines are off."]
+}
+
+test "a double click doesn't report a machine as off" {
+  tab = begin_with(workshop())
+  tab.click("Shut down Camera")
+  tab.double_click("Camera is off")
+  expect tab.texts(css(".machine.off h4")) == ["Spare", "Camera"]
+  expect tab.count(css(".machine.stopping")) == 0
+}
+
+test "a step is taken back by Undo, or by saying that it didn't happen" {
+  tab = begin_with(workshop())
+  shut_down(tab, ["Camera"])
+  tab.click("Undo")
+  tab.click("It didn't shut down")
+  expect tab.is_visible("Step 1 of 4") and tab.count(css(".machine.on")) == 4
+}
+
+test "two tabs share one shutdown" {
+  first = begin_with(workshop())
+  second = open_tab("/")
+  first.click("Shut down Camera")
+  second.click("Shut down App")
+  first.click("App is off")
+  second.click("Camera is off")
+  shut_down(first, ["Database", "Switch"])
+  expect second.is_visible("Every machine is dark.")
+}
+
+test "abandoning an outage asks first" {
+  tab = begin_with(workshop())
+  tab.click("Abandon")
+  tab.click("Cancel")
+  expect tab.is_visible("Step 1 of 4")
+  tab.click("Abandon")
+  tab.click("Abandon it")
+  expect tab.is_visible("Begin the shutdown")
+}

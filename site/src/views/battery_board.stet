@@ -1,0 +1,41 @@
+// The wiring during a shutdown, with the time that each battery has left.
+import ../rules/run { Run }
+import ../rules/shutdown { Forecast }
+import ../state
+import ./board { Board, Gauge }
+import ./steps
+import ./words
+
+pub view BatteryBoard(run: Run, forecasts: [Forecast]) {
+  <Board
+    plant={run.outage.plant()}
+    states={run.outage.units.map(it => it.state)}
+    has_mains={run.has_mains()}
+  >
+    view circuit_body(_) {
+      <small>
+        if run.has_mains() { "Live" } else { "No power" }
+      </small>
+    }
+    view battery_body(battery) {
+      if forecasts.first_where(it => it.battery.id == battery.id) is some(forecast) {
+        <Charge forecast={forecast}/>
+      }
+    }
+    view machine_body(at) { <small>{steps.status(run.outage.units[at])}</small> }
+  </Board>
+}
+
+view Charge(forecast: Forecast) {
+  live percent = forecast.percent_at(state.now)
+
+  <p>
+    <b class="runtime">{words.runtime(forecast.seconds_left(state.now))}</b>
+    if forecast.watts > 0 { <small>" at {words.watts(forecast.watts)}"</small> }
+  </p>
+  <Gauge percent={@percent} is_alarming={forecast.is_weak()}/>
+  <small class="charge">
+    "{@percent}% now"
+    if forecast.watts > 0 { ", {forecast.percent_at(forecast.clear_at)}% at the end" }
+  </small>
+}

@@ -1,0 +1,124 @@
+// Leads the shutdown, one machine at a time.
+import ../rules/outage { Outage }
+import ../rules/preview
+import ../rules/run { Run }
+import ../rules/shutdown { Step }
+import ../state
+import ./battery_board { BatteryBoard }
+import ./findings { Findings }
+import ./steps { Progress, StepButton }
+import ./words
+
+pub view Shutdown(run: Run) {
+  live plan = shutdown.plan(run.outage, run.cut, state.now)
+  live stopping = run.outage.positions_where(it => it.state == :stopping)
+  live waiting = @plan.steps.filter(it => not @stopping.has(it.at))
+  live later = @waiting.filter(it => it.at != @plan.steps[0].at)
+
+  <div class="workspace">
+    <div class="guide stack" tabindex="-1">
+      for at in @stopping { <Stopping outage={run.outage} at={at}/> }
+      if @plan.steps.is_empty() {
+        <AllDark/>
+      } else if @stopping.is_empty() {
+        <NextStep outage={run.outage} step={@plan.steps[0]}/>
+      }
+      <Findings findings={preview.about_batteries(@plan)}/>
+      if not @later.is_empty() {
+        <section class="panel">
+          <h2>"After that"</h2>
+          <ol class="steps">
+            for step in @later { <LaterStep outage={run.outage} step={step}/> }
+          </ol>
+        </section>
+      }
+    </div>
+    <div class="stack">
+      <Mains run={run}/>
+      <BatteryBoard run={run} forecasts={@plan.forecasts}/>
+    </div>
+  </div>
+}
+
+view NextStep(outage: Outage, step: Step) {
+  live name = outage.units[step.at].machine.name
+  live done = outage.units.count(it => it.went_dark is not none)
+
+  <section class="panel now">
+    <p class="eyebrow">"Step {@done + 1} of {outage.units.count(it => it.was_on())}"</p>
+    <h2 class="headline">{@name}</h2>
+    if step.sake_of is some(battery) {
+      <p class="warning"><b>"Brought forward for {battery}"</b></p>
+    }
+    <p class="muted">"Nothing that's running relies on it. Press this as you give the command."</p>
+    <StepButton class="primary large" on.press={state.report(:move(:stop, step.at))}>
+      "Shut down {@name}"
+    </StepButton>
+  </section>
+}
+
+view Stopping(outage: Outage, at: Size) {
+  live name = outage.units[at].machine.name
+
+  <section class="panel now">
+    <p class="eyebrow">"Shutting down"</p>
+    <h2 class="headline">{@name}</h2>
+    <Progress unit={outage.units[at]}/>
+    <StepButton class="primary large" on.press={state.report(:move(:confirm_off, at))}>
+      "{@name} is off"
+    </StepButton>
+    <StepButton class="ghost small" on.press={state.report(:move(:resume, at))}>
+      "It didn't shut down"
+    </StepButton>
+  </section>
+}
+
+view AllDark() {
+  <section class="panel now">
+    <p class="eyebrow">"Shutdown complete"</p>
+    <h2 class="headline">"Every machine is dark."</h2>
+    <p class="muted">
+      "You can close this page. This browser will remember what to restart when the power is back."
+    </p>
+  </section>
+}
+
+view LaterStep(outage: Outage, step: Step) {
+  live unit = outage.units[step.at]
+  live users = outage.names(outage.positions_where(it => it.is_running() and it.needs(@unit)))
+
+  <li>
+    <span class="when">"+{words.stopwatch(step.begins - state.now)}"</span>
+    <div>
+      <b>{@unit.machine.name}</b>
+      if step.sake_of is some(battery) {
+        <small class="warning">"Brought forward for {battery}"</small>
+      }
+      if not @users.is_empty() {
+        <small class="muted">"Stays on for {words.few(@users)}"</small>
+      }
+    </div>
+    if outage.allows(:stop, step.at) {
+      <StepButton
+        class="small"
+        aria-label="Shut down {@unit.machine.name}"
+        on.press={state.report(:move(:stop, step.at))}
+      >
+        "Shut down"
+      </StepButton>
+    }
+  </li>
+}
+
+view Mains(run: Run) {
+  <div class="row">
+    if run.cut is some(cut) {
+      <span role="timer">
+        "The power has been off for " <b>{words.stopwatch(state.now - cut.at)}</b>
+      </span>
+    } else {
+      <span>"Battery times suppose that the power is cut now."</span>
+      <StepButton class="end" on.press={state.report(:power_cut)}>"The power is cut"</StepButton>
+    }
+  </div>
+}
