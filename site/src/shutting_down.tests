@@ -46,7 +46,7 @@ test "time passes while the page is closed" {
   expect again.texts(css(".finding")) == ["Small won't last until its machines are off."]
 }
 
-test "a double click doesn't report a machine as off" {
+test "a double click doesn't take the next step too" {
   tab = begin_with(workshop())
   tab.click("Shut down Camera")
   tab.double_click("Camera is off")

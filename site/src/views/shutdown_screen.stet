@@ -6,7 +6,7 @@ import ../rules/shutdown { Step }
 import ../state
 import ./battery_board { BatteryBoard }
 import ./findings { Findings }
-import ./steps { Progress, StepButton }
+import ./steps { Progress }
 import ./words
 
 pub view Shutdown(run: Run) {
@@ -51,9 +51,9 @@ view NextStep(outage: Outage, step: Step) {
       <p class="warning"><b>"Brought forward for {battery}"</b></p>
     }
     <p class="muted">"Nothing that's running relies on it. Press this as you give the command."</p>
-    <StepButton class="primary large" on.press={state.report(:move(:stop, step.at))}>
+    <button class="primary large" on.click={state.report(:move(:stop, step.at))}>
       "Shut down {@name}"
-    </StepButton>
+    </button>
   </section>
 }
 
@@ -64,12 +64,12 @@ view Stopping(outage: Outage, at: Size) {
     <p class="eyebrow">"Shutting down"</p>
     <h2 class="headline">{@name}</h2>
     <Progress unit={outage.units[at]}/>
-    <StepButton class="primary large" on.press={state.report(:move(:confirm_off, at))}>
+    <button class="primary large" on.click={state.report(:move(:confirm_off, at))}>
       "{@name} is off"
-    </StepButton>
-    <StepButton class="ghost small" on.press={state.report(:move(:resume, at))}>
+    </button>
+    <button class="ghost small" on.click={state.report(:move(:resume, at))}>
       "It didn't shut down"
-    </StepButton>
+    </button>
   </section>
 }
 
@@ -99,13 +99,13 @@ view LaterStep(outage: Outage, step: Step) {
       }
     </div>
     if outage.allows(:stop, step.at) {
-      <StepButton
+      <button
         class="small"
         aria-label="Shut down {@unit.machine.name}"
-        on.press={state.report(:move(:stop, step.at))}
+        on.click={state.report(:move(:stop, step.at))}
       >
         "Shut down"
-      </StepButton>
+      </button>
     }
   </li>
 }
@@ -118,7 +118,7 @@ view Mains(run: Run) {
       </span>
     } else {
       <span>"Battery times suppose that the power is cut now."</span>
-      <StepButton class="end" on.press={state.report(:power_cut)}>"The power is cut"</StepButton>
+      <button class="end" on.click={state.report(:power_cut)}>"The power is cut"</button>
     }
   </div>
 }

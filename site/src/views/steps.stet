@@ -3,14 +3,6 @@ import ../rules/outage { Unit }
 import ../state
 import ./words
 
-// One step's button takes the place of the last, so the second half of a double click would report
-// something that hasn't happened. This ignores it.
-pub view StepButton(on.press, children: view(), ...button) {
-  <button on.click={if event.click_count < 2 { on.press() }} ...>
-    children()
-  </button>
-}
-
 // How far a machine is through shutting down or starting.
 pub view Progress(unit: Unit) {
   live elapsed = state.now - unit.since
