@@ -17,6 +17,9 @@ html, body { background: var(--paper); font-variant-numeric: tabular-nums }
   align-items: start;
 }
 
+.toolbar { min-height: 2.25rem }
+.toolbar > :first-child { margin-inline-end: auto }
+
 .panel {
   display: grid;
   grid-template-columns: minmax(0, 1fr);

@@ -5,6 +5,7 @@ import widgets/tooltips
 import ./state
 import ./views/editor { Editor }
 import ./views/prepare { Prepare }
+import ./views/restart_screen { Restart }
 import ./views/shutdown_screen { Shutdown }
 
 action abandon() {
@@ -39,7 +40,10 @@ view Page() {
         </p>
       }
       if state.current_run is some(run) {
-        <Shutdown run={run}/>
+        match run.outage.phase {
+          :shutdown => <Shutdown run={run}/>
+          :restart => <Restart outage={run.outage}/>
+        }
       } else {
         <Prepare plant={state.plant}/>
       }

@@ -22,3 +22,18 @@ pub fn shut_down(tab: BrowserTab, names: [Str]) {
     tab.click("{name} is off")
   }
 }
+
+// Takes the workshop, or a variation on it, through its shutdown.
+pub fn restart_with(plant: Plant) -> BrowserTab {
+  tab = begin_with(plant)
+  shut_down(tab, ["Camera", "App", "Database", "Switch"])
+  tab.click("The power is back")
+  tab
+}
+
+pub fn start_up(tab: BrowserTab, names: [Str]) {
+  for name in names {
+    tab.click("Start {name}")
+    tab.click("{name} is up")
+  }
+}

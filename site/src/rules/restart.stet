@@ -10,8 +10,9 @@ pub type Hold = needs(List<Size>) | no_room | crowds_out(Size)
 // What each circuit carries for a while, in the order of the outage's circuits.
 pub data Span { begins: Time, ends: Time, loads: List<Int> }
 
-// A machine that's down has no step if it can't be started as things stand.
-pub data Plan { steps: List<Step> = [], spans: List<Span> = [], holds: Map<Size, Hold> = Map() }
+// Those that are `ready` can all be started now, together. A machine that's down has no step if it
+// can't be started as things stand.
+pub data Plan { ready: List<Size>, steps: List<Step>, spans: List<Span>, holds: Map<Size, Hold> }
 
 pub fn Plan.step_for(self, at: Size) -> Step? { @steps.first_where(it => it.at == at) }
 
@@ -22,44 +23,63 @@ pub fn stranded(outage: Outage) -> List<Size> {
 
 pub fn plan(outage: Outage, now: Time) -> Plan {
   down = outage.positions_where(it => it.was_on() and it.state is not :on | :starting)
-  var ahead = Lookahead(outage, down), found = Plan {}
+  ahead = Lookahead(outage, down)
+  var holds = Map<Size, Hold>()
   for at in down {
-    if hold_on(at, outage, ahead) is some(hold) { found.holds[at] = hold }
-  }
-
-  for at in outage.positions_where(it => it.state == :starting) {
-    found.steps.push(Step {
-      at,
-      begins: outage.units[at].since,
-      ends: max(outage.units[at].due(), now),
-    })
+    if hold_on(at, outage, ahead) is some(hold) { holds[at] = hold }
   }
 
   // Those that most others are waiting for go first, and then the hardest to fit.
   queue = down.sorted_by(at => (-ahead.user_count(at), -outage.units[at].machine.start_watts))
-  var trial = copy outage, time = now
-  loop {
-    for at in queue {
-      if trial.units[at].state != :off or not trial.allows(:start, at) { continue }
-      if ahead.crowded_out_by(at) is none and trial.make(:start, at, time) {
-        ahead.note_start(at)
-        found.steps.push(Step { at, begins: time, ends: trial.units[at].due() })
-      }
+  var trial = Trial { outage, ahead, queue, time: now, steps: under_way(outage, now) }
+  ready = trial.start_what_fits()
+  while trial.wait_for_next() { _ = trial.start_what_fits() }
+  Plan { ready, steps: trial.steps, spans: trial.spans, holds }
+}
+
+fn under_way(outage: Outage, now: Time) -> List<Step> {
+  starting = outage.positions_where(it => it.state == :starting)
+  starting
+    .map(at => Step { at, begins: outage.units[at].since, ends: max(outage.units[at].due(), now) })
+    .sorted_by(it => it.begins)
+}
+
+// The copy that a plan is played through on.
+type Trial {
+  outage: Outage,
+  ahead: Lookahead,
+  queue: List<Size>,
+  time: Time,
+  steps: List<Step>,
+  spans: List<Span> = [],
+}
+
+fn Trial.start_what_fits(edit self) -> List<Size> {
+  var started = List<Size>()
+  for at in @queue {
+    if @outage.units[at].state != :off or not @outage.allows(:start, at) { continue }
+    if @ahead.crowded_out_by(at) is none and @outage.make(:start, at, @time) {
+      @ahead.note_start(at)
+      @steps.push(Step { at, begins: @time, ends: @outage.units[at].due() })
+      started.push(at)
     }
-
-    ends = max(time, next_due(trial) else return found)
-    found.spans.push(Span {
-      begins: time,
-      ends,
-      loads: trial.circuits.map(it => load_on(trial.units, it.id)),
-    })
-
-    time = ends
-    confirm_due(edit trial, time)
   }
+
+  started
+}
+
+// Returns false if there's nothing to wait for.
+fn Trial.wait_for_next(edit self) -> Bool {
+  ends = max(@time, next_due(@outage) else return false)
+  loads = @outage.circuits.map(it => load_on(@outage.units, it.id))
+  @spans.push(Span { begins: @time, ends, loads })
+  @time = ends
+  confirm_due(edit @outage, ends)
+  true
 }
 
 fn hold_on(at: Size, outage: Outage, ahead: Lookahead) -> Hold? {
+  if outage.units[at].is_running() { return none }
   missing = outage.positions_where(it => it.state != :on and outage.units[at].needs(it))
   if not missing.is_empty() { return :needs(missing) }
   if not outage.allows(:start, at) { return :no_room }

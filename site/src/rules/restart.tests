@@ -60,9 +60,7 @@ test "the guide brings everything back if any order would" (sketches: List<Sketc
   is_possible = some_order_works(outage)
   expect stranded(outage).is_empty() == is_possible
   loop {
-    for step in plan(outage, now).steps {
-      if step.begins == now { expect outage.make(:start, step.at, now) }
-    }
+    for at in plan(outage, now).ready { expect outage.make(:start, at, now) }
 
     now = next_due(outage) else break
     confirm_due(edit outage, now)

@@ -6,7 +6,7 @@ import ./outage { Move, Outage, Time }
 pub data Run { outage: Outage, began_at: Time, cut: Cut? = none }
 pub Run is Json
 
-pub type Event = move(Move, Size) | power_cut
+pub type Event = move(Move, Size) | power_cut | power_back
 
 // Returns false if the event was refused.
 pub fn Run.apply(edit self, event: Event, now: Time) -> Bool {
@@ -17,6 +17,7 @@ pub fn Run.apply(edit self, event: Event, now: Time) -> Bool {
   match event {
     :move(move, at) => return @outage.make(move, at, now)
     :power_cut if @cut is none => @cut = Cut { at: now }
+    :power_back => @outage.begin_restart()
     else => return false
   }
 

@@ -61,6 +61,7 @@ ul { margin: 0; padding: 0; list-style: none }
 .gauge { min-width: 3rem; height: 0.6rem; border-radius: 3px; background: #0c121d; overflow: hidden }
 .gauge div { height: 100%; background: var(--power); transition: width 0.4s }
 .gauge.alarming div { background: var(--red) }
+.breaker .gauge { position: absolute; inset: auto 0 0; height: 0.35rem; border-radius: 0 0 8px 8px }
 
 /* Each machine draws the cable from the one above it, and the spur that turns in to its own card. */
 .drop { position: relative; padding: 0.6rem 0 0 1.5rem }

@@ -1,4 +1,6 @@
 // Leads the shutdown, one machine at a time.
+import icons { Icon }
+import widgets/dialog
 import ../rules/outage { Outage }
 import ../rules/preview
 import ../rules/run { Run }
@@ -80,6 +82,7 @@ view AllDark() {
     <p class="muted">
       "You can close this page. This browser will remember what to restart when the power is back."
     </p>
+    <button class="primary large" on.click={state.report(:power_back)}>"The power is back"</button>
   </section>
 }
 
@@ -111,14 +114,28 @@ view LaterStep(outage: Outage, step: Step) {
 }
 
 view Mains(run: Run) {
-  <div class="row">
+  <div class="toolbar row">
     if run.cut is some(cut) {
       <span role="timer">
         "The power has been off for " <b>{words.stopwatch(state.now - cut.at)}</b>
       </span>
     } else {
       <span>"Battery times suppose that the power is cut now."</span>
-      <button class="end" on.click={state.report(:power_cut)}>"The power is cut"</button>
+      <button on.click={state.report(:power_cut)}>
+        <Icon name={icons.zap_off}/>"The power is cut"
+      </button>
+    }
+    if run.outage.units.any(it => it.is_running()) {
+      <button class="ghost" on.click={restart_early()}>"Restart early"</button>
     }
   </div>
+}
+
+action restart_early() {
+  skip if running
+
+  detail = "Do this only if the mains is on. The machines that are still running will stay on."
+  if await dialog.confirm("End the shutdown here?", detail: detail, accept: "Begin the restart") {
+    state.report(:power_back)
+  }
 }

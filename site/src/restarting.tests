@@ -1,0 +1,78 @@
+import test_tabs { css, role, wait }
+import ./app
+import ./pages { begin_with, restart_with, shut_down, start_up }
+import ./rules/fixtures { workshop }
+
+with test_tabs
+
+test "the restart list has what was on, with its times, and leaves out the spare" {
+  tab = restart_with(workshop())
+  tab.reload()
+  expect tab.texts(css(".steps .name")) == ["Switch", "Database", "App", "Camera"]
+  expect tab.texts(css(".steps .when")) == ["Now", "+1:00", "+5:00", "+8:00"]
+  start_up(tab, ["Switch", "Database", "App", "Camera"])
+  expect tab.is_visible("Everything on the list is up.") and tab.is_visible("4 of 4 back on")
+}
+
+test "a start isn't offered while another's surge fills the circuit, however long that takes" {
+  tab = restart_with(workshop())
+  start_up(tab, ["Switch"])
+  expect tab.is_visible("Starting it takes Main to 800 of 1,000 W.")
+  expect tab.is_visible("Start Camera early")
+  tab.click("Start Database")
+  wait(5m)
+  expect tab.texts(css(".breaker small")) == ["800 of 1,000 W"]
+  expect tab.texts(css(".battery small")) == ["Carrying 800 W", "Carrying 0 W"]
+  expect tab.texts(css(".steps small"))
+    == ["Waits for Database", "No room. Starting it takes Main to 1,100 of 1,000 W."]
+  expect tab.texts(css(".now h2")) == ["Database"] and tab.count(css(".steps button")) == 0
+}
+
+test "machines that fit together are offered together" {
+  var plant = workshop()
+  plant.circuits[0].limit = 1100
+  tab = restart_with(plant)
+  start_up(tab, ["Switch"])
+  tab.click("Start Camera")
+  tab.click("Start Database")
+  expect tab.texts(css(".breaker small")) == ["1,100 of 1,100 W"]
+}
+
+test "a start that would crowd another out asks first" {
+  var plant = workshop()
+  plant.circuits[0].limit = 850
+  plant.machines[2].start_watts = 200
+  plant.machines[3].start_watts = 100
+  tab = restart_with(plant)
+  start_up(tab, ["Switch"])
+  expect tab.is_visible("Leaves room for Database")
+  tab.click("Start Camera early")
+  expect tab.has_text(role(:dialog), "no room to start Database")
+  tab.click("Start it anyway")
+  tab.click("Camera is up")
+  expect tab.is_visible("2 machines can't be started.")
+}
+
+test "a machine that doesn't start holds up only what relies on it, and can be tried again" {
+  tab = restart_with(workshop())
+  start_up(tab, ["Switch"])
+  tab.click("Start Database")
+  tab.click("Database didn't start")
+  start_up(tab, ["Camera"])
+  expect tab.texts(css(".steps li")).last() == "Held App Waits for Database"
+  tab.click("Try Database again")
+  tab.click("Database is up")
+  expect tab.is_visible("Start App")
+}
+
+test "an early restart leaves on what never went off" {
+  tab = begin_with(workshop())
+  shut_down(tab, ["Camera"])
+  tab.click("Shut down App")
+  tab.click("Restart early")
+  tab.click("Begin the restart")
+  expect tab.count(css("small", text: "Never went off")) == 2
+  tab.click("App is off")
+  start_up(tab, ["App", "Camera"])
+  expect tab.is_visible("4 of 4 back on")
+}

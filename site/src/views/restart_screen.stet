@@ -1,0 +1,172 @@
+// Leads the restart, starting as many machines at once as the circuits have room for.
+import icons { Icon }
+import widgets/dialog
+import ../rules/outage { Outage, load_on }
+import ../rules/restart { Hold, Plan }
+import ../state
+import ./circuit_board { CircuitBoard }
+import ./steps { Progress }
+import ./words
+
+pub view Restart(outage: Outage) {
+  live plan = restart.plan(outage, state.now)
+  live listed = restart.listed(outage, @plan)
+  live current = @listed.filter(at => is_current(at, outage, @plan))
+  live back = @listed.count(at => outage.units[at].state == :on)
+
+  <div class="workspace">
+    <div class="guide stack" tabindex="-1">
+      for at in @current { <CurrentStep outage={outage} at={at}/> }
+      if @current.is_empty() { <Ending missing={@listed.size - @back}/> }
+      <section class="panel">
+        <h2>"Restart list"</h2>
+        <ol class="steps">
+          for at in @listed { <Entry outage={outage} plan={@plan} at={at}/> }
+        </ol>
+      </section>
+    </div>
+    <div class="stack">
+      <div class="toolbar row">
+        <span role="status"><b>"{@back} of {@listed.size}"</b>" back on"</span>
+      </div>
+      <CircuitBoard outage={outage}/>
+    </div>
+  </div>
+}
+
+// Whether a machine needs the technician now.
+fn is_current(at: Size, outage: Outage, plan: Plan) -> Bool {
+  match outage.units[at].state {
+    :stopping | :starting | :failed => true
+    :off => plan.ready.has(at)
+    :on => false
+  }
+}
+
+view CurrentStep(outage: Outage, at: Size) {
+  live unit = outage.units[at]
+  live name = @unit.machine.name
+
+  <section class="panel now">
+    <h2 class="headline">{@name}</h2>
+    match @unit.state {
+      :starting => {
+        <Progress unit={@unit}/>
+        <button class="primary large" on.click={state.report(:move(:confirm_on, at))}>
+          "{@name} is up"
+        </button>
+        <button
+          class="ghost small"
+          aria-label="{@name} didn't start"
+          on.click={state.report(:move(:give_up, at))}
+        >
+          "It didn't start, and is off again"
+        </button>
+      }
+      :stopping => {
+        <p class="muted">"It was still shutting down when the restart began."</p>
+        <button class="primary large" on.click={state.report(:move(:confirm_off, at))}>
+          "{@name} is off"
+        </button>
+        <button class="ghost small" on.click={state.report(:move(:resume, at))}>
+          "It didn't shut down"
+        </button>
+      }
+      else => {
+        <p class="muted">{surge(outage, at)}</p>
+        <button
+          class="primary large"
+          disabled={not outage.allows(:start, at)}
+          on.click={state.report(:move(:start, at))}
+        >
+          if @unit.state == :failed { "Try {@name} again" } else { "Start {@name}" }
+        </button>
+      }
+    }
+  </section>
+}
+
+fn surge(outage: Outage, at: Size) -> Text {
+  unit = outage.units[at]
+  circuit = outage.circuit_of(unit)
+  peak = load_on(outage.units, circuit.id) + unit.machine.start_watts
+  "Starting it takes {circuit.name} to {peak.with_commas()} of {words.watts(circuit.limit)}."
+}
+
+view Ending(missing: Int) {
+  <section class="panel now">
+    if missing == 0 {
+      <h2 class="headline">"Everything on the list is up."</h2>
+    } else {
+      <h2 class="headline">"{missing.with_noun("machine", "machines")} can't be started."</h2>
+      <p class="muted">
+        "The list says why. If a circuit's limit was entered wrongly, correct it on the diagram."
+      </p>
+    }
+  </section>
+}
+
+view Entry(outage: Outage, plan: Plan, at: Size) {
+  live unit = outage.units[at]
+  live name = @unit.machine.name
+
+  <li>
+    <span class="when">
+      if @unit.state == :on {
+        <span class="success"><Icon name={icons.check}/><span class="sr-only">"Up"</span></span>
+      } else if is_current(at, outage, plan) {
+        "Now"
+      } else if plan.step_for(at) is some(step) {
+        "+{words.stopwatch(step.begins - state.now)}"
+      } else {
+        <b class="danger">"Held"</b>
+      }
+    </span>
+    <div>
+      <b class="name">{@name}</b>
+      if plan.holds.get(at) is some(hold) {
+        <small class="muted">{explain(hold, outage, at)}</small>
+      }
+      if @unit.state == :on and @unit.went_dark is none {
+        <small class="muted">"Never went off"</small>
+      }
+    </div>
+    if outage.allows(:start, at) and not is_current(at, outage, plan) {
+      <button
+        class="small"
+        aria-label="Start {@name} early"
+        on.click={
+          if plan.holds.get(at) is some(:crowds_out(other)) {
+            start_despite(at, outage.units[other].machine.name)
+          } else {
+            state.report(:move(:start, at))
+          }
+        }
+      >
+        "Start"
+      </button>
+    }
+  </li>
+}
+
+fn explain(hold: Hold, outage: Outage, at: Size) -> Text {
+  match hold {
+    :needs(others) => "Waits for {words.few(outage.names(others))}"
+    :no_room => "No room. {surge(outage, at)}"
+    :crowds_out(other) => "Leaves room for {outage.units[other].machine.name}"
+  }
+}
+
+action start_despite(at: Size, crowded_out: Text) {
+  skip if running
+
+  detail = "It fits now, but then there would be no room to start {crowded_out}."
+  if await dialog.confirm(
+    "Start it early?",
+    detail: detail,
+    accept: "Start it anyway",
+    is_destructive: true,
+  ) {
+    state.report(:move(:start, at))
+  }
+}
