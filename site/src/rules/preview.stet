@@ -40,12 +40,12 @@ pub fn of(plant: Plant) -> Preview? {
 
 pub fn about_batteries(plan: shutdown.Plan) -> List<Finding> {
   var findings = List<Finding>()
-  for at, forecast in plan.forecasts {
+  for forecast in plan.forecasts {
     (name, percent) = (forecast.battery.name, forecast.percent_at(forecast.clear_at))
     match forecast.outlook() {
       :runs_out => findings.push(:runs_out(name))
       :tight => findings.push(:tight(name, percent))
-      :enough if plan.usual[at].is_weak() => findings.push(:rescued(name, percent))
+      :enough if plan.urgent.has(forecast.battery.id) => findings.push(:rescued(name, percent))
       :enough | :clear => {}
     }
   }

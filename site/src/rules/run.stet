@@ -2,8 +2,11 @@
 import json { Json }
 import ./charge { Cut }
 import ./outage { Move, Outage, Time }
+import ./plant { Id }
+import ./shutdown
 
-pub data Run { outage: Outage, began_at: Time, cut: Cut? = none }
+// `urgent` has the batteries that the shutdown has been favoring.
+pub data Run { outage: Outage, began_at: Time, cut: Cut? = none, urgent: List<Id> = [] }
 pub Run is Json
 
 pub type Event = move(Move, Size) | power_cut | power_back
@@ -15,7 +18,10 @@ pub fn Run.apply(edit self, event: Event, now: Time) -> Bool {
   claim every at, before in old @outage.units { @outage.units[at].machine == before.machine }
 
   match event {
-    :move(move, at) => return @outage.make(move, at, now)
+    :move(move, at) => {
+      if move == :stop { @urgent = @shutdown_plan(now).urgent }
+      return @outage.make(move, at, now)
+    }
     :power_cut if @cut is none => @cut = Cut { at: now }
     :power_back => @outage.begin_restart()
     else => return false
@@ -25,3 +31,7 @@ pub fn Run.apply(edit self, event: Event, now: Time) -> Bool {
 }
 
 pub fn Run.has_mains(self) -> Bool { @cut is none or @outage.phase == :restart }
+
+pub fn Run.shutdown_plan(self, now: Time) -> shutdown.Plan {
+  shutdown.plan(@outage, @cut, now, already_urgent: @urgent)
+}

@@ -2,7 +2,7 @@
 // A plan is only advice, since the Outage decides whether each step may be taken.
 import ./charge { Cut, Drain }
 import ./outage { Outage, Time }
-import ./plant { Battery }
+import ./plant { Battery, Id }
 
 // A battery is weak if its last machine would go dark with less than this left.
 pub const reserve_percent = 25
@@ -16,8 +16,14 @@ pub type Outlook = clear | enough | tight | runs_out
 // `clear_at` is when the battery's last machine goes dark.
 pub data Forecast { battery: Battery, drain: Drain, clear_at: Time, watts: Int }
 
-// `usual` has the forecasts for the usual order, to compare with.
-pub data Plan { steps: List<Step>, forecasts: List<Forecast>, usual: List<Forecast> }
+// `urgent` has the batteries whose machines go first, in order. `usual` has the forecasts for the
+// usual order, to compare with.
+pub data Plan {
+  steps: List<Step>,
+  urgent: List<Id>,
+  forecasts: List<Forecast>,
+  usual: List<Forecast>,
+}
 
 pub fn Forecast.spare_energy(self) -> Int { @drain.energy_at(@clear_at) }
 
@@ -48,47 +54,52 @@ fn risk(forecasts: [Forecast]) -> (Int, Int) {
   (forecasts.count(it => it.outlook() == :runs_out), forecasts.sum(it => it.shortfall()))
 }
 
-pub fn plan(outage: Outage, cut: Cut?, now: Time) -> Plan {
+// Batteries that an earlier plan found urgent stay so. Otherwise one would lose its place as soon
+// as it had shed a little load, and would end with less than had been promised.
+pub fn plan(outage: Outage, cut: Cut?, now: Time, already_urgent: [Id] = []) -> Plan {
   users = outage.units.map(unit => outage.positions_where(it => it.state == :on and it.needs(unit)))
   planner = Planner { outage, cut, now, users }
   usual_steps = planner.steps([])
-  var steps = planner.steps(planner.choose_urgent())
+  urgent = planner.choose_urgent(already_urgent)
+  var steps = planner.steps(urgent)
 
   // A machine that goes no sooner than it would have anyway wasn't brought forward.
   for edit step in steps {
     if usual_steps.any(it => it.at == step.at and it.begins <= step.begins) { step.sake_of = none }
   }
 
-  Plan { forecasts: planner.forecasts(steps), usual: planner.forecasts(usual_steps), steps }
+  Plan { forecasts: planner.forecasts(steps), usual: planner.forecasts(usual_steps), steps, urgent }
 }
 
 // `users` has, for each unit, those that are on and rely on it.
 type Planner { outage: read Outage, cut: Cut?, now: Time, users: List<List<Size>> }
 
-// Returns the batteries to empty first, in order. Bringing one forward delays the others, so this
-// goes on until each that has turned weak has been considered.
-fn Planner.choose_urgent(self) -> List<Battery> {
-  var urgent = List<Battery>(), considered = Set<Int>()
+// Bringing one battery forward delays the others, so this goes on until each that has turned weak
+// has been considered.
+fn Planner.choose_urgent(self, take urgent: List<Id>) -> List<Id> {
+  var considered = Set<Id>()
   loop {
     weak =
       @forecasts(@steps(urgent)).filter(it => it.is_weak() and not considered.has(it.battery.id))
     weakest = weak.min_by(it => it.seconds_left(@now) else 0) else return urgent
     considered.add(weakest.battery.id)
-    urgent = @with_best_place(urgent, weakest.battery)
+    urgent = @with_best_place(urgent, weakest.battery.id)
   }
 }
 
-// Tries the battery at each place in the list, and leaves it out if they'd all do more harm.
-fn Planner.with_best_place(self, urgent: [Battery], battery: Battery) -> List<Battery> {
-  var choices =
-    List.filled_by(urgent.size + 1, at => urgent[..at] + [battery] + urgent[at..]).reversed()
-  choices.push(urgent)
+// Tries the battery at each place in the list, and leaves it out if they'd all do more harm. The
+// first choice wins a tie, so a newcomer goes last, and one that has a place keeps it.
+fn Planner.with_best_place(self, urgent: [Id], battery: Id) -> List<Id> {
+  others = urgent.filter(it => it != battery)
+  var choices = List.filled_by(others.size + 1, at => others[..at] + [battery] + others[at..])
+  choices.reverse()
+  choices.insert(if urgent.has(battery) { 0 } else { choices.size }, urgent)
   choices.min_by(it => risk(@forecasts(@steps(it)))) else panic("there are at least two")
 }
 
 // The machines that are already shutting down come first, then those on each urgent battery, and
 // then the rest by their kind.
-fn Planner.steps(self, urgent: [Battery]) -> List<Step> {
+fn Planner.steps(self, urgent: [Id]) -> List<Step> {
   units = @outage.units
   var queue = Queue { free_at: @now }
   for at in @outage.positions_where(it => it.state == :stopping) {
@@ -96,7 +107,7 @@ fn Planner.steps(self, urgent: [Battery]) -> List<Step> {
   }
 
   waiting = @outage.positions_where(it => it.state == :on)
-  for battery in urgent {
+  for battery in urgent.filter_map(id => @outage.batteries.first_where(it => it.id == id)) {
     // Those that shed the most watts for each minute spent go first.
     own = waiting.filter(at => units[at].machine.battery == battery.id)
     for at in own.sorted_by(at => -60 * units[at].machine.watts / units[at].machine.stop_minutes) {

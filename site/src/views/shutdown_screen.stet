@@ -12,7 +12,7 @@ import ./steps { Progress }
 import ./words
 
 pub view Shutdown(run: Run) {
-  live plan = shutdown.plan(run.outage, run.cut, state.now)
+  live plan = run.shutdown_plan(state.now)
   live stopping = run.outage.positions_where(it => it.state == :stopping)
   live waiting = @plan.steps.filter(it => not @stopping.has(it.at))
   live later = @waiting.filter(it => it.at != @plan.steps[0].at)
