@@ -76,3 +76,20 @@ test "an early restart leaves on what never went off" {
   start_up(tab, ["App", "Camera"])
   expect tab.is_visible("4 of 4 back on")
 }
+
+test "correcting a limit frees a machine that had no room, and the plant keeps it" {
+  var plant = workshop()
+  plant.circuits[0].limit = 799
+  tab = restart_with(plant)
+  start_up(tab, ["Switch", "Camera"])
+  tab.click("Correct Main")
+  tab.type("Its real limit (W)", "150")
+  tab.click("Recalculate")
+  expect tab.is_visible("It's already carrying more than that.")
+  tab.type("Its real limit (W)", "1500")
+  tab.click("Recalculate")
+  expect tab.is_visible("Starting it takes Main to 900 of 1,500 W.")
+  tab.click("Abandon")
+  tab.click("Abandon it")
+  expect tab.texts(css(".breaker small")) == ["700 of 1,500 W"]
+}

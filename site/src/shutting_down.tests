@@ -82,3 +82,16 @@ test "abandoning an outage asks first" {
   tab.click("Abandon it")
   expect tab.is_visible("Begin the shutdown")
 }
+
+test "a battery's own reading brings its machine forward" {
+  var plant = workshop()
+  plant.batteries[1].health = 100
+  tab = begin_with(plant)
+  tab.click("The power is cut")
+  expect tab.texts(css(".now h2")) == ["App"]
+  tab.click("Correct Small")
+  tab.type("Charge on its display (%)", "30")
+  tab.click("Recalculate")
+  expect tab.texts(css(".now h2")) == ["Camera"]
+  expect tab.texts(css(".finding")) == ["Small is weak, and will finish with only 20%."]
+}

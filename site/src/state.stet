@@ -6,6 +6,7 @@ import ./rules/edits { Edit }
 import ./rules/example
 import ./rules/faults { SoundPlant }
 import ./rules/outage { Outage, Time }
+import ./rules/plant { Plant }
 import ./rules/run { Event, Run }
 
 data Saved { plant: SoundPlant, run: Run? = none }
@@ -53,6 +54,7 @@ pub fn undo_last() {
 
 // Returns why the change was refused, if it was.
 pub fn edit_plant(change: Edit) -> Text? {
+  if @current_run is not none { return "The plant can't be changed during an outage." }
   changed = edits.apply(@plant, change) catch fault { return fault.explain() }
   save(Saved { ..@slot.value, plant: changed })
   none
@@ -73,4 +75,9 @@ pub fn report(event: Event) -> ignorable Bool {
   true
 }
 
-pub fn end_run() { save(Saved { plant: @plant, run: none }) }
+// A limit that was corrected during the outage is kept for the next one.
+pub fn end_run() {
+  ended = @current_run else return
+  corrected = SoundPlant.of(Plant { ..@plant, circuits: ended.outage.circuits })
+  save(Saved { plant: corrected else @plant, run: none })
+}

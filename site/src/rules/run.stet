@@ -1,15 +1,15 @@
 // An outage as the technician reports it, from the roll call on.
 import json { Json }
-import ./charge { Cut }
+import ./charge { Cut, Reading }
 import ./outage { Move, Outage, Time }
-import ./plant { Id }
+import ./plant { Id, Percent, Watts }
 import ./shutdown
 
 // `urgent` has the batteries that the shutdown has been favoring.
 pub data Run { outage: Outage, began_at: Time, cut: Cut? = none, urgent: List<Id> = [] }
 pub Run is Json
 
-pub type Event = move(Move, Size) | power_cut | power_back
+pub type Event = move(Move, Size) | power_cut | power_back | reading(Id, Percent) | limit(Id, Watts)
 
 // Returns false if the event was refused.
 pub fn Run.apply(edit self, event: Event, now: Time) -> Bool {
@@ -24,6 +24,12 @@ pub fn Run.apply(edit self, event: Event, now: Time) -> Bool {
     }
     :power_cut if @cut is none => @cut = Cut { at: now }
     :power_back => @outage.begin_restart()
+    :reading(battery, percent) => if edit @cut is some(cut) {
+      cut.readings[battery] = Reading { percent, at: now }
+    } else {
+      return false
+    }
+    :limit(circuit, watts) => return @outage.set_limit(circuit, watts)
     else => return false
   }
 

@@ -3,6 +3,7 @@ import ../rules/run { Run }
 import ../rules/shutdown { Forecast }
 import ../state
 import ./board { Board, Gauge }
+import ./corrections { CorrectCharge }
 import ./steps
 import ./words
 
@@ -20,6 +21,9 @@ pub view BatteryBoard(run: Run, forecasts: [Forecast]) {
     view battery_body(battery) {
       if forecasts.first_where(it => it.battery.id == battery.id) is some(forecast) {
         <Charge forecast={forecast}/>
+      }
+      if not run.has_mains() {
+        <span class="corner"><CorrectCharge battery={battery}/></span>
       }
     }
     view machine_body(at) { <small>{steps.status(run.outage.units[at])}</small> }

@@ -2,6 +2,7 @@
 import ../rules/charge
 import ../rules/outage { Outage, load_on }
 import ./board { Board, Gauge }
+import ./corrections { CorrectLimit }
 import ./steps
 import ./words
 
@@ -11,6 +12,7 @@ pub view CircuitBoard(outage: Outage) {
       load = load_on(outage.units, circuit.id)
       <small>"{load.with_commas()} of {words.watts(circuit.limit)}"</small>
       <Gauge percent={load * 100 / circuit.limit} is_alarming={load > circuit.limit}/>
+      <CorrectLimit circuit={circuit}/>
     }
     view battery_body(battery) {
       <small>"Carrying {words.watts(charge.load(battery.id, outage))}"</small>

@@ -1,0 +1,58 @@
+// Lets the technician put right a figure in the middle of an outage, when the plant can't be
+// edited.
+import icons { Icon }
+import widgets/menus
+import ../rules/plant { Battery, Circuit, Percent, Watts }
+import ../state
+
+pub view CorrectCharge(battery: Battery) {
+  <Correction title="Correct {battery.name}"><ChargeForm battery={battery}/></Correction>
+}
+
+view ChargeForm(battery: Battery) {
+  var percent: Percent? = none
+
+  fn submit() {
+    state.report(:reading(battery.id, @percent else return))
+    menus.close_popover()
+  }
+
+  <form on.submit={submit()}>
+    <label>
+      "Charge on its display (%)"
+      <input required autofocus inputmode="numeric" value={edit @percent}/>
+    </label>
+    <button class="primary">"Recalculate"</button>
+  </form>
+}
+
+pub view CorrectLimit(circuit: Circuit) {
+  <Correction title="Correct {circuit.name}"><LimitForm circuit={circuit}/></Correction>
+}
+
+view LimitForm(circuit: Circuit) {
+  var limit: Watts? = none
+  var was_refused = false
+
+  fn submit() {
+    @was_refused = not state.report(:limit(circuit.id, @limit else return))
+    if not @was_refused { menus.close_popover() }
+  }
+
+  <form on.submit={submit()}>
+    <label>
+      "Its real limit (W)" <input required autofocus inputmode="numeric" value={edit @limit}/>
+    </label>
+    if @was_refused {
+      <p class="danger" role="alert">"It's already carrying more than that."</p>
+    }
+    <button class="primary">"Recalculate"</button>
+  </form>
+}
+
+view Correction(title: Str, children: view()) {
+  <menus.Popover class="ghost icon small" aria-label={title} data-tip={title} popup_label={title}>
+    view label() { <Icon name={icons.pencil}/> }
+    children()
+  </menus.Popover>
+}
