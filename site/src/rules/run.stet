@@ -5,11 +5,27 @@ import ./outage { Move, Outage, Time }
 import ./plant { Id, Percent, Watts }
 import ./shutdown
 
-// `urgent` has the batteries that the shutdown has been favoring.
-pub data Run { outage: Outage, began_at: Time, cut: Cut? = none, urgent: List<Id> = [] }
+// `urgent` has the batteries that the shutdown has been favoring. Once the restart is over,
+// `seen_on` has the machines that answered the second roll call.
+pub data Run {
+  outage: Outage,
+  began_at: Time,
+  cut: Cut? = none,
+  urgent: List<Id> = [],
+  seen_on: List<Id>? = none,
+}
+
 pub Run is Json
 
-pub type Event = move(Move, Size) | power_cut | power_back | reading(Id, Percent) | limit(Id, Watts)
+pub type Event =
+  | move(Move, Size)
+  | power_cut
+  | power_back
+  | reading(Id, Percent)
+  | limit(Id, Watts)
+  | compare
+  | seen(Id, Bool)
+  | back_to_restart
 
 // Returns false if the event was refused.
 pub fn Run.apply(edit self, event: Event, now: Time) -> Bool {
@@ -30,6 +46,13 @@ pub fn Run.apply(edit self, event: Event, now: Time) -> Bool {
       return false
     }
     :limit(circuit, watts) => return @outage.set_limit(circuit, watts)
+    :compare => @seen_on = @outage.units.filter(it => it.state == :on).map(it => it.machine.id)
+    :seen(machine, is_on) => {
+      var ids = (@seen_on else return false).filter(it => it != machine)
+      if is_on { ids.push(machine) }
+      @seen_on = ids
+    }
+    :back_to_restart => @seen_on = none
     else => return false
   }
 

@@ -28,6 +28,9 @@ pub view Restart(outage: Outage) {
     <div class="stack">
       <div class="toolbar row">
         <span role="status"><b>"{@back} of {@listed.size}"</b>" back on"</span>
+        if not @current.is_empty() and not outage.units.any(it => it.is_changing()) {
+          <button class="ghost" on.click={state.report(:compare)}>"Compare early"</button>
+        }
       </div>
       <CircuitBoard outage={outage}/>
     </div>
@@ -103,6 +106,7 @@ view Ending(missing: Int) {
         "The list says why. If a circuit's limit was entered wrongly, correct it on the diagram."
       </p>
     }
+    <button class="primary large" on.click={state.report(:compare)}>"Compare with before"</button>
   </section>
 }
 

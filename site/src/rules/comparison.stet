@@ -1,0 +1,27 @@
+// Compares what's running after an outage with what was running before it.
+import ./outage { Outage }
+import ./plant { Id }
+
+pub table Verdict | label: Str        | is_difference: Bool {
+  missing         | "Missing"         | true
+  unexpected      | "Shouldn't be on" | true
+  back            | "Running again"   | false
+  left_off        | "Left off"        | false
+}
+
+table verdict(was_on: Bool, is_on: Bool) -> Verdict {
+  true  | true  => :back
+  true  | false => :missing
+  false | true  => :unexpected
+  false | false => :left_off
+}
+
+// Returns a verdict for each unit, given the machines that the technician has seen running.
+pub fn verdicts(outage: Outage, seen_on: [Id]) -> List<Verdict> {
+  claim result.size == outage.units.size
+  claim every at, unit in outage.units {
+    result[at].is_difference == (unit.machine.is_on != seen_on.has(unit.machine.id))
+  }
+
+  outage.units.map(unit => verdict(unit.was_on(), seen_on.has(unit.machine.id)))
+}

@@ -1,0 +1,34 @@
+header { display: grid; grid-template-columns: 1fr auto 1fr; align-items: center; gap: 0.6rem; padding-block: 1rem }
+h1 { display: flex; align-items: center; gap: 0.6rem; margin: 0; font-size: 1.1rem }
+.buttons { display: flex; justify-content: end }
+
+.mark {
+  display: grid;
+  place-items: center;
+  width: 2rem;
+  height: 2rem;
+  border-radius: 8px;
+  background: #131c2b;
+  color: #ffc14d;
+}
+
+ol { display: flex; gap: 0.35rem; margin: 0; padding: 0; list-style: none }
+
+li {
+  width: 6.2rem;
+  margin: 0;
+  padding-bottom: 0.25rem;
+  border-bottom: 4px solid color-mix(in srgb, var(--foreground) 14%, transparent);
+  color: var(--muted-foreground);
+  font-size: 0.85rem;
+  text-align: center;
+}
+
+li.done, li[aria-current="step"] { border-color: var(--primary) }
+li[aria-current="step"] { color: var(--foreground); font-weight: 700 }
+
+@media (max-width: 56rem) {
+  header { grid-template-columns: 1fr auto }
+  ol { grid-area: 2 / 1 / 3 / 3 }
+  li { flex: 1; width: auto }
+}
