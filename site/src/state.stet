@@ -2,12 +2,16 @@
 import json { Json }
 import storage
 import extra/undo
+import ./rules/charge { Cut }
 import ./rules/edits { Edit }
 import ./rules/example
 import ./rules/faults { SoundPlant }
 import ./rules/outage { Outage, Time }
 import ./rules/plant { Plant }
+import ./rules/rehearsal
 import ./rules/run { Event, Run }
+
+pub const rehearsal_speed = 40
 
 data Saved { plant: SoundPlant, run: Run? = none }
 Saved is Json
@@ -22,10 +26,12 @@ live slot = storage.slot(
 
 var history = undo.History<Saved>.new(max_steps: 100)
 var clock = read_clock()
+pub var is_playing = false
 
 pub live plant = @slot.value.plant
 pub live current_run = @slot.value.run
-pub live now = @clock
+pub live is_rehearsal = @current_run?.rehearsal_time is not none
+pub live now = @current_run?.rehearsal_time else @clock
 pub live is_unreadable = @slot.is_unreadable
 pub live can_undo = @history.can_undo()
 
@@ -40,6 +46,19 @@ task tick {
   }
 }
 
+task play_rehearsal {
+  run while @is_playing and @is_rehearsal
+
+  loop {
+    await sleep(250ms)
+    var played = copy (@current_run else return)
+    rehearsal.advance(edit played, rehearsal_speed / 4)
+    if played != @current_run { @slot.set(Saved { plant: @plant, run: played }) }
+  }
+}
+
+pub fn toggle_playing() { @is_playing = not @is_playing }
+
 // Saves a change, as one step for Undo.
 fn save(saved: Saved) {
   if saved == @slot.value { return }
@@ -48,6 +67,7 @@ fn save(saved: Saved) {
 }
 
 pub fn undo_last() {
+  @is_playing = false
   var saved = copy @slot.value
   if @history.undo(edit saved) { @slot.set(saved) }
 }
@@ -63,7 +83,15 @@ pub fn edit_plant(change: Edit) -> Text? {
 pub fn begin_run() {
   @clock = read_clock()
   outage = Outage.begin(@plant, @clock) else return
-  save(Saved { plant: @plant, run: Run { outage, began_at: @clock } })
+  save(Saved { plant: @plant, run: Run { outage } })
+}
+
+// A rehearsal supposes the worst, which is that the power is cut before anything is off.
+pub fn begin_rehearsal() {
+  at = read_clock()
+  outage = Outage.begin(@plant, at) else return
+  save(Saved { plant: @plant, run: Run { outage, cut: Cut { at }, rehearsal_time: at } })
+  @is_playing = true
 }
 
 // Returns false if the event was refused.
@@ -75,9 +103,9 @@ pub fn report(event: Event) -> ignorable Bool {
   true
 }
 
-// A limit that was corrected during the outage is kept for the next one.
+// A limit that was corrected during a real outage is kept for the next one.
 pub fn end_run() {
   ended = @current_run else return
   corrected = SoundPlant.of(Plant { ..@plant, circuits: ended.outage.circuits })
-  save(Saved { plant: corrected else @plant, run: none })
+  save(Saved { plant: if @is_rehearsal { @plant } else { corrected else @plant }, run: none })
 }

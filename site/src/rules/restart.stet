@@ -86,7 +86,7 @@ fn hold_on(at: Size, outage: Outage, ahead: Lookahead) -> Hold? {
   :crowds_out(try ahead.crowded_out_by(at))
 }
 
-fn next_due(outage: Outage) -> Time? {
+pub fn next_due(outage: Outage) -> Time? {
   outage.positions_where(it => it.is_changing()).map(at => outage.units[at].due()).min()
 }
 

@@ -6,13 +6,13 @@ import ./plant { Id, Percent, Watts }
 import ./shutdown
 
 // `urgent` has the batteries that the shutdown has been favoring. Once the restart is over,
-// `seen_on` has the machines that answered the second roll call.
+// `seen_on` has the machines that answered the second roll call. A rehearsal has its own clock.
 pub data Run {
   outage: Outage,
-  began_at: Time,
   cut: Cut? = none,
   urgent: List<Id> = [],
   seen_on: List<Id>? = none,
+  rehearsal_time: Time? = none,
 }
 
 pub Run is Json

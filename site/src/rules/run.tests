@@ -5,7 +5,7 @@ import ./plant { Plant }
 // Returns the energy that the first plan said each battery would end with, and what it does end
 // with.
 fn promised_and_actual(plant: Plant) -> (List<Int>, List<Int>) {
-  var run = Run { outage: begun(plant), began_at: 0, cut: Cut { at: 0 } }, now = 0
+  var run = Run { outage: begun(plant), cut: Cut { at: 0 } }, now = 0
   promised = run.shutdown_plan(0).forecasts.map(it => it.spare_energy())
   while run.shutdown_plan(now).steps.first() is some(step) {
     expect run.apply(:move(:stop, step.at), now)

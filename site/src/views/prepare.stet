@@ -1,4 +1,5 @@
 // The first screen: the plant, its roll call, and what to expect of a shutdown.
+import icons { Icon }
 import ../rules/outage
 import ../rules/plant { Plant }
 import ../rules/preview { Preview }
@@ -53,5 +54,8 @@ view Readiness(plant: Plant) {
       </p>
     }
     <button class="primary large" on.click={state.begin_run()}>"Begin the shutdown"</button>
+    <button class="large" on.click={state.begin_rehearsal()}>
+      <Icon name={icons.play}/>"Watch a rehearsal"
+    </button>
   }
 }

@@ -27,6 +27,18 @@ li {
 li.done, li[aria-current="step"] { border-color: var(--primary) }
 li[aria-current="step"] { color: var(--foreground); font-weight: 700 }
 
+aside {
+  margin-bottom: 1rem;
+  padding: 0.5rem 0.6rem 0.5rem 2.4rem;
+  border-radius: 10px;
+  background:
+    repeating-linear-gradient(135deg, #131c2b 0 7px, #ffc14d 0 14px) 0 0 / 1.5rem 100% no-repeat,
+    light-dark(#ffe3a3, #45350f);
+}
+
+aside p { margin: 0 auto 0 0 }
+aside button { background: var(--card) }
+
 @media (max-width: 56rem) {
   header { grid-template-columns: 1fr auto }
   ol { grid-area: 2 / 1 / 3 / 3 }

@@ -35,11 +35,26 @@ pub view TopBar() {
       >
         <Icon name={icons.undo_2}/><span class="wide-only">"Undo"</span>
       </button>
-      if @current != :prepare {
+      if @current != :prepare and not state.is_rehearsal {
         <button class="ghost" on.click={abandon()}>"Abandon"</button>
       }
     </div>
   </header>
+  if state.is_rehearsal { <RehearsalBar/> }
+}
+
+view RehearsalBar() {
+  <aside class="row" aria-label="Rehearsal">
+    <p>
+      <b>"This is a rehearsal, at {state.rehearsal_speed} times real speed."</b>
+      " Leave the real machines alone."
+    </p>
+    <button class="small" on.click={state.toggle_playing()}>
+      <Icon name={if state.is_playing { icons.pause } else { icons.play }}/>
+      if state.is_playing { "Pause" } else { "Play" }
+    </button>
+    <button class="small" on.click={state.end_run()}>"End the rehearsal"</button>
+  </aside>
 }
 
 fn stage_of(current_run: Run?) -> Stage {

@@ -1,0 +1,39 @@
+import test_tabs { becomes_true, css, open_tab, role, wait }
+import ./app
+import ./pages { open_with }
+import ./rules/fixtures { workshop }
+
+with test_tabs
+
+test "a rehearsal plays the example down and up, and its weak battery ends as promised" {
+  tab = open_tab("/")
+  expect tab.has_text(css(".finding"), "it finishes with 63%.")
+  tab.click("Watch a rehearsal")
+  wait(1m)
+  expect tab.texts(role(:timer)) == ["The power has been off for 18:00"]
+  expect tab.texts(css(".charge")).last() == "63% now"
+  tab.click("The power is back")
+  expect becomes_true(1m, () => tab.is_visible("11 of 11 back on"))
+  tab.click("Compare with before")
+  expect tab.is_visible("The plant is as you left it.")
+}
+
+test "a paused rehearsal stands still, and is still a rehearsal after a reload" {
+  tab = open_with(workshop())
+  tab.click("Watch a rehearsal")
+  wait(1100ms)
+  tab.click("Pause")
+  wait(5s)
+  tab.reload()
+  expect tab.texts(role(:timer)) == ["The power has been off for 0:40"] and tab.is_visible("Play")
+}
+
+test "a real shutdown after a rehearsal doesn't play by itself" {
+  tab = open_with(workshop())
+  tab.click("Watch a rehearsal")
+  wait(3s)
+  tab.click("End the rehearsal")
+  tab.click("Begin the shutdown")
+  wait(20s)
+  expect tab.is_visible("Step 1 of 4") and tab.is_visible("Mains on")
+}

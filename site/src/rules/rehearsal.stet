@@ -1,0 +1,27 @@
+// Plays the part of a technician who follows the guide, and whose machines all keep to their times.
+import ./outage { Time }
+import ./restart
+import ./run { Run }
+
+// Takes a rehearsal on by a few seconds. Its clock stands still while there's nothing to wait for.
+pub fn advance(edit run: Run, seconds: Int) {
+  // A real outage is never played for the technician.
+  claim if (old run).rehearsal_time is none { identical(run, old run) }
+
+  now = run.rehearsal_time else return
+  begin_next(edit run, now)
+  later = min(now + seconds, restart.next_due(run.outage) else return)
+  run.rehearsal_time = later
+  restart.confirm_due(edit run.outage, later)
+  begin_next(edit run, later)
+}
+
+fn begin_next(edit run: Run, now: Time) {
+  if run.seen_on is not none { return }
+  if run.outage.phase == :restart {
+    for at in restart.plan(run.outage, now).ready { _ = run.apply(:move(:start, at), now) }
+  } else if not run.outage.units.any(it => it.is_changing()) {
+    next = run.shutdown_plan(now).steps.first()?.at else return
+    _ = run.apply(:move(:stop, next), now)
+  }
+}
