@@ -93,3 +93,10 @@ test "correcting a limit frees a machine that had no room, and the plant keeps i
   tab.click("Abandon it")
   expect tab.texts(css(".breaker small")) == ["700 of 1,500 W"]
 }
+
+test "the chart shows the load rising in steps under the limit" {
+  tab = restart_with(workshop())
+  expect tab.texts(css("figcaption")) == ["Main, at most 900 W"]
+  expect tab.attribute(css(".curve"), "points") == "0,90 10,90 10,20 50,20 50,20 80,20 80,10 100,10"
+  expect tab.attribute(css("line.dashed"), "y1") == "0"
+}

@@ -95,3 +95,14 @@ test "a battery's own reading brings its machine forward" {
   expect tab.texts(css(".now h2")) == ["Camera"]
   expect tab.texts(css(".finding")) == ["Small is weak, and will finish with only 20%."]
 }
+
+test "the charts show each battery's charge, and where the usual order would have emptied one" {
+  tab = begin_with(workshop())
+
+  // The whole width is seven minutes. Big's machines go dark after three, six and seven.
+  expect tab.attribute(css("figure:first-child .curve"), "points") == "0,0 42,10 85,17 100,18"
+
+  // The camera goes dark after one minute. Left for six, it would have emptied Small after five.
+  expect tab.attribute(css("figure:last-child .curve"), "points") == "0,0 14,20 100,20"
+  expect tab.attribute(css("polyline.dashed"), "points") == "0,0 71,100 85,100 100,100"
+}

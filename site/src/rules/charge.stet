@@ -41,6 +41,23 @@ pub fn Drain.energy_at(self, time: Time) -> Int {
   @energy - @loads.sum(load => load.used(@from, time))
 }
 
+// The times up to `end` between which the charge falls in a straight line.
+pub fn Drain.turning_points(self, end: Time) -> List<Time> {
+  changes = @loads.map(it => it.until).filter(it => @from < it < end).sorted() + [end]
+  var times: List<Time> = [@from], previous = @from
+  for time in changes {
+    (before, after) = (@energy_at(previous), @energy_at(time))
+    if after < 0 < before {
+      times.push(previous + (time - previous) * before / (before - after))
+    }
+
+    times.push(time)
+    previous = time
+  }
+
+  times
+}
+
 fn Load.used(self, from: Time, to: Time) -> Int {
   claim result >= 0
 

@@ -4,6 +4,7 @@ import widgets/dialog
 import ../rules/outage { Outage, load_on }
 import ../rules/restart { Hold, Plan }
 import ../state
+import ./charts { LoadCharts }
 import ./circuit_board { CircuitBoard }
 import ./steps { Progress }
 import ./words
@@ -33,6 +34,7 @@ pub view Restart(outage: Outage) {
         }
       </div>
       <CircuitBoard outage={outage}/>
+      <LoadCharts circuits={outage.circuits} spans={@plan.spans}/>
     </div>
   </div>
 }

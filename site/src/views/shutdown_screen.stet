@@ -7,6 +7,7 @@ import ../rules/run { Run }
 import ../rules/shutdown { Step }
 import ../state
 import ./battery_board { BatteryBoard }
+import ./charts { ChargeCharts }
 import ./findings { Findings }
 import ./steps { Progress }
 import ./words
@@ -38,6 +39,9 @@ pub view Shutdown(run: Run) {
     <div class="stack">
       <Mains run={run}/>
       <BatteryBoard run={run} forecasts={@plan.forecasts}/>
+      if not @plan.steps.is_empty() {
+        <ChargeCharts plan={@plan} from={run.cut?.at else state.now} now={state.now}/>
+      }
     </div>
   </div>
 }
