@@ -8,7 +8,7 @@ import extra/data_table
 import widgets/dialog
 import ../rules/comparison { Verdict }
 import ../rules/outage { Outage, Time, Unit }
-import ../rules/plant { Id }
+import ../rules/plant { Id, max_machines }
 import ../state
 
 pub data Line {
@@ -70,6 +70,7 @@ pub view Compare(outage: Outage, seen_on: [Id]) {
 }
 
 view Lines(lines: List<Line>) {
+  var query = data_table.Query { page_size: max_machines }
   live columns = [
     data_table.column("name", "Machine"),
     data_table.column("before", "Before"),
@@ -78,9 +79,10 @@ view Lines(lines: List<Line>) {
     data_table.column("went_dark", "Went dark", sortable: false),
     data_table.column("came_back", "Came back", sortable: false),
   ]
-  live table = data_table.table(lines, line => "{line.id}", @columns, is_paged: false)
+  live table =
+    data_table.table(lines, line => "{line.id}", @columns, query: @query, on.query: @query = value)
 
-  <data_table.Table table={@table} label="Before and after" style.max-height="80vh">
+  <data_table.Table table={@table} label="Before and after">
     view cell(line, field) {
       match field {
         "is_on" => <input
