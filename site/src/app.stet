@@ -1,5 +1,6 @@
 // A guide to shutting a factory's servers down for a power cut, and to bringing them back.
 import widgets/dialog
+import widgets/toasts
 import widgets/tooltips
 import ./rules/run { Run }
 import ./state
@@ -27,6 +28,7 @@ view Page() {
     </main>
     <Editor/>
     <dialog.ConfirmDialog/>
+    <toasts.ToastList/>
     <tooltips.Tooltips/>
   </div>
 }

@@ -49,7 +49,7 @@ pub data Machine {
 } where watts <= start_watts
 
 pub data Plant { circuits: List<Circuit>, batteries: List<Battery>, machines: List<Machine> }
-pub Plant is Json
+pub Plant is Json { is_saved = true }
 
 pub fn Plant.empty() -> Plant { Plant { circuits: [], batteries: [], machines: [] } }
 

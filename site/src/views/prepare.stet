@@ -1,11 +1,13 @@
 // The first screen: the plant, its roll call, and what to expect of a shutdown.
 import icons { Icon }
+import ../rules/example
 import ../rules/outage
 import ../rules/plant { Plant }
 import ../rules/preview { Preview }
 import ../state
 import ./findings { Findings }
 import ./plant_board { AddButtons, PlantBoard }
+import ./plant_menu
 
 pub view Prepare(plant: Plant) {
   <div class="workspace">
@@ -17,6 +19,14 @@ pub view Prepare(plant: Plant) {
         "switching them off, watches each battery, and brings the same ones back."
       </p>
       <Readiness plant={plant}/>
+      if plant == example.press_shop() {
+        <p class="muted">
+          "This press shop is an example. "
+          <button class="link" on.click={plant_menu.offer(Plant.empty(), "an empty one")}>
+            "Enter your own plant"
+          </button>
+        </p>
+      }
     </section>
     <div class="stack">
       <div class="row"><AddButtons plant={plant}/></div>

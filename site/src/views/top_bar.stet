@@ -3,6 +3,7 @@ import icons { Icon }
 import widgets/dialog
 import ../rules/run { Run }
 import ../state
+import ./plant_menu { PlantMenu }
 
 table Stage | label: Str {
   prepare   | "Prepare"
@@ -35,7 +36,9 @@ pub view TopBar() {
       >
         <Icon name={icons.undo_2}/><span class="wide-only">"Undo"</span>
       </button>
-      if @current != :prepare and not state.is_rehearsal {
+      if @current == :prepare {
+        <PlantMenu/>
+      } else if not state.is_rehearsal {
         <button class="ghost" on.click={abandon()}>"Abandon"</button>
       }
     </div>

@@ -1,0 +1,53 @@
+import json
+import test_tabs { BrowserTab, css, open_tab, role }
+import ./app
+import ./pages { open_with }
+import ./rules/fixtures { workshop }
+
+with test_tabs
+
+fn open_file(tab: BrowserTab, text: Str) {
+  tab.add_file("plant.json", "application/json", text.bytes)
+  tab.type(css("input[type=file]"), "plant.json")
+}
+
+test "a plant is carried to another browser in a file" {
+  desk = open_with(workshop())
+  desk.click("More")
+  desk.click("Save the plant to a file")
+  tablet = open_tab("/", browser: "tablet")
+  open_file(tablet, desk.downloads()[0].text())
+  expect tablet.texts(css(".figures dd")) == ["4 of 5", "7 min", "10 min"]
+}
+
+test "a file that's damaged or unsound leaves the plant alone" {
+  tab = open_tab("/")
+  open_file(tab, "[1, 2")
+  expect tab.is_visible("That file isn't a plant that was saved here.")
+  var plant = workshop()
+  plant.machines[0].switch = 3
+  open_file(tab, json.encode(plant))
+  expect tab.has_text(css(".toast"), "Switch → Camera → Switch")
+  expect tab.count(css(".machine")) == 12
+}
+
+test "the example is cleared at once, but one's own plant only after a question" {
+  tab = open_with(workshop())
+  tab.click("More")
+  tab.click("Load the example")
+  tab.click("Replace it")
+  tab.click("Enter your own plant")
+  expect tab.is_visible("No machine is running yet, so there's nothing to shut down.")
+}
+
+test "a saved outage that breaks a rule isn't trusted" {
+  tab = open_with(workshop())
+  tab.click("Begin the shutdown")
+  saved = tab.stored(:unsent, "power-down") else panic("it was saved")
+
+  // The first state is the switch's, which everything else still relies on.
+  (before, after) = saved.cut_text(`"state":"on"`)
+  tab.store(:unsent, "power-down", before + `"state":"off"` + (after else panic("one is on")))
+  tab.reload()
+  expect tab.has_text(role(:alert), "couldn't be read")
+}
