@@ -61,3 +61,9 @@ button.large { height: auto; min-height: 3rem; padding-block: 0.5rem; font-size:
 @media (max-width: 56rem) {
   .workspace { grid-template-columns: minmax(0, 1fr) }
 }
+
+@media print {
+  html, body { background: none }
+  .workspace { display: block }
+  .screen-only, .toolbar { display: none }
+}

@@ -23,7 +23,7 @@ test "trouble that no order can avoid is reported beforehand" {
   expect open_with(plant).texts(css(".finding")) == [
     "Small won't last until its machines are off.",
     "Main is 50 W over its limit already.",
-    "The circuits' limits leave no room to restart App and Database.",
+    "The circuits' limits leave no room to restart Database and App.",
   ]
 }
 
@@ -34,4 +34,22 @@ test "a roll call that contradicts itself is pointed out" {
     role(:alert),
     "Database is ticked as running, but it relies on Switch, which isn't.",
   )
+}
+
+test "the table has what was entered for each machine" {
+  tab = open_with(workshop())
+  tab.click("Machines")
+  expect tab.count(css("tbody tr")) == 5
+  expect tab.texts(css("tbody tr:nth-child(3) > *"))
+    == ["App", "", "Big", "Switch", "Database", "200", ""]
+}
+
+test "the checklist has both orders, and marks a machine that there's no room for" {
+  var plant = workshop()
+  plant.machines[2].start_watts = 900
+  tab = open_with(plant)
+  tab.click("Checklist")
+  expect tab.texts(css(".lists > :first-child li")) == ["Camera", "App", "Database", "Switch"]
+  expect tab.texts(css(".lists > :last-child li"))
+    == ["Switch", "Database", "Camera", "App (no room, don't start)"]
 }

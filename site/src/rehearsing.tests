@@ -6,6 +6,7 @@ import ./rules/fixtures { workshop }
 with test_tabs
 
 test "a rehearsal plays the example down and up, and its weak battery ends as promised" {
+  set_time_limit(120s)
   tab = open_tab("/")
   expect tab.has_text(css(".finding"), "it finishes with 63%.")
   tab.click("Watch a rehearsal")

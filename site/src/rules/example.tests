@@ -1,5 +1,5 @@
 import ./faults
-import ./fixtures { begun }
+import ./fixtures { begun, dark }
 import ./restart
 import ./shutdown
 
@@ -8,5 +8,5 @@ test "the example shows a battery that's saved by bringing its machines forward"
   found = shutdown.plan(begun(press_shop()), none, 0)
   expect found.usual.map(it => it.outlook()) == [:enough, :enough, :runs_out]
   expect found.forecasts.all(it => it.outlook() == :enough)
-  expect restart.stranded(begun(press_shop())).is_empty()
+  expect restart.stranded(dark(press_shop())).is_empty()
 }

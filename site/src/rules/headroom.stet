@@ -10,14 +10,13 @@ pub type Lookahead {
   demands: List<Demand>,
   room: Map<Id, Int>,
   wanted: List<Size>,
-  pub readonly stranded: List<Size> = [],
 }
 
 // `surge` is how much more than `watts` the machine draws as it starts.
 type Demand { circuit: Id, watts: Int, surge: Int }
 
 // Of the machines that were on, those at `down` have to be started. If no order fits them all, some
-// are `stranded`, so that there's an order for the rest.
+// are left stranded, so that there's an order for the rest.
 pub fn Lookahead.new(outage: Outage, down: [Size]) -> Lookahead {
   var room = Map.of(outage.circuits, it => (it.id, Int(it.limit)))
   for unit in outage.units {
@@ -35,7 +34,7 @@ pub fn Lookahead.new(outage: Outage, down: [Size]) -> Lookahead {
     wanted: down,
   }
 
-  while ahead.worst_misfit(ahead.wanted, ahead.room) is some(at) { ahead.strand(at) }
+  while ahead.worst_misfit(ahead.wanted, copy ahead.room) is some(at) { ahead.strand(at) }
   ahead
 }
 
@@ -62,7 +61,6 @@ fn Lookahead.strand(edit self, at: Size) {
   if not @wanted.has(at) { return }
   @wanted.retain(it => it != at)
   @room[@demands[at].circuit] += @demands[at].watts
-  @stranded.push(at)
   for user in copy @users[at] { @strand(user) }
 }
 

@@ -11,31 +11,44 @@ pub type Finding =
   | overloaded(circuit: Text, excess: Int)
   | stranded(machines: List<Text>)
 
-pub data Preview { shutdown_minutes: Int, restart_minutes: Int, findings: List<Finding> }
+// Those that are `stranded` are at the end of the restart order, since there's no room to start
+// them.
+pub data Preview {
+  shutdown_order: List<Text>,
+  shutdown_minutes: Int,
+  restart_order: List<Text>,
+  restart_minutes: Int,
+  stranded: List<Text>,
+  findings: List<Finding>,
+}
 
 // Returns none if the roll call contradicts itself.
 pub fn of(plant: Plant) -> Preview? {
   var outage = try Outage.begin(plant, 0)
   down = shutdown.plan(outage, none, 0)
-  var findings = about_batteries(down)
-  for circuit in plant.circuits {
-    excess = plant.circuit_load(circuit.id) - circuit.limit
-    if excess > 0 { findings.push(:overloaded(circuit.name, excess)) }
-  }
-
-  stranded = restart.stranded(outage)
-  if not stranded.is_empty() { findings.push(:stranded(outage.names(stranded))) }
-
   for step in down.steps {
     _ = outage.make(:stop, step.at, 0) and outage.make(:confirm_off, step.at, 0)
   }
 
   outage.begin_restart()
+  up = restart.plan(outage, 0)
+  listed = restart.listed(outage, up)
+  stranded = outage.names(listed.filter(at => up.step_for(at) is none))
+  var findings = about_batteries(down) + about_circuits(plant)
+  if not stranded.is_empty() { findings.push(:stranded(stranded)) }
   Preview {
+    shutdown_order: outage.names(down.steps.map(it => it.at)),
     shutdown_minutes: (down.steps.last()?.ends else 0) / 60,
-    restart_minutes: (restart.plan(outage, 0).spans.last()?.ends else 0) / 60,
+    restart_order: outage.names(listed),
+    restart_minutes: (up.spans.last()?.ends else 0) / 60,
+    stranded,
     findings,
   }
+}
+
+fn about_circuits(plant: Plant) -> List<Finding> {
+  overloaded = plant.circuits.filter(it => plant.circuit_load(it.id) > it.limit)
+  overloaded.map(it => Finding.overloaded(it.name, plant.circuit_load(it.id) - it.limit))
 }
 
 pub fn about_batteries(plan: shutdown.Plan) -> List<Finding> {

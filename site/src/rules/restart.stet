@@ -16,11 +16,6 @@ pub data Plan { ready: List<Size>, steps: List<Step>, spans: List<Span>, holds: 
 
 pub fn Plan.step_for(self, at: Size) -> Step? { @steps.first_where(it => it.at == at) }
 
-// The machines that a restart from complete darkness would have no room for.
-pub fn stranded(outage: Outage) -> List<Size> {
-  Lookahead(outage, outage.positions_where(it => it.was_on())).stranded
-}
-
 pub fn plan(outage: Outage, now: Time) -> Plan {
   down = outage.positions_where(it => it.was_on() and it.state is not :on | :starting)
   ahead = Lookahead(outage, down)

@@ -11,6 +11,11 @@ fn summary(outage: Outage, now: Time) -> List<Text> {
   plan(outage, now).steps.map(it => "{outage.units[it.at].machine.name} {it.begins}-{it.ends}")
 }
 
+pub fn stranded(outage: Outage) -> List<Size> {
+  found = plan(outage, 0)
+  outage.positions_where(it => it.was_on()).filter(at => found.step_for(at) is none)
+}
+
 test "starts are staggered to fit the circuit" {
   outage = dark(workshop())
   expect summary(outage, 0) == ["Switch 0-60", "Database 60-300", "App 300-480", "Camera 480-600"]
@@ -34,7 +39,7 @@ test "a machine that fits is held if it would leave no room for a larger surge" 
 
 test "a machine that can never fit stays on the list, with what relies on it" {
   outage = dark(with_limit(799))
-  expect stranded(begun(with_limit(799))).sorted() == [1, 2]
+  expect stranded(outage) == [1, 2]
   expect summary(outage, 0) == ["Switch 0-60", "Camera 60-180"]
   expect listed(outage, plan(outage, 0)) == [0, 3, 1, 2]
 }

@@ -1,17 +1,20 @@
 // The first screen: the plant, its roll call, and what to expect of a shutdown.
 import icons { Icon }
+import widgets/tabs
 import ../rules/example
 import ../rules/outage
 import ../rules/plant { Plant }
-import ../rules/preview { Preview }
+import ../rules/preview
 import ../state
+import ./checklist { Checklist }
 import ./findings { Findings }
+import ./machine_table { MachineTable }
 import ./plant_board { AddButtons, PlantBoard }
 import ./plant_menu
 
 pub view Prepare(plant: Plant) {
   <div class="workspace">
-    <section class="panel">
+    <section class="panel screen-only">
       <p class="eyebrow">"Before the power is cut"</p>
       <h2 class="headline">"Go dark in the right order. Come back as you were."</h2>
       <p class="muted">
@@ -28,16 +31,42 @@ pub view Prepare(plant: Plant) {
         </p>
       }
     </section>
-    <div class="stack">
+    <Sheets plant={plant}/>
+  </div>
+}
+
+table Sheet | label: Str {
+  diagram   | "Diagram"
+  machines  | "Machines"
+  checklist | "Checklist"
+}
+
+view Sheets(plant: Plant) {
+  var sheet = Sheet.diagram
+
+  <div class="stack">
+    <div class="toolbar row">
+      <tabs.Tabs
+        id="sheets"
+        aria-label="Views of the plant"
+        items={Sheet.all}
+        selected={@sheet}
+        on.select={@sheet = value}
+      >
+        view label(item) { {item.label} }
+      </tabs.Tabs>
       <div class="row"><AddButtons plant={plant}/></div>
-      if plant.circuits.is_empty() {
-        <p class="empty">
+    </div>
+    <tabs.Panel id="sheets">
+      match @sheet {
+        :diagram if plant.circuits.is_empty() => <p class="panel empty">
           "Follow the cables from the wall. Add a circuit, then its batteries, then their machines."
         </p>
-      } else {
-        <PlantBoard plant={plant}/>
+        :diagram => <PlantBoard plant={plant}/>
+        :machines => <MachineTable plant={plant}/>
+        :checklist => <Checklist plant={plant}/>
       }
-    </div>
+    </tabs.Panel>
   </div>
 }
 
