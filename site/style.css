@@ -12,15 +12,17 @@ html, body { background: var(--paper); font-variant-numeric: tabular-nums }
 /* Each screen has its guidance on the left, and the plant on the right. */
 .workspace {
   display: grid;
-  grid-template-columns: minmax(21rem, 25rem) minmax(0, 1fr);
+  grid-template-columns: 23.5rem minmax(0, 1fr);
   gap: 1.25rem;
   align-items: start;
 }
 
 .toolbar { min-height: 2.25rem }
 .toolbar > :first-child { margin-inline-end: auto }
+.toolbar button:not([role="tab"]) { border: 1px solid var(--border); background: var(--card) }
 
 .panel {
+  --background: var(--card);
   display: grid;
   grid-template-columns: minmax(0, 1fr);
   gap: 0.8rem;
@@ -43,7 +45,7 @@ html, body { background: var(--paper); font-variant-numeric: tabular-nums }
   text-transform: uppercase;
 }
 
-.figures { display: flex; justify-content: space-between; gap: 1rem; padding-block: 0.8rem; border-block: 1px solid var(--border) }
+.figures { display: flex; flex-wrap: wrap; justify-content: space-between; gap: 1rem; padding-block: 0.8rem; border-block: 1px solid var(--border) }
 .figures dt { color: var(--muted-foreground); font-size: 0.8rem; font-weight: 400 }
 .figures dd { margin: 0; font-size: 1.4rem; font-weight: 700; letter-spacing: -0.02em }
 
@@ -59,7 +61,11 @@ button.large { height: auto; min-height: 3rem; padding-block: 0.5rem; font-size:
 .steps .when { flex: 0 0 3rem; color: var(--muted-foreground); font-size: 0.82rem }
 
 @media (max-width: 56rem) {
-  .workspace { grid-template-columns: minmax(0, 1fr) }
+  .workspace { grid-template-columns: minmax(0, 1fr); gap: 1rem }
+
+  /* In one column, the state of the mains goes above the steps, where it can't be missed. */
+  .guide + .stack { display: contents }
+  .guide + .stack > .toolbar { order: -1 }
 }
 
 @media print {

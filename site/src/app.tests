@@ -19,3 +19,15 @@ test "pointing at a machine marks what it relies on, and what relies on it" {
   expect tab.is_visible("Database relies on Switch.")
   expect tab.texts(css(".needed h4")) == ["Switch"] and tab.texts(css(".needing h4")) == ["App"]
 }
+
+test "a phone has the battery times at the top, and a long name doesn't widen the page" {
+  set_time_limit(120s)
+  var plant = workshop()
+  plant.machines[3].name = "line-3-inspection-camera-controller.hamamatsu.factory.example"
+  tab = open_with(plant)
+  tab.resize(360, 740)
+  expect not tab.overflows_horizontally(css("html"))
+  tab.click("Begin the shutdown")
+  expect not tab.overflows_horizontally(css("html"))
+  expect tab.texts(css(".figures dd")) == ["30 min", "5 min"]
+}

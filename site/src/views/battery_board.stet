@@ -43,3 +43,16 @@ view Charge(forecast: Forecast) {
     if forecast.watts > 0 { ", {forecast.percent_at(forecast.clear_at)}% at the end" }
   </small>
 }
+
+// On a phone the wiring is far down the page, so this repeats its main figures at the top.
+pub view MinutesLeft(forecasts: [Forecast]) {
+  <div class="narrow-only">
+    <dl class="figures">
+      for forecast in forecasts key forecast.battery.id {
+        <div>
+          <dt>{forecast.battery.name}</dt><dd>{words.runtime(forecast.seconds_left(state.now))}</dd>
+        </div>
+      }
+    </dl>
+  </div>
+}

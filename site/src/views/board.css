@@ -8,6 +8,7 @@
   --mains: var(--green);
   --power: var(--green);
   padding: 1rem 1.25rem 1.25rem;
+  border: 1px solid #27334a;
   border-radius: 14px;
   background: radial-gradient(#ffffff0d 1px, transparent 1px) 0 0 / 18px 18px, #101826;
   color: #edf2f9;
@@ -105,7 +106,7 @@ ul { margin: 0; padding: 0; list-style: none }
 }
 
 .machine :global(small) { grid-area: 2 / 2 }
-.machine :global(.controls) { display: flex; grid-area: 1 / 3 / 3; align-items: center; gap: 0.2rem }
+.machine :global(.controls) { display: flex; grid-area: 1 / 3 / 3; align-items: center; gap: 0.2rem; margin-inline-start: 0.3rem }
 
 .machine.stopping { --lamp: var(--amber) }
 .machine.starting { --lamp: var(--blue) }

@@ -14,11 +14,19 @@ pub view ChargeCharts(plan: Plan, from: Time, now: Time) {
   <section class="panel">
     <header>
       <h2>"Charge until the last machine is off"</h2>
-      <p><span class="key">"This order"</span><span class="key dashed">"Usual order"</span></p>
+      <p>
+        <span class="key">"This order"</span> if not plan.urgent.is_empty() {
+          <span class="key dashed">"Usual order"</span>
+        }
+      </p>
     </header>
     <div class="charts">
       for at, forecast in plan.forecasts key forecast.battery.id {
-        <Chart title={forecast.battery.name} left="Cut" right={words.stopwatch(@to - from)}>
+        <Chart
+          title="{forecast.battery.name}, down to {forecast.percent_at(forecast.clear_at)}%"
+          left="Power cut"
+          right="{(@to - from).ceil_div(60)} min later"
+        >
           if plan.urgent.has(forecast.battery.id) {
             <polyline class="dashed" points={charge_points(plan.usual[at], from, @to)}/>
           }
@@ -53,7 +61,7 @@ pub view LoadCharts(circuits: [Circuit], spans: [Span]) {
         <Chart
           title="{circuit.name}, at most {words.watts(peak)}"
           left="Now"
-          right="+{words.stopwatch(to - from)}"
+          right="In {(to - from).ceil_div(60)} min"
         >
           <Curve points={load_points(spans, at, top, from, to)}/>
           <line class="dashed" x1="0" x2={side} y1={limit_y} y2={limit_y}/>

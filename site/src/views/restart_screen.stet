@@ -53,6 +53,9 @@ view CurrentStep(outage: Outage, at: Size) {
   live name = @unit.machine.name
 
   <section class="panel now">
+    <p class="eyebrow">
+      if @unit.state == :off { "Ready to start" } else { {steps.status(@unit)} }
+    </p>
     <h2 class="headline">{@name}</h2>
     match @unit.state {
       :starting => {

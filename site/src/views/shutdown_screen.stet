@@ -6,7 +6,7 @@ import ../rules/preview
 import ../rules/run { Run }
 import ../rules/shutdown { Step }
 import ../state
-import ./battery_board { BatteryBoard }
+import ./battery_board { BatteryBoard, MinutesLeft }
 import ./charts { ChargeCharts }
 import ./findings { Findings }
 import ./steps { Progress }
@@ -20,6 +20,7 @@ pub view Shutdown(run: Run) {
 
   <div class="workspace">
     <div class="guide stack" tabindex="-1">
+      <MinutesLeft forecasts={@plan.forecasts}/>
       for at in @stopping { <Stopping outage={run.outage} at={at}/> }
       if @plan.steps.is_empty() {
         <AllDark/>

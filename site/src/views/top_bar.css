@@ -12,20 +12,24 @@ h1 { display: flex; align-items: center; gap: 0.6rem; margin: 0; font-size: 1.1r
   color: #ffc14d;
 }
 
-ol { display: flex; gap: 0.35rem; margin: 0; padding: 0; list-style: none }
+ol { display: flex; justify-content: space-between; gap: 1.5rem; margin: 0; padding: 0; counter-reset: stage }
+li { display: flex; align-items: center; gap: 0.35rem; margin: 0; color: var(--muted-foreground); font-size: 0.85rem }
 
-li {
-  width: 6.2rem;
-  margin: 0;
-  padding-bottom: 0.25rem;
-  border-bottom: 4px solid color-mix(in srgb, var(--foreground) 14%, transparent);
-  color: var(--muted-foreground);
-  font-size: 0.85rem;
-  text-align: center;
+li::before {
+  content: counter(stage);
+  counter-increment: stage;
+  display: grid;
+  place-items: center;
+  width: 1.3rem;
+  height: 1.3rem;
+  border-radius: 50%;
+  background: color-mix(in srgb, var(--foreground) 10%, transparent);
+  font-size: 0.72rem;
 }
 
-li.done, li[aria-current="step"] { border-color: var(--primary) }
+li.done::before { content: "✓" }
 li[aria-current="step"] { color: var(--foreground); font-weight: 700 }
+li[aria-current="step"]::before { background: var(--primary); color: var(--primary-foreground) }
 
 aside {
   margin-bottom: 1rem;
@@ -41,6 +45,5 @@ aside button { background: var(--card) }
 
 @media (max-width: 56rem) {
   header { grid-template-columns: 1fr auto }
-  ol { grid-area: 2 / 1 / 3 / 3 }
-  li { flex: 1; width: auto }
+  ol { grid-area: 2 / 1 / 3 / 3; gap: 0.3rem }
 }
