@@ -22,7 +22,6 @@ html, body { background: var(--paper); font-variant-numeric: tabular-nums }
 .toolbar button:not([role="tab"]) { border: 1px solid var(--border); background: var(--card) }
 
 .panel {
-  --background: var(--card);
   display: grid;
   grid-template-columns: minmax(0, 1fr);
   gap: 0.8rem;
@@ -51,9 +50,12 @@ html, body { background: var(--paper); font-variant-numeric: tabular-nums }
 
 button.large { height: auto; min-height: 3rem; padding-block: 0.5rem; font-size: 1rem; white-space: normal; overflow-wrap: anywhere }
 
+.panel tr:not(:hover) { --row-background: var(--card) }
+.panel.empty { justify-items: center; padding-block: 5rem }
+.panel progress { width: 100% }
+
 /* This is the one thing to do now. */
 .panel.now { border-color: var(--primary); box-shadow: 0 0 0 1px var(--primary), 0 10px 24px -14px var(--primary) }
-.panel progress { width: 100% }
 
 .steps { padding: 0; list-style: none }
 .steps li { display: flex; align-items: center; gap: 0.7rem; margin: 0; padding-block: 0.55rem; border-top: 1px solid var(--border) }

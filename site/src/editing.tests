@@ -15,7 +15,7 @@ fn fill_in(tab: BrowserTab, button: Str, entries: [(Str, Str)]) {
 test "a plant is entered from nothing, and outlasts a reload" {
   tab = open_with(Plant.empty())
   expect tab.is_disabled("Add battery") and tab.is_disabled("Add machine")
-  fill_in(tab, "Add circuit", [("Name", "Main"), ("Limit (W)", "1500")])
+  fill_in(tab, "Add the first circuit", [("Name", "Main"), ("Limit (W)", "1500")])
   fill_in(tab, "Add battery", [
     ("Name", "UPS"), ("Rated minutes", "10"), ("At a load of (W)", "600"), ("Health (%)", "50"),
   ])

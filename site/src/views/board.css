@@ -36,7 +36,8 @@ ul { margin: 0; padding: 0; list-style: none }
   border-top: 3px solid var(--mains);
 }
 
-.feeds { display: grid; grid-template-columns: repeat(auto-fit, minmax(13.5rem, 1fr)); column-gap: 1rem }
+.feeds { display: grid; grid-template-columns: repeat(auto-fit, minmax(14.5rem, 1fr)); column-gap: 0.4rem; clip-path: inset(0 -1rem -1rem) }
+.feed { padding-inline-start: 0.95rem }
 
 .breaker, .battery {
   position: relative;
@@ -49,6 +50,7 @@ ul { margin: 0; padding: 0; list-style: none }
 
 .breaker { display: flex; align-items: center; gap: 0.6rem; min-height: 2.8rem; padding-block: 0.25rem }
 .breaker h3 { margin-inline-end: auto }
+.battery h3 { padding-inline-end: 1.4rem }
 .battery { display: grid; gap: 0.35rem; padding-block: 0.75rem }
 
 .breaker::before, .battery::before, .drop::before, .drop::after {
@@ -57,7 +59,18 @@ ul { margin: 0; padding: 0; list-style: none }
   background: var(--dead);
 }
 
-.breaker::before, .battery::before { bottom: 100%; left: 1.2rem; width: 3px; height: calc(1rem + 1px); background: var(--mains) }
+.breaker::before { bottom: 100%; left: 1.2rem; width: 3px; height: calc(1rem + 1px); background: var(--mains) }
+
+/* A battery's cable runs up past any rows above it, and .feeds clips it where it meets the breaker. */
+.battery::before {
+  inset: auto 100% calc(100% - 1.5rem) auto;
+  width: 0.6rem;
+  height: 1000rem;
+  border: solid var(--mains);
+  border-width: 0 0 3px 3px;
+  border-bottom-left-radius: 6px;
+  background: none;
+}
 
 .gauge { min-width: 3rem; height: 0.6rem; border-radius: 3px; background: #0c121d; overflow: hidden }
 .gauge div { height: 100%; background: var(--power); transition: width 0.4s }
@@ -65,10 +78,10 @@ ul { margin: 0; padding: 0; list-style: none }
 .breaker .gauge { position: absolute; inset: auto 0 0; height: 0.35rem; border-radius: 0 0 8px 8px }
 
 /* Each machine draws the cable from the one above it, and the spur that turns in to its own card. */
-.drop { position: relative; padding: 0.6rem 0 0 1.5rem }
+.drop { position: relative; padding: 0.6rem 0 0 1.2rem }
 .drop::before { top: 0; bottom: 0; left: 0.6rem; width: 3px }
 .drop:last-child::before { bottom: calc(50% - 0.3rem) }
-.drop::after { top: calc(50% + 0.2rem); left: 0.6rem; width: 0.9rem; height: 3px }
+.drop::after { top: calc(50% + 0.2rem); left: 0.6rem; width: 0.6rem; height: 3px }
 .drop.lit::after { background: var(--power) }
 
 .drop.passes::before {
@@ -85,7 +98,7 @@ ul { margin: 0; padding: 0; list-style: none }
   display: grid;
   grid-template-columns: auto minmax(0, 1fr) auto;
   align-items: center;
-  padding: 0.5rem 0.4rem 0.5rem 0.6rem;
+  padding: 0.5rem 0.25rem 0.5rem 0.5rem;
   border: 1px solid #41526d;
   border-radius: 8px;
   background: #243249;
@@ -96,9 +109,9 @@ ul { margin: 0; padding: 0; list-style: none }
   display: grid;
   grid-row: 1 / 3;
   place-items: center;
-  width: 2rem;
-  height: 2rem;
-  margin-inline-end: 0.6rem;
+  width: 1.8rem;
+  height: 1.8rem;
+  margin-inline-end: 0.5rem;
   border-radius: 7px;
   background: color-mix(in srgb, var(--lamp) 16%, transparent);
   color: var(--lamp);

@@ -7,6 +7,7 @@ import ../rules/plant { Plant }
 import ../rules/preview
 import ../state
 import ./checklist { Checklist }
+import ./editor
 import ./findings { Findings }
 import ./machine_table { MachineTable }
 import ./plant_board { AddButtons, PlantBoard }
@@ -59,14 +60,21 @@ view Sheets(plant: Plant) {
     </div>
     <tabs.Panel id="sheets">
       match @sheet {
-        :diagram if plant.circuits.is_empty() => <p class="panel empty">
-          "Follow the cables from the wall. Add a circuit, then its batteries, then their machines."
-        </p>
+        :diagram if plant.circuits.is_empty() => <NoCircuits/>
         :diagram => <PlantBoard plant={plant}/>
         :machines => <MachineTable plant={plant}/>
         :checklist => <Checklist plant={plant}/>
       }
     </tabs.Panel>
+  </div>
+}
+
+view NoCircuits() {
+  <div class="panel empty">
+    <Icon name={icons.plug_zap}/>
+    <h2>"Follow the cables from the wall"</h2>
+    <p>"Add a circuit, then the batteries plugged into it, and then their machines."</p>
+    <button class="primary" on.click={editor.open(:circuit(none))}>"Add the first circuit"</button>
   </div>
 }
 

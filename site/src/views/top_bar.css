@@ -47,3 +47,7 @@ aside button { background: var(--card) }
   header { grid-template-columns: 1fr auto }
   ol { grid-area: 2 / 1 / 3 / 3; gap: 0.3rem }
 }
+
+@media print {
+  ol, .buttons { display: none }
+}
