@@ -1,4 +1,4 @@
-import test_tabs { css, role, wait }
+import test_tabs { BrowserTab, css, role, wait }
 import ./app
 import ./pages { begin_with, restart_with, shut_down, start_up }
 import ./rules/fixtures { workshop }
@@ -38,13 +38,19 @@ test "machines that fit together are offered together" {
   expect tab.texts(css(".breaker small")) == ["1,100 of 1,100 W"]
 }
 
-test "a start that would crowd another out asks first" {
+// The database's surge fits only while the camera is off.
+fn with_no_room_to_spare() -> BrowserTab {
   var plant = workshop()
   plant.circuits[0].limit = 850
   plant.machines[2].start_watts = 200
   plant.machines[3].start_watts = 100
   tab = restart_with(plant)
   start_up(tab, ["Switch"])
+  tab
+}
+
+test "a start that would crowd another out asks first" {
+  tab = with_no_room_to_spare()
   expect tab.is_visible("Leaves room for Database")
   tab.click("Start Camera early")
   expect tab.has_text(role(:dialog), "no room to start Database")
@@ -99,4 +105,16 @@ test "the chart shows the load rising in steps under the limit" {
   expect tab.texts(css("figcaption")) == ["Main, at most 900 W"]
   expect tab.attribute(css(".curve"), "points") == "0,90 10,90 10,20 50,20 50,20 80,20 80,10 100,10"
   expect tab.attribute(css("line.dashed"), "y1") == "0"
+}
+
+test "a second try asks too, if it would crowd another out" {
+  tab = with_no_room_to_spare()
+  tab.click("Start Camera early")
+  tab.click("Start it anyway")
+  tab.click("Camera didn't start")
+  tab.click("Try Camera again")
+  tab.click("Cancel")
+  start_up(tab, ["Database"])
+  tab.click("Try Camera again")
+  expect tab.is_visible("Camera is up")
 }

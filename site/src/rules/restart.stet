@@ -16,6 +16,12 @@ pub data Plan { ready: List<Size>, steps: List<Step>, spans: List<Span>, holds: 
 
 pub fn Plan.step_for(self, at: Size) -> Step? { @steps.first_where(it => it.at == at) }
 
+// The name of a machine that there would be no room for, if this one were started now.
+pub fn Plan.crowded_out_by(self, at: Size, outage: Outage) -> Text? {
+  if @holds.get(at) is some(:crowds_out(other)) { return outage.units[other].machine.name }
+  none
+}
+
 pub fn plan(outage: Outage, now: Time) -> Plan {
   down = outage.positions_where(it => it.was_on() and it.state is not :on | :starting)
   ahead = Lookahead(outage, down)

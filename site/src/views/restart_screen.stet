@@ -17,7 +17,7 @@ pub view Restart(outage: Outage) {
 
   <div class="workspace">
     <div class="guide stack" tabindex="-1">
-      for at in @current { <CurrentStep outage={outage} at={at}/> }
+      for at in @current { <CurrentStep outage={outage} plan={@plan} at={at}/> }
       if @current.is_empty() { <Ending missing={@listed.size - @back}/> }
       <section class="panel">
         <h2>"Restart list"</h2>
@@ -48,7 +48,7 @@ fn is_current(at: Size, outage: Outage, plan: Plan) -> Bool {
   }
 }
 
-view CurrentStep(outage: Outage, at: Size) {
+view CurrentStep(outage: Outage, plan: Plan, at: Size) {
   live unit = outage.units[at]
   live name = @unit.machine.name
 
@@ -85,7 +85,7 @@ view CurrentStep(outage: Outage, at: Size) {
         <button
           class="primary large"
           disabled={not outage.allows(:start, at)}
-          on.click={state.report(:move(:start, at))}
+          on.click={start(at, plan.crowded_out_by(at, outage))}
         >
           if @unit.state == :failed { "Try {@name} again" } else { "Start {@name}" }
         </button>
@@ -144,13 +144,7 @@ view Entry(outage: Outage, plan: Plan, at: Size) {
       <button
         class="small"
         aria-label="Start {@name} early"
-        on.click={
-          if plan.holds.get(at) is some(:crowds_out(other)) {
-            start_despite(at, outage.units[other].machine.name)
-          } else {
-            state.report(:move(:start, at))
-          }
-        }
+        on.click={start(at, plan.crowded_out_by(at, outage))}
       >
         "Start"
       </button>
@@ -166,16 +160,16 @@ fn explain(hold: Hold, outage: Outage, at: Size) -> Text {
   }
 }
 
-action start_despite(at: Size, crowded_out: Text) {
+// Asks first, if this start would leave no room for another machine.
+action start(at: Size, crowded_out: Text?) {
   skip if running
 
-  detail = "It fits now, but then there would be no room to start {crowded_out}."
-  if await dialog.confirm(
-    "Start it early?",
-    detail: detail,
-    accept: "Start it anyway",
-    is_destructive: true,
-  ) {
-    state.report(:move(:start, at))
+  if crowded_out is some(name) {
+    detail = "It fits now, but then there would be no room to start {name}."
+    if not await dialog.confirm("Start it now?", detail: detail, accept: "Start it anyway") {
+      return
+    }
   }
+
+  state.report(:move(:start, at))
 }
