@@ -1,6 +1,6 @@
-import test_tabs { css, open_tab }
-import ./pages { open_with }
-import ./rules/fixtures { workshop }
+import test_tabs { css, open_tab, wait }
+import ./pages { begin_with, open_with, restart_with }
+import ./rules/fixtures { largest, workshop }
 
 with test_tabs
 
@@ -30,4 +30,24 @@ test "a phone has the battery times at the top, and a long name doesn't widen th
   tab.click("Begin the shutdown")
   expect not tab.overflows_horizontally(css("html"))
   expect tab.texts(css(".figures dd")) == ["30 min", "5 min"]
+}
+
+test "the largest plant can be planned and begun" {
+  set_time_limit(120s)
+  tab = open_with(largest())
+  expect tab.texts(css(".figures dd"))[..2] == ["200 of 200", "200 min"]
+  tab.click("Begin the shutdown")
+  wait(3s)
+  expect tab.count(css(".steps li")) == 199
+}
+
+test "random presses in each stage cause no panic" {
+  set_time_limit(120s)
+  tab = match each(0..3) {
+    0 => open_with(workshop())
+    1 => begin_with(workshop())
+    else => restart_with(workshop())
+  }
+
+  tab.run_random_steps(80)
 }

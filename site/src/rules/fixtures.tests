@@ -1,6 +1,6 @@
 // Plants for the tests to share.
 import ./outage { Outage, Time }
-import ./plant { Battery, Circuit, Id, Machine, Plant }
+import ./plant { Battery, Circuit, Id, Machine, Plant, max_machines }
 
 // The app relies on the database, and both are reached through the switch. The camera has a small
 // battery to itself, and the spare is off.
@@ -127,4 +127,27 @@ pub fn dark(plant: Plant) -> Outage {
 
   outage.begin_restart()
   outage
+}
+
+// The largest plant there can be: a tree of machines on twenty weak batteries and five circuits.
+pub fn largest() -> Plant {
+  Plant {
+    circuits: List.filled_by(5, n => Circuit { id: 1000 + n, name: "Circuit {n}", limit: 5000 }),
+    batteries: List.filled_by(20, n => Battery {
+      id: 2000 + n,
+      name: "UPS {n}",
+      circuit: 1000 + n % 5,
+      rated_watts: 1000,
+      rated_minutes: 20 + 10 * n,
+    }),
+    machines: List.filled_by(max_machines, n => Machine {
+      id: n,
+      name: "Machine {n}",
+      battery: 2000 + n % 20,
+      watts: 100,
+      start_watts: 200 + n % 7 * 100,
+      start_minutes: 1 + n % 4,
+      switch: if n > 0 { n / 8 } else { none },
+    }),
+  }
 }
