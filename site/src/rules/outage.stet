@@ -21,6 +21,10 @@ pub fn Unit.is_changing(self) -> Bool { @state is :stopping | :starting }
 pub fn Unit.needs(self, other: Unit) -> Bool { @machine.needs(other.machine.id) }
 
 pub fn Unit.draw(self) -> Draw {
+  // No machine that has power is left out of a load, and no surge is.
+  claim if @state is not :off | :failed { result >= @machine.watts }
+  claim if @state == :starting { result == @machine.start_watts }
+
   match @state {
     :on | :stopping => @machine.watts
     :starting => @machine.start_watts
@@ -158,6 +162,14 @@ fn Outage.has_room(self, unit: Unit) -> Bool {
 // Returns false, and changes nothing, if the move isn't allowed.
 pub fn Outage.make(edit self, move: Move, at: Size, now: Time) -> Bool {
   claim result == old @allows(move, at)
+
+  // Nobody loses the switch that they reach a machine through, while that machine has any power.
+  claim if result and move == :stop {
+    every user in @units {
+      if user.machine.switch == @units[at].machine.id { user.state is :off | :failed }
+    }
+  }
+
   claim if result { @units[at].state == move.leads_to() } else { identical(self, old self) }
   claim identical(@circuits, old @circuits) and @units.size == old @units.size
   claim every i, before in old @units {

@@ -104,6 +104,10 @@ pub fn confirm_due(edit outage: Outage, now: Time) {
 
 // The restart list, with those that are back first, and those that have no step last.
 pub fn listed(outage: Outage, found: Plan) -> List<Size> {
+  claim every at, unit in outage.units {
+    result.count(it => it == at) == if unit.machine.is_on { 1 } else { 0 }
+  }
+
   var ranks = outage.units.map(it => if it.state == :on { -1 } else { Int(found.steps.size) })
   for rank, step in found.steps { ranks[step.at] = rank }
   outage.restart_list(ranks)
