@@ -51,3 +51,9 @@ test "random presses in each stage cause no panic" {
 
   tab.run_random_steps(80)
 }
+
+test "a cable carries power past a dark machine, as far as the last one that's on" {
+  tab = open_with(workshop())
+  tab.click("Database is running")
+  expect tab.texts(css(".drop.passes h4")) == ["Switch", "Database", "App", "Camera"]
+}

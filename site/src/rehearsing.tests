@@ -38,3 +38,16 @@ test "a real shutdown after a rehearsal doesn't play by itself" {
   wait(20s)
   expect tab.is_visible("Step 1 of 4") and tab.is_visible("Mains on")
 }
+
+test "a limit that's tried out in a rehearsal doesn't change the plant" {
+  tab = open_with(workshop())
+  tab.click("Watch a rehearsal")
+  wait(12s)
+  tab.click("The power is back")
+  tab.click("Correct Main")
+  tab.type("Its real limit (W)", "5000")
+  tab.click("Recalculate")
+  expect tab.has_text(css(".breaker small"), "of 5,000 W")
+  tab.click("End the rehearsal")
+  expect tab.texts(css(".breaker small")) == ["700 of 1,000 W"]
+}

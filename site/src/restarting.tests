@@ -2,6 +2,7 @@ import test_tabs { BrowserTab, css, role, wait }
 import ./app
 import ./pages { begin_with, restart_with, shut_down, start_up }
 import ./rules/fixtures { workshop }
+import ./rules/plant { Circuit }
 
 with test_tabs
 
@@ -22,6 +23,7 @@ test "a start isn't offered while another's surge fills the circuit, however lon
   tab.click("Start Database")
   wait(5m)
   expect tab.texts(css(".breaker small")) == ["800 of 1,000 W"]
+  expect tab.attribute(css(".gauge div"), "style") == "width: 80%;"
   expect tab.texts(css(".battery small")) == ["Carrying 800 W", "Carrying 0 W"]
   expect tab.texts(css(".steps small"))
     == ["Waits for Database", "No room. Starting it takes Main to 1,100 of 1,000 W."]
@@ -117,4 +119,16 @@ test "a second try asks too, if it would crowd another out" {
   start_up(tab, ["Database"])
   tab.click("Try Camera again")
   expect tab.is_visible("Camera is up")
+}
+
+test "a second circuit has its own load and its own chart" {
+  var plant = workshop()
+  plant.circuits.push(Circuit { id: 101, name: "Yard", limit: 400 })
+  plant.batteries[1].circuit = 101
+  tab = restart_with(plant)
+  expect tab.texts(css("figcaption")) == ["Main, at most 800 W", "Yard, at most 300 W"]
+
+  // Of eight minutes, the camera is starting from the first to the third.
+  expect tab.attribute(css("figure:last-child .curve"), "points")
+    == "0,100 12,100 12,25 37,25 37,75 62,75 62,75 100,75"
 }

@@ -33,6 +33,7 @@ test "batteries drain only after the cut, and gain minutes as each machine goes 
   expect tab.texts(role(:timer)) == ["The power has been off for 2:30"]
   expect tab.texts(css(".battery p")) == ["41 min at 400 W", "2 min at 100 W"]
   expect tab.texts(css(".charge")) == ["91% now, 82% at the end", "50% now, 30% at the end"]
+  expect tab.attribute(css(".feed:first-child .gauge div"), "style") == "width: 91%;"
   expect tab.texts(css(".machine small")) == ["100 W", "300 W", "Dark", "Off beforehand", "100 W"]
 }
 

@@ -73,3 +73,11 @@ test "the guide brings everything back if any order would" (sketches: List<Sketc
 
   expect outage.units.all(it => it.was_on() == (it.state == :on)) == is_possible
 }
+
+test "the list can be followed one machine at a time, as it is on paper" (sketches: List<Sketch>) {
+  var outage = dark(sketched(sketches))
+  found = plan(outage, 0)
+  for at in listed(outage, found).filter(it => found.step_for(it) is not none) {
+    expect outage.make(:start, at, 0) and outage.make(:confirm_on, at, 0)
+  }
+}
