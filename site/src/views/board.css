@@ -53,7 +53,7 @@ ul { margin: 0; padding: 0; list-style: none }
 .battery h3 { padding-inline-end: 1.4rem }
 .battery { display: grid; gap: 0.35rem; padding-block: 0.75rem }
 
-.breaker::before, .battery::before, .drop::before, .drop::after {
+.breaker::before, .battery::before, .cable, .drop::after {
   content: "";
   position: absolute;
   background: var(--dead);
@@ -79,17 +79,20 @@ ul { margin: 0; padding: 0; list-style: none }
 
 /* Each machine draws the cable from the one above it, and the spur that turns in to its own card. */
 .drop { position: relative; padding: 0.6rem 0 0 1.2rem }
-.drop::before { top: 0; bottom: 0; left: 0.6rem; width: 3px }
-.drop:last-child::before { bottom: calc(50% - 0.3rem) }
+.cable { top: 0; bottom: 0; left: 0.6rem; width: 3px; overflow: hidden }
+.drop:last-child .cable { bottom: calc(50% - 0.3rem) }
 .drop::after { top: calc(50% + 0.2rem); left: 0.6rem; width: 0.6rem; height: 3px }
 .drop.lit::after { background: var(--power) }
 
-.drop.passes::before {
+.passes .cable::before {
+  content: "";
+  position: absolute;
+  inset: -12px 0 0;
   background: linear-gradient(var(--power) 65%, color-mix(in srgb, var(--power) 35%, black) 0) 0 0 / 3px 12px;
   animation: flow 0.8s linear infinite;
 }
 
-.drop.passes:has(+ :not(.passes))::before { bottom: calc(50% - 0.3rem) }
+.drop.passes:has(+ :not(.passes)) .cable { bottom: calc(50% - 0.3rem) }
 .drop.passes:has(+ :not(.passes)) { background: linear-gradient(var(--dead) 0 0) 0.6rem 0 / 3px 100% no-repeat }
 
 .machine {
@@ -149,9 +152,9 @@ ul { margin: 0; padding: 0; list-style: none }
 .board :global(.corner) { position: absolute; top: 0.4rem; right: 0.4rem }
 .board :global(.runtime) { font-size: 1.7rem; line-height: 1.1; letter-spacing: -0.02em }
 
-@keyframes flow { to { background-position: 0 12px } }
+@keyframes flow { to { transform: translateY(12px) } }
 @keyframes blink { 50% { opacity: 0.35 } }
 
 @media (prefers-reduced-motion: reduce) {
-  .drop.passes::before, .machine:is(.stopping, .starting) .lamp { animation: none }
+  .passes .cable::before, .machine:is(.stopping, .starting) .lamp { animation: none }
 }

@@ -75,6 +75,7 @@ view Drops(
     for at in @own key plant.machines[at].id {
       machine = plant.machines[at]
       <li class="drop" class.lit={@lit.has(at)} class.passes={@lit.any(it => it >= at)}>
+        <span class="cable"></span>
         <div
           class="machine {states[at].name}"
           class.needed={pointed?.needs(machine.id) else false}
