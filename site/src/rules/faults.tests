@@ -1,10 +1,11 @@
-import ./fixtures { Sketch, sketched, workshop }
+import ./fixtures { workshop }
+import ./generated { any_plant }
 
 expect find(Plant.empty()) is none
 expect find(workshop()) is none
 
-test "a plant whose machines rely only on earlier ones is sound" (sketches: List<Sketch>) {
-  expect find(sketched(sketches)) is none
+test "a plant with no ring is sound, whatever order its machines are in" (seed: Int) {
+  expect find(any_plant(seed)) is none
 }
 
 test "a ring is found through a switch, and only its own machines are named" {

@@ -63,55 +63,6 @@ pub fn workshop() -> Plant {
   }
 }
 
-pub type Small = Int where 0 <= it <= 7
-
-// The makings of one machine in a generated plant.
-pub data Sketch {
-  battery: Small,
-  load: Small,
-  surge: Small,
-  minutes: Small,
-  relies_on: Small?,
-  switch: Small?,
-  is_spare: Bool,
-}
-
-// Builds a sound plant of up to seven machines, whose ids are their positions. Its limits are
-// tight, so that batteries do run out and starts do have to wait.
-pub fn sketched(sketches: [Sketch]) -> Plant {
-  var machines = List<Machine>()
-  for at, sketch in sketches[..min(sketches.size, 7)] {
-    var machine = Machine {
-      id: at,
-      name: "Machine {at}",
-      battery: 200 + sketch.battery % 3,
-      watts: 50 + 50 * sketch.load,
-      start_watts: 50 + 50 * sketch.load + 100 * sketch.surge,
-      stop_minutes: 1 + sketch.minutes,
-      start_minutes: 8 - sketch.minutes,
-    }
-
-    if at > 0 and sketch.relies_on is some(n) { machine.relies_on.push(n % at) }
-    if at > 0 and sketch.switch is some(n) { machine.switch = n % at }
-    machine.is_on =
-      not (sketch.is_spare and at % 3 == 2) and machine.needed_ids().all(id => machines[id].is_on)
-    machines.push(machine)
-  }
-
-  Plant {
-    circuits: [
-      Circuit { id: 100, name: "East", limit: 1200 },
-      Circuit { id: 101, name: "West", limit: 900 },
-    ],
-    batteries: [
-      Battery { id: 200, name: "A", circuit: 100, rated_watts: 500, rated_minutes: 20 },
-      Battery { id: 201, name: "B", circuit: 100, rated_watts: 300, rated_minutes: 10 },
-      Battery { id: 202, name: "C", circuit: 101, rated_watts: 300, rated_minutes: 15 },
-    ],
-    machines,
-  }
-}
-
 pub fn begun(plant: Plant) -> Outage { Outage.begin(plant, 0) else panic("its roll call is sound") }
 
 pub fn switch_off(edit outage: Outage, at: Size, now: Time) {
@@ -121,8 +72,10 @@ pub fn switch_off(edit outage: Outage, at: Size, now: Time) {
 // The plant after a whole shutdown, when the power has just come back.
 pub fn dark(plant: Plant) -> Outage {
   var outage = begun(plant)
-  for at, machine in reverse plant.machines {
-    if machine.is_on { switch_off(edit outage, at, 0) }
+  while outage.units.any(it => it.is_running()) {
+    for at in 0..plant.machines.size {
+      if outage.allows(:stop, at) { switch_off(edit outage, at, 0) }
+    }
   }
 
   outage.begin_restart()

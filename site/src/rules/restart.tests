@@ -1,4 +1,5 @@
-import ./fixtures { Sketch, begun, dark, sketched, workshop }
+import ./fixtures { begun, dark, workshop }
+import ./generated { any_plant }
 import ./plant { Plant, Watts }
 
 fn with_limit(limit: Watts) -> Plant {
@@ -60,8 +61,8 @@ fn some_order_works(outage: Outage) -> Bool {
   })
 }
 
-test "the guide brings everything back if any order would" (sketches: List<Sketch>) {
-  var outage = dark(sketched(sketches)), now = 0
+test "the guide brings everything back if any order would" (seed: Int) {
+  var outage = dark(any_plant(seed)), now = 0
   is_possible = some_order_works(outage)
   expect stranded(outage).is_empty() == is_possible
   loop {
@@ -74,8 +75,8 @@ test "the guide brings everything back if any order would" (sketches: List<Sketc
   expect outage.units.all(it => it.was_on() == (it.state == :on)) == is_possible
 }
 
-test "the list can be followed one machine at a time, as it is on paper" (sketches: List<Sketch>) {
-  var outage = dark(sketched(sketches))
+test "the list can be followed one machine at a time, as it is on paper" (seed: Int) {
+  var outage = dark(any_plant(seed))
   found = plan(outage, 0)
   for at in listed(outage, found).filter(it => found.step_for(it) is not none) {
     expect outage.make(:start, at, 0) and outage.make(:confirm_on, at, 0)

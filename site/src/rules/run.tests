@@ -1,5 +1,6 @@
 import ./example
-import ./fixtures { Sketch, begun, sketched }
+import ./fixtures { begun }
+import ./generated { any_plant }
 import ./plant { Plant }
 
 // Returns the energy that the first plan said each battery would end with, and what it does end
@@ -21,7 +22,7 @@ test "a weak battery keeps its place after it has shed some load" {
   expect actual == promised
 }
 
-test "following the guide runs out no more batteries than it first said" (sketches: List<Sketch>) {
-  (promised, actual) = promised_and_actual(sketched(sketches))
+test "following the guide runs out no more batteries than it first said" (seed: Int) {
+  (promised, actual) = promised_and_actual(any_plant(seed))
   expect actual.count(it => it <= 0) <= promised.count(it => it <= 0)
 }

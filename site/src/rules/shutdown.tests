@@ -1,5 +1,6 @@
 import ./charge { Reading }
-import ./fixtures { Sketch, begun, sketched, switch_off, workshop }
+import ./fixtures { begun, switch_off, workshop }
+import ./generated { any_plant }
 
 fn summary(found: Plan, outage: Outage) -> List<Text> {
   found.steps.map(step => {
@@ -47,8 +48,8 @@ test "a low reading changes the order, behind the machine that's already shuttin
     == ["App 0-150", "Camera 150-210 for Small", "Database 210-390", "Switch 390-450"]
 }
 
-test "following each new plan switches everything off" (sketches: List<Sketch>) {
-  var outage = begun(sketched(sketches)), now = 0
+test "following each new plan switches everything off" (seed: Int) {
+  var outage = begun(any_plant(seed)), now = 0
   while plan(outage, Cut { at: 0 }, now).steps.first() is some(step) {
     now = step.ends
     switch_off(edit outage, step.at, now)
@@ -57,25 +58,25 @@ test "following each new plan switches everything off" (sketches: List<Sketch>) 
   expect outage.units.all(it => it.state == :off)
 }
 
-test "a whole plan can be followed, and its forecasts come true" (sketches: List<Sketch>) {
-  var outage = begun(sketched(sketches))
+test "a whole plan can be followed, and its forecasts come true" (seed: Int) {
+  var outage = begun(any_plant(seed))
   found = plan(outage, Cut { at: 0 }, 0)
-  var energies = outage.batteries.map(it => it.capacity())
+  var energies = Map.of(outage.batteries, it => (it.id, it.capacity()))
   for step in found.steps {
     for unit in outage.units {
       if unit.is_running() {
-        energies[unit.machine.battery - 200] -= unit.machine.watts * (step.ends - step.begins)
+        energies[unit.machine.battery] -= unit.machine.watts * (step.ends - step.begins)
       }
     }
 
     switch_off(edit outage, step.at, step.ends)
   }
 
-  expect found.forecasts.map(it => it.spare_energy()) == energies
+  expect found.forecasts.map(it => it.spare_energy()) == energies.values()
 }
 
-test "no more batteries run out than in the usual order" (sketches: List<Sketch>) {
-  found = plan(begun(sketched(sketches)), none, 0)
+test "no more batteries run out than in the usual order" (seed: Int) {
+  found = plan(begun(any_plant(seed)), none, 0)
   expect found.forecasts.count(it => it.spare_energy() <= 0)
     <= found.usual.count(it => it.spare_energy() <= 0)
 }
