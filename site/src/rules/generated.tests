@@ -1,6 +1,12 @@
-// Generated plants for the tests to share.
+// Generated plants and outages for the tests to share.
 import random { Rng }
+import ./fixtures { begun }
+import ./outage { Move, Time }
 import ./plant { Battery, Circuit, Id, Kind, Machine, Plant }
+import ./run { Event, Run }
+
+// An outage so far, of a technician who takes no advice. `log` has the events that were accepted.
+pub data Story { run: Run, now: Time = 0, log: List<(Time, Event)> = [] }
 
 // Each seed stands for several cases, since a hard one is rare.
 fn dice_for(seed: Int) -> Rng { random.stream(seed, each(0..10)) }
@@ -8,6 +14,18 @@ fn dice_for(seed: Int) -> Rng { random.stream(seed, each(0..10)) }
 pub fn any_plant(seed: Int) -> Plant {
   var dice = dice_for(seed)
   draw_plant(edit dice)
+}
+
+// Anywhere in a shutdown.
+pub fn any_shutdown(seed: Int) -> Story {
+  var dice = dice_for(seed)
+  draw_shutdown(edit dice)
+}
+
+// Anywhere in a restart, which may have begun before the shutdown was over.
+pub fn any_restart(seed: Int) -> Story {
+  var dice = dice_for(seed)
+  draw_restart(edit dice)
 }
 
 // A sound plant of up to seven machines. Its limits are tight, so that batteries do run out and
@@ -61,6 +79,49 @@ fn draw_machine(edit dice: Rng, id: Id, plant: Plant) -> Machine {
   machine
 }
 
+fn draw_shutdown(edit dice: Rng, max_events: Int = 12) -> Story {
+  var story = Story { run: Run { outage: begun(draw_plant(edit dice)) } }
+  story.wander(edit dice, max_events)
+  story
+}
+
+fn draw_restart(edit dice: Rng) -> Story {
+  is_early = dice.chance(0.4)
+  var story = draw_shutdown(edit dice, max_events: if is_early { 8 } else { 80 })
+  story.report(:power_back)
+  story.wander(edit dice, if is_early { 2 } else { 10 })
+  story
+}
+
+fn Story.wander(edit self, edit dice: Rng, max_events: Int) {
+  for _ in 0..dice.below(max_events + 1) {
+    @report(draw_event(edit dice, @run))
+    @now += pick(edit dice, [0, 1, 45, 60, 200])
+  }
+}
+
+fn Story.report(edit self, event: Event) {
+  if @run.apply(event, @now) { @log.push((@now, event)) }
+}
+
+fn draw_event(edit dice: Rng, run: Run) -> Event {
+  outage = run.outage
+  var moves = List<Event>()
+  for at in 0..outage.units.size {
+    // A second chance of going dark keeps a shutdown moving.
+    for move in Move.all[..] + [Move.confirm_off] {
+      if outage.allows(move, at) { moves.push(:move(move, at)) }
+    }
+  }
+
+  match dice.below(10) {
+    0 | 1 if run.cut is none => :power_cut
+    0 | 1 => :reading(pick(edit dice, outage.batteries).id, dice.below(101))
+    2 => :limit(pick(edit dice, outage.circuits).id, 500 + 50 * dice.below(30))
+    else => dice.choice(moves) else :power_cut
+  }
+}
+
 fn pick<T: Copy + Owned>(edit dice: Rng, items: [T]) -> T { items[dice.below(items.size)] }
 
 test "the generated plants have every feature often" {
@@ -73,4 +134,19 @@ test "the generated plants have every feature often" {
   expect plants.count(plant => plant.batteries.any(it => it.health < 50)) > 20
   expect plants.count(plant => plant.machines.any(it => plant.machines[0].needs(it.id))) > 20
   expect plants.any(it => it.machines.is_empty())
+}
+
+test "the generated outages have every mishap often" {
+  var dice = random.new(1)
+  shutdowns = List.filled_by(200, _ => draw_shutdown(edit dice).run)
+  expect shutdowns.count(run => run.cut is some(cut) and cut.readings.size > 0) > 10
+  expect shutdowns.count(run => run.cut is some(cut) and cut.at > 0) > 10
+  expect shutdowns.count(run => run.outage.units.count(it => it.state == :stopping) > 1) > 10
+  expect shutdowns.count(run => run.urgent.size > 1) > 10
+
+  restarts = List.filled_by(200, _ => draw_restart(edit dice).run.outage.units)
+  expect restarts.count(units => units.any(it => it.state == :failed)) > 10
+  expect restarts.count(units => units.any(it => it.state == :stopping)) > 10
+  expect restarts.count(units => units.any(it => it.state == :starting)) > 10
+  expect restarts.count(units => units.any(it => it.state == :on and it.went_dark is none)) > 10
 }

@@ -1,5 +1,5 @@
 import ./fixtures { begun, dark, workshop }
-import ./generated { any_plant }
+import ./generated { any_plant, any_restart }
 import ./plant { Plant, Watts }
 
 fn with_limit(limit: Watts) -> Plant {
@@ -54,7 +54,7 @@ test "if the power comes back early, only what went down is started" {
 
 // Tries every order, one machine at a time.
 fn some_order_works(outage: Outage) -> Bool {
-  down = outage.positions_where(it => it.was_on() and it.state == :off)
+  down = outage.positions_where(it => it.was_on() and it.state != :on)
   down.is_empty() or down.any(at => {
     var next = copy outage
     next.make(:start, at, 0) and next.make(:confirm_on, at, 0) and some_order_works(next)
@@ -81,4 +81,35 @@ test "the list can be followed one machine at a time, as it is on paper" (seed: 
   for at in listed(outage, found).filter(it => found.step_for(it) is not none) {
     expect outage.make(:start, at, 0) and outage.make(:confirm_on, at, 0)
   }
+}
+
+// Lets each machine finish what it's doing.
+fn settled(take outage: Outage) -> Outage {
+  for at in 0..outage.units.size {
+    _ = outage.make(:confirm_off, at, 0) or outage.make(:confirm_on, at, 0)
+  }
+
+  outage
+}
+
+test "from anywhere in a restart, the guide brings everything back if any order would" (seed: Int) {
+  story = any_restart(seed)
+  var outage = copy story.run.outage, now = story.now
+  is_possible = some_order_works(settled(outage))
+  loop {
+    found = plan(outage, now)
+    for at in found.ready { expect outage.make(:start, at, now) }
+
+    if next_due(outage) is some(due) {
+      now = max(now, due)
+      confirm_due(edit outage, now)
+    } else {
+      // A machine that failed is tried again once the page has nothing against it.
+      failed = outage.positions_where(it => it.state == :failed)
+      at = failed.first_where(it => not found.holds.has(it)) else break
+      expect outage.make(:start, at, now)
+    }
+  }
+
+  expect outage.units.all(it => it.was_on() == (it.state == :on)) == is_possible
 }

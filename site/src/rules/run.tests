@@ -1,6 +1,6 @@
 import ./example
 import ./fixtures { begun }
-import ./generated { any_plant }
+import ./generated { Story, any_plant, any_shutdown }
 import ./plant { Plant }
 
 // Returns the energy that the first plan said each battery would end with, and what it does end
@@ -25,4 +25,69 @@ test "a weak battery keeps its place after it has shed some load" {
 test "following the guide runs out no more batteries than it first said" (seed: Int) {
   (promised, actual) = promised_and_actual(any_plant(seed))
   expect actual.count(it => it <= 0) <= promised.count(it => it <= 0)
+}
+
+// The energy in each battery at the end of a story, by a meter that runs from event to event.
+fn metered(story: Story) -> List<Int> {
+  plant = story.run.outage.plant()
+  plant.batteries.map(battery => {
+    full = battery.rated_watts * battery.rated_minutes * 60 * battery.health / 100
+    var machines = copy plant.machines, energy = full, is_cut = false, time = 0
+    for (next_time, event) in story.log + [(story.now, Event.power_back)] {
+      for machine in machines {
+        if is_cut and machine.is_on and machine.battery == battery.id {
+          energy -= machine.watts * (next_time - time)
+        }
+      }
+
+      time = next_time
+      match event {
+        :power_cut => is_cut = true
+        :reading(id, percent) if id == battery.id => energy = full * percent / 100
+        :move(:confirm_off, at) => machines[at].is_on = false
+        else => {}
+      }
+    }
+
+    energy
+  })
+}
+
+test "each battery's charge and seconds agree with a meter, whatever has happened" (seed: Int) {
+  story = any_shutdown(seed)
+  energies = metered(story)
+  for at, forecast in story.run.shutdown_plan(story.now).forecasts {
+    expect forecast.drain.energy_at(story.now) == energies[at]
+    attached = story.run.outage.units.filter(it => it.machine.battery == forecast.battery.id)
+    watts = attached.filter(it => it.state != :off).sum(it => Int(it.machine.watts))
+    expect forecast.seconds_left(story.now)
+      == if watts == 0 { none } else { some(max(0, energies[at]) / watts) }
+  }
+}
+
+test "from anywhere in a shutdown, the plan finishes it, and its forecasts come true" (seed: Int) {
+  var story = any_shutdown(seed)
+  found = story.run.shutdown_plan(story.now)
+  var rest = List<(Time, Event)>()
+  if story.run.cut is none { rest.push((story.now, :power_cut)) }
+  for step in found.steps {
+    unit = story.run.outage.units[step.at]
+    expect step.ends == max(story.now, step.begins + 60 * unit.machine.stop_minutes)
+    if unit.state == :on { rest.push((step.begins, :move(:stop, step.at))) }
+    rest.push((step.ends, :move(:confirm_off, step.at)))
+  }
+
+  for (time, event) in rest.sorted_by(it => it.0) {
+    // It's planned one machine at a time.
+    if event is :move(:stop, _) {
+      expect not story.run.outage.units.any(it => it.is_changing())
+    }
+
+    expect time >= story.now and story.run.apply(event, time)
+    story.now = time
+    story.log.push((time, event))
+  }
+
+  expect story.run.outage.units.all(it => it.state == :off)
+  expect found.forecasts.map(it => it.spare_energy()) == metered(story)
 }

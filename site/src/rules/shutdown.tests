@@ -1,6 +1,7 @@
 import ./charge { Reading }
 import ./fixtures { begun, switch_off, workshop }
-import ./generated { any_plant }
+import ./generated { any_plant, any_shutdown }
+import ./plain_shutdown { PlainPlanner }
 
 fn summary(found: Plan, outage: Outage) -> List<Text> {
   found.steps.map(step => {
@@ -79,4 +80,51 @@ test "no more batteries run out than in the usual order" (seed: Int) {
   found = plan(begun(any_plant(seed)), none, 0)
   expect found.forecasts.count(it => it.spare_energy() <= 0)
     <= found.usual.count(it => it.spare_energy() <= 0)
+}
+
+// The machine at `at`, and all that are on and rely on it, however indirectly.
+fn with_users(outage: Outage, at: Size) -> List<Size> {
+  var found: List<Size> = [at]
+  for _ in outage.units {
+    users =
+      outage.positions_where(it => it.was_on() and found.any(used => it.needs(outage.units[used])))
+    found += users.filter(it => not found.has(it))
+  }
+
+  found
+}
+
+test "a machine alone on the only weak battery goes dark as soon as any order allows" (seed: Int) {
+  var strong = any_plant(seed)
+  for edit battery in strong.batteries { (battery.rated_minutes, battery.health) = (1440, 100) }
+
+  usual = plan(begun(strong), none, 0)
+  expect usual.urgent.is_empty()
+  for before in usual.steps {
+    // In the usual order, this battery would be empty just as its machine went dark.
+    var plant = copy strong
+    plant.machines[before.at].battery = 99
+    plant.batteries.push(Battery {
+      id: 99,
+      name: "Weak",
+      circuit: plant.circuits[0].id,
+      rated_watts: plant.machines[before.at].watts,
+      rated_minutes: before.ends / 60,
+    })
+
+    outage = begun(plant)
+    soonest = with_users(outage, before.at).sum(at => 60 * plant.machines[at].stop_minutes)
+    step = plan(outage, none, 0).steps.first_where(it => it.at == before.at) else panic("it's on")
+    expect step.ends == soonest
+    expect (step.sake_of == "Weak") == (soonest < before.ends)
+  }
+}
+
+test "the plan is the plain planner's, whatever has happened" (seed: Int) {
+  story = any_shutdown(seed)
+  plain = PlainPlanner { run: story.run, now: story.now }
+  found = story.run.shutdown_plan(story.now)
+  expect found.urgent == plain.urgent()
+  expect found.steps.map(it => it.at).filter(at => story.run.outage.units[at].state == :on)
+    == plain.order(found.urgent)
 }
