@@ -1,6 +1,6 @@
 import test_tabs { css, open_tab, wait }
 import ./pages { begin_with, open_with, restart_with }
-import ./rules/fixtures { largest, workshop }
+import ./rules/fixtures { large, workshop }
 
 with test_tabs
 
@@ -32,9 +32,9 @@ test "a phone has the battery times at the top, and a long name doesn't widen th
   expect tab.texts(css(".figures dd")) == ["30 min", "5 min"]
 }
 
-test "the largest plant can be planned and begun" {
+test "the most machines can be planned and begun, even with a battery each" {
   set_time_limit(120s)
-  tab = open_with(largest())
+  tab = open_with(large(each(20, 200)))
   expect tab.texts(css(".figures dd"))[..2] == ["200 of 200", "200 min"]
   tab.click("Begin the shutdown")
   wait(3s)

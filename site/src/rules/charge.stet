@@ -58,7 +58,7 @@ pub fn Drain.turning_points(self, end: Time) -> List<Time> {
   times
 }
 
-fn Load.used(self, from: Time, to: Time) -> Int {
+pub fn Load.used(self, from: Time, to: Time) -> Int {
   claim result >= 0
 
   @watts * max(0, min(to, @until) - from)

@@ -82,21 +82,21 @@ pub fn dark(plant: Plant) -> Outage {
   outage
 }
 
-// The largest plant there can be: a tree of machines on twenty weak batteries and five circuits.
-pub fn largest() -> Plant {
+// A tree of machines on weak batteries and five circuits.
+pub fn large(batteries: Size, machines: Size = max_machines) -> Plant {
   Plant {
     circuits: List.filled_by(5, n => Circuit { id: 1000 + n, name: "Circuit {n}", limit: 5000 }),
-    batteries: List.filled_by(20, n => Battery {
+    batteries: List.filled_by(batteries, n => Battery {
       id: 2000 + n,
       name: "UPS {n}",
       circuit: 1000 + n % 5,
-      rated_watts: 1000,
-      rated_minutes: 20 + 10 * n,
+      rated_watts: 100 * machines / batteries,
+      rated_minutes: 20 + 10 * (n % 20),
     }),
-    machines: List.filled_by(max_machines, n => Machine {
+    machines: List.filled_by(machines, n => Machine {
       id: n,
       name: "Machine {n}",
-      battery: 2000 + n % 20,
+      battery: 2000 + n % batteries,
       watts: 100,
       start_watts: 200 + n % 7 * 100,
       start_minutes: 1 + n % 4,

@@ -1,6 +1,6 @@
 // Plans the rest of a shutdown, one machine at a time, and brings forward those on weak batteries.
 // A plan is only advice, since the Outage decides whether each step may be taken.
-import ./charge { Cut, Drain }
+import ./charge { Cut, Drain, Load }
 import ./outage { Outage, Time }
 import ./plant { Battery, Id }
 
@@ -27,14 +27,18 @@ pub data Plan {
 
 pub fn Forecast.spare_energy(self) -> Int { @drain.energy_at(@clear_at) }
 
-pub fn Forecast.percent_at(self, time: Time) -> Int {
-  max(0, @drain.energy_at(time)) * 100 / max(1, @battery.capacity())
+pub fn Forecast.percent_at(self, time: Time) -> Int { @percent_of(@drain.energy_at(time)) }
+
+fn Forecast.percent_of(self, energy: Int) -> Int {
+  max(0, energy) * 100 / max(1, @battery.capacity())
 }
 
-pub fn Forecast.outlook(self) -> Outlook {
+pub fn Forecast.outlook(self) -> Outlook { @outlook_with(@spare_energy()) }
+
+fn Forecast.outlook_with(self, spare_energy: Int) -> Outlook {
   if @watts == 0 { return :clear }
-  if @spare_energy() <= 0 { return :runs_out }
-  if @percent_at(@clear_at) < reserve_percent { :tight } else { :enough }
+  if spare_energy <= 0 { return :runs_out }
+  if @percent_of(spare_energy) < reserve_percent { :tight } else { :enough }
 }
 
 pub fn Forecast.is_weak(self) -> Bool { @outlook() is :tight | :runs_out }
@@ -43,22 +47,21 @@ pub fn Forecast.seconds_left(self, now: Time) -> Int? {
   charge.seconds_left(@drain.energy_at(now), @watts)
 }
 
-// How far below its reserve the battery ends up, in thousandths of its capacity.
-fn Forecast.shortfall(self) -> Int {
-  if not @is_weak() { return 0 }
-  reserve_percent * 10 - @spare_energy() * 1000 / max(1, @battery.capacity())
-}
+// How many batteries run out, and then how far below their reserves they end up, in thousandths of
+// their capacities. So one more running out is worse than any shortfall.
+type Risk = (Int, Int)
 
-// One more battery running out is worse than any shortfall.
-fn risk(forecasts: [Forecast]) -> (Int, Int) {
-  (forecasts.count(it => it.outlook() == :runs_out), forecasts.sum(it => it.shortfall()))
+fn Forecast.risk_with(self, spare_energy: Int) -> Risk {
+  outlook = @outlook_with(spare_energy)
+  if outlook is :clear | :enough { return (0, 0) }
+  shortfall = reserve_percent * 10 - spare_energy * 1000 / max(1, @battery.capacity())
+  (if outlook == :runs_out { 1 } else { 0 }, shortfall)
 }
 
 // Batteries that an earlier plan found urgent stay so. Otherwise one would lose its place as soon
 // as it had shed a little load, and would end with less than had been promised.
 pub fn plan(outage: Outage, cut: Cut?, now: Time, already_urgent: [Id] = []) -> Plan {
-  users = outage.units.map(unit => outage.positions_where(it => it.state == :on and it.needs(unit)))
-  planner = Planner { outage, cut, now, users }
+  planner = Planner(outage, cut, now)
   usual_steps = planner.steps([])
   urgent = planner.choose_urgent(already_urgent)
   var steps = planner.steps(urgent)
@@ -71,64 +74,125 @@ pub fn plan(outage: Outage, cut: Cut?, now: Time, already_urgent: [Id] = []) -> 
   Plan { forecasts: planner.forecasts(steps), usual: planner.forecasts(usual_steps), steps, urgent }
 }
 
-// `users` has, for each unit, those that are on and rely on it.
-type Planner { outage: read Outage, cut: Cut?, now: Time, users: List<List<Size>> }
+// Of the units that are on, `users` has those that rely on each unit, `fed_by` has each battery's,
+// and `by_kind` has them all. At `free_at`, the steps that are `under_way` are over.
+type Planner {
+  outage: read Outage,
+  cut: Cut?,
+  now: Time,
+  users: List<List<Size>>,
+  fed_by: Map<Id, List<Size>>,
+  by_kind: List<Size>,
+  under_way: List<Step>,
+  free_at: Time,
+}
+
+fn Planner.new(outage: Outage, cut: Cut?, now: Time) -> Planner {
+  units = outage.units
+  waiting = outage.positions_where(it => it.state == :on)
+
+  // Those that shed the most watts for each minute spent go first.
+  var fed_by = Map<Id, List<Size>>()
+  for at in waiting.sorted_by(
+    at => -60 * units[at].machine.watts / units[at].machine.stop_minutes
+  ) {
+    fed_by.get_or_insert(units[at].machine.battery, []).push(at)
+  }
+
+  stopping = outage.positions_where(it => it.state == :stopping)
+  under_way =
+    stopping.map(at => Step { at, begins: units[at].since, ends: max(units[at].due(), now) })
+  Planner {
+    outage,
+    cut,
+    now,
+    users: units.map(unit => waiting.filter(at => units[at].needs(unit))),
+    fed_by,
+    by_kind: waiting.sorted_by(at => Int(units[at].machine.kind)),
+    free_at: under_way.map(it => it.ends).max() else now,
+    under_way,
+  }
+}
 
 // Bringing one battery forward delays the others, so this goes on until each that has turned weak
-// has been considered.
+// has been considered, the shortest-lived first.
 fn Planner.choose_urgent(self, take urgent: List<Id>) -> List<Id> {
-  var considered = Set<Id>()
-  loop {
-    weak =
-      @forecasts(@steps(urgent)).filter(it => it.is_weak() and not considered.has(it.battery.id))
-    weakest = weak.min_by(it => it.seconds_left(@now) else 0) else return urgent
-    considered.add(weakest.battery.id)
-    urgent = @with_best_place(urgent, weakest.battery.id)
+  steps = @steps(urgent)
+  forecasts = @forecasts(steps)
+  var ledger = Ledger(@outage, steps, forecasts)
+  var left = List.filled_by(forecasts.size, at => at)
+  left.sort_by(at => forecasts[at].seconds_left(@now) else 0)
+  while left.find_where(at => ledger.is_weak(at)) is some(next) {
+    weakest = forecasts[left.remove(next)]
+    urgent = @with_best_place(urgent, weakest.battery.id, edit ledger)
+    ledger.schedule(@order(urgent), @free_at)
   }
+
+  urgent
 }
 
-// Tries the battery at each place in the list, and leaves it out if they'd all do more harm. The
-// first choice wins a tie, so a newcomer goes last, and one that has a place keeps it.
-fn Planner.with_best_place(self, urgent: [Id], battery: Id) -> List<Id> {
+// Tries the battery at each place in the list, and leaves it out if they'd all do more harm. In a
+// tie, a newcomer goes last, and one that has a place keeps it.
+fn Planner.with_best_place(self, urgent: [Id], battery: Id, edit ledger: Ledger) -> List<Id> {
+  risk_before = ledger.risk
   others = urgent.filter(it => it != battery)
-  var choices = List.filled_by(others.size + 1, at => others[..at] + [battery] + others[at..])
-  choices.reverse()
-  choices.insert(if urgent.has(battery) { 0 } else { choices.size }, urgent)
-  choices.min_by(it => risk(@forecasts(@steps(it)))) else panic("there are at least two")
-}
+  ledger.schedule(@order([battery] + others), @free_at)
 
-// The machines that are already shutting down come first, then those on each urgent battery, and
-// then the rest by their kind.
-fn Planner.steps(self, urgent: [Id]) -> List<Step> {
-  units = @outage.units
-  var queue = Queue { free_at: @now }
-  for at in @outage.positions_where(it => it.state == :stopping) {
-    queue.add(Step { at, begins: units[at].since, ends: max(units[at].due(), @now) })
+  // Going behind one more battery only changes the times of those two batteries' turns.
+  var own = copy @turns([battery])[0], time = @free_at, best = 0, least = ledger.risk
+  for at, turn in @turns(others)[..others.size] {
+    if not turn.is_empty() {
+      time = ledger.schedule(turn, time)
+      own.retain(it => not turn.has(it))
+      ledger.schedule(own, time)
+    }
+
+    if ledger.risk <= least { (best, least) = (at + 1, ledger.risk) }
   }
 
-  waiting = @outage.positions_where(it => it.state == :on)
-  for battery in urgent.filter_map(id => @outage.batteries.first_where(it => it.id == id)) {
-    // Those that shed the most watts for each minute spent go first.
-    own = waiting.filter(at => units[at].machine.battery == battery.id)
-    for at in own.sorted_by(at => -60 * units[at].machine.watts / units[at].machine.stop_minutes) {
-      @add_after_users(edit queue, at, battery.name)
+  if risk_before < least or (risk_before == least and urgent.has(battery)) { return urgent }
+  others[..best] + [battery] + others[best..]
+}
+
+// The machines that are already shutting down come first, and then the others turn by turn.
+fn Planner.steps(self, urgent: [Id]) -> List<Step> {
+  var steps = @under_way, time = @free_at
+  for place, turn in @turns(urgent) {
+    sake_of = @outage.batteries.first_where(it => it.id == urgent.get(place))?.name
+    for at in turn {
+      ends = time + 60 * @outage.units[at].machine.stop_minutes
+      steps.push(Step { at, begins: time, ends, sake_of })
+      time = ends
     }
   }
 
-  for at in waiting.sorted_by(at => Int(units[at].machine.kind)) {
-    @add_after_users(edit queue, at, none)
-  }
-
-  queue.steps
+  steps
 }
 
-fn Planner.add_after_users(self, edit queue: Queue, at: Size, sake_of: Text?) {
-  if queue.visited.has(at) { return }
-  queue.visited.add(at)
-  for user in @users[at] { @add_after_users(edit queue, user, sake_of) }
+fn Planner.order(self, urgent: [Id]) -> List<Size> { @turns(urgent).flat_map(it => it) }
 
-  ends = queue.free_at + 60 * @outage.units[at].machine.stop_minutes
-  queue.add(Step { at, begins: queue.free_at, ends, sake_of })
+// Each urgent battery has a turn for its machines, and there's a last turn for the rest.
+fn Planner.turns(self, urgent: [Id]) -> List<List<Size>> {
+  var turns = List.filled(urgent.size + 1, List<Size>())
+  var is_queued = List.filled(@users.size, false)
+  for place, battery in urgent {
+    for at in @fed_by.get(battery) else continue {
+      @add_after_users(edit turns[place], edit is_queued, at)
+    }
+  }
+
+  for at in @by_kind {
+    @add_after_users(edit turns[urgent.size], edit is_queued, at)
+  }
+
+  turns
+}
+
+fn Planner.add_after_users(self, edit turn: List<Size>, edit is_queued: List<Bool>, at: Size) {
+  if is_queued[at] { return }
+  is_queued[at] = true
+  for user in @users[at] { @add_after_users(edit turn, edit is_queued, user) }
+  turn.push(at)
 }
 
 fn Planner.forecasts(self, steps: [Step]) -> List<Forecast> {
@@ -142,10 +206,53 @@ fn Planner.forecasts(self, steps: [Step]) -> List<Forecast> {
   })
 }
 
-// `free_at` is when the technician has finished every step so far.
-type Queue { steps: List<Step> = [], visited: Set<Size> = Set(), free_at: Time }
+// What each battery would end with, and the risk of that, kept up to date as machines are moved.
+// Working them out afresh for each order is too slow where there are many weak batteries.
+type Ledger { accounts: List<Account>, entries: Map<Size, Entry>, risk: Risk }
 
-fn Queue.add(edit self, take step: Step) {
-  @free_at = max(@free_at, step.ends)
-  @steps.push(step)
+type Account { forecast: Forecast, spare_energy: Int, risk: Risk }
+
+// A machine that's still to go dark, and the position of its battery's account.
+type Entry { account: Size, seconds: Int, load: Load }
+
+fn Ledger.new(outage: Outage, steps: [Step], forecasts: [Forecast]) -> Ledger {
+  accounts = forecasts.map(it => Account {
+    forecast: it,
+    spare_energy: it.spare_energy(),
+    risk: it.risk_with(it.spare_energy()),
+  })
+
+  var entries = Map<Size, Entry>()
+  for step in steps {
+    machine = outage.units[step.at].machine
+    entries[step.at] = Entry {
+      account: forecasts.find_where(it => it.battery.id == machine.battery)
+        else panic("every machine has a battery"),
+      seconds: 60 * machine.stop_minutes,
+      load: Load { watts: machine.watts, until: step.ends },
+    }
+  }
+
+  Ledger { risk: (accounts.sum(it => it.risk.0), accounts.sum(it => it.risk.1)), accounts, entries }
+}
+
+fn Ledger.is_weak(self, account: Size) -> Bool { @accounts[account].risk != (0, 0) }
+
+// Has these units go dark one after another, and returns when the last does.
+fn Ledger.schedule(edit self, order: [Size], from: Time) -> ignorable Time {
+  var time = from
+  for at in order {
+    edit entry = @entries[at]
+    time += entry.seconds
+    if entry.load.until == time { continue }
+
+    edit account = @accounts[entry.account]
+    account.spare_energy += entry.load.used(account.forecast.drain.from, entry.load.until)
+    entry.load.until = time
+    account.spare_energy -= entry.load.used(account.forecast.drain.from, time)
+    before = replace(edit account.risk, account.forecast.risk_with(account.spare_energy))
+    @risk = (@risk.0 + account.risk.0 - before.0, @risk.1 + account.risk.1 - before.1)
+  }
+
+  time
 }

@@ -1,7 +1,8 @@
 import ./charge { Reading }
-import ./fixtures { begun, switch_off, workshop }
+import ./fixtures { begun, large, switch_off, workshop }
 import ./generated { any_plant, any_shutdown }
 import ./plain_shutdown { PlainPlanner }
+import ./run { Run }
 
 fn summary(found: Plan, outage: Outage) -> List<Text> {
   found.steps.map(step => {
@@ -127,4 +128,19 @@ test "the plan is the plain planner's, whatever has happened" (seed: Int) {
   expect found.urgent == plain.urgent()
   expect found.steps.map(it => it.at).filter(at => story.run.outage.units[at].state == :on)
     == plain.order(found.urgent)
+}
+
+test "the plan is the plain planner's at each step, when many batteries compete" {
+  var plant = large(each(8, 20), machines: 20)
+  for at in 0..20 { plant.machines[at].stop_minutes = 4 + at * 7 % 20 }
+
+  var run = Run { outage: begun(plant), cut: Cut { at: 0 } }, now = 0
+  while run.shutdown_plan(now).steps.first() is some(step) {
+    expect run.shutdown_plan(now).urgent == PlainPlanner { run, now }.urgent()
+    expect run.apply(:move(:stop, step.at), now)
+    now = step.ends + 100
+    expect run.apply(:move(:confirm_off, step.at), now)
+  }
+
+  expect run.urgent.size > 5
 }
