@@ -58,6 +58,12 @@ pub type Outage {
   pub readonly phase: Phase,
 }
   claim @units.size <= max_machines
+  // Each machine counts toward the circuit that its battery is plugged into, which has a limit.
+  // allow(slow-guard): There are at most max_machines.
+  claim every unit in @units {
+    circuit_behind(unit.machine, @batteries) == unit.circuit
+      and any circuit in @circuits { circuit.id == unit.circuit }
+  }
   // Whatever a running machine relies on is fully on, and hasn't even begun to shut down.
   // allow(slow-guard): There are at most max_machines.
   claim every user in @units {
@@ -76,8 +82,25 @@ pub type Outage {
   }
   // A machine that was off beforehand is never started.
   claim every unit in @units { unit.was_on() or unit.state == :off }
+  // No step changes the roll call or moves a cable.
+  claim every method { is_same_outage(old self, self) }
 
 pub Outage is Json
+
+pub spec fn is_same_outage(before: Outage, after: Outage) -> Bool {
+  after.batteries == before.batteries
+    and after.units.size == before.units.size
+    and every at, unit in before.units { after.units[at].machine == unit.machine }
+}
+
+// Follows a machine's power cable back through its battery.
+pub fn circuit_behind(machine: Machine, batteries: [Battery]) -> Id? {
+  claim if result is some(id) {
+    any battery in batteries { battery.id == machine.battery and battery.circuit == id }
+  }
+
+  batteries.first_where(it => it.id == machine.battery)?.circuit
+}
 
 // Returns a machine that's said to be on, and one that it needs which is said to be off.
 pub fn contradiction(machines: [Machine]) -> (Machine, Machine)? {
@@ -100,25 +123,33 @@ pub fn contradiction(machines: [Machine]) -> (Machine, Machine)? {
 pub fn Outage.begin(plant: Plant, now: Time) -> Outage? {
   claim if result is some(outage) {
     outage.circuits == plant.circuits
+      and outage.batteries == plant.batteries
+      and outage.phase == :shutdown
       and outage.units.size == plant.machines.size
-      and every at, unit in outage.units { is_fresh(unit, plant.machines[at], plant) }
+      and every at, unit in outage.units { is_fresh(unit, plant.machines[at]) }
   }
+
+  claim (result is not none)
+    == (plant.machines.size <= max_machines
+      and contradiction(plant.machines) is none
+      and every machine in plant.machines {
+        any circuit in plant.circuits { circuit_behind(machine, plant.batteries) == circuit.id }
+      })
 
   if plant.machines.size > max_machines or contradiction(plant.machines) is not none { return none }
   var units = List<Unit>()
   for machine in plant.machines {
-    battery = try plant.battery(machine.battery)
+    circuit = try circuit_behind(machine, plant.batteries)
+    if plant.circuit(circuit) is none { return none }
     state: State = if machine.is_on { :on } else { :off }
-    units.push(Unit { machine, circuit: battery.circuit, state, since: now })
+    units.push(Unit { machine, circuit, state, since: now })
   }
 
   Outage { circuits: plant.circuits, batteries: plant.batteries, units, phase: :shutdown }
 }
 
-spec fn is_fresh(unit: Unit, machine: Machine, plant: Plant) -> Bool {
-  unit.machine == machine
-    and unit.is_running() == machine.is_on
-    and plant.battery(machine.battery)?.circuit == unit.circuit
+spec fn is_fresh(unit: Unit, machine: Machine) -> Bool {
+  unit.machine == machine and unit.state == if machine.is_on { State.on } else { State.off }
 }
 
 // What the technician can say of one machine. `resume` takes back a shutdown that has begun.
@@ -133,6 +164,27 @@ table Move.leads_to(self) -> State {
 }
 
 pub fn Outage.allows(self, move: Move, at: Size) -> Bool {
+  // Only the rules ever stand in the way of a stop or a start.
+  claim if move == :stop and @units.get(at) is some(unit) {
+    result
+      == (@phase == :shutdown
+        and unit.state == :on
+        and every user in @units { not (user.is_running() and user.needs(unit)) })
+  }
+
+  claim if move == :start and @units.get(at) is some(unit) {
+    result
+      == (@phase == :restart
+        and unit.machine.is_on
+        and unit.state is :off | :failed
+        and every used in @units { used.state == :on or not unit.needs(used) }
+        and every circuit in @circuits {
+          if circuit.id == unit.circuit {
+            load_on(@units, circuit.id) + unit.machine.start_watts <= circuit.limit
+          }
+        })
+  }
+
   unit = @units.get(at) else return false
   match move {
     :stop => @phase == :shutdown and unit.state == :on and not @is_needed(unit)
@@ -195,11 +247,20 @@ pub fn Outage.begin_restart(edit self) {
 
 // Corrects a limit that was entered wrongly. It can't be put below what the circuit carries now.
 pub fn Outage.set_limit(edit self, circuit: Id, limit: Watts) -> Bool {
-  claim identical(@units, old @units)
+  claim identical(@units, old @units) and @phase == old @phase
+  claim result == (old @circuits.any(it => it.id == circuit) and load_on(@units, circuit) <= limit)
+  claim if not result { identical(self, old self) }
+  claim @circuits.size == old @circuits.size
+  claim every at, before in old @circuits {
+    @circuits[at]
+      == if result and before.id == circuit { Circuit { ..before, limit } } else { before }
+  }
 
-  at = @circuits.find_where(it => it.id == circuit) else return false
-  if limit < load_on(@units, circuit) { return false }
-  @circuits[at].limit = limit
+  if not @circuits.any(it => it.id == circuit) or limit < load_on(@units, circuit) { return false }
+  for edit entered in @circuits {
+    if entered.id == circuit { entered.limit = limit }
+  }
+
   true
 }
 
@@ -238,7 +299,7 @@ pub fn Outage.names(self, positions: [Size]) -> List<Text> {
 }
 
 pub fn Outage.circuit_of(self, unit: Unit) -> Circuit {
-  @circuits.first_where(it => it.id == unit.circuit) else panic("the plant was sound")
+  @circuits.first_where(it => it.id == unit.circuit) else panic("each unit's circuit is listed")
 }
 
 // When a shutdown or a start that's under way should be over.

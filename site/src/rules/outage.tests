@@ -1,3 +1,4 @@
+import json
 import ./fixtures { begun, dark, switch_off, workshop }
 
 const switch = 0
@@ -54,4 +55,23 @@ test "the spare is neither listed nor started" {
   switch_on(edit outage, switch)
   expect not outage.allows(:start, spare)
   expect outage.restart_list([1, 2, 4, 3, 0]) == [switch, database, camera, app]
+}
+
+test "an outage can't begin while a cable leads nowhere" {
+  expect Outage.begin(Plant { ..workshop(), circuits: [] }, 0) is none
+  expect Outage.begin(Plant { ..workshop(), batteries: [] }, 0) is none
+}
+
+test "a saved outage is refused if a machine has slipped out from under its circuit's limit" {
+  var plant = workshop()
+  plant.circuits.push(Circuit { id: 101, name: "Yard", limit: 9000 })
+  saved = json.encode(dark(plant))
+  expect json.try_decode<Outage>(saved) == dark(plant)
+
+  (before, after) = each(
+    (`"circuit":100,"state"`, `"circuit":101,"state"`),
+    (`"circuit":100`, `"circuit":102`),
+    (`"battery":201`, `"battery":202`),
+  )
+  expect json.try_decode<Outage>(saved.replace(before, after)) is none
 }

@@ -2,7 +2,7 @@
 import json { Json }
 import ./charge { Cut, Reading }
 import ./outage { Move, Outage, Time }
-import ./plant { Id, Percent, Watts }
+import ./plant { Circuit, Id, Percent, Watts }
 import ./shutdown
 
 // `urgent` has the batteries that the shutdown has been favoring. Once the restart is over,
@@ -32,6 +32,15 @@ pub fn Run.apply(edit self, event: Event, now: Time) -> Bool {
   // Nothing that happens later changes the record of what was on beforehand.
   claim @outage.units.size == old @outage.units.size
   claim every at, before in old @outage.units { @outage.units[at].machine == before.machine }
+
+  // A limit changes only when the technician corrects that one, and to what was entered.
+  claim @outage.circuits.size == old @outage.circuits.size
+  claim every at, before in old @outage.circuits {
+    @outage.circuits[at] == match event {
+      :limit(id, limit) if result and id == before.id => Circuit { ..before, limit }
+      else => before
+    }
+  }
 
   match event {
     :move(move, at) => {
