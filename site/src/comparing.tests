@@ -58,3 +58,54 @@ test "the report has each machine's result and times" {
     "Spare,Off,Off,Left off,,",
   ]
 }
+
+fn report_on_compare(tab: BrowserTab, button: Str, toggled: [Str]) {
+  tab.click(button)
+  for name in toggled { tab.click("{name} is running") }
+  tab.click("Back to the restart")
+}
+
+test "what was seen running counts toward its circuit, until it's seen to be off" {
+  tab = restart_with(workshop())
+  start_up(tab, ["Switch"])
+  report_on_compare(tab, "Compare early", ["Spare", "Camera"])
+  tab.reload()
+  expect tab.texts(css(".breaker small")) == ["350 of 1,000 W"] and tab.is_visible("2 of 4 back on")
+  expect tab.texts(css(".steps .name")) == ["Switch", "Camera", "Database", "App"]
+  expect tab.is_visible("No room. Starting it takes Main to 1,050 of 1,000 W.")
+  expect tab.texts(css(".finding"))
+    == ["Spare shouldn't be on. Its 150 W count until you untick it on Compare."]
+  expect not tab.is_visible("Start Database")
+
+  report_on_compare(tab, "Compare with before", ["Spare"])
+  expect tab.is_visible("Starting it takes Main to 900 of 1,000 W.")
+  expect tab.is_visible("Start Database")
+}
+
+test "a machine that came on before its switch holds up its users, until it has been checked" {
+  tab = restart_with(workshop())
+  report_on_compare(tab, "Compare early", ["Database"])
+  expect tab.is_visible("Starting it takes Main to 400 of 1,000 W.")
+  expect tab.texts(css(".steps li")).first() == "On Database Waits for Switch"
+  start_up(tab, ["Switch"])
+  expect not tab.is_visible("Start App")
+  start_up(tab, ["Camera"])
+  tab.click("Database is up")
+  start_up(tab, ["App"])
+  expect tab.is_visible("Everything on the list is up.")
+}
+
+test "a machine that was seen to be off is offered again" {
+  tab = after_full_restart()
+  tab.click("Switch is running")
+  tab.click("Back to the restart")
+  expect tab.texts(css(".now h2")) == ["Switch"]
+  expect tab.is_visible("Starting it takes Main to 700 of 1,000 W.")
+}
+
+test "nothing is started through a switch that was seen to be off" {
+  tab = restart_with(workshop())
+  start_up(tab, ["Switch"])
+  report_on_compare(tab, "Compare early", ["Switch"])
+  expect tab.texts(css(".now h2")) == ["Switch"] and tab.count(css(".steps button")) == 0
+}

@@ -89,7 +89,8 @@ fn draw_restart(edit dice: Rng) -> Story {
   is_early = dice.chance(0.4)
   var story = draw_shutdown(edit dice, max_events: if is_early { 8 } else { 80 })
   story.report(:power_back)
-  story.wander(edit dice, if is_early { 2 } else { 10 })
+  story.wander(edit dice, if is_early { 3 } else { 20 })
+  story.report(:back_to_restart)
   story
 }
 
@@ -114,10 +115,16 @@ fn draw_event(edit dice: Rng, run: Run) -> Event {
     }
   }
 
+  if run.seen_on is some(ticked) {
+    id = dice.choice(outage.units)?.machine.id else return :back_to_restart
+    return if dice.chance(0.7) { :seen(id, not ticked.has(id)) } else { :back_to_restart }
+  }
+
   match dice.below(10) {
     0 | 1 if run.cut is none => :power_cut
     0 | 1 => :reading(pick(edit dice, outage.batteries).id, dice.below(101))
     2 => :limit(pick(edit dice, outage.circuits).id, 500 + 50 * dice.below(30))
+    3 | 4 if outage.phase == :restart => :compare
     else => dice.choice(moves) else :power_cut
   }
 }
@@ -146,6 +153,8 @@ test "the generated outages have every mishap often" {
 
   restarts = List.filled_by(200, _ => draw_restart(edit dice).run.outage.units)
   expect restarts.count(units => units.any(it => it.state == :failed)) > 10
+  expect restarts.count(units => units.any(it => it.state == :stray and it.was_on())) > 10
+  expect restarts.count(units => units.any(it => it.state == :stray and not it.was_on())) > 10
   expect restarts.count(units => units.any(it => it.state == :stopping)) > 10
   expect restarts.count(units => units.any(it => it.state == :starting)) > 10
   expect restarts.count(units => units.any(it => it.state == :on and it.went_dark is none)) > 10

@@ -1,6 +1,6 @@
 // Looks ahead in a restart. Each machine that's running leaves less room on its circuit, so one
 // with a large surge may fit now and never again.
-import ./outage { Outage }
+import ./outage { Outage, Unit }
 import ./plant { Id }
 
 // `users` has, for each unit, those that rely on it. `room` has the watts that each circuit will
@@ -12,24 +12,29 @@ pub type Lookahead {
   wanted: List<Size>,
 }
 
-// `surge` is how much more than `watts` the machine draws as it starts.
-type Demand { circuit: Id, watts: Int, surge: Int }
+// `surge` is how much more than `watts` the machine draws as it starts. A stray has started already,
+// so it asks for nothing, though it still holds up those that rely on it.
+type Demand { circuit: Id, watts: Int = 0, surge: Int = 0 }
+
+fn Demand.new(unit: Unit) -> Demand {
+  (circuit, watts) = (unit.circuit, unit.machine.watts)
+  if unit.state == :stray { return Demand { circuit } }
+  Demand { circuit, watts, surge: unit.machine.start_watts - watts }
+}
+
+fn Demand.fits(self, room: Map<Id, Int>) -> Bool { @watts == 0 or @surge <= room[@circuit] }
 
 // Of the machines that were on, those at `down` have to be started. If no order fits them all, some
 // are left stranded, so that there's an order for the rest.
 pub fn Lookahead.new(outage: Outage, down: [Size]) -> Lookahead {
   var room = Map.of(outage.circuits, it => (it.id, Int(it.limit)))
   for unit in outage.units {
-    if unit.was_on() { room[unit.circuit] -= unit.machine.watts }
+    if unit.was_on() or unit.is_running() { room[unit.circuit] -= unit.machine.watts }
   }
 
   var ahead = Lookahead {
     users: outage.units.map(unit => outage.positions_where(it => it.was_on() and it.needs(unit))),
-    demands: outage.units.map(it => Demand {
-      circuit: it.circuit,
-      watts: it.machine.watts,
-      surge: it.machine.start_watts - it.machine.watts,
-    }),
+    demands: outage.units.map(it => Demand(it)),
     room,
     wanted: down,
   }
@@ -70,7 +75,7 @@ fn Lookahead.worst_misfit(self, group: [Size], take room: Map<Id, Int>) -> Size?
   var left = Set.of(group)
   loop {
     last_ones = group.filter(at => left.has(at) and not @users[at].any(user => left.has(user)))
-    fitting = last_ones.filter(at => @demands[at].surge <= room[@demands[at].circuit])
+    fitting = last_ones.filter(at => @demands[at].fits(room))
     if fitting.is_empty() {
       return last_ones.max_by(at => @demands[at].watts + @demands[at].surge)
     }

@@ -8,15 +8,17 @@ pub type Time = Int
 
 pub type Draw = Int where 0 <= it <= 1_000_000
 
-// A machine that has `failed` didn't come up, and has been switched off again.
-pub type State = on | stopping | off | starting | failed
+// A machine that has `failed` didn't come up, and has been switched off again. A `stray` was seen
+// running, though it was off beforehand or something that it needs isn't up. It draws its watts,
+// but nothing can be started on the strength of it.
+pub type State = on | stopping | off | starting | failed | stray
 pub type Phase = shutdown | restart
 
 // A machine, the circuit that its power cable leads back to, and how it's doing.
 pub data Unit { machine: Machine, circuit: Id, state: State, since: Time, went_dark: Time? = none }
 
 pub fn Unit.was_on(self) -> Bool { @machine.is_on }
-pub fn Unit.is_running(self) -> Bool { @state is :on | :stopping | :starting }
+pub fn Unit.is_running(self) -> Bool { @state is not :off | :failed }
 pub fn Unit.is_changing(self) -> Bool { @state is :stopping | :starting }
 pub fn Unit.needs(self, other: Unit) -> Bool { @machine.needs(other.machine.id) }
 
@@ -26,7 +28,7 @@ pub fn Unit.draw(self) -> Draw {
   claim if @state == :starting { result == @machine.start_watts }
 
   match @state {
-    :on | :stopping => @machine.watts
+    :on | :stopping | :stray => @machine.watts
     :starting => @machine.start_watts
     :off | :failed => 0
   }
@@ -64,11 +66,14 @@ pub type Outage {
     circuit_behind(unit.machine, @batteries) == unit.circuit
       and any circuit in @circuits { circuit.id == unit.circuit }
   }
-  // Whatever a running machine relies on is fully on, and hasn't even begun to shut down.
+  // Whatever a running machine relies on is fully on, and hasn't even begun to shut down. A stray
+  // may be doing without something, but even it is never about to lose anything.
   // allow(slow-guard): There are at most max_machines.
   claim every user in @units {
     every used in @units {
-      if user.is_running() and user.needs(used) { used.state == :on }
+      if user.is_running() and user.needs(used) {
+        if user.state == :stray { used.state != :stopping } else { used.state == :on }
+      }
     }
   }
   // While any machine starts, all that's drawn from its circuit is within the limit.
@@ -80,8 +85,14 @@ pub type Outage {
       }
     }
   }
-  // A machine that was off beforehand is never started.
-  claim every unit in @units { unit.was_on() or unit.state == :off }
+  // A machine that was off beforehand is never started, though it may be found running.
+  claim every unit in @units { unit.was_on() or unit.state is :off | :stray }
+  // Only the technician's own report makes a stray.
+  claim every method except [record_seen] {
+    every at, unit in @units {
+      if unit.state == :stray { (old @units).get(at)?.state == :stray }
+    }
+  }
   // No step changes the roll call or moves a cable.
   claim every method { is_same_outage(old self, self) }
 
@@ -192,8 +203,9 @@ pub fn Outage.allows(self, move: Move, at: Size) -> Bool {
     :start => @phase == :restart
       and unit.was_on()
       and not unit.is_running()
-      and @is_supplied(unit)
+      and is_supplied(unit, @units)
       and @has_room(unit)
+    :confirm_on if unit.state == :stray => unit.was_on() and is_supplied(unit, @units)
     :confirm_on | :give_up => unit.state == :starting
   }
 }
@@ -202,8 +214,8 @@ fn Outage.is_needed(self, unit: Unit) -> Bool {
   @units.any(other => other.is_running() and other.needs(unit))
 }
 
-fn Outage.is_supplied(self, unit: Unit) -> Bool {
-  @units.all(other => other.state == :on or not unit.needs(other))
+fn is_supplied(unit: Unit, units: [Unit]) -> Bool {
+  units.all(other => other.state == :on or not unit.needs(other))
 }
 
 fn Outage.has_room(self, unit: Unit) -> Bool {
@@ -264,6 +276,27 @@ pub fn Outage.set_limit(edit self, circuit: Id, limit: Watts) -> Bool {
   true
 }
 
+// Takes the technician's word for which machines are running.
+pub fn Outage.record_seen(edit self, seen_on: [Id], now: Time) {
+  claim identical(@circuits, old @circuits) and @phase == old @phase
+  claim every unit in @units { unit.is_running() == seen_on.has(unit.machine.id) }
+
+  for edit unit in @units {
+    is_seen = seen_on.has(unit.machine.id)
+    if is_seen != unit.is_running() { unit.since = now }
+    if is_seen {
+      unit.state = if unit.was_on() { :on } else { :stray }
+    } else if unit.is_running() {
+      unit.state = :off
+      unit.went_dark = unit.went_dark else now
+    }
+  }
+
+  while @units.find_where(it => it.state == :on and not is_supplied(it, @units)) is some(at) {
+    @units[at].state = :stray
+  }
+}
+
 // The positions of the machines to restart. `ranks` can change their order, and nothing else.
 pub fn Outage.restart_list(self, ranks: [Int]) -> List<Size> {
   require ranks.size == @units.size
@@ -302,7 +335,8 @@ pub fn Outage.circuit_of(self, unit: Unit) -> Circuit {
   @circuits.first_where(it => it.id == unit.circuit) else panic("each unit's circuit is listed")
 }
 
-// When a shutdown or a start that's under way should be over.
+// When a shutdown or a start that's under way should be over. A stray only has to be checked.
 pub fn Unit.due(self) -> Time {
+  if @state == :stray { return @since }
   @since + 60 * if @state == :stopping { @machine.stop_minutes } else { @machine.start_minutes }
 }

@@ -10,7 +10,7 @@ pub fn advance(edit run: Run, seconds: Int) {
 
   now = run.rehearsal_time else return
   begin_next(edit run, now)
-  later = min(now + seconds, restart.next_due(run.outage) else return)
+  later = (restart.next_due(run.outage) else return).clamp(now, now + seconds)
   run.rehearsal_time = later
   restart.confirm_due(edit run.outage, later)
   begin_next(edit run, later)

@@ -80,20 +80,24 @@ fn Trial.wait_for_next(edit self) -> Bool {
 }
 
 fn hold_on(at: Size, outage: Outage, ahead: Lookahead) -> Hold? {
-  if outage.units[at].is_running() { return none }
   missing = outage.positions_where(it => it.state != :on and outage.units[at].needs(it))
   if not missing.is_empty() { return :needs(missing) }
+  if outage.units[at].is_running() { return none }
   if not outage.allows(:start, at) { return :no_room }
   :crowds_out(try ahead.crowded_out_by(at))
 }
 
-pub fn next_due(outage: Outage) -> Time? {
-  outage.positions_where(it => it.is_changing()).map(at => outage.units[at].due()).min()
+// The machines that are waiting for the technician to say that they're off, or up.
+fn awaited(outage: Outage) -> List<Size> {
+  running = outage.positions_where(it => it.is_running())
+  running.filter(at => outage.allows(:confirm_off, at) or outage.allows(:confirm_on, at))
 }
+
+pub fn next_due(outage: Outage) -> Time? { awaited(outage).map(at => outage.units[at].due()).min() }
 
 // Supposes that each machine takes just as long as was entered.
 pub fn confirm_due(edit outage: Outage, now: Time) {
-  for at in outage.positions_where(it => it.is_changing() and it.due() <= now) {
+  for at in awaited(outage).filter(at => outage.units[at].due() <= now) {
     _ = outage.make(
       if outage.units[at].state == :stopping { :confirm_off } else { :confirm_on },
       at,
@@ -108,7 +112,8 @@ pub fn listed(outage: Outage, found: Plan) -> List<Size> {
     result.count(it => it == at) == if unit.machine.is_on { 1 } else { 0 }
   }
 
-  var ranks = outage.units.map(it => if it.state == :on { -1 } else { Int(found.steps.size) })
+  var ranks =
+    outage.units.map(it => if it.state is :on | :stray { -1 } else { Int(found.steps.size) })
   for rank, step in found.steps { ranks[step.at] = rank }
   outage.restart_list(ranks)
 }

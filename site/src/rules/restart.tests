@@ -57,7 +57,8 @@ fn some_order_works(outage: Outage) -> Bool {
   down = outage.positions_where(it => it.was_on() and it.state != :on)
   down.is_empty() or down.any(at => {
     var next = copy outage
-    next.make(:start, at, 0) and next.make(:confirm_on, at, 0) and some_order_works(next)
+    has_power = next.units[at].state == :stray or next.make(:start, at, 0)
+    has_power and next.make(:confirm_on, at, 0) and some_order_works(next)
   })
 }
 

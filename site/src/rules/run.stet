@@ -42,8 +42,38 @@ pub fn Run.apply(edit self, event: Event, now: Time) -> Bool {
     }
   }
 
+  // Nothing is started between the second roll call and the outage hearing of it.
+  claim if old @seen_on is some(ticked) {
+    if @seen_on is none {
+      every unit in @outage.units {
+        if ticked.has(unit.machine.id) {
+          unit.draw() >= unit.machine.watts
+        } else {
+          not unit.is_running()
+        }
+      }
+    } else {
+      @outage.units == old @outage.units
+    }
+  }
+
+  // A tick changes only when the technician changes that one.
+  claim if old @seen_on is some(before) and @seen_on is some(after) {
+    every id: Id {
+      after.has(id)
+        == if event is :seen(machine, is_on) and machine == id { is_on } else { before.has(id) }
+    }
+  }
+
+  // That roll call begins with every running machine ticked, and never in the middle of a surge.
+  claim if old @seen_on is none and @seen_on is some(ticked) {
+    every unit in @outage.units {
+      not unit.is_changing() and (ticked.has(unit.machine.id) or not unit.is_running())
+    }
+  }
+
   match event {
-    :move(move, at) => {
+    :move(move, at) if @seen_on is none => {
       if move == :stop { @urgent = @shutdown_plan(now).urgent }
       return @outage.make(move, at, now)
     }
@@ -55,17 +85,23 @@ pub fn Run.apply(edit self, event: Event, now: Time) -> Bool {
       return false
     }
     :limit(circuit, watts) => return @outage.set_limit(circuit, watts)
-    :compare => @seen_on = @outage.units.filter(it => it.state == :on).map(it => it.machine.id)
+    :compare if @can_compare() => {
+      @seen_on = @outage.units.filter(it => it.is_running()).map(it => it.machine.id)
+    }
     :seen(machine, is_on) => {
       var ids = (@seen_on else return false).filter(it => it != machine)
       if is_on { ids.push(machine) }
       @seen_on = ids
     }
-    :back_to_restart => @seen_on = none
+    :back_to_restart => @outage.record_seen(@seen_on.take() else return false, now)
     else => return false
   }
 
   true
+}
+
+fn Run.can_compare(self) -> Bool {
+  @seen_on is none and @outage.phase == :restart and not @outage.units.any(it => it.is_changing())
 }
 
 pub fn Run.has_mains(self) -> Bool { @cut is none or @outage.phase == :restart }

@@ -1,5 +1,5 @@
 import ./example
-import ./fixtures { begun }
+import ./fixtures { begun, dark, workshop }
 import ./generated { Story, any_plant, any_shutdown }
 import ./plant { Plant }
 
@@ -90,4 +90,12 @@ test "from anywhere in a shutdown, the plan finishes it, and its forecasts come 
 
   expect story.run.outage.units.all(it => it.state == :off)
   expect found.forecasts.map(it => it.spare_energy()) == metered(story)
+}
+
+test "the second roll call waits for a start to end, and no start is made during it" {
+  var run = Run { outage: dark(workshop()) }
+  expect run.apply(:move(:start, 0), 0) and not run.apply(:compare, 0)
+  expect run.apply(:move(:confirm_on, 0), 0) and run.apply(:compare, 0)
+  expect not run.apply(:move(:start, 1), 0)
+  expect run.apply(:back_to_restart, 0) and run.apply(:move(:start, 1), 0)
 }

@@ -124,10 +124,10 @@ ul { margin: 0; padding: 0; list-style: none }
 .machine :global(small) { grid-area: 2 / 2 }
 .machine :global(.controls) { display: flex; grid-area: 1 / 3 / 3; align-items: center; gap: 0.2rem; margin-inline-start: 0.3rem }
 
-.machine.stopping { --lamp: var(--amber) }
+.machine:is(.stopping, .stray) { --lamp: var(--amber) }
 .machine.starting { --lamp: var(--blue) }
 .machine.failed { --lamp: var(--red); background: #0c121d }
-.machine:is(.stopping, .starting, .failed) { border-color: var(--lamp) }
+.machine:is(.stopping, .starting, .failed, .stray) { border-color: var(--lamp) }
 .machine:is(.stopping, .starting) .lamp { animation: blink 1s ease-in-out infinite }
 .machine.off { --lamp: #55637a; border-color: #222c3d; background: #0c121d; color: #8492a8 }
 

@@ -18,7 +18,12 @@ pub view Restart(outage: Outage) {
   <div class="workspace">
     <div class="guide stack" tabindex="-1">
       for at in @current { <CurrentStep outage={outage} plan={@plan} at={at}/> }
-      if @current.is_empty() { <Ending missing={@listed.size - @back}/> }
+      if @current.is_empty() { <Ending missing={@listed.count(at => not outage.units[at].is_running())}/> }
+      for unit in outage.units.filter(it => it.is_running() and not it.was_on()) key unit.machine.id {
+        <p class="finding alert warning">
+          "{unit.machine.name} shouldn't be on. Its {words.watts(unit.draw())} count until you untick it on Compare."
+        </p>
+      }
       <section class="panel">
         <h2>"Restart list"</h2>
         <ol class="steps">
@@ -44,6 +49,7 @@ fn is_current(at: Size, outage: Outage, plan: Plan) -> Bool {
   match outage.units[at].state {
     :stopping | :starting | :failed => true
     :off => plan.ready.has(at)
+    :stray => outage.allows(:confirm_on, at)
     :on => false
   }
 }
@@ -69,6 +75,12 @@ view CurrentStep(outage: Outage, plan: Plan, at: Size) {
           on.click={state.report(:move(:give_up, at))}
         >
           "It didn't start, and is off again"
+        </button>
+      }
+      :stray => {
+        <p class="muted">"It was running without something that it needs, so check that it works."</p>
+        <button class="primary large" on.click={state.report(:move(:confirm_on, at))}>
+          "{@name} is up"
         </button>
       }
       :stopping => {
@@ -125,6 +137,8 @@ view Entry(outage: Outage, plan: Plan, at: Size) {
         <span class="success"><Icon name={icons.check}/><span class="sr-only">"Up"</span></span>
       } else if is_current(at, outage, plan) {
         "Now"
+      } else if @unit.state == :stray {
+        "On"
       } else if plan.step_for(at) is some(step) {
         "+{words.stopwatch(step.begins - state.now)}"
       } else {
