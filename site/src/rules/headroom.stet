@@ -12,8 +12,8 @@ pub type Lookahead {
   wanted: List<Size>,
 }
 
-// `surge` is how much more than `watts` the machine draws as it starts. A stray has started already,
-// so it asks for nothing, though it still holds up those that rely on it.
+// `surge` is how much more than `watts` the machine draws as it starts. A stray has started
+// already, so it asks for nothing, though it still holds up those that rely on it.
 type Demand { circuit: Id, watts: Int = 0, surge: Int = 0 }
 
 fn Demand.new(unit: Unit) -> Demand {

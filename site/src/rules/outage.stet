@@ -314,7 +314,12 @@ pub fn Outage.restart_list(self, ranks: [Int]) -> List<Size> {
   list
 }
 
-pub fn Outage.positions_where(self, is_wanted: fn(Unit) -> Bool) -> List<Size> {
+pub fn Outage.positions_where(self, is_wanted: pure fn(Unit) -> Bool) -> List<Size> {
+  claim every at in result { at < @units.size }
+  claim every at, unit in @units {
+    result.count(it => it == at) == if is_wanted(unit) { 1 } else { 0 }
+  }
+
   var found = List<Size>()
   for at, unit in @units {
     if is_wanted(unit) { found.push(at) }

@@ -1,4 +1,5 @@
 // Plays a whole outage through beforehand, to find trouble while there's time to mend it.
+import ./checklist { Checklist }
 import ./outage { Outage }
 import ./plant { Plant }
 import ./restart
@@ -10,40 +11,42 @@ pub type Finding =
   | rescued(battery: Text, percent: Int)
   | overloaded(circuit: Text, excess: Int)
   | stranded(machines: List<Text>)
+  | unsafe_order
 
-// Those that are `stranded` are at the end of the restart order, since there's no room to start
-// them.
+// There's no checklist if a planner has proposed a step that breaks a rule. The guide on the screen
+// can still be used, since it would refuse that step.
 pub data Preview {
-  shutdown_order: List<Text>,
+  checklist: Checklist? = none,
   shutdown_minutes: Int,
-  restart_order: List<Text>,
-  restart_minutes: Int,
-  stranded: List<Text>,
+  restart_minutes: Int = 0,
   findings: List<Finding>,
 }
 
 // Returns none if the roll call contradicts itself.
 pub fn of(plant: Plant) -> Preview? {
-  var outage = try Outage.begin(plant, 0)
-  down = shutdown.plan(outage, none, 0)
-  for step in down.steps {
-    _ = outage.make(:stop, step.at, 0) and outage.make(:confirm_off, step.at, 0)
+  claim if result?.checklist is some(list) { list.is_safe_for(plant) }
+
+  down = shutdown.plan(try Outage.begin(plant, 0), none, 0)
+  var expected = Preview {
+    shutdown_minutes: (down.steps.last()?.ends else 0) / 60,
+    findings: about_batteries(down) + about_circuits(plant),
   }
 
-  outage.begin_restart()
-  up = restart.plan(outage, 0)
-  listed = restart.listed(outage, up)
-  stranded = outage.names(listed.filter(at => up.step_for(at) is none))
-  var findings = about_batteries(down) + about_circuits(plant)
-  if not stranded.is_empty() { findings.push(:stranded(stranded)) }
-  Preview {
-    shutdown_order: outage.names(down.steps.map(it => it.at)),
-    shutdown_minutes: (down.steps.last()?.ends else 0) / 60,
-    restart_order: outage.names(listed),
-    restart_minutes: (up.spans.last()?.ends else 0) / 60,
-    stranded,
-    findings,
+  stops = down.steps.map(it => it.at)
+  if checklist.after_shutdown(plant, stops) is some(dark) {
+    up = restart.plan(dark, 0)
+    expected.restart_minutes = (up.spans.last()?.ends else 0) / 60
+    expected.checklist = checklist.checked(plant, stops, up.steps.map(it => it.at))
   }
+
+  expected.findings += about_checklist(expected.checklist, plant)
+  expected
+}
+
+fn about_checklist(list: Checklist?, plant: Plant) -> List<Finding> {
+  stranded = list?.stranded else return [:unsafe_order]
+  if stranded.is_empty() { return [] }
+  [:stranded(stranded.map(at => plant.machines[at].name))]
 }
 
 fn about_circuits(plant: Plant) -> List<Finding> {

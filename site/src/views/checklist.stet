@@ -5,7 +5,7 @@ import ../rules/preview
 
 pub view Checklist(plant: Plant) {
   <section class="panel">
-    if preview.of(plant) is some(expected) and not expected.shutdown_order.is_empty() {
+    if preview.of(plant)?.checklist is some(list) and not list.shutdown.is_empty() {
       <header class="row">
         <h2>"Power-down checklist"</h2>
         <button class="end screen-only" on.click={Window.print()}>
@@ -16,8 +16,8 @@ pub view Checklist(plant: Plant) {
         "Take one machine at a time, and wait until it's fully off, or fully up, before the next."
       </p>
       <div class="lists">
-        <Order title="Shut down" names={expected.shutdown_order} barred={[]}/>
-        <Order title="Restart" names={expected.restart_order} barred={expected.stranded}/>
+        <Order title="Shut down" plant={plant} steps={list.shutdown} barred={[]}/>
+        <Order title="Restart" plant={plant} steps={list.restart} barred={list.stranded}/>
       </div>
     } else {
       <p class="muted">"The checklist will be here once the roll call is in order."</p>
@@ -25,14 +25,13 @@ pub view Checklist(plant: Plant) {
   </section>
 }
 
-view Order(title: Str, names: [Text], barred: [Text]) {
+view Order(title: Str, plant: Plant, steps: [Size], barred: [Size]) {
   <div>
     <h3>{title}</h3>
     <ol>
-      for name in names {
-        <li>
-          {name} if barred.has(name) { <b class="danger">" (no room, don't start)"</b> }
-        </li>
+      for at in steps { <li>{plant.machines[at].name}</li> }
+      for at in barred {
+        <li>{plant.machines[at].name}<b class="danger">" (no room, don't start)"</b></li>
       }
     </ol>
   </div>

@@ -59,7 +59,9 @@ pub view Compare(outage: Outage, seen_on: [Id]) {
       <button on.click={Files.download(File([report(@lines)], "outage-report.csv"))}>
         <Icon name={icons.download}/>"Download the report"
       </button>
-      if outage.units.any(it => it.was_on() and not (it.state == :on and seen_on.has(it.machine.id))) {
+      if outage.units.any(
+        it => it.was_on() and not (it.state == :on and seen_on.has(it.machine.id))
+      ) {
         <button class="ghost" on.click={state.report(:back_to_restart)}>
           "Back to the restart"
         </button>

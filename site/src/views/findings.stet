@@ -18,5 +18,6 @@ fn explain(finding: Finding) -> Text {
       "{battery} is weak. With its machines brought forward, it finishes with {percent}%."
     :overloaded(circuit, excess) => "{circuit} is {excess.with_commas()} W over its limit already."
     :stranded(machines) => "The circuits' limits leave no room to restart {locale.list(machines)}."
+    :unsafe_order => "The planned order failed its check, so there's no checklist. The steps on screen are still checked."
   }
 }

@@ -18,8 +18,11 @@ pub view Restart(outage: Outage) {
   <div class="workspace">
     <div class="guide stack" tabindex="-1">
       for at in @current { <CurrentStep outage={outage} plan={@plan} at={at}/> }
-      if @current.is_empty() { <Ending missing={@listed.count(at => not outage.units[at].is_running())}/> }
-      for unit in outage.units.filter(it => it.is_running() and not it.was_on()) key unit.machine.id {
+      if @current.is_empty() {
+        <Ending missing={@listed.count(at => not outage.units[at].is_running())}/>
+      }
+      for unit in outage.units.filter(it => it.is_running() and not it.was_on())
+          key unit.machine.id {
         <p class="finding alert warning">
           "{unit.machine.name} shouldn't be on. Its {words.watts(unit.draw())} count until you untick it on Compare."
         </p>
@@ -78,7 +81,9 @@ view CurrentStep(outage: Outage, plan: Plan, at: Size) {
         </button>
       }
       :stray => {
-        <p class="muted">"It was running without something that it needs, so check that it works."</p>
+        <p class="muted">
+          "It was running without something that it needs, so check that it works."
+        </p>
         <button class="primary large" on.click={state.report(:move(:confirm_on, at))}>
           "{@name} is up"
         </button>

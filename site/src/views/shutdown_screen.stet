@@ -1,7 +1,7 @@
 // Leads the shutdown, one machine at a time.
 import icons { Icon }
 import widgets/dialog
-import ../rules/outage { Outage }
+import ../rules/outage { Outage, Unit }
 import ../rules/preview
 import ../rules/run { Run }
 import ../rules/shutdown { Step }
@@ -93,7 +93,7 @@ view AllDark() {
 
 view LaterStep(outage: Outage, step: Step) {
   live unit = outage.units[step.at]
-  live users = outage.names(outage.positions_where(it => it.is_running() and it.needs(@unit)))
+  live users = running_users(outage, @unit)
 
   <li>
     <span class="when">"+{words.stopwatch(step.begins - state.now)}"</span>
@@ -116,6 +116,10 @@ view LaterStep(outage: Outage, step: Step) {
       </button>
     }
   </li>
+}
+
+fn running_users(outage: Outage, unit: Unit) -> List<Text> {
+  outage.names(outage.positions_where(it => it.is_running() and it.needs(unit)))
 }
 
 view Mains(run: Run) {
