@@ -1,4 +1,5 @@
 // A guide to shutting a factory's servers down for a power cut, and to bringing them back.
+import extra/undo
 import widgets/dialog
 import widgets/toasts
 import widgets/tooltips
@@ -10,6 +11,20 @@ import ./views/prepare { Prepare }
 import ./views/restart_screen { Restart }
 import ./views/shutdown_screen { Shutdown }
 import ./views/top_bar { TopBar }
+
+// No handler, action or task can save anything but a Change, which is held to the claims in
+// rules/saved.stet.
+claim never uses Storage.set except [state.save]
+
+// An outage that isn't over is forgotten only once the technician has said yes.
+claim before state.save(change) {
+  if change is :discard(_) { dialog.confirm returned true }
+}
+
+// Only Undo puts back an earlier value.
+claim before state.save(change) {
+  if change is :undo(_, _) { undo.History.undo returned true }
+}
 
 view Page() {
   <div class="page">

@@ -109,3 +109,11 @@ test "nothing is started through a switch that was seen to be off" {
   report_on_compare(tab, "Compare early", ["Switch"])
   expect tab.texts(css(".now h2")) == ["Switch"] and tab.count(css(".steps button")) == 0
 }
+
+test "finishing with a difference takes a yes" {
+  tab = after_full_restart()
+  tab.click("Spare is running")
+  tab.click("Finish")
+  tab.click("Finish anyway")
+  expect tab.texts(css(".figures dd")) == ["4 of 5", "7 min", "10 min"]
+}

@@ -6,6 +6,8 @@ import ./rules/fixtures { workshop }
 
 with test_tabs
 
+const first_layout: Str = embed "first_layout.json"
+
 fn open_file(tab: BrowserTab, text: Str) {
   tab.add_file("plant.json", "application/json", text.bytes)
   tab.type(css("input[type=file]"), "plant.json")
@@ -50,4 +52,13 @@ test "a saved outage that breaks a rule isn't trusted" {
   tab.store(:unsent, "power-down", before + `"state":"off"` + (after else panic("one is on")))
   tab.reload()
   expect tab.has_text(role(:alert), "couldn't be read")
+}
+
+test "an outage that was saved in the page's first layout goes on" {
+  tab = open_tab("/")
+  tab.store(:unsent, "power-down", first_layout)
+  tab.reload()
+  expect tab.texts(css(".breaker small")) == ["800 of 1,200 W"]
+  tab.click("Database is up")
+  expect tab.texts(css(".now h2")) == ["App", "Camera"]
 }

@@ -107,3 +107,24 @@ test "the charts show each battery's charge, and where the usual order would hav
   expect tab.attribute(css("figure:last-child .curve"), "points") == "0,0 14,20 100,20"
   expect tab.attribute(css("polyline.dashed"), "points") == "0,0 71,100 85,100 100,100"
 }
+
+test "a yes doesn't abandon an outage that another tab has taken further since the question" {
+  first = begin_with(workshop())
+  first.click("Abandon")
+  second = open_tab("/")
+  shut_down(second, ["Camera"])
+  first.click("Abandon it")
+  expect first.is_visible("The outage changed in another tab, so it has been kept.")
+  expect first.is_visible("Step 2 of 4") and second.is_visible("Step 2 of 4")
+}
+
+test "Undo brings back an outage that was abandoned, and goes on to before it began" {
+  tab = begin_with(workshop())
+  tab.click("Shut down Camera")
+  tab.click("Abandon")
+  tab.click("Abandon it")
+  for expected in ["Camera is off", "Shut down Camera", "Begin the shutdown"] {
+    tab.click("Undo")
+    expect tab.is_visible(expected)
+  }
+}

@@ -1,25 +1,19 @@
 // What's saved in the browser. Other files can read it, and change it only by the functions here.
-import json { Json }
 import storage
 import extra/undo
-import ./rules/charge { Cut }
+import widgets/toasts
 import ./rules/edits { Edit }
 import ./rules/example
-import ./rules/faults { SoundPlant }
-import ./rules/outage { Outage, Time }
-import ./rules/plant { Plant }
-import ./rules/rehearsal
+import ./rules/outage { Time }
 import ./rules/run { Event, Run }
+import ./rules/saved { Change, Refusal, Saved }
 
 pub const rehearsal_speed = 40
-
-data Saved { plant: SoundPlant, run: Run? = none }
-Saved is Json
 
 // The browser may well lose its own power, and the area :unsent outlasts that.
 live slot = storage.slot(
   "power-down",
-  Saved { plant: example.press_shop() },
+  Saved(example.press_shop()),
   area: :unsent,
   on.outside_change: @history.clear(),
 )
@@ -51,61 +45,63 @@ task play_rehearsal {
 
   loop {
     await sleep(250ms)
-    var played = copy (@current_run else return)
-    rehearsal.advance(edit played, rehearsal_speed / 4)
-    if played != @current_run { @slot.set(Saved { plant: @plant, run: played }) }
+    _ = save(:play(rehearsal_speed / 4)) catch _ { continue }
   }
 }
 
 pub fn toggle_playing() { @is_playing = not @is_playing }
 
-// Saves a change, as one step for Undo.
-fn save(saved: Saved) {
-  if saved == @slot.value { return }
-  @history.record(@slot.value)
-  @slot.set(saved)
+// Makes a change to the newest saved value, even if this tab hasn't heard of it yet. Returns the
+// value that it replaced.
+fn save(change: Change) -> Saved {
+  time = read_clock()
+  @clock = time
+  @slot.change(newest => {
+    before = copy newest
+    newest.apply(change, time)
+    before
+  })
+}
+
+// Saves a change, as one step for Undo. Returns why it was refused, if it was.
+fn take_step(change: Change) -> Refusal? {
+  before = save(change) catch refusal { return refusal }
+  if before != @slot.value { @history.record(before) }
+  none
 }
 
 pub fn undo_last() {
   @is_playing = false
-  var saved = copy @slot.value
-  if @history.undo(edit saved) { @slot.set(saved) }
+  var earlier = copy @slot.value
+  if @history.undo(edit earlier) {
+    _ = save(:undo(copy @slot.value, earlier)) catch _ { @history.clear() }
+  }
 }
 
 // Returns why the change was refused, if it was.
 pub fn edit_plant(change: Edit) -> Text? {
-  if @current_run is not none { return "The plant can't be changed during an outage." }
-  changed = edits.apply(@plant, change) catch fault { return fault.explain() }
-  save(Saved { ..@slot.value, plant: changed })
-  none
+  match try take_step(:edit_plant(change)) {
+    :unsound(fault) => fault.explain()
+    :not_now => "The plant can't be changed during an outage."
+  }
 }
 
-pub fn begin_run() {
-  @clock = read_clock()
-  outage = Outage.begin(@plant, @clock) else return
-  save(Saved { plant: @plant, run: Run { outage } })
-}
+pub fn begin_run() { _ = take_step(:begin_run) }
 
-// A rehearsal supposes the worst, which is that the power is cut before anything is off.
 pub fn begin_rehearsal() {
-  at = read_clock()
-  outage = Outage.begin(@plant, at) else return
-  save(Saved { plant: @plant, run: Run { outage, cut: Cut { at }, rehearsal_time: at } })
-  @is_playing = true
+  if take_step(:begin_rehearsal) is none { @is_playing = true }
 }
 
 // Returns false if the event was refused.
-pub fn report(event: Event) -> ignorable Bool {
-  var changed = copy (@current_run else return false)
-  @clock = read_clock()
-  if not changed.apply(event, @now) { return false }
-  save(Saved { plant: @plant, run: changed })
-  true
-}
+pub fn report(event: Event) -> ignorable Bool { take_step(:report(event)) is none }
 
-// A limit that was corrected during a real outage is kept for the next one.
-pub fn end_run() {
-  ended = @current_run else return
-  corrected = SoundPlant.of(Plant { ..@plant, circuits: ended.outage.circuits })
-  save(Saved { plant: if @is_rehearsal { @plant } else { corrected else @plant }, run: none })
+// Ends a rehearsal, or an outage whose second roll call matches its first.
+pub fn end_run() { _ = take_step(:end) }
+
+// Forgets a run that the technician has agreed to lose, unless it has changed since they were
+// asked.
+pub fn discard_run(agreed: Run) {
+  if take_step(:discard(agreed)) is not none and @current_run is not none {
+    toasts.show("The outage changed in another tab, so it has been kept.", kind: :error)
+  }
 }

@@ -55,17 +55,21 @@ fn loose_end(plant: Plant) -> Fault? {
 fn ring(machines: [Machine]) -> List<Text>? {
   tangled = without_grounded(machines)
   var path = List<Machine>(), next: read Machine = try tangled.first()
-  loop {
+  for _ in 0..=tangled.size {
     if path.find(next) is some(start) { return path[start..].map(it => it.name) }
     path.push(next)
     next = tangled.first_where(it => next.needs(it.id)) else panic("each one needs another")
   }
+
+  panic("a path that long has met itself")
 }
 
 // Takes away the machines that need none of the others, until each that's left needs another.
 fn without_grounded(machines: [Machine]) -> List<Machine> {
   var left: List<Machine> = machines
   loop {
+    decreases left.size
+
     ids = Set.of(left.map(it => it.id))
     count = left.size
     left.retain(machine => machine.needed_ids().any(id => ids.has(id)))

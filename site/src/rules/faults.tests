@@ -37,3 +37,14 @@ test "names and ids have to tell things apart" {
   plant.machines[3].id = 200
   expect find(plant) == some(:same_id)
 }
+
+test "making a machine rely on one of its users is always found to be a ring" (seed: Int) {
+  sound = any_plant(seed)
+  for at, used in sound.machines {
+    for user in sound.machines.filter(it => it.needs(used.id)) {
+      var plant = copy sound
+      plant.machines[at].relies_on.push(user.id)
+      expect find(plant) is some(:ring(names)) and names.has(used.name) and names.has(user.name)
+    }
+  }
+}

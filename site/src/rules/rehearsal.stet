@@ -1,5 +1,5 @@
 // Plays the part of a technician who follows the guide, and whose machines all keep to their times.
-import ./outage { Time }
+import ./outage { Time, is_same_outage }
 import ./restart
 import ./run { Run }
 
@@ -7,8 +7,10 @@ import ./run { Run }
 pub fn advance(edit run: Run, seconds: Int) {
   // A real outage is never played for the technician.
   claim if (old run).rehearsal_time is none { identical(run, old run) }
+  claim is_same_outage(old run.outage, run.outage)
 
   now = run.rehearsal_time else return
+  if run.seen_on is not none { return }
   begin_next(edit run, now)
   later = (restart.next_due(run.outage) else return).clamp(now, now + seconds)
   run.rehearsal_time = later
@@ -17,7 +19,6 @@ pub fn advance(edit run: Run, seconds: Int) {
 }
 
 fn begin_next(edit run: Run, now: Time) {
-  if run.seen_on is not none { return }
   if run.outage.phase == :restart {
     for at in restart.plan(run.outage, now).ready { _ = run.apply(:move(:start, at), now) }
   } else if not run.outage.units.any(it => it.is_changing()) {

@@ -151,7 +151,9 @@ fn report(lines: [Line]) -> Text {
 action finish(is_as_before: Bool) {
   skip if running
 
-  if is_as_before or await dialog.confirm("Finish with differences?", accept: "Finish anyway") {
-    state.end_run()
+  if is_as_before { return state.end_run() }
+  run = copy (state.current_run else return)
+  if await dialog.confirm("Finish with differences?", accept: "Finish anyway") {
+    state.discard_run(run)
   }
 }

@@ -38,8 +38,8 @@ pub view TopBar() {
       </button>
       if @current == :prepare {
         <PlantMenu/>
-      } else if not state.is_rehearsal {
-        <button class="ghost" on.click={abandon()}>"Abandon"</button>
+      } else if state.current_run is some(run) and not state.is_rehearsal {
+        <button class="ghost" on.click={abandon(run)}>"Abandon"</button>
       }
     </div>
   </header>
@@ -66,7 +66,7 @@ fn stage_of(current_run: Run?) -> Stage {
   if run.outage.phase == :shutdown { :shutdown } else { :restart }
 }
 
-action abandon() {
+action abandon(run: Run) {
   skip if running
 
   detail = "The guide will forget which machines it has switched off."
@@ -76,6 +76,6 @@ action abandon() {
     accept: "Abandon it",
     is_destructive: true,
   ) {
-    state.end_run()
+    state.discard_run(run)
   }
 }

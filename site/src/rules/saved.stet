@@ -1,0 +1,126 @@
+// All that the page saves, and the changes that can be made to it. Once machines are dark, a real
+// outage's roll call is the only record of what to restart, so the claims say when it can be lost.
+import json { Json }
+import ./charge { Cut }
+import ./comparison
+import ./edits { Edit }
+import ./faults { Fault, SoundPlant }
+import ./outage { Outage, Time, is_same_outage }
+import ./plant { Plant }
+import ./rehearsal
+import ./run { Event, Run }
+
+pub type Saved { pub readonly plant: SoundPlant, pub readonly run: Run? = none }
+  // An outage has the plant's own batteries and roll call, with no machine left out.
+  claim if @run is some(current) {
+    current.outage.batteries == @plant.batteries
+      and current.outage.units.size == @plant.machines.size
+      and every at, unit in current.outage.units { unit.machine == @plant.machines[at] }
+  }
+
+pub Saved is Json
+
+pub fn Saved.new(take plant: SoundPlant) -> Saved { Saved { plant } }
+
+// `end` is for a run that has nothing to lose, and `discard` for one that the technician has agreed
+// to lose. That and `undo` say what they expect to find, since another tab may have moved on.
+pub type Change =
+  | edit_plant(Edit)
+  | begin_run
+  | begin_rehearsal
+  | play(seconds: Size)
+  | report(Event)
+  | end
+  | discard(Run)
+  | undo(from: Saved, to: Saved)
+
+pub type Refusal = unsound(Fault) | not_now
+
+spec fn Saved.real_run(self) -> Run? {
+  if @run?.rehearsal_time is none { @run } else { none }
+}
+
+// The only three ways to forget a real outage.
+spec fn may_forget(run: Run, change: Change) -> Bool {
+  match change {
+    :end => run.seen_on is some(ticked)
+      and every unit in run.outage.units { ticked.has(unit.machine.id) == unit.machine.is_on }
+    :discard(agreed) => agreed == run
+    :undo(_, _) => run.cut is none
+      and run.outage.phase == :shutdown
+      and every unit in run.outage.units { unit.state == :on or not unit.machine.is_on }
+    else => false
+  }
+}
+
+pub fn Saved.apply(edit self, change: Change, clock: Time) {
+  claim if fails { self == old self }
+  claim if (old self).real_run() is some(before) and not may_forget(before, change) {
+    @real_run() is some(after) and is_same_outage(before.outage, after.outage)
+  }
+
+  // Nor is one begun afresh, or played. Only a report or an Undo changes it at all.
+  claim if (old self).real_run() is some(before) and not may_forget(before, change) {
+    change is :report(_) | :undo(_, _) or self == old self
+  }
+
+  claim if change is :undo(from, to) and succeeds { old self == from and self == to }
+
+  // The technician isn't trapped in an outage either.
+  claim if old @run is some(before) and change is :end | :discard(_) {
+    if may_forget(before, change) { succeeds and @run is none }
+  }
+
+  match change {
+    :edit_plant(wanted) if @run is none => {
+      @plant = edits.apply(copy @plant, wanted) catch fault { fail Refusal.unsound(fault) }
+    }
+    :begin_run | :begin_rehearsal if @run is none => {
+      var run = Run { outage: Outage.begin(@plant, clock) else fail Refusal.not_now }
+
+      // A rehearsal supposes the worst, which is that the power is cut before anything is off.
+      if change is :begin_rehearsal { (run.cut, run.rehearsal_time) = (Cut { at: clock }, clock) }
+      @run = run
+    }
+    :play(seconds) if @run is some(before) => {
+      var run = copy before
+      rehearsal.advance(edit run, seconds)
+      if run == before { fail Refusal.not_now }
+      @run = run
+    }
+    :report(event) if @run is some(before) => {
+      var run = copy before
+      if not run.apply(event, run.rehearsal_time else clock) { fail Refusal.not_now }
+      @run = run
+    }
+    :end if @run is some(run) and has_nothing_to_lose(run) => @forget_run()
+    :discard(agreed) if @run == agreed => @forget_run()
+    :undo(from, to) if self == from and @can_go_back_to(to) => self = to
+    else => fail Refusal.not_now
+  }
+}
+
+fn has_nothing_to_lose(run: Run) -> Bool {
+  if run.rehearsal_time is not none { return true }
+  seen_on = run.seen_on else return false
+  not comparison.verdicts(run.outage, seen_on).any(it => it.is_difference)
+}
+
+// A limit that was corrected during a real outage is kept for the next one.
+fn Saved.forget_run(edit self) {
+  ended = @run.take() else return
+  corrected = SoundPlant.of(Plant { ..copy @plant, circuits: ended.outage.circuits })
+  if ended.rehearsal_time is none and corrected is some(plant) { @plant = plant }
+}
+
+fn Saved.can_go_back_to(self, earlier: Saved) -> Bool {
+  run = @run else return true
+  if run.rehearsal_time is not none or is_untouched(run) { return true }
+  earlier.plant == @plant and earlier.run is some(before) and before.rehearsal_time is none
+}
+
+fn is_untouched(run: Run) -> Bool {
+  run.cut is none
+    and run.outage.phase == :shutdown
+    and run.outage.units.all(it => it.state == :on or not it.was_on())
+}

@@ -1,0 +1,44 @@
+import json
+import ./fixtures { workshop }
+
+fn after(changes: [Change]) -> Saved {
+  var saved = Saved(workshop())
+  for change in changes { saved.apply(change, 0) }
+  saved
+}
+
+fn stop_app() -> Change { :report(:move(:stop, 2)) }
+
+test "a tab that hasn't heard of a real outage can't overwrite it" {
+  var saved = after([:begin_run, stop_app()])
+  stale = after([:begin_rehearsal])
+  changes: List<Change> = [
+    :begin_run,
+    :begin_rehearsal,
+    :edit_plant(:set_on(4, true)),
+    :play(10),
+    :end,
+    :discard(stale.run else panic("it has begun")),
+    :undo(stale, after([])),
+  ]
+
+  for change in changes { expect saved.apply(change, 60) fails :not_now }
+}
+
+test "Undo takes back the beginning of an outage only once its steps have been taken back" {
+  (idle, fresh) = (after([]), after([:begin_run]))
+  var saved = after([:begin_run, stop_app()])
+  expect saved.apply(:undo(copy saved, idle), 0) fails :not_now
+  saved.apply(:undo(copy saved, fresh), 0)
+  saved.apply(:undo(fresh, idle), 0)
+  expect saved == idle
+}
+
+test "a saved outage is refused if its roll call isn't the plant's" {
+  text = json.encode(after([:begin_run]))
+  expect json.try_decode<Saved>(text) == after([:begin_run])
+
+  // The first machine that's off is the plant's spare.
+  (start, rest) = text.cut_text(`"is_on":false`)
+  expect json.try_decode<Saved>(start + `"is_on":true` + (rest else panic("one is off"))) is none
+}
