@@ -234,6 +234,14 @@ pub fn Outage.make(edit self, move: Move, at: Size, now: Time) -> Bool {
     }
   }
 
+  // No machine gets power without its surge being counted.
+  claim if result and not (old @units)[at].is_running() { @units[at].state == :starting }
+
+  // Not even a stray sees what it relies on go dark, unless that never came up.
+  claim if result and not @units[at].is_running() and (old @units)[at].state != :starting {
+    every user in @units { not (user.is_running() and user.needs(@units[at])) }
+  }
+
   claim if result { @units[at].state == move.leads_to() } else { identical(self, old self) }
   claim identical(@circuits, old @circuits) and @units.size == old @units.size
   claim every i, before in old @units {
@@ -280,6 +288,9 @@ pub fn Outage.set_limit(edit self, circuit: Id, limit: Watts) -> Bool {
 pub fn Outage.record_seen(edit self, seen_on: [Id], now: Time) {
   claim identical(@circuits, old @circuits) and @phase == old @phase
   claim every unit in @units { unit.is_running() == seen_on.has(unit.machine.id) }
+  claim every unit in @units {
+    if unit.state == :stray { not unit.was_on() or not is_supplied(unit, @units) }
+  }
 
   for edit unit in @units {
     is_seen = seen_on.has(unit.machine.id)

@@ -108,6 +108,7 @@ pub fn confirm_due(edit outage: Outage, now: Time) {
 
 // The restart list, with those that are back first, and those that have no step last.
 pub fn listed(outage: Outage, found: Plan) -> List<Size> {
+  claim every at in result { at < outage.units.size }
   claim every at, unit in outage.units {
     result.count(it => it == at) == if unit.machine.is_on { 1 } else { 0 }
   }
