@@ -1,6 +1,6 @@
 import test_tabs { BrowserTab, css, wait }
 import ./app
-import ./pages { restart_with, start_up }
+import ./pages { begin_with, restart_with, start_up }
 import ./rules/fixtures { workshop }
 
 with test_tabs
@@ -116,4 +116,13 @@ test "finishing with a difference takes a yes" {
   tab.click("Finish")
   tab.click("Finish anyway")
   expect tab.texts(css(".figures dd")) == ["4 of 5", "7 min", "10 min"]
+}
+
+test "a machine that was seen to be off isn't said to have stayed on" {
+  tab = begin_with(workshop())
+  tab.click("Restart early")
+  tab.click("Begin the restart")
+  report_on_compare(tab, "Compare with before", ["App"])
+  start_up(tab, ["App"])
+  expect tab.count(css("small", text: "Never went off")) == 3
 }

@@ -108,6 +108,8 @@ fn left_down(plant: Plant, take outage: Outage, order: [Size]) -> List<Size>? {
 
   for step, at in order {
     invariant is_outage_of(outage, plant)
+
+    // The steps so far keep both rules, and the outage has just their machines on.
     invariant has_needs_first(order[..step], plant.machines)
     invariant is_within_limits(order[..step], plant)
     invariant every other, unit in outage.units {

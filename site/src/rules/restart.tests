@@ -1,6 +1,6 @@
 import ./fixtures { begun, dark, workshop }
 import ./generated { any_plant, any_restart }
-import ./plant { Plant, Watts }
+import ./plant { Circuit, Plant, Watts }
 
 fn with_limit(limit: Watts) -> Plant {
   var plant = workshop()
@@ -113,4 +113,27 @@ test "from anywhere in a restart, the guide brings everything back if any order 
   }
 
   expect outage.units.all(it => it.was_on() == (it.state == :on)) == is_possible
+}
+
+test "a spare that's found running is allowed for in looking ahead" {
+  var plant = workshop()
+  plant.machines[2].start_watts = 200
+  plant.machines[3].start_watts = 100
+  var outage = dark(plant)
+  outage.record_seen([0], 0)
+  expect plan(outage, 0).holds.get(3) is none
+  outage.record_seen([0, 4], 0)
+  expect plan(outage, 0).holds[3] == :crowds_out(1)
+}
+
+test "room is kept for what relies on a stray, even if the stray's own circuit has none" {
+  var plant = with_limit(100)
+  plant.circuits.push(Circuit { id: 101, name: "Yard", limit: 850 })
+  plant.batteries[1].circuit = 101
+  (plant.machines[0].battery, plant.machines[2].battery) = (201, 201)
+  (plant.machines[2].start_watts, plant.machines[3].start_watts) = (700, 100)
+  var outage = dark(plant)
+  outage.record_seen([1], 0)
+  expect outage.make(:start, 0, 0) and outage.make(:confirm_on, 0, 0)
+  expect plan(outage, 0).holds[3] == :crowds_out(2)
 }
