@@ -128,3 +128,13 @@ test "Undo brings back an outage that was abandoned, and goes on to before it be
     expect tab.is_visible(expected)
   }
 }
+
+test "the shutdown goes on while the browser's storage is full, and is saved once it isn't" {
+  tab = begin_with(workshop())
+  tab.set_storage_full(true)
+  shut_down(tab, ["Camera", "App"])
+  tab.set_storage_full(false)
+  shut_down(tab, ["Database"])
+  tab.reload()
+  expect tab.is_visible("Step 4 of 4")
+}
