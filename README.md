@@ -7,7 +7,7 @@ touches a machine: you do each step, and tell the page.
 It's written in Stet, whose pages are experimental. It has been tried only in Chromium.
 
     stet run --watch    # serves it at http://127.0.0.1:8080, with Node 22.15 or later
-    stet test           # runs the tests
+    stet test           # runs the tests, and with --scripts times the page in Chromium
     stet prove          # proves the claims
     stet release        # writes the site to site/dist
 
@@ -21,7 +21,8 @@ The first visit has an example plant. **Watch a rehearsal** plays its outage in 
    are recalculated as machines go dark. If its own display disagrees, enter that with its pencil.
 3. **Restart.** In the same browser, press **The power is back**. Machines are offered as soon as
    what they rely on is up and their circuit has room.
-4. **Compare.** Tick what you see running, and the page lists what differs from before.
+4. **Compare.** Tick what you see running, and the page lists what differs from before. If you go back
+   to the restart, it takes your ticks as the truth.
 
 Don't host the page on a machine that it will have you switch off.
 
@@ -31,30 +32,54 @@ These are proved of the page's record of an outage, for any plant and any order 
 only as true of the real machines as what you enter and report.
 
 - **No machine is switched off while a running one relies on it,** or is reached through it. One that
-  is still shutting down counts as running. Nor does a machine start before all that it needs is up.
+  is still shutting down counts as running. Nor does the guide start a machine before all that it needs
+  is up. You can still report what it would never do: that a machine is off, or didn't start, while
+  one that you saw running relies on it.
 - **Simultaneous starts never exceed a circuit's entered limit.** While anything on a circuit is
-  starting, the starting watts plus the watts already running there are within the limit.
+  starting, the starting watts plus the watts already running there are within the limit. Each machine
+  counts toward its battery's circuit, including any that you ticked on Compare. Correcting a limit
+  changes only that circuit's, and to the figure given.
 - **The restart list has exactly the machines that were on beforehand,** once each. No step changes
-  that roll call, and a machine that was off can't be started.
+  that roll call, and the guide can't start a machine that was off.
+- **Nothing else holds you up.** A stop in the shutdown, or a start in the restart, is allowed whenever
+  those rules are kept and Compare isn't open.
+- **A real outage isn't overwritten.** Beginning another, rehearsing and editing the plant all leave it
+  alone. It's forgotten only when you finish with both roll calls matching, answer yes to a question,
+  or undo its beginning while every machine is still on and the power isn't cut. No handler can save
+  except through `state.save`. That short function is only tested, and so are which question is asked
+  and which earlier value Undo picks.
 
-It's also proved that the comparison marks a machine as different exactly when it is, that a battery's
-seconds are its estimated energy divided by its load and rounded down, and that the rehearsal's player
-leaves a real outage alone.
+It's also proved that the comparison marks a machine as different exactly when it is, and that a
+battery's seconds are a given energy divided by a given load and rounded down.
 
-These are only tested:
+These are checked as the page runs:
 
-- That the guide gets to the end. On generated plants of up to seven machines, following it switches
-  everything off, and brings everything back whenever a search of every order can.
-- The estimate of each battery's energy, and which machines are brought forward. On those plants, no
-  more batteries run out than in the usual order. It isn't always the best order there is.
-- The checklist's two orders, and refusing a plant that has a ring of reliance or a loose end.
-- All that's drawn, and saving, files and Undo.
+- **The checklist,** each time that it's made. It's proved that one which passes keeps the three rules,
+  if it's followed one machine at a time, and no other is shown. That the planners' orders do pass is
+  only tested. Paper can't know of a machine that starts by itself.
+- **A saved outage,** each time that it's read. It's refused if it breaks a rule, has a machine on the
+  wrong circuit or on none, or doesn't have its plant's roll call. The page then says so.
+
+These are only tested. The generated plants have up to seven machines, five batteries and three
+circuits. The generated outages have readings, late cuts, overlapping stops, corrected limits, failed
+starts, early restarts and ticks on Compare.
+
+- That the guide gets to the end. From any point in those outages, following it switches everything
+  off, and brings everything back whenever a search of every order can.
+- Each battery's energy and load, which are compared with a meter.
+- Which machines are brought forward. The order is compared with a plain planner's. A machine that's
+  alone on the only weak battery goes dark as soon as it can, and a first plan runs out no more
+  batteries than the usual order. It isn't always the best order there is.
+- Speed. With 200 machines, each on its own weak battery, a press takes under half a second in
+  Chromium. test/largest.py fails at four seconds.
+- Refusing a plant that has a ring of reliance or a loose end.
+- All that's drawn, including the checklist's names, and saving, files and Undo.
 
 ## Where the brief was silent
 
 - A circuit's limit is in watts, and not a number of starts. Take off it what the batteries draw as
   they recharge. A battery's own output limit isn't checked.
-- Every machine is on one battery, and a plant has at most 200 machines.
+- Every machine is on one battery, and a plant has at most 200 machines. Batteries have no limit.
 - A battery holds its rated watts × rated minutes × health, and is full at the cut. Real ones do worse
   than that above their rated load, so enter a rating at or above yours.
 - The shutdown is planned one machine at a time: line PCs, servers, storage and then switches, each
@@ -64,13 +89,19 @@ These are only tested:
   say so, even if its battery should be empty.
 - A start that fits now, but would leave no room for a later one, is held back, and can be overruled.
   A machine that can't fit at all stays on the list, with the reason.
+- After Compare, a machine that you unticked is offered again. One that you ticked counts at its running
+  watts, so let it finish starting first. If it was off beforehand, or lacks something that it needs,
+  it's shown as found running (a *stray*, in the code), and nothing that relies on it is started. Once
+  it has what it needs, you're asked to check that it's up.
 - A shutdown can't begin while a machine is ticked as running and one that it needs isn't.
-- Undo is forgotten on a reload, or when another tab changes something.
+- Undo is forgotten on a reload, or when another tab changes something. A yes to Abandon or Finish
+  anyway is ignored if another tab has changed the outage since the question.
 
 ## The code
 
 site/src/rules has the rules and the planners, with no state or markup. Start at outage.stet, whose
-type carries the three rules. site/src/state.stet has what's saved, and site/src/views has the screens.
+type carries the three rules. checklist.stet has them for paper, and saved.stet has what's saved and
+how it may change. site/src/state.stet keeps that in the browser, and site/src/views has the screens.
 
 The page uses Stet's look, icons, data table, dialogs, tabs, menus, tooltips, toasts, MultiSelect, file
 button and undo. It leaves out these:
