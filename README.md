@@ -42,7 +42,7 @@ only as true of the real machines as what you enter and report.
 - **The restart list has exactly the machines that were on beforehand,** once each. No step changes
   that roll call, and the guide can't start a machine that was off.
 - **Nothing else holds you up.** A stop in the shutdown, or a start in the restart, is allowed whenever
-  those rules are kept and Compare isn't open.
+  those rules are kept and Compare isn't open. That it has a button is only tested.
 - **A real outage isn't overwritten.** Beginning another, rehearsing and editing the plant all leave it
   alone. It's forgotten only when you finish with both roll calls matching, answer yes to a question,
   or undo its beginning while every machine is still on and the power isn't cut. No handler can save

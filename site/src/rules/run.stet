@@ -33,6 +33,11 @@ pub fn Run.apply(edit self, event: Event, now: Time) -> Bool {
   claim @outage.units.size == old @outage.units.size
   claim every at, before in old @outage.units { @outage.units[at].machine == before.machine }
 
+  // Only an open comparison holds up a move that the outage allows.
+  claim if event is :move(move, at) {
+    result == (old @seen_on is none and old @outage.allows(move, at))
+  }
+
   // A limit changes only when the technician corrects that one, and to what was entered.
   claim @outage.circuits.size == old @outage.circuits.size
   claim every at, before in old @outage.circuits {
