@@ -138,3 +138,13 @@ test "the shutdown goes on while the browser's storage is full, and is saved onc
   tab.reload()
   expect tab.is_visible("Step 4 of 4")
 }
+
+test "the page opens again while the network that it switched off is still dark" {
+  tab = begin_with(workshop())
+  shut_down(tab, ["Camera", "App", "Database", "Switch"])
+  tab.set_network(:offline)
+  tab.visit(each("/", "/index.html"))
+  tab.reload()
+  tab.click("The power is back")
+  expect tab.is_visible("Start Switch")
+}
