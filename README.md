@@ -24,7 +24,9 @@ The first visit has an example plant. **Watch a rehearsal** plays its outage in 
 4. **Compare.** Tick what you see running, and the page lists what differs from before. If you go back
    to the restart, it takes your ticks as the truth.
 
-Don't host the page on a machine that it will have you switch off.
+Host the page on HTTPS or on the device itself. After one visit, it then opens with no network. Over
+plain HTTP a browser won't keep it, so leave it open, or you'll have only the checklist until the
+switches are back.
 
 ## The rules, and what's proved
 

@@ -1,4 +1,5 @@
 // A guide to shutting a factory's servers down for a power cut, and to bringing them back.
+import site
 import extra/undo
 import widgets/dialog
 import widgets/toasts
@@ -11,6 +12,9 @@ import ./views/prepare { Prepare }
 import ./views/restart_screen { Restart }
 import ./views/shutdown_screen { Shutdown }
 import ./views/top_bar { TopBar }
+
+// The guide switches the network off, so it has to open without one.
+const config = site.Config { offline: site.Offline { routes: ["", "index.html"] } }
 
 // No handler, action or task can save anything but a Change, which is held to the claims in
 // rules/saved.stet.
