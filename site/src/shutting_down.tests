@@ -148,3 +148,10 @@ test "the page opens again while the network that it switched off is still dark"
   tab.click("The power is back")
   expect tab.is_visible("Start Switch")
 }
+
+test "the page doesn't say that it can be closed when the shutdown couldn't be saved" {
+  tab = begin_with(workshop())
+  tab.set_storage_full(true)
+  shut_down(tab, ["Camera", "App", "Database", "Switch"])
+  expect tab.has_text(css(".now"), "Keep this page open.")
+}
