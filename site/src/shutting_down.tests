@@ -155,3 +155,15 @@ test "the page doesn't say that it can be closed when the shutdown couldn't be s
   shut_down(tab, ["Camera", "App", "Database", "Switch"])
   expect tab.has_text(css(".now"), "Keep this page open.")
 }
+
+test "the page promises to remember exactly when it will, whichever saves have failed" {
+  tab = begin_with(workshop())
+  for name in ["Camera", "App", "Database", "Switch"] {
+    tab.set_storage_full(each(false, true))
+    shut_down(tab, [name])
+  }
+
+  has_promised = tab.has_text(css(".now"), "will remember")
+  tab.reload()
+  expect tab.is_visible("Every machine is dark.") == has_promised
+}
