@@ -27,6 +27,7 @@ pub live current_run = @slot.value.run
 pub live is_rehearsal = @current_run?.rehearsal_time is not none
 pub live now = @current_run?.rehearsal_time else @clock
 pub live is_unreadable = @slot.is_unreadable
+pub live has_save_failed = @slot.has_failed
 pub live can_undo = @history.can_undo()
 
 fn read_clock() -> Time { Clock.now().ms() / 1000 }

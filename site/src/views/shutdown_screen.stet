@@ -84,9 +84,14 @@ view AllDark() {
   <section class="panel now">
     <p class="eyebrow">"Shutdown complete"</p>
     <h2 class="headline">"Every machine is dark."</h2>
-    <p class="muted">
-      "You can close this page. This browser will remember what to restart when the power is back."
-    </p>
+    if state.has_save_failed {
+      <p class="alert danger">"Keep this page open. This browser couldn't save the shutdown."</p>
+    } else {
+      <p class="muted">
+        "This browser will remember what to restart. Before you close this page, check in a new tab "
+        "that it opens without the network."
+      </p>
+    }
     <button class="primary large" on.click={state.report(:power_back)}>"The power is back"</button>
   </section>
 }
