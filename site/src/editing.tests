@@ -92,3 +92,14 @@ test "Undo can't erase what another tab has done" {
   expect first.is_disabled("Undo") and not first.is_checked("Camera is running")
   expect second.is_checked("Spare is running")
 }
+
+test "a reliance that's typed but not picked isn't dropped" {
+  tab = open_with(workshop())
+  fill_in(tab, "Edit Camera", [("Relies on", "Database")])
+  expect tab.texts(role(:alert)) == ["Pick “Database” from the list under Relies on, or clear it."]
+  tab.type("Relies on", "Data")
+  tab.click(role(:option, "Database"))
+  tab.click("Save")
+  tab.hover(css("h4", text: "Camera"))
+  expect tab.is_visible("Camera relies on Switch and Database.")
+}
