@@ -103,3 +103,24 @@ test "a reliance that's typed but not picked isn't dropped" {
   tab.hover(css("h4", text: "Camera"))
   expect tab.is_visible("Camera relies on Switch and Database.")
 }
+
+test "whatever is typed in a form is either saved, or keeps the form open" {
+  set_time_limit(120s)
+  forms: List<(Str, List<Str>)> = [
+    ("Main", ["Name", "Limit (W)"]),
+    ("Big", ["Name", "Rated minutes", "At a load of (W)", "Health (%)"]),
+    (
+      "Camera",
+      ["Name", "Relies on", "Running (W)", "Starting (W)", "Minutes to stop", "Minutes to start"],
+    ),
+  ]
+  (tab, text) = (open_with(workshop()), each("7", "Database"))
+  for (name, fields) in forms {
+    for field in fields {
+      fill_in(tab, "Edit {name}", [(field, text)])
+      is_saved = not tab.is_visible("Save")
+      expect tab.is_disabled("Undo") != is_saved
+      tab.click(if is_saved { "Undo" } else { "Cancel" })
+    }
+  }
+}
