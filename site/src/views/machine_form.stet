@@ -12,6 +12,7 @@ pub view MachineForm(saved: Machine?) {
   var battery: Id? = saved?.battery else state.plant.batteries.first()?.id
   var switch: Id? = saved?.switch
   var relies_on: List<Id> = saved?.relies_on else []
+  var search = ""
   var watts: Watts? = saved?.watts
   var start_watts: Watts? = saved?.start_watts
   var stop_minutes: Minutes? = saved?.stop_minutes else 2
@@ -23,6 +24,10 @@ pub view MachineForm(saved: Machine?) {
     (some(running), some(starting)) = (@watts, @start_watts) else return
     if starting < running {
       return editor.refuse("A machine draws at least as much starting as it does running.")
+    }
+
+    if not unicode.trim(@search).is_empty() {
+      return editor.refuse("Pick “{@search}” from the list under Relies on, or clear it.")
     }
 
     machine = Machine {
@@ -65,7 +70,7 @@ pub view MachineForm(saved: Machine?) {
         }
       </select>
     </label>
-    <ReliesOn others={@others} ids={edit @relies_on}/>
+    <ReliesOn others={@others} ids={edit @relies_on} search={edit @search}/>
     <label>"Running (W)" <input required inputmode="numeric" value={edit @watts}/></label>
     <label>"Starting (W)" <input required inputmode="numeric" value={edit @start_watts}/></label>
     <label>
@@ -77,9 +82,7 @@ pub view MachineForm(saved: Machine?) {
   </FormDialog>
 }
 
-view ReliesOn(others: [Machine], edit ids: List<Id>) {
-  var search = ""
-
+view ReliesOn(others: [Machine], edit ids: List<Id>, edit search: Text) {
   <div class="whole stack" style.--gap="0.4rem">
     <label for="relies-on">"Relies on"</label>
     <combobox.MultiSelect
