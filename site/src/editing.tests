@@ -124,3 +124,34 @@ test "whatever is typed in a form is either saved, or keeps the form open" {
     }
   }
 }
+
+test "a form that was left open can't take another tab's tick off the roll call" {
+  first = open_with(workshop())
+  first.click("Edit Spare")
+  second = open_tab("/")
+  second.click("Spare is running")
+  first.click("Save")
+  expect second.is_checked("Spare is running")
+  expect first.has_text(role(:alert), "another tab")
+}
+
+test "a yes doesn't replace a plant that another tab has worked on since the question" {
+  first = open_with(workshop())
+  first.click("More")
+  first.click("Start an empty plant")
+  second = open_tab("/")
+  fill_in(second, "Add circuit", [("Name", "Yard"), ("Limit (W)", "500")])
+  first.click("Replace it")
+  expect second.texts(css(".breaker h3")) == ["Main", "Yard"]
+  expect first.has_text(css(".toast"), "another tab")
+}
+
+test "two tabs can have forms open at once for different things" {
+  first = open_with(workshop())
+  first.click("Add circuit")
+  first.type("Name", "Office")
+  first.type("Limit (W)", "700")
+  fill_in(open_tab("/"), "Add circuit", [("Name", "Yard"), ("Limit (W)", "500")])
+  first.click("Save")
+  expect first.texts(css(".breaker h3")) == ["Main", "Yard", "Office"]
+}
