@@ -5,6 +5,7 @@ import widgets/toasts
 import ./rules/edits { Edit }
 import ./rules/example
 import ./rules/outage { Time }
+import ./rules/plant { Plant }
 import ./rules/run { Event, Run }
 import ./rules/saved { Change, Refusal, Saved }
 
@@ -79,9 +80,10 @@ pub fn undo_last() {
   }
 }
 
-// Returns why the change was refused, if it was.
-pub fn edit_plant(change: Edit) -> Text? {
-  match try take_step(:edit_plant(change)) {
+// `seen` is the plant as it was when the technician began the change. Returns why that was refused,
+// if it was.
+pub fn edit_plant(change: Edit, take seen: Plant) -> Text? {
+  match try take_step(:edit_plant(change, seen)) {
     :unsound(fault) => fault.explain()
     :not_now => "The plant can't be changed during an outage."
   }

@@ -23,9 +23,10 @@ pub Saved is Json
 pub fn Saved.new(take plant: SoundPlant) -> Saved { Saved { plant } }
 
 // `end` is for a run that has nothing to lose, and `discard` for one that the technician has agreed
-// to lose. That and `undo` say what they expect to find, since another tab may have moved on.
+// to lose. That, `undo` and `edit_plant` say what they expect to find, since another tab may have
+// moved on.
 pub type Change =
-  | edit_plant(Edit)
+  | edit_plant(wanted: Edit, seen: Plant)
   | begin_run
   | begin_rehearsal
   | play(seconds: Size)
@@ -66,13 +67,26 @@ pub fn Saved.apply(edit self, change: Change, clock: Time) {
 
   claim if change is :undo(from, to) and succeeds { old self == from and self == to }
 
+  // An edit overwrites or removes only what the technician had seen.
+  claim if change is :edit_plant(_, seen) {
+    every circuit in old @plant.circuits {
+      @plant.circuits.has(circuit) or seen.circuits.has(circuit)
+    }
+      and every battery in old @plant.batteries {
+        @plant.batteries.has(battery) or seen.batteries.has(battery)
+      }
+      and every machine in old @plant.machines {
+        @plant.machines.has(machine) or seen.machines.has(machine)
+      }
+  }
+
   // The technician isn't trapped in an outage either.
   claim if old @run is some(before) and change is :end | :discard(_) {
     if may_forget(before, change) { succeeds and @run is none }
   }
 
   match change {
-    :edit_plant(wanted) if @run is none => {
+    :edit_plant(wanted, _) if @run is none => {
       @plant = edits.apply(copy @plant, wanted) catch fault { fail Refusal.unsound(fault) }
     }
     :begin_run | :begin_rehearsal if @run is none => {

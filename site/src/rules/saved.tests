@@ -15,7 +15,7 @@ test "a tab that hasn't heard of a real outage can't overwrite it" {
   changes: List<Change> = [
     :begin_run,
     :begin_rehearsal,
-    :edit_plant(:set_on(4, true)),
+    :edit_plant(:set_on(4, true), workshop()),
     :play(10),
     :end,
     :discard(stale.run else panic("it has begun")),

@@ -1,7 +1,7 @@
 // The dialog in which a circuit, a battery or a machine is added, changed or removed.
 import widgets/dialog
 import ../rules/edits { Edit }
-import ../rules/plant { Battery, Circuit, Id, Machine }
+import ../rules/plant { Battery, Circuit, Id, Machine, Plant }
 import ../state
 import ./machine_form { MachineForm }
 import ./supply_forms { BatteryForm, CircuitForm }
@@ -10,13 +10,17 @@ import ./supply_forms { BatteryForm, CircuitForm }
 pub type Subject = circuit(Circuit?) | battery(Battery?) | machine(Machine?)
 
 var subject: Subject? = none
+var plant_at_opening = Plant.empty()
 var problem: Text? = none
 
-pub fn open(chosen: Subject) { (@subject, @problem) = (chosen, none) }
+pub fn open(chosen: Subject) {
+  (@subject, @problem) = (chosen, none)
+  @plant_at_opening = state.plant
+}
 
 // Closes the dialog, unless the change is refused.
 pub fn submit(change: Edit) {
-  @problem = state.edit_plant(change)
+  @problem = state.edit_plant(change, @plant_at_opening)
   if @problem is none { @subject = none }
 }
 

@@ -49,7 +49,7 @@ pub view RollCall(machine: Machine) {
     aria-label="{machine.name} is running"
     data-tip="Running now?"
     checked={machine.is_on}
-    on.change={_ = state.edit_plant(:set_on(machine.id, checked))}
+    on.change={_ = state.edit_plant(:set_on(machine.id, checked), state.plant)}
   />
 }
 

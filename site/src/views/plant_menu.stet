@@ -39,10 +39,13 @@ pub view PlantMenu() {
 pub action offer(other: Plant, description: Text) {
   skip if running
 
-  is_untouched = state.plant == Plant.empty() or state.plant == example.press_shop()
+  seen: Plant = copy state.plant
+  is_untouched = seen == Plant.empty() or seen == example.press_shop()
   question = "Replace your plant with {description}?"
   if is_untouched or await dialog.confirm(question, accept: "Replace it", is_destructive: true) {
-    if state.edit_plant(:replace(other)) is some(problem) { toasts.show(problem, kind: :error) }
+    if state.edit_plant(:replace(other), seen) is some(problem) {
+      toasts.show(problem, kind: :error)
+    }
   }
 }
 
