@@ -35,7 +35,7 @@ pub type Change =
   | discard(Run)
   | undo(from: Saved, to: Saved)
 
-pub type Refusal = unsound(Fault) | not_now
+pub type Refusal = unsound(Fault) | out_of_date | not_now
 
 spec fn Saved.real_run(self) -> Run? {
   if @run?.rehearsal_time is none { @run } else { none }
@@ -86,8 +86,10 @@ pub fn Saved.apply(edit self, change: Change, clock: Time) {
   }
 
   match change {
-    :edit_plant(wanted, _) if @run is none => {
-      @plant = edits.apply(copy @plant, wanted) catch fault { fail Refusal.unsound(fault) }
+    :edit_plant(wanted, seen) if @run is none => {
+      edited = edits.apply(copy @plant, wanted) catch fault { fail Refusal.unsound(fault) }
+      if loses_unseen(@plant, edited, seen) { fail Refusal.out_of_date }
+      @plant = edited
     }
     :begin_run | :begin_rehearsal if @run is none => {
       var run = Run { outage: Outage.begin(@plant, clock) else fail Refusal.not_now }
@@ -112,6 +114,12 @@ pub fn Saved.apply(edit self, change: Change, clock: Time) {
     :undo(from, to) if self == from and @can_go_back_to(to) => self = to
     else => fail Refusal.not_now
   }
+}
+
+fn loses_unseen(before: Plant, after: Plant, seen: Plant) -> Bool {
+  before.circuits.any(it => not after.circuits.has(it) and not seen.circuits.has(it))
+    or before.batteries.any(it => not after.batteries.has(it) and not seen.batteries.has(it))
+    or before.machines.any(it => not after.machines.has(it) and not seen.machines.has(it))
 }
 
 fn has_nothing_to_lose(run: Run) -> Bool {
