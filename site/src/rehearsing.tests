@@ -51,3 +51,12 @@ test "a limit that's tried out in a rehearsal doesn't change the plant" {
   tab.click("End the rehearsal")
   expect tab.texts(css(".breaker small")) == ["700 of 1,000 W"]
 }
+
+test "a yes still counts though the rehearsal has played on behind the question" {
+  tab = open_with(workshop())
+  tab.click("Watch a rehearsal")
+  tab.click("Restart early")
+  wait(3s)
+  tab.click("Begin the restart")
+  expect tab.texts(css("[aria-current=step]")) == ["Restart"]
+}

@@ -1,6 +1,6 @@
 import test_tabs { css, open_tab, role, wait }
 import ./app
-import ./pages { begin_with, shut_down }
+import ./pages { begin_with, open_with, shut_down }
 import ./rules/fixtures { workshop }
 
 with test_tabs
@@ -166,4 +166,17 @@ test "the page promises to remember exactly when it will, whichever saves have f
   has_promised = tab.has_text(css(".now"), "will remember")
   tab.reload()
   expect tab.is_visible("Every machine is dark.") == has_promised
+}
+
+test "a yes that was asked for in a rehearsal doesn't end another tab's real shutdown" {
+  first = open_with(workshop())
+  first.click("Watch a rehearsal")
+  first.click("Restart early")
+  second = open_tab("/")
+  second.click("End the rehearsal")
+  second.click("Begin the shutdown")
+  second.click("The power is cut")
+  first.click("Begin the restart")
+  expect second.is_visible("Step 1 of 4")
+  expect first.has_text(css(".toast"), "changed in another tab")
 }

@@ -85,7 +85,8 @@ pub fn undo_last() {
 pub fn edit_plant(change: Edit, take seen: Plant) -> Text? {
   match try take_step(:edit_plant(change, seen)) {
     :unsound(fault) => fault.explain()
-    :out_of_date => "That would overwrite a change from another tab. Look at that first, and start again."
+    :out_of_date =>
+      "That would overwrite a change from another tab. Look at that first, and start again."
     :not_now => "The plant can't be changed during an outage."
   }
 }
