@@ -1,4 +1,4 @@
-import test_tabs { BrowserTab, css, role, wait }
+import test_tabs { BrowserTab, css, open_tab, role, wait }
 import ./app
 import ./pages { begin_with, restart_with, shut_down, start_up }
 import ./rules/fixtures { workshop }
@@ -131,4 +131,32 @@ test "a second circuit has its own load and its own chart" {
   // Of eight minutes, the camera is starting from the first to the third.
   expect tab.attribute(css("figure:last-child .curve"), "points")
     == "0,100 12,100 12,25 37,25 37,75 62,75 62,75 100,75"
+}
+
+// Returns a tab that's asking one of the page's questions, and what another could press meanwhile.
+fn asking(yes: Str) -> (BrowserTab, List<Text>) {
+  if yes == "Begin the restart" {
+    early = begin_with(workshop())
+    early.click("Restart early")
+    return (early, ["The power is cut"])
+  }
+
+  tab = with_no_room_to_spare()
+  if yes == "Finish anyway" {
+    for button in ["Compare early", "Finish"] { tab.click(button) }
+    return (tab, ["Spare is running"])
+  }
+
+  tab.click(if yes == "Abandon it" { "Abandon" } else { "Start Camera early" })
+  (tab, ["Compare early", "Spare is running", "Back to the restart"])
+}
+
+test "no yes changes an outage that another tab has changed since the question" {
+  yes = each("Abandon it", "Finish anyway", "Start it anyway", "Begin the restart")
+  (first, meanwhile) = asking(yes)
+  second = open_tab("/")
+  for button in meanwhile { second.click(button) }
+  before = second.stored(:unsent, "power-down")
+  first.click(yes)
+  expect second.stored(:unsent, "power-down") == before
 }
