@@ -98,7 +98,14 @@ pub fn begin_rehearsal() {
 }
 
 // Returns false if the event was refused.
-pub fn report(event: Event) -> ignorable Bool { take_step(:report(event)) is none }
+pub fn report(event: Event) -> ignorable Bool { take_step(:report(event, none)) is none }
+
+// Reports what the technician has said yes to, unless the run has changed since they were asked.
+pub fn report_agreed(event: Event, asked_about: Run) {
+  if take_step(:report(event, asked_about)) == :out_of_date {
+    toasts.show("The outage changed in another tab, so that wasn't done.", kind: :error)
+  }
+}
 
 // Ends a rehearsal, or an outage whose second roll call matches its first.
 pub fn end_run() { _ = take_step(:end) }

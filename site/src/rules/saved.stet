@@ -23,14 +23,14 @@ pub Saved is Json
 pub fn Saved.new(take plant: SoundPlant) -> Saved { Saved { plant } }
 
 // `end` is for a run that has nothing to lose, and `discard` for one that the technician has agreed
-// to lose. That, `undo` and `edit_plant` say what they expect to find, since another tab may have
-// moved on.
+// to lose. That, `undo`, `edit_plant` and a `report` that answers a question say what they expect
+// to find, since another tab may have moved on.
 pub type Change =
   | edit_plant(wanted: Edit, seen: Plant)
   | begin_run
   | begin_rehearsal
   | play(seconds: Size)
-  | report(Event)
+  | report(event: Event, asked_about: Run?)
   | end
   | discard(Run)
   | undo(from: Saved, to: Saved)
@@ -62,10 +62,15 @@ pub fn Saved.apply(edit self, change: Change, clock: Time) {
 
   // Nor is one begun afresh, or played. Only a report or an Undo changes it at all.
   claim if (old self).real_run() is some(before) and not may_forget(before, change) {
-    change is :report(_) | :undo(_, _) or self == old self
+    change is :report(_, _) | :undo(_, _) or self == old self
   }
 
   claim if change is :undo(from, to) and succeeds { old self == from and self == to }
+
+  // An answer reaches a real outage only if it's still the one that the question was about.
+  claim if change is :report(_, some(asked)) and (old self).real_run() is some(before) {
+    fails or asked == before
+  }
 
   // An edit overwrites or removes only what the technician had seen.
   claim if change is :edit_plant(_, seen) {
@@ -104,7 +109,12 @@ pub fn Saved.apply(edit self, change: Change, clock: Time) {
       if run == before { fail Refusal.not_now }
       @run = run
     }
-    :report(event) if @run is some(before) => {
+    :report(event, asked_about) if @run is some(before) => {
+      // A rehearsal plays on behind a question.
+      if before.rehearsal_time is none and asked_about is some(asked) and asked != before {
+        fail Refusal.out_of_date
+      }
+
       var run = copy before
       if not run.apply(event, run.rehearsal_time else clock) { fail Refusal.not_now }
       @run = run

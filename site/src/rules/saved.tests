@@ -7,7 +7,7 @@ fn after(changes: [Change]) -> Saved {
   saved
 }
 
-fn stop_app() -> Change { :report(:move(:stop, 2)) }
+fn stop_app() -> Change { :report(:move(:stop, 2), none) }
 
 test "a tab that hasn't heard of a real outage can't overwrite it" {
   var saved = after([:begin_run, stop_app()])

@@ -183,6 +183,7 @@ fn explain(hold: Hold, outage: Outage, at: Size) -> Text {
 action start(at: Size, crowded_out: Text?) {
   skip if running
 
+  run = copy (state.current_run else return)
   if crowded_out is some(name) {
     detail = "It fits now, but then there would be no room to start {name}."
     if not await dialog.confirm("Start it now?", detail: detail, accept: "Start it anyway") {
@@ -190,5 +191,5 @@ action start(at: Size, crowded_out: Text?) {
     }
   }
 
-  state.report(:move(:start, at))
+  state.report_agreed(:move(:start, at), run)
 }

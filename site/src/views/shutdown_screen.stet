@@ -140,16 +140,16 @@ view Mains(run: Run) {
       </button>
     }
     if run.outage.units.any(it => it.is_running()) {
-      <button class="ghost" on.click={restart_early()}>"Restart early"</button>
+      <button class="ghost" on.click={restart_early(run)}>"Restart early"</button>
     }
   </div>
 }
 
-action restart_early() {
+action restart_early(run: Run) {
   skip if running
 
   detail = "Do this only if the mains is on. The machines that are still running will stay on."
   if await dialog.confirm("End the shutdown here?", detail: detail, accept: "Begin the restart") {
-    state.report(:power_back)
+    state.report_agreed(:power_back, run)
   }
 }
