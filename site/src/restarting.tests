@@ -160,3 +160,13 @@ test "no yes changes an outage that another tab has changed since the question" 
   first.click(yes)
   expect second.stored(:unsent, "power-down") == before
 }
+
+test "a limit that's corrected to below the load stops any more starts there" {
+  tab = restart_with(workshop())
+  start_up(tab, ["Switch", "Database"])
+  tab.click("Correct Main")
+  tab.type("Its real limit (W)", "390")
+  tab.click("Recalculate")
+  expect tab.texts(css(".breaker small")) == ["400 of 390 W"]
+  expect tab.texts(css(".now h2")) == ["2 machines can't be started."]
+}
