@@ -270,6 +270,12 @@ pub fn Outage.set_limit(edit self, circuit: Id, limit: Watts) -> Bool {
   claim identical(@units, old @units) and @phase == old @phase
   claim result == (old @circuits.any(it => it.id == circuit) and load_on(@units, circuit) <= limit)
   claim if not result { identical(self, old self) }
+
+  // A wrong limit stays in force only while a start that can't be called back is under way there.
+  claim if not result and old @circuits.any(it => it.id == circuit) {
+    any unit in @units { unit.circuit == circuit and unit.state == :starting }
+  }
+
   claim @circuits.size == old @circuits.size
   claim every at, before in old @circuits {
     @circuits[at]
