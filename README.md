@@ -81,6 +81,8 @@ starts, early restarts and ticks on Compare.
 
 - A circuit's limit is in watts, and not a number of starts. Take off it what the batteries draw as
   they recharge. A battery's own output limit isn't checked.
+- In the restart, a limit can be corrected to less than the circuit carries, which stops any more starts
+  there. That has to wait until nothing on it is starting.
 - Every machine is on one battery, and a plant has at most 200 machines. Batteries have no limit.
 - A battery holds its rated watts × rated minutes × health, and is full at the cut. Real ones do worse
   than that above their rated load, so enter a rating at or above yours.

@@ -89,13 +89,15 @@ test "correcting a limit frees a machine that had no room, and the plant keeps i
   var plant = workshop()
   plant.circuits[0].limit = 799
   tab = restart_with(plant)
-  start_up(tab, ["Switch", "Camera"])
+  start_up(tab, ["Switch"])
+  tab.click("Start Camera")
   tab.click("Correct Main")
   tab.type("Its real limit (W)", "150")
   tab.click("Recalculate")
-  expect tab.is_visible("It's already carrying more than that.")
+  expect tab.has_text(role(:alert), "A start is drawing more than that.")
   tab.type("Its real limit (W)", "1500")
   tab.click("Recalculate")
+  tab.click("Camera is up")
   expect tab.is_visible("Starting it takes Main to 900 of 1,500 W.")
   tab.click("Abandon")
   tab.click("Abandon it")

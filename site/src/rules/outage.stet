@@ -265,10 +265,12 @@ pub fn Outage.begin_restart(edit self) {
   @phase = :restart
 }
 
-// Corrects a limit that was entered wrongly. It can't be put below what the circuit carries now.
+// Corrects a limit that was entered wrongly, unless a start that's under way would then exceed it.
 pub fn Outage.set_limit(edit self, circuit: Id, limit: Watts) -> Bool {
   claim identical(@units, old @units) and @phase == old @phase
-  claim result == (old @circuits.any(it => it.id == circuit) and load_on(@units, circuit) <= limit)
+  claim result
+    == (old @circuits.any(it => it.id == circuit)
+      and (load_on(@units, circuit) <= limit or not @is_starting_on(circuit)))
   claim if not result { identical(self, old self) }
 
   // A wrong limit stays in force only while a start that can't be called back is under way there.
@@ -282,12 +284,17 @@ pub fn Outage.set_limit(edit self, circuit: Id, limit: Watts) -> Bool {
       == if result and before.id == circuit { Circuit { ..before, limit } } else { before }
   }
 
-  if not @circuits.any(it => it.id == circuit) or limit < load_on(@units, circuit) { return false }
+  if not @circuits.any(it => it.id == circuit) { return false }
+  if @is_starting_on(circuit) and limit < load_on(@units, circuit) { return false }
   for edit entered in @circuits {
     if entered.id == circuit { entered.limit = limit }
   }
 
   true
+}
+
+fn Outage.is_starting_on(self, circuit: Id) -> Bool {
+  @units.any(it => it.circuit == circuit and it.state == :starting)
 }
 
 // Takes the technician's word for which machines are running.
