@@ -137,3 +137,11 @@ test "room is kept for what relies on a stray, even if the stray's own circuit h
   expect outage.make(:start, 0, 0) and outage.make(:confirm_on, 0, 0)
   expect plan(outage, 0).holds[3] == :crowds_out(2)
 }
+
+test "a machine that can never fit doesn't take an unrelated one down with it" {
+  // The database never fits. The camera does, but only before the spare.
+  var plant = with_limit(799)
+  (plant.machines[3].start_watts, plant.machines[4].is_on) = (600, true)
+  plant.machines[2].relies_on = [1, 4]
+  expect stranded(dark(plant)) == [1, 2]
+}
