@@ -52,13 +52,17 @@ test "if the power comes back early, only what went down is started" {
   expect summary(outage, 30) == ["App 120-300"]
 }
 
-// Tries every order, one machine at a time.
 fn some_order_works(outage: Outage) -> Bool {
-  down = outage.positions_where(it => it.was_on() and it.state != :on)
+  can_bring_up(outage.positions_where(it => it.was_on()), outage)
+}
+
+// Tries every order, one machine at a time.
+fn can_bring_up(group: [Size], outage: Outage) -> Bool {
+  down = group.filter(at => outage.units[at].state != :on)
   down.is_empty() or down.any(at => {
     var next = copy outage
     has_power = next.units[at].state == :stray or next.make(:start, at, 0)
-    has_power and next.make(:confirm_on, at, 0) and some_order_works(next)
+    has_power and next.make(:confirm_on, at, 0) and can_bring_up(group, next)
   })
 }
 
@@ -93,7 +97,7 @@ fn settled(take outage: Outage) -> Outage {
   outage
 }
 
-test "from anywhere in a restart, the guide brings everything back if any order would" (seed: Int) {
+test "from anywhere in a restart, the guide leaves off only what it has to" (seed: Int) {
   story = any_restart(seed)
   var outage = copy story.run.outage, now = story.now
   is_possible = some_order_works(settled(outage))
@@ -113,6 +117,12 @@ test "from anywhere in a restart, the guide brings everything back if any order 
   }
 
   expect outage.units.all(it => it.was_on() == (it.state == :on)) == is_possible
+
+  // No order would have brought up all of these, and another as well.
+  up = outage.positions_where(it => it.state == :on)
+  for at in outage.positions_where(it => it.was_on() and it.state != :on) {
+    expect not can_bring_up(up + [at], settled(story.run.outage))
+  }
 }
 
 test "a spare that's found running is allowed for in looking ahead" {
@@ -144,4 +154,10 @@ test "a machine that can never fit doesn't take an unrelated one down with it" {
   (plant.machines[3].start_watts, plant.machines[4].is_on) = (600, true)
   plant.machines[2].relies_on = [1, 4]
   expect stranded(dark(plant)) == [1, 2]
+}
+
+test "the plan strands no machine that some order would start beside all of its own" (seed: Int) {
+  outage = dark(any_plant(seed))
+  started = plan(outage, 0).steps.map(it => it.at)
+  for at in stranded(outage) { expect not can_bring_up(started + [at], outage) }
 }
