@@ -40,6 +40,7 @@ pub fn Lookahead.new(outage: Outage, down: [Size]) -> Lookahead {
   }
 
   while ahead.worst_misfit(ahead.wanted, copy ahead.room) is some(at) { ahead.strand(at) }
+  ahead.take_back(down.filter(at => not ahead.wanted.has(at)))
   ahead
 }
 
@@ -67,6 +68,23 @@ fn Lookahead.strand(edit self, at: Size) {
   @wanted.retain(it => it != at)
   @room[@demands[at].circuit] += @demands[at].watts
   for user in copy @users[at] { @strand(user) }
+}
+
+// Each machine that's stranded frees room, which may be enough for one that was stranded before it.
+// So each has a second chance, once all that it needs has been taken back.
+fn Lookahead.take_back(edit self, stranded: [Size]) {
+  var unmet_needs = List.filled(@users.size, 0), left: List<Size> = stranded
+  for at in stranded {
+    for user in @users[at] { unmet_needs[user] += 1 }
+  }
+
+  while left.find_where(at => unmet_needs[at] == 0) is some(next) {
+    at = left.remove(next)
+    if @worst_misfit(@wanted + [at], @room_with(at)) is not none { continue }
+    @room = @room_with(at)
+    @wanted.push(at)
+    for user in @users[at] { unmet_needs[user] -= 1 }
+  }
 }
 
 // Returns none if there's an order in which the whole group can start. It works backward, taking
