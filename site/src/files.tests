@@ -62,3 +62,14 @@ test "an outage that was saved in the page's first layout goes on" {
   tab.click("Database is up")
   expect tab.texts(css(".now h2")) == ["App", "Camera"]
 }
+
+test "an outage that can't be read doesn't take the plant with it" {
+  tab = open_tab("/")
+  tab.store(:unsent, "power-down", first_layout.replace(`"starting"`, `"warming"`))
+  tab.reload()
+  expect tab.has_text(role(:alert), "couldn't be read")
+  expect tab.texts(css(".figures dd")).first() == "4 of 5"
+  tab.click("Spare is running")
+  tab.reload()
+  expect tab.texts(css(".figures dd")).first() == "5 of 5" and tab.count(role(:alert)) == 0
+}
