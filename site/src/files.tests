@@ -73,3 +73,12 @@ test "an outage that can't be read doesn't take the plant with it" {
   tab.reload()
   expect tab.texts(css(".figures dd")).first() == "5 of 5" and tab.count(role(:alert)) == 0
 }
+
+test "whichever part of an outage is damaged, the plant is still there" (place: u16) {
+  (plant, outage) = first_layout.cut_text(`"run":`)
+  var words: List<Text> = (outage else panic("it has one")).split('"').list().map(it => Text(it))
+  words[1 + 2 * (place % (words.size / 2))] = "damaged"
+  tab = open_tab("/")
+  tab.store(:unsent, "power-down", plant + `"run":` + words.join("\""))
+  expect tab.texts(css(".machine h4")) == ["Switch", "Database", "App", "Spare", "Camera"]
+}
