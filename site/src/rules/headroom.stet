@@ -80,7 +80,7 @@ fn Lookahead.take_back(edit self, stranded: [Size]) {
 
   while left.find_where(at => unmet_needs[at] == 0) is some(next) {
     at = left.remove(next)
-    if @worst_misfit(@wanted + [at], @room_with(at)) is not none { continue }
+    if @worst_misfit(copy @wanted + [at], @room_with(at)) is not none { continue }
     @room = @room_with(at)
     @wanted.push(at)
     for user in @users[at] { unmet_needs[user] -= 1 }

@@ -44,7 +44,9 @@ view LimitForm(circuit: Circuit) {
       "Its real limit (W)" <input required autofocus inputmode="numeric" value={edit @limit}/>
     </label>
     if @was_refused {
-      <p class="danger" role="alert">"A start is drawing more than that. Start nothing else here, and enter it again once that's over."</p>
+      <p class="danger" role="alert">
+        "A start is drawing more than that. Start nothing else here, and enter it again once that's over."
+      </p>
     }
     <button class="primary">"Recalculate"</button>
   </form>
