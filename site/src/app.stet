@@ -34,9 +34,14 @@ view Page() {
   <div class="page">
     <TopBar/>
     <main tabindex="-1">
-      if state.is_unreadable {
+      if state.is_plant_unreadable {
         <p class="alert danger" role="alert">
           "What was saved in this browser couldn't be read, so this is the example plant."
+        </p>
+      } else if state.is_unreadable {
+        <p class="alert danger" role="alert">
+          "The saved outage couldn't be read. The ticks still show what was on before it, so leave "
+          "them as they are, and go by the Checklist."
         </p>
       }
       if state.current_run is some(run) {

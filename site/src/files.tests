@@ -74,11 +74,22 @@ test "an outage that can't be read doesn't take the plant with it" {
   expect tab.texts(css(".figures dd")).first() == "5 of 5" and tab.count(role(:alert)) == 0
 }
 
-test "whichever part of an outage is damaged, the plant is still there" (place: u16) {
+test "whichever part of an outage is damaged, the plant is still there" {
   (plant, outage) = first_layout.cut_text(`"run":`)
-  var words: List<Text> = (outage else panic("it has one")).split('"').list().map(it => Text(it))
-  words[1 + 2 * (place % (words.size / 2))] = "damaged"
+  pieces = (outage else panic("it has one")).split('"').list()
   tab = open_tab("/")
-  tab.store(:unsent, "power-down", plant + `"run":` + words.join("\""))
-  expect tab.texts(css(".machine h4")) == ["Switch", "Database", "App", "Spare", "Camera"]
+  for quoted in 1..pieces.size by 2 {
+    var spoiled = copy pieces
+    spoiled[quoted] = "damaged"
+    tab.store(:unsent, "power-down", plant + `"run":` + spoiled.join("\""))
+    expect tab.texts(css(".machine h4")) == ["Switch", "Database", "App", "Spare", "Camera"]
+  }
+}
+
+test "a plant that can't be read gives way to the example, and the page says so" {
+  tab = open_tab("/")
+  tab.store(:unsent, "power-down", first_layout.first_bytes(100))
+  tab.reload()
+  expect tab.has_text(role(:alert), "this is the example plant")
+    and tab.count(css(".machine")) == 12
 }

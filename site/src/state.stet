@@ -7,14 +7,19 @@ import ./rules/example
 import ./rules/outage { Time }
 import ./rules/plant { Plant }
 import ./rules/run { Event, Run }
-import ./rules/saved { Change, Refusal, Saved }
+import ./rules/saved { Change, Refusal, Saved, SavedPlant }
 
 pub const rehearsal_speed = 40
 
+const storage_key = "power-down"
+
+// This is only read. It gives `slot` the plant to fall back on.
+live fallback = storage.slot(storage_key, SavedPlant { plant: example.press_shop() }, area: :unsent)
+
 // The browser may well lose its own power, and the area :unsent outlasts that.
 live slot = storage.slot(
-  "power-down",
-  Saved(example.press_shop()),
+  storage_key,
+  Saved(@fallback.value.plant),
   area: :unsent,
   on.outside_change: @history.clear(),
 )
@@ -28,6 +33,7 @@ pub live current_run = @slot.value.run
 pub live is_rehearsal = @current_run?.rehearsal_time is not none
 pub live now = @current_run?.rehearsal_time else @clock
 pub live is_unreadable = @slot.is_unreadable
+pub live is_plant_unreadable = @fallback.is_unreadable
 pub live has_save_failed = @slot.has_failed
 pub live can_undo = @history.can_undo()
 

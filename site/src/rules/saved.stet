@@ -22,6 +22,10 @@ pub Saved is Json
 
 pub fn Saved.new(take plant: SoundPlant) -> Saved { Saved { plant } }
 
+// A Saved as it's read when its outage can't be.
+pub data SavedPlant { plant: SoundPlant }
+pub SavedPlant is Json
+
 // `end` is for a run that has nothing to lose, and `discard` for one that the technician has agreed
 // to lose. That, `undo`, `edit_plant` and a `report` that answers a question say what they expect
 // to find, since another tab may have moved on.
