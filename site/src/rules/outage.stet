@@ -27,6 +27,10 @@ pub fn Unit.draw(self) -> Draw {
   claim if @state is not :off | :failed { result >= @machine.watts }
   claim if @state == :starting { result == @machine.start_watts }
 
+  // Nor is a start held up by watts that nothing draws.
+  claim if @state != :starting { result <= @machine.watts }
+  claim if @state is :off | :failed { result == 0 }
+
   match @state {
     :on | :stopping | :stray => @machine.watts
     :starting => @machine.start_watts
@@ -35,6 +39,10 @@ pub fn Unit.draw(self) -> Draw {
 }
 
 fn Unit.draw_on(self, circuit: Id) -> Draw {
+  // Every surge counts in full on its own circuit, however many overlap.
+  claim if @circuit == circuit and @state == :starting { result == @machine.start_watts }
+  claim if @circuit == circuit and @state is not :off | :failed { result >= @machine.watts }
+
   if @circuit == circuit { @draw() } else { 0 }
 }
 
@@ -242,6 +250,13 @@ pub fn Outage.make(edit self, move: Move, at: Size, now: Time) -> Bool {
     every user in @units { not (user.is_running() and user.needs(@units[at])) }
   }
 
+  // A machine counts as off, or as up, only once the technician has said so.
+  claim if result {
+    (@units[at].state is :off | :failed) == (move is :confirm_off | :give_up)
+  }
+
+  claim if result { (@units[at].state == :on) == (move is :confirm_on | :resume) }
+
   claim if result { @units[at].state == move.leads_to() } else { identical(self, old self) }
   claim identical(@circuits, old @circuits) and @units.size == old @units.size
   claim every i, before in old @units {
@@ -261,6 +276,7 @@ pub fn Outage.make(edit self, move: Move, at: Size, now: Time) -> Bool {
 // The power may come back before the shutdown is over, and then what's still on stays on.
 pub fn Outage.begin_restart(edit self) {
   claim identical(@units, old @units) and identical(@circuits, old @circuits)
+  claim @phase == :restart
 
   @phase = :restart
 }

@@ -38,6 +38,9 @@ pub fn Run.apply(edit self, event: Event, now: Time) -> Bool {
     result == (old @seen_on is none and old @outage.allows(move, at))
   }
 
+  // The restart begins when the technician says that the power is back, and at no other time.
+  claim @outage.phase == if event == :power_back { :restart } else { old @outage.phase }
+
   // A limit changes only when the technician corrects that one, and to what was entered.
   claim @outage.circuits.size == old @outage.circuits.size
   claim every at, before in old @outage.circuits {

@@ -89,6 +89,18 @@ pub fn Saved.apply(edit self, change: Change, clock: Time) {
       }
   }
 
+  // Nothing but an edit or an Undo touches the machines and batteries that were entered.
+  claim if change is not :edit_plant(_, _) | :undo(_, _) {
+    @plant.machines == old @plant.machines and @plant.batteries == old @plant.batteries
+  }
+
+  // A move that the run allows is neither refused nor dropped.
+  claim if change is :report(:move(move, at), none) and old @run is some(before) {
+    succeeds == (before.seen_on is none and before.outage.allows(move, at))
+      and (fails
+        or (@run is some(after) and after.outage.units[at].state != before.outage.units[at].state))
+  }
+
   // The technician isn't trapped in an outage either.
   claim if old @run is some(before) and change is :end | :discard(_) {
     if may_forget(before, change) { succeeds and @run is none }
