@@ -144,3 +144,14 @@ test "the plan is the plain planner's at each step, when many batteries compete"
 
   expect run.urgent.size > 5
 }
+
+test "a weak battery's machine that can go now doesn't wait behind one that can't" {
+  // The database draws more than the camera, but has to wait ten minutes for the app.
+  var plant = workshop()
+  (plant.machines[1].battery, plant.machines[1].stop_minutes) = (201, 1)
+  (plant.machines[2].stop_minutes, plant.machines[3].watts) = (10, 250)
+  (plant.batteries[1].rated_watts, plant.batteries[1].health) = (550, 100)
+  found = plan(begun(plant), none, 0)
+  expect found.steps.map(it => it.at) == [3, 2, 1, 0]
+  expect found.forecasts[1].percent_at(found.forecasts[1].clear_at) == 30
+}
