@@ -155,3 +155,25 @@ test "a weak battery's machine that can go now doesn't wait behind one that can'
   expect found.steps.map(it => it.at) == [3, 2, 1, 0]
   expect found.forecasts[1].percent_at(found.forecasts[1].clear_at) == 30
 }
+
+// The watt-seconds that a battery gives, if the machines go off one after another in this order.
+fn energy_used(battery: Id, order: [Size], outage: Outage) -> Int {
+  var time = 0, used = 0
+  for machine in order.map(at => outage.units[at].machine) {
+    time += 60 * machine.stop_minutes
+    if machine.battery == battery { used += machine.watts * time }
+  }
+
+  used
+}
+
+test "no machine that could go first would spare the most urgent battery by doing so" (seed: Int) {
+  outage = begun(any_plant(seed))
+  found = plan(outage, none, 0)
+  battery = found.urgent.first() else return
+  order = found.steps.map(it => it.at)
+  for first in order.filter(at => outage.allows(:stop, at)) {
+    other = [first] + order.filter(at => at != first)
+    expect energy_used(battery, order, outage) <= energy_used(battery, other, outage)
+  }
+}
