@@ -1,6 +1,6 @@
 // A slow, plain planner to compare the real one with. It works each order out in full, and shares
 // no code with shutdown.stet or charge.stet.
-import ./outage { Time }
+import ./outage { Outage, Time }
 import ./plant { Battery, Id }
 import ./run { Run }
 
@@ -30,14 +30,42 @@ pub fn PlainPlanner.urgent(self) -> List<Id> {
 pub fn PlainPlanner.order(self, urgent: [Id]) -> List<Size> {
   machines = @run.outage.plant().machines
   waiting = @run.outage.positions_where(it => it.state == :on)
-  by_rate = waiting.sorted_by(at => -(60 * machines[at].watts / machines[at].stop_minutes))
+  minutes = List.filled_by(
+    machines.size,
+    at => with_users(@run.outage, at).sum(it => Int(machines[it].stop_minutes)),
+  )
+  by_rate = waiting.sorted_by(at => -(100_000_000_000 * machines[at].watts / minutes[at]))
   by_kind = waiting.sorted_by(at => Int(machines[at].kind))
   var order = List<Size>()
-  for at in urgent.flat_map(id => by_rate.filter(it => machines[it].battery == id)) + by_kind {
-    @add(edit order, at)
+  for id in urgent {
+    @add_each(edit order, by_rate.filter(it => machines[it].battery == id))
   }
 
+  for at in by_kind { @add(edit order, at) }
+
   order
+}
+
+// The machine at `at`, and all that are on and rely on it, however indirectly.
+pub fn with_users(outage: Outage, at: Size) -> List<Size> {
+  var found: List<Size> = [at]
+  for _ in outage.units {
+    users =
+      outage.positions_where(it => it.was_on() and found.any(used => it.needs(outage.units[used])))
+    found += users.filter(it => not found.has(it))
+  }
+
+  found
+}
+
+// Adds one battery's machines in turn, each after those of them that have to go before it.
+fn PlainPlanner.add_each(self, edit order: List<Size>, own: [Size]) {
+  for at in own {
+    if order.has(at) { continue }
+    before = with_users(@run.outage, at)
+    @add_each(edit order, own.filter(it => it != at and before.has(it)))
+    @add(edit order, at)
+  }
 }
 
 fn PlainPlanner.add(self, edit order: List<Size>, at: Size) {

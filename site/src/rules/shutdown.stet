@@ -81,6 +81,7 @@ type Planner {
   cut: Cut?,
   now: Time,
   users: List<List<Size>>,
+  all_users: List<Set<Size>>,
   fed_by: Map<Id, List<Size>>,
   by_kind: List<Size>,
   under_way: List<Step>,
@@ -91,13 +92,18 @@ fn Planner.new(outage: Outage, cut: Cut?, now: Time) -> Planner {
   units = outage.units
   waiting = outage.positions_where(it => it.state == :on)
 
-  // Those that shed the most watts for each minute spent go first.
-  var fed_by = Map<Id, List<Size>>()
-  for at in waiting.sorted_by(
-    at => -60 * units[at].machine.watts / units[at].machine.stop_minutes
-  ) {
-    fed_by.get_or_insert(units[at].machine.battery, []).push(at)
+  // Those that shed the most watts for each minute spent, on them and their users, go first.
+  reliant = all_users(outage)
+  var minutes = units.map(it => Int(it.machine.stop_minutes))
+  for at, users in reliant {
+    for user in users { minutes[at] += units[user].machine.stop_minutes }
   }
+
+  var by_rate = copy waiting, fed_by = Map<Id, List<Size>>()
+  by_rate.sort_with(
+    (a, b) => units[a].machine.watts * minutes[b] > units[b].machine.watts * minutes[a]
+  )
+  for at in by_rate { fed_by.get_or_insert(units[at].machine.battery, []).push(at) }
 
   stopping = outage.positions_where(it => it.state == :stopping)
   under_way =
@@ -107,11 +113,29 @@ fn Planner.new(outage: Outage, cut: Cut?, now: Time) -> Planner {
     cut,
     now,
     users: units.map(unit => waiting.filter(at => units[at].needs(unit))),
+    all_users: reliant,
     fed_by,
     by_kind: waiting.sorted_by(at => Int(units[at].machine.kind)),
     free_at: under_way.map(it => it.ends).max() else now,
     under_way,
   }
+}
+
+// For each unit, all that rely on it, however indirectly. This goes by the roll call, so that a
+// battery's order doesn't shift as it's followed.
+fn all_users(outage: Outage) -> List<Set<Size>> {
+  users = outage.units.map(unit => outage.positions_where(it => it.was_on() and it.needs(unit)))
+  List.filled_by(users.size, first => {
+    var is_found = List.filled(users.size, false), left: List<Size> = [first], found = Set<Size>()
+    while left.pop() is some(at) {
+      if at != first { found.add(at) }
+      for user in users[at] {
+        if not replace(edit is_found[user], true) { left.push(user) }
+      }
+    }
+
+    found
+  })
 }
 
 // Bringing one battery forward delays the others, so this goes on until each that has turned weak
@@ -176,22 +200,32 @@ fn Planner.turns(self, urgent: [Id]) -> List<List<Size>> {
   var turns = List.filled(urgent.size + 1, List<Size>())
   var is_queued = List.filled(@users.size, false)
   for place, battery in urgent {
-    for at in @fed_by.get(battery) else continue {
-      @add_after_users(edit turns[place], edit is_queued, at)
-    }
+    own = @fed_by.get(battery) else continue
+    for at in own { @add_after_users(edit turns[place], edit is_queued, at, own) }
   }
 
   for at in @by_kind {
-    @add_after_users(edit turns[urgent.size], edit is_queued, at)
+    @add_after_users(edit turns[urgent.size], edit is_queued, at, [])
   }
 
   turns
 }
 
-fn Planner.add_after_users(self, edit turn: List<Size>, edit is_queued: List<Bool>, at: Size) {
+// Of the machines that have to go before this one, the `favored` go first.
+fn Planner.add_after_users(
+  self,
+  edit turn: List<Size>,
+  edit is_queued: List<Bool>,
+  at: Size,
+  favored: [Size],
+) {
   if is_queued[at] { return }
   is_queued[at] = true
-  for user in @users[at] { @add_after_users(edit turn, edit is_queued, user) }
+  for user in favored {
+    if @all_users[at].has(user) { @add_after_users(edit turn, edit is_queued, user, favored) }
+  }
+
+  for user in @users[at] { @add_after_users(edit turn, edit is_queued, user, favored) }
   turn.push(at)
 }
 

@@ -1,7 +1,7 @@
 import ./charge { Reading }
 import ./fixtures { begun, large, switch_off, workshop }
 import ./generated { any_plant, any_shutdown }
-import ./plain_shutdown { PlainPlanner }
+import ./plain_shutdown { PlainPlanner, with_users }
 import ./run { Run }
 
 fn summary(found: Plan, outage: Outage) -> List<Text> {
@@ -81,18 +81,6 @@ test "no more batteries run out than in the usual order" (seed: Int) {
   found = plan(begun(any_plant(seed)), none, 0)
   expect found.forecasts.count(it => it.spare_energy() <= 0)
     <= found.usual.count(it => it.spare_energy() <= 0)
-}
-
-// The machine at `at`, and all that are on and rely on it, however indirectly.
-fn with_users(outage: Outage, at: Size) -> List<Size> {
-  var found: List<Size> = [at]
-  for _ in outage.units {
-    users =
-      outage.positions_where(it => it.was_on() and found.any(used => it.needs(outage.units[used])))
-    found += users.filter(it => not found.has(it))
-  }
-
-  found
 }
 
 test "a machine alone on the only weak battery goes dark as soon as any order allows" (seed: Int) {
