@@ -26,8 +26,20 @@ SHAPES = {
     "densest": lambda n: list(range(n)),
 }
 
-# Opens a plant, and returns the seconds from each press until its result has been drawn.
-DRIVE = """async plant => {
+EARLY_RESTART = [
+    "Begin the shutdown", "The power is cut", "Shut down Machine", "is off", "Restart early",
+    "Begin the restart", "Start Machine", "is up", "Compare with before", "Finish",
+]
+FULL_RESTART = ["The power is back", "Start Machine", "is up", "Abandon", "Abandon it"]
+
+# Replaces what the page has saved.
+STORE = """saved => {
+  const key = Object.keys(localStorage).find(it => it.endsWith('power-down'))
+  localStorage.setItem(key, JSON.stringify(saved))
+}"""
+
+# Opens the plant, if one is given. Returns the seconds from each press until its result is drawn.
+DRIVE = """async (labels, plant) => {
   const drawn = () => new Promise(done => requestAnimationFrame(() => setTimeout(done)))
   const pause = () => new Promise(done => setTimeout(done, 600))
   const find = async (selector, pattern) => {
@@ -39,17 +51,16 @@ DRIVE = """async plant => {
     throw Error(`nothing matches ${selector} ${pattern}`)
   }
 
-  const field = await find('input[type=file]', /^/), files = new DataTransfer()
-  files.items.add(new File([JSON.stringify(plant)], 'plant.json'))
-  field.files = files.files
-  field.dispatchEvent(new Event('change', { bubbles: true }))
-  await find('h4', /Machine 0/)
+  if (plant) {
+    const field = await find('input[type=file]', /^/), files = new DataTransfer()
+    files.items.add(new File([JSON.stringify(plant)], 'plant.json'))
+    field.files = files.files
+    field.dispatchEvent(new Event('change', { bubbles: true }))
+  }
 
+  await find('h4', /Machine 0/)
   const times = {}
-  for (const label of [
-    'Begin the shutdown', 'The power is cut', 'Shut down Machine', 'is off', 'Restart early',
-    'Begin the restart', 'Start Machine', 'is up', 'Compare with before', 'Finish',
-  ]) {
+  for (const label of labels) {
     const button = await find('button', new RegExp(label)), began = performance.now()
     button.click()
     await drawn()
@@ -77,6 +88,19 @@ def plant_with(relies_on):
             for n in numbers
         ],
     }
+
+
+def all_dark(plant):
+    """What the page has saved once the whole plant has been shut down."""
+    circuit_of = {battery["id"]: battery["circuit"] for battery in plant["batteries"]}
+    units = [
+        {"machine": machine, "circuit": circuit_of[machine["battery"]], "state": "off", "since": 0,
+         "went_dark": 0}
+        for machine in plant["machines"]
+    ]
+    outage = {"circuits": plant["circuits"], "batteries": plant["batteries"], "units": units,
+              "phase": "shutdown"}
+    return {"plant": plant, "run": {"outage": outage}}
 
 
 class Chromium:
@@ -117,9 +141,10 @@ class Chromium:
         self.call("Page.navigate", {"url": address}, **session)
         options = {"expression": expression, "awaitPromise": True, "returnByValue": True}
         reply = self.call("Runtime.evaluate", options, **session)
+        self.call("Target.closeTarget", tab)
         if "exceptionDetails" in reply:
             sys.exit(reply["result"]["description"])
-        return reply["result"]["value"]
+        return reply["result"].get("value")
 
     def close(self):
         self.process.terminate()
@@ -145,14 +170,18 @@ def main():
     threading.Thread(target=server.serve_forever, daemon=True).start()
     address = f"http://127.0.0.1:{server.server_port}/"
     for shape, relies_on in SHAPES.items():
-        browser = Chromium(program)
+        plant, browser = plant_with(relies_on), Chromium(program)
         try:
-            times = browser.evaluate(address, f"({DRIVE})({json.dumps(plant_with(relies_on))})")
+            runs = [browser.evaluate(address, f"({DRIVE})(...{json.dumps([EARLY_RESTART, plant])})")]
+            if shape == "densest":  # Its restart is the slowest to plan.
+                browser.evaluate(address, f"({STORE})({json.dumps(all_dark(plant))})")
+                runs.append(browser.evaluate(address, f"({DRIVE})({json.dumps(FULL_RESTART)})"))
         finally:
             browser.close()
-        print(f"{shape}:", ", ".join(f"{label} {took:.2f} s" for label, took in times.items()))
-        if max(times.values()) > MAX_SECONDS:
-            sys.exit(f"A press took over {MAX_SECONDS} s.")
+        for times in runs:
+            print(f"{shape}:", ", ".join(f"{label} {took:.2f} s" for label, took in times.items()))
+            if max(times.values()) > MAX_SECONDS:
+                sys.exit(f"A press took over {MAX_SECONDS} s.")
 
 
 if __name__ == "__main__":
