@@ -50,6 +50,9 @@ only as true of the real machines as what you enter and report.
   or undo its beginning while every machine is still on and the power isn't cut. No handler can save
   except through `state.save`. That short function is only tested, and so are which question is asked
   and which earlier value Undo picks.
+- **What you entered isn't lost unseen.** An edit overwrites or removes only what was in the plant that
+  it was made on, and only an edit or Undo changes the machines and batteries. That each form and
+  question passes on what it really showed is only tested.
 
 It's also proved that the comparison marks a machine as different exactly when it is, and that a
 battery's seconds are a given energy divided by a given load and rounded down.
@@ -60,22 +63,26 @@ These are checked as the page runs:
   if it's followed one machine at a time, and no other is shown. That the planners' orders do pass is
   only tested. Paper can't know of a machine that starts by itself.
 - **A saved outage,** each time that it's read. It's refused if it breaks a rule, has a machine on the
-  wrong circuit or on none, or doesn't have its plant's roll call. The page then says so.
+  wrong circuit or on none, or doesn't have its plant's roll call. The page then says so, and keeps
+  the plant.
 
 These are only tested. The generated plants have up to seven machines, five batteries and three
 circuits. The generated outages have readings, late cuts, overlapping stops, corrected limits, failed
 starts, early restarts and ticks on Compare.
 
 - That the guide gets to the end. From any point in those outages, following it switches everything
-  off, and brings everything back whenever a search of every order can.
+  off, and brings everything back whenever a search of every order can. Otherwise no order brings back
+  the same machines and another too.
 - Each battery's energy and load, which are compared with a meter.
 - Which machines are brought forward. The order is compared with a plain planner's. A machine that's
   alone on the only weak battery goes dark as soon as it can, and a first plan runs out no more
-  batteries than the usual order. It isn't always the best order there is.
-- Speed. With 200 machines, each on its own weak battery, a press takes under half a second in
+  batteries than the usual order. No other first step would spare the most urgent battery, if the rest
+  kept their order. It isn't always the best order there is, and can let a battery run out that another
+  order would save.
+- Speed. With 200 machines, each on its own weak battery, a press takes up to about a second in
   Chromium. test/largest.py fails at four seconds.
 - Refusing a plant that has a ring of reliance or a loose end.
-- All that's drawn, including the checklist's names, and saving, files and Undo.
+- All that's drawn, including the checklist's names, and saving, files, Undo and opening offline.
 
 ## Where the brief was silent
 
@@ -98,8 +105,11 @@ starts, early restarts and ticks on Compare.
   it's shown as found running (a *stray*, in the code), and nothing that relies on it is started. Once
   it has what it needs, you're asked to check that it's up.
 - A shutdown can't begin while a machine is ticked as running and one that it needs isn't.
-- Undo is forgotten on a reload, or when another tab changes something. A yes to Abandon or Finish
-  anyway is ignored if another tab has changed the outage since the question.
+- Undo is forgotten on a reload, or when another tab changes something. A yes is ignored if another
+  tab has changed the outage since the question, and an edit is refused if it would overwrite another
+  tab's change.
+- An outage has one cut, which is timed from the press. Once the restart has begun, only Undo goes back
+  to the shutdown.
 
 ## The code
 
