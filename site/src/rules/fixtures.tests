@@ -1,6 +1,6 @@
 // Plants for the tests to share.
 import ./outage { Outage, Time }
-import ./plant { Battery, Circuit, Id, Machine, Plant, max_machines }
+import ./plant { Battery, Circuit, Id, Machine, Minutes, Plant, Watts, max_machines }
 
 // The app relies on the database, and both are reached through the switch. The camera has a small
 // battery to itself, and the spare is off.
@@ -59,6 +59,28 @@ pub fn workshop() -> Plant {
         switch: 0,
         is_on: false,
       },
+    ],
+  }
+}
+
+// One battery, at just its rated load. The server is reached through the switch, and the spare is
+// off.
+pub fn closet(rated_minutes: Minutes = 20, rated_watts: Watts = 600) -> Plant {
+  Plant {
+    circuits: [Circuit { id: 100, name: "Main", limit: 1500 }],
+    batteries: [Battery { id: 200, name: "UPS", circuit: 100, rated_watts, rated_minutes }],
+    machines: [
+      Machine { id: 0, name: "Switch", kind: :switch, battery: 200, watts: 100, start_watts: 150 },
+      Machine {
+        id: 1,
+        name: "Server",
+        battery: 200,
+        watts: 500,
+        start_watts: 900,
+        stop_minutes: 2,
+        switch: 0,
+      },
+      Machine { id: 2, name: "Spare", battery: 200, watts: 50, start_watts: 100, is_on: false },
     ],
   }
 }
