@@ -26,6 +26,11 @@ pub data Preview {
 pub fn of(plant: Plant) -> Preview? {
   claim if result?.checklist is some(list) { list.is_safe_for(plant) }
 
+  // There's no all-clear while any battery's minutes are for a lighter load than it has.
+  claim if result is some(found) and found.findings.is_empty() {
+    every battery in plant.batteries { plant.battery_load(battery.id) <= battery.rated_watts }
+  }
+
   down = shutdown.plan(try Outage.begin(plant, 0), none, 0)
   var expected = Preview {
     shutdown_minutes: (down.steps.last()?.ends else 0) / 60,
