@@ -92,7 +92,8 @@ starts, early restarts and ticks on Compare.
   there. That has to wait until nothing on it is starting.
 - Every machine is on one battery, and a plant has at most 200 machines. Batteries have no limit.
 - A battery holds its rated watts × rated minutes × health, and is full at the cut. Real ones do worse
-  than that above their rated load, so enter a rating at or above yours.
+  than that above their rated load, so Prepare and the shutdown warn while one carries more. That
+  blocks nothing, and changes no figure.
 - The shutdown is planned one machine at a time: line PCs, servers, storage and then switches, each
   after whatever relies on it. You may also stop any machine that nothing running relies on.
 - A battery is weak if it would end with under 25%. Its machines, and those that rely on them, then go

@@ -1,11 +1,13 @@
 // Plays a whole outage through beforehand, to find trouble while there's time to mend it.
+import ./charge
 import ./checklist { Checklist }
 import ./outage { Outage }
-import ./plant { Plant }
+import ./plant { Battery, Id, Plant }
 import ./restart
 import ./shutdown
 
 pub type Finding =
+  | above_rating(battery: Text, watts: Int, rated_watts: Int)
   | runs_out(battery: Text)
   | tight(battery: Text, percent: Int)
   | rescued(battery: Text, percent: Int)
@@ -34,7 +36,7 @@ pub fn of(plant: Plant) -> Preview? {
   down = shutdown.plan(try Outage.begin(plant, 0), none, 0)
   var expected = Preview {
     shutdown_minutes: (down.steps.last()?.ends else 0) / 60,
-    findings: about_batteries(down) + about_circuits(plant),
+    findings: about_ratings(plant) + about_batteries(down) + about_circuits(plant),
   }
 
   stops = down.steps.map(it => it.at)
@@ -59,7 +61,29 @@ fn about_circuits(plant: Plant) -> List<Finding> {
   overloaded.map(it => Finding.overloaded(it.name, plant.circuit_load(it.id) - it.limit))
 }
 
-pub fn about_batteries(plan: shutdown.Plan) -> List<Finding> {
+pub fn about_ratings(plant: Plant) -> List<Finding> {
+  above_rating(plant.batteries, id => plant.battery_load(id))
+}
+
+pub fn about_shutdown(outage: Outage, plan: shutdown.Plan) -> List<Finding> {
+  above_rating(outage.batteries, id => charge.load(id, outage)) + about_batteries(plan)
+}
+
+// The estimates are linear, and a real battery does much worse than that above its rated load.
+fn above_rating(batteries: [Battery], load_of: pure fn(Id) -> Int) -> List<Finding> {
+  // Each battery that's above its rating is named, with both loads, and no other is.
+  claim every battery in batteries {
+    load_of(battery.id) <= battery.rated_watts
+      or result.has(:above_rating(battery.name, load_of(battery.id), battery.rated_watts))
+  }
+
+  claim result.size == batteries.count(it => load_of(it.id) > it.rated_watts)
+
+  above = batteries.filter(it => load_of(it.id) > it.rated_watts)
+  above.map(it => Finding.above_rating(it.name, load_of(it.id), it.rated_watts))
+}
+
+fn about_batteries(plan: shutdown.Plan) -> List<Finding> {
   var findings = List<Finding>()
   for forecast in plan.forecasts {
     (name, percent) = (forecast.battery.name, forecast.percent_at(forecast.clear_at))

@@ -1,6 +1,7 @@
 // Warnings about batteries and circuits, in words.
 import locale
 import ../rules/preview { Finding }
+import ./words
 
 pub view Findings(findings: [Finding]) {
   for at, finding in findings key at {
@@ -12,6 +13,8 @@ pub view Findings(findings: [Finding]) {
 
 fn explain(finding: Finding) -> Text {
   match finding {
+    :above_rating(battery, watts, rated_watts) =>
+      "{battery} carries {words.watts(watts)}, but its minutes were entered for {words.watts(rated_watts)}. It may last much less than shown."
     :runs_out(battery) => "{battery} won't last until its machines are off."
     :tight(battery, percent) => "{battery} is weak, and will finish with only {percent}%."
     :rescued(battery, percent) =>

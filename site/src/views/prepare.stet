@@ -88,6 +88,7 @@ view Readiness(plant: Plant) {
       "{user.name} is ticked as running, but it relies on {used.name}, which isn't. "
       "Correct one of them to go on."
     </p>
+    <Findings findings={preview.about_ratings(plant)}/>
   } else if preview.of(plant) is some(expected) {
     <dl class="figures">
       <div><dt>"Running"</dt><dd>"{@running} of {plant.machines.size}"</dd></div>

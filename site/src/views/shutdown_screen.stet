@@ -27,7 +27,7 @@ pub view Shutdown(run: Run) {
       } else if @stopping.is_empty() {
         <NextStep outage={run.outage} step={@plan.steps[0]}/>
       }
-      <Findings findings={preview.about_batteries(@plan)}/>
+      <Findings findings={preview.about_shutdown(run.outage, @plan)}/>
       if not @later.is_empty() {
         <section class="panel">
           <h2>"After that"</h2>
