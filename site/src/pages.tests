@@ -1,6 +1,6 @@
 // Steps that the page tests share.
 import json
-import test_tabs { BrowserTab, open_tab }
+import test_tabs { BrowserTab, css, open_tab }
 import ./rules/plant { Plant }
 
 pub fn open_with(plant: Plant) -> BrowserTab {
@@ -37,3 +37,23 @@ pub fn start_up(tab: BrowserTab, names: [Str]) {
     tab.click("{name} is up")
   }
 }
+
+pub fn correct_cut(tab: BrowserTab, minutes_ago: Str) {
+  if not tab.is_visible("Minutes ago") { tab.click("Correct the time of the cut") }
+  tab.type("Minutes ago", minutes_ago)
+  tab.click("Recalculate")
+}
+
+pub fn enter_reading(tab: BrowserTab, battery: Str, percent: Int) {
+  tab.click("Correct {battery}")
+  tab.type("Charge on its display (%)", "{percent}")
+  tab.click("Recalculate")
+}
+
+// Each battery's charge and minutes, as in "75%, 15 min at 600 W".
+pub fn batteries(tab: BrowserTab) -> List<Text> {
+  (charges, runtimes) = (tab.texts(css(".charge")), tab.texts(css(".battery p")))
+  List.filled_by(charges.size, at => "{charges[at].cut(' ').0}, {runtimes[at]}")
+}
+
+pub fn timer(tab: BrowserTab) -> Text { tab.texts(css("[role=timer] b")).join("") }

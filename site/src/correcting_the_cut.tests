@@ -1,0 +1,75 @@
+import test_tabs { BrowserTab, css, role, wait }
+import ./app
+import ./pages { batteries, begin_with, correct_cut, enter_reading, shut_down, timer }
+import ./rules/fixtures { closet, workshop }
+
+with test_tabs
+
+fn cut_five_minutes_ago() -> BrowserTab {
+  tab = begin_with(closet())
+  tab.click("The power is cut")
+  correct_cut(tab, "5")
+  tab
+}
+
+test "a late cut is corrected, even to before the shutdown, and a reading still counts" {
+  tab = cut_five_minutes_ago()
+  expect timer(tab) == "5:00" and batteries(tab) == ["75%, 15 min at 600 W"]
+  enter_reading(tab, "UPS", 50)
+  correct_cut(tab, "8")
+  expect timer(tab) == "8:00" and batteries(tab) == ["50%, 10 min at 600 W"]
+
+  wait(2m)
+  correct_cut(tab, "1")
+  expect tab.texts(role(:alert))
+    == ["The power was already off when you entered a reading for UPS."]
+  expect timer(tab) == "10:00"
+  correct_cut(tab, "2")
+  expect timer(tab) == "2:00" and batteries(tab) == ["40%, 8 min at 600 W"]
+}
+
+test "only whole minutes from 0 to 1,440 are taken" {
+  tab = cut_five_minutes_ago()
+  for refused in ["-1", "1.5", "1,441", "1441", ""] {
+    correct_cut(tab, refused)
+    expect timer(tab) == "5:00" and tab.is_visible("Minutes ago")
+  }
+
+  correct_cut(tab, "1440")
+  expect timer(tab) == "24:00:00" and batteries(tab) == ["0%, Empty at 600 W"]
+  correct_cut(tab, "0")
+  expect timer(tab) == "0:00" and batteries(tab) == ["100%, 20 min at 600 W"]
+}
+
+test "a machine that was off before the press drew from the corrected time until then" {
+  tab = begin_with(closet())
+  tab.click("Shut down Server")
+  wait(2m)
+  tab.click("Server is off")
+  wait(3m)
+  tab.click("The power is cut")
+  correct_cut(tab, "4")
+  expect batteries(tab) == ["92%, 111 min at 100 W"]
+}
+
+test "a correction can be undone, and survives a reload" {
+  tab = cut_five_minutes_ago()
+  correct_cut(tab, "8")
+  tab.click("Undo")
+  expect timer(tab) == "5:00"
+  tab.reload()
+  expect timer(tab) == "5:00" and batteries(tab) == ["75%, 15 min at 600 W"]
+}
+
+test "the order follows a correction, and one that was a mistake leaves no mark on it" {
+  var plant = workshop()
+  plant.batteries[1].health = 100
+  tab = begin_with(plant)
+  tab.click("The power is cut")
+  expect tab.texts(css(".now h2")) == ["App"]
+  correct_cut(tab, "5")
+  expect tab.texts(css(".now h2")) == ["Camera"]
+  shut_down(tab, ["App"])
+  correct_cut(tab, "0")
+  expect tab.texts(css(".now h2")) == ["Database"]
+}
