@@ -73,3 +73,26 @@ test "the order follows a correction, and one that was a mistake leaves no mark 
   correct_cut(tab, "0")
   expect tab.texts(css(".now h2")) == ["Database"]
 }
+
+// Takes a step of the shutdown each minute, and says how things stand after five.
+fn figures_after(cut_minute: Int, press_minute: Int) -> List<Text> {
+  tab = begin_with(workshop())
+  steps = ["Shut down App", "App is off", "Shut down Camera", "Camera is off", "Shut down Database"]
+  for minute, button in steps {
+    if minute == press_minute { tab.click("The power is cut") }
+    tab.click(button)
+    wait(1m)
+  }
+
+  if press_minute != cut_minute { correct_cut(tab, "{5 - cut_minute}") }
+  figures = [timer(tab)] + tab.texts(css(".battery p, .charge, .finding, .steps li"))
+  tab.close()
+  figures
+}
+
+test "whenever the cut and the press were, the page can be brought to what a prompt press shows" {
+  set_time_limit(120s)
+  cut_minute = each(0..5)
+  prompt = figures_after(cut_minute, cut_minute)
+  for press_minute in [0, 2, 4] { expect figures_after(cut_minute, press_minute) == prompt }
+}
