@@ -19,6 +19,7 @@ The first visit has an example plant. **Watch a rehearsal** plays its outage in 
    warns of weak batteries and tight circuits. Print the checklist, in case your own device dies.
 2. **Shut down.** Follow the steps, and press **The power is cut** when it is. Each battery's minutes
    are recalculated as machines go dark. If its own display disagrees, enter that with its pencil.
+   If you pressed late, say when the cut really was with the pencil beside the timer.
 3. **Restart.** In the same browser, press **The power is back**. Machines are offered as soon as
    what they rely on is up and their circuit has room.
 4. **Compare.** Tick what you see running, and the page lists what differs from before. If you go back
@@ -109,7 +110,10 @@ starts, early restarts and ticks on Compare.
 - Undo is forgotten on a reload, or when another tab changes something. A yes is ignored if another
   tab has changed the outage since the question, and an edit is refused if it would overwrite another
   tab's change.
-- An outage has one cut, which is timed from the press. Once the restart has begun, only Undo goes back
+- A cut is timed from the press, until you correct it to between 0 and 1,440 minutes ago. Each machine
+  then counts from that time until you reported it off, and a battery with a reading still goes by it.
+  A time after a reading is refused. Moving a cut later works out afresh which batteries are weak.
+- An outage has one cut. Once the restart has begun, only Undo goes back
   to the shutdown.
 
 ## The code

@@ -22,7 +22,7 @@ test "a late cut is corrected, even to before the shutdown, and a reading still 
   wait(2m)
   correct_cut(tab, "1")
   expect tab.texts(role(:alert))
-    == ["The power was already off when you entered a reading for UPS."]
+    == ["That's after you entered a reading for UPS, when the power was already off."]
   expect timer(tab) == "10:00"
   correct_cut(tab, "2")
   expect timer(tab) == "2:00" and batteries(tab) == ["40%, 8 min at 600 W"]
@@ -35,7 +35,7 @@ test "only whole minutes from 0 to 1,440 are taken" {
     expect timer(tab) == "5:00" and tab.is_visible("Minutes ago")
   }
 
-  correct_cut(tab, "1440")
+  correct_cut(tab, "1,440")
   expect timer(tab) == "24:00:00" and batteries(tab) == ["0%, Empty at 600 W"]
   correct_cut(tab, "0")
   expect timer(tab) == "0:00" and batteries(tab) == ["100%, 20 min at 600 W"]
@@ -74,8 +74,8 @@ test "the order follows a correction, and one that was a mistake leaves no mark 
   expect tab.texts(css(".now h2")) == ["Database"]
 }
 
-// Takes a step of the shutdown each minute, and says how things stand after five.
-fn figures_after(cut_minute: Int, press_minute: Int) -> List<Text> {
+// Takes a step of the shutdown each minute, for five minutes.
+fn pressed_at(press_minute: Int) -> BrowserTab {
   tab = begin_with(workshop())
   steps = ["Shut down App", "App is off", "Shut down Camera", "Camera is off", "Shut down Database"]
   for minute, button in steps {
@@ -84,15 +84,29 @@ fn figures_after(cut_minute: Int, press_minute: Int) -> List<Text> {
     wait(1m)
   }
 
-  if press_minute != cut_minute { correct_cut(tab, "{5 - cut_minute}") }
-  figures = [timer(tab)] + tab.texts(css(".battery p, .charge, .finding, .steps li"))
-  tab.close()
-  figures
+  tab
+}
+
+fn figures(tab: BrowserTab) -> List<Text> {
+  tab.texts(css("[role=timer], .battery p, .charge, .finding, .steps li"))
 }
 
 test "whenever the cut and the press were, the page can be brought to what a prompt press shows" {
-  set_time_limit(120s)
-  cut_minute = each(0..5)
-  prompt = figures_after(cut_minute, cut_minute)
-  for press_minute in [0, 2, 4] { expect figures_after(cut_minute, press_minute) == prompt }
+  set_time_limit(180s)
+  var prompt = List<List<Text>>()
+  for cut_minute in 0..5 {
+    tab = pressed_at(cut_minute)
+    prompt.push(figures(tab))
+    tab.close()
+  }
+
+  for press_minute in [0, 2, 4] {
+    tab = pressed_at(press_minute)
+    for cut_minute, expected in prompt {
+      correct_cut(tab, "{5 - cut_minute}")
+      expect figures(tab) == expected
+    }
+
+    tab.close()
+  }
 }

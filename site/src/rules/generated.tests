@@ -125,6 +125,7 @@ fn draw_event(edit dice: Rng, run: Run) -> Event {
     0 | 1 => :reading(pick(edit dice, outage.batteries).id, dice.below(101))
     2 => :limit(pick(edit dice, outage.circuits).id, 500 + 50 * dice.below(30))
     3 | 4 if outage.phase == :restart => :compare
+    3 if run.cut is not none => :correct_cut(dice.below(6))
     else => dice.choice(moves) else :power_cut
   }
 }
@@ -145,7 +146,10 @@ test "the generated plants have every feature often" {
 
 test "the generated outages have every mishap often" {
   var dice = random.new(1)
-  shutdowns = List.filled_by(200, _ => draw_shutdown(edit dice).run)
+  stories = List.filled_by(200, _ => draw_shutdown(edit dice))
+  expect stories.count(story => story.log.any(it => it.1 is :correct_cut(_))) > 10
+
+  shutdowns = stories.map(it => it.run)
   expect shutdowns.count(run => run.cut is some(cut) and cut.readings.size > 0) > 10
   expect shutdowns.count(run => run.cut is some(cut) and cut.at > 0) > 10
   expect shutdowns.count(run => run.outage.units.count(it => it.state == :stopping) > 1) > 10

@@ -17,9 +17,15 @@ pub data Run {
 
 pub Run is Json
 
+pub type MinutesAgo = Int where 0 <= it <= 1440, "Enter whole minutes, from 0 to 1,440."
+
+// Why the power can't have been cut when the technician says.
+pub type Objection = after_reading(battery: Id)
+
 pub type Event =
   | move(Move, Size)
   | power_cut
+  | correct_cut(MinutesAgo)
   | power_back
   | reading(Id, Percent)
   | limit(Id, Watts)
@@ -40,6 +46,16 @@ pub fn Run.apply(edit self, event: Event, now: Time) -> Bool {
 
   // The restart begins when the technician says that the power is back, and at no other time.
   claim @outage.phase == if event == :power_back { :restart } else { old @outage.phase }
+
+  // A cut is corrected to just the time given, unless a reading shows that it had come by then.
+  claim if event is :correct_cut(minutes) and old @cut is some(before) {
+    result
+        == (@outage.phase == :shutdown
+          and every _, reading in before.readings { now - 60 * minutes <= reading.at })
+      and @cut is some(after)
+      and after.readings == before.readings
+      and after.at == if result { now - 60 * minutes } else { before.at }
+  }
 
   // A limit changes only when the technician corrects that one, and to what was entered.
   claim @outage.circuits.size == old @outage.circuits.size
@@ -86,6 +102,7 @@ pub fn Run.apply(edit self, event: Event, now: Time) -> Bool {
       return @outage.make(move, at, now)
     }
     :power_cut if @cut is none => @cut = Cut { at: now }
+    :correct_cut(minutes) => return @move_cut(now - 60 * minutes)
     :power_back => @outage.begin_restart()
     :reading(battery, percent) => if edit @cut is some(cut) {
       cut.readings[battery] = Reading { percent, at: now }
@@ -106,6 +123,24 @@ pub fn Run.apply(edit self, event: Event, now: Time) -> Bool {
   }
 
   true
+}
+
+fn Run.move_cut(edit self, time: Time) -> Bool {
+  if @has_mains() or @objection_to_cut_at(time) is not none { return false }
+  edit cut = @cut else return false
+
+  // A battery may have been favored only because the cut was put too early.
+  if time > cut.at { @urgent = [] }
+  cut.at = time
+  true
+}
+
+pub fn Run.objection_to_cut_at(self, time: Time) -> Objection? {
+  for battery, reading in try @cut?.readings {
+    if reading.at < time { return :after_reading(battery) }
+  }
+
+  none
 }
 
 fn Run.can_compare(self) -> Bool {

@@ -27,22 +27,31 @@ test "following the guide runs out no more batteries than it first said" (seed: 
   expect actual.count(it => it <= 0) <= promised.count(it => it <= 0)
 }
 
+// When the technician last said that the power was cut.
+fn cut_time(story: Story) -> Time {
+  var cut_at = story.now
+  for (time, event) in story.log {
+    if event is :power_cut { cut_at = time }
+    if event is :correct_cut(minutes) { cut_at = time - 60 * minutes }
+  }
+
+  cut_at
+}
+
 // The energy in each battery at the end of a story, by a meter that runs from event to event.
 fn metered(story: Story) -> List<Int> {
   plant = story.run.outage.plant()
   plant.batteries.map(battery => {
     full = battery.rated_watts * battery.rated_minutes * 60 * battery.health / 100
-    var machines = copy plant.machines, energy = full, is_cut = false, time = 0
+    var machines = copy plant.machines, energy = full, time = cut_time(story)
     for (next_time, event) in story.log + [(story.now, Event.power_back)] {
+      seconds = max(0, next_time - time)
       for machine in machines {
-        if is_cut and machine.is_on and machine.battery == battery.id {
-          energy -= machine.watts * (next_time - time)
-        }
+        if machine.is_on and machine.battery == battery.id { energy -= machine.watts * seconds }
       }
 
-      time = next_time
+      time += seconds
       match event {
-        :power_cut => is_cut = true
         :reading(id, percent) if id == battery.id => energy = full * percent / 100
         :move(:confirm_off, at) => machines[at].is_on = false
         else => {}

@@ -2,7 +2,8 @@
 // edited.
 import icons { Icon }
 import widgets/menus
-import ../rules/plant { Battery, Circuit, Percent, Watts }
+import ../rules/plant { Battery, Circuit, Percent, Plant, Watts }
+import ../rules/run { MinutesAgo, Objection }
 import ../state
 
 pub view CorrectCharge(battery: Battery) {
@@ -24,6 +25,39 @@ view ChargeForm(battery: Battery) {
     </label>
     <button class="primary">"Recalculate"</button>
   </form>
+}
+
+pub view CorrectCut() {
+  <Correction title="Correct the time of the cut"><CutForm/></Correction>
+}
+
+view CutForm() {
+  var minutes: MinutesAgo? = none
+  var objection: Objection? = none
+
+  fn submit() {
+    ago = @minutes else return
+    if state.report(:correct_cut(ago)) { return menus.close_popover() }
+    @objection = state.current_run?.objection_to_cut_at(state.now - 60 * ago)
+  }
+
+  <form on.submit={submit()}>
+    <p>"When was the power really cut?"</p>
+    <label>
+      "Minutes ago" <input required autofocus inputmode="numeric" value={edit @minutes}/>
+    </label>
+    if @objection is some(reason) { <p class="danger" role="alert">{explain(reason, state.plant)}</p> }
+    <button class="primary">"Recalculate"</button>
+  </form>
+}
+
+fn explain(objection: Objection, plant: Plant) -> Text {
+  match objection {
+    :after_reading(id) => {
+      battery = plant.battery(id) else panic("a reading is of one of the plant's batteries")
+      "That's after you entered a reading for {battery.name}, when the power was already off."
+    }
+  }
 }
 
 pub view CorrectLimit(circuit: Circuit) {

@@ -8,6 +8,7 @@ import ../rules/shutdown { Step }
 import ../state
 import ./battery_board { BatteryBoard, MinutesLeft }
 import ./charts { ChargeCharts }
+import ./corrections { CorrectCut }
 import ./findings { Findings }
 import ./steps { Progress }
 import ./words
@@ -133,6 +134,7 @@ view Mains(run: Run) {
       <span role="timer">
         "The power has been off for " <b>{words.stopwatch(state.now - cut.at)}</b>
       </span>
+      <CorrectCut/>
     } else {
       <span>"Battery times suppose that the power is cut now."</span>
       <button on.click={state.report(:power_cut)}>
