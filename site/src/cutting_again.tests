@@ -1,0 +1,96 @@
+import test_tabs { BrowserTab, css, open_tab, role, wait }
+import ./app
+import ./pages { batteries, begin_with, correct_cut, enter_reading, shut_down, start_up, timer }
+import ./rules/fixtures { closet }
+
+with test_tabs
+
+const cut_again = "The power is cut again"
+
+// This leaves 720,000 − 600 × 120 − 100 × 60 = 642,000 watt-seconds, or 89%.
+fn after_first_outage() -> BrowserTab {
+  tab = begin_with(closet())
+  tab.click("The power is cut")
+  for (name, time) in [("Server", 2m), ("Switch", 1m)] {
+    tab.click("Shut down {name}")
+    wait(time)
+    tab.click("{name} is off")
+  }
+
+  tab.click("The power is back")
+  tab
+}
+
+fn restart_list(tab: BrowserTab) -> List<Text> { tab.texts(css(".steps .name")) }
+
+test "a second cut goes back to the shutdown, with the charge that the first one left" {
+  first = after_first_outage()
+  start_up(first, ["Switch", "Server"])
+  first.close()
+  wait(1h)
+  tab = open_tab("/")
+  tab.click(cut_again)
+  expect timer(tab) == "0:00" and batteries(tab) == ["89%, 17 min at 600 W"]
+  expect tab.is_visible("Step 1 of 2") and not tab.is_visible("Shut down Switch")
+  shut_down(tab, ["Server", "Switch"])
+  tab.click("The power is back")
+  expect restart_list(tab) == ["Switch", "Server"]
+}
+
+test "a machine that's starting draws its starting watts, and holds its switch on" {
+  tab = after_first_outage()
+  start_up(tab, ["Switch"])
+  tab.click("Start Server")
+  tab.click(cut_again)
+  expect batteries(tab) == ["89%, 10 min at 1,000 W"] and not tab.is_visible("Shut down Switch")
+  expect tab.has_text(
+    css(".finding"),
+    "UPS carries 1,000 W, but its minutes were entered for 600 W.",
+  )
+  tab.click("Server didn't start")
+  expect batteries(tab) == ["89%, 107 min at 100 W"] and tab.count(css(".finding")) == 0
+  shut_down(tab, ["Switch"])
+  tab.click("The power is back")
+  start_up(tab, ["Switch", "Server"])
+  expect tab.is_visible("2 of 2 back on")
+}
+
+test "a spare that's ticked on Compare is shut down too, and isn't restarted" {
+  tab = after_first_outage()
+  start_up(tab, ["Switch"])
+  for button in ["Compare early", "Spare is running", cut_again] { tab.click(button) }
+  expect batteries(tab) == ["89%, 71 min at 150 W"]
+  for step, name in ["Spare", "Switch"] {
+    expect tab.texts(css(".now h2")) == [name] and tab.is_visible("Step {step + 1} of 2")
+    shut_down(tab, [name])
+  }
+
+  tab.click("The power is back")
+  expect restart_list(tab) == ["Switch", "Server"]
+  start_up(tab, ["Switch", "Server"])
+  tab.click("Compare with before")
+  expect tab.is_visible("The plant is as you left it.")
+}
+
+test "a second cut can't be put before the power came back" {
+  tab = after_first_outage()
+  wait(2m)
+  tab.click(cut_again)
+  correct_cut(tab, "3")
+  expect tab.texts(role(:alert)) == ["That's before the power last came back."]
+  expect timer(tab) == "0:00"
+  correct_cut(tab, "2")
+  expect timer(tab) == "2:00"
+}
+
+test "a second cut can be undone, survives a reload, and takes a reading" {
+  tab = after_first_outage()
+  start_up(tab, ["Switch"])
+  for button in ["Compare early", "Spare is running", cut_again, "Undo"] { tab.click(button) }
+  expect tab.is_checked("Spare is running")
+  tab.click(cut_again)
+  tab.reload()
+  expect batteries(tab) == ["89%, 71 min at 150 W"]
+  enter_reading(tab, "UPS", 100)
+  expect batteries(tab) == ["100%, 80 min at 150 W"]
+}
