@@ -94,3 +94,38 @@ test "a second cut can be undone, survives a reload, and takes a reading" {
   enter_reading(tab, "UPS", 100)
   expect batteries(tab) == ["100%, 80 min at 150 W"]
 }
+
+// Presses whatever the guide says to do next, until there's only the power to wait for.
+fn follow_the_shutdown(tab: BrowserTab) {
+  for _ in 0..10 {
+    next = tab.texts(css(".now button.primary")).first() else panic("the guide is stuck")
+    if next == "The power is back" { break }
+    tab.click(next)
+  }
+}
+
+test "wherever the power goes in a restart, and however often, all that's running is shut down" {
+  set_time_limit(120s)
+  presses = [
+    "Compare early",
+    "Server is running",
+    "Spare is running",
+    "Back to the restart",
+    "Start Switch",
+    "Switch is up",
+    "Server is up",
+    "Compare with before",
+  ]
+
+  tab = begin_with(closet())
+  follow_the_shutdown(tab)
+  tab.click("The power is back")
+  for count in 0..=presses.size {
+    for button in presses[..count] { tab.click(button) }
+    tab.click(cut_again)
+    follow_the_shutdown(tab)
+    expect tab.count(css(".machine.off")) == 3
+    tab.click("The power is back")
+    expect restart_list(tab) == ["Switch", "Server"]
+  }
+}
