@@ -29,7 +29,7 @@ fn Demand.fits(self, room: Map<Id, Int>) -> Bool { @watts == 0 or @surge <= room
 pub fn Lookahead.new(outage: Outage, down: [Size]) -> Lookahead {
   var room = Map.of(outage.circuits, it => (it.id, Int(it.limit)))
   for unit in outage.units {
-    if unit.was_on() or unit.is_running() { room[unit.circuit] -= unit.machine.watts }
+    if unit.was_on() or unit.state == :stray { room[unit.circuit] -= unit.machine.watts }
   }
 
   var ahead = Lookahead {

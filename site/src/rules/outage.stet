@@ -15,12 +15,27 @@ pub type State = on | stopping | off | starting | failed | stray
 pub type Phase = shutdown | restart
 
 // A machine, the circuit that its power cable leads back to, and how it's doing.
-pub data Unit { machine: Machine, circuit: Id, state: State, since: Time, went_dark: Time? = none }
+pub data Unit {
+  machine: Machine,
+  circuit: Id,
+  state: State,
+  since: Time,
+  went_dark: Time? = none,
+  before_stop: BeforeStop? = none,
+}
+
+// How a machine stood when its latest shutdown began, in case that's taken back.
+pub data BeforeStop { was_stray: Bool, since: Time }
 
 pub fn Unit.was_on(self) -> Bool { @machine.is_on }
 pub fn Unit.is_running(self) -> Bool { @state is not :off | :failed }
 pub fn Unit.is_changing(self) -> Bool { @state is :stopping | :starting }
 pub fn Unit.needs(self, other: Unit) -> Bool { @machine.needs(other.machine.id) }
+
+// A stray is still one while it shuts down.
+pub fn Unit.is_stray(self) -> Bool {
+  @state == :stray or (@state == :stopping and @before_stop?.was_stray == true)
+}
 
 pub fn Unit.draw(self) -> Draw {
   // No machine that has power is left out of a load, and no surge is.
@@ -61,11 +76,13 @@ pub fn load_on(units: [Unit], circuit: Id) -> Int {
   load
 }
 
+// After a second cut, `running_at_cut` has the machines that the latest shutdown began with.
 pub type Outage {
   pub readonly circuits: List<Circuit>,
   pub readonly batteries: List<Battery>,
   pub readonly units: List<Unit>,
   pub readonly phase: Phase,
+  pub readonly running_at_cut: Set<Id>? = none,
 }
   claim @units.size <= max_machines
   // Each machine counts toward the circuit that its battery is plugged into, which has a limit.
@@ -80,7 +97,7 @@ pub type Outage {
   claim every user in @units {
     every used in @units {
       if user.is_running() and user.needs(used) {
-        if user.state == :stray { used.state != :stopping } else { used.state == :on }
+        if user.is_stray() { used.state != :stopping } else { used.state == :on }
       }
     }
   }
@@ -94,11 +111,11 @@ pub type Outage {
     }
   }
   // A machine that was off beforehand is never started, though it may be found running.
-  claim every unit in @units { unit.was_on() or unit.state is :off | :stray }
+  claim every unit in @units { unit.was_on() or unit.state == :off or unit.is_stray() }
   // Only the technician's own report makes a stray.
   claim every method except [record_seen] {
     every at, unit in @units {
-      if unit.state == :stray { (old @units).get(at)?.state == :stray }
+      if unit.is_stray() { (old @units).get(at) is some(before) and before.is_stray() }
     }
   }
   // No step changes the roll call or moves a cable.
@@ -174,12 +191,13 @@ spec fn is_fresh(unit: Unit, machine: Machine) -> Bool {
 // What the technician can say of one machine. `resume` takes back a shutdown that has begun.
 pub type Move = stop | resume | confirm_off | start | confirm_on | give_up
 
-table Move.leads_to(self) -> State {
-  :stop                  => :stopping
-  :resume or :confirm_on => :on
-  :confirm_off           => :off
-  :start                 => :starting
-  :give_up               => :failed
+table Move.leads_to(self, is_stray: Bool) -> State {
+  :stop                  | _    => :stopping
+  :resume                | true => :stray
+  :resume or :confirm_on | _    => :on
+  :confirm_off           | _    => :off
+  :start                 | _    => :starting
+  :give_up               | _    => :failed
 }
 
 pub fn Outage.allows(self, move: Move, at: Size) -> Bool {
@@ -187,7 +205,7 @@ pub fn Outage.allows(self, move: Move, at: Size) -> Bool {
   claim if move == :stop and @units.get(at) is some(unit) {
     result
       == (@phase == :shutdown
-        and unit.state == :on
+        and unit.state is :on | :stray
         and every user in @units { not (user.is_running() and user.needs(unit)) })
   }
 
@@ -206,7 +224,7 @@ pub fn Outage.allows(self, move: Move, at: Size) -> Bool {
 
   unit = @units.get(at) else return false
   match move {
-    :stop => @phase == :shutdown and unit.state == :on and not @is_needed(unit)
+    :stop => @phase == :shutdown and unit.state is :on | :stray and not @is_needed(unit)
     :resume | :confirm_off => unit.state == :stopping
     :start => @phase == :restart
       and unit.was_on()
@@ -255,9 +273,17 @@ pub fn Outage.make(edit self, move: Move, at: Size, now: Time) -> Bool {
     (@units[at].state is :off | :failed) == (move is :confirm_off | :give_up)
   }
 
-  claim if result { (@units[at].state == :on) == (move is :confirm_on | :resume) }
+  claim if result {
+    (@units[at].state == :on)
+      == (move == :confirm_on or (move == :resume and not (old @units)[at].is_stray()))
+  }
 
-  claim if result { @units[at].state == move.leads_to() } else { identical(self, old self) }
+  claim if result {
+    @units[at].state == move.leads_to((old @units)[at].is_stray())
+  } else {
+    identical(self, old self)
+  }
+
   claim identical(@circuits, old @circuits) and @units.size == old @units.size
   claim every i, before in old @units {
     @units[i].machine == before.machine
@@ -267,18 +293,51 @@ pub fn Outage.make(edit self, move: Move, at: Size, now: Time) -> Bool {
 
   if not @allows(move, at) { return false }
   edit unit = @units[at]
-  unit.state = move.leads_to()
-  unit.since = now
+  is_stray = unit.is_stray()
+  if move == :stop {
+    unit.before_stop = BeforeStop { was_stray: is_stray, since: unit.since }
+  }
+
+  unit.state = move.leads_to(is_stray)
+  unit.since = if move == :resume and unit.before_stop is some(before) { before.since } else { now }
   if move == :confirm_off { unit.went_dark = now }
   true
 }
 
-// The power may come back before the shutdown is over, and then what's still on stays on.
+// The power may come back before the shutdown is over, and then what's still on stays on. A start
+// that failed before this restart is planned afresh.
 pub fn Outage.begin_restart(edit self) {
-  claim identical(@units, old @units) and identical(@circuits, old @circuits)
+  claim @units.size == old @units.size and identical(@circuits, old @circuits)
+  claim every at, before in old @units {
+    @units[at] == if before.state == :failed { Unit { ..before, state: :off } } else { before }
+  }
+
   claim @phase == :restart
 
+  for edit unit in @units {
+    if unit.state == :failed { unit.state = :off }
+  }
+
   @phase = :restart
+}
+
+// Every machine carries on as it was, even if it's starting or shutting down.
+pub fn Outage.shut_down_again(edit self) {
+  claim identical(@units, old @units) and identical(@circuits, old @circuits)
+  claim @phase == :shutdown
+  claim every unit in @units { @is_in_shutdown(unit) or not unit.is_running() }
+
+  @running_at_cut = Set.of(@running_ids())
+  @phase = :shutdown
+}
+
+// Whether the machine was running when the latest shutdown began.
+pub fn Outage.is_in_shutdown(self, unit: Unit) -> Bool {
+  @running_at_cut?.has(unit.machine.id) else unit.was_on()
+}
+
+pub fn Outage.running_ids(self) -> List<Id> {
+  @units.filter(it => it.is_running()).map(it => it.machine.id)
 }
 
 // Corrects a limit that was entered wrongly, unless a start that's under way would then exceed it.
@@ -328,7 +387,7 @@ pub fn Outage.record_seen(edit self, seen_on: [Id], now: Time) {
       unit.state = if unit.was_on() { :on } else { :stray }
     } else if unit.is_running() {
       unit.state = :off
-      unit.went_dark = unit.went_dark else now
+      unit.went_dark = now
     }
   }
 

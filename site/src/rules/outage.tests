@@ -75,3 +75,34 @@ test "a saved outage is refused if a machine has slipped out from under its circ
   )
   expect json.try_decode<Outage>(saved.replace(before, after)) is none
 }
+
+test "in a second shutdown, a machine that's starting or was found running holds its switch on" {
+  var outage = dark(workshop())
+  outage.record_seen([switch, spare], 0)
+  expect outage.make(:start, camera, 0)
+  outage.shut_down_again()
+  expect not outage.allows(:stop, camera) and not outage.allows(:start, database)
+  is_camera_first = each(true, false)
+  for step in 0..2 {
+    expect not outage.allows(:stop, switch)
+    if is_camera_first == (step == 0) {
+      expect outage.make(:give_up, camera, 0)
+    } else {
+      switch_off(edit outage, spare, 0)
+    }
+  }
+
+  switch_off(edit outage, switch, 0)
+  outage.begin_restart()
+  expect outage.units.all(it => it.state == :off)
+}
+
+test "a stop that's taken back leaves a machine as it stood, even a stray" {
+  var outage = dark(workshop())
+  outage.record_seen([switch, app, camera, spare], 5)
+  outage.shut_down_again()
+  at = each(app, camera, spare)
+  before = copy outage.units[at]
+  expect outage.make(:stop, at, 60) and outage.make(:resume, at, 90)
+  expect outage.units[at].state == before.state and outage.units[at].since == 5
+}

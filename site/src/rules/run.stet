@@ -110,9 +110,7 @@ pub fn Run.apply(edit self, event: Event, now: Time) -> Bool {
       return false
     }
     :limit(circuit, watts) => return @outage.set_limit(circuit, watts)
-    :compare if @can_compare() => {
-      @seen_on = @outage.units.filter(it => it.is_running()).map(it => it.machine.id)
-    }
+    :compare if @can_compare() => @seen_on = @outage.running_ids()
     :seen(machine, is_on) => {
       var ids = (@seen_on else return false).filter(it => it != machine)
       if is_on { ids.push(machine) }
