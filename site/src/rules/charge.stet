@@ -1,8 +1,8 @@
-// Estimates what's left in each battery. A battery is full until the power is cut, and then gives
-// each machine its watts until that machine goes dark.
+// Estimates what's left in each battery. A battery is full until the power is first cut, and then
+// gives each machine its watts until that machine goes dark. It's never recharged.
 import json { Json }
-import ./outage { Outage, Time }
-import ./plant { Battery, Id, Percent, Watts }
+import ./outage { Draw, Outage, Time, Unit }
+import ./plant { Battery, Id, Percent }
 
 // What a battery's own display said, which is better than any estimate.
 pub data Reading { percent: Percent, at: Time }
@@ -10,28 +10,59 @@ pub data Reading { percent: Percent, at: Time }
 pub data Cut { at: Time, readings: Map<Id, Reading> = Map() }
 pub Cut is Json
 
-pub data Load { watts: Watts, until: Time }
+// The power last came back at `began`, when the batteries had these `energies`. `surges` has each
+// battery's starts since then that are over, since a cut may turn out to have come before them.
+pub data Respite { began: Time, energies: Map<Id, Int>, surges: Map<Id, List<Load>> = Map() }
+
+pub data Load { watts: Draw, from: Time? = none, until: Time }
 
 // A battery that held `energy` watt-seconds at the time `from`, and the loads that have drained it.
 pub data Drain { from: Time, energy: Int, loads: List<Load> }
 
 // `dark_times` says when each unit went dark, or will. Until the power is cut, this assumes the
 // worst, which is that it's cut now.
-pub fn drain(battery: Battery, outage: Outage, cut: Cut?, dark_times: [Time], now: Time) -> Drain {
-  known = last_known(battery.id, cut, now)
-  var loads = List<Load>()
-  for at, unit in outage.units {
-    if unit.was_on() and unit.machine.battery == battery.id {
-      loads.push(Load { watts: unit.machine.watts, until: dark_times[at] })
-    }
+pub fn drain(
+  battery: Battery,
+  outage: Outage,
+  cut: Cut?,
+  dark_times: [Time],
+  now: Time,
+  respite: Respite? = none,
+) -> Drain {
+  loads = loads_on(battery.id, outage, respite, dark_times, now)
+  if cut?.readings.get(battery.id) is some(reading) {
+    return Drain { from: reading.at, energy: battery.capacity() * reading.percent / 100, loads }
   }
 
-  Drain { from: known.at, energy: battery.capacity() * known.percent / 100, loads }
+  Drain { from: cut?.at else now, energy: held(battery, respite), loads }
 }
 
-fn last_known(battery: Id, cut: Cut?, now: Time) -> Reading {
-  actual = cut else return Reading { percent: 100, at: now }
-  actual.readings.get(battery) else Reading { percent: 100, at: actual.at }
+// What a battery holds for as long as the power is on.
+pub fn held(battery: Battery, respite: Respite?) -> Int {
+  respite?.energies.get(battery.id) else battery.capacity()
+}
+
+fn loads_on(battery: Id, outage: Outage, respite: Respite?, dark_times: [Time], now: Time) -> List<Load> {
+  var loads: List<Load> = respite?.surges.get(battery) else []
+  for at, unit in outage.units {
+    if unit.machine.battery != battery { continue }
+    if unit.is_running() or unit.dark_since() is not none {
+      loads.push(Load { watts: unit.machine.watts, until: dark_times[at] })
+    }
+
+    if unit.state == :starting { loads.push(surge(unit, max(unit.due(), now))) }
+  }
+
+  loads
+}
+
+// What a machine that's starting draws on top of its running watts.
+fn surge(unit: Unit, until: Time) -> Load {
+  Load { watts: unit.machine.start_watts - unit.machine.watts, from: unit.since, until }
+}
+
+pub fn Respite.end_surge(edit self, unit: Unit, now: Time) {
+  @surges.get_or_insert(unit.machine.battery, []).push(surge(unit, now))
 }
 
 // This goes below zero by as much as the battery falls short.
@@ -43,7 +74,7 @@ pub fn Drain.energy_at(self, time: Time) -> Int {
 
 // The times up to `end` between which the charge falls in a straight line.
 pub fn Drain.turning_points(self, end: Time) -> List<Time> {
-  changes = @loads.map(it => it.until).filter(it => @from < it < end).sorted() + [end]
+  changes = (@loads.map(it => it.until) + @loads.filter_map(it => it.from)).filter(it => @from < it < end).sorted() + [end]
   var times: List<Time> = [@from], previous = @from
   for time in changes {
     (before, after) = (@energy_at(previous), @energy_at(time))
@@ -61,7 +92,7 @@ pub fn Drain.turning_points(self, end: Time) -> List<Time> {
 pub fn Load.used(self, from: Time, to: Time) -> Int {
   claim result >= 0
 
-  @watts * max(0, min(to, @until) - from)
+  @watts * max(0, min(to, @until) - max(from, @from else from))
 }
 
 // The watts that are still attached to a battery.

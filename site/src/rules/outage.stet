@@ -37,6 +37,15 @@ pub fn Unit.is_stray(self) -> Bool {
   @state == :stray or (@state == :stopping and @before_stop?.was_stray == true)
 }
 
+// This is none while the machine is running, and if it has been off all along.
+pub fn Unit.dark_since(self) -> Time? {
+  match @state {
+    :off => @went_dark
+    :failed => @since
+    else => none
+  }
+}
+
 pub fn Unit.draw(self) -> Draw {
   // No machine that has power is left out of a load, and no surge is.
   claim if @state is not :off | :failed { result >= @machine.watts }
@@ -335,6 +344,9 @@ pub fn Outage.shut_down_again(edit self) {
 pub fn Outage.is_in_shutdown(self, unit: Unit) -> Bool {
   @running_at_cut?.has(unit.machine.id) else unit.was_on()
 }
+
+// When each unit went dark, or `now` if it hasn't.
+pub fn Outage.dark_times(self, now: Time) -> List<Time> { @units.map(it => it.dark_since() else now) }
 
 pub fn Outage.running_ids(self) -> List<Id> {
   @units.filter(it => it.is_running()).map(it => it.machine.id)

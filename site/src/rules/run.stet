@@ -1,15 +1,17 @@
 // An outage as the technician reports it, from the roll call on.
 import json { Json }
-import ./charge { Cut, Reading }
+import ./charge { Cut, Reading, Respite }
 import ./outage { Move, Outage, Time }
-import ./plant { Circuit, Id, Percent, Watts }
+import ./plant { Battery, Circuit, Id, Percent, Watts }
 import ./shutdown
 
-// `urgent` has the batteries that the shutdown has been favoring. Once the restart is over,
-// `seen_on` has the machines that answered the second roll call. A rehearsal has its own clock.
+// `cut` is the latest, and `urgent` has the batteries that its shutdown has been favoring. Once the
+// restart is over, `seen_on` has the machines that answered the second roll call. A rehearsal has
+// its own clock.
 pub data Run {
   outage: Outage,
   cut: Cut? = none,
+  respite: Respite? = none,
   urgent: List<Id> = [],
   seen_on: List<Id>? = none,
   rehearsal_time: Time? = none,
@@ -20,13 +22,14 @@ pub Run is Json
 pub type MinutesAgo = Int where 0 <= it <= 1440, "Enter whole minutes, from 0 to 1,440."
 
 // Why the power can't have been cut when the technician says.
-pub type Objection = after_reading(battery: Id)
+pub type Objection = after_reading(battery: Id) | before_power_back
 
 pub type Event =
   | move(Move, Size)
   | power_cut
   | correct_cut(MinutesAgo)
   | power_back
+  | cut_again
   | reading(Id, Percent)
   | limit(Id, Watts)
   | compare
@@ -44,14 +47,24 @@ pub fn Run.apply(edit self, event: Event, now: Time) -> Bool {
     result == (old @seen_on is none and old @outage.allows(move, at))
   }
 
-  // The restart begins when the technician says that the power is back, and at no other time.
-  claim @outage.phase == if event == :power_back { :restart } else { old @outage.phase }
+  // The restart begins when the technician says that the power is back, and at no other time. Only
+  // another cut ends it, and that's never refused in a real outage.
+  claim @outage.phase == match event {
+    :power_back => :restart
+    :cut_again if @rehearsal_time is none => :shutdown
+    else => old @outage.phase
+  }
 
-  // A cut is corrected to just the time given, unless a reading shows that it had come by then.
+  // Such a cut is timed from the press, and has no readings yet.
+  claim if event == :cut_again and result { @cut == Cut { at: now } and @seen_on is none }
+
+  // A cut is corrected to just the time given, unless a reading shows that it had come by then, or
+  // the power hadn't yet come back from the one before.
   claim if event is :correct_cut(minutes) and old @cut is some(before) {
     result
         == (@outage.phase == :shutdown
-          and every _, reading in before.readings { now - 60 * minutes <= reading.at })
+          and every _, reading in before.readings { now - 60 * minutes <= reading.at }
+        and (@respite?.began else now - 60 * minutes) <= now - 60 * minutes)
       and @cut is some(after)
       and after.readings == before.readings
       and after.at == if result { now - 60 * minutes } else { before.at }
@@ -99,11 +112,17 @@ pub fn Run.apply(edit self, event: Event, now: Time) -> Bool {
   match event {
     :move(move, at) if @seen_on is none => {
       if move == :stop { @urgent = @shutdown_plan(now).urgent }
+      if @outage.allows(move, at) { @note_move(at, now) }
       return @outage.make(move, at, now)
     }
     :power_cut if @cut is none => @cut = Cut { at: now }
     :correct_cut(minutes) => return @move_cut(now - 60 * minutes)
-    :power_back => @outage.begin_restart()
+    :power_back => if @outage.phase == :shutdown { @begin_restart(now) }
+    :cut_again if @can_cut_again() => {
+      if @seen_on.take() is some(ticked) { @outage.record_seen(ticked, now) }
+      @outage.shut_down_again()
+      (@cut, @urgent) = (Cut { at: now }, [])
+    }
     :reading(battery, percent) => if edit @cut is some(cut) {
       cut.readings[battery] = Reading { percent, at: now }
     } else {
@@ -123,6 +142,26 @@ pub fn Run.apply(edit self, event: Event, now: Time) -> Bool {
   true
 }
 
+fn Run.note_move(edit self, at: Size, now: Time) {
+  edit respite = @respite else return
+  if @outage.units[at].state == :starting { respite.end_surge(@outage.units[at], now) }
+}
+
+fn Run.begin_restart(edit self, now: Time) {
+  energies = Map.of(@outage.batteries, it => (it.id, @energy(it, now)))
+  @respite = Respite { began: now, energies }
+  @outage.begin_restart()
+}
+
+// The watt-seconds that a battery is thought to have.
+fn Run.energy(self, battery: Battery, now: Time) -> Int {
+  if @has_mains() { return charge.held(battery, @respite) }
+  drain = charge.drain(battery, @outage, @cut, @outage.dark_times(now), now, respite: @respite)
+  max(0, drain.energy_at(now))
+}
+
+pub fn Run.can_cut_again(self) -> Bool { @outage.phase == :restart and @rehearsal_time is none }
+
 fn Run.move_cut(edit self, time: Time) -> Bool {
   if @has_mains() or @objection_to_cut_at(time) is not none { return false }
   edit cut = @cut else return false
@@ -134,6 +173,7 @@ fn Run.move_cut(edit self, time: Time) -> Bool {
 }
 
 pub fn Run.objection_to_cut_at(self, time: Time) -> Objection? {
+  if @respite is some(respite) and time < respite.began { return :before_power_back }
   for battery, reading in try @cut?.readings {
     if reading.at < time { return :after_reading(battery) }
   }
@@ -148,5 +188,5 @@ fn Run.can_compare(self) -> Bool {
 pub fn Run.has_mains(self) -> Bool { @cut is none or @outage.phase == :restart }
 
 pub fn Run.shutdown_plan(self, now: Time) -> shutdown.Plan {
-  shutdown.plan(@outage, @cut, now, already_urgent: @urgent)
+  shutdown.plan(@outage, @cut, now, already_urgent: @urgent, respite: @respite)
 }

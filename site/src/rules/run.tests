@@ -1,5 +1,5 @@
 import ./example
-import ./fixtures { begun, dark, workshop }
+import ./fixtures { begun, closet, dark, workshop }
 import ./generated { Story, any_plant, any_shutdown }
 import ./plant { Plant }
 
@@ -107,4 +107,49 @@ test "the second roll call waits for a start to end, and no start is made during
   expect run.apply(:move(:confirm_on, 0), 0) and run.apply(:compare, 0)
   expect not run.apply(:move(:start, 1), 0)
   expect run.apply(:back_to_restart, 0) and run.apply(:move(:start, 1), 0)
+}
+
+// The closet's battery holds 720,000 watt-seconds. Returns what it has left at the end.
+fn left_after(log: [(Time, Event)], now: Time) -> Int {
+  var run = Run { outage: begun(closet()) }
+  for (time, event) in log { expect run.apply(event, time) }
+
+  run.shutdown_plan(now).forecasts[0].drain.energy_at(now)
+}
+
+test "a battery is drained only while the power is off, however many cuts there are" {
+  log: List<(Time, Event)> =
+    [(0, :power_cut), (10, :power_back), (500, :cut_again), (520, :power_back), (900, :cut_again)]
+  expect left_after(log, 930) == 720_000 - 600 * (10 + 20 + 30)
+  expect left_after(log[1..3], 500) == 720_000
+}
+
+test "a reading is carried into the next cut, which can still be put at any time since" {
+  log: List<(Time, Event)> = [
+    (0, :power_cut),
+    (0, :reading(200, 50)),
+    (10, :power_back),
+    (500, :cut_again),
+    (500, :correct_cut(1)),
+  ]
+  expect left_after(log, 500) == 360_000 - 600 * (10 + 60)
+}
+
+test "a start's surge counts for as much of it as the cut turns out to have covered" {
+  log: List<(Time, Event)> = [
+    (0, :move(:stop, 1)),
+    (0, :move(:confirm_off, 1)),
+    (0, :power_back),
+    (100, :move(:start, 1)),
+    (200, :move(each(Move.confirm_on, Move.give_up), 1)),
+    (200, :cut_again),
+  ]
+  expect left_after(log, 200) == 720_000
+  expect left_after(log + [(200, :correct_cut(1))], 200) == 720_000 - 1000 * 60
+  expect left_after(log + [(200, :correct_cut(2))], 200) == 720_000 - 600 * 20 - 1000 * 100
+}
+
+test "a rehearsal has one cut" {
+  var run = Run { outage: dark(closet()), rehearsal_time: 0 }
+  expect not run.apply(:cut_again, 0)
 }

@@ -1,6 +1,6 @@
 // Plans the rest of a shutdown, one machine at a time, and brings forward those on weak batteries.
 // A plan is only advice, since the Outage decides whether each step may be taken.
-import ./charge { Cut, Drain, Load }
+import ./charge { Cut, Drain, Load, Respite }
 import ./outage { Outage, Time }
 import ./plant { Battery, Id }
 
@@ -60,8 +60,8 @@ fn Forecast.risk_with(self, spare_energy: Int) -> Risk {
 
 // Batteries that an earlier plan found urgent stay so. Otherwise one would lose its place as soon
 // as it had shed a little load, and would end with less than had been promised.
-pub fn plan(outage: Outage, cut: Cut?, now: Time, already_urgent: [Id] = []) -> Plan {
-  planner = Planner(outage, cut, now)
+pub fn plan(outage: Outage, cut: Cut?, now: Time, already_urgent: [Id] = [], respite: Respite? = none) -> Plan {
+  planner = Planner(outage, cut, respite, now)
   usual_steps = planner.steps([])
   urgent = planner.choose_urgent(already_urgent)
   var steps = planner.steps(urgent)
@@ -79,6 +79,7 @@ pub fn plan(outage: Outage, cut: Cut?, now: Time, already_urgent: [Id] = []) -> 
 type Planner {
   outage: read Outage,
   cut: Cut?,
+  respite: read Respite?,
   now: Time,
   users: List<List<Size>>,
   all_users: List<Set<Size>>,
@@ -88,7 +89,7 @@ type Planner {
   free_at: Time,
 }
 
-fn Planner.new(outage: Outage, cut: Cut?, now: Time) -> Planner {
+fn Planner.new(outage: Outage, cut: Cut?, respite: Respite?, now: Time) -> Planner {
   units = outage.units
   waiting = outage.positions_where(it => it.state == :on)
 
@@ -111,6 +112,7 @@ fn Planner.new(outage: Outage, cut: Cut?, now: Time) -> Planner {
   Planner {
     outage,
     cut,
+    respite,
     now,
     users: units.map(unit => waiting.filter(at => units[at].needs(unit))),
     all_users: reliant,
@@ -230,11 +232,11 @@ fn Planner.add_after_users(
 }
 
 fn Planner.forecasts(self, steps: [Step]) -> List<Forecast> {
-  var dark_times = @outage.units.map(unit => unit.went_dark else @now)
+  var dark_times = @outage.dark_times(@now)
   for step in steps { dark_times[step.at] = step.ends }
 
   @outage.batteries.map(battery => {
-    drain = charge.drain(battery, @outage, @cut, dark_times, @now)
+    drain = charge.drain(battery, @outage, @cut, dark_times, @now, respite: @respite)
     clear_at = drain.loads.map(it => it.until).max() else @now
     Forecast { battery, drain, clear_at, watts: charge.load(battery.id, @outage) }
   })

@@ -57,6 +57,7 @@ fn explain(objection: Objection, plant: Plant) -> Text {
       battery = plant.battery(id) else panic("a reading is of one of the plant's batteries")
       "That's after you entered a reading for {battery.name}, when the power was already off."
     }
+    :before_power_back => "That's before the power last came back."
   }
 }
 
