@@ -16,16 +16,16 @@ pub fn any_plant(seed: Int) -> Plant {
   draw_plant(edit dice)
 }
 
-// Anywhere in a shutdown.
+// Anywhere in a first shutdown, or in a later one.
 pub fn any_shutdown(seed: Int) -> Story {
   var dice = dice_for(seed)
-  draw_shutdown(edit dice)
+  if each(false, true) { draw_later_shutdown(edit dice) } else { draw_shutdown(edit dice) }
 }
 
-// Anywhere in a restart, which may have begun before the shutdown was over.
+// Anywhere in a first restart or a later one, which may have begun before its shutdown was over.
 pub fn any_restart(seed: Int) -> Story {
   var dice = dice_for(seed)
-  draw_restart(edit dice)
+  if each(false, true) { draw_later_restart(edit dice) } else { draw_restart(edit dice) }
 }
 
 // A sound plant of up to seven machines. Its limits are tight, so that batteries do run out and
@@ -90,6 +90,27 @@ fn draw_restart(edit dice: Rng) -> Story {
   var story = draw_shutdown(edit dice, max_events: if is_early { 8 } else { 80 })
   story.report(:power_back)
   story.wander(edit dice, if is_early { 3 } else { 20 })
+  story.report(:back_to_restart)
+  story
+}
+
+// After the second cut, or the third or fourth.
+fn draw_later_shutdown(edit dice: Rng) -> Story {
+  var story = draw_shutdown(edit dice, max_events: 40)
+  for _ in 0..=dice.below(3) {
+    story.report(:power_back)
+    story.wander(edit dice, 20)
+    story.report(:cut_again)
+    story.wander(edit dice, 5)
+  }
+
+  story
+}
+
+fn draw_later_restart(edit dice: Rng) -> Story {
+  var story = draw_later_shutdown(edit dice)
+  story.report(:power_back)
+  story.wander(edit dice, 3)
   story.report(:back_to_restart)
   story
 }
@@ -162,4 +183,19 @@ test "the generated outages have every mishap often" {
   expect restarts.count(units => units.any(it => it.state == :stopping)) > 10
   expect restarts.count(units => units.any(it => it.state == :starting)) > 10
   expect restarts.count(units => units.any(it => it.state == :on and it.went_dark is none)) > 10
+}
+
+test "the generated later cuts have every mishap often" {
+  var dice = random.new(1)
+  runs = List.filled_by(400, _ => draw_later_shutdown(edit dice).run)
+  expect runs.all(it => it.outage.phase == :shutdown)
+  expect runs.count(run => run.respite is some(respite) and respite.surges.size > 0) > 10
+  expect runs.count(run => run.cut is some(cut) and cut.readings.size > 0) > 10
+
+  shutdowns = runs.map(it => it.outage.units)
+  expect shutdowns.count(units => units.any(it => it.state == :starting)) > 10
+  expect shutdowns.count(units => units.any(it => it.state == :failed)) > 10
+  expect shutdowns.count(units => units.any(it => it.state == :stray and it.was_on())) > 10
+  expect shutdowns.count(units => units.any(it => it.state == :stray and not it.was_on())) > 10
+  expect shutdowns.count(units => units.any(it => it.state == :stopping and it.is_stray())) > 10
 }

@@ -1,6 +1,6 @@
 // A slow, plain planner to compare the real one with. It works each order out in full, and shares
 // no code with shutdown.stet or charge.stet.
-import ./outage { Outage, Time }
+import ./outage { Outage, Time, Unit }
 import ./plant { Battery, Id }
 import ./run { Run }
 
@@ -26,10 +26,42 @@ pub fn PlainPlanner.urgent(self) -> List<Id> {
   }
 }
 
-// The positions of the machines that are on, in the order that they're to be shut down.
+// The positions of the machines still to be stopped, in the order that they're to go. At each step,
+// that's the first in the queue of those that could go soonest.
 pub fn PlainPlanner.order(self, urgent: [Id]) -> List<Size> {
+  var left = @queue(urgent), order = List<Size>(), time = @free_at()
+  while left.min_by(at => max(time, @ready_at(at))) is some(found) {
+    at = copy found
+    time = max(time, @ready_at(at)) + 60 * @run.outage.units[at].machine.stop_minutes
+    order.push(at)
+    left.retain(it => it != at)
+  }
+
+  order
+}
+
+// When neither this machine nor any that relies on it should be starting any more.
+fn PlainPlanner.ready_at(self, at: Size) -> Time {
+  units = @run.outage.units
+  if not units.any(it => it.state == :starting) { return @now }
+  starting = with_users(@run.outage, at).filter(it => units[it].state == :starting)
+  starting.map(it => @ends(units[it], units[it].machine.start_minutes)).max() else @now
+}
+
+fn PlainPlanner.free_at(self) -> Time {
+  stopping = @run.outage.units.filter(it => it.state == :stopping)
+  stopping.map(it => @ends(it, it.machine.stop_minutes)).max() else @now
+}
+
+fn PlainPlanner.ends(self, unit: Unit, minutes: Int) -> Time {
+  max(@now, unit.since + 60 * minutes)
+}
+
+fn is_waiting(unit: Unit) -> Bool { unit.is_running() and unit.state != :stopping }
+
+fn PlainPlanner.queue(self, urgent: [Id]) -> List<Size> {
   machines = @run.outage.plant().machines
-  waiting = @run.outage.positions_where(it => it.state == :on)
+  waiting = @run.outage.positions_where(is_waiting)
   minutes = List.filled_by(
     machines.size,
     at => with_users(@run.outage, at).sum(it => Int(machines[it].stop_minutes)),
@@ -46,12 +78,13 @@ pub fn PlainPlanner.order(self, urgent: [Id]) -> List<Size> {
   order
 }
 
-// The machine at `at`, and all that are on and rely on it, however indirectly.
+// The machine at `at`, and all that the shutdown began with and rely on it, however indirectly.
 pub fn with_users(outage: Outage, at: Size) -> List<Size> {
   var found: List<Size> = [at]
   for _ in outage.units {
-    users =
-      outage.positions_where(it => it.was_on() and found.any(used => it.needs(outage.units[used])))
+    users = outage.positions_where(
+      it => outage.is_in_shutdown(it) and found.any(used => it.needs(outage.units[used]))
+    )
     found += users.filter(it => not found.has(it))
   }
 
@@ -71,25 +104,25 @@ fn PlainPlanner.add_each(self, edit order: List<Size>, own: [Size]) {
 fn PlainPlanner.add(self, edit order: List<Size>, at: Size) {
   if order.has(at) { return }
   for other, user in @run.outage.units {
-    if user.state == :on and user.needs(@run.outage.units[at]) { @add(edit order, other) }
+    if is_waiting(user) and user.needs(@run.outage.units[at]) { @add(edit order, other) }
   }
 
   order.push(at)
 }
 
-fn PlainPlanner.dark_times(self, urgent: [Id]) -> List<Time> {
+// Orders are weighed as if a wait for a start delayed no other machine.
+fn PlainPlanner.dark_times(self, urgent: [Id]) -> List<Time?> {
   units = @run.outage.units
-  var times = units.map(it => it.went_dark else @now), time = @now
+  var times = units.map(it => it.went_dark), time = @free_at()
   for at, unit in units {
-    if unit.state == :stopping {
-      times[at] = max(@now, unit.since + 60 * unit.machine.stop_minutes)
-      time = max(time, times[at])
-    }
+    if unit.state == :failed { times[at] = unit.since }
+    if unit.state == :stopping { times[at] = @ends(unit, unit.machine.stop_minutes) }
   }
 
-  for at in @order(urgent) {
-    time += 60 * units[at].machine.stop_minutes
-    times[at] = time
+  for at in @queue(urgent) {
+    seconds = 60 * units[at].machine.stop_minutes
+    time += seconds
+    times[at] = max(time, @ready_at(at) + seconds)
   }
 
   times
@@ -103,21 +136,29 @@ fn PlainPlanner.risk(self, urgent: [Id]) -> (Int, Int) {
 }
 
 // How far under a quarter full the battery ends, in thousandths.
-fn PlainPlanner.shortfall(self, battery: Battery, dark_times: [Time]) -> Int {
+fn PlainPlanner.shortfall(self, battery: Battery, dark_times: [Time?]) -> Int {
   if @watts(battery) == 0 { return 0 }
   max(0, 250 - @energy(battery, dark_times, Int.max_value()) * 1000 / max(1, battery.capacity()))
 }
 
-fn PlainPlanner.energy(self, battery: Battery, dark_times: [Time], time: Time) -> Int {
-  var energy = battery.capacity(), from = @run.cut?.at else @now
+fn PlainPlanner.energy(self, battery: Battery, dark_times: [Time?], time: Time) -> Int {
+  var energy = @run.respite?.energies[battery.id] else battery.capacity()
+  var from = @run.cut?.at else @now
   if @run.cut is some(cut) and cut.readings.get(battery.id) is some(reading) {
-    (energy, from) = (energy * reading.percent / 100, reading.at)
+    (energy, from) = (battery.capacity() * reading.percent / 100, reading.at)
   }
 
   for at, unit in @run.outage.units {
-    if unit.was_on() and unit.machine.battery == battery.id {
-      energy -= unit.machine.watts * max(0, min(time, dark_times[at]) - from)
+    if unit.machine.battery != battery.id { continue }
+    energy -= unit.machine.watts * max(0, min(time, dark_times[at] else continue) - from)
+    if unit.state == :starting {
+      seconds = min(time, @ends(unit, unit.machine.start_minutes)) - max(from, unit.since)
+      energy -= (unit.machine.start_watts - unit.machine.watts) * max(0, seconds)
     }
+  }
+
+  for surge in @run.respite?.surges.get(battery.id) else [] {
+    energy -= surge.watts * max(0, surge.until - max(from, surge.from else from))
   }
 
   energy
@@ -126,7 +167,9 @@ fn PlainPlanner.energy(self, battery: Battery, dark_times: [Time], time: Time) -
 fn PlainPlanner.watts(self, battery: Battery) -> Int {
   var watts = 0
   for unit in @run.outage.units {
-    if unit.is_running() and unit.machine.battery == battery.id { watts += unit.machine.watts }
+    if unit.is_running() and unit.machine.battery == battery.id {
+      watts += if unit.state == :starting { unit.machine.start_watts } else { unit.machine.watts }
+    }
   }
 
   watts

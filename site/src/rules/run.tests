@@ -1,6 +1,7 @@
 import ./example
 import ./fixtures { begun, closet, dark, workshop }
 import ./generated { Story, any_plant, any_shutdown }
+import ./meter { metered }
 import ./plant { Plant }
 
 // Returns the energy that the first plan said each battery would end with, and what it does end
@@ -27,48 +28,15 @@ test "following the guide runs out no more batteries than it first said" (seed: 
   expect actual.count(it => it <= 0) <= promised.count(it => it <= 0)
 }
 
-// When the technician last said that the power was cut.
-fn cut_time(story: Story) -> Time {
-  var cut_at = story.now
-  for (time, event) in story.log {
-    if event is :power_cut { cut_at = time }
-    if event is :correct_cut(minutes) { cut_at = time - 60 * minutes }
-  }
-
-  cut_at
-}
-
-// The energy in each battery at the end of a story, by a meter that runs from event to event.
-fn metered(story: Story) -> List<Int> {
-  plant = story.run.outage.plant()
-  plant.batteries.map(battery => {
-    full = battery.rated_watts * battery.rated_minutes * 60 * battery.health / 100
-    var machines = copy plant.machines, energy = full, time = cut_time(story)
-    for (next_time, event) in story.log + [(story.now, Event.power_back)] {
-      seconds = max(0, next_time - time)
-      for machine in machines {
-        if machine.is_on and machine.battery == battery.id { energy -= machine.watts * seconds }
-      }
-
-      time += seconds
-      match event {
-        :reading(id, percent) if id == battery.id => energy = full * percent / 100
-        :move(:confirm_off, at) => machines[at].is_on = false
-        else => {}
-      }
-    }
-
-    energy
-  })
-}
-
 test "each battery's charge and seconds agree with a meter, whatever has happened" (seed: Int) {
   story = any_shutdown(seed)
   energies = metered(story)
   for at, forecast in story.run.shutdown_plan(story.now).forecasts {
     expect forecast.drain.energy_at(story.now) == energies[at]
     attached = story.run.outage.units.filter(it => it.machine.battery == forecast.battery.id)
-    watts = attached.filter(it => it.state != :off).sum(it => Int(it.machine.watts))
+    watts = attached
+      .filter(it => it.state is not :off | :failed)
+      .sum(it => Int(if it.state == :starting { it.machine.start_watts } else { it.machine.watts }))
     expect forecast.seconds_left(story.now)
       == if watts == 0 { none } else { some(max(0, energies[at]) / watts) }
   }
@@ -79,17 +47,23 @@ test "from anywhere in a shutdown, the plan finishes it, and its forecasts come 
   found = story.run.shutdown_plan(story.now)
   var rest = List<(Time, Event)>()
   if story.run.cut is none { rest.push((story.now, :power_cut)) }
+  for at, unit in story.run.outage.units {
+    if unit.state == :starting {
+      rest.push((max(story.now, unit.since + 60 * unit.machine.start_minutes), :move(:confirm_on, at)))
+    }
+  }
+
   for step in found.steps {
     unit = story.run.outage.units[step.at]
     expect step.ends == max(story.now, step.begins + 60 * unit.machine.stop_minutes)
-    if unit.state == :on { rest.push((step.begins, :move(:stop, step.at))) }
+    if unit.state != :stopping { rest.push((step.begins, :move(:stop, step.at))) }
     rest.push((step.ends, :move(:confirm_off, step.at)))
   }
 
   for (time, event) in rest.sorted_by(it => it.0) {
     // It's planned one machine at a time.
     if event is :move(:stop, _) {
-      expect not story.run.outage.units.any(it => it.is_changing())
+      expect not story.run.outage.units.any(it => it.state == :stopping)
     }
 
     expect time >= story.now and story.run.apply(event, time)
@@ -97,8 +71,27 @@ test "from anywhere in a shutdown, the plan finishes it, and its forecasts come 
     story.log.push((time, event))
   }
 
-  expect story.run.outage.units.all(it => it.state == :off)
+  expect story.run.outage.units.all(it => not it.is_running())
   expect found.forecasts.map(it => it.spare_energy()) == metered(story)
+}
+
+test "neither another cut nor an earlier one raises a battery's charge" (seed: Int) {
+  story = any_shutdown(seed)
+  var run = copy story.run, now = story.now
+  _ = run.apply(:power_cut, now)
+  for minutes in [1, 3, 10, 1440] {
+    before = charges(run, now)
+    if run.cut is some(cut) and now - 60 * minutes <= cut.at { _ = run.apply(:correct_cut(minutes), now) }
+    for at, charge in charges(run, now) { expect charge <= before[at] }
+  }
+
+  before = charges(run, now)
+  expect run.apply(:power_back, now) and run.apply(:cut_again, now + 3600)
+  expect charges(run, now + 3600) == before
+}
+
+fn charges(run: Run, now: Time) -> List<Int> {
+  run.shutdown_plan(now).forecasts.map(it => max(0, it.drain.energy_at(now)))
 }
 
 test "the second roll call waits for a start to end, and no start is made during it" {

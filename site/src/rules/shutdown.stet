@@ -74,8 +74,9 @@ pub fn plan(outage: Outage, cut: Cut?, now: Time, already_urgent: [Id] = [], res
   Plan { forecasts: planner.forecasts(steps), usual: planner.forecasts(usual_steps), steps, urgent }
 }
 
-// Of the units that are on, `users` has those that rely on each unit, `fed_by` has each battery's,
-// and `by_kind` has them all. At `free_at`, the steps that are `under_way` are over.
+// Of the units still to be stopped, `users` has those that rely on each unit, `fed_by` has each
+// battery's, and `by_kind` has them all. At `free_at`, the steps that are `under_way` are over.
+// Until a unit's `ready_at`, it or one that relies on it is still starting.
 type Planner {
   outage: read Outage,
   cut: Cut?,
@@ -87,11 +88,12 @@ type Planner {
   by_kind: List<Size>,
   under_way: List<Step>,
   free_at: Time,
+  ready_at: List<Time>,
 }
 
 fn Planner.new(outage: Outage, cut: Cut?, respite: Respite?, now: Time) -> Planner {
   units = outage.units
-  waiting = outage.positions_where(it => it.state == :on)
+  waiting = outage.positions_where(it => it.state is :on | :stray | :starting)
 
   // Those that shed the most watts for each minute spent, on them and their users, go first.
   reliant = all_users(outage)
@@ -109,6 +111,15 @@ fn Planner.new(outage: Outage, cut: Cut?, respite: Respite?, now: Time) -> Plann
   stopping = outage.positions_where(it => it.state == :stopping)
   under_way =
     stopping.map(at => Step { at, begins: units[at].since, ends: max(units[at].due(), now) })
+
+  starting = outage.positions_where(it => it.state == :starting)
+  var ready_at = List.filled(units.size, now)
+  for at, users in reliant {
+    for other in starting {
+      if other == at or users.has(other) { ready_at[at] = max(ready_at[at], units[other].due()) }
+    }
+  }
+
   Planner {
     outage,
     cut,
@@ -120,13 +131,15 @@ fn Planner.new(outage: Outage, cut: Cut?, respite: Respite?, now: Time) -> Plann
     by_kind: waiting.sorted_by(at => Int(units[at].machine.kind)),
     free_at: under_way.map(it => it.ends).max() else now,
     under_way,
+    ready_at,
   }
 }
 
-// For each unit, all that rely on it, however indirectly. This goes by the roll call, so that a
-// battery's order doesn't shift as it's followed.
+// For each unit, all that rely on it, however indirectly. This goes by what the shutdown began
+// with, so that a battery's order doesn't shift as it's followed.
 fn all_users(outage: Outage) -> List<Set<Size>> {
-  users = outage.units.map(unit => outage.positions_where(it => it.was_on() and it.needs(unit)))
+  included = outage.positions_where(it => outage.is_in_shutdown(it))
+  users = outage.units.map(unit => included.filter(at => outage.units[at].needs(unit)))
   List.filled_by(users.size, first => {
     var is_found = List.filled(users.size, false), left: List<Size> = [first], found = Set<Size>()
     while left.pop() is some(at) {
@@ -145,7 +158,8 @@ fn all_users(outage: Outage) -> List<Set<Size>> {
 fn Planner.choose_urgent(self, take urgent: List<Id>) -> List<Id> {
   steps = @steps(urgent)
   forecasts = @forecasts(steps)
-  var ledger = Ledger(@outage, steps, forecasts)
+  var ledger = Ledger(@outage, steps, forecasts, @ready_at)
+  ledger.schedule(@order(urgent), @free_at)
   var left = List.filled_by(forecasts.size, at => at)
   left.sort_by(at => forecasts[at].seconds_left(@now) else 0)
   while left.find_where(at => ledger.is_weak(at)) is some(next) {
@@ -180,16 +194,21 @@ fn Planner.with_best_place(self, urgent: [Id], battery: Id, edit ledger: Ledger)
   others[..best] + [battery] + others[best..]
 }
 
-// The machines that are already shutting down come first, and then the others turn by turn.
+// The machines that are already shutting down come first, and then the others turn by turn. One
+// that has to wait for a start lets those behind it go meanwhile.
 fn Planner.steps(self, urgent: [Id]) -> List<Step> {
-  var steps = @under_way, time = @free_at
+  var queue = List<(Size, Text?)>()
   for place, turn in @turns(urgent) {
     sake_of = @outage.batteries.first_where(it => it.id == urgent.get(place))?.name
-    for at in turn {
-      ends = time + 60 * @outage.units[at].machine.stop_minutes
-      steps.push(Step { at, begins: time, ends, sake_of })
-      time = ends
-    }
+    for at in turn { queue.push((at, sake_of)) }
+  }
+
+  var steps = @under_way, time = @free_at
+  while queue.map(it => max(time, @ready_at[it.0])).min() is some(begins) {
+    next = queue.find_where(it => @ready_at[it.0] <= begins) else panic("one is ready by then")
+    (at, sake_of) = queue.remove(next)
+    time = begins + 60 * @outage.units[at].machine.stop_minutes
+    steps.push(Step { at, begins, ends: time, sake_of })
   }
 
   steps
@@ -249,9 +268,9 @@ type Ledger { accounts: List<Account>, entries: Map<Size, Entry>, risk: Risk }
 type Account { forecast: Forecast, spare_energy: Int, risk: Risk }
 
 // A machine that's still to go dark, and the position of its battery's account.
-type Entry { account: Size, seconds: Int, load: Load }
+type Entry { account: Size, seconds: Int, ready_at: Time, load: Load }
 
-fn Ledger.new(outage: Outage, steps: [Step], forecasts: [Forecast]) -> Ledger {
+fn Ledger.new(outage: Outage, steps: [Step], forecasts: [Forecast], ready_at: [Time]) -> Ledger {
   accounts = forecasts.map(it => Account {
     forecast: it,
     spare_energy: it.spare_energy(),
@@ -265,6 +284,7 @@ fn Ledger.new(outage: Outage, steps: [Step], forecasts: [Forecast]) -> Ledger {
       account: forecasts.find_where(it => it.battery.id == machine.battery)
         else panic("every machine has a battery"),
       seconds: 60 * machine.stop_minutes,
+      ready_at: ready_at[step.at],
       load: Load { watts: machine.watts, until: step.ends },
     }
   }
@@ -274,18 +294,20 @@ fn Ledger.new(outage: Outage, steps: [Step], forecasts: [Forecast]) -> Ledger {
 
 fn Ledger.is_weak(self, account: Size) -> Bool { @accounts[account].risk != (0, 0) }
 
-// Has these units go dark one after another, and returns when the last does.
+// Has these units go dark one after another, and returns when the last does. One that has to wait
+// for a start goes dark that much later, and is supposed to delay no other.
 fn Ledger.schedule(edit self, order: [Size], from: Time) -> ignorable Time {
   var time = from
   for at in order {
     edit entry = @entries[at]
     time += entry.seconds
-    if entry.load.until == time { continue }
+    until = max(time, entry.ready_at + entry.seconds)
+    if entry.load.until == until { continue }
 
     edit account = @accounts[entry.account]
     account.spare_energy += entry.load.used(account.forecast.drain.from, entry.load.until)
-    entry.load.until = time
-    account.spare_energy -= entry.load.used(account.forecast.drain.from, time)
+    entry.load.until = until
+    account.spare_energy -= entry.load.used(account.forecast.drain.from, until)
     before = replace(edit account.risk, account.forecast.risk_with(account.spare_energy))
     @risk = (@risk.0 + account.risk.0 - before.0, @risk.1 + account.risk.1 - before.1)
   }

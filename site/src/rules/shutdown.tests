@@ -1,5 +1,5 @@
 import ./charge { Reading }
-import ./fixtures { begun, large, switch_off, workshop }
+import ./fixtures { begun, dark, large, switch_off, workshop }
 import ./generated { any_plant, any_shutdown }
 import ./plain_shutdown { PlainPlanner, with_users }
 import ./run { Run }
@@ -114,7 +114,7 @@ test "the plan is the plain planner's, whatever has happened" (seed: Int) {
   plain = PlainPlanner { run: story.run, now: story.now }
   found = story.run.shutdown_plan(story.now)
   expect found.urgent == plain.urgent()
-  expect found.steps.map(it => it.at).filter(at => story.run.outage.units[at].state == :on)
+  expect found.steps.map(it => it.at).filter(at => story.run.outage.units[at].state != :stopping)
     == plain.order(found.urgent)
 }
 
@@ -164,4 +164,23 @@ test "no machine that could go first would spare the most urgent battery by doin
     other = [first] + order.filter(at => at != first)
     expect energy_used(battery, order, outage) <= energy_used(battery, other, outage)
   }
+}
+
+test "a machine that's starting is stopped once it should be up, and others go meanwhile" {
+  var outage = dark(workshop())
+  outage.record_seen([0, 3], 0)
+  expect outage.make(:start, 1, 0)
+  outage.shut_down_again()
+  expect summary(plan(outage, Cut { at: 30 }, 30), outage)
+    == ["Camera 30-90", "Database 240-420", "Switch 420-480"]
+}
+
+test "a machine that was found running is brought forward like any other" {
+  var plant = workshop()
+  (plant.machines[4].battery, plant.batteries[1].health) = (201, 40)
+  var outage = dark(plant)
+  outage.record_seen([0, 1, 4], 0)
+  outage.shut_down_again()
+  expect summary(plan(outage, Cut { at: 0 }, 0), outage)
+    == ["Spare 0-60 for Small", "Database 60-240", "Switch 240-300"]
 }
