@@ -64,7 +64,7 @@ pub fn Run.apply(edit self, event: Event, now: Time) -> Bool {
     result
         == (@outage.phase == :shutdown
           and every _, reading in before.readings { now - 60 * minutes <= reading.at }
-        and (@respite?.began else now - 60 * minutes) <= now - 60 * minutes)
+          and (@respite?.began else now - 60 * minutes) <= now - 60 * minutes)
       and @cut is some(after)
       and after.readings == before.readings
       and after.at == if result { now - 60 * minutes } else { before.at }
@@ -109,6 +109,7 @@ pub fn Run.apply(edit self, event: Event, now: Time) -> Bool {
     }
   }
 
+  if @outage.phase == :restart and @respite is none { @respite = Respite.guess(@outage, @cut, now) }
   match event {
     :move(move, at) if @seen_on is none => {
       if move == :stop { @urgent = @shutdown_plan(now).urgent }
@@ -123,7 +124,7 @@ pub fn Run.apply(edit self, event: Event, now: Time) -> Bool {
       @outage.shut_down_again()
       (@cut, @urgent) = (Cut { at: now }, [])
     }
-    :reading(battery, percent) => if edit @cut is some(cut) {
+    :reading(battery, percent) if @outage.phase == :shutdown => if edit @cut is some(cut) {
       cut.readings[battery] = Reading { percent, at: now }
     } else {
       return false

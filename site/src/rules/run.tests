@@ -1,6 +1,6 @@
 import ./example
-import ./fixtures { begun, closet, dark, workshop }
-import ./generated { Story, any_plant, any_shutdown }
+import ./fixtures { begun, closet, dark, switch_off, workshop }
+import ./generated { Story, any_plant, any_restart, any_shutdown }
 import ./meter { metered }
 import ./plant { Plant }
 
@@ -49,7 +49,9 @@ test "from anywhere in a shutdown, the plan finishes it, and its forecasts come 
   if story.run.cut is none { rest.push((story.now, :power_cut)) }
   for at, unit in story.run.outage.units {
     if unit.state == :starting {
-      rest.push((max(story.now, unit.since + 60 * unit.machine.start_minutes), :move(:confirm_on, at)))
+      rest.push(
+        (max(story.now, unit.since + 60 * unit.machine.start_minutes), :move(:confirm_on, at))
+      )
     }
   }
 
@@ -81,7 +83,10 @@ test "neither another cut nor an earlier one raises a battery's charge" (seed: I
   _ = run.apply(:power_cut, now)
   for minutes in [1, 3, 10, 1440] {
     before = charges(run, now)
-    if run.cut is some(cut) and now - 60 * minutes <= cut.at { _ = run.apply(:correct_cut(minutes), now) }
+    if run.cut is some(cut) and now - 60 * minutes <= cut.at {
+      _ = run.apply(:correct_cut(minutes), now)
+    }
+
     for at, charge in charges(run, now) { expect charge <= before[at] }
   }
 
@@ -111,8 +116,9 @@ fn left_after(log: [(Time, Event)], now: Time) -> Int {
 }
 
 test "a battery is drained only while the power is off, however many cuts there are" {
-  log: List<(Time, Event)> =
-    [(0, :power_cut), (10, :power_back), (500, :cut_again), (520, :power_back), (900, :cut_again)]
+  log: List<(Time, Event)> = [
+    (0, :power_cut), (10, :power_back), (500, :cut_again), (520, :power_back), (900, :cut_again),
+  ]
   expect left_after(log, 930) == 720_000 - 600 * (10 + 20 + 30)
   expect left_after(log[1..3], 500) == 720_000
 }
@@ -145,4 +151,29 @@ test "a start's surge counts for as much of it as the cut turns out to have cove
 test "a rehearsal has one cut" {
   var run = Run { outage: dark(closet()), rehearsal_time: 0 }
   expect not run.apply(:cut_again, 0)
+}
+
+test "a restart that was saved without its charges is never given more than it had" (seed: Int) {
+  story = any_restart(seed)
+  if story.log.any(it => it.1 is :cut_again) { return }
+  var whole = copy story.run, older = Run { ..copy story.run, respite: none }
+  expect whole.apply(:cut_again, story.now) and older.apply(:cut_again, story.now)
+  real = charges(whole, story.now)
+  for at, guessed in charges(older, story.now) { expect guessed <= real[at] }
+}
+
+test "such a restart's charge and time are worked out from when its machines went dark" {
+  var run = Run { outage: begun(closet()), cut: Cut { at: 0 } }
+  switch_off(edit run.outage, 1, 120)
+  is_early = each(false, true)
+  if not is_early { switch_off(edit run.outage, 0, 180) }
+  run.outage.begin_restart()
+  expect run.outage.make(:start, if is_early { 1 } else { 0 }, 600)
+  expect run.apply(:cut_again, 3600)
+
+  // A switch that stayed on may have drawn until the server was started.
+  expect charges(run, 3600) == [720_000 - 500 * 120 - 100 * if is_early { 600 } else { 180 }]
+  last_dark = if is_early { 120 } else { 180 }
+  expect run.objection_to_cut_at(last_dark) is none
+  expect run.objection_to_cut_at(last_dark - 1) == :before_power_back
 }
