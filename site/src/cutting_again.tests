@@ -1,6 +1,8 @@
 import test_tabs { BrowserTab, css, open_tab, role, wait }
 import ./app
-import ./pages { batteries, begin_with, correct_cut, enter_reading, shut_down, start_up, timer }
+import ./pages {
+  batteries, begin_with, correct_cut, enter_reading, open_with, shut_down, start_up, timer,
+}
 import ./rules/fixtures { closet }
 
 with test_tabs
@@ -128,4 +130,83 @@ test "wherever the power goes in a restart, and however often, all that's runnin
     tab.click("The power is back")
     expect restart_list(tab) == ["Switch", "Server"]
   }
+}
+
+test "a start that ends on the battery is counted at its starting watts, and is then shut down" {
+  tab = after_first_outage()
+  start_up(tab, ["Switch"])
+  for button in ["Start Server", cut_again] { tab.click(button) }
+  expect tab.texts(css(".steps .when")) == ["+1:00", "+3:00"]
+  wait(90s)
+  tab.click("Server is up")
+
+  // 642,000 − 1,000 × 90 watt-seconds are left.
+  expect batteries(tab) == ["76%, 15 min at 600 W"] and tab.is_visible("Shut down Server")
+}
+
+test "a stop carries on through the power's coming and going, even a spare's" {
+  tab = after_first_outage()
+  for button in ["Compare early", "Spare is running", cut_again, "Shut down Spare"] {
+    tab.click(button)
+  }
+
+  for button in ["Restart early", "Begin the restart"] { tab.click(button) }
+  expect tab.is_visible("Spare is off") and restart_list(tab) == ["Switch", "Server"]
+  tab.click(cut_again)
+  tab.click("It didn't shut down")
+  expect tab.texts(css(".machine small")) == ["Dark", "Dark", "Found running, 50 W"]
+}
+
+test "an unticked machine is off, a corrected limit stays, and an uncut battery is full" {
+  tab = begin_with(closet())
+  wait(1m)
+  for button in ["Restart early", "Begin the restart", "Correct Main"] { tab.click(button) }
+  tab.type("Its real limit (W)", "1200")
+  for button in ["Recalculate", "Compare with before", "Server is running", cut_again] {
+    tab.click(button)
+  }
+
+  expect batteries(tab) == ["100%, 120 min at 100 W"] and tab.is_visible("Step 1 of 1")
+  shut_down(tab, ["Switch"])
+  tab.click("The power is back")
+  expect tab.texts(css(".breaker small")) == ["0 of 1,200 W"]
+}
+
+test "the report has the latest times, and a stop that was taken back isn't one of them" {
+  tab = after_first_outage()
+  start_up(tab, ["Switch", "Server"])
+  presses = [
+    [cut_again, "Shut down Server"],
+    ["Server is off", "Shut down Switch"],
+    ["It didn't shut down", "Restart early"],
+    ["Begin the restart", "Start Server"],
+    ["Server is up", "Compare with before"],
+  ]
+
+  for each_minute in presses {
+    wait(1m)
+    for button in each_minute { tab.click(button) }
+  }
+
+  tab.click("Download the report")
+  expect tab.downloads()[0].text().lines()[1..] == [
+    `Switch,On,On,Running again,"Mar 1, 2027, 9:03 AM","Mar 1, 2027, 9:03 AM"`,
+    `Server,On,On,Running again,"Mar 1, 2027, 9:05 AM","Mar 1, 2027, 9:08 AM"`,
+    "Spare,Off,Off,Left off,,",
+  ]
+}
+
+test "a later cut's chart begins at the charge that was left, even after a reading" {
+  tab = after_first_outage()
+  start_up(tab, ["Switch"])
+  tab.click(cut_again)
+  wait(1m)
+  enter_reading(tab, "UPS", 50)
+  expect tab.attribute(css(".curve"), "points") == "0,11 50,50 100,51"
+}
+
+test "a rehearsal doesn't offer another cut" {
+  tab = open_with(closet())
+  for button in ["Watch a rehearsal", "Restart early", "Begin the restart"] { tab.click(button) }
+  expect tab.is_visible("Restart list") and not tab.is_visible(cut_again)
 }

@@ -1,7 +1,7 @@
 import json
 import test_tabs { BrowserTab, css, open_tab, role }
 import ./app
-import ./pages { open_with }
+import ./pages { batteries, open_with }
 import ./rules/fixtures { workshop }
 
 with test_tabs
@@ -61,6 +61,14 @@ test "an outage that was saved in the page's first layout goes on" {
   expect tab.texts(css(".breaker small")) == ["800 of 1,200 W"]
   tab.click("Database is up")
   expect tab.texts(css(".now h2")) == ["App", "Camera"]
+}
+
+test "an outage that was saved before there were second cuts can have one" {
+  tab = open_tab("/")
+  tab.store(:unsent, "power-down", first_layout)
+  tab.reload()
+  tab.click("The power is cut again")
+  expect batteries(tab) == ["100%, 22 min at 800 W", "90%, No load"]
 }
 
 test "an outage that can't be read doesn't take the plant with it" {

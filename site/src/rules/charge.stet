@@ -17,7 +17,8 @@ pub data Respite { began: Time, energies: Map<Id, Int>, surges: Map<Id, List<Loa
 pub data Load { watts: Draw, from: Time? = none, until: Time }
 
 // A battery that held `energy` watt-seconds at the time `from`, and the loads that have drained it.
-pub data Drain { from: Time, energy: Int, loads: List<Load> }
+// It had `at_cut` when the power went.
+pub data Drain { from: Time, energy: Int, loads: List<Load>, at_cut: Int }
 
 // `dark_times` says when each unit went dark, or will. Until the power is cut, this assumes the
 // worst, which is that it's cut now.
@@ -30,11 +31,12 @@ pub fn drain(
   respite: Respite? = none,
 ) -> Drain {
   loads = loads_on(battery.id, outage, respite, dark_times, now)
+  at_cut = held(battery, respite)
   if cut?.readings.get(battery.id) is some(reading) {
-    return Drain { from: reading.at, energy: battery.capacity() * reading.percent / 100, loads }
+    return Drain { from: reading.at, energy: battery.capacity() * reading.percent / 100, loads, at_cut }
   }
 
-  Drain { from: cut?.at else now, energy: held(battery, respite), loads }
+  Drain { from: cut?.at else now, energy: at_cut, loads, at_cut }
 }
 
 // What a battery holds for as long as the power is on.

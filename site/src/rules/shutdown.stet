@@ -29,7 +29,7 @@ pub fn Forecast.spare_energy(self) -> Int { @drain.energy_at(@clear_at) }
 
 pub fn Forecast.percent_at(self, time: Time) -> Int { @percent_of(@drain.energy_at(time)) }
 
-fn Forecast.percent_of(self, energy: Int) -> Int {
+pub fn Forecast.percent_of(self, energy: Int) -> Int {
   max(0, energy) * 100 / max(1, @battery.capacity())
 }
 

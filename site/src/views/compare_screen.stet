@@ -10,6 +10,7 @@ import ../rules/comparison { Verdict }
 import ../rules/outage { Outage, Time, Unit }
 import ../rules/plant { Id, max_machines }
 import ../state
+import ./steps { CutAgain }
 
 pub data Line {
   id: Id,
@@ -59,6 +60,7 @@ pub view Compare(outage: Outage, seen_on: [Id]) {
       <button on.click={Files.download(File([report(@lines)], "outage-report.csv"))}>
         <Icon name={icons.download}/>"Download the report"
       </button>
+      <CutAgain/>
       if outage.units.any(
         it => it.was_on() and not (it.state == :on and seen_on.has(it.machine.id))
       ) {

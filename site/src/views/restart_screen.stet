@@ -6,13 +6,14 @@ import ../rules/restart { Hold, Plan }
 import ../state
 import ./charts { LoadCharts }
 import ./circuit_board { CircuitBoard }
-import ./steps { Progress }
+import ./steps { CutAgain, StartOutcome }
 import ./words
 
 pub view Restart(outage: Outage) {
   live plan = restart.plan(outage, state.now)
   live listed = restart.listed(outage, @plan)
-  live current = @listed.filter(at => is_current(at, outage, @plan))
+  live unlisted = outage.positions_where(it => not it.was_on())
+  live current = (@listed + @unlisted).filter(at => is_current(at, outage, @plan))
   live back = @listed.count(at => outage.units[at].state == :on)
 
   <div class="workspace">
@@ -21,7 +22,7 @@ pub view Restart(outage: Outage) {
       if @current.is_empty() {
         <Ending missing={@listed.count(at => not outage.units[at].is_running())}/>
       }
-      for unit in outage.units.filter(it => it.is_running() and not it.was_on())
+      for unit in outage.units.filter(it => it.state == :stray and not it.was_on())
           key unit.machine.id {
         <p class="finding alert warning">
           "{unit.machine.name} shouldn't be on. Its {words.watts(unit.draw())} count until you untick it on Compare."
@@ -37,6 +38,7 @@ pub view Restart(outage: Outage) {
     <div class="stack">
       <div class="toolbar row">
         <span role="status"><b>"{@back} of {@listed.size}"</b>" back on"</span>
+        <CutAgain/>
         if not @current.is_empty() and not outage.units.any(it => it.is_changing()) {
           <button class="ghost" on.click={state.report(:compare)}>"Compare early"</button>
         }
@@ -67,19 +69,7 @@ view CurrentStep(outage: Outage, plan: Plan, at: Size) {
     </p>
     <h2 class="headline">{@name}</h2>
     match @unit.state {
-      :starting => {
-        <Progress unit={@unit}/>
-        <button class="primary large" on.click={state.report(:move(:confirm_on, at))}>
-          "{@name} is up"
-        </button>
-        <button
-          class="ghost small"
-          aria-label="{@name} didn't start"
-          on.click={state.report(:move(:give_up, at))}
-        >
-          "It didn't start, and is off again"
-        </button>
-      }
+      :starting => <StartOutcome unit={@unit} at={at}/>
       :stray => {
         <p class="muted">
           "It was running without something that it needs, so check that it works."

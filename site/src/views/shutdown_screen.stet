@@ -10,14 +10,16 @@ import ./battery_board { BatteryBoard, MinutesLeft }
 import ./charts { ChargeCharts }
 import ./corrections { CorrectCut }
 import ./findings { Findings }
-import ./steps { Progress }
+import ./steps { Progress, StartOutcome }
 import ./words
 
 pub view Shutdown(run: Run) {
   live plan = run.shutdown_plan(state.now)
   live stopping = run.outage.positions_where(it => it.state == :stopping)
+  live starting = run.outage.positions_where(it => it.state == :starting)
   live waiting = @plan.steps.filter(it => not @stopping.has(it.at))
-  live later = @waiting.filter(it => it.at != @plan.steps[0].at)
+  live next = @waiting.first_where(it => @stopping.is_empty() and run.outage.allows(:stop, it.at))
+  live later = @waiting.filter(it => it.at != @next?.at)
 
   <div class="workspace">
     <div class="guide stack" tabindex="-1">
@@ -25,9 +27,10 @@ pub view Shutdown(run: Run) {
       for at in @stopping { <Stopping outage={run.outage} at={at}/> }
       if @plan.steps.is_empty() {
         <AllDark/>
-      } else if @stopping.is_empty() {
-        <NextStep outage={run.outage} step={@plan.steps[0]}/>
+      } else if @next is some(step) {
+        <NextStep outage={run.outage} step={step}/>
       }
+      for at in @starting { <Starting unit={run.outage.units[at]} at={at}/> }
       <Findings findings={preview.about_shutdown(run.outage, @plan)}/>
       if not @later.is_empty() {
         <section class="panel">
@@ -50,10 +53,11 @@ pub view Shutdown(run: Run) {
 
 view NextStep(outage: Outage, step: Step) {
   live name = outage.units[step.at].machine.name
-  live done = outage.units.count(it => it.went_dark is not none)
+  live total = outage.units.count(it => outage.is_in_shutdown(it))
+  live done = @total - outage.units.count(it => it.is_running())
 
   <section class="panel now">
-    <p class="eyebrow">"Step {@done + 1} of {outage.units.count(it => it.was_on())}"</p>
+    <p class="eyebrow">"Step {@done + 1} of {@total}"</p>
     <h2 class="headline">{@name}</h2>
     if step.sake_of is some(battery) {
       <p class="warning"><b>"Brought forward for {battery}"</b></p>
@@ -78,6 +82,15 @@ view Stopping(outage: Outage, at: Size) {
     <button class="ghost small" on.click={state.report(:move(:resume, at))}>
       "It didn't shut down"
     </button>
+  </section>
+}
+
+view Starting(unit: Unit, at: Size) {
+  <section class="panel now">
+    <p class="eyebrow">{steps.status(unit)}</p>
+    <h2 class="headline">{unit.machine.name}</h2>
+    <p class="muted">"It was still starting when the power went. Once it's up, it can be shut down."</p>
+    <StartOutcome unit={unit} at={at}/>
   </section>
 }
 

@@ -1,4 +1,5 @@
-// Parts that the shutdown and the restart share.
+// Parts that the screens of an outage share.
+import icons { Icon }
 import ../rules/outage { Unit }
 import ../state
 import ./words
@@ -17,6 +18,29 @@ pub view Progress(unit: Unit) {
     "{words.stopwatch(@elapsed)} of about {words.stopwatch(@expected)}"
     if @elapsed > @expected { ", so check on it" }
   </p>
+}
+
+// Waits to be told how a start has ended.
+pub view StartOutcome(unit: Unit, at: Size) {
+  <Progress unit={unit}/>
+  <button class="primary large" on.click={state.report(:move(:confirm_on, at))}>
+    "{unit.machine.name} is up"
+  </button>
+  <button
+    class="ghost small"
+    aria-label="{unit.machine.name} didn't start"
+    on.click={state.report(:move(:give_up, at))}
+  >
+    "It didn't start, and is off again"
+  </button>
+}
+
+pub view CutAgain() {
+  if state.current_run is some(run) and run.can_cut_again() {
+    <button on.click={state.report(:cut_again)}>
+      <Icon name={icons.zap_off}/>"The power is cut again"
+    </button>
+  }
 }
 
 pub fn status(unit: Unit) -> Text {
