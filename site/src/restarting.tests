@@ -172,3 +172,20 @@ test "a limit that's corrected to below the load stops any more starts there" {
   expect tab.texts(css(".breaker small")) == ["400 of 390 W"]
   expect tab.texts(css(".now h2")) == ["2 machines can't be started."]
 }
+
+test "until something is started, each restart says to tick what came on by itself" {
+  reminder =
+    "If any machine came on by itself, let it finish starting, and then tick it on Compare early."
+  tab = restart_with(workshop())
+  for button in ["Compare early", "Camera is running", "Back to the restart"] { tab.click(button) }
+  expect tab.is_visible(reminder)
+  tab.click("Start Switch")
+  expect not tab.is_visible(reminder)
+  tab.click("Switch didn't start")
+  tab.reload()
+  expect not tab.is_visible(reminder)
+  tab.click("The power is cut again")
+  shut_down(tab, ["Camera"])
+  tab.click("The power is back")
+  expect tab.is_visible(reminder)
+}

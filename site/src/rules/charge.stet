@@ -12,7 +12,8 @@ pub Cut is Json
 
 // The power last came back at `began`, when the batteries had these `energies`. `surges` has each
 // battery's starts since then that are over, since a cut may turn out to have come before them.
-pub data Respite { began: Time, energies: Map<Id, Int>, surges: Map<Id, List<Load>> = Map() }
+// `has_started` is whether the technician has started anything since then.
+pub data Respite { began: Time, energies: Map<Id, Int>, surges: Map<Id, List<Load>> = Map(), has_started: Bool = false }
 
 pub data Load { watts: Draw, from: Time? = none, until: Time }
 
@@ -79,7 +80,7 @@ pub fn Respite.guess(outage: Outage, cut: Cut?, now: Time) -> Respite {
     outage.batteries,
     it => (it.id, max(0, drain(it, outage, cut, dark_times, latest).energy_at(latest))),
   )
-  Respite { began: min(earliest, latest), energies }
+  Respite { began: min(earliest, latest), energies, has_started: outage.units.any(it => it.was_restarted()) }
 }
 
 // This goes below zero by as much as the battery falls short.

@@ -113,7 +113,7 @@ pub fn Run.apply(edit self, event: Event, now: Time) -> Bool {
   match event {
     :move(move, at) if @seen_on is none => {
       if move == :stop { @urgent = @shutdown_plan(now).urgent }
-      if @outage.allows(move, at) { @note_move(at, now) }
+      if @outage.allows(move, at) { @note_move(move, at, now) }
       return @outage.make(move, at, now)
     }
     :power_cut if @cut is none => @cut = Cut { at: now }
@@ -143,8 +143,9 @@ pub fn Run.apply(edit self, event: Event, now: Time) -> Bool {
   true
 }
 
-fn Run.note_move(edit self, at: Size, now: Time) {
+fn Run.note_move(edit self, move: Move, at: Size, now: Time) {
   edit respite = @respite else return
+  if move == :start { respite.has_started = true }
   if @outage.units[at].state == :starting { respite.end_surge(@outage.units[at], now) }
 }
 
@@ -184,6 +185,11 @@ pub fn Run.objection_to_cut_at(self, time: Time) -> Objection? {
 
 fn Run.can_compare(self) -> Bool {
   @seen_on is none and @outage.phase == :restart and not @outage.units.any(it => it.is_changing())
+}
+
+// Whether the technician has started a machine since the power last came back.
+pub fn Run.has_started(self) -> Bool {
+  @respite?.has_started else @outage.units.any(it => it.was_restarted())
 }
 
 pub fn Run.has_mains(self) -> Bool { @cut is none or @outage.phase == :restart }

@@ -9,7 +9,7 @@ import ./circuit_board { CircuitBoard }
 import ./steps { CutAgain, StartOutcome }
 import ./words
 
-pub view Restart(outage: Outage) {
+pub view Restart(outage: Outage, has_started: Bool) {
   live plan = restart.plan(outage, state.now)
   live listed = restart.listed(outage, @plan)
   live unlisted = outage.positions_where(it => not it.was_on())
@@ -18,6 +18,12 @@ pub view Restart(outage: Outage) {
 
   <div class="workspace">
     <div class="guide stack" tabindex="-1">
+      if not has_started {
+        button = if @current.is_empty() { "Compare with before" } else { "Compare early" }
+        <p class="reminder alert">
+          "If any machine came on by itself, let it finish starting, and then tick it on {button}."
+        </p>
+      }
       for at in @current { <CurrentStep outage={outage} plan={@plan} at={at}/> }
       if @current.is_empty() {
         <Ending missing={@listed.count(at => not outage.units[at].is_running())}/>
