@@ -19,7 +19,7 @@ html, body { background: var(--paper); font-variant-numeric: tabular-nums }
 
 .toolbar { min-height: 2.25rem }
 .toolbar > :first-child { margin-inline-end: auto }
-.toolbar button:not([role="tab"]) { border: 1px solid var(--border); background: var(--card) }
+.toolbar button:not([role="tab"], .primary) { border: 1px solid var(--border); background: var(--card) }
 
 .panel {
   display: grid;

@@ -42,10 +42,11 @@ view CutForm() {
   }
 
   <form on.submit={submit()}>
-    <p>"When was the power really cut?"</p>
+    <b>"When was the power really cut?"</b>
     <label>
       "Minutes ago" <input required autofocus inputmode="numeric" value={edit @minutes}/>
     </label>
+    <small class="muted">"A whole number, from 0 to 1,440."</small>
     if @objection is some(reason) { <p class="danger" role="alert">{explain(reason, state.plant)}</p> }
     <button class="primary">"Recalculate"</button>
   </form>

@@ -20,7 +20,7 @@ pub view Restart(outage: Outage, has_started: Bool) {
     <div class="guide stack" tabindex="-1">
       if not has_started {
         button = if @current.is_empty() { "Compare with before" } else { "Compare early" }
-        <p class="reminder alert">
+        <p class="alert warning">
           "If any machine came on by itself, let it finish starting, and then tick it on {button}."
         </p>
       }
@@ -44,10 +44,10 @@ pub view Restart(outage: Outage, has_started: Bool) {
     <div class="stack">
       <div class="toolbar row">
         <span role="status"><b>"{@back} of {@listed.size}"</b>" back on"</span>
-        <CutAgain/>
         if not @current.is_empty() and not outage.units.any(it => it.is_changing()) {
           <button class="ghost" on.click={state.report(:compare)}>"Compare early"</button>
         }
+        <CutAgain/>
       </div>
       <CircuitBoard outage={outage}/>
       <LoadCharts circuits={outage.circuits} spans={@plan.spans}/>

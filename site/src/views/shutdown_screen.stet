@@ -144,10 +144,12 @@ fn running_users(outage: Outage, unit: Unit) -> List<Text> {
 view Mains(run: Run) {
   <div class="toolbar row">
     if run.cut is some(cut) {
-      <span role="timer">
-        "The power has been off for " <b>{words.stopwatch(state.now - cut.at)}</b>
-      </span>
-      <CorrectCut/>
+      <div class="row">
+        <span role="timer">
+          "The power has been off for " <b>{words.stopwatch(state.now - cut.at)}</b>
+        </span>
+        <CorrectCut/>
+      </div>
     } else {
       <span>"Battery times suppose that the power is cut now."</span>
       <button on.click={state.report(:power_cut)}>
