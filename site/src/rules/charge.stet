@@ -13,7 +13,12 @@ pub Cut is Json
 // The power last came back at `began`, when the batteries had these `energies`. `surges` has each
 // battery's starts since then that are over, since a cut may turn out to have come before them.
 // `has_started` is whether the technician has started anything since then.
-pub data Respite { began: Time, energies: Map<Id, Int>, surges: Map<Id, List<Load>> = Map(), has_started: Bool = false }
+pub data Respite {
+  began: Time,
+  energies: Map<Id, Int>,
+  surges: Map<Id, List<Load>> = Map(),
+  has_started: Bool = false,
+}
 
 pub data Load { watts: Draw, from: Time? = none, until: Time }
 
@@ -29,23 +34,34 @@ pub fn drain(
   cut: Cut?,
   dark_times: [Time],
   now: Time,
-  respite: Respite? = none,
+  respite: read Respite? = none,
 ) -> Drain {
   loads = loads_on(battery.id, outage, respite, dark_times, now)
   at_cut = held(battery, respite)
   if cut?.readings.get(battery.id) is some(reading) {
-    return Drain { from: reading.at, energy: battery.capacity() * reading.percent / 100, loads, at_cut }
+    return Drain {
+      from: reading.at,
+      energy: battery.capacity() * reading.percent / 100,
+      loads,
+      at_cut,
+    }
   }
 
   Drain { from: cut?.at else now, energy: at_cut, loads, at_cut }
 }
 
 // What a battery holds for as long as the power is on.
-pub fn held(battery: Battery, respite: Respite?) -> Int {
+pub fn held(battery: Battery, respite: read Respite?) -> Int {
   respite?.energies.get(battery.id) else battery.capacity()
 }
 
-fn loads_on(battery: Id, outage: Outage, respite: Respite?, dark_times: [Time], now: Time) -> List<Load> {
+fn loads_on(
+  battery: Id,
+  outage: Outage,
+  respite: read Respite?,
+  dark_times: [Time],
+  now: Time,
+) -> List<Load> {
   var loads: List<Load> = respite?.surges.get(battery) else []
   for at, unit in outage.units {
     if unit.machine.battery != battery { continue }
@@ -80,7 +96,11 @@ pub fn Respite.guess(outage: Outage, cut: Cut?, now: Time) -> Respite {
     outage.batteries,
     it => (it.id, max(0, drain(it, outage, cut, dark_times, latest).energy_at(latest))),
   )
-  Respite { began: min(earliest, latest), energies, has_started: outage.units.any(it => it.was_restarted()) }
+  Respite {
+    began: min(earliest, latest),
+    energies,
+    has_started: outage.units.any(it => it.was_restarted()),
+  }
 }
 
 // This goes below zero by as much as the battery falls short.
@@ -92,7 +112,10 @@ pub fn Drain.energy_at(self, time: Time) -> Int {
 
 // The times up to `end` between which the charge falls in a straight line.
 pub fn Drain.turning_points(self, end: Time) -> List<Time> {
-  changes = (@loads.map(it => it.until) + @loads.filter_map(it => it.from)).filter(it => @from < it < end).sorted() + [end]
+  changes = (@loads.map(it => it.until) + @loads.filter_map(it => it.from))
+      .filter(it => @from < it < end)
+      .sorted()
+    + [end]
   var times: List<Time> = [@from], previous = @from
   for time in changes {
     (before, after) = (@energy_at(previous), @energy_at(time))

@@ -86,6 +86,7 @@ pub fn after_shutdown(plant: Plant, order: [Size]) -> Outage? {
   var outage = try Outage.begin(plant, 0)
   for step, at in order {
     invariant is_outage_of(outage, plant) and has_users_first(order[..step], plant.machines)
+    invariant every unit in outage.units { not unit.is_stray() }
     invariant every other, unit in outage.units {
       order[..step].count(it => it == other)
         == if unit.was_on() and not unit.is_running() { 1 } else { 0 }

@@ -26,7 +26,9 @@ fn meter(battery: Battery, story: Story) -> Int {
         is_restart = true
         from = read_at else cut_at else continue
         for at, machine in machines {
-          if machine.battery == battery.id { energy -= drawn(machine, at, story.log[..count], from, time) }
+          if machine.battery == battery.id {
+            energy -= drawn(machine, at, story.log[..count], from, time)
+          }
         }
       }
       else => {}

@@ -347,7 +347,9 @@ pub fn Outage.is_in_shutdown(self, unit: Unit) -> Bool {
 }
 
 // When each unit went dark, or `now` if it hasn't.
-pub fn Outage.dark_times(self, now: Time) -> List<Time> { @units.map(it => it.dark_since() else now) }
+pub fn Outage.dark_times(self, now: Time) -> List<Time> {
+  @units.map(it => it.dark_since() else now)
+}
 
 pub fn Outage.running_ids(self) -> List<Id> {
   @units.filter(it => it.is_running()).map(it => it.machine.id)

@@ -70,6 +70,29 @@ pub fn Run.apply(edit self, event: Event, now: Time) -> Bool {
       and after.at == if result { now - 60 * minutes } else { before.at }
   }
 
+  // Neither another cut nor an earlier one raises a battery's charge.
+  claim if event == :cut_again and old @respite is not none {
+    every battery in @outage.batteries { @energy(battery, now) <= old @energy(battery, now) }
+  }
+
+  claim if event is :correct_cut(_) and old @cut is some(before) and @cut is some(after) {
+    if after.at <= before.at and @outage.phase == :shutdown {
+      every battery in @outage.batteries { @energy(battery, now) <= old @energy(battery, now) }
+    }
+  }
+
+  // Nor does the mains. A battery holds what it had when the power came back, until it's cut again.
+  claim if event == :power_back and old @outage.phase == :shutdown {
+    every battery in @outage.batteries {
+      @outage.batteries.any(it => it.id == battery.id and it != battery)
+        or @energy(battery, now) == old @energy(battery, now)
+    }
+  }
+
+  claim if old @outage.phase == :restart and old @respite is some(before) {
+    @respite is some(after) and after.energies == before.energies and after.began == before.began
+  }
+
   // A limit changes only when the technician corrects that one, and to what was entered.
   claim @outage.circuits.size == old @outage.circuits.size
   claim every at, before in old @outage.circuits {
@@ -77,6 +100,11 @@ pub fn Run.apply(edit self, event: Event, now: Time) -> Bool {
       :limit(id, limit) if result and id == before.id => Circuit { ..before, limit }
       else => before
     }
+  }
+
+  // Compare is never open during a shutdown.
+  claim if old @seen_on is none or old @outage.phase == :restart {
+    @seen_on is none or @outage.phase == :restart
   }
 
   // Nothing is started between the second roll call and the outage hearing of it.
@@ -89,7 +117,7 @@ pub fn Run.apply(edit self, event: Event, now: Time) -> Bool {
           not unit.is_running()
         }
       }
-    } else {
+    } else if old @outage.phase == :restart {
       @outage.units == old @outage.units
     }
   }
@@ -157,7 +185,7 @@ fn Run.begin_restart(edit self, now: Time) {
 
 // The watt-seconds that a battery is thought to have.
 fn Run.energy(self, battery: Battery, now: Time) -> Int {
-  if @has_mains() { return charge.held(battery, @respite) }
+  if @has_mains() { return max(0, charge.held(battery, @respite)) }
   drain = charge.drain(battery, @outage, @cut, @outage.dark_times(now), now, respite: @respite)
   max(0, drain.energy_at(now))
 }
@@ -175,6 +203,12 @@ fn Run.move_cut(edit self, time: Time) -> Bool {
 }
 
 pub fn Run.objection_to_cut_at(self, time: Time) -> Objection? {
+  claim if @cut is some(cut) {
+    (result is none)
+      == ((@respite?.began else time) <= time
+        and every _, reading in cut.readings { time <= reading.at })
+  }
+
   if @respite is some(respite) and time < respite.began { return :before_power_back }
   for battery, reading in try @cut?.readings {
     if reading.at < time { return :after_reading(battery) }

@@ -60,7 +60,13 @@ fn Forecast.risk_with(self, spare_energy: Int) -> Risk {
 
 // Batteries that an earlier plan found urgent stay so. Otherwise one would lose its place as soon
 // as it had shed a little load, and would end with less than had been promised.
-pub fn plan(outage: Outage, cut: Cut?, now: Time, already_urgent: [Id] = [], respite: Respite? = none) -> Plan {
+pub fn plan(
+  outage: Outage,
+  cut: Cut?,
+  now: Time,
+  already_urgent: [Id] = [],
+  respite: Respite? = none,
+) -> Plan {
   planner = Planner(outage, cut, respite, now)
   usual_steps = planner.steps([])
   urgent = planner.choose_urgent(already_urgent)

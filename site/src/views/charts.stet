@@ -100,7 +100,10 @@ fn y_of(percent: Int) -> Int { side - percent * side / 100 }
 // The line bends each time that one of the battery's machines goes dark, and where it runs out.
 fn charge_points(forecast: Forecast, from: Time, to: Time) -> Text {
   var points = List<Text>()
-  if forecast.drain.from > from { points.push("0,{y_of(forecast.percent_of(forecast.drain.at_cut))}") }
+  if forecast.drain.from > from {
+    points.push("0,{y_of(forecast.percent_of(forecast.drain.at_cut))}")
+  }
+
   for time in forecast.drain.turning_points(to) {
     points.push("{x_of(time, from, to)},{y_of(forecast.percent_at(time))}")
   }

@@ -47,7 +47,9 @@ view CutForm() {
       "Minutes ago" <input required autofocus inputmode="numeric" value={edit @minutes}/>
     </label>
     <small class="muted">"A whole number, from 0 to 1,440."</small>
-    if @objection is some(reason) { <p class="danger" role="alert">{explain(reason, state.plant)}</p> }
+    if @objection is some(reason) {
+      <p class="danger" role="alert">{explain(reason, state.plant)}</p>
+    }
     <button class="primary">"Recalculate"</button>
   </form>
 }

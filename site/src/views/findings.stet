@@ -13,8 +13,7 @@ pub view Findings(findings: [Finding]) {
 
 fn explain(finding: Finding) -> Text {
   match finding {
-    :above_rating(battery, watts, rated_watts) =>
-      "{battery} carries {words.watts(watts)}, but its minutes were entered for {words.watts(rated_watts)}. It may last much less than shown."
+    :above_rating(battery, watts, rated_watts) => "{battery} carries {words.watts(watts)}, but its minutes were entered for {words.watts(rated_watts)}. It may last much less than shown."
     :runs_out(battery) => "{battery} won't last until its machines are off."
     :tight(battery, percent) => "{battery} is weak, and will finish with only {percent}%."
     :rescued(battery, percent) =>

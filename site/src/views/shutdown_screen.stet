@@ -89,7 +89,9 @@ view Starting(unit: Unit, at: Size) {
   <section class="panel now">
     <p class="eyebrow">{steps.status(unit)}</p>
     <h2 class="headline">{unit.machine.name}</h2>
-    <p class="muted">"It was still starting when the power went. Once it's up, it can be shut down."</p>
+    <p class="muted">
+      "It was still starting when the power went. Once it's up, it can be shut down."
+    </p>
     <StartOutcome unit={unit} at={at}/>
   </section>
 }
