@@ -30,13 +30,6 @@ EARLY_RESTART = [
     "Begin the shutdown", "The power is cut", "Shut down Machine", "is off", "Restart early",
     "Begin the restart", "Start Machine", "is up", "Compare with before", "Finish",
 ]
-FULL_RESTART = ["The power is back", "Start Machine", "is up", "Abandon", "Abandon it"]
-
-# Replaces what the page has saved.
-STORE = """saved => {
-  const key = Object.keys(localStorage).find(it => it.endsWith('power-down'))
-  localStorage.setItem(key, JSON.stringify(saved))
-}"""
 
 # Opens the plant, if one is given. Returns the seconds from each press until its result is drawn.
 DRIVE = """async (labels, plant) => {
@@ -45,7 +38,8 @@ DRIVE = """async (labels, plant) => {
   const find = async (selector, pattern) => {
     for (let tries = 0; tries < 50; tries++) {
       await pause()
-      const found = [...document.querySelectorAll(selector)].find(it => pattern.test(it.textContent))
+      const found = [...document.querySelectorAll(selector)]
+        .find(it => pattern.test(it.textContent || it.ariaLabel))
       if (found) return found
     }
     throw Error(`nothing matches ${selector} ${pattern}`)
@@ -61,6 +55,12 @@ DRIVE = """async (labels, plant) => {
   await find('h4', /Machine 0/)
   const times = {}
   for (const label of labels) {
+    if (label == 'Recalculate') {
+      const field = await find('form input', /^/)
+      field.value = '5'
+      field.dispatchEvent(new Event('input', { bubbles: true }))
+    }
+
     const button = await find('button', new RegExp(label)), began = performance.now()
     button.click()
     await drawn()
@@ -88,19 +88,6 @@ def plant_with(relies_on):
             for n in numbers
         ],
     }
-
-
-def all_dark(plant):
-    """What the page has saved once the whole plant has been shut down."""
-    circuit_of = {battery["id"]: battery["circuit"] for battery in plant["batteries"]}
-    units = [
-        {"machine": machine, "circuit": circuit_of[machine["battery"]], "state": "off", "since": 0,
-         "went_dark": 0}
-        for machine in plant["machines"]
-    ]
-    outage = {"circuits": plant["circuits"], "batteries": plant["batteries"], "units": units,
-              "phase": "shutdown"}
-    return {"plant": plant, "run": {"outage": outage}}
 
 
 class Chromium:
@@ -158,30 +145,35 @@ class QuietHandler(http.server.SimpleHTTPRequestHandler):
         pass
 
 
-def main():
+def serve():
+    """Returns Chromium's program and the built page's address, or skips the test."""
     program = os.environ.get("CHROME_PATH") or shutil.which("chromium")
     if not program:
         with open(os.environ["SKIP_FILE"], "w") as reason:
             reason.write("Chromium wasn't found.")
-        return
+        sys.exit()
 
     handler = functools.partial(QuietHandler, directory=os.environ["SITE"])
     server = http.server.ThreadingHTTPServer(("127.0.0.1", 0), handler)
     threading.Thread(target=server.serve_forever, daemon=True).start()
-    address = f"http://127.0.0.1:{server.server_port}/"
+    return program, f"http://127.0.0.1:{server.server_port}/"
+
+
+def judge(shape, times):
+    print(f"{shape}:", ", ".join(f"{label} {took:.2f} s" for label, took in times.items()))
+    if max(times.values()) > MAX_SECONDS:
+        sys.exit(f"A press took over {MAX_SECONDS} s.")
+
+
+def main():
+    program, address = serve()
     for shape, relies_on in SHAPES.items():
         plant, browser = plant_with(relies_on), Chromium(program)
         try:
-            runs = [browser.evaluate(address, f"({DRIVE})(...{json.dumps([EARLY_RESTART, plant])})")]
-            if shape == "densest":  # Its restart is the slowest to plan.
-                browser.evaluate(address, f"({STORE})({json.dumps(all_dark(plant))})")
-                runs.append(browser.evaluate(address, f"({DRIVE})({json.dumps(FULL_RESTART)})"))
+            times = browser.evaluate(address, f"({DRIVE})(...{json.dumps([EARLY_RESTART, plant])})")
         finally:
             browser.close()
-        for times in runs:
-            print(f"{shape}:", ", ".join(f"{label} {took:.2f} s" for label, took in times.items()))
-            if max(times.values()) > MAX_SECONDS:
-                sys.exit(f"A press took over {MAX_SECONDS} s.")
+        judge(shape, times)
 
 
 if __name__ == "__main__":

@@ -1,0 +1,66 @@
+#!/usr/bin/env python3
+"""Times a whole restart and a second cut in Chromium, on largest.py's plants."""
+import json
+import sys
+import time
+
+sys.dont_write_bytecode = True
+from largest import DRIVE, SHAPES, Chromium, judge, plant_with, serve
+
+FULL_RESTART = ["The power is back", "Start Machine", "is up", "Abandon", "Abandon it"]
+SECOND_CUT = [
+    "The power is cut again", "Correct the time of the cut", "Recalculate", "is up", "Abandon",
+    "Abandon it",
+]
+
+# Replaces what the page has saved.
+STORE = """saved => {
+  const key = Object.keys(localStorage).find(it => it.endsWith('power-down'))
+  localStorage.setItem(key, JSON.stringify(saved))
+}"""
+
+
+def all_dark(plant):
+    """What the page has saved once the whole plant has been shut down."""
+    circuit_of = {battery["id"]: battery["circuit"] for battery in plant["batteries"]}
+    units = [
+        {"machine": machine, "circuit": circuit_of[machine["battery"]], "state": "off", "since": 0,
+         "went_dark": 0}
+        for machine in plant["machines"]
+    ]
+    outage = {"circuits": plant["circuits"], "batteries": plant["batteries"], "units": units,
+              "phase": "shutdown"}
+    return {"plant": plant, "run": {"outage": outage}}
+
+
+def restarting(plant):
+    """What the page has saved while each machine that nothing relies on is starting."""
+    for circuit in plant["circuits"]:
+        circuit["limit"] = 1_000_000
+    needed = {other for machine in plant["machines"] for other in machine["relies_on"]}
+    saved = all_dark(plant)
+    saved["run"]["outage"]["phase"] = "restart"
+    for unit in saved["run"]["outage"]["units"]:
+        unit["state"] = "on" if unit["machine"]["id"] in needed else "starting"
+        unit["since"] = int(time.time())
+    return saved
+
+
+def main():
+    program, address = serve()
+    cases = [("densest", all_dark, FULL_RESTART)]  # Its restart is the slowest to plan.
+    cases += [(shape, restarting, SECOND_CUT) for shape in ["unconnected", "shared core", "densest"]]
+    for shape, saved_for, presses in cases:
+        saved, browser = saved_for(plant_with(SHAPES[shape])), Chromium(program)
+        try:
+            # The page has to have saved something, for STORE to find its key.
+            browser.evaluate(address, f"({DRIVE})([], {json.dumps(saved['plant'])})")
+            browser.evaluate(address, f"({STORE})({json.dumps(saved)})")
+            times = browser.evaluate(address, f"({DRIVE})({json.dumps(presses)})")
+        finally:
+            browser.close()
+        judge(shape, times)
+
+
+if __name__ == "__main__":
+    main()
