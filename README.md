@@ -16,14 +16,20 @@ It's written in Stet, whose pages are experimental. It has been tried only in Ch
 The first visit has an example plant. **Watch a rehearsal** plays its outage in about a minute.
 
 1. **Prepare.** Enter your circuits, batteries and machines, and tick those that are running. The page
-   warns of weak batteries and tight circuits. Print the checklist, in case your own device dies.
+   warns of weak or overloaded batteries, and tight circuits. Print the checklist, in case your own
+   device dies.
 2. **Shut down.** Follow the steps, and press **The power is cut** when it is. Each battery's minutes
    are recalculated as machines go dark. If its own display disagrees, enter that with its pencil.
    If you pressed late, say when the cut really was with the pencil beside the timer.
 3. **Restart.** In the same browser, press **The power is back**. Machines are offered as soon as
-   what they rely on is up and their circuit has room.
+   what they rely on is up and their circuit has room. First tick on **Compare early** any machine that
+   came on by itself, once it has finished starting.
 4. **Compare.** Tick what you see running, and the page lists what differs from before. If you go back
    to the restart, it takes your ticks as the truth.
+
+If the power goes again, press **The power is cut again**, in the restart or on Compare. The guide
+leads another shutdown of whatever is running, and keeps the restart list. **Recharging isn't
+counted:** each battery has what it had when the power came back, until you correct it with its pencil.
 
 Host the page on HTTPS or on the device itself. After one visit, it then opens with no network. Over
 plain HTTP a browser won't keep it, so leave it open, or you'll have only the checklist until the
@@ -31,13 +37,13 @@ switches are back.
 
 ## The rules, and what's proved
 
-These are proved of the page's record of an outage, for any plant and any order of steps. They're
-only as true of the real machines as what you enter and report.
+These are proved of the page's record of an outage, for any plant, any order of steps and any number
+of cuts. They're only as true of the real machines as what you enter and report.
 
 - **No machine is switched off while a running one relies on it,** or is reached through it. One that
-  is still shutting down counts as running. Nor does the guide start a machine before all that it needs
-  is up. You can still report what it would never do: that a machine is off, or didn't start, while
-  one that you saw running relies on it.
+  is starting, or still shutting down, counts as running. Nor does the guide start a machine before all
+  that it needs is up. You can still report what it would never do: that a machine is off, or didn't
+  start, while one that you saw running relies on it.
 - **Simultaneous starts never exceed a circuit's entered limit.** While anything on a circuit is
   starting, the starting watts plus the watts already running there are within the limit. Each machine
   counts toward its battery's circuit, including any that you ticked on Compare. Correcting a limit
@@ -45,7 +51,12 @@ only as true of the real machines as what you enter and report.
 - **The restart list has exactly the machines that were on beforehand,** once each. No step changes
   that roll call, and the guide can't start a machine that was off.
 - **Nothing else holds you up.** A stop in the shutdown, or a start in the restart, is allowed whenever
-  those rules are kept and Compare isn't open. That it has a button is only tested.
+  those rules are kept and Compare isn't open, except that a machine has to finish starting before it's
+  stopped. A real restart can always be cut again. That each has a button is only tested.
+- **Neither another cut nor moving a cut earlier raises a battery's charge.** When the power comes back,
+  each battery keeps just what it had. A cut is corrected to just the time given, and that's refused
+  only if it's after one of its readings or before the power last came back. That the screen shows this
+  same charge is only tested, and so is the charge in a restart that an earlier version saved.
 - **A real outage isn't overwritten.** Beginning another, rehearsing and editing the plant all leave it
   alone. It's forgotten only when you finish with both roll calls matching, answer yes to a question,
   or undo its beginning while every machine is still on and the power isn't cut. No handler can save
@@ -56,7 +67,9 @@ only as true of the real machines as what you enter and report.
   question passes on what it really showed is only tested.
 
 It's also proved that the comparison marks a machine as different exactly when it is, and that a
-battery's seconds are a given energy divided by a given load and rounded down.
+battery's seconds are a given energy divided by a given load and rounded down. Prepare's findings are
+never empty while a battery is above its rated load, and each such battery is named with both loads.
+That the shutdown gives that warning its present loads is only tested.
 
 These are checked as the page runs:
 
@@ -68,8 +81,8 @@ These are checked as the page runs:
   the plant.
 
 These are only tested. The generated plants have up to seven machines, five batteries and three
-circuits. The generated outages have readings, late cuts, overlapping stops, corrected limits, failed
-starts, early restarts and ticks on Compare.
+circuits. The generated outages have up to four cuts, with readings, late and corrected cuts,
+overlapping stops, corrected limits, failed starts, early restarts and ticks on Compare.
 
 - That the guide gets to the end. From any point in those outages, following it switches everything
   off, and brings everything back whenever a search of every order can. Otherwise no order brings back
@@ -80,8 +93,8 @@ starts, early restarts and ticks on Compare.
   batteries than the usual order. No other first step would spare the most urgent battery, if the rest
   kept their order. It isn't always the best order there is, and can let a battery run out that another
   order would save.
-- Speed. With 200 machines, each on its own weak battery, a press takes up to about a second in
-  Chromium. test/largest.py fails at four seconds.
+- Speed. With 200 machines, each on its own weak battery, a press takes up to about a second and a
+  half in Chromium. The scripts in test/ fail at four seconds.
 - Refusing a plant that has a ring of reliance or a loose end.
 - All that's drawn, including the checklist's names, and saving, files, Undo and opening offline.
 
@@ -92,8 +105,8 @@ starts, early restarts and ticks on Compare.
 - In the restart, a limit can be corrected to less than the circuit carries, which stops any more starts
   there. That has to wait until nothing on it is starting.
 - Every machine is on one battery, and a plant has at most 200 machines. Batteries have no limit.
-- A battery holds its rated watts × rated minutes × health, and is full at the cut. Real ones do worse
-  than that above their rated load, so Prepare and the shutdown warn while one carries more. That
+- A battery holds its rated watts × rated minutes × health, and is full at the first cut. Real ones do
+  worse than that above their rated load, so Prepare and the shutdown warn while one carries more. That
   blocks nothing, and changes no figure.
 - The shutdown is planned one machine at a time: line PCs, servers, storage and then switches, each
   after whatever relies on it. You may also stop any machine that nothing running relies on.
@@ -112,9 +125,17 @@ starts, early restarts and ticks on Compare.
   tab's change.
 - A cut is timed from the press, until you correct it to between 0 and 1,440 minutes ago. Each machine
   then counts from that time until you reported it off, and a battery with a reading still goes by it.
-  A time after a reading is refused. Moving a cut later works out afresh which batteries are weak.
-- An outage has one cut. Once the restart has begun, only Undo goes back
-  to the shutdown.
+  Moving a cut later works out afresh which batteries are weak.
+- If a later cut is put before a machine was restarted, that machine still counts from the cut, and at
+  its starting watts while it was starting. That errs toward less charge.
+- In a later shutdown, a machine that's starting, and what it relies on, are planned for once it should
+  be up, and the others go meanwhile. Choosing which batteries go first supposes that this wait delays
+  no other machine, though the figures shown count it in full. A start that failed is offered afresh in
+  the next restart. A rehearsal has one cut.
+- Compare has the latest time that each machine went dark, which may be when your untick took effect.
+  It says when one came back only if it's up now.
+- A restart that an earlier version saved doesn't say when the power came back. A machine that stayed on
+  is counted until the first was restarted, or else until your next report.
 
 ## The code
 
