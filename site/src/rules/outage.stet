@@ -407,6 +407,8 @@ pub fn Outage.record_seen(edit self, seen_on: [Id], now: Time) {
   }
 
   while @units.find_where(it => it.state == :on and not is_supplied(it, @units)) is some(at) {
+    invariant every unit in @units { not unit.is_changing() }
+
     @units[at].state = :stray
   }
 }

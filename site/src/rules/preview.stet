@@ -33,6 +33,15 @@ pub fn of(plant: Plant) -> Preview? {
     every battery in plant.batteries { plant.battery_load(battery.id) <= battery.rated_watts }
   }
 
+  // Each such battery is named, with both loads.
+  claim if result is some(found) {
+    every battery in plant.batteries {
+      load = plant.battery_load(battery.id)
+      load <= battery.rated_watts
+        or found.findings.has(:above_rating(battery.name, load, battery.rated_watts))
+    }
+  }
+
   down = shutdown.plan(try Outage.begin(plant, 0), none, 0)
   var expected = Preview {
     shutdown_minutes: (down.steps.last()?.ends else 0) / 60,
