@@ -35,6 +35,31 @@ Host the page on HTTPS or on the device itself. After one visit, it then opens w
 plain HTTP a browser won't keep it, so leave it open, or you'll have only the checklist until the
 switches are back.
 
+### Several machines at once
+
+**Machines at once** is a whole number from 1 to 200, and is 1 until you set it in Prepare. Whenever
+fewer than that are shutting down, the first in rank that may be stopped goes next. The shutdown's
+length, which batteries are weak, the forecasts, the charts and the rehearsal follow that timetable.
+
+- The guide offers a machine for each free place, and one button shuts down all that it shows, or none.
+  You report each off separately. An overdue machine keeps its place, and a starting one takes none.
+- The number is advice, so you can still stop any machine that nothing running relies on. A change
+  during a shutdown is for the rest of that outage only.
+- The checklist gives each stop its minute, and names the machines that must be fully off first.
+
+### The scheduled cut
+
+You can set, change or clear this in Prepare, and in the first shutdown until you report the cut. It
+changes no order and no battery figure, and rehearsals and later cuts ignore it.
+
+- Prepare says when to begin, and the checklist gives clock times. Once that beginning has passed,
+  Prepare says how late you'd finish, or that the cut has passed, and the checklist gives minutes.
+- The shutdown says how many minutes you have to spare, or how late you'll finish and what would still
+  be running. From the scheduled time on, it asks whether the power has been cut.
+- Finishing a real outage clears it, and abandoning one keeps it.
+
+Both settings are saved with the plant and in its file, and Undo takes back a change to either.
+
 ## The rules, and what's proved
 
 These are proved of the page's record of an outage, for any plant, any order of steps and any number
@@ -108,8 +133,7 @@ overlapping stops, corrected limits, failed starts, early restarts and ticks on 
 - A battery holds its rated watts × rated minutes × health, and is full at the first cut. Real ones do
   worse than that above their rated load, so Prepare and the shutdown warn while one carries more. That
   blocks nothing, and changes no figure.
-- The shutdown is planned one machine at a time: line PCs, servers, storage and then switches, each
-  after whatever relies on it. You may also stop any machine that nothing running relies on.
+- The usual order is line PCs, servers, storage and then switches, each after whatever relies on it.
 - A battery is weak if it would end with under 25%. Its machines, and those that rely on them, then go
   first, unless that would do the other batteries more harm. A machine isn't counted as off until you
   say so, even if its battery should be empty.
