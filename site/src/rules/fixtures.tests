@@ -1,6 +1,6 @@
 // Plants for the tests to share.
 import ./outage { Outage, Time }
-import ./plant { Battery, Circuit, Id, Machine, Minutes, Plant, Watts, max_machines }
+import ./plant { AtOnce, Battery, Circuit, Id, Machine, Minutes, Plant, Watts, max_machines }
 
 // The app relies on the database, and both are reached through the switch. The camera has a small
 // battery to itself, and the spare is off.
@@ -82,6 +82,52 @@ pub fn closet(rated_minutes: Minutes = 20, rated_watts: Watts = 600) -> Plant {
       },
       Machine { id: 2, name: "Spare", battery: 200, watts: 50, start_watts: 100, is_on: false },
     ],
+  }
+}
+
+// Three PCs rely on the server, and all but the switch are reached through it. The camera has a
+// small battery to itself.
+pub fn line(at_once: AtOnce) -> Plant {
+  pc = Machine {
+    id: 0,
+    name: "PC 1",
+    kind: :terminal,
+    battery: 200,
+    watts: 100,
+    start_watts: 200,
+    stop_minutes: 2,
+    relies_on: [3],
+    switch: 5,
+  }
+
+  Plant {
+    circuits: [Circuit { id: 100, name: "Main", limit: 3000 }],
+    batteries: [
+      Battery { id: 200, name: "Rack", circuit: 100, rated_watts: 700, rated_minutes: 30 },
+      Battery { id: 201, name: "Small", circuit: 100, rated_watts: 100, rated_minutes: 7 },
+    ],
+    machines: List.filled_by(3, n => Machine { ..pc, id: n, name: "PC {n + 1}" }) + [
+      Machine {
+        id: 3,
+        name: "Server",
+        battery: 200,
+        watts: 300,
+        start_watts: 600,
+        stop_minutes: 3,
+        switch: 5,
+      },
+      Machine {
+        id: 4,
+        name: "Camera",
+        battery: 201,
+        watts: 100,
+        start_watts: 200,
+        stop_minutes: 4,
+        switch: 5,
+      },
+      Machine { id: 5, name: "Switch", kind: :switch, battery: 200, watts: 100, start_watts: 200 },
+    ],
+    at_once,
   }
 }
 

@@ -1,5 +1,5 @@
 // A slow, plain planner to compare the real one with. It works each order out in full, and shares
-// no code with shutdown.stet or charge.stet.
+// no code with shutdown.stet, timetable.stet or charge.stet.
 import ./outage { Outage, Time, Unit }
 import ./plant { Battery, Id }
 import ./run { Run }
@@ -38,6 +38,26 @@ pub fn PlainPlanner.order(self, urgent: [Id]) -> List<Size> {
   }
 
   order
+}
+
+// With several at once, each machine that's still to be stopped and when it begins. Whenever
+// there's a free place, the first in the queue that may be stopped goes next. Nothing is reported
+// off or up until the places that are free now have been filled.
+pub fn PlainPlanner.timetable(self, urgent: [Id]) -> List<(Size, Time)> {
+  var outage = copy @run.outage, begun = List<(Size, Time)>(), time = @now
+  queue = @queue(urgent)
+  loop {
+    for at in queue {
+      is_free = outage.units.count(it => it.state == :stopping) < @run.at_once
+      if is_free and outage.make(:stop, at, time) { begun.push((at, time)) }
+    }
+
+    changing = outage.positions_where(it => it.is_changing())
+    time = max(time, changing.map(at => outage.units[at].due()).min() else return begun)
+    for at in changing.filter(at => outage.units[at].due() <= time) {
+      expect outage.make(:confirm_off, at, time) or outage.make(:confirm_on, at, time)
+    }
+  }
 }
 
 // When neither this machine nor any that relies on it should be starting any more.
@@ -110,13 +130,21 @@ fn PlainPlanner.add(self, edit order: List<Size>, at: Size) {
   order.push(at)
 }
 
-// Orders are weighed as if a wait for a start delayed no other machine.
+// One at a time, orders are weighed as if a wait for a start delayed no other machine.
 fn PlainPlanner.dark_times(self, urgent: [Id]) -> List<Time?> {
   units = @run.outage.units
   var times = units.map(it => it.went_dark), time = @free_at()
   for at, unit in units {
     if unit.state == :failed { times[at] = unit.since }
     if unit.state == :stopping { times[at] = @ends(unit, unit.machine.stop_minutes) }
+  }
+
+  if @run.at_once > 1 {
+    for (at, begins) in @timetable(urgent) {
+      times[at] = begins + 60 * units[at].machine.stop_minutes
+    }
+
+    return times
   }
 
   for at in @queue(urgent) {

@@ -10,6 +10,7 @@ pub type Watts = Int where 1 <= it <= 1_000_000, "Enter whole watts, from 1 to 1
 pub type Minutes = Int where 1 <= it <= 1440, "Enter whole minutes, from 1 to 1,440."
 pub type Percent = Int where 0 <= it <= 100, "Enter a whole number from 0 to 100."
 pub type Health = Int where 1 <= it <= 100, "Enter a whole number from 1 to 100."
+pub type AtOnce = Int where 1 <= it <= 200, "Enter a whole number from 1 to 200."
 
 pub data Circuit { key id: Id, name: Text, limit: Watts }
 
@@ -48,7 +49,14 @@ pub data Machine {
   is_on: Bool = true,
 } where watts <= start_watts
 
-pub data Plant { circuits: List<Circuit>, batteries: List<Battery>, machines: List<Machine> }
+// `at_once` is how many machines the technician can have shutting down together.
+pub data Plant {
+  circuits: List<Circuit>,
+  batteries: List<Battery>,
+  machines: List<Machine>,
+  at_once: AtOnce = 1,
+}
+
 pub Plant is Json { is_saved = true }
 
 pub fn Plant.empty() -> Plant { Plant { circuits: [], batteries: [], machines: [] } }

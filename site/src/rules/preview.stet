@@ -42,9 +42,9 @@ pub fn of(plant: Plant) -> Preview? {
     }
   }
 
-  down = shutdown.plan(try Outage.begin(plant, 0), none, 0)
+  down = shutdown.plan(try Outage.begin(plant, 0), none, 0, at_once: plant.at_once)
   var expected = Preview {
-    shutdown_minutes: (down.steps.last()?.ends else 0) / 60,
+    shutdown_minutes: (down.ends() else 0) / 60,
     findings: about_ratings(plant) + about_batteries(down) + about_circuits(plant),
   }
 

@@ -2,7 +2,7 @@
 import json { Json }
 import ./charge { Cut, Reading, Respite }
 import ./outage { Move, Outage, Time }
-import ./plant { Battery, Circuit, Id, Percent, Watts }
+import ./plant { AtOnce, Battery, Circuit, Id, Percent, Watts }
 import ./shutdown
 
 // `cut` is the latest, and `urgent` has the batteries that its shutdown has been favoring. Once the
@@ -15,6 +15,7 @@ pub data Run {
   urgent: List<Id> = [],
   seen_on: List<Id>? = none,
   rehearsal_time: Time? = none,
+  at_once: AtOnce = 1,
 }
 
 pub Run is Json
@@ -229,5 +230,5 @@ pub fn Run.has_started(self) -> Bool {
 pub fn Run.has_mains(self) -> Bool { @cut is none or @outage.phase == :restart }
 
 pub fn Run.shutdown_plan(self, now: Time) -> shutdown.Plan {
-  shutdown.plan(@outage, @cut, now, already_urgent: @urgent, respite: @respite)
+  shutdown.plan(@outage, @cut, now, already_urgent: @urgent, respite: @respite, at_once: @at_once)
 }

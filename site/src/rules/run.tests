@@ -44,6 +44,7 @@ test "each battery's charge and seconds agree with a meter, whatever has happene
 
 test "from anywhere in a shutdown, the plan finishes it, and its forecasts come true" (seed: Int) {
   var story = any_shutdown(seed)
+  story.run.at_once = each(1, 2, 4)
   found = story.run.shutdown_plan(story.now)
   var rest = List<(Time, Event)>()
   if story.run.cut is none { rest.push((story.now, :power_cut)) }
@@ -63,9 +64,8 @@ test "from anywhere in a shutdown, the plan finishes it, and its forecasts come 
   }
 
   for (time, event) in rest.sorted_by(it => it.0) {
-    // It's planned one machine at a time.
     if event is :move(:stop, _) {
-      expect not story.run.outage.units.any(it => it.state == :stopping)
+      expect story.run.outage.units.count(it => it.state == :stopping) < story.run.at_once
     }
 
     expect time >= story.now and story.run.apply(event, time)

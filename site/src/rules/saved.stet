@@ -113,7 +113,8 @@ pub fn Saved.apply(edit self, change: Change, clock: Time) {
       @plant = edited
     }
     :begin_run | :begin_rehearsal if @run is none => {
-      var run = Run { outage: Outage.begin(@plant, clock) else fail Refusal.not_now }
+      outage = Outage.begin(@plant, clock) else fail Refusal.not_now
+      var run = Run { outage, at_once: @plant.at_once }
 
       // A rehearsal supposes the worst, which is that the power is cut before anything is off.
       if change is :begin_rehearsal { (run.cut, run.rehearsal_time) = (Cut { at: clock }, clock) }

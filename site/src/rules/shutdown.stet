@@ -1,14 +1,12 @@
-// Plans the rest of a shutdown, one machine at a time, and brings forward those on weak batteries.
+// Plans the rest of a shutdown, and brings forward the machines that are on weak batteries.
 // A plan is only advice, since the Outage decides whether each step may be taken.
 import ./charge { Cut, Drain, Load, Respite }
 import ./outage { Outage, Time }
-import ./plant { Battery, Id }
+import ./plant { AtOnce, Battery, Id }
+import ./timetable { Step, Timetable }
 
 // A battery is weak if its last machine would go dark with less than this left.
 pub const reserve_percent = 25
-
-// `sake_of` names the battery that the machine was brought forward for.
-pub data Step { key at: Size, begins: Time, ends: Time, sake_of: Text? = none }
 
 // Once a battery is `clear`, nothing is left running on it.
 pub type Outlook = clear | enough | tight | runs_out
@@ -24,6 +22,9 @@ pub data Plan {
   forecasts: List<Forecast>,
   usual: List<Forecast>,
 }
+
+// When the last machine goes dark, unless they all have.
+pub fn Plan.ends(self) -> Time? { @steps.map(it => it.ends).max() }
 
 pub fn Forecast.spare_energy(self) -> Int { @drain.energy_at(@clear_at) }
 
@@ -66,8 +67,9 @@ pub fn plan(
   now: Time,
   already_urgent: [Id] = [],
   respite: Respite? = none,
+  at_once: AtOnce = 1,
 ) -> Plan {
-  planner = Planner(outage, cut, respite, now)
+  planner = Planner(outage, cut, respite, at_once, now)
   usual_steps = planner.steps([])
   urgent = planner.choose_urgent(already_urgent)
   var steps = planner.steps(urgent)
@@ -81,7 +83,7 @@ pub fn plan(
 }
 
 // Of the units still to be stopped, `users` has those that rely on each unit, `fed_by` has each
-// battery's, and `by_kind` has them all. At `free_at`, the steps that are `under_way` are over.
+// battery's, and `by_kind` has them all. At `free_at`, the stops that are under way are over.
 // Until a unit's `ready_at`, it or one that relies on it is still starting.
 type Planner {
   outage: read Outage,
@@ -92,12 +94,18 @@ type Planner {
   all_users: List<Set<Size>>,
   fed_by: Map<Id, List<Size>>,
   by_kind: List<Size>,
-  under_way: List<Step>,
+  timetable: Timetable,
   free_at: Time,
   ready_at: List<Time>,
 }
 
-fn Planner.new(outage: Outage, cut: Cut?, respite: Respite?, now: Time) -> Planner {
+fn Planner.new(
+  outage: Outage,
+  cut: Cut?,
+  respite: Respite?,
+  at_once: AtOnce,
+  now: Time,
+) -> Planner {
   units = outage.units
   waiting = outage.positions_where(it => it.state is :on | :stray | :starting)
 
@@ -114,10 +122,6 @@ fn Planner.new(outage: Outage, cut: Cut?, respite: Respite?, now: Time) -> Plann
   )
   for at in by_rate { fed_by.get_or_insert(units[at].machine.battery, []).push(at) }
 
-  stopping = outage.positions_where(it => it.state == :stopping)
-  under_way =
-    stopping.map(at => Step { at, begins: units[at].since, ends: max(units[at].due(), now) })
-
   starting = outage.positions_where(it => it.state == :starting)
   var ready_at = List.filled(units.size, now)
   for at, users in reliant {
@@ -126,6 +130,7 @@ fn Planner.new(outage: Outage, cut: Cut?, respite: Respite?, now: Time) -> Plann
     }
   }
 
+  timetable = Timetable(outage, at_once, now)
   Planner {
     outage,
     cut,
@@ -135,8 +140,8 @@ fn Planner.new(outage: Outage, cut: Cut?, respite: Respite?, now: Time) -> Plann
     all_users: reliant,
     fed_by,
     by_kind: waiting.sorted_by(at => Int(units[at].machine.kind)),
-    free_at: under_way.map(it => it.ends).max() else now,
-    under_way,
+    free_at: timetable.under_way.map(it => it.ends).max() else now,
+    timetable,
     ready_at,
   }
 }
@@ -165,16 +170,27 @@ fn Planner.choose_urgent(self, take urgent: List<Id>) -> List<Id> {
   steps = @steps(urgent)
   forecasts = @forecasts(steps)
   var ledger = Ledger(@outage, steps, forecasts, @ready_at)
-  ledger.schedule(@order(urgent), @free_at)
+  @weigh(urgent, edit ledger)
   var left = List.filled_by(forecasts.size, at => at)
   left.sort_by(at => forecasts[at].seconds_left(@now) else 0)
   while left.find_where(at => ledger.is_weak(at)) is some(next) {
     weakest = forecasts[left.remove(next)]
     urgent = @with_best_place(urgent, weakest.battery.id, edit ledger)
-    ledger.schedule(@order(urgent), @free_at)
+    @weigh(urgent, edit ledger)
   }
 
   urgent
+}
+
+// Has the ledger show what comes of putting these batteries first.
+fn Planner.weigh(self, urgent: [Id], edit ledger: Ledger) -> ignorable Risk {
+  if @timetable.at_once == 1 {
+    ledger.schedule(@order(urgent), @free_at)
+  } else {
+    for step in @timetable.steps(@order(urgent)) { ledger.move(step.at, step.ends) }
+  }
+
+  ledger.risk
 }
 
 // Tries the battery at each place in the list, and leaves it out if they'd all do more harm. In a
@@ -182,9 +198,20 @@ fn Planner.choose_urgent(self, take urgent: List<Id>) -> List<Id> {
 fn Planner.with_best_place(self, urgent: [Id], battery: Id, edit ledger: Ledger) -> List<Id> {
   risk_before = ledger.risk
   others = urgent.filter(it => it != battery)
-  ledger.schedule(@order([battery] + others), @free_at)
+  (best, least) = if @timetable.at_once == 1 {
+    @best_place_in_turn(battery, others, edit ledger)
+  } else {
+    @best_place_by_timetable(battery, others, edit ledger)
+  }
 
-  // Going behind one more battery only changes the times of those two batteries' turns.
+  if risk_before < least or (risk_before == least and urgent.has(battery)) { return urgent }
+  others[..best] + [battery] + others[best..]
+}
+
+// One at a time, going behind one more battery only changes the times of those two batteries'
+// turns.
+fn Planner.best_place_in_turn(self, battery: Id, others: [Id], edit ledger: Ledger) -> (Int, Risk) {
+  ledger.schedule(@order([battery] + others), @free_at)
   var own = copy @turns([battery])[0], time = @free_at, best = 0, least = ledger.risk
   for at, turn in @turns(others)[..others.size] {
     if not turn.is_empty() {
@@ -196,28 +223,34 @@ fn Planner.with_best_place(self, urgent: [Id], battery: Id, edit ledger: Ledger)
     if ledger.risk <= least { (best, least) = (at + 1, ledger.risk) }
   }
 
-  if risk_before < least or (risk_before == least and urgent.has(battery)) { return urgent }
-  others[..best] + [battery] + others[best..]
+  (best, least)
 }
 
-// The machines that are already shutting down come first, and then the others turn by turn. One
-// that has to wait for a start lets those behind it go meanwhile.
+// With several at once, it can change any machine's time, so each place takes a whole timetable.
+fn Planner.best_place_by_timetable(
+  self,
+  battery: Id,
+  others: [Id],
+  edit ledger: Ledger,
+) -> (Int, Risk) {
+  var best = 0, least = @weigh([battery] + others, edit ledger)
+  for place in 1..=others.size {
+    risk = @weigh(others[..place] + [battery] + others[place..], edit ledger)
+    if risk <= least { (best, least) = (place, risk) }
+  }
+
+  (best, least)
+}
+
+// The machines that are already shutting down come first, and then the others as they begin.
 fn Planner.steps(self, urgent: [Id]) -> List<Step> {
-  var queue = List<(Size, Text?)>()
+  var reasons = List<Text?>.filled(@users.size, none)
   for place, turn in @turns(urgent) {
     sake_of = @outage.batteries.first_where(it => it.id == urgent.get(place))?.name
-    for at in turn { queue.push((at, sake_of)) }
+    for at in turn { reasons[at] = sake_of }
   }
 
-  var steps = @under_way, time = @free_at
-  while queue.map(it => max(time, @ready_at[it.0])).min() is some(begins) {
-    next = queue.find_where(it => @ready_at[it.0] <= begins) else panic("one is ready by then")
-    (at, sake_of) = queue.remove(next)
-    time = begins + 60 * @outage.units[at].machine.stop_minutes
-    steps.push(Step { at, begins, ends: time, sake_of })
-  }
-
-  steps
+  @timetable.steps(@order(urgent)).map(it => Step { ..it, sake_of: reasons[it.at] })
 }
 
 fn Planner.order(self, urgent: [Id]) -> List<Size> { @turns(urgent).flat_map(it => it) }
@@ -305,18 +338,22 @@ fn Ledger.is_weak(self, account: Size) -> Bool { @accounts[account].risk != (0, 
 fn Ledger.schedule(edit self, order: [Size], from: Time) -> ignorable Time {
   var time = from
   for at in order {
-    edit entry = @entries[at]
+    entry = @entries[at]
     time += entry.seconds
-    until = max(time, entry.ready_at + entry.seconds)
-    if entry.load.until == until { continue }
-
-    edit account = @accounts[entry.account]
-    account.spare_energy += entry.load.used(account.forecast.drain.from, entry.load.until)
-    entry.load.until = until
-    account.spare_energy -= entry.load.used(account.forecast.drain.from, until)
-    before = replace(edit account.risk, account.forecast.risk_with(account.spare_energy))
-    @risk = (@risk.0 + account.risk.0 - before.0, @risk.1 + account.risk.1 - before.1)
+    @move(at, max(time, entry.ready_at + entry.seconds))
   }
 
   time
+}
+
+fn Ledger.move(edit self, at: Size, until: Time) {
+  edit entry = @entries[at]
+  if entry.load.until == until { return }
+
+  edit account = @accounts[entry.account]
+  account.spare_energy += entry.load.used(account.forecast.drain.from, entry.load.until)
+  entry.load.until = until
+  account.spare_energy -= entry.load.used(account.forecast.drain.from, until)
+  before = replace(edit account.risk, account.forecast.risk_with(account.spare_energy))
+  @risk = (@risk.0 + account.risk.0 - before.0, @risk.1 + account.risk.1 - before.1)
 }

@@ -1,5 +1,5 @@
 import ./charge { Reading }
-import ./fixtures { begun, dark, large, switch_off, workshop }
+import ./fixtures { begun, dark, large, line, switch_off, workshop }
 import ./generated { any_plant, any_shutdown }
 import ./plain_shutdown { PlainPlanner, with_users }
 import ./run { Run }
@@ -183,4 +183,56 @@ test "a machine that was found running is brought forward like any other" {
   outage.shut_down_again()
   expect summary(plan(outage, Cut { at: 0 }, 0), outage)
     == ["Spare 0-60 for Small", "Database 60-240", "Switch 240-300"]
+}
+
+// Returns the line's timetable, and the percentage that each battery ends with.
+fn line_at(at_once: AtOnce) -> (List<Text>, List<Int>) {
+  outage = begun(line(at_once))
+  found = plan(outage, none, 0, at_once: at_once)
+  (summary(found, outage), found.forecasts.map(it => it.percent_at(it.clear_at)))
+}
+
+test "the more machines go at once, the less has to be brought forward" {
+  expect line_at(1).0 == [
+    "Camera 0-240 for Small",
+    "PC 1 240-360",
+    "PC 2 360-480",
+    "PC 3 480-600",
+    "Server 600-780",
+    "Switch 780-840",
+  ]
+  expect line_at(2).0 == [
+    "Camera 0-240 for Small",
+    "PC 1 0-120",
+    "PC 2 120-240",
+    "PC 3 240-360",
+    "Server 360-540",
+    "Switch 540-600",
+  ]
+  expect line_at(each(4, 200)).0 == [
+    "PC 1 0-120", "PC 2 0-120", "PC 3 0-120", "Camera 0-240", "Server 120-300", "Switch 300-360",
+  ]
+  expect line_at(1).1 == [63, 42] and line_at(2).1 == [76, 42] and line_at(4).1 == [87, 42]
+}
+
+test "with several at once, the plan is the plain planner's, whatever has happened" (seed: Int) {
+  var story = any_shutdown(seed)
+  story.run.at_once = each(2, 3, 200)
+  plain = PlainPlanner { run: story.run, now: story.now }
+  found = story.run.shutdown_plan(story.now)
+  expect found.urgent == plain.urgent()
+  waiting = found.steps.filter(it => story.run.outage.units[it.at].state != :stopping)
+  expect waiting.map(it => (it.at, it.begins)) == plain.timetable(found.urgent)
+}
+
+test "a place that's free goes to a machine that can go now, and not to one behind an overdue stop" {
+  // The database and the camera both wait for the app, and outrank the spare.
+  var plant = workshop()
+  (plant.batteries[1].health, plant.machines[3].relies_on, plant.machines[4].is_on) =
+    (100, [], true)
+  plant.machines[2].relies_on = [1, 3]
+  var outage = begun(plant)
+  expect outage.make(:stop, 2, 0)
+  expect summary(plan(outage, none, 150, at_once: 2), outage)
+    == ["App 0-150", "Spare 150-210", "Database 150-330", "Camera 210-270", "Switch 330-390"]
 }

@@ -9,7 +9,7 @@ import ./words
 const side = 100
 
 pub view ChargeCharts(plan: Plan, from: Time, now: Time) {
-  live to = plan.steps.map(it => it.ends).max() else now
+  live to = plan.ends() else now
 
   <section class="panel">
     <header>

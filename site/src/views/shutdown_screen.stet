@@ -4,7 +4,7 @@ import widgets/dialog
 import ../rules/outage { Outage, Unit }
 import ../rules/preview
 import ../rules/run { Run }
-import ../rules/shutdown { Step }
+import ../rules/timetable { Step }
 import ../state
 import ./battery_board { BatteryBoard, MinutesLeft }
 import ./charts { ChargeCharts }
