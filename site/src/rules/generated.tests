@@ -16,6 +16,20 @@ pub fn any_plant(seed: Int) -> Plant {
   draw_plant(edit dice)
 }
 
+// Each machine has a battery to itself, which lasts only a few stops.
+pub fn any_contest(seed: Int) -> Plant {
+  var dice = dice_for(seed), plant = draw_plant(edit dice)
+  battery = plant.batteries[0]
+  plant.batteries.clear()
+  for at in 0..plant.machines.size {
+    (id, rated_watts) = (Id(100 + at), plant.machines[at].watts)
+    plant.machines[at].battery = id
+    plant.batteries.push(Battery { ..battery, id, name: "Battery {id}", rated_watts, rated_minutes: 1 + dice.below(16), health: 100 })
+  }
+
+  plant
+}
+
 // Anywhere in a first shutdown, or in a later one.
 pub fn any_shutdown(seed: Int) -> Story {
   var dice = dice_for(seed)

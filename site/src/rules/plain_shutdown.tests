@@ -6,8 +6,22 @@ import ./run { Run }
 
 pub data PlainPlanner { run: Run, now: Time }
 
-// Takes each weak battery once, the shortest-lived first, and gives it the least risky place.
+// A first choice gives way to the one for one machine at a time, if fewer batteries then run out.
+// Of that one's batteries, only those that help are kept.
 pub fn PlainPlanner.urgent(self) -> List<Id> {
+  chosen = @placed()
+  if @run.at_once == 1 or not @run.urgent.is_empty() { return chosen }
+  var kept = PlainPlanner { run: Run { ..copy @run, at_once: 1 }, now: @now }.placed()
+  if @risk(kept).0 >= @risk(chosen).0 { return chosen }
+  for id in kept.reversed() {
+    if @risk(kept.filter(it => it != id)) <= @risk(kept) { kept.retain(it => it != id) }
+  }
+
+  kept
+}
+
+// Takes each weak battery once, the shortest-lived first, and gives it the least risky place.
+fn PlainPlanner.placed(self) -> List<Id> {
   var urgent = copy @run.urgent, left = copy @run.outage.batteries
   loop {
     dark_times = @dark_times(urgent)

@@ -164,30 +164,59 @@ fn all_users(outage: Outage) -> List<Set<Size>> {
   })
 }
 
+// Choosing one battery at a time can miss what a choice for one machine at a time finds. No machine
+// ends later for having more places, so falling back on that ranking runs out no more than it
+// would.
+fn Planner.choose_urgent(self, already_urgent: [Id]) -> List<Id> {
+  steps = @steps(already_urgent)
+  var ledger = Ledger(@outage, steps, @forecasts(steps), @ready_at)
+  if @timetable.at_once == 1 { return @with_weak(already_urgent, :in_turn, edit ledger) }
+
+  chosen = @with_weak(already_urgent, :by_timetable, edit ledger)
+  emptied = ledger.risk.0
+  if emptied == 0 or not already_urgent.is_empty() { return chosen }
+  fallback = @with_weak([], :in_turn, edit ledger)
+  if @weigh(fallback, :by_timetable, edit ledger).0 >= emptied { return chosen }
+  @without_needless(fallback, edit ledger)
+}
+
+// Whether the machines are supposed to go one after another, or as the timetable has them.
+type Pace = in_turn | by_timetable
+
 // Bringing one battery forward delays the others, so this goes on until each that has turned weak
 // has been considered, the shortest-lived first.
-fn Planner.choose_urgent(self, take urgent: List<Id>) -> List<Id> {
-  steps = @steps(urgent)
-  forecasts = @forecasts(steps)
-  var ledger = Ledger(@outage, steps, forecasts, @ready_at)
-  @weigh(urgent, edit ledger)
-  var left = List.filled_by(forecasts.size, at => at)
-  left.sort_by(at => forecasts[at].seconds_left(@now) else 0)
+fn Planner.with_weak(self, take urgent: List<Id>, pace: Pace, edit ledger: Ledger) -> List<Id> {
+  @weigh(urgent, pace, edit ledger)
+  var left = List.filled_by(ledger.accounts.size, at => at)
+  left.sort_by(at => ledger.accounts[at].forecast.seconds_left(@now) else 0)
   while left.find_where(at => ledger.is_weak(at)) is some(next) {
-    weakest = forecasts[left.remove(next)]
-    urgent = @with_best_place(urgent, weakest.battery.id, edit ledger)
-    @weigh(urgent, edit ledger)
+    weakest = ledger.accounts[left.remove(next)].forecast.battery.id
+    urgent = @with_best_place(urgent, weakest, pace, edit ledger)
+    @weigh(urgent, pace, edit ledger)
+  }
+
+  urgent
+}
+
+// A battery that's weak one at a time may not be with several at once.
+fn Planner.without_needless(self, take urgent: List<Id>, edit ledger: Ledger) -> List<Id> {
+  var least = @weigh(urgent, :by_timetable, edit ledger)
+  for battery in urgent.reversed() {
+    others = urgent.filter(it => it != battery)
+    risk = @weigh(others, :by_timetable, edit ledger)
+    if risk <= least { (urgent, least) = (others, risk) }
   }
 
   urgent
 }
 
 // Has the ledger show what comes of putting these batteries first.
-fn Planner.weigh(self, urgent: [Id], edit ledger: Ledger) -> ignorable Risk {
-  if @timetable.at_once == 1 {
-    ledger.schedule(@order(urgent), @free_at)
-  } else {
-    for step in @timetable.steps(@order(urgent)) { ledger.move(step.at, step.ends) }
+fn Planner.weigh(self, urgent: [Id], pace: Pace, edit ledger: Ledger) -> ignorable Risk {
+  match pace {
+    :in_turn => ledger.schedule(@order(urgent), @free_at)
+    :by_timetable => for step in @timetable.steps(@order(urgent)) {
+      ledger.move(step.at, step.ends)
+    }
   }
 
   ledger.risk
@@ -195,13 +224,18 @@ fn Planner.weigh(self, urgent: [Id], edit ledger: Ledger) -> ignorable Risk {
 
 // Tries the battery at each place in the list, and leaves it out if they'd all do more harm. In a
 // tie, a newcomer goes last, and one that has a place keeps it.
-fn Planner.with_best_place(self, urgent: [Id], battery: Id, edit ledger: Ledger) -> List<Id> {
+fn Planner.with_best_place(
+  self,
+  urgent: [Id],
+  battery: Id,
+  pace: Pace,
+  edit ledger: Ledger,
+) -> List<Id> {
   risk_before = ledger.risk
   others = urgent.filter(it => it != battery)
-  (best, least) = if @timetable.at_once == 1 {
-    @best_place_in_turn(battery, others, edit ledger)
-  } else {
-    @best_place_by_timetable(battery, others, edit ledger)
+  (best, least) = match pace {
+    :in_turn => @best_place_in_turn(battery, others, edit ledger)
+    :by_timetable => @best_place_by_timetable(battery, others, edit ledger)
   }
 
   if risk_before < least or (risk_before == least and urgent.has(battery)) { return urgent }
@@ -233,9 +267,9 @@ fn Planner.best_place_by_timetable(
   others: [Id],
   edit ledger: Ledger,
 ) -> (Int, Risk) {
-  var best = 0, least = @weigh([battery] + others, edit ledger)
+  var best = 0, least = @weigh([battery] + others, :by_timetable, edit ledger)
   for place in 1..=others.size {
-    risk = @weigh(others[..place] + [battery] + others[place..], edit ledger)
+    risk = @weigh(others[..place] + [battery] + others[place..], :by_timetable, edit ledger)
     if risk <= least { (best, least) = (place, risk) }
   }
 

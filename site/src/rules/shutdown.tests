@@ -1,6 +1,6 @@
 import ./charge { Reading }
 import ./fixtures { begun, dark, large, line, switch_off, workshop }
-import ./generated { any_plant, any_shutdown }
+import ./generated { any_contest, any_plant, any_shutdown }
 import ./plain_shutdown { PlainPlanner, with_users }
 import ./run { Run }
 
@@ -235,4 +235,35 @@ test "a place that's free goes to a machine that can go now, and not to one behi
   expect outage.make(:stop, 2, 0)
   expect summary(plan(outage, none, 150, at_once: 2), outage)
     == ["App 0-150", "Spare 150-210", "Database 150-330", "Camera 210-270", "Switch 330-390"]
+}
+
+fn emptied(found: Plan) -> Int { found.forecasts.count(it => it.outlook() == :runs_out) }
+
+test "several at once never take longer, or run out more batteries, than one at a time" (
+  seed: Int,
+) {
+  outage = begun(if each(false, true) { any_contest(seed) } else { any_plant(seed) })
+  alone = plan(outage, none, 0)
+  for at_once in 2..=7 {
+    several = plan(outage, none, 0, at_once: at_once)
+    expect (several.ends() else 0) <= (alone.ends() else 0)
+    expect emptied(several) <= emptied(alone)
+  }
+}
+
+test "batteries that nothing can save don't take the places of two that one at a time saves" {
+  var plant = large(5, machines: 5)
+  for at, (stop_minutes, rated_minutes) in [(6, 4), (5, 8), (6, 2), (3, 9), (1, 17)] {
+    (plant.machines[at].stop_minutes, plant.machines[at].switch) = (stop_minutes, none)
+    plant.batteries[at].rated_minutes = rated_minutes
+  }
+
+  alone = plan(begun(plant), none, 0)
+  found = plan(begun(plant), none, 0, at_once: 2)
+  expect emptied(alone) == 2 and emptied(found) == 2
+  expect found.urgent
+    == PlainPlanner { run: Run { outage: begun(plant), at_once: 2 }, now: 0 }.urgent()
+
+  // The last battery is weak only one at a time.
+  expect alone.urgent.has(2004) and not found.urgent.has(2004)
 }
