@@ -24,7 +24,14 @@ pub fn any_contest(seed: Int) -> Plant {
   for at in 0..plant.machines.size {
     (id, rated_watts) = (Id(100 + at), plant.machines[at].watts)
     plant.machines[at].battery = id
-    plant.batteries.push(Battery { ..battery, id, name: "Battery {id}", rated_watts, rated_minutes: 1 + dice.below(16), health: 100 })
+    plant.batteries.push(Battery {
+      ..battery,
+      id,
+      name: "Battery {id}",
+      rated_watts,
+      rated_minutes: 1 + dice.below(16),
+      health: 100,
+    })
   }
 
   plant

@@ -8,6 +8,9 @@ import ./timetable { Step, Timetable }
 // A battery is weak if its last machine would go dark with less than this left.
 pub const reserve_percent = 25
 
+// How many stops a plan may timetable in search of each battery's best place, and still be quick.
+const search_budget = 40_000
+
 // Once a battery is `clear`, nothing is left running on it.
 pub type Outlook = clear | enough | tight | runs_out
 
@@ -107,10 +110,11 @@ fn Planner.new(
   now: Time,
 ) -> Planner {
   units = outage.units
+  timetable = Timetable(outage, at_once, now)
   waiting = outage.positions_where(it => it.state is :on | :stray | :starting)
 
   // Those that shed the most watts for each minute spent, on them and their users, go first.
-  reliant = all_users(outage)
+  reliant = all_users(outage, timetable)
   var minutes = units.map(it => Int(it.machine.stop_minutes))
   for at, users in reliant {
     for user in users { minutes[at] += units[user].machine.stop_minutes }
@@ -130,13 +134,12 @@ fn Planner.new(
     }
   }
 
-  timetable = Timetable(outage, at_once, now)
   Planner {
     outage,
     cut,
     respite,
     now,
-    users: units.map(unit => waiting.filter(at => units[at].needs(unit))),
+    users: timetable.users_among(waiting),
     all_users: reliant,
     fed_by,
     by_kind: waiting.sorted_by(at => Int(units[at].machine.kind)),
@@ -148,9 +151,8 @@ fn Planner.new(
 
 // For each unit, all that rely on it, however indirectly. This goes by what the shutdown began
 // with, so that a battery's order doesn't shift as it's followed.
-fn all_users(outage: Outage) -> List<Set<Size>> {
-  included = outage.positions_where(it => outage.is_in_shutdown(it))
-  users = outage.units.map(unit => included.filter(at => outage.units[at].needs(unit)))
+fn all_users(outage: Outage, timetable: Timetable) -> List<Set<Size>> {
+  users = timetable.users_among(outage.positions_where(it => outage.is_in_shutdown(it)))
   List.filled_by(users.size, first => {
     var is_found = List.filled(users.size, false), left: List<Size> = [first], found = Set<Size>()
     while left.pop() is some(at) {
@@ -213,10 +215,8 @@ fn Planner.without_needless(self, take urgent: List<Id>, edit ledger: Ledger) ->
 // Has the ledger show what comes of putting these batteries first.
 fn Planner.weigh(self, urgent: [Id], pace: Pace, edit ledger: Ledger) -> ignorable Risk {
   match pace {
-    :in_turn => ledger.schedule(@order(urgent), @free_at)
-    :by_timetable => for step in @timetable.steps(@order(urgent)) {
-      ledger.move(step.at, step.ends)
-    }
+    :in_turn => ledger.schedule(@order(urgent), @free_at, 1)
+    :by_timetable => ledger.follow(@timetable.steps(@order(urgent)))
   }
 
   ledger.risk
@@ -234,7 +234,7 @@ fn Planner.with_best_place(
   risk_before = ledger.risk
   others = urgent.filter(it => it != battery)
   (best, least) = match pace {
-    :in_turn => @best_place_in_turn(battery, others, edit ledger)
+    :in_turn => @best_place_in_turn(battery, others, 1, edit ledger)
     :by_timetable => @best_place_by_timetable(battery, others, edit ledger)
   }
 
@@ -242,16 +242,22 @@ fn Planner.with_best_place(
   others[..best] + [battery] + others[best..]
 }
 
-// One at a time, going behind one more battery only changes the times of those two batteries'
-// turns.
-fn Planner.best_place_in_turn(self, battery: Id, others: [Id], edit ledger: Ledger) -> (Int, Risk) {
-  ledger.schedule(@order([battery] + others), @free_at)
-  var own = copy @turns([battery])[0], time = @free_at, best = 0, least = ledger.risk
+// In turn, going behind one more battery only changes the times of those two batteries' turns.
+fn Planner.best_place_in_turn(
+  self,
+  battery: Id,
+  others: [Id],
+  at_once: AtOnce,
+  edit ledger: Ledger,
+) -> (Int, Risk) {
+  var time = if at_once == 1 { @free_at } else { @now }
+  ledger.schedule(@order([battery] + others), time, at_once)
+  var own = copy @turns([battery])[0], best = 0, least = ledger.risk
   for at, turn in @turns(others)[..others.size] {
     if not turn.is_empty() {
-      time = ledger.schedule(turn, time)
+      time = ledger.schedule(turn, time, at_once)
       own.retain(it => not turn.has(it))
-      ledger.schedule(own, time)
+      ledger.schedule(own, time, at_once)
     }
 
     if ledger.risk <= least { (best, least) = (at + 1, ledger.risk) }
@@ -261,19 +267,27 @@ fn Planner.best_place_in_turn(self, battery: Id, others: [Id], edit ledger: Ledg
 }
 
 // With several at once, it can change any machine's time, so each place takes a whole timetable.
+// Once the budget is spent, only the place that an estimate favors is tried.
 fn Planner.best_place_by_timetable(
   self,
   battery: Id,
   others: [Id],
   edit ledger: Ledger,
 ) -> (Int, Risk) {
-  var best = 0, least = @weigh([battery] + others, :by_timetable, edit ledger)
-  for place in 1..=others.size {
-    risk = @weigh(others[..place] + [battery] + others[place..], :by_timetable, edit ledger)
-    if risk <= least { (best, least) = (place, risk) }
+  var first = 0, last = Int(others.size)
+  if ledger.timetabled > search_budget {
+    last = @best_place_in_turn(battery, others, @timetable.at_once, edit ledger).0
+    first = last
   }
 
-  (best, least)
+  var tried = List<(Int, Risk)>()
+  for place in reverse first..=last {
+    tried.push(
+      (place, @weigh(others[..place] + [battery] + others[place..], :by_timetable, edit ledger))
+    )
+  }
+
+  tried.min_by(it => it.1) else panic("a place was tried")
 }
 
 // The machines that are already shutting down come first, and then the others as they begin.
@@ -319,7 +333,11 @@ fn Planner.add_after_users(
     if @all_users[at].has(user) { @add_after_users(edit turn, edit is_queued, user, favored) }
   }
 
-  for user in @users[at] { @add_after_users(edit turn, edit is_queued, user, favored) }
+  // Most are queued already, and skipping their calls matters where many machines rely on many.
+  for user in @users[at] {
+    if not is_queued[user] { @add_after_users(edit turn, edit is_queued, user, favored) }
+  }
+
   turn.push(at)
 }
 
@@ -336,7 +354,7 @@ fn Planner.forecasts(self, steps: [Step]) -> List<Forecast> {
 
 // What each battery would end with, and the risk of that, kept up to date as machines are moved.
 // Working them out afresh for each order is too slow where there are many weak batteries.
-type Ledger { accounts: List<Account>, entries: Map<Size, Entry>, risk: Risk }
+type Ledger { accounts: List<Account>, entries: Map<Size, Entry>, risk: Risk, timetabled: Int = 0 }
 
 type Account { forecast: Forecast, spare_energy: Int, risk: Risk }
 
@@ -367,17 +385,24 @@ fn Ledger.new(outage: Outage, steps: [Step], forecasts: [Forecast], ready_at: [T
 
 fn Ledger.is_weak(self, account: Size) -> Bool { @accounts[account].risk != (0, 0) }
 
-// Has these units go dark one after another, and returns when the last does. One that has to wait
-// for a start goes dark that much later, and is supposed to delay no other.
-fn Ledger.schedule(edit self, order: [Size], from: Time) -> ignorable Time {
+// Has these units go dark in turn, and returns when the next could begin. One that has to wait for
+// a start goes dark that much later, and is supposed to delay no other. For several at once this is
+// a rough estimate, in which each delays the next by its share of its time.
+fn Ledger.schedule(edit self, order: [Size], from: Time, at_once: AtOnce) -> ignorable Time {
   var time = from
   for at in order {
     entry = @entries[at]
-    time += entry.seconds
-    @move(at, max(time, entry.ready_at + entry.seconds))
+    until = max(time, entry.ready_at) + entry.seconds
+    time += entry.seconds / at_once
+    @move(at, until)
   }
 
   time
+}
+
+fn Ledger.follow(edit self, steps: [Step]) {
+  for step in steps { @move(step.at, step.ends) }
+  @timetabled += steps.size
 }
 
 fn Ledger.move(edit self, at: Size, until: Time) {

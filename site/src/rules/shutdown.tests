@@ -267,3 +267,25 @@ test "batteries that nothing can save don't take the places of two that one at a
   // The last battery is weak only one at a time.
   expect alone.urgent.has(2004) and not found.urgent.has(2004)
 }
+
+test "with several at once, every place is still tried when a dozen batteries compete" {
+  var plant = large(12, machines: 24)
+  for at in 0..24 { plant.machines[at].stop_minutes = 10 + at * 7 % 40 }
+
+  run = Run { outage: begun(plant), cut: Cut { at: 0 }, at_once: 3 }
+  urgent = run.shutdown_plan(0).urgent
+  expect urgent == PlainPlanner { run, now: 0 }.urgent() and urgent.size > 5
+}
+
+test "several at once are no worse than one, even with too many weak batteries to try each place" {
+  var plant = large(200)
+  for at in 0..200 {
+    (plant.machines[at].stop_minutes, plant.batteries[at].rated_minutes) =
+      (1 + at * 7 % 5, 1 + at * 37 % 150)
+  }
+
+  (alone, several) = (plan(begun(plant), none, 0), plan(begun(plant), none, 0, at_once: each(2, 8)))
+  expect several.urgent.size.pow(2) / 2 * 200 > search_budget
+  expect emptied(several) < emptied(alone)
+  expect (several.ends() else 0) < (alone.ends() else 0)
+}

@@ -45,6 +45,16 @@ pub fn Timetable.new(outage: Outage, at_once: AtOnce, now: Time) -> Timetable {
   Timetable { at_once, under_way, now, seconds, needs, holds, waits }
 }
 
+// For each unit, those of the `included` that rely on it directly.
+pub fn Timetable.users_among(self, included: [Size]) -> List<List<Size>> {
+  var users = List.filled(@needs.size, List<Size>())
+  for user in included {
+    for used in @needs[user] { users[used].push(user) }
+  }
+
+  users
+}
+
 // `ranked` has the machines that are still to be stopped. Whatever is overdue is supposed to end
 // now, but only after the places that are really free have been filled.
 pub fn Timetable.steps(self, ranked: [Size]) -> List<Step> {
