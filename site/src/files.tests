@@ -1,17 +1,12 @@
 import json
-import test_tabs { BrowserTab, css, open_tab, role }
+import test_tabs { css, open_tab, role }
 import ./app
-import ./pages { batteries, open_with }
+import ./pages { batteries, open_file, open_with }
 import ./rules/fixtures { workshop }
 
 with test_tabs
 
 const first_layout: Str = embed "first_layout.json"
-
-fn open_file(tab: BrowserTab, text: Str) {
-  tab.add_file("plant.json", "application/json", text.bytes)
-  tab.type(css("input[type=file]"), "plant.json")
-}
 
 test "a plant is carried to another browser in a file" {
   desk = open_with(workshop())

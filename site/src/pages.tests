@@ -1,6 +1,6 @@
 // Steps that the page tests share.
 import json
-import test_tabs { BrowserTab, css, open_tab }
+import test_tabs { BrowserTab, css, open_tab, role }
 import ./rules/plant { Plant }
 
 pub fn open_with(plant: Plant) -> BrowserTab {
@@ -8,6 +8,11 @@ pub fn open_with(plant: Plant) -> BrowserTab {
   tab.store(:unsent, "power-down", "\{\"plant\":{json.encode(plant)}}")
   tab.reload()
   tab
+}
+
+pub fn open_file(tab: BrowserTab, text: Str) {
+  tab.add_file("plant.json", "application/json", text.bytes)
+  tab.type(css("input[type=file]"), "plant.json")
 }
 
 pub fn begin_with(plant: Plant) -> BrowserTab {
@@ -41,6 +46,12 @@ pub fn start_up(tab: BrowserTab, names: [Str]) {
 pub fn correct_cut(tab: BrowserTab, minutes_ago: Str) {
   if not tab.is_visible("Minutes ago") { tab.click("Correct the time of the cut") }
   tab.type("Minutes ago", minutes_ago)
+  tab.click("Recalculate")
+}
+
+pub fn set_at_once(tab: BrowserTab, typed: Str) {
+  if not tab.is_visible("Recalculate") { tab.click("Change machines at once") }
+  tab.type(role(:field, "Machines at once"), typed)
   tab.click("Recalculate")
 }
 

@@ -1,12 +1,13 @@
 // The changes that the technician can make to a plant.
 import ./faults { SoundPlant }
-import ./plant { Battery, Circuit, Id, Machine, Plant }
+import ./plant { AtOnce, Battery, Circuit, Id, Machine, Plant }
 
 pub type Edit =
   | put_circuit(Circuit)
   | put_battery(Battery)
   | put_machine(Machine)
   | set_on(Id, Bool)
+  | set_at_once(AtOnce)
   | remove(Id)
   | replace(Plant)
 
@@ -19,6 +20,7 @@ pub fn apply(take plant: Plant, change: Edit) -> SoundPlant {
     :set_on(id, is_on) => for edit machine in plant.machines {
       if machine.id == id { machine.is_on = is_on }
     }
+    :set_at_once(number) => plant.at_once = number
     :remove(id) => {
       plant.circuits.retain(it => it.id != id)
       plant.batteries.retain(it => it.id != id)

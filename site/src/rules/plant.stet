@@ -1,6 +1,7 @@
 // What the technician enters: circuits feed batteries, batteries feed machines, and machines rely
 // on each other.
 import json { Json }
+import unicode
 
 // The plans are worked out afresh every second, which has to stay quick.
 pub const max_machines = 200
@@ -11,6 +12,11 @@ pub type Minutes = Int where 1 <= it <= 1440, "Enter whole minutes, from 1 to 1,
 pub type Percent = Int where 0 <= it <= 100, "Enter a whole number from 0 to 100."
 pub type Health = Int where 1 <= it <= 100, "Enter a whole number from 1 to 100."
 pub type AtOnce = Int where 1 <= it <= 200, "Enter a whole number from 1 to 200."
+
+pub const at_once_rule = "Machines at once has to be a whole number from 1 to 200."
+
+// A Japanese keyboard may well type full-width digits.
+pub fn parse_at_once(typed: Str) -> AtOnce? { AtOnce.of(try unicode.nfkc(typed).trim().to_int()) }
 
 pub data Circuit { key id: Id, name: Text, limit: Watts }
 

@@ -87,6 +87,7 @@ pub fn Saved.apply(edit self, change: Change, clock: Time) {
       and every machine in old @plant.machines {
         @plant.machines.has(machine) or seen.machines.has(machine)
       }
+      and (@plant.at_once == old @plant.at_once or seen.at_once == old @plant.at_once)
   }
 
   // Nothing but an edit or an Undo touches the machines and batteries that were entered.
@@ -147,6 +148,7 @@ fn loses_unseen(before: Plant, after: Plant, seen: Plant) -> Bool {
   before.circuits.any(it => not after.circuits.has(it) and not seen.circuits.has(it))
     or before.batteries.any(it => not after.batteries.has(it) and not seen.batteries.has(it))
     or before.machines.any(it => not after.machines.has(it) and not seen.machines.has(it))
+    or (before.at_once != after.at_once and before.at_once != seen.at_once)
 }
 
 fn has_nothing_to_lose(run: Run) -> Bool {

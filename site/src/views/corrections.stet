@@ -90,7 +90,7 @@ view LimitForm(circuit: Circuit) {
   </form>
 }
 
-view Correction(title: Str, children: view()) {
+pub view Correction(title: Str, children: view()) {
   <menus.Popover class="ghost icon small" aria-label={title} data-tip={title} popup_label={title}>
     view label() { <Icon name={icons.pencil}/> }
     children()

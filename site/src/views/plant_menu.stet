@@ -1,14 +1,14 @@
 // Saves the plant to a file, or puts another in its place.
 import browser
 import icons { Icon }
-import json
+import json { Json }
 import uploads
 import widgets/dialog
 import widgets/menus
 import widgets/toasts
 import ../rules/example
 import ../rules/faults
-import ../rules/plant { Plant }
+import ../rules/plant { AtOnce, Plant, at_once_rule }
 import ../state
 
 pub view PlantMenu() {
@@ -53,12 +53,23 @@ action open_file(file: File) {
   skip if running
 
   text = (await Files.read_text(file)) else ""
-  opened = json.try_decode<Plant>(text)
-    else return toasts.show("That file isn't a plant that was saved here.", kind: :error)
-
+  opened = json.try_decode<Plant>(text) else return toasts.show(why_unreadable(text), kind: :error)
   if faults.find(opened) is some(fault) {
     return toasts.show("That plant can't be used. {fault.explain()}", kind: :error)
   }
 
   offer(opened, "the one in this file")
+}
+
+// Just the one field of a plant's file, whatever number it has.
+data AnyAtOnce { at_once: F64 }
+AnyAtOnce is Json
+
+fn why_unreadable(text: Str) -> Text {
+  if json.try_decode<AnyAtOnce>(text)?.at_once is some(number)
+    and (number != number.round() or AtOnce.of(number.to_int() else 0) is none) {
+    return "That plant can't be used. {at_once_rule}"
+  }
+
+  "That file isn't a plant that was saved here."
 }

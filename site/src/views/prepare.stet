@@ -12,6 +12,7 @@ import ./findings { Findings }
 import ./machine_table { MachineTable }
 import ./plant_board { AddButtons, PlantBoard }
 import ./plant_menu
+import ./settings { AtOnceSetting }
 
 pub view Prepare(plant: Plant) {
   <div class="workspace">
@@ -22,6 +23,7 @@ pub view Prepare(plant: Plant) {
         "Enter your machines, and tick those that are running now. The guide leads you through "
         "switching them off, watches each battery, and brings the same ones back."
       </p>
+      <div><AtOnceSetting at_once={plant.at_once}/></div>
       <Readiness plant={plant}/>
       if plant == example.press_shop() {
         <p class="muted">

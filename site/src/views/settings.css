@@ -1,0 +1,1 @@
+.setting { display: flex; align-items: center; gap: 0.5rem }
