@@ -55,6 +55,9 @@ pub fn set_at_once(tab: BrowserTab, typed: Str) {
   tab.click("Recalculate")
 }
 
+// The machines that the guide says to shut down now.
+pub fn offered(tab: BrowserTab) -> List<Text> { tab.texts(css(".offers .steps b, .offer h2")) }
+
 pub fn enter_reading(tab: BrowserTab, battery: Str, percent: Int) {
   tab.click("Correct {battery}")
   tab.type("Charge on its display (%)", "{percent}")

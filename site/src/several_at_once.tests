@@ -1,6 +1,6 @@
-import test_tabs { BrowserTab, css, open_tab, role }
+import test_tabs { BrowserTab, css, open_tab, role, wait }
 import ./app
-import ./pages { open_file, open_with, set_at_once }
+import ./pages { begin_with, offered, open_file, open_with, set_at_once, shut_down, start_up }
 import ./rules/fixtures { line }
 
 with test_tabs
@@ -65,4 +65,87 @@ test "a number that another tab has changed isn't overwritten unseen" {
   set_at_once(open_tab("/"), "4")
   set_at_once(first, "2")
   expect first.has_text(role(:alert), "another tab") and number(first) == "4"
+}
+
+fn stopping(tab: BrowserTab) -> List<Text> { tab.texts(css(".machine.stopping h4")) }
+
+test "the guide offers a machine for each free place, and one button stops them all" {
+  tab = begin_with(line(2))
+  tab.click("The power is cut")
+  expect offered(tab) == ["Camera", "PC 1"] and tab.is_visible("Steps 1 to 2 of 6")
+  expect tab.texts(css(".offers small")) == ["Brought forward for Small"]
+  expect tab.texts(css(".when")) == ["Now", "Now", "+2:00", "+4:00", "+6:00", "+9:00"]
+  tab.click("Shut down these 2")
+  expect stopping(tab) == ["PC 1", "Camera"]
+  tab.click("Undo")
+  expect tab.count(css(".machine.on")) == 6
+  tab.click("Shut down these 2")
+  expect offered(tab) == [] and not tab.is_visible("Shut down Server")
+  expect tab.is_visible("Shut down PC 2") and tab.is_visible("Shut down PC 3")
+  wait(2m)
+  tab.click("PC 1 is off")
+  tab.reload()
+  expect offered(tab) == ["PC 2"] and tab.is_visible("Step 3 of 6")
+  expect tab.texts(css(".charge"))[0] == "93% now, 76% at the end"
+}
+
+test "an overdue machine holds up what it relies on" {
+  tab = begin_with(line(4))
+  tab.click("Shut down these 4")
+  wait(3m)
+  tab.click("PC 1 is off")
+  tab.click("PC 2 is off")
+  expect offered(tab) == [] and not tab.is_visible("Shut down Server")
+  tab.click("PC 3 is off")
+  expect offered(tab) == ["Server"]
+}
+
+test "an overdue machine keeps its place, and the number is only advice" {
+  tab = begin_with(line(2))
+  tab.click("Shut down these 2")
+  wait(10m)
+  expect offered(tab) == []
+  tab.click("Shut down PC 3")
+  tab.click("Camera is off")
+  expect stopping(tab) == ["PC 1", "PC 3"] and offered(tab) == []
+}
+
+test "a machine that's starting takes no place" {
+  tab = begin_with(line(2))
+  shut_down(tab, ["Camera", "PC 1", "PC 2", "PC 3", "Server", "Switch"])
+  tab.click("The power is back")
+  start_up(tab, ["Switch", "Camera"])
+  tab.click("Start Server")
+  tab.click("The power is cut again")
+  expect offered(tab) == ["Camera"]
+  tab.click("Server is up")
+  expect offered(tab) == ["Server", "Camera"]
+}
+
+test "the one button stops nothing if another tab has stopped one of its machines" {
+  first = begin_with(line(2))
+  before = first.stored(:unsent, "power-down")
+  first.click("Shut down PC 1")
+  after = first.stored(:unsent, "power-down")
+  first.store(:unsent, "power-down", before)
+  first.store(:unsent, "power-down", after, is_heard: false)
+  first.click("Shut down these 2")
+  expect first.is_visible("One of those can no longer be stopped, so none was.")
+  first.reload()
+  expect stopping(first) == ["PC 1"]
+}
+
+test "the charts follow the timetable" {
+  tab = begin_with(line(2))
+  expect tab.texts(css("figcaption")) == ["Rack, down to 76%", "Small, down to 42%"]
+  expect tab.is_visible("10 min later")
+  expect tab.attribute(css("figure:last-child .curve"), "points") == "0,0 40,58 100,58"
+}
+
+test "a rehearsal takes as long as Prepare said" {
+  tab = open_with(line(2))
+  tab.click("Watch a rehearsal")
+  wait(20s)
+  expect tab.texts(role(:timer)) == ["The power has been off for 10:00"]
+  expect tab.texts(css(".charge")) == ["76% now", "42% now"]
 }

@@ -246,6 +246,20 @@ pub fn Outage.allows(self, move: Move, at: Size) -> Bool {
   }
 }
 
+pub fn Outage.stoppable(self) -> List<Size> {
+  claim every at in result { at < @units.size }
+  claim every at in 0..@units.size {
+    result.count(it => it == at) == if @allows(:stop, at) { 1 } else { 0 }
+  }
+
+  var found = List<Size>()
+  for at in 0..@units.size {
+    if @allows(:stop, at) { found.push(at) }
+  }
+
+  found
+}
+
 fn Outage.is_needed(self, unit: Unit) -> Bool {
   @units.any(other => other.is_running() and other.needs(unit))
 }
@@ -311,6 +325,20 @@ pub fn Outage.make(edit self, move: Move, at: Size, now: Time) -> Bool {
   unit.state = move.leads_to(is_stray)
   unit.since = if move == :resume and unit.before_stop is some(before) { before.since } else { now }
   if move == :confirm_off { unit.went_dark = now }
+  true
+}
+
+// Begins to shut down all of these, or none if any may not be stopped.
+pub fn Outage.stop_all(edit self, positions: [Size], now: Time) -> Bool {
+  claim result == every at in positions { (old self).allows(:stop, at) }
+  claim if not result { identical(self, old self) }
+  claim identical(@circuits, old @circuits) and @phase == old @phase
+  claim @units.size == old @units.size and every at, before in old @units {
+    @units[at].state == if result and positions.has(at) { State.stopping } else { before.state }
+  }
+
+  if not positions.all(at => @allows(:stop, at)) { return false }
+  for at in positions { _ = @make(:stop, at, now) }
   true
 }
 

@@ -21,8 +21,7 @@ pub fn advance(edit run: Run, seconds: Int) {
 fn begin_next(edit run: Run, now: Time) {
   if run.outage.phase == :restart {
     for at in restart.plan(run.outage, now).ready { _ = run.apply(:move(:start, at), now) }
-  } else if not run.outage.units.any(it => it.is_changing()) {
-    next = run.shutdown_plan(now).steps.first()?.at else return
-    _ = run.apply(:move(:stop, next), now)
+  } else if run.free_places() > 0 and not run.outage.stoppable().is_empty() {
+    _ = run.apply(:stop_all(run.offered(run.shutdown_plan(now))), now)
   }
 }

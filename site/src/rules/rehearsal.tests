@@ -1,4 +1,5 @@
-import ./fixtures { dark, workshop }
+import ./charge { Cut }
+import ./fixtures { begun, dark, line, workshop }
 
 test "a rehearsal checks a stray once what it needs is up, and its clock never goes back" {
   var run = Run { outage: dark(workshop()), rehearsal_time: 0 }
@@ -10,4 +11,12 @@ test "a rehearsal checks a stray once what it needs is up, and its clock never g
   }
 
   expect run.outage.units.all(it => it.was_on() == (it.state == :on))
+}
+
+test "a rehearsal keeps to the timetable" {
+  var run = Run { outage: begun(line(2)), cut: Cut { at: 0 }, rehearsal_time: 0, at_once: 2 }
+  for _ in 0..100 { advance(edit run, 7) }
+
+  // These are the PCs, the server, the camera and the switch.
+  expect run.outage.dark_times(0) == [2, 4, 6, 9, 4, 10].map(it => 60 * it)
 }

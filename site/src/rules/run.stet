@@ -1,7 +1,7 @@
 // An outage as the technician reports it, from the roll call on.
 import json { Json }
 import ./charge { Cut, Reading, Respite }
-import ./outage { Move, Outage, Time }
+import ./outage { Move, Outage, State, Time }
 import ./plant { AtOnce, Battery, Circuit, Id, Percent, Watts }
 import ./shutdown
 
@@ -27,6 +27,7 @@ pub type Objection = after_reading(battery: Id) | before_power_back
 
 pub type Event =
   | move(Move, Size)
+  | stop_all(List<Size>)
   | power_cut
   | correct_cut(MinutesAgo)
   | power_back
@@ -46,6 +47,15 @@ pub fn Run.apply(edit self, event: Event, now: Time) -> Bool {
   // Only an open comparison holds up a move that the outage allows.
   claim if event is :move(move, at) {
     result == (old @seen_on is none and old @outage.allows(move, at))
+  }
+
+  // One press stops just the machines that it was for, or none if any may not be stopped.
+  claim if event is :stop_all(shown) {
+    result == (old @seen_on is none and every at in shown { (old @outage).allows(:stop, at) })
+      and every at, before in old @outage.units {
+        @outage.units[at].state
+          == if result and shown.has(at) { State.stopping } else { before.state }
+      }
   }
 
   // The restart begins when the technician says that the power is back, and at no other time. Only
@@ -145,6 +155,10 @@ pub fn Run.apply(edit self, event: Event, now: Time) -> Bool {
       if @outage.allows(move, at) { @note_move(move, at, now) }
       return @outage.make(move, at, now)
     }
+    :stop_all(shown) if @seen_on is none => {
+      @urgent = @shutdown_plan(now).urgent
+      return @outage.stop_all(shown, now)
+    }
     :power_cut if @cut is none => @cut = Cut { at: now }
     :correct_cut(minutes) => return @move_cut(now - 60 * minutes)
     :power_back => if @outage.phase == :shutdown { @begin_restart(now) }
@@ -231,4 +245,32 @@ pub fn Run.has_mains(self) -> Bool { @cut is none or @outage.phase == :restart }
 
 pub fn Run.shutdown_plan(self, now: Time) -> shutdown.Plan {
   shutdown.plan(@outage, @cut, now, already_urgent: @urgent, respite: @respite, at_once: @at_once)
+}
+
+// A machine that's overdue keeps its place, and one that's starting takes none.
+pub fn Run.free_places(self) -> Size {
+  max(0, @at_once - @outage.units.count(it => it.state == :stopping))
+}
+
+// The machines to stop now. The plan can change which they are, but not how many.
+pub fn Run.offered(self, plan: shutdown.Plan) -> List<Size> {
+  spec taken = @outage.units.count(it => it.state == :stopping) + result.size
+
+  // No stop is offered while the technician's number are already shutting down.
+  claim result.is_empty() or taken <= @at_once
+
+  // No place is left free while a machine could be stopped.
+  claim taken >= @at_once
+    or every at in 0..@outage.units.size { result.has(at) or not @outage.allows(:stop, at) }
+
+  // Nothing is offered twice, or while a running machine relies on it, however overdue that is.
+  claim every at in result {
+    result.count(it => it == at) == 1
+      and @outage.allows(:stop, at)
+      and every user in @outage.units { not (user.is_running() and user.needs(@outage.units[at])) }
+  }
+
+  var found = @outage.stoppable()
+  found.sort_by(at => plan.steps.find_where(it => it.at == at) else plan.steps.size)
+  found[..min(found.size, @free_places())]
 }

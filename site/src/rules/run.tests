@@ -3,16 +3,17 @@ import ./fixtures { begun, closet, dark, switch_off, workshop }
 import ./generated { Story, any_plant, any_restart, any_shutdown }
 import ./meter { metered }
 import ./plant { Plant }
+import ./restart
 
 // Returns the energy that the first plan said each battery would end with, and what it does end
 // with.
 fn promised_and_actual(plant: Plant) -> (List<Int>, List<Int>) {
-  var run = Run { outage: begun(plant), cut: Cut { at: 0 } }, now = 0
+  var run = Run { outage: begun(plant), cut: Cut { at: 0 }, at_once: plant.at_once }, now = 0
   promised = run.shutdown_plan(0).forecasts.map(it => it.spare_energy())
-  while run.shutdown_plan(now).steps.first() is some(step) {
-    expect run.apply(:move(:stop, step.at), now)
-    now = step.ends
-    expect run.apply(:move(:confirm_off, step.at), now)
+  while run.outage.units.any(it => it.is_running()) {
+    expect run.apply(:stop_all(run.offered(run.shutdown_plan(now))), now)
+    now = restart.next_due(run.outage) else panic("something is stopping")
+    restart.confirm_due(edit run.outage, now)
   }
 
   (promised, run.shutdown_plan(now).forecasts.map(it => it.spare_energy()))
@@ -24,7 +25,7 @@ test "a weak battery keeps its place after it has shed some load" {
 }
 
 test "following the guide runs out no more batteries than it first said" (seed: Int) {
-  (promised, actual) = promised_and_actual(any_plant(seed))
+  (promised, actual) = promised_and_actual(Plant { ..any_plant(seed), at_once: each(1, 2, 3) })
   expect actual.count(it => it <= 0) <= promised.count(it => it <= 0)
 }
 
@@ -75,6 +76,15 @@ test "from anywhere in a shutdown, the plan finishes it, and its forecasts come 
 
   expect story.run.outage.units.all(it => not it.is_running())
   expect found.forecasts.map(it => it.spare_energy()) == metered(story)
+}
+
+test "with several at once, the guide offers just what its timetable begins first" (seed: Int) {
+  var story = any_shutdown(seed)
+  story.run.at_once = each(2, 3, 200)
+  found = story.run.shutdown_plan(story.now)
+  offered = story.run.offered(found)
+  waiting = found.steps.filter(it => story.run.outage.units[it.at].state != :stopping)
+  expect waiting[..offered.size].map(it => (it.at, it.begins)) == offered.map(at => (at, story.now))
 }
 
 test "neither another cut nor an earlier one raises a battery's charge" (seed: Int) {

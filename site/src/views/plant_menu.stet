@@ -67,7 +67,7 @@ AnyAtOnce is Json
 
 fn why_unreadable(text: Str) -> Text {
   if json.try_decode<AnyAtOnce>(text)?.at_once is some(number)
-    and (number != number.round() or AtOnce.of(number.to_int() else 0) is none) {
+      and (number != number.round() or AtOnce.of(number.to_int() else 0) is none) {
     return "That plant can't be used. {at_once_rule}"
   }
 

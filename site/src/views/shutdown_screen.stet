@@ -1,6 +1,7 @@
-// Leads the shutdown, one machine at a time.
+// Leads the shutdown, with a machine for each place that's free.
 import icons { Icon }
 import widgets/dialog
+import widgets/toasts
 import ../rules/outage { Outage, Unit }
 import ../rules/preview
 import ../rules/run { Run }
@@ -18,8 +19,9 @@ pub view Shutdown(run: Run) {
   live stopping = run.outage.positions_where(it => it.state == :stopping)
   live starting = run.outage.positions_where(it => it.state == :starting)
   live waiting = @plan.steps.filter(it => not @stopping.has(it.at))
-  live next = @waiting.first_where(it => @stopping.is_empty() and run.outage.allows(:stop, it.at))
-  live later = @waiting.filter(it => it.at != @next?.at)
+  live offered = run.offered(@plan)
+  live next = @waiting.filter(it => @offered.has(it.at))
+  live later = @waiting.filter(it => not @offered.has(it.at))
 
   <div class="workspace">
     <div class="guide stack" tabindex="-1">
@@ -27,8 +29,10 @@ pub view Shutdown(run: Run) {
       for at in @stopping { <Stopping outage={run.outage} at={at}/> }
       if @plan.steps.is_empty() {
         <AllDark/>
-      } else if @next is some(step) {
+      } else if @next is [step] {
         <NextStep outage={run.outage} step={step}/>
+      } else if not @next.is_empty() {
+        <NextSteps outage={run.outage} steps={@next}/>
       }
       for at in @starting { <Starting unit={run.outage.units[at]} at={at}/> }
       <Findings findings={preview.about_shutdown(run.outage, @plan)}/>
@@ -36,7 +40,13 @@ pub view Shutdown(run: Run) {
         <section class="panel">
           <h2>"After that"</h2>
           <ol class="steps">
-            for step in @later { <LaterStep outage={run.outage} step={step}/> }
+            for step in @later {
+              <StepRow
+                outage={run.outage}
+                step={step}
+                when="+{words.stopwatch(step.begins - state.now)}"
+              />
+            }
           </ol>
         </section>
       }
@@ -53,11 +63,9 @@ pub view Shutdown(run: Run) {
 
 view NextStep(outage: Outage, step: Step) {
   live name = outage.units[step.at].machine.name
-  live total = outage.units.count(it => outage.is_in_shutdown(it))
-  live done = @total - outage.units.count(it => it.is_running())
 
-  <section class="panel now">
-    <p class="eyebrow">"Step {@done + 1} of {@total}"</p>
+  <section class="panel now offer">
+    <p class="eyebrow">{step_numbers(outage, 1)}</p>
     <h2 class="headline">{@name}</h2>
     if step.sake_of is some(battery) {
       <p class="warning"><b>"Brought forward for {battery}"</b></p>
@@ -67,6 +75,33 @@ view NextStep(outage: Outage, step: Step) {
       "Shut down {@name}"
     </button>
   </section>
+}
+
+view NextSteps(outage: Outage, steps: [Step]) {
+  <section class="panel now offers">
+    <p class="eyebrow">{step_numbers(outage, steps.size)}</p>
+    <h2 class="headline">"{steps.size} machines can go now."</h2>
+    <p class="muted">"Nothing that's running relies on them. Press as you give the commands."</p>
+    <button class="primary large" on.click={stop_all(steps.map(it => it.at))}>
+      "Shut down these {steps.size}"
+    </button>
+    <ol class="steps">
+      for step in steps { <StepRow outage={outage} step={step} when="Now"/> }
+    </ol>
+  </section>
+}
+
+fn stop_all(shown: List<Size>) {
+  if not state.report(:stop_all(shown)) {
+    toasts.show("One of those can no longer be stopped, so none was.", kind: :error)
+  }
+}
+
+fn step_numbers(outage: Outage, count: Int) -> Text {
+  total = outage.units.count(it => outage.is_in_shutdown(it))
+  begun = total - outage.units.count(it => it.is_running() and it.state != :stopping)
+  if count == 1 { return "Step {begun + 1} of {total}" }
+  "Steps {begun + 1} to {begun + count} of {total}"
 }
 
 view Stopping(outage: Outage, at: Size) {
@@ -112,12 +147,12 @@ view AllDark() {
   </section>
 }
 
-view LaterStep(outage: Outage, step: Step) {
+view StepRow(outage: Outage, step: Step, when: Str) {
   live unit = outage.units[step.at]
   live users = running_users(outage, @unit)
 
   <li>
-    <span class="when">"+{words.stopwatch(step.begins - state.now)}"</span>
+    <span class="when">{when}</span>
     <div>
       <b>{@unit.machine.name}</b>
       if step.sake_of is some(battery) {
