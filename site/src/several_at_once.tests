@@ -149,3 +149,37 @@ test "a rehearsal takes as long as Prepare said" {
   expect tab.texts(role(:timer)) == ["The power has been off for 10:00"]
   expect tab.texts(css(".charge")) == ["76% now", "42% now"]
 }
+
+test "the number can be changed for the rest of one outage, and stops under way carry on" {
+  tab = begin_with(line(4))
+  tab.click("Shut down these 4")
+  set_at_once(tab, "1")
+  expect stopping(tab) == ["PC 1", "PC 2", "PC 3", "Camera"]
+  for name in ["PC 1", "PC 2", "PC 3"] { tab.click("{name} is off") }
+  expect offered(tab) == [] and tab.is_visible("Shut down Server")
+  set_at_once(tab, "2")
+  expect offered(tab) == ["Server"]
+  tab.click("Camera is off")
+  shut_down(tab, ["Server", "Switch"])
+  tab.click("The power is back")
+  tab.click("The power is cut again")
+  tab.reload()
+  expect number(tab) == "2"
+  tab.click("The power is back")
+  start_up(tab, ["Switch", "Server", "Camera", "PC 1", "PC 2", "PC 3"])
+  tab.click("Compare with before")
+  tab.click("Finish")
+  expect number(tab) == "4" and shutdown_length(tab) == "6 min"
+}
+
+test "a new number works out afresh which batteries are weak, and can be undone" {
+  tab = begin_with(line(1))
+  tab.click("Shut down PC 1")
+  expect tab.is_visible("Brought forward for Small")
+  set_at_once(tab, "201")
+  expect tab.texts(role(:alert)) == [refusal]
+  set_at_once(tab, "4")
+  expect offered(tab) == ["PC 2", "PC 3", "Camera"] and tab.count(css(".finding")) == 0
+  tab.click("Undo")
+  expect number(tab) == "1" and tab.is_visible("Brought forward for Small")
+}

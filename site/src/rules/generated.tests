@@ -168,6 +168,7 @@ fn draw_event(edit dice: Rng, run: Run) -> Event {
     2 => :limit(pick(edit dice, outage.circuits).id, 500 + 50 * dice.below(30))
     3 | 4 if outage.phase == :restart => :compare
     3 if run.cut is not none => :correct_cut(dice.below(6))
+    4 if dice.chance(0.5) => :set_at_once(1 + dice.below(4))
     else => dice.choice(moves) else :power_cut
   }
 }
@@ -196,6 +197,7 @@ test "the generated outages have every mishap often" {
   expect shutdowns.count(run => run.cut is some(cut) and cut.at > 0) > 10
   expect shutdowns.count(run => run.outage.units.count(it => it.state == :stopping) > 1) > 10
   expect shutdowns.count(run => run.urgent.size > 1) > 10
+  expect shutdowns.count(run => run.at_once > 1) > 10
 
   restarts = List.filled_by(200, _ => draw_restart(edit dice).run.outage.units)
   expect restarts.count(units => units.any(it => it.state == :failed)) > 10

@@ -7,7 +7,7 @@ import ./shutdown
 
 // `cut` is the latest, and `urgent` has the batteries that its shutdown has been favoring. Once the
 // restart is over, `seen_on` has the machines that answered the second roll call. A rehearsal has
-// its own clock.
+// its own clock. `at_once` begins as the plant's.
 pub data Run {
   outage: Outage,
   cut: Cut? = none,
@@ -34,6 +34,7 @@ pub type Event =
   | cut_again
   | reading(Id, Percent)
   | limit(Id, Watts)
+  | set_at_once(AtOnce)
   | compare
   | seen(Id, Bool)
   | back_to_restart
@@ -113,6 +114,15 @@ pub fn Run.apply(edit self, event: Event, now: Time) -> Bool {
     }
   }
 
+  // The number at once changes only when the technician says, so it lasts through later cuts.
+  claim @at_once == match event {
+    :set_at_once(number) if @outage.phase == :shutdown => number
+    else => old @at_once
+  }
+
+  // Stops that are under way carry on.
+  claim if event is :set_at_once(_) { @outage == old @outage }
+
   // Compare is never open during a shutdown.
   claim if old @seen_on is none or old @outage.phase == :restart {
     @seen_on is none or @outage.phase == :restart
@@ -173,6 +183,11 @@ pub fn Run.apply(edit self, event: Event, now: Time) -> Bool {
       return false
     }
     :limit(circuit, watts) => return @outage.set_limit(circuit, watts)
+    :set_at_once(number) if @outage.phase == :shutdown => {
+      // Which batteries are weak depends on the timetable.
+      if number != @at_once { @urgent = [] }
+      @at_once = number
+    }
     :compare if @can_compare() => @seen_on = @outage.running_ids()
     :seen(machine, is_on) => {
       var ids = (@seen_on else return false).filter(it => it != machine)

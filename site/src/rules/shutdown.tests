@@ -110,7 +110,8 @@ test "a machine alone on the only weak battery goes dark as soon as any order al
 }
 
 test "the plan is the plain planner's, whatever has happened" (seed: Int) {
-  story = any_shutdown(seed)
+  var story = any_shutdown(seed)
+  story.run.at_once = 1
   plain = PlainPlanner { run: story.run, now: story.now }
   found = story.run.shutdown_plan(story.now)
   expect found.urgent == plain.urgent()

@@ -18,7 +18,7 @@ view AtOnceForm() {
 
   fn submit() {
     @problem = match parse_at_once(@typed) {
-      some(number) => state.edit_plant(:set_at_once(number), @seen)
+      some(number) => set_at_once(number, @seen)
       none => at_once_rule
     }
 
@@ -29,8 +29,17 @@ view AtOnceForm() {
     <label>
       "Machines at once" <input required autofocus inputmode="numeric" value={edit @typed}/>
     </label>
-    <small class="muted">"How many you can have shutting down together, from 1 to 200."</small>
+    <small class="muted">
+      "How many you can have shutting down together, from 1 to 200."
+      if state.current_run is not none { " This is for the rest of this outage only." }
+    </small>
     if @problem is some(reason) { <p class="danger" role="alert">{reason}</p> }
     <button class="primary">"Recalculate"</button>
   </form>
+}
+
+// Returns why it was refused, if it was.
+fn set_at_once(number: AtOnce, seen: Plant) -> Text? {
+  if state.current_run is none { return state.edit_plant(:set_at_once(number), seen) }
+  if state.report(:set_at_once(number)) { none } else { "The shutdown is over." }
 }

@@ -11,6 +11,7 @@ import ./battery_board { BatteryBoard, MinutesLeft }
 import ./charts { ChargeCharts }
 import ./corrections { CorrectCut }
 import ./findings { Findings }
+import ./settings { AtOnceSetting }
 import ./steps { Progress, StartOutcome }
 import ./words
 
@@ -193,6 +194,7 @@ view Mains(run: Run) {
         <Icon name={icons.zap_off}/>"The power is cut"
       </button>
     }
+    <AtOnceSetting at_once={run.at_once}/>
     if run.outage.units.any(it => it.is_running()) {
       <button class="ghost" on.click={restart_early(run)}>"Restart early"</button>
     }
