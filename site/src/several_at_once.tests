@@ -1,7 +1,8 @@
 import test_tabs { BrowserTab, css, open_tab, role, wait }
 import ./app
 import ./pages { begin_with, offered, open_file, open_with, set_at_once, shut_down, start_up }
-import ./rules/fixtures { line }
+import ./rules/fixtures { large, line }
+import ./rules/plant { Plant }
 
 with test_tabs
 
@@ -182,4 +183,20 @@ test "a new number works out afresh which batteries are weak, and can be undone"
   expect offered(tab) == ["PC 2", "PC 3", "Camera"] and tab.count(css(".finding")) == 0
   tab.click("Undo")
   expect number(tab) == "1" and tab.is_visible("Brought forward for Small")
+}
+
+test "eight machines' buttons fit a phone's screen together, and each names its machine" {
+  set_time_limit(120s)
+  tab = begin_with(Plant { ..large(2, machines: 12), at_once: 8 })
+  tab.resize(360, 640)
+  tab.click("Shut down these 8")
+  wait(2m)
+  expect tab.bounding_box(css(".several")).height <= 640.0
+  expect tab.bounding_boxes(css(".several button")).all(it => it.height >= 44.0)
+  expect not tab.overflows_horizontally(css("html"))
+  tab.click("Machine 4 didn't shut down")
+  wait(1s)
+  tab.click("Machine 9 is off")
+  expect tab.texts(css(".several .primary")) == [2, 3, 5, 8, 10, 11].map(n => "Machine {n} is off")
+  expect offered(tab) == ["Machine 4", "Machine 6"]
 }

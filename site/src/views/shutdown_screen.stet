@@ -12,7 +12,8 @@ import ./charts { ChargeCharts }
 import ./corrections { CorrectCut }
 import ./findings { Findings }
 import ./settings { AtOnceSetting }
-import ./steps { Progress, StartOutcome }
+import ./steps { StartOutcome }
+import ./stop_reports { SeveralStopping, Stopping }
 import ./words
 
 pub view Shutdown(run: Run) {
@@ -27,7 +28,11 @@ pub view Shutdown(run: Run) {
   <div class="workspace">
     <div class="guide stack" tabindex="-1">
       <MinutesLeft forecasts={@plan.forecasts}/>
-      for at in @stopping { <Stopping outage={run.outage} at={at}/> }
+      if @stopping is [at] and run.at_once == 1 {
+        <Stopping outage={run.outage} at={at}/>
+      } else if not @stopping.is_empty() {
+        <SeveralStopping outage={run.outage} positions={@stopping}/>
+      }
       if @plan.steps.is_empty() {
         <AllDark/>
       } else if @next is [step] {
@@ -103,22 +108,6 @@ fn step_numbers(outage: Outage, count: Int) -> Text {
   begun = total - outage.units.count(it => it.is_running() and it.state != :stopping)
   if count == 1 { return "Step {begun + 1} of {total}" }
   "Steps {begun + 1} to {begun + count} of {total}"
-}
-
-view Stopping(outage: Outage, at: Size) {
-  live name = outage.units[at].machine.name
-
-  <section class="panel now">
-    <p class="eyebrow">"Shutting down"</p>
-    <h2 class="headline">{@name}</h2>
-    <Progress unit={outage.units[at]}/>
-    <button class="primary large" on.click={state.report(:move(:confirm_off, at))}>
-      "{@name} is off"
-    </button>
-    <button class="ghost small" on.click={state.report(:move(:resume, at))}>
-      "It didn't shut down"
-    </button>
-  </section>
 }
 
 view Starting(unit: Unit, at: Size) {
