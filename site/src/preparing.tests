@@ -49,7 +49,7 @@ test "the checklist has both orders, and marks a machine that there's no room fo
   plant.machines[2].start_watts = 900
   tab = open_with(plant)
   tab.click("Checklist")
-  expect tab.texts(css(".lists > :first-child li")) == ["Camera", "App", "Database", "Switch"]
+  expect tab.texts(css(".lists > :first-child .name")) == ["Camera", "App", "Database", "Switch"]
   expect tab.texts(css(".lists > :last-child li"))
     == ["Switch", "Database", "Camera", "App (no room, don't start)"]
 }

@@ -200,3 +200,20 @@ test "eight machines' buttons fit a phone's screen together, and each names its 
   expect tab.texts(css(".several .primary")) == [2, 3, 5, 8, 10, 11].map(n => "Machine {n} is off")
   expect offered(tab) == ["Machine 4", "Machine 6"]
 }
+
+test "the checklist gives each stop its minute, and names what must be off first" {
+  tab = open_with(line(2))
+  tab.click("Checklist")
+  expect tab.has_text(css(".lists > :first-child p"), "at most 2 machines shutting down at once")
+  expect tab.texts(css(".lists .name")) == ["Camera", "PC 1", "PC 2", "PC 3", "Server", "Switch"]
+  expect tab.texts(css(".lists .at")) == [0, 0, 2, 4, 6, 9].map(it => "at minute {it}")
+  expect tab.texts(css(".lists small")) == [
+    "Fully off first: PC 1, PC 2, and PC 3",
+    "Fully off first: PC 1, PC 2, PC 3, Server, and Camera",
+  ]
+
+  restart = tab.texts(css(".lists > :last-child li"))
+  set_at_once(tab, "1")
+  expect tab.texts(css(".lists .at")) == [0, 4, 6, 8, 10, 13].map(it => "at minute {it}")
+  expect tab.texts(css(".lists > :last-child li")) == restart and restart.size == 6
+}

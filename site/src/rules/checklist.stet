@@ -1,11 +1,17 @@
 // The two orders that are printed. Nothing refuses a wrong step on paper, so each order is first
 // taken on an Outage, one machine at a time, and there's no checklist unless it allows every step.
 import ./outage { Outage, circuit_behind, load_on }
+import ./pacing { Stop, is_well_paced }
 import ./plant { Id, Machine, Plant }
 
 // These are positions among the plant's machines. There's no room to start those that are
-// `stranded`.
-pub data Checklist { shutdown: List<Size>, restart: List<Size>, stranded: List<Size> }
+// `stranded`. `stops` has the shutdown's machines again, each with its minute.
+pub data Checklist {
+  shutdown: List<Size>,
+  stops: List<Stop>,
+  restart: List<Size>,
+  stranded: List<Size>,
+}
 
 pub spec fn Checklist.is_safe_for(self, plant: Plant) -> Bool {
   is_roll_call(@shutdown, plant.machines)
@@ -13,6 +19,9 @@ pub spec fn Checklist.is_safe_for(self, plant: Plant) -> Bool {
     and has_users_first(@shutdown, plant.machines)
     and has_needs_first(@restart, plant.machines)
     and is_within_limits(@restart, plant)
+    and is_well_paced(@stops, plant.at_once)
+    and @stops.size == @shutdown.size
+    and every step, at in @shutdown { @stops[step].machine == plant.machines[at] }
 }
 
 // Exactly the machines that are on, once each.
@@ -65,13 +74,34 @@ spec fn is_outage_of(outage: Outage, plant: Plant) -> Bool {
     and every at, unit in outage.units { unit.machine == plant.machines[at] }
 }
 
-// Returns none if a step breaks a rule, or the shutdown leaves something on.
-pub fn checked(plant: Plant, shutdown: [Size], restart: [Size]) -> Checklist? {
+// `minutes` says when each of the shutdown's steps begins. Returns none if a step breaks a rule, or
+// the shutdown leaves something on or is badly paced.
+pub fn checked(plant: Plant, shutdown: [Size], minutes: [Int], restart: [Size]) -> Checklist? {
+  require minutes.size == shutdown.size
   claim if result is some(list) { list.is_safe_for(plant) }
   claim if result is some(list) { list.shutdown == shutdown and list.restart == restart }
 
   stranded = try left_down(plant, try after_shutdown(plant, shutdown), restart)
-  Checklist { shutdown, restart, stranded }
+  stops = List.filled_by(shutdown.size, step => Stop {
+    machine: plant.machines[shutdown[step]],
+    begins: minutes[step],
+  })
+
+  if not pacing.passes(stops, plant.at_once) { return none }
+  Checklist { shutdown, stops, restart, stranded }
+}
+
+// The machines that have to be fully off before this one is stopped, however late they are.
+pub fn off_first(machine: Machine, plant: Plant) -> List<Text> {
+  claim every user in plant.machines {
+    if user.is_on and (user.relies_on.has(machine.id) or user.switch == machine.id) {
+      result.has(user.name)
+    }
+  }
+
+  claim result.size == plant.machines.count(it => it.is_on and it.needs(machine.id))
+
+  plant.machines.filter(it => it.is_on and it.needs(machine.id)).map(it => it.name)
 }
 
 // The outage once the power is back, if the machines can all be switched off in this order.

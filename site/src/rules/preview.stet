@@ -48,11 +48,11 @@ pub fn of(plant: Plant) -> Preview? {
     findings: about_ratings(plant) + about_batteries(down) + about_circuits(plant),
   }
 
-  stops = down.steps.map(it => it.at)
+  (stops, minutes) = (down.steps.map(it => it.at), down.steps.map(it => it.begins / 60))
   if checklist.after_shutdown(plant, stops) is some(dark) {
     up = restart.plan(dark, 0)
     expected.restart_minutes = (up.spans.last()?.ends else 0) / 60
-    expected.checklist = checklist.checked(plant, stops, up.steps.map(it => it.at))
+    expected.checklist = checklist.checked(plant, stops, minutes, up.steps.map(it => it.at))
   }
 
   expected.findings += about_checklist(expected.checklist, plant)

@@ -1,5 +1,8 @@
 // Both orders on paper, in case this page's own device runs out of power.
 import icons { Icon }
+import locale
+import ../rules/checklist { off_first }
+import ../rules/pacing { Stop }
 import ../rules/plant { Plant }
 import ../rules/preview
 
@@ -12,12 +15,9 @@ pub view Checklist(plant: Plant) {
           <Icon name={icons.printer}/>"Print"
         </button>
       </header>
-      <p class="muted">
-        "Take one machine at a time, and wait until it's fully off, or fully up, before the next."
-      </p>
       <div class="lists">
-        <Order title="Shut down" plant={plant} steps={list.shutdown} barred={[]}/>
-        <Order title="Restart" plant={plant} steps={list.restart} barred={list.stranded}/>
+        <ShutdownOrder plant={plant} stops={list.stops}/>
+        <RestartOrder plant={plant} steps={list.restart} barred={list.stranded}/>
       </div>
     } else {
       <p class="muted">"The checklist will be here once the roll call is in order."</p>
@@ -25,9 +25,30 @@ pub view Checklist(plant: Plant) {
   </section>
 }
 
-view Order(title: Str, plant: Plant, steps: [Size], barred: [Size]) {
+view ShutdownOrder(plant: Plant, stops: [Stop]) {
   <div>
-    <h3>{title}</h3>
+    <h3>"Shut down"</h3>
+    <p class="muted">
+      "Have at most {plant.at_once.with_noun("machine", "machines")} shutting down at once. "
+      "Whatever the time, don't begin a stop until the machines named under it are fully off."
+    </p>
+    <ol>
+      for stop in stops key stop.machine.id {
+        users = off_first(stop.machine, plant)
+        <li>
+          <b class="name">{stop.machine.name}</b>
+          <span class="at">" at minute {stop.begins}"</span>
+          if not users.is_empty() { <small>"Fully off first: {locale.list(users)}"</small> }
+        </li>
+      }
+    </ol>
+  </div>
+}
+
+view RestartOrder(plant: Plant, steps: [Size], barred: [Size]) {
+  <div>
+    <h3>"Restart"</h3>
+    <p class="muted">"Take one machine at a time, and wait until it's fully up before the next."</p>
     <ol>
       for at in steps { <li>{plant.machines[at].name}</li> }
       for at in barred {
