@@ -3,8 +3,9 @@ import json
 import test_tabs { BrowserTab, css, open_tab, role }
 import ./rules/plant { Plant }
 
-pub fn open_with(plant: Plant) -> BrowserTab {
-  tab = open_tab("/")
+pub fn open_with(plant: Plant) -> BrowserTab { with_plant(open_tab("/"), plant) }
+
+pub fn with_plant(tab: BrowserTab, plant: Plant) -> BrowserTab {
   tab.store(:unsent, "power-down", "\{\"plant\":{json.encode(plant)}}")
   tab.reload()
   tab

@@ -30,6 +30,7 @@ pub var is_playing = false
 
 pub live plant = @slot.value.plant
 pub live current_run = @slot.value.run
+pub live scheduled_cut = @plant.scheduled_cut?.seconds()
 pub live is_rehearsal = @current_run?.rehearsal_time is not none
 pub live now = @current_run?.rehearsal_time else @clock
 pub live is_unreadable = @slot.is_unreadable
@@ -40,7 +41,7 @@ pub live can_undo = @history.can_undo()
 fn read_clock() -> Time { Clock.now().ms() / 1000 }
 
 task tick {
-  run while @current_run is not none
+  run while @current_run is not none or @scheduled_cut is not none
 
   loop {
     @clock = read_clock()

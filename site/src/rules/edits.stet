@@ -8,6 +8,7 @@ pub type Edit =
   | put_machine(Machine)
   | set_on(Id, Bool)
   | set_at_once(AtOnce)
+  | schedule_cut(Moment?)
   | remove(Id)
   | replace(Plant)
 
@@ -21,6 +22,7 @@ pub fn apply(take plant: Plant, change: Edit) -> SoundPlant {
       if machine.id == id { machine.is_on = is_on }
     }
     :set_at_once(number) => plant.at_once = number
+    :schedule_cut(moment) => plant.scheduled_cut = moment
     :remove(id) => {
       plant.circuits.retain(it => it.id != id)
       plant.batteries.retain(it => it.id != id)

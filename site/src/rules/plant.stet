@@ -61,6 +61,7 @@ pub data Plant {
   batteries: List<Battery>,
   machines: List<Machine>,
   at_once: AtOnce = 1,
+  scheduled_cut: Moment? = none,
 }
 
 pub Plant is Json { is_saved = true }

@@ -88,6 +88,8 @@ pub fn Saved.apply(edit self, change: Change, clock: Time) {
         @plant.machines.has(machine) or seen.machines.has(machine)
       }
       and (@plant.at_once == old @plant.at_once or seen.at_once == old @plant.at_once)
+      and (@plant.scheduled_cut == old @plant.scheduled_cut
+        or seen.scheduled_cut == old @plant.scheduled_cut)
   }
 
   // Nothing but an edit or an Undo touches the machines and batteries that were entered.
@@ -149,6 +151,7 @@ fn loses_unseen(before: Plant, after: Plant, seen: Plant) -> Bool {
     or before.batteries.any(it => not after.batteries.has(it) and not seen.batteries.has(it))
     or before.machines.any(it => not after.machines.has(it) and not seen.machines.has(it))
     or (before.at_once != after.at_once and before.at_once != seen.at_once)
+    or (before.scheduled_cut != after.scheduled_cut and before.scheduled_cut != seen.scheduled_cut)
 }
 
 fn has_nothing_to_lose(run: Run) -> Bool {

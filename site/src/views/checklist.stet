@@ -2,9 +2,13 @@
 import icons { Icon }
 import locale
 import ../rules/checklist { off_first }
+import ../rules/deadline
+import ../rules/outage { Time }
 import ../rules/pacing { Stop }
 import ../rules/plant { Plant }
 import ../rules/preview
+import ../state
+import ./words
 
 pub view Checklist(plant: Plant) {
   <section class="panel">
@@ -26,6 +30,13 @@ pub view Checklist(plant: Plant) {
 }
 
 view ShutdownOrder(plant: Plant, stops: [Stop]) {
+  live length = stops.map(it => it.ends()).max() else 0
+  live start = if state.scheduled_cut is some(cut) {
+    deadline.beginning(cut, @length, state.now)
+  } else {
+    none
+  }
+
   <div>
     <h3>"Shut down"</h3>
     <p class="muted">
@@ -37,12 +48,16 @@ view ShutdownOrder(plant: Plant, stops: [Stop]) {
         users = off_first(stop.machine, plant)
         <li>
           <b class="name">{stop.machine.name}</b>
-          <span class="at">" at minute {stop.begins}"</span>
+          <span class="at">" at {time_of(stop, @start)}"</span>
           if not users.is_empty() { <small>"Fully off first: {locale.list(users)}"</small> }
         </li>
       }
     </ol>
   </div>
+}
+
+fn time_of(stop: Stop, start: Time?) -> Text {
+  words.time_and_date((start else return "minute {stop.begins}") + 60 * stop.begins)
 }
 
 view RestartOrder(plant: Plant, steps: [Size], barred: [Size]) {

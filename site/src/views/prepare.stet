@@ -12,7 +12,8 @@ import ./findings { Findings }
 import ./machine_table { MachineTable }
 import ./plant_board { AddButtons, PlantBoard }
 import ./plant_menu
-import ./settings { AtOnceSetting }
+import ./schedule { WhenToBegin }
+import ./settings { AtOnceSetting, CutSetting }
 
 pub view Prepare(plant: Plant) {
   <div class="workspace">
@@ -23,7 +24,7 @@ pub view Prepare(plant: Plant) {
         "Enter your machines, and tick those that are running now. The guide leads you through "
         "switching them off, watches each battery, and brings the same ones back."
       </p>
-      <div><AtOnceSetting at_once={plant.at_once}/></div>
+      <div><AtOnceSetting at_once={plant.at_once}/><CutSetting/></div>
       <Readiness plant={plant}/>
       if plant == example.press_shop() {
         <p class="muted">
@@ -97,6 +98,9 @@ view Readiness(plant: Plant) {
       <div><dt>"Shutdown"</dt><dd>"{expected.shutdown_minutes} min"</dd></div>
       <div><dt>"Restart"</dt><dd>"{expected.restart_minutes} min"</dd></div>
     </dl>
+    if state.scheduled_cut is some(cut) {
+      <WhenToBegin cut={cut} shutdown_minutes={expected.shutdown_minutes}/>
+    }
     <Findings findings={expected.findings}/>
     if expected.findings.is_empty() {
       <p class="finding alert success">

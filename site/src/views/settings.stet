@@ -3,6 +3,7 @@ import widgets/menus
 import ../rules/plant { AtOnce, Plant, at_once_rule, parse_at_once }
 import ../state
 import ./corrections { Correction }
+import ./words
 
 pub view AtOnceSetting(at_once: AtOnce) {
   <div class="setting">
@@ -42,4 +43,40 @@ view AtOnceForm() {
 fn set_at_once(number: AtOnce, seen: Plant) -> Text? {
   if state.current_run is none { return state.edit_plant(:set_at_once(number), seen) }
   if state.report(:set_at_once(number)) { none } else { "The shutdown is over." }
+}
+
+pub view CutSetting() {
+  <div class="setting cut">
+    <span>
+      "Scheduled cut: " <b>{state.scheduled_cut.map(it => words.time_and_date(it)) else "none"}</b>
+    </span>
+    <Correction title="Change the scheduled cut"><CutForm/></Correction>
+  </div>
+}
+
+view CutForm() {
+  var seen: Plant = state.plant
+  var entered: Moment? = state.plant.scheduled_cut
+  var problem: Text? = none
+
+  fn save(moment: Moment?) {
+    @problem = state.edit_plant(:schedule_cut(moment), @seen)
+    if @problem is none { menus.close_popover() }
+  }
+
+  <form on.submit={save(@entered)}>
+    <label>
+      "Scheduled cut" <input required autofocus type="datetime-local" value={edit @entered}/>
+    </label>
+    <small class="muted">
+      "By this device's clock. It changes no order and no battery's figures."
+    </small>
+    if @problem is some(reason) { <p class="danger" role="alert">{reason}</p> }
+    <footer>
+      if @seen.scheduled_cut is not none {
+        <button type="button" on.click={save(none)}>"Clear"</button>
+      }
+      <button class="primary">"Save"</button>
+    </footer>
+  </form>
 }

@@ -1,0 +1,114 @@
+import test_tabs { BrowserTab, css, open_blank_tab, role, wait }
+import ./app
+import ./pages { open_file, with_plant }
+import ./rules/fixtures { line }
+
+with test_tabs
+
+const pencil = "Change the scheduled cut"
+
+// A test begins at 09:00 UTC on March 1, 2027, which is 08:00 in this zone.
+const an_hour_behind = "Atlantic/Cape_Verde"
+
+fn open_in(zone: Str, browser: Str = "tab") -> BrowserTab {
+  tab = open_blank_tab(browser: browser)
+  tab.set_time_zone(zone)
+  tab.visit("/")
+  tab
+}
+
+fn at_eight() -> BrowserTab { with_plant(open_in(an_hour_behind), line(2)) }
+
+fn schedule(tab: BrowserTab, time: Str, day: Str = "2027-03-01") {
+  tab.click(pencil)
+  tab.type(role(:field, "Scheduled cut"), "{day}T{time}")
+  tab.click("Save")
+}
+
+fn scheduled(tab: BrowserTab) -> Text { tab.texts(css(".setting.cut b")).join("") }
+
+fn notice(tab: BrowserTab) -> Text { tab.texts(css(".schedule")).join(" ") }
+
+fn checklist_times(tab: BrowserTab) -> List<Text> {
+  tab.click("Checklist")
+  tab.texts(css(".lists .at"))
+}
+
+fn in_minutes() -> List<Text> { [0, 0, 2, 4, 6, 9].map(it => "at minute {it}") }
+
+test "Prepare says when to begin, and the checklist has clock times" {
+  tab = at_eight()
+  expect scheduled(tab) == "none" and notice(tab) == ""
+  schedule(tab, "09:00")
+  expect scheduled(tab) == "09:00 on Mar 1, 2027"
+  expect notice(tab)
+    == "Begin by 08:50 today, Mar 1, 2027 for the last machine to be off at the cut."
+  expect checklist_times(tab) == [50, 50, 52, 54, 56, 59].map(it => "at 08:{it} on Mar 1, 2027")
+}
+
+test "a cut just after midnight is begun the day before" {
+  tab = at_eight()
+  schedule(tab, "00:05", day: "2027-03-02")
+  expect notice(tab).starts_with("Begin by 23:55 today, Mar 1, 2027")
+  expect checklist_times(tab)[3..5] == ["at 23:59 on Mar 1, 2027", "at 00:01 on Mar 2, 2027"]
+}
+
+test "the minutes are real ones when the clocks change" {
+  tab = with_plant(open_in("Europe/London"), line(2))
+  schedule(tab, "02:05", day: "2027-03-28")
+  expect notice(tab).starts_with("Begin by 00:55 on Mar 28, 2027")
+  expect checklist_times(tab)[3..5] == ["at 00:59 on Mar 28, 2027", "at 02:01 on Mar 28, 2027"]
+}
+
+test "a cut that has passed doesn't stop the shutdown" {
+  tab = at_eight()
+  schedule(tab, "07:00")
+  expect notice(tab) == "The scheduled cut has passed." and checklist_times(tab) == in_minutes()
+  tab.click("Begin the shutdown")
+  expect tab.is_visible("Shut down these 2")
+}
+
+test "Prepare keeps up with the clock" {
+  tab = at_eight()
+  schedule(tab, "08:11")
+  wait(1m)
+  expect notice(tab).starts_with("Begin by 08:01") and checklist_times(tab) != in_minutes()
+  wait(2s)
+  expect notice(tab) == "If you begin now, you'll finish 1 minute late."
+  expect checklist_times(tab) == in_minutes()
+  wait(10m)
+  expect notice(tab) == "The scheduled cut has passed."
+}
+
+test "the cut can be cleared and undone, survives a reload, and goes in the plant's file" {
+  desk = at_eight()
+  schedule(desk, "09:00")
+  desk.click(pencil)
+  desk.click("Clear")
+  expect scheduled(desk) == "none" and checklist_times(desk) == in_minutes()
+  desk.click("Undo")
+  desk.reload()
+  desk.click("More")
+  desk.click("Save the plant to a file")
+  tablet = open_in(an_hour_behind, browser: "tablet")
+  open_file(tablet, desk.downloads()[0].text())
+  expect scheduled(tablet) == "09:00 on Mar 1, 2027"
+}
+
+test "a mistyped year doesn't cost the plant" {
+  tab = at_eight()
+  schedule(tab, "00:00", day: each("0001-01-01", "9999-12-31", "20270-03-01"))
+  before = scheduled(tab)
+  tab.reload()
+  expect scheduled(tab) == before and tab.count(css(".machine")) == 6
+  expect checklist_times(tab).size == 6
+}
+
+test "a cut that another tab has scheduled isn't overwritten unseen" {
+  first = at_eight()
+  first.click(pencil)
+  first.type(role(:field, "Scheduled cut"), "2027-03-01T09:00")
+  schedule(open_in(an_hour_behind), "10:00", day: "2027-03-05")
+  first.click("Save")
+  expect first.has_text(role(:alert), "another tab") and scheduled(first).ends_with("Mar 5, 2027")
+}
