@@ -1,6 +1,6 @@
 import test_tabs { BrowserTab, css, open_blank_tab, role, wait }
 import ./app
-import ./pages { open_file, with_plant }
+import ./pages { correct_cut, offered, open_file, with_plant }
 import ./rules/fixtures { line }
 
 with test_tabs
@@ -111,4 +111,83 @@ test "a cut that another tab has scheduled isn't overwritten unseen" {
   schedule(open_in(an_hour_behind), "10:00", day: "2027-03-05")
   first.click("Save")
   expect first.has_text(role(:alert), "another tab") and scheduled(first).ends_with("Mar 5, 2027")
+}
+
+// The cut is scheduled for 09:00.
+fn begun_after(time: Duration) -> BrowserTab {
+  first = at_eight()
+  schedule(first, "09:00")
+  first.close()
+  wait(time)
+  tab = open_in(an_hour_behind)
+  tab.click("Begin the shutdown")
+  tab
+}
+
+fn charges(tab: BrowserTab) -> List<Text> {
+  tab.texts(css(".charge")).map(it => Text(it.cut(',').0))
+}
+
+test "the shutdown says how long there is to spare, or how late it will finish" {
+  tab = begun_after(45m)
+  expect notice(tab) == "You have 5 minutes to spare before the cut."
+  wait(5m)
+  expect notice(tab) == "You have 0 minutes to spare before the cut."
+  wait(150s)
+  late = "You'll finish 3 minutes late, with Server and Switch still running at the cut."
+  expect notice(tab) == late and offered(tab) == ["Camera", "PC 1"]
+  schedule(tab, "09:30")
+  expect notice(tab) == "You have 27 minutes to spare before the cut."
+  tab.click("Undo")
+  expect notice(tab) == late
+}
+
+test "a machine that's off exactly at the cut isn't named" {
+  tab = begun_after(51m)
+  expect notice(tab) == "You'll finish 1 minute late, with Switch still running at the cut."
+}
+
+test "from the scheduled time on, the guide asks, and only a press drains the batteries" {
+  tab = begun_after(58m)
+  wait(119s)
+  expect notice(tab).starts_with("You'll finish 10 minutes late")
+  wait(1s)
+  expect notice(tab).starts_with("Has the power been cut?")
+  wait(2m)
+  expect charges(tab) == ["100% now", "100% now"] and tab.is_visible(pencil)
+  tab.click("The power is cut")
+  correct_cut(tab, "2")
+  expect notice(tab) == "" and charges(tab) == ["93% now", "71% now"] and not tab.is_visible(pencil)
+}
+
+test "the cut can be cleared and scheduled once machines are stopping, and that can be undone" {
+  tab = begun_after(0s)
+  tab.click("Shut down these 2")
+  tab.click(pencil)
+  tab.click("Clear")
+  expect notice(tab) == ""
+  schedule(tab, "08:30")
+  tab.click("Undo")
+  tab.click("Undo")
+  tab.reload()
+  expect scheduled(tab) == "09:00 on Mar 1, 2027" and tab.is_visible("Camera is off")
+}
+
+test "the schedule changes no battery's figures" {
+  tab = begun_after(0s)
+  expect tab.texts(css(".charge")) == ["100% now, 76% at the end", "100% now, 42% at the end"]
+}
+
+test "a rehearsal and a later cut ignore the schedule" {
+  tab = at_eight()
+  schedule(tab, "08:05")
+  tab.click("Watch a rehearsal")
+  expect notice(tab) == "" and not tab.is_visible(pencil)
+  tab.click("End the rehearsal")
+  tab.click("Begin the shutdown")
+  expect notice(tab).starts_with("You'll finish 5 minutes late")
+  tab.click("Restart early")
+  tab.click("Begin the restart")
+  tab.click("The power is cut again")
+  expect notice(tab) == "" and not tab.is_visible(pencil)
 }

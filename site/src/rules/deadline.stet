@@ -1,5 +1,6 @@
 // How a shutdown stands against the scheduled cut. Nothing here changes a plan.
 import ./outage { Time }
+import ./timetable { Step }
 
 pub type Margin = to_spare(minutes: Int) | late(minutes: Int) | passed
 
@@ -26,6 +27,11 @@ pub fn beginning(cut: Time, shutdown_minutes: Int, now: Time) -> Time? {
 
   begins = cut - 60 * shutdown_minutes
   if now <= begins { begins } else { none }
+}
+
+// The positions of the machines that would still be running at the cut.
+pub fn caught_by(cut: Time, steps: [Step]) -> List<Size> {
+  steps.filter(it => it.ends > cut).map(it => it.at)
 }
 
 expect margin(600, 600, 0) == :to_spare(0) and margin(600, 541, 0) == :to_spare(0)

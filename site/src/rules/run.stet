@@ -256,6 +256,11 @@ pub fn Run.has_started(self) -> Bool {
   @respite?.has_started else @outage.units.any(it => it.was_restarted())
 }
 
+// Whether this is a real outage's first shutdown, and the cut hasn't been reported.
+pub fn Run.awaits_cut(self) -> Bool {
+  @cut is none and @outage.phase == :shutdown and @rehearsal_time is none
+}
+
 pub fn Run.has_mains(self) -> Bool { @cut is none or @outage.phase == :restart }
 
 pub fn Run.shutdown_plan(self, now: Time) -> shutdown.Plan {

@@ -66,7 +66,12 @@ pub fn Saved.apply(edit self, change: Change, clock: Time) {
 
   // Nor is one begun afresh, or played. Only a report or an Undo changes it at all.
   claim if (old self).real_run() is some(before) and not may_forget(before, change) {
-    change is :report(_, _) | :undo(_, _) or self == old self
+    change is :report(_, _) | :undo(_, _) | :edit_plant(:schedule_cut(_), _) or self == old self
+  }
+
+  // Scheduling the cut changes nothing else, so it changes no order and no battery's figures.
+  claim if change is :edit_plant(:schedule_cut(moment), _) and succeeds {
+    @run == old @run and @plant == Plant { ..old @plant, scheduled_cut: moment }
   }
 
   claim if change is :undo(from, to) and succeeds { old self == from and self == to }
@@ -110,7 +115,7 @@ pub fn Saved.apply(edit self, change: Change, clock: Time) {
   }
 
   match change {
-    :edit_plant(wanted, seen) if @run is none => {
+    :edit_plant(wanted, seen) if @can_edit(wanted) => {
       edited = edits.apply(copy @plant, wanted) catch fault { fail Refusal.unsound(fault) }
       if loses_unseen(@plant, edited, seen) { fail Refusal.out_of_date }
       @plant = edited
@@ -146,6 +151,11 @@ pub fn Saved.apply(edit self, change: Change, clock: Time) {
   }
 }
 
+fn Saved.can_edit(self, wanted: Edit) -> Bool {
+  run = @run else return true
+  wanted is :schedule_cut(_) and run.awaits_cut()
+}
+
 fn loses_unseen(before: Plant, after: Plant, seen: Plant) -> Bool {
   before.circuits.any(it => not after.circuits.has(it) and not seen.circuits.has(it))
     or before.batteries.any(it => not after.batteries.has(it) and not seen.batteries.has(it))
@@ -170,7 +180,9 @@ fn Saved.forget_run(edit self) {
 fn Saved.can_go_back_to(self, earlier: Saved) -> Bool {
   run = @run else return true
   if run.rehearsal_time is not none or is_untouched(run) { return true }
-  earlier.plant == @plant and earlier.run is some(before) and before.rehearsal_time is none
+  Plant { ..copy earlier.plant, scheduled_cut: @plant.scheduled_cut } == @plant
+    and earlier.run is some(before)
+    and before.rehearsal_time is none
 }
 
 fn is_untouched(run: Run) -> Bool {

@@ -42,3 +42,16 @@ test "a saved outage is refused if its roll call isn't the plant's" {
   (start, rest) = text.cut_text(`"is_on":false`)
   expect json.try_decode<Saved>(start + `"is_on":true` + (rest else panic("one is off"))) is none
 }
+
+test "during an outage only the cut's schedule can be edited, and only until the cut" {
+  schedule: Change = :edit_plant(:schedule_cut(Moment.from_seconds(600)), workshop())
+  var saved = after([:begin_run, stop_app(), schedule])
+  expect saved.apply(:edit_plant(:set_at_once(2), workshop()), 0) fails :not_now
+  for event in [Event.power_cut, Event.power_back] {
+    saved = after([:begin_run, :report(event, none)])
+    expect saved.apply(schedule, 0) fails :not_now
+  }
+
+  saved = after([:begin_rehearsal])
+  expect saved.apply(schedule, 0) fails :not_now
+}

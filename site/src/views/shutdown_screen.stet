@@ -11,7 +11,8 @@ import ./battery_board { BatteryBoard, MinutesLeft }
 import ./charts { ChargeCharts }
 import ./corrections { CorrectCut }
 import ./findings { Findings }
-import ./settings { AtOnceSetting }
+import ./schedule { Margin }
+import ./settings { AtOnceSetting, CutSetting }
 import ./steps { StartOutcome }
 import ./stop_reports { SeveralStopping, Stopping }
 import ./words
@@ -27,6 +28,9 @@ pub view Shutdown(run: Run) {
 
   <div class="workspace">
     <div class="guide stack" tabindex="-1">
+      if run.awaits_cut() and state.scheduled_cut is some(cut) {
+        <Margin cut={cut} outage={run.outage} plan={@plan}/>
+      }
       <MinutesLeft forecasts={@plan.forecasts}/>
       if @stopping is [at] and run.at_once == 1 {
         <Stopping outage={run.outage} at={at}/>
@@ -183,10 +187,13 @@ view Mains(run: Run) {
         <Icon name={icons.zap_off}/>"The power is cut"
       </button>
     }
-    <AtOnceSetting at_once={run.at_once}/>
     if run.outage.units.any(it => it.is_running()) {
       <button class="ghost" on.click={restart_early(run)}>"Restart early"</button>
     }
+  </div>
+  <div class="toolbar row">
+    <AtOnceSetting at_once={run.at_once}/>
+    if run.awaits_cut() { <CutSetting/> }
   </div>
 }
 
