@@ -22,7 +22,7 @@ claim never uses Storage.set except [state.save]
 
 // An outage that isn't over is forgotten only once the technician has said yes.
 claim before state.save(change) {
-  if change is :discard(_) { dialog.confirm returned true }
+  if change is :discard(_, _) { dialog.confirm returned true }
 }
 
 // Only Undo puts back an earlier value.

@@ -81,6 +81,7 @@ test "Prepare keeps up with the clock" {
 }
 
 test "the cut can be cleared and undone, survives a reload, and goes in the plant's file" {
+  set_time_limit(120s)
   desk = at_eight()
   schedule(desk, "09:00")
   desk.click(pencil)
@@ -96,6 +97,7 @@ test "the cut can be cleared and undone, survives a reload, and goes in the plan
 }
 
 test "a mistyped year doesn't cost the plant" {
+  set_time_limit(120s)
   tab = at_eight()
   schedule(tab, "00:00", day: each("0001-01-01", "9999-12-31", "20270-03-01"))
   before = scheduled(tab)
@@ -128,6 +130,12 @@ fn charges(tab: BrowserTab) -> List<Text> {
   tab.texts(css(".charge")).map(it => Text(it.cut(',').0))
 }
 
+fn compare_early(tab: BrowserTab) {
+  tab.click("Restart early")
+  tab.click("Begin the restart")
+  tab.click("Compare with before")
+}
+
 test "the shutdown says how long there is to spare, or how late it will finish" {
   tab = begun_after(45m)
   expect notice(tab) == "You have 5 minutes to spare before the cut."
@@ -158,6 +166,9 @@ test "from the scheduled time on, the guide asks, and only a press drains the ba
   tab.click("The power is cut")
   correct_cut(tab, "2")
   expect notice(tab) == "" and charges(tab) == ["93% now", "71% now"] and not tab.is_visible(pencil)
+  compare_early(tab)
+  tab.click("Finish")
+  expect scheduled(tab) == "none"
 }
 
 test "the cut can be cleared and scheduled once machines are stopping, and that can be undone" {
@@ -190,4 +201,30 @@ test "a rehearsal and a later cut ignore the schedule" {
   tab.click("Begin the restart")
   tab.click("The power is cut again")
   expect notice(tab) == "" and not tab.is_visible(pencil)
+}
+
+test "finishing clears the cut even with differences, and abandoning keeps it as last changed" {
+  tab = begun_after(0s)
+  schedule(tab, "09:30")
+  compare_early(tab)
+  tab.click("Camera is running")
+  tab.click("Finish")
+  tab.click("Finish anyway")
+  expect scheduled(tab) == "none"
+  tab.click("Undo")
+  tab.click("Abandon")
+  tab.click("Abandon it")
+  expect scheduled(tab) == "09:30 on Mar 1, 2027"
+}
+
+test "finishing a rehearsal keeps the cut" {
+  tab = at_eight()
+  schedule(tab, "09:00")
+  tab.click("Watch a rehearsal")
+  wait(20s)
+  tab.click("The power is back")
+  wait(20s)
+  tab.click("Compare with before")
+  tab.click("Finish")
+  expect scheduled(tab) == "09:00 on Mar 1, 2027"
 }

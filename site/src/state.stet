@@ -7,7 +7,7 @@ import ./rules/example
 import ./rules/outage { Time }
 import ./rules/plant { Plant }
 import ./rules/run { Event, Run }
-import ./rules/saved { Change, Refusal, Saved, SavedPlant }
+import ./rules/saved { Change, Ending, Refusal, Saved, SavedPlant }
 
 pub const rehearsal_speed = 40
 
@@ -119,8 +119,8 @@ pub fn end_run() { _ = take_step(:end) }
 
 // Forgets a run that the technician has agreed to lose, unless it has changed since they were
 // asked.
-pub fn discard_run(agreed: Run) {
-  if take_step(:discard(agreed)) is not none and @current_run is not none {
+pub fn discard_run(agreed: Run, ending: Ending) {
+  if take_step(:discard(agreed, ending)) is not none and @current_run is not none {
     toasts.show("The outage changed in another tab, so it has been kept.", kind: :error)
   }
 }

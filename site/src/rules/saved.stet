@@ -36,8 +36,10 @@ pub type Change =
   | play(seconds: Size)
   | report(event: Event, asked_about: Run?)
   | end
-  | discard(Run)
+  | discard(Run, Ending)
   | undo(from: Saved, to: Saved)
+
+pub type Ending = finished | abandoned
 
 pub type Refusal = unsound(Fault) | out_of_date | not_now
 
@@ -50,7 +52,7 @@ spec fn may_forget(run: Run, change: Change) -> Bool {
   match change {
     :end => run.seen_on is some(ticked)
       and every unit in run.outage.units { ticked.has(unit.machine.id) == unit.machine.is_on }
-    :discard(agreed) => agreed == run
+    :discard(agreed, _) => agreed == run
     :undo(_, _) => run.cut is none
       and run.outage.phase == :shutdown
       and every unit in run.outage.units { unit.state == :on or not unit.machine.is_on }
@@ -102,6 +104,16 @@ pub fn Saved.apply(edit self, change: Change, clock: Time) {
     @plant.machines == old @plant.machines and @plant.batteries == old @plant.batteries
   }
 
+  // Finishing a real outage clears the scheduled cut. Abandoning one, or a rehearsal, keeps it.
+  claim if change is not :edit_plant(_, _) | :undo(_, _) and succeeds {
+    is_finished = change is :end | :discard(_, :finished) and (old self).real_run() is not none
+    @plant.scheduled_cut == if is_finished { none } else { old @plant.scheduled_cut }
+  }
+
+  // A number that's changed during an outage doesn't outlast it, and each begins with the plant's.
+  claim change is :edit_plant(_, _) | :undo(_, _) or @plant.at_once == old @plant.at_once
+  claim if change is :begin_run | :begin_rehearsal and succeeds { @run?.at_once == @plant.at_once }
+
   // A move that the run allows is neither refused nor dropped.
   claim if change is :report(:move(move, at), none) and old @run is some(before) {
     succeeds == (before.seen_on is none and before.outage.allows(move, at))
@@ -110,7 +122,7 @@ pub fn Saved.apply(edit self, change: Change, clock: Time) {
   }
 
   // The technician isn't trapped in an outage either.
-  claim if old @run is some(before) and change is :end | :discard(_) {
+  claim if old @run is some(before) and change is :end | :discard(_, _) {
     if may_forget(before, change) { succeeds and @run is none }
   }
 
@@ -144,8 +156,8 @@ pub fn Saved.apply(edit self, change: Change, clock: Time) {
       if not run.apply(event, run.rehearsal_time else clock) { fail Refusal.not_now }
       @run = run
     }
-    :end if @run is some(run) and has_nothing_to_lose(run) => @forget_run()
-    :discard(agreed) if @run == agreed => @forget_run()
+    :end if @run is some(run) and has_nothing_to_lose(run) => @forget_run(:finished)
+    :discard(agreed, ending) if @run == agreed => @forget_run(ending)
     :undo(from, to) if self == from and @can_go_back_to(to) => self = to
     else => fail Refusal.not_now
   }
@@ -171,10 +183,12 @@ fn has_nothing_to_lose(run: Run) -> Bool {
 }
 
 // A limit that was corrected during a real outage is kept for the next one.
-fn Saved.forget_run(edit self) {
+fn Saved.forget_run(edit self, ending: Ending) {
   ended = @run.take() else return
+  if ended.rehearsal_time is not none { return }
+  if ending == :finished { @plant.scheduled_cut = none }
   corrected = SoundPlant.of(Plant { ..copy @plant, circuits: ended.outage.circuits })
-  if ended.rehearsal_time is none and corrected is some(plant) { @plant = plant }
+  if corrected is some(plant) { @plant = plant }
 }
 
 fn Saved.can_go_back_to(self, earlier: Saved) -> Bool {

@@ -18,7 +18,7 @@ test "a tab that hasn't heard of a real outage can't overwrite it" {
     :edit_plant(:set_on(4, true), workshop()),
     :play(10),
     :end,
-    :discard(stale.run else panic("it has begun")),
+    :discard(stale.run else panic("it has begun"), :abandoned),
     :undo(stale, after([])),
   ]
 

@@ -156,6 +156,6 @@ action finish(is_as_before: Bool) {
   if is_as_before { return state.end_run() }
   run = copy (state.current_run else return)
   if await dialog.confirm("Finish with differences?", accept: "Finish anyway") {
-    state.discard_run(run)
+    state.discard_run(run, :finished)
   }
 }

@@ -76,6 +76,6 @@ action abandon(run: Run) {
     accept: "Abandon it",
     is_destructive: true,
   ) {
-    state.discard_run(run)
+    state.discard_run(run, :abandoned)
   }
 }
