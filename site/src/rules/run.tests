@@ -29,6 +29,21 @@ test "following the guide runs out no more batteries than it first said" (seed: 
   expect actual.count(it => it <= 0) <= promised.count(it => it <= 0)
 }
 
+test "a guide that's followed keeps to its timetable, unless it ranks the batteries anew" (
+  seed: Int,
+) {
+  var run = Run { outage: begun(any_plant(seed)), cut: Cut { at: 0 }, at_once: each(2, 3) }, now = 0
+  first = run.shutdown_plan(0)
+  while run.outage.units.any(it => it.is_running()) {
+    expect run.apply(:stop_all(run.offered(run.shutdown_plan(now))), now)
+    if run.urgent != first.urgent { return }
+    now = restart.next_due(run.outage) else panic("something is stopping")
+    restart.confirm_due(edit run.outage, now)
+  }
+
+  for step in first.steps { expect run.outage.units[step.at].went_dark == step.ends }
+}
+
 test "each battery's charge and seconds agree with a meter, whatever has happened" (seed: Int) {
   story = any_shutdown(seed)
   energies = metered(story)
