@@ -290,7 +290,22 @@ pub fn Run.offered(self, plan: shutdown.Plan) -> List<Size> {
       and every user in @outage.units { not (user.is_running() and user.needs(@outage.units[at])) }
   }
 
-  var found = @outage.stoppable()
-  found.sort_by(at => plan.steps.find_where(it => it.at == at) else plan.steps.size)
-  found[..min(found.size, @free_places())]
+  stoppable = @outage.stoppable()
+  prove every at in stoppable { stoppable.count(it => it == at) == 1 }
+  first_of(stoppable, @free_places(), plan.steps.map(it => it.at))
+}
+
+// Up to `limit` of the positions, in the given order.
+fn first_of(positions: [Size], limit: Size, order: [Size]) -> List<Size> {
+  claim result.size == min(limit, positions.size)
+  claim every at in result { positions.has(at) }
+  claim every at: Size {
+    result.count(it => it == at) <= positions.count(it => it == at)
+  }
+
+  claim if positions.size <= limit {
+    every at in positions { result.has(at) }
+  }
+
+  positions.sorted_by(at => order.find(at) else order.size)[..min(limit, positions.size)]
 }
