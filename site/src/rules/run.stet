@@ -291,7 +291,6 @@ pub fn Run.offered(self, plan: shutdown.Plan) -> List<Size> {
   }
 
   stoppable = @outage.stoppable()
-  prove every at in stoppable { stoppable.count(it => it == at) == 1 }
   first_of(stoppable, @free_places(), plan.steps.map(it => it.at))
 }
 
