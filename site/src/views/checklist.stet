@@ -6,13 +6,13 @@ import ../rules/deadline
 import ../rules/outage { Time }
 import ../rules/pacing { Stop }
 import ../rules/plant { Plant }
-import ../rules/preview
+import ../rules/preview { Preview }
 import ../state
 import ./words
 
-pub view Checklist(plant: Plant) {
+pub view Checklist(plant: Plant, previewed: Preview?) {
   <section class="panel">
-    if preview.of(plant)?.checklist is some(list) and not list.shutdown.is_empty() {
+    if previewed?.checklist is some(list) and not list.shutdown.is_empty() {
       <header class="row">
         <h2>"Power-down checklist"</h2>
         <button class="end screen-only" on.click={Window.print()}>

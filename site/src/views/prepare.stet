@@ -4,7 +4,7 @@ import widgets/tabs
 import ../rules/example
 import ../rules/outage
 import ../rules/plant { Plant }
-import ../rules/preview
+import ../rules/preview { Preview }
 import ../state
 import ./checklist { Checklist }
 import ./editor
@@ -16,6 +16,9 @@ import ./schedule { WhenToBegin }
 import ./settings { AtOnceSetting, CutSetting }
 
 pub view Prepare(plant: Plant) {
+  // This is live so that it isn't worked out afresh at each tick of the clock.
+  live previewed = preview.of(plant)
+
   <div class="workspace">
     <section class="panel screen-only">
       <p class="eyebrow">"Before the power is cut"</p>
@@ -25,7 +28,7 @@ pub view Prepare(plant: Plant) {
         "switching them off, watches each battery, and brings the same ones back."
       </p>
       <div><AtOnceSetting at_once={plant.at_once}/><CutSetting/></div>
-      <Readiness plant={plant}/>
+      <Readiness plant={plant} previewed={@previewed}/>
       if plant == example.press_shop() {
         <p class="muted">
           "This press shop is an example. "
@@ -35,7 +38,7 @@ pub view Prepare(plant: Plant) {
         </p>
       }
     </section>
-    <Sheets plant={plant}/>
+    <Sheets plant={plant} previewed={@previewed}/>
   </div>
 }
 
@@ -45,7 +48,7 @@ table Sheet | label: Str {
   checklist | "Checklist"
 }
 
-view Sheets(plant: Plant) {
+view Sheets(plant: Plant, previewed: Preview?) {
   var sheet = Sheet.diagram
 
   <div class="stack">
@@ -66,7 +69,7 @@ view Sheets(plant: Plant) {
         :diagram if plant.circuits.is_empty() => <NoCircuits/>
         :diagram => <PlantBoard plant={plant}/>
         :machines => <MachineTable plant={plant}/>
-        :checklist => <Checklist plant={plant}/>
+        :checklist => <Checklist plant={plant} previewed={previewed}/>
       }
     </tabs.Panel>
   </div>
@@ -81,7 +84,7 @@ view NoCircuits() {
   </div>
 }
 
-view Readiness(plant: Plant) {
+view Readiness(plant: Plant, previewed: Preview?) {
   live running = plant.machines.count(it => it.is_on)
 
   if @running == 0 {
@@ -92,7 +95,7 @@ view Readiness(plant: Plant) {
       "Correct one of them to go on."
     </p>
     <Findings findings={preview.about_ratings(plant)}/>
-  } else if preview.of(plant) is some(expected) {
+  } else if previewed is some(expected) {
     <dl class="figures">
       <div><dt>"Running"</dt><dd>"{@running} of {plant.machines.size}"</dd></div>
       <div><dt>"Shutdown"</dt><dd>"{expected.shutdown_minutes} min"</dd></div>
