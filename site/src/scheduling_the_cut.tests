@@ -228,3 +228,8 @@ test "finishing a rehearsal keeps the cut" {
   tab.click("Finish")
   expect scheduled(tab) == "09:00 on Mar 1, 2027"
 }
+
+test "random presses with several at once and a scheduled cut cause no panic" {
+  set_time_limit(120s)
+  begun_after(55m).run_random_steps(80)
+}
