@@ -16,8 +16,8 @@ It's written in Stet, whose pages are experimental. It has been tried only in Ch
 The first visit has an example plant. **Watch a rehearsal** plays its outage in about a minute.
 
 1. **Prepare.** Enter your circuits, batteries and machines, and tick those that are running. The page
-   warns of weak or overloaded batteries, and tight circuits. Print the checklist, in case your own
-   device dies.
+   warns of weak or overloaded batteries, and tight circuits. Set **Machines at once** and the
+   **Scheduled cut** with their pencils. Print the checklist, in case your own device dies.
 2. **Shut down.** Follow the steps, and press **The power is cut** when it is. Each battery's minutes
    are recalculated as machines go dark. If its own display disagrees, enter that with its pencil.
    If you pressed late, say when the cut really was with the pencil beside the timer.
@@ -75,6 +75,9 @@ of cuts. They're only as true of the real machines as what you enter and report.
   changes only that circuit's, and to the figure given.
 - **The restart list has exactly the machines that were on beforehand,** once each. No step changes
   that roll call, and the guide can't start a machine that was off.
+- **The guide never offers a stop while your number are shutting down,** and never leaves a place free
+  while a machine could be stopped. It offers only machines that nothing running relies on. The one
+  button stops just the machines that it's given, or none. That it's given those shown is only tested.
 - **Nothing else holds you up.** A stop in the shutdown, or a start in the restart, is allowed whenever
   those rules are kept and Compare isn't open, except that a machine has to finish starting before it's
   stopped. A real restart can always be cut again. That each has a button is only tested.
@@ -90,6 +93,13 @@ of cuts. They're only as true of the real machines as what you enter and report.
 - **What you entered isn't lost unseen.** An edit overwrites or removes only what was in the plant that
   it was made on, and only an edit or Undo changes the machines and batteries. That each form and
   question passes on what it really showed is only tested.
+- **The settings change only as described above.** A number that's changed in a shutdown lasts through
+  later cuts, and leaves the plant's alone. Scheduling the cut changes nothing else that's saved.
+  Finishing a real outage clears it, and abandoning one keeps it. That each button says which of those
+  it is, and when the schedule can be changed, are only tested.
+
+Given when the shutdown would end, it's proved that the time to begin and the minutes to spare or late
+are right, and rounded as they should be. Which machines would still be running is only tested.
 
 It's also proved that the comparison marks a machine as different exactly when it is, and that a
 battery's seconds are a given energy divided by a given load and rounded down. Prepare's findings are
@@ -99,27 +109,33 @@ That the shutdown gives that warning its present loads is only tested.
 These are checked as the page runs:
 
 - **The checklist,** each time that it's made. It's proved that one which passes keeps the three rules,
-  if it's followed one machine at a time, and no other is shown. That the planners' orders do pass is
-  only tested. Paper can't know of a machine that starts by itself.
+  and that no other is shown. None of its stops begins while your number are under way, or before all
+  that rely on it should be off. At the start, and each time that a machine is off, it leaves no place
+  free that a machine could take. It's also proved that the names to wait for include every running
+  machine that relies directly on that one or is reached through it, so waiting for them is safe however
+  late they are. The restart has to be followed one machine at a time. That the planners' timetables do
+  pass is only tested. Paper can't know of a machine that starts by itself.
 - **A saved outage,** each time that it's read. It's refused if it breaks a rule, has a machine on the
   wrong circuit or on none, or doesn't have its plant's roll call. The page then says so, and keeps
   the plant.
 
 These are only tested. The generated plants have up to seven machines, five batteries and three
 circuits. The generated outages have up to four cuts, with readings, late and corrected cuts,
-overlapping stops, corrected limits, failed starts, early restarts and ticks on Compare.
+overlapping stops, changed numbers, corrected limits, failed starts, early restarts and ticks on Compare.
 
 - That the guide gets to the end. From any point in those outages, following it switches everything
   off, and brings everything back whenever a search of every order can. Otherwise no order brings back
   the same machines and another too.
 - Each battery's energy and load, which are compared with a meter.
-- Which machines are brought forward. The order is compared with a plain planner's. A machine that's
-  alone on the only weak battery goes dark as soon as it can, and a first plan runs out no more
-  batteries than the usual order. No other first step would spare the most urgent battery, if the rest
-  kept their order. It isn't always the best order there is, and can let a battery run out that another
-  order would save.
+- That in Prepare, several at once never take longer, or run out more batteries, than one at a time.
+- The times of the later steps on screen, which are compared with a plain planner's.
+- Which machines are brought forward. The order is compared with a plain planner's. One at a time, a
+  machine that's alone on the only weak battery goes dark as soon as it can, a first plan runs out no
+  more batteries than the usual order, and no other first step would spare the most urgent battery, if
+  the rest kept their order. At any number it isn't always the best order there is, and can let a
+  battery run out that another order would save.
 - Speed. With 200 machines, each on its own weak battery, a press takes up to about a second and a
-  half in Chromium. The scripts in test/ fail at four seconds.
+  half in Chromium, with one at a time or several. The scripts in test/ fail at four seconds.
 - Refusing a plant that has a ring of reliance or a loose end.
 - All that's drawn, including the checklist's names, and saving, files, Undo and opening offline.
 
@@ -137,6 +153,16 @@ overlapping stops, corrected limits, failed starts, early restarts and ticks on 
 - A battery is weak if it would end with under 25%. Its machines, and those that rely on them, then go
   first, unless that would do the other batteries more harm. A machine isn't counted as off until you
   say so, even if its battery should be empty.
+- With several at once, if the ranking for one at a time would run out fewer batteries, that's used,
+  less the batteries that it doesn't help to favor. Where very many are weak (from about 20, with 200
+  machines), an estimate proposes each one's rank, and the timetable only judges that.
+- As at 1, the guide plans afresh at each step. Now and then it finds a ranking that's easier on a weak
+  battery, and with several at once that can take longer than Prepare said. Changing the number also
+  works out afresh which batteries are weak.
+- The forecasts, and the minutes to spare, suppose that an overdue machine goes off now. Once every
+  machine is dark, the minutes to spare count down to the cut.
+- The scheduled cut is saved as a moment, so a device in another time zone shows it by its own clock.
+  Its times have 24 hours. **Finish anyway** clears it too, and **Abandon** keeps it as last changed.
 - A start that fits now, but would leave no room for a later one, is held back, and can be overruled.
   A machine that can't fit at all stays on the list, with the reason.
 - After Compare, a machine that you unticked is offered again. One that you ticked counts at its running
@@ -164,8 +190,9 @@ overlapping stops, corrected limits, failed starts, early restarts and ticks on 
 ## The code
 
 site/src/rules has the rules and the planners, with no state or markup. Start at outage.stet, whose
-type carries the three rules. checklist.stet has them for paper, and saved.stet has what's saved and
-how it may change. site/src/state.stet keeps that in the browser, and site/src/views has the screens.
+type carries the three rules. shutdown.stet ranks the machines, and timetable.stet gives them their
+times. checklist.stet and pacing.stet have the rules for paper, and saved.stet has what's saved and how
+it may change. site/src/state.stet keeps that in the browser, and site/src/views has the screens.
 
 The page uses Stet's look, icons, data table, dialogs, tabs, menus, tooltips, toasts, MultiSelect, file
 button and undo. It leaves out these:

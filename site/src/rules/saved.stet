@@ -66,7 +66,7 @@ pub fn Saved.apply(edit self, change: Change, clock: Time) {
     @real_run() is some(after) and is_same_outage(before.outage, after.outage)
   }
 
-  // Nor is one begun afresh, or played. Only a report or an Undo changes it at all.
+  // Nor is one begun afresh, or played. Only a report, an Undo or a new schedule changes anything.
   claim if (old self).real_run() is some(before) and not may_forget(before, change) {
     change is :report(_, _) | :undo(_, _) | :edit_plant(:schedule_cut(_), _) or self == old self
   }

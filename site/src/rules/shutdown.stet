@@ -166,9 +166,9 @@ fn all_users(outage: Outage, timetable: Timetable) -> List<Set<Size>> {
   })
 }
 
-// Choosing one battery at a time can miss what a choice for one machine at a time finds. No machine
-// ends later for having more places, so falling back on that ranking runs out no more than it
-// would.
+// With several at once, the search can miss a good ranking that it finds for one at a time. Given a
+// ranking, no machine ends later for having more places. So a first plan that falls back on that
+// one never runs out more batteries than one at a time would.
 fn Planner.choose_urgent(self, already_urgent: [Id]) -> List<Id> {
   steps = @steps(already_urgent)
   var ledger = Ledger(@outage, steps, @forecasts(steps), @ready_at)
