@@ -20,7 +20,8 @@ The first visit has an example plant. **Watch a rehearsal** plays its outage in 
    **Scheduled cut** with their pencils. Print the checklist, in case your own device dies.
 2. **Shut down.** Follow the steps, and press **The power is cut** when it is. Each battery's minutes
    are recalculated as machines go dark. If its own display disagrees, enter that with its pencil.
-   If you pressed late, say when the cut really was with the pencil beside the timer.
+   If you pressed late, say when the cut really was with the pencil beside the timer. If a battery
+   gives out, press its **It's dead**.
 3. **Restart.** In the same browser, press **The power is back**. Machines are offered as soon as
    what they rely on is up and their circuit has room. First tick on **Compare early** any machine that
    came on by itself, once it has finished starting.
@@ -59,6 +60,24 @@ changes no order and no battery figure, and rehearsals and later cuts ignore it.
 - Finishing a real outage clears it, and abandoning one keeps it.
 
 Both settings are saved with the plant and in its file, and Undo takes back a change to either.
+
+### A dead battery
+
+Each battery has **It's dead** in a real shutdown, first or later, once you've reported the cut and
+while any of its machines is running. On a phone it's at the top, with the battery's minutes. It asks
+first, naming those machines. The guide never decides this by itself, even at 0%.
+
+- They count as off from your yes, whether they were on, shutting down or starting. Their places are
+  free, and the rest is planned afresh, including which batteries are weak.
+- The battery has a reading of 0% from then, just as if you'd entered it.
+- Compare marks each of them **Lost power** beside its result, and the report has that in the same
+  cell, as in "Running again (Lost power)". The mark lasts for the outage, and isn't a difference.
+- A machine on another battery carries on as it was, even if it relied on one of them, directly or
+  through others. You still have to shut it down, perhaps at its own console, and what it relies on
+  stays on for it. The wiring says that it **lost what it needs**. If it's still on in the restart,
+  nothing that relies on it is started until it has all that again and you've checked that it's up.
+
+One Undo takes all of it back.
 
 ## The rules, and what's proved
 
