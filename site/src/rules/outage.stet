@@ -9,12 +9,13 @@ pub type Time = Int
 pub type Draw = Int where 0 <= it <= 1_000_000
 
 // A machine that has `failed` didn't come up, and has been switched off again. A `stray` was seen
-// running, though it was off beforehand or something that it needs isn't up. It draws its watts,
-// but nothing can be started on the strength of it.
+// running, or outlived a dead battery, though it was off beforehand or something that it needs
+// isn't up. It draws its watts, but nothing can be started on the strength of it.
 pub type State = on | stopping | off | starting | failed | stray
 pub type Phase = shutdown | restart
 
-// A machine, the circuit that its power cable leads back to, and how it's doing.
+// A machine, the circuit that its power cable leads back to, and how it's doing. It has
+// `lost_power` if its own battery has ever died under it. An orphan is a stray because another did.
 pub data Unit {
   machine: Machine,
   circuit: Id,
@@ -22,6 +23,8 @@ pub data Unit {
   since: Time,
   went_dark: Time? = none,
   before_stop: BeforeStop? = none,
+  lost_power: Bool = false,
+  is_orphan: Bool = false,
 }
 
 // How a machine stood when its latest shutdown began, in case that's taken back.
@@ -33,9 +36,13 @@ pub fn Unit.is_changing(self) -> Bool { @state is :stopping | :starting }
 pub fn Unit.was_restarted(self) -> Bool { @went_dark is not none and @state != :off }
 pub fn Unit.needs(self, other: Unit) -> Bool { @machine.needs(other.machine.id) }
 
-// A stray is still one while it shuts down.
+pub fn Unit.runs_on(self, battery: Id) -> Bool { @machine.battery == battery and @is_running() }
+
+// A stray is still one while it shuts down, and an orphan may have been starting or shutting down.
 pub fn Unit.is_stray(self) -> Bool {
-  @state == :stray or (@state == :stopping and @before_stop?.was_stray == true)
+  @state == :stray
+    or (@state == :stopping and @before_stop?.was_stray == true)
+    or (@is_changing() and @is_orphan)
 }
 
 // This is none while the machine is running, and if it has been off all along.
@@ -121,9 +128,11 @@ pub type Outage {
     }
   }
   // A machine that was off beforehand is never started, though it may be found running.
-  claim every unit in @units { unit.was_on() or unit.state == :off or unit.is_stray() }
+  claim every unit in @units {
+    unit.was_on() or unit.state == :off or (unit.is_stray() and unit.state != :starting)
+  }
   // Only the technician's own report makes a stray.
-  claim every method except [record_seen] {
+  claim every method except [record_seen, lose_battery] {
     every at, unit in @units {
       if unit.is_stray() { (old @units).get(at) is some(before) and before.is_stray() }
     }
@@ -201,9 +210,9 @@ spec fn is_fresh(unit: Unit, machine: Machine) -> Bool {
 // What the technician can say of one machine. `resume` takes back a shutdown that has begun.
 pub type Move = stop | resume | confirm_off | start | confirm_on | give_up
 
-table Move.leads_to(self, is_stray: Bool) -> State {
+table Move.leads_to(self, stays_stray: Bool) -> State {
   :stop                  | _    => :stopping
-  :resume                | true => :stray
+  :resume or :confirm_on | true => :stray
   :resume or :confirm_on | _    => :on
   :confirm_off           | _    => :off
   :start                 | _    => :starting
@@ -273,6 +282,11 @@ fn Outage.has_room(self, unit: Unit) -> Bool {
   @circuits.all(circuit => circuit.id != unit.circuit or peak <= circuit.limit)
 }
 
+// Only being reported up, with all that it needs, makes a stray an ordinary machine again.
+fn Outage.stays_stray(self, move: Move, at: Size) -> Bool {
+  @units[at].is_stray() and not (move == :confirm_on and is_supplied(@units[at], @units))
+}
+
 // Returns false, and changes nothing, if the move isn't allowed.
 pub fn Outage.make(edit self, move: Move, at: Size, now: Time) -> Bool {
   claim result == old @allows(move, at)
@@ -299,11 +313,12 @@ pub fn Outage.make(edit self, move: Move, at: Size, now: Time) -> Bool {
 
   claim if result {
     (@units[at].state == :on)
-      == (move == :confirm_on or (move == :resume and not (old @units)[at].is_stray()))
+      == ((move == :confirm_on and is_supplied((old @units)[at], old @units))
+        or (move == :resume and not (old @units)[at].is_stray()))
   }
 
   claim if result {
-    @units[at].state == move.leads_to((old @units)[at].is_stray())
+    @units[at].state == move.leads_to(old @stays_stray(move, at))
   } else {
     identical(self, old self)
   }
@@ -316,13 +331,14 @@ pub fn Outage.make(edit self, move: Move, at: Size, now: Time) -> Bool {
   }
 
   if not @allows(move, at) { return false }
+  stays_stray = @stays_stray(move, at)
   edit unit = @units[at]
-  is_stray = unit.is_stray()
   if move == :stop {
-    unit.before_stop = BeforeStop { was_stray: is_stray, since: unit.since }
+    unit.before_stop = BeforeStop { was_stray: stays_stray, since: unit.since }
   }
 
-  unit.state = move.leads_to(is_stray)
+  unit.state = move.leads_to(stays_stray)
+  if not stays_stray { unit.is_orphan = false }
   unit.since = if move == :resume and unit.before_stop is some(before) { before.since } else { now }
   if move == :confirm_off { unit.went_dark = now }
   true
@@ -340,6 +356,25 @@ pub fn Outage.stop_all(edit self, positions: [Size], now: Time) -> Bool {
   if not positions.all(at => @allows(:stop, at)) { return false }
   for at in positions { _ = @make(:stop, at, now) }
   true
+}
+
+// Takes the technician's word that a battery has given out. Whatever relied on its machines still
+// has power, and carries on as an orphan.
+pub fn Outage.lose_battery(edit self, battery: Id, now: Time) {
+  for edit unit in @units {
+    if unit.runs_on(battery) {
+      (unit.state, unit.since, unit.went_dark, unit.lost_power) = (:off, now, now, true)
+    }
+  }
+
+  while @units.find_where(it => is_newly_orphaned(it, @units)) is some(at) {
+    @units[at].is_orphan = true
+    if @units[at].state == :on { @units[at].state = :stray }
+  }
+}
+
+fn is_newly_orphaned(unit: Unit, units: [Unit]) -> Bool {
+  unit.is_running() and not unit.is_stray() and not is_supplied(unit, units)
 }
 
 // The power may come back before the shutdown is over, and then what's still on stays on. A start
@@ -426,6 +461,7 @@ pub fn Outage.record_seen(edit self, seen_on: [Id], now: Time) {
   for edit unit in @units {
     is_seen = seen_on.has(unit.machine.id)
     if is_seen != unit.is_running() { unit.since = now }
+    unit.is_orphan = false
     if is_seen {
       unit.state = if unit.was_on() { :on } else { :stray }
     } else if unit.is_running() {

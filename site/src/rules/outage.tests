@@ -106,3 +106,62 @@ test "a stop that's taken back leaves a machine as it stood, even a stray" {
   expect outage.make(:stop, at, 60) and outage.make(:resume, at, 90)
   expect outage.units[at].state == before.state and outage.units[at].since == 5
 }
+
+const big = 200
+const small = 201
+
+fn states(outage: Outage) -> List<State> { outage.units.map(it => it.state) }
+
+test "a dead battery's running machines go dark and are marked, and no others" {
+  var outage = begun(workshop())
+  switch_off(edit outage, app, 5)
+  expect outage.make(:stop, database, 5)
+  outage.lose_battery(big, 9)
+  expect states(outage) == [:off, :off, :off, :stray, :off]
+  expect outage.units.map(it => it.went_dark) == [9, 9, 5, none, none]
+  expect outage.positions_where(it => it.lost_power) == [switch, database]
+}
+
+test "what relied on a dead machine, however indirectly, is still shut down in order" {
+  var plant = workshop()
+  (plant.machines[switch].battery, plant.machines[camera].battery) = (small, big)
+  plant.machines[app].switch = none
+  var outage = begun(plant)
+  outage.lose_battery(small, 0)
+  expect states(outage) == [:off, :stray, :stray, :stray, :off]
+  expect outage.stoppable() == [app, camera]
+  expect json.try_decode<Outage>(json.encode(outage)) == outage
+}
+
+test "a stop carries on without its switch, and is a stray's if it's taken back" {
+  var outage = begun(workshop())
+  expect outage.make(:stop, camera, 5)
+  outage.lose_battery(big, 9)
+  expect outage.units[camera].state == :stopping and outage.units[camera].due() == 65
+  expect outage.make(:resume, camera, 20) and outage.units[camera].state == :stray
+}
+
+test "a start carries on without its switch, and counts as up only if that's back" {
+  var outage = dark(workshop())
+  switch_on(edit outage, switch)
+  expect outage.make(:start, camera, 0)
+  outage.shut_down_again()
+  outage.lose_battery(big, 9)
+  expect load_on(outage.units, 100) == 300 and not outage.allows(:stop, camera)
+  expect json.try_decode<Outage>(json.encode(outage)) == outage
+
+  outage.begin_restart()
+  is_switch_back = each(false, true)
+  if is_switch_back { switch_on(edit outage, switch) }
+  expect outage.make(:confirm_on, camera, 60)
+  expect outage.units[camera].state == if is_switch_back { State.on } else { State.stray }
+}
+
+test "an orphan that has been shut down is restarted like any other machine" {
+  var outage = begun(workshop())
+  outage.lose_battery(big, 0)
+  switch_off(edit outage, camera, 0)
+  outage.begin_restart()
+  switch_on(edit outage, switch)
+  expect outage.make(:start, camera, 0) and not outage.units[camera].is_stray()
+}

@@ -33,6 +33,7 @@ pub type Event =
   | power_back
   | cut_again
   | reading(Id, Percent)
+  | battery_dead(Id)
   | limit(Id, Watts)
   | set_at_once(AtOnce)
   | compare
@@ -182,6 +183,14 @@ pub fn Run.apply(edit self, event: Event, now: Time) -> Bool {
     } else {
       return false
     }
+    :battery_dead(battery) if @can_say_dead(battery) => {
+      edit cut = @cut else panic("the power has been cut")
+      cut.readings[battery] = Reading { percent: 0, at: now }
+      @outage.lose_battery(battery, now)
+
+      // Another battery may have been weak only because it had to wait for this one's machines.
+      @urgent = []
+    }
     :limit(circuit, watts) => return @outage.set_limit(circuit, watts)
     :set_at_once(number) if @outage.phase == :shutdown => {
       // Which batteries are weak depends on the timetable.
@@ -221,6 +230,10 @@ fn Run.energy(self, battery: Battery, now: Time) -> Int {
 }
 
 pub fn Run.can_cut_again(self) -> Bool { @outage.phase == :restart and @rehearsal_time is none }
+
+pub fn Run.can_say_dead(self, battery: Id) -> Bool {
+  @rehearsal_time is none and not @has_mains() and @outage.units.any(it => it.runs_on(battery))
+}
 
 fn Run.move_cut(edit self, time: Time) -> Bool {
   if @has_mains() or @objection_to_cut_at(time) is not none { return false }

@@ -202,3 +202,14 @@ test "such a restart's charge and time are worked out from when its machines wen
   expect run.objection_to_cut_at(last_dark) is none
   expect run.objection_to_cut_at(last_dark - 1) == :before_power_back
 }
+
+test "a battery can be said to be dead only in a real cut, while it has a machine running" {
+  var run = Run { outage: begun(workshop()) }
+  expect not run.apply(:battery_dead(201), 0) and run.apply(:power_cut, 0)
+  var rehearsal = Run { ..copy run, rehearsal_time: 0 }
+  expect not rehearsal.apply(:battery_dead(201), 0)
+  expect run.apply(:battery_dead(201), 7) and not run.apply(:battery_dead(201), 8)
+  expect run.cut?.readings.get(201) == Reading { percent: 0, at: 7 }
+  expect run.apply(:power_back, 9) and not run.apply(:battery_dead(200), 9)
+  expect run.apply(:cut_again, 9) and run.apply(:battery_dead(200), 9)
+}
