@@ -1,7 +1,7 @@
 // Generated plants and outages for the tests to share.
 import random { Rng }
 import ./fixtures { begun }
-import ./outage { Move, Time }
+import ./outage { Move, State, Time }
 import ./plant { Battery, Circuit, Id, Kind, Machine, Plant }
 import ./run { Event, Run }
 
@@ -37,16 +37,30 @@ pub fn any_contest(seed: Int) -> Plant {
   plant
 }
 
-// Anywhere in a first shutdown, or in a later one.
+// Anywhere in a first shutdown or a later one, or just after a battery has died.
 pub fn any_shutdown(seed: Int) -> Story {
   var dice = dice_for(seed)
-  if each(false, true) { draw_later_shutdown(edit dice) } else { draw_shutdown(edit dice) }
+  match each(0..3) {
+    0 => draw_shutdown(edit dice)
+    1 => draw_later_shutdown(edit dice)
+    else => draw_dead_battery(edit dice)
+  }
 }
 
 // Anywhere in a first restart or a later one, which may have begun before its shutdown was over.
 pub fn any_restart(seed: Int) -> Story {
   var dice = dice_for(seed)
-  if each(false, true) { draw_later_restart(edit dice) } else { draw_restart(edit dice) }
+  match each(0..3) {
+    0 => draw_restart(edit dice)
+    1 => restarted(draw_later_shutdown(edit dice), edit dice)
+    else => restarted(draw_dead_battery(edit dice), edit dice)
+  }
+}
+
+// In a first cut or a later one, and a battery that's about to give out.
+pub fn any_last_moment(seed: Int) -> (Story, Id) {
+  var dice = dice_for(seed)
+  draw_last_moment(edit dice)
 }
 
 // A sound plant of up to seven machines. Its limits are tight, so that batteries do run out and
@@ -128,8 +142,52 @@ fn draw_later_shutdown(edit dice: Rng) -> Story {
   story
 }
 
-fn draw_later_restart(edit dice: Rng) -> Story {
-  var story = draw_later_shutdown(edit dice)
+// Where it can, this picks a battery that a machine on another one depends on.
+fn draw_last_moment(edit dice: Rng) -> (Story, Id) {
+  var plant = draw_plant(edit dice), story = Story { run: Run { outage: begun(plant) } }
+  story.report(:power_cut)
+  if dice.chance(0.7) {
+    story.make_moves(edit dice, 2 * plant.machines.size)
+    story.report(:power_back)
+    story.make_moves(edit dice, dice.below(12))
+    story.report(:cut_again)
+  }
+
+  story.wander(edit dice, 1)
+  running = story.run.outage.units.filter(it => it.is_running())
+  needed = running.filter(
+    used => running.any(it => it.needs(used) and it.machine.battery != used.machine.battery)
+  )
+  battery = (dice.choice(needed) else dice.choice(running))?.machine.battery
+  id = copy (battery else plant.batteries[0].id)
+  (story, id)
+}
+
+// Nothing goes wrong in these, so they get further.
+fn Story.make_moves(edit self, edit dice: Rng, count: Int) {
+  for _ in 0..count {
+    moves = allowed_moves(@run).filter(it => it is not :move(:resume | :give_up, _))
+    @report(dice.choice(moves) else return)
+    @now += pick(edit dice, [0, 1, 45])
+  }
+}
+
+fn draw_dead_battery(edit dice: Rng) -> Story {
+  (before, battery) = draw_last_moment(edit dice)
+  var story = before
+  story.report(:battery_dead(battery))
+  story.wander(edit dice, 2)
+  if dice.chance(0.3) {
+    story.report(:power_back)
+    story.wander(edit dice, 4)
+    story.report(:cut_again)
+    story.wander(edit dice, 2)
+  }
+
+  story
+}
+
+fn restarted(take story: Story, edit dice: Rng) -> Story {
   story.report(:power_back)
   story.wander(edit dice, 3)
   story.report(:back_to_restart)
@@ -147,19 +205,27 @@ fn Story.report(edit self, event: Event) {
   if @run.apply(event, @now) { @log.push((@now, event)) }
 }
 
-fn draw_event(edit dice: Rng, run: Run) -> Event {
-  outage = run.outage
+fn allowed_moves(run: Run) -> List<Event> {
   var moves = List<Event>()
-  for at in 0..outage.units.size {
+  for at in 0..run.outage.units.size {
     // A second chance of going dark keeps a shutdown moving.
     for move in Move.all[..] + [Move.confirm_off] {
-      if outage.allows(move, at) { moves.push(:move(move, at)) }
+      if run.outage.allows(move, at) { moves.push(:move(move, at)) }
     }
   }
 
+  moves
+}
+
+fn draw_event(edit dice: Rng, run: Run) -> Event {
+  outage = run.outage
   if run.seen_on is some(ticked) {
     id = dice.choice(outage.units)?.machine.id else return :back_to_restart
     return if dice.chance(0.7) { :seen(id, not ticked.has(id)) } else { :back_to_restart }
+  }
+
+  if not run.has_mains() and dice.chance(0.04) {
+    return :battery_dead(pick(edit dice, outage.batteries).id)
   }
 
   match dice.below(10) {
@@ -169,7 +235,7 @@ fn draw_event(edit dice: Rng, run: Run) -> Event {
     3 | 4 if outage.phase == :restart => :compare
     3 if run.cut is not none => :correct_cut(dice.below(6))
     4 if dice.chance(0.5) => :set_at_once(1 + dice.below(4))
-    else => dice.choice(moves) else :power_cut
+    else => dice.choice(allowed_moves(run)) else :power_cut
   }
 }
 
@@ -221,4 +287,13 @@ test "the generated later cuts have every mishap often" {
   expect shutdowns.count(units => units.any(it => it.state == :stray and it.was_on())) > 10
   expect shutdowns.count(units => units.any(it => it.state == :stray and not it.was_on())) > 10
   expect shutdowns.count(units => units.any(it => it.state == :stopping and it.is_stray())) > 10
+}
+
+test "the generated dead batteries have every mishap often" {
+  var dice = random.new(1)
+  shutdowns = List.filled_by(1500, _ => draw_dead_battery(edit dice).run.outage.units)
+  expect shutdowns.count(units => units.any(it => it.lost_power and it.is_running())) > 10
+  for state in [State.stray, State.starting, State.stopping] {
+    expect shutdowns.count(units => units.any(it => it.is_orphan and it.state == state)) > 10
+  }
 }

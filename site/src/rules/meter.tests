@@ -22,6 +22,7 @@ fn meter(battery: Battery, story: Story) -> Int {
       :reading(id, percent) if id == battery.id and not is_restart => {
         (energy, read_at) = (full * percent / 100, time)
       }
+      :battery_dead(id) if id == battery.id => (energy, read_at) = (0, time)
       :power_back => {
         is_restart = true
         from = read_at else cut_at else continue
@@ -50,6 +51,7 @@ fn drawn(machine: Machine, at: Size, log: [(Time, Event)], from: Time, to: Time)
       :move(move, moved) if moved == at => {
         (is_on, is_starting) = (move is not :confirm_off | :give_up, move == :start)
       }
+      :battery_dead(id) if id == machine.battery => (is_on, is_starting) = (false, false)
       :seen(id, is_seen) if id == machine.id => is_ticked = is_seen
       :back_to_restart | :cut_again => is_on = is_ticked.take() else is_on
       else => {}

@@ -93,13 +93,15 @@ pub fn load_on(units: [Unit], circuit: Id) -> Int {
   load
 }
 
-// After a second cut, `running_at_cut` has the machines that the latest shutdown began with.
+// After a second cut, `running_at_cut` has the machines that the latest shutdown began with. If a
+// battery has died in that shutdown, `survivors` has those that were left.
 pub type Outage {
   pub readonly circuits: List<Circuit>,
   pub readonly batteries: List<Battery>,
   pub readonly units: List<Unit>,
   pub readonly phase: Phase,
   pub readonly running_at_cut: Set<Id>? = none,
+  pub readonly survivors: Set<Id>? = none,
 }
   claim @units.size <= max_machines
   // Each machine counts toward the circuit that its battery is plugged into, which has a limit.
@@ -371,6 +373,8 @@ pub fn Outage.lose_battery(edit self, battery: Id, now: Time) {
     @units[at].is_orphan = true
     if @units[at].state == :on { @units[at].state = :stray }
   }
+
+  @survivors = Set.of(@running_ids())
 }
 
 fn is_newly_orphaned(unit: Unit, units: [Unit]) -> Bool {
@@ -401,12 +405,18 @@ pub fn Outage.shut_down_again(edit self) {
   claim every unit in @units { @is_in_shutdown(unit) or not unit.is_running() }
 
   @running_at_cut = Set.of(@running_ids())
+  @survivors = none
   @phase = :shutdown
 }
 
 // Whether the machine was running when the latest shutdown began.
 pub fn Outage.is_in_shutdown(self, unit: Unit) -> Bool {
   @running_at_cut?.has(unit.machine.id) else unit.was_on()
+}
+
+// Whether it was running when that shutdown began, or else when a battery last died in it.
+pub fn Outage.is_planned_for(self, unit: Unit) -> Bool {
+  @survivors?.has(unit.machine.id) else @is_in_shutdown(unit)
 }
 
 // When each unit went dark, or `now` if it hasn't.

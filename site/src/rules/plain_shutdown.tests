@@ -112,12 +112,12 @@ fn PlainPlanner.queue(self, urgent: [Id]) -> List<Size> {
   order
 }
 
-// The machine at `at`, and all that the shutdown began with and rely on it, however indirectly.
+// The machine at `at`, and all that the shutdown was planned for and rely on it, however indirectly.
 pub fn with_users(outage: Outage, at: Size) -> List<Size> {
   var found: List<Size> = [at]
   for _ in outage.units {
     users = outage.positions_where(
-      it => outage.is_in_shutdown(it) and found.any(used => it.needs(outage.units[used]))
+      it => outage.is_planned_for(it) and found.any(used => it.needs(outage.units[used]))
     )
     found += users.filter(it => not found.has(it))
   }

@@ -1,6 +1,6 @@
 import ./example
 import ./fixtures { begun, closet, dark, switch_off, workshop }
-import ./generated { Story, any_plant, any_restart, any_shutdown }
+import ./generated { Story, any_last_moment, any_plant, any_restart, any_shutdown }
 import ./meter { metered }
 import ./plant { Plant }
 import ./restart
@@ -212,4 +212,44 @@ test "a battery can be said to be dead only in a real cut, while it has a machin
   expect run.cut?.readings.get(201) == Reading { percent: 0, at: 7 }
   expect run.apply(:power_back, 9) and not run.apply(:battery_dead(200), 9)
   expect run.apply(:cut_again, 9) and run.apply(:battery_dead(200), 9)
+}
+
+test "a dead battery leaves the others' machines, loads and charges alone" (seed: Int) {
+  (story, battery) = any_last_moment(seed)
+  var run = copy story.run
+  _ = run.apply(:battery_dead(battery), story.now)
+  for at, before in story.run.outage.units {
+    after = run.outage.units[at]
+    if before.machine.battery == battery {
+      expect not after.is_running()
+    } else {
+      expect (after.draw(), after.since, after.is_changing())
+        == (before.draw(), before.since, before.is_changing())
+    }
+  }
+
+  (charges_before, charges_after) = (charges(story.run, story.now), charges(run, story.now))
+  for at, other in run.outage.batteries {
+    if other.id != battery { expect charges_after[at] == charges_before[at] }
+  }
+}
+
+test "the marks are of just the machines that were running as their battery died" (seed: Int) {
+  story = if each(false, true) { any_shutdown(seed) } else { any_restart(seed) }
+
+  // The story has only its corrected limits, which may be too low for its earlier starts.
+  var plant = story.run.outage.plant()
+  for edit circuit in plant.circuits { circuit.limit = 1_000_000 }
+
+  var replay = Run { outage: begun(plant) }
+  var marks = List.filled(replay.outage.units.size, false)
+  for (time, event) in story.log {
+    for at, unit in replay.outage.units {
+      if event == :battery_dead(unit.machine.battery) and unit.draw() > 0 { marks[at] = true }
+    }
+
+    expect replay.apply(event, time)
+  }
+
+  expect story.run.outage.units.map(it => it.lost_power) == marks
 }

@@ -150,9 +150,9 @@ fn Planner.new(
 }
 
 // For each unit, all that rely on it, however indirectly. This goes by what the shutdown began
-// with, so that a battery's order doesn't shift as it's followed.
+// with, so that a battery's order doesn't shift as it's followed. A dead battery begins it afresh.
 fn all_users(outage: Outage, timetable: Timetable) -> List<Set<Size>> {
-  users = timetable.users_among(outage.positions_where(it => outage.is_in_shutdown(it)))
+  users = timetable.users_among(outage.positions_where(it => outage.is_planned_for(it)))
   List.filled_by(users.size, first => {
     var is_found = List.filled(users.size, false), left: List<Size> = [first], found = Set<Size>()
     while left.pop() is some(at) {

@@ -1,6 +1,6 @@
 import ./charge { Reading }
 import ./fixtures { begun, dark, large, line, switch_off, workshop }
-import ./generated { any_contest, any_plant, any_shutdown }
+import ./generated { any_contest, any_last_moment, any_plant, any_shutdown }
 import ./plain_shutdown { PlainPlanner, with_users }
 import ./run { Run }
 
@@ -289,4 +289,27 @@ test "several at once are no worse than one, even with too many weak batteries t
   expect several.urgent.size.pow(2) / 2 * 200 > search_budget
   expect emptied(several) < emptied(alone)
   expect (several.ends() else 0) < (alone.ends() else 0)
+}
+
+test "once a battery is dead, the rest is planned as if the shutdown began then" (seed: Int) {
+  (story, battery) = any_last_moment(seed)
+  var run = copy story.run
+  _ = run.apply(:move(:stop, run.outage.stoppable().first() else 0), story.now)
+  if not run.apply(:battery_dead(battery), story.now) { return }
+
+  var afresh = Run { ..copy run, urgent: [] }
+  afresh.outage.shut_down_again()
+  expect run.shutdown_plan(story.now) == afresh.shutdown_plan(story.now)
+}
+
+test "a weak battery's machine isn't put back for the sake of a dead one that relied on it" {
+  // The database draws more than the camera, and no longer has to wait ten minutes for the app.
+  var plant = workshop()
+  plant.batteries.push(Battery { ..plant.batteries[0], id: 202, name: "Third" })
+  (plant.machines[1].battery, plant.machines[1].stop_minutes) = (201, 1)
+  (plant.machines[2].battery, plant.machines[2].stop_minutes) = (202, 10)
+  var run = Run { outage: begun(plant), cut: Cut { at: 0 } }
+  expect run.shutdown_plan(0).steps[0].at == 3
+  expect run.apply(:battery_dead(202), 0)
+  expect run.shutdown_plan(0).steps.map(it => it.at) == [1, 3, 0]
 }
