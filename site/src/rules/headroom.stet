@@ -18,7 +18,7 @@ type Demand { circuit: Id, watts: Int = 0, surge: Int = 0 }
 
 fn Demand.new(unit: Unit) -> Demand {
   (circuit, watts) = (unit.circuit, unit.machine.watts)
-  if unit.state == :stray { return Demand { circuit } }
+  if unit.state is :stray | :starting { return Demand { circuit } }
   Demand { circuit, watts, surge: unit.machine.start_watts - watts }
 }
 

@@ -23,7 +23,8 @@ pub fn Plan.crowded_out_by(self, at: Size, outage: Outage) -> Text? {
 }
 
 pub fn plan(outage: Outage, now: Time) -> Plan {
-  down = outage.positions_where(it => it.was_on() and it.state is not :on | :starting)
+  down =
+    outage.positions_where(it => it.was_on() and (it.state is not :on | :starting or it.is_stray()))
   ahead = Lookahead(outage, down)
   var holds = Map<Size, Hold>()
   for at in down {

@@ -1,6 +1,6 @@
 import ./fixtures { begun, dark, workshop }
 import ./generated { any_plant, any_restart }
-import ./plant { Circuit, Plant, Watts }
+import ./plant { Circuit, Machine, Plant, Watts }
 
 fn with_limit(limit: Watts) -> Plant {
   var plant = workshop()
@@ -160,4 +160,23 @@ test "the plan strands no machine that some order would start beside all of its 
   outage = dark(any_plant(seed))
   started = plan(outage, 0).steps.map(it => it.at)
   for at in stranded(outage) { expect not can_bring_up(started + [at], outage) }
+}
+
+test "room is kept for what relies on a machine that lost its switch while it was starting" {
+  // The app has to wait for the switch, and then fits only before the camera.
+  var plant = with_limit(950)
+  for at, (watts, start_watts) in [(300, 300), (100, 100), (100, 500), (100, 100)] {
+    plant.machines[at] = Machine { ..plant.machines[at], watts, start_watts }
+  }
+
+  (plant.machines[0].battery, plant.machines[2].switch, plant.machines[3].switch) =
+    (201, none, none)
+  var outage = dark(plant)
+  outage.record_seen([0], 0)
+  expect outage.make(:start, 1, 0)
+  outage.shut_down_again()
+  outage.lose_battery(201, 0)
+  outage.begin_restart()
+  expect plan(outage, 0).holds.get(3) == :crowds_out(2)
+  expect summary(outage, 0) == ["Database 0-240", "Switch 0-60", "App 240-420", "Camera 420-540"]
 }
