@@ -25,6 +25,11 @@ claim before state.save(change) {
   if change is :discard(_, _) { dialog.confirm returned true }
 }
 
+// The guide never decides by itself that a battery is dead.
+claim before state.save(change) {
+  if change is :report(:battery_dead(_), _) { dialog.confirm returned true }
+}
+
 // Only Undo puts back an earlier value.
 claim before state.save(change) {
   if change is :undo(_, _) { undo.History.undo returned true }

@@ -131,6 +131,17 @@ pub fn line(at_once: AtOnce) -> Plant {
   }
 }
 
+// The line without its camera, and with the PCs on the small battery.
+pub fn pcs_on_small() -> Plant {
+  var plant = line(1)
+  plant.machines.retain(it => it.name != "Camera")
+  for at in 0..3 { plant.machines[at].battery = 201 }
+
+  plant.batteries[0].rated_watts = 400
+  (plant.batteries[1].rated_watts, plant.batteries[1].rated_minutes) = (300, 20)
+  plant
+}
+
 pub fn begun(plant: Plant) -> Outage { Outage.begin(plant, 0) else panic("its roll call is sound") }
 
 pub fn switch_off(edit outage: Outage, at: Size, now: Time) {

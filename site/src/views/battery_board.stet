@@ -1,4 +1,7 @@
 // The wiring during a shutdown, with the time that each battery has left.
+import locale
+import widgets/dialog
+import ../rules/plant { Battery }
 import ../rules/run { Run }
 import ../rules/shutdown { Forecast }
 import ../state
@@ -25,6 +28,7 @@ pub view BatteryBoard(run: Run, forecasts: [Forecast]) {
       if not run.has_mains() {
         <span class="corner"><CorrectCharge battery={battery}/></span>
       }
+      <SayDead run={run} battery={battery}/>
     }
     view machine_body(at) { <small>{steps.status(run.outage.units[at])}</small> }
   </Board>
@@ -42,6 +46,28 @@ view Charge(forecast: Forecast) {
     "{@percent}% now"
     if forecast.watts > 0 { ", {forecast.percent_at(forecast.clear_at)}% at the end" }
   </small>
+}
+
+view SayDead(run: Run, battery: Battery) {
+  if run.can_say_dead(battery.id) {
+    <button class="dead" aria-label="{battery.name}: It's dead" on.click={say_dead(run, battery)}>
+      "It's dead"
+    </button>
+  }
+}
+
+action say_dead(run: Run, battery: Battery) {
+  skip if running
+
+  names = run.outage.names(run.outage.positions_where(it => it.runs_on(battery.id)))
+  if await dialog.confirm(
+    "Is {battery.name} dead?",
+    detail: "{locale.list(names)} will count as off from now, and be marked as having lost power.",
+    accept: "Yes, it's dead",
+    is_destructive: true,
+  ) {
+    state.report_agreed(:battery_dead(battery.id), run)
+  }
 }
 
 // On a phone the wiring is far down the page, so this repeats its main figures at the top.

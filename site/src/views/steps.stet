@@ -48,6 +48,7 @@ pub fn status(unit: Unit) -> Text {
     :on => words.watts(unit.draw())
     :stopping => "Stopping, {words.watts(unit.draw())}"
     :starting => "Starting, {words.watts(unit.draw())}"
+    :stray if unit.is_orphan => "Lost what it needs, {words.watts(unit.draw())}"
     :stray => "Found running, {words.watts(unit.draw())}"
     :failed => "Didn't start"
     :off => if unit.was_on() { "Dark" } else { "Off beforehand" }

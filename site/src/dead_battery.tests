@@ -1,0 +1,141 @@
+import test_tabs { BrowserTab, css, open_tab, role, wait }
+import ./app
+import ./pages {
+  batteries, begin_with, correct_cut, enter_reading, offered, open_with, set_at_once, shut_down,
+  start_up, timer,
+}
+import ./rules/fixtures { pcs_on_small }
+
+with test_tabs
+
+const yes = "Yes, it's dead"
+
+fn button(battery: Str) -> Text { "{battery}: It's dead" }
+
+// Presses a battery's button, and returns the machines that the question names.
+fn ask(tab: BrowserTab, battery: Str) -> Text {
+  tab.click(button(battery))
+  tab.texts(css("dialog p")).join("").cut_text(" will count as off").0
+}
+
+fn say_dead(tab: BrowserTab, battery: Str) {
+  tab.click(button(battery))
+  tab.click(yes)
+}
+
+fn dark(tab: BrowserTab) -> List<Text> { tab.texts(css(".machine.off h4")) }
+
+fn a_minute_into_the_cut() -> BrowserTab {
+  tab = begin_with(pcs_on_small())
+  tab.click("The power is cut")
+  wait(1m)
+  tab
+}
+
+fn after_small_died() -> BrowserTab {
+  tab = a_minute_into_the_cut()
+  say_dead(tab, "Small")
+  tab
+}
+
+fn expect_small_dead(tab: BrowserTab) {
+  expect dark(tab) == ["PC 1", "PC 2", "PC 3"] and offered(tab) == ["Server"]
+  expect tab.texts(css(".charge")) == ["96% now, 85% at the end", "0% now"]
+  expect batteries(tab)[1] == "0%, No load"
+  expect tab.is_visible(button("Rack")) and not tab.is_visible(button("Small"))
+}
+
+test "once the power is cut, a yes counts a dead battery's machines as off, and a no doesn't" {
+  tab = begin_with(pcs_on_small())
+  expect not tab.is_visible(button("Small"))
+  tab.click("The power is cut")
+  wait(1m)
+  expect ask(tab, "Small") == "PC 1, PC 2, and PC 3"
+  tab.click("Cancel")
+  expect tab.count(css(".machine.on")) == 5 and batteries(tab)[1] == "95%, 19 min at 300 W"
+  say_dead(tab, "Small")
+  expect_small_dead(tab)
+  expect tab.is_visible("Step 4 of 5")
+}
+
+test "one Undo takes a dead battery back, and a reload doesn't" {
+  tab = after_small_died()
+  tab.click("Undo")
+  expect tab.count(css(".machine.on")) == 5 and batteries(tab)[1] == "95%, 19 min at 300 W"
+  say_dead(tab, "Small")
+  tab.reload()
+  expect_small_dead(tab)
+}
+
+test "a dead battery's reading limits a correction of the cut, like any other" {
+  tab = after_small_died()
+  wait(2m)
+  correct_cut(tab, "1")
+  expect tab.texts(role(:alert))
+    == ["That's after you entered a reading for Small, when the power was already off."]
+  correct_cut(tab, "5")
+  expect timer(tab) == "5:00" and batteries(tab) == ["83%, 25 min at 400 W", "0%, No load"]
+}
+
+test "a rehearsal's batteries can't be said to be dead" {
+  tab = open_with(pcs_on_small())
+  tab.click("Watch a rehearsal")
+  expect tab.is_visible("Correct Small") and tab.count(css("button", text: "It's dead")) == 0
+}
+
+test "a battery at 0% isn't dead until the technician says so" {
+  tab = a_minute_into_the_cut()
+  enter_reading(tab, "Small", 0)
+  wait(5m)
+  expect tab.count(css(".machine.on")) == 5 and tab.count(css("button", text: "It's dead")) == 2
+}
+
+test "the places that a dead battery's machines held are free" {
+  var plant = pcs_on_small()
+  plant.machines[2].battery = 200
+  tab = begin_with(plant)
+  tab.click("The power is cut")
+  set_at_once(tab, "2")
+  tab.click("Shut down these 2")
+  expect offered(tab).is_empty()
+  say_dead(tab, "Small")
+  expect offered(tab) == ["PC 3"] and tab.count(css(".machine.stopping")) == 0
+}
+
+test "machines that outlive what they rely on are still shut down, and then restarted" {
+  tab = a_minute_into_the_cut()
+  tab.click("Shut down PC 1")
+  expect ask(tab, "Rack") == "Server and Switch"
+  tab.click(yes)
+  tab.reload()
+  expect dark(tab) == ["Server", "Switch"]
+  expect batteries(tab) == ["0%, No load", "95%, 19 min at 300 W"]
+  expect tab.texts(css(".machine small"))[2..]
+    == ["Stopping, 100 W", "Lost what it needs, 100 W", "Lost what it needs, 100 W"]
+  tab.click("PC 1 is off")
+  shut_down(tab, ["PC 2", "PC 3"])
+  tab.click("The power is back")
+  start_up(tab, ["Switch", "Server", "PC 1", "PC 2", "PC 3"])
+  expect tab.is_visible("Everything on the list is up.")
+}
+
+test "if the power comes back first, they're checked once what they rely on is up" {
+  tab = a_minute_into_the_cut()
+  say_dead(tab, "Rack")
+  for press in ["Restart early", "Begin the restart"] { tab.click(press) }
+  start_up(tab, ["Switch"])
+  expect tab.texts(css(".now h2")) == ["Server"]
+  start_up(tab, ["Server"])
+  for name in ["PC 1", "PC 2", "PC 3"] { tab.click("{name} is up") }
+  expect tab.is_visible("Everything on the list is up.")
+  expect tab.count(css("small", text: "Never went off")) == 3
+}
+
+test "a yes is ignored if another tab has changed the outage since the question" {
+  first = a_minute_into_the_cut()
+  first.click(button("Small"))
+  second = open_tab("/")
+  shut_down(second, ["PC 1"])
+  first.click(yes)
+  expect first.has_text(css(".toast"), "changed in another tab") and dark(second) == ["PC 1"]
+}

@@ -1,0 +1,1 @@
+.dead { justify-self: start }
