@@ -139,3 +139,79 @@ test "a yes is ignored if another tab has changed the outage since the question"
   first.click(yes)
   expect first.has_text(css(".toast"), "changed in another tab") and dark(second) == ["PC 1"]
 }
+
+const back = "Running again"
+const back_and_marked = "Running again Lost power"
+
+fn restart_all(tab: BrowserTab) {
+  tab.click("The power is back")
+  start_up(tab, ["Switch", "Server", "PC 1", "PC 2", "PC 3"])
+  tab.click("Compare with before")
+  expect tab.is_visible("The plant is as you left it.")
+  expect tab.texts(css(".figures dd")) == ["5", "5", "0"]
+}
+
+fn results(tab: BrowserTab) -> List<Text> { tab.texts(css("tbody tr > :nth-child(4)")) }
+
+test "Compare and its report mark just the machines that were running as the battery died" {
+  tab = begin_with(pcs_on_small())
+  for press in ["The power is cut", "Shut down PC 1"] { tab.click(press) }
+  wait(2m)
+  for press in ["PC 1 is off", "Shut down PC 2"] { tab.click(press) }
+  expect ask(tab, "Small") == "PC 2 and PC 3"
+  tab.click(yes)
+  expect offered(tab) == ["Server"]
+  shut_down(tab, ["Server", "Switch"])
+  restart_all(tab)
+  expect results(tab) == [back, back_and_marked, back_and_marked, back, back]
+
+  tab.click("Download the report")
+  times = `"Mar 1, 2027, 9:02 AM","Mar 1, 2027, 9:02 AM"`
+  expect tab.downloads()[0].text().lines() == [
+    "Machine,Before,Now,Result,Went dark,Came back",
+    "PC 1,On,On,Running again,{times}",
+    "PC 2,On,On,Running again (Lost power),{times}",
+    "PC 3,On,On,Running again (Lost power),{times}",
+    "Server,On,On,Running again,{times}",
+    "Switch,On,On,Running again,{times}",
+  ]
+
+  tab.click("Finish")
+  expect tab.is_visible("Begin the shutdown")
+}
+
+test "a battery can die again in a later cut, and the earlier marks last" {
+  tab = after_small_died()
+  shut_down(tab, ["Server", "Switch"])
+  tab.click("The power is back")
+  start_up(tab, ["Switch", "Server"])
+  tab.click("Start PC 1")
+  expect tab.count(css("button", text: "It's dead")) == 0
+  tab.click("The power is cut again")
+  expect batteries(tab)[1] == "0%, Empty at 200 W"
+  expect tab.texts(css(".machine.starting h4")) == ["PC 1"]
+  expect ask(tab, "Small") == "PC 1"
+  tab.click(yes)
+  expect offered(tab) == ["Server"]
+  shut_down(tab, ["Server", "Switch"])
+  restart_all(tab)
+  expect results(tab) == [back_and_marked, back_and_marked, back_and_marked, back, back]
+}
+
+test "the mark stays beside any result, and Undo takes it back" {
+  tab = after_small_died()
+  for press in [
+    "Undo",
+    button("Rack"),
+    yes,
+    "Restart early",
+    "Begin the restart",
+    "Compare early",
+  ] {
+    tab.click(press)
+  }
+
+  tab.click("Switch is running")
+  expect results(tab) == [back, back, back, "Missing Lost power", back_and_marked]
+  expect tab.texts(css(".figures dd")) == ["5", "4", "1"]
+}

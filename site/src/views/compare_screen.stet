@@ -12,12 +12,15 @@ import ../rules/plant { Id, max_machines }
 import ../state
 import ./steps { CutAgain }
 
+const lost_power_mark = "Lost power"
+
 pub data Line {
   id: Id,
   name: Text,
   before: Text,
   is_on: Bool,
   verdict: Verdict,
+  lost_power: Bool,
   went_dark: Text,
   came_back: Text,
 }
@@ -95,13 +98,16 @@ view Lines(lines: List<Line>) {
           checked={line.is_on}
           on.change={state.report(:seen(line.id, checked))}
         />
-        "verdict" => <span
-          class="badge"
-          class.danger={line.verdict.is_difference}
-          class.success={line.verdict == :back}
-        >
-          {line.verdict.label}
-        </span>
+        "verdict" => {
+          <span
+            class="badge"
+            class.danger={line.verdict.is_difference}
+            class.success={line.verdict == :back}
+          >
+            {line.verdict.label}
+          </span>
+          if line.lost_power { " " <span class="badge warning">{lost_power_mark}</span> }
+        }
         else => "{@table.cell_text(line, field)}"
       }
     }
@@ -115,6 +121,7 @@ fn line_for(unit: Unit, verdict: Verdict) -> Line {
     before: on_or_off(unit.was_on()),
     is_on: verdict is :back | :unexpected,
     verdict,
+    lost_power: unit.lost_power,
     went_dark: unit.went_dark.map(it => time_text(it)) else "",
     came_back: if unit.state == :on and unit.went_dark is not none {
       time_text(unit.since)
@@ -141,7 +148,7 @@ fn report(lines: [Line]) -> Text {
       line.name,
       line.before,
       on_or_off(line.is_on),
-      line.verdict.label,
+      if line.lost_power { "{line.verdict.label} ({lost_power_mark})" } else { "{line.verdict.label}" },
       line.went_dark,
       line.came_back,
     ])
