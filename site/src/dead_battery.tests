@@ -4,7 +4,7 @@ import ./pages {
   batteries, begin_with, correct_cut, enter_reading, offered, open_with, set_at_once, shut_down,
   start_up, timer,
 }
-import ./rules/fixtures { pcs_on_small }
+import ./rules/fixtures { large, pcs_on_small }
 
 with test_tabs
 
@@ -214,4 +214,38 @@ test "the mark stays beside any result, and Undo takes it back" {
   tab.click("Switch is running")
   expect results(tab) == [back, back, back, "Missing Lost power", back_and_marked]
   expect tab.texts(css(".figures dd")) == ["5", "4", "1"]
+}
+
+test "on a phone, each battery's button is on the first screen, with its minutes" {
+  set_time_limit(120s)
+  tab = a_minute_into_the_cut()
+  (width, height) = each((360, 640), (844, 390))
+  tab.resize(width, height)
+  boxes = tab.bounding_boxes(css(".figures button"))
+  expect boxes.size == 2 and boxes.all(it => it.height >= 44.0 and it.y + it.height <= F64(height))
+  expect not tab.overflows_horizontally(css("html"))
+  tab.click(css(".figures > :last-child button"))
+  wait(1s)
+  tab.click(yes)
+  expect tab.texts(css(".figures dd")) == ["28 min", "It's dead", "No load"]
+}
+
+test "the question names every machine, however many, and a phone can still answer it" {
+  set_time_limit(120s)
+  tab = begin_with(large(1))
+  tab.click("The power is cut")
+  tab.resize(360, 640)
+  tab.click(css(".figures button"))
+  expect tab.texts(css("dialog p"))[0].split_text("Machine ").list().size == 201
+  expect tab.bounding_box(css("dialog")).height <= 640.0
+  wait(1s)
+  tab.click(yes)
+  expect tab.is_visible("Every machine is dark.")
+}
+
+test "random presses before and after a battery has died cause no panic" {
+  set_time_limit(120s)
+  tab = a_minute_into_the_cut()
+  if each(false, true) { say_dead(tab, "Rack") }
+  tab.run_random_steps(60)
 }

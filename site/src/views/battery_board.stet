@@ -28,7 +28,7 @@ pub view BatteryBoard(run: Run, forecasts: [Forecast]) {
       if not run.has_mains() {
         <span class="corner"><CorrectCharge battery={battery}/></span>
       }
-      <SayDead run={run} battery={battery}/>
+      if run.can_say_dead(battery.id) { <SayDead run={run} battery={battery}/> }
     }
     view machine_body(at) { <small>{steps.status(run.outage.units[at])}</small> }
   </Board>
@@ -49,11 +49,9 @@ view Charge(forecast: Forecast) {
 }
 
 view SayDead(run: Run, battery: Battery) {
-  if run.can_say_dead(battery.id) {
-    <button class="dead" aria-label="{battery.name}: It's dead" on.click={say_dead(run, battery)}>
-      "It's dead"
-    </button>
-  }
+  <button class="dead" aria-label="{battery.name}: It's dead" on.click={say_dead(run, battery)}>
+    "It's dead"
+  </button>
 }
 
 action say_dead(run: Run, battery: Battery) {
@@ -70,13 +68,16 @@ action say_dead(run: Run, battery: Battery) {
   }
 }
 
-// On a phone the wiring is far down the page, so this repeats its main figures at the top.
-pub view MinutesLeft(forecasts: [Forecast]) {
+// On a phone the wiring is far down the page, so this repeats its main figures and buttons at the top.
+pub view MinutesLeft(run: Run, forecasts: [Forecast]) {
   <div class="narrow-only">
     <dl class="figures">
       for forecast in forecasts key forecast.battery.id {
         <div>
           <dt>{forecast.battery.name}</dt><dd>{words.runtime(forecast.seconds_left(state.now))}</dd>
+          if run.can_say_dead(forecast.battery.id) {
+            <dd><SayDead run={run} battery={forecast.battery}/></dd>
+          }
         </div>
       }
     </dl>

@@ -31,7 +31,7 @@ pub view Shutdown(run: Run) {
       if run.awaits_cut() and state.scheduled_cut is some(cut) {
         <Margin cut={cut} outage={run.outage} plan={@plan}/>
       }
-      <MinutesLeft forecasts={@plan.forecasts}/>
+      <MinutesLeft run={run} forecasts={@plan.forecasts}/>
       if @stopping is [at] and run.at_once == 1 {
         <Stopping outage={run.outage} at={at}/>
       } else if not @stopping.is_empty() {
