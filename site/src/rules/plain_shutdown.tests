@@ -112,7 +112,8 @@ fn PlainPlanner.queue(self, urgent: [Id]) -> List<Size> {
   order
 }
 
-// The machine at `at`, and all that the shutdown was planned for and rely on it, however indirectly.
+// The machine at `at`, and all that the shutdown was planned for and rely on it, however
+// indirectly.
 pub fn with_users(outage: Outage, at: Size) -> List<Size> {
   var found: List<Size> = [at]
   for _ in outage.units {

@@ -68,7 +68,8 @@ action say_dead(run: Run, battery: Battery) {
   }
 }
 
-// On a phone the wiring is far down the page, so this repeats its main figures and buttons at the top.
+// On a phone the wiring is far down the page, so this repeats its main figures and buttons at the
+// top.
 pub view MinutesLeft(run: Run, forecasts: [Forecast]) {
   <div class="narrow-only">
     <dl class="figures">

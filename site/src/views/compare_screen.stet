@@ -148,7 +148,11 @@ fn report(lines: [Line]) -> Text {
       line.name,
       line.before,
       on_or_off(line.is_on),
-      if line.lost_power { "{line.verdict.label} ({lost_power_mark})" } else { "{line.verdict.label}" },
+      if line.lost_power {
+        "{line.verdict.label} ({lost_power_mark})"
+      } else {
+        "{line.verdict.label}"
+      },
       line.went_dark,
       line.came_back,
     ])
