@@ -139,6 +139,8 @@ pub type Outage {
       if unit.is_stray() { (old @units).get(at) is some(before) and before.is_stray() }
     }
   }
+  // Only a dead battery marks a machine as having lost power, and nothing takes the mark away.
+  claim every method except [lose_battery] { has_same_marks(old self, self) }
   // No step changes the roll call or moves a cable.
   claim every method { is_same_outage(old self, self) }
 
@@ -148,6 +150,25 @@ pub spec fn is_same_outage(before: Outage, after: Outage) -> Bool {
   after.batteries == before.batteries
     and after.units.size == before.units.size
     and every at, unit in before.units { after.units[at].machine == unit.machine }
+}
+
+pub spec fn has_same_marks(before: Outage, after: Outage) -> Bool {
+  after.units.size == before.units.size
+    and every at, unit in before.units { after.units[at].lost_power == unit.lost_power }
+}
+
+pub spec fn dies_with(unit: Unit, battery: Id) -> Bool {
+  unit.machine.battery == battery and unit.state is :on | :stopping | :starting | :stray
+}
+
+// What becomes of a machine when a battery dies, whether or not that's its own.
+pub spec fn is_aftermath(before: Unit, after: Unit, battery: Id, now: Time) -> Bool {
+  if dies_with(before, battery) {
+    after == Unit { ..before, state: :off, since: now, went_dark: now, lost_power: true }
+  } else {
+    after == Unit { ..before, state: after.state, is_orphan: after.is_orphan }
+      and (after.state == before.state or (before.state == :on and after.state == :stray))
+  }
 }
 
 // Follows a machine's power cable back through its battery.
@@ -206,7 +227,9 @@ pub fn Outage.begin(plant: Plant, now: Time) -> Outage? {
 }
 
 spec fn is_fresh(unit: Unit, machine: Machine) -> Bool {
-  unit.machine == machine and unit.state == if machine.is_on { State.on } else { State.off }
+  unit.machine == machine
+    and not unit.lost_power
+    and unit.state == if machine.is_on { State.on } else { State.off }
 }
 
 // What the technician can say of one machine. `resume` takes back a shutdown that has begun.
@@ -363,6 +386,15 @@ pub fn Outage.stop_all(edit self, positions: [Size], now: Time) -> Bool {
 // Takes the technician's word that a battery has given out. Whatever relied on its machines still
 // has power, and carries on as an orphan.
 pub fn Outage.lose_battery(edit self, battery: Id, now: Time) {
+  claim identical(@circuits, old @circuits) and @phase == old @phase
+  claim @units.size == old @units.size
+  claim every at, before in old @units { is_aftermath(before, @units[at], battery, now) }
+
+  // No machine becomes a stray while it has all that it needs.
+  claim every at, before in old @units {
+    if @units[at].is_stray() and not before.is_stray() { not is_supplied(before, @units) }
+  }
+
   for edit unit in @units {
     if unit.runs_on(battery) {
       (unit.state, unit.since, unit.went_dark, unit.lost_power) = (:off, now, now, true)

@@ -1,5 +1,5 @@
 // Plays the part of a technician who follows the guide, and whose machines all keep to their times.
-import ./outage { Time, is_same_outage }
+import ./outage { Time, has_same_marks, is_same_outage }
 import ./restart
 import ./run { Run }
 
@@ -7,7 +7,7 @@ import ./run { Run }
 pub fn advance(edit run: Run, seconds: Int) {
   // A real outage is never played for the technician.
   claim if (old run).rehearsal_time is none { identical(run, old run) }
-  claim is_same_outage(old run.outage, run.outage)
+  claim is_same_outage(old run.outage, run.outage) and has_same_marks(old run.outage, run.outage)
 
   now = run.rehearsal_time else return
   if run.seen_on is not none { return }

@@ -1,7 +1,7 @@
 // An outage as the technician reports it, from the roll call on.
 import json { Json }
 import ./charge { Cut, Reading, Respite }
-import ./outage { Move, Outage, State, Time }
+import ./outage { Move, Outage, State, Time, dies_with, is_aftermath }
 import ./plant { AtOnce, Battery, Circuit, Id, Percent, Watts }
 import ./shutdown
 
@@ -104,6 +104,43 @@ pub fn Run.apply(edit self, event: Event, now: Time) -> Bool {
 
   claim if old @outage.phase == :restart and old @respite is some(before) {
     @respite is some(after) and after.energies == before.energies and after.began == before.began
+  }
+
+  // A battery can be said to be dead in any real cut, while it has a machine running. Those
+  // machines are then off, and it reads 0%.
+  claim if event is :battery_dead(dead) {
+    result
+      == (@rehearsal_time is none
+        and @outage.phase == :shutdown
+        and old @cut is not none
+        and any unit in old @outage.units { dies_with(unit, dead) })
+  }
+
+  claim if event is :battery_dead(dead) and result {
+    @cut?.readings.get(dead) == Reading { percent: 0, at: now }
+      and every at, before in old @outage.units {
+        is_aftermath(before, @outage.units[at], dead, now)
+      }
+  }
+
+  // That counts no machine on another battery as off, and leaves the other charges alone.
+  claim if event is :battery_dead(dead) {
+    every at, before in old @outage.units {
+      before.machine.battery == dead or @outage.units[at].is_running() == before.is_running()
+    }
+  }
+
+  claim if event is :battery_dead(dead) and result {
+    every battery in @outage.batteries {
+      battery.id == dead or @energy(battery, now) == old @energy(battery, now)
+    }
+  }
+
+  // A machine is marked exactly when it was running as its battery was said to be dead.
+  claim every at, before in old @outage.units {
+    @outage.units[at].lost_power
+      == (before.lost_power
+        or (result and event is :battery_dead(dead) and dies_with(before, dead)))
   }
 
   // A limit changes only when the technician corrects that one, and to what was entered.

@@ -5,7 +5,7 @@ import ./charge { Cut }
 import ./comparison
 import ./edits { Edit }
 import ./faults { Fault, SoundPlant }
-import ./outage { Outage, Time, is_same_outage }
+import ./outage { Outage, Time, has_same_marks, is_same_outage }
 import ./plant { Plant }
 import ./rehearsal
 import ./run { Event, Run }
@@ -119,6 +119,15 @@ pub fn Saved.apply(edit self, change: Change, clock: Time) {
     succeeds == (before.seen_on is none and before.outage.allows(move, at))
       and (fails
         or (@run is some(after) and after.outage.units[at].state != before.outage.units[at].state))
+  }
+
+  // An outage begins with no machine marked, and only a dead battery or Undo changes the marks.
+  claim if change is not :report(:battery_dead(_), _) | :undo(_, _) and @run is some(after) {
+    if old @run is some(before) {
+      has_same_marks(before.outage, after.outage)
+    } else {
+      every unit in after.outage.units { not unit.lost_power }
+    }
   }
 
   // The technician isn't trapped in an outage either.
