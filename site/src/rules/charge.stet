@@ -1,7 +1,7 @@
 // Estimates what's left in each battery. A battery is full until the power is first cut, and then
 // gives each machine its watts until that machine goes dark. It's never recharged.
 import json { Json }
-import ./outage { Draw, Outage, Time, Unit }
+import ./outage { Draw, Outage, Time, Unit, is_aftermath }
 import ./plant { Battery, Id, Percent }
 
 // What a battery's own display said, which is better than any estimate.
@@ -73,6 +73,24 @@ fn loads_on(
   }
 
   loads
+}
+
+pub proof fn others_keep_their_loads(
+  dead: Id,
+  before: Outage,
+  after: Outage,
+  respite: Respite?,
+  now: Time,
+) {
+  require after.units.size == before.units.size
+  require every at, unit in before.units { is_aftermath(unit, after.units[at], dead, now) }
+  claim every battery in before.batteries {
+    if battery.id != dead
+        and loads_on(battery.id, before, respite, before.dark_times(now), now) returns was
+        and loads_on(battery.id, after, respite, after.dark_times(now), now) returns loads {
+      loads == was
+    }
+  }
 }
 
 // What a machine that's starting draws on top of its running watts.

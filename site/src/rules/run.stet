@@ -221,9 +221,11 @@ pub fn Run.apply(edit self, event: Event, now: Time) -> Bool {
       return false
     }
     :battery_dead(battery) if @can_say_dead(battery) => {
+      spec before = @outage
       edit cut = @cut else panic("the power has been cut")
       cut.readings[battery] = Reading { percent: 0, at: now }
       @outage.lose_battery(battery, now)
+      proof charge.others_keep_their_loads(battery, before, @outage, @respite, now)
 
       // Another battery may have been weak only because it had to wait for this one's machines.
       @urgent = []
