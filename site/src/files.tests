@@ -66,6 +66,23 @@ test "an outage that was saved before there were second cuts can have one" {
   expect batteries(tab) == ["100%, 22 min at 800 W", "90%, No load"]
 }
 
+test "an outage that was saved before batteries could die has no marks, and can get them" {
+  tab = open_tab("/")
+  tab.store(:unsent, "power-down", first_layout)
+  tab.reload()
+  presses = [
+    "The power is cut again",
+    "Big: It's dead",
+    "Yes, it's dead",
+    "The power is back",
+    "Compare early",
+  ]
+
+  for button in presses { tab.click(button) }
+  expect tab.texts(css("td .badge"))
+    == ["Missing", "Lost power", "Missing", "Lost power", "Missing", "Missing", "Left off"]
+}
+
 test "an outage that can't be read doesn't take the plant with it" {
   tab = open_tab("/")
   tab.store(:unsent, "power-down", first_layout.replace(`"starting"`, `"warming"`))
