@@ -64,18 +64,19 @@ Both settings are saved with the plant and in its file, and Undo takes back a ch
 ### A dead battery
 
 Each battery has **It's dead** in a real shutdown, first or later, once you've reported the cut and
-while any of its machines is running. On a phone it's at the top, with the battery's minutes. It asks
-first, naming those machines. The guide never decides this by itself, even at 0%.
+while any of its machines is running. It's on the battery's card, and on a phone also at the top, with
+its minutes. It asks first, naming those machines. The guide never decides this by itself, even at 0%.
 
 - They count as off from your yes, whether they were on, shutting down or starting. Their places are
-  free, and the rest is planned afresh, including which batteries are weak.
-- The battery has a reading of 0% from then, just as if you'd entered it.
+  free, and the rest is planned afresh, including which batteries are weak. They count as steps done.
+- The battery has a reading of 0% from then, just as if you'd entered it. The restart doesn't avoid it.
 - Compare marks each of them **Lost power** beside its result, and the report has that in the same
   cell, as in "Running again (Lost power)". The mark lasts for the outage, and isn't a difference.
 - A machine on another battery carries on as it was, even if it relied on one of them, directly or
   through others. You still have to shut it down, perhaps at its own console, and what it relies on
   stays on for it. The wiring says that it **lost what it needs**. If it's still on in the restart,
-  nothing that relies on it is started until it has all that again and you've checked that it's up.
+  it's treated like one that was found running: nothing that relies on it is started until it has all
+  that it needs again, and you've said that it's up or ticked it on Compare.
 
 One Undo takes all of it back.
 
@@ -87,7 +88,8 @@ of cuts. They're only as true of the real machines as what you enter and report.
 - **No machine is switched off while a running one relies on it,** or is reached through it. One that
   is starting, or still shutting down, counts as running. Nor does the guide start a machine before all
   that it needs is up. You can still report what it would never do: that a machine is off, or didn't
-  start, while one that you saw running relies on it.
+  start, while one that you saw running relies on it, or that a battery has died under a machine that
+  others rely on.
 - **Simultaneous starts never exceed a circuit's entered limit.** While anything on a circuit is
   starting, the starting watts plus the watts already running there are within the limit. Each machine
   counts toward its battery's circuit, including any that you ticked on Compare. Correcting a limit
@@ -104,6 +106,14 @@ of cuts. They're only as true of the real machines as what you enter and report.
   each battery keeps just what it had. A cut is corrected to just the time given, and that's refused
   only if it's after one of its readings or before the power last came back. That the screen shows this
   same charge is only tested, and so is the charge in a restart that an earlier version saved.
+- **A dead battery takes only its own machines.** You can say that one is dead exactly when described
+  above, and nothing is saved without a yes. Its running machines are then off, and it has a reading of
+  0%. No machine on another battery is counted as off, each stop or start there carries on, and every
+  other battery has the charge that it had. That the question names the right machines, and that the
+  rest is planned afresh, are only tested.
+- **A machine is marked Lost power exactly when it was running as you said that its battery was dead.**
+  An outage begins with no marks, and only Undo takes one away. That Compare and its report show the
+  marks is only tested.
 - **A real outage isn't overwritten.** Beginning another, rehearsing and editing the plant all leave it
   alone. It's forgotten only when you finish with both roll calls matching, answer yes to a question,
   or undo its beginning while every machine is still on and the power isn't cut. No handler can save
@@ -140,7 +150,8 @@ These are checked as the page runs:
 
 These are only tested. The generated plants have up to seven machines, five batteries and three
 circuits. The generated outages have up to four cuts, with readings, late and corrected cuts,
-overlapping stops, changed numbers, corrected limits, failed starts, early restarts and ticks on Compare.
+overlapping stops, changed numbers, corrected limits, failed starts, dead batteries, early restarts and
+ticks on Compare.
 
 - That the guide gets to the end. From any point in those outages, following it switches everything
   off, and brings everything back whenever a search of every order can. Otherwise no order brings back
@@ -154,7 +165,9 @@ overlapping stops, changed numbers, corrected limits, failed starts, early resta
   the rest kept their order. At any number it isn't always the best order there is, and can let a
   battery run out that another order would save.
 - Speed. With 200 machines, each on its own weak battery, a press takes up to about a second and a
-  half in Chromium, with one at a time or several. The scripts in test/ fail at four seconds.
+  half in Chromium, with one at a time or several. The scripts in test/ fail at four seconds. They leave
+  out a slower plant, where each machine relies on all that were entered after it. A press in its
+  restart takes three or four seconds.
 - Refusing a plant that has a ring of reliance or a loose end.
 - All that's drawn, including the checklist's names, and saving, files, Undo and opening offline.
 
