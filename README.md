@@ -83,70 +83,71 @@ One Undo takes all of it back.
 ## The rules, and what's proved
 
 These are proved of the page's record of an outage, for any plant, any order of steps and any number
-of cuts. They're only as true of the real machines as what you enter and report.
+of cuts. They're only as true of the real machines as what you enter and report. The screen itself is
+only tested: that it shows what the record says, that each press is recorded with the right machine and
+time, and that the browser saves it.
 
 - **No machine is switched off while a running one relies on it,** or is reached through it. One that
   is starting, or still shutting down, counts as running. Nor does the guide start a machine before all
-  that it needs is up. You can still report what it would never do: that a machine is off, or didn't
-  start, while one that you saw running relies on it, or that a battery has died under a machine that
-  others rely on.
+  that it needs is up. Your own reports are believed even when others rely on the machine: that it's
+  unticked on Compare, that it didn't start, or that its battery is dead.
 - **Simultaneous starts never exceed a circuit's entered limit.** While anything on a circuit is
   starting, the starting watts plus the watts already running there are within the limit. Each machine
-  counts toward its battery's circuit, including any that you ticked on Compare. Correcting a limit
-  changes only that circuit's, and to the figure given.
+  counts toward its battery's circuit. One that came on by itself counts only once you've ticked it on
+  Compare, and at its running watts. Correcting a limit changes only that circuit's, and to the figure
+  given.
 - **The restart list has exactly the machines that were on beforehand,** once each. No step changes
   that roll call, and the guide can't start a machine that was off.
-- **The guide never offers a stop while your number are shutting down,** and never leaves a place free
-  while a machine could be stopped. It offers only machines that nothing running relies on. The one
-  button stops just the machines that it's given, or none. That it's given those shown is only tested.
+- **The guide's offers keep to Machines at once.** It never offers more stops than there are free
+  places, and never leaves a place free while a machine could be stopped. It offers only machines that
+  nothing running relies on. The button for several stops all of its machines or none, and no others.
 - **Nothing else holds you up.** A stop in the shutdown, or a start in the restart, is allowed whenever
   those rules are kept and Compare isn't open, except that a machine has to finish starting before it's
-  stopped. A real restart can always be cut again. That each has a button is only tested.
+  stopped. A real restart can always be cut again.
 - **Neither another cut nor moving a cut earlier raises a battery's charge.** When the power comes back,
   each battery keeps just what it had. A cut is corrected to just the time given, and that's refused
-  only if it's after one of its readings or before the power last came back. That the screen shows this
-  same charge is only tested, and so is the charge in a restart that an earlier version saved.
-- **A dead battery takes only its own machines.** You can say that one is dead exactly when described
-  above, and nothing is saved without a yes. Its running machines are then off, and it has a reading of
-  0%. No machine on another battery is counted as off, each stop or start there carries on, and every
-  other battery has the charge that it had. That the question names the right machines, and that the
-  rest is planned afresh, are only tested.
+  if it's after a battery's latest reading in that cut, or before the power last came back. That the
+  charge itself is right is only tested, and so is all this in a restart that an earlier version saved.
+- **A dead battery takes only its own machines.** You can say that one is dead during any real cut,
+  while one of its machines is running, and it takes a yes. Its running machines are then off, and it
+  has a reading of 0%. No machine on another battery is counted as off, each stop or start there carries
+  on, and every other battery has the charge that it had. That the question names the right machines,
+  and that the rest is planned afresh, are only tested.
 - **A machine is marked Lost power exactly when it was running as you said that its battery was dead.**
-  An outage begins with no marks, and only Undo takes one away. That Compare and its report show the
-  marks is only tested.
+  An outage begins with no marks, and only Undo takes one away.
 - **A real outage isn't overwritten.** Beginning another, rehearsing and editing the plant all leave it
   alone. It's forgotten only when you finish with both roll calls matching, answer yes to a question,
-  or undo its beginning while every machine is still on and the power isn't cut. No handler can save
-  except through `state.save`. That short function is only tested, and so are which question is asked
-  and which earlier value Undo picks.
-- **What you entered isn't lost unseen.** An edit overwrites or removes only what was in the plant that
-  it was made on, and only an edit or Undo changes the machines and batteries. That each form and
-  question passes on what it really showed is only tested.
-- **The settings change only as described above.** A number that's changed in a shutdown lasts through
-  later cuts, and leaves the plant's alone. Scheduling the cut changes nothing else that's saved.
-  Finishing a real outage clears it, and abandoning one keeps it. That each button says which of those
-  it is, and when the schedule can be changed, are only tested.
+  or undo its beginning while every machine is still on and the power isn't cut. Which question is asked,
+  and which earlier value Undo picks, are only tested.
+- **What you entered isn't lost unseen.** An edit never overwrites or removes what another tab has
+  changed since you began it, and only an edit or Undo changes the machines and batteries. That an edit
+  changes just what you asked is only tested. A circuit's limit that you correct in a real outage does
+  change the plant, even if you abandon that outage.
+- **The settings change only as described above.** A change to Machines at once in a shutdown lasts
+  through later cuts, and leaves the plant's number alone. Scheduling the cut changes nothing else
+  that's saved. Finishing a real outage clears the schedule, and abandoning one keeps it. When the
+  schedule can be changed is only tested, and it isn't proved that other edits leave the settings alone.
 
 Given when the shutdown would end, it's proved that the time to begin and the minutes to spare or late
-are right, and rounded as they should be. Which machines would still be running is only tested.
+are right, and rounded as they should be. That end is a forecast, and with several at once the guide
+can take longer than Prepare said. Which machines would still be running is only tested.
 
-It's also proved that the comparison marks a machine as different exactly when it is, and that a
-battery's seconds are a given energy divided by a given load and rounded down. Prepare's findings are
-never empty while a battery is above its rated load, and each such battery is named with both loads.
-That the shutdown gives that warning its present loads is only tested.
+It's also proved that Compare counts a machine as different exactly when its tick differs from the roll
+call, and that a battery's time left is its energy divided by its load, rounded down. Prepare warns of
+every battery that's above its rated load, and gives both loads. Adding up a battery's load, there and
+in the shutdown, is only tested.
 
 These are checked as the page runs:
 
-- **The checklist,** each time that it's made. It's proved that one which passes keeps the three rules,
-  and that no other is shown. None of its stops begins while your number are under way, or before all
-  that rely on it should be off. At the start, and each time that a machine is off, it leaves no place
-  free that a machine could take. It's also proved that the names to wait for include every running
-  machine that relies directly on that one or is reached through it, so waiting for them is safe however
-  late they are. The restart has to be followed one machine at a time. That the planners' timetables do
-  pass is only tested. Paper can't know of a machine that starts by itself.
-- **A saved outage,** each time that it's read. It's refused if it breaks a rule, has a machine on the
-  wrong circuit or on none, or doesn't have its plant's roll call. The page then says so, and keeps
-  the plant.
+- **The checklist,** each time that it's made. One that fails isn't shown. It's proved that one which
+  passes keeps the first three rules above, if you follow its restart one machine at a time. Its minutes
+  keep to Machines at once, and leave no place free that a machine could take. Each stop names every
+  running machine that relies directly on that one or is reached through it, so waiting for them is safe
+  however late they are. That the planned orders do pass is only tested, and so is that a machine
+  marked "no room" really has none. Paper can't know of a machine that starts by itself.
+- **A saved outage,** each time that it's read. It's refused if it breaks one of those three rules, has
+  a machine on the wrong circuit or on none, or doesn't have its plant's roll call. The page then says
+  so, and keeps the plant.
 
 These are only tested. The generated plants have up to seven machines, five batteries and three
 circuits. The generated outages have up to four cuts, with readings, late and corrected cuts,
@@ -163,7 +164,8 @@ ticks on Compare.
   machine that's alone on the only weak battery goes dark as soon as it can, a first plan runs out no
   more batteries than the usual order, and no other first step would spare the most urgent battery, if
   the rest kept their order. At any number it isn't always the best order there is, and can let a
-  battery run out that another order would save.
+  battery run out that another order would save. If one has to run out, the guide can change which as
+  it goes, even to one that Prepare said would last.
 - Speed. With 200 machines, each on its own weak battery, a press takes up to about a second and a
   half in Chromium, with one at a time or several. The scripts in test/ fail at four seconds. They leave
   out a slower plant, where each machine relies on all that were entered after it. A press in its
