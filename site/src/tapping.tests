@@ -1,13 +1,21 @@
-import test_tabs { BrowserTab, css, open_blank_tab, wait }
+import random
+import test_tabs { BrowserTab, css, open_blank_tab }
 import ./app
-import ./pages { with_plant }
+import ./pages { open_with, with_plant }
 import ./rules/example { press_shop }
-import ./rules/fixtures { pcs_on_small }
+import ./rules/fixtures { large, pcs_on_small }
 import ./rules/plant { Machine, Plant }
 
 with test_tabs
 
 const phone_height = 844
+
+// The presses that lead to Prepare, then on to the shutdown, and then to the restart.
+const each_stage: List<List<Text>> = [
+  [],
+  ["Begin the shutdown", "The power is cut"],
+  ["Restart early", "Begin the restart"],
+]
 
 fn on_phone(plant: Plant, width: Int) -> BrowserTab {
   tab = open_blank_tab()
@@ -47,5 +55,47 @@ test "on a phone, a tap on a machine's tick or pencil works on just that machine
     changed = plant.machines.filter(it => tab.is_checked("{it.name} is running") != it.is_on)
     expect changed.map(it => it.name) == [machine.name]
     tab.click("Undo")
+  }
+}
+
+// Each machine's name may be short or long, in English or Japanese, and it may rely on many others.
+fn any_tangle(seed: Int) -> Plant {
+  var dice = random.new(seed), plant = large(3, machines: 6)
+  for at, machine in copy plant.machines {
+    word = if dice.chance(0.5) { "Press " } else { "生産管理" }
+    plant.machines[at].name = "{word.repeat(dice.below(8))}{machine.id}"
+    plant.machines[at].relies_on =
+      plant.machines[..at].map(it => it.id).filter(_ => dice.chance(0.7))
+  }
+
+  plant
+}
+
+// A finger points at a machine, and focuses it, before its tap is over. So a control that moved
+// then would be missed.
+test "in each diagram, pointing at a machine says what it relies on, and moves no control" (
+  seed: Int,
+) {
+  set_time_limit(240s)
+  (plant, controls) = (any_tangle(seed), css("button, input"))
+  tab = open_with(plant)
+
+  // The window is tall enough that nothing scrolls.
+  tab.resize(320 + seed.floor_mod(7).pow(2) * 25, 6000)
+  for presses in each_stage {
+    for press in presses { tab.click(press) }
+
+    places = tab.bounding_boxes(controls)
+    for machine in plant.machines {
+      tab.hover(css("h4", text: machine.name))
+      expect tab.bounding_boxes(controls) == places
+      needs = plant.machines.filter(it => machine.needs(it.id))
+      expect needs.all(it => tab.has_text(css(".caption"), it.name))
+      caption = tab.bounding_box(css(".caption"))
+      expect not places.any(it => it.overlaps(caption))
+
+      tab.click(css("h4", text: machine.name))
+      expect tab.bounding_boxes(controls) == places
+    }
   }
 }
