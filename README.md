@@ -204,6 +204,8 @@ ticks on Compare.
   it's shown as found running (a *stray*, in the code), and nothing that relies on it is started. Once
   it has what it needs, you're asked to check that it's up.
 - A shutdown can't begin while a machine is ticked as running and one that it needs isn't.
+- Pointing at a machine in a diagram, or tapping it, marks what it relies on and names those at the
+  top, and moves nothing. Room is kept there for the longest list, and one over ten lines scrolls.
 - Undo is forgotten on a reload, or when another tab changes something. A yes is ignored if another
   tab has changed the outage since the question, and an edit is refused if it would overwrite another
   tab's change.

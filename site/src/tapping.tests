@@ -73,15 +73,14 @@ fn any_tangle(seed: Int) -> Plant {
 
 // A finger points at a machine, and focuses it, before its tap is over. So a control that moved
 // then would be missed.
-test "in each diagram, pointing at a machine says what it relies on, and moves no control" (
-  seed: Int,
-) {
+test "in each diagram, pointing at a machine says what it relies on, and moves no control" {
   set_time_limit(240s)
-  (plant, controls) = (any_tangle(seed), css("button, input"))
+  width = each(320, 360, 390, 600, 900, 1280)
+  (plant, controls) = (any_tangle(width), css("button, input"))
   tab = open_with(plant)
 
   // The window is tall enough that nothing scrolls.
-  tab.resize(320 + seed.floor_mod(7).pow(2) * 25, 6000)
+  tab.resize(width, 6000)
   for presses in each_stage {
     for press in presses { tab.click(press) }
 

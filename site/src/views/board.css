@@ -18,9 +18,12 @@
 
 .board.on-battery { --mains: var(--dead); --power: var(--amber) }
 
-header { display: flex; justify-content: space-between; align-items: center; gap: 1rem; min-height: 2.5rem }
+header { display: flex; flex-wrap: wrap; align-items: center; gap: 0.25rem 1rem; min-height: 2.5rem; padding-bottom: 0.25rem }
 .mains { display: flex; flex: none; align-items: center; gap: 0.4rem; color: var(--power) }
-.caption { color: var(--dim); font-size: 0.8rem; text-align: end }
+.captions { display: grid; flex: 1 1 16rem; align-items: center; color: var(--dim); font-size: 0.8rem; text-align: end }
+.captions p { grid-area: 1 / 1; max-height: 12rem; overflow-y: auto }
+[data-unseen] { visibility: hidden }
+[data-unseen]::before { content: attr(data-unseen) }
 
 h3, h4, .board :global(p) { margin: 0 }
 h3 { display: flex; align-items: center; gap: 0.45rem; font-size: 0.9rem }

@@ -22,7 +22,7 @@ pub view Board(
         <Icon name={if has_mains { icons.zap } else { icons.zap_off }}/>
         if has_mains { "Mains on" } else { "Mains cut" }
       </strong>
-      <p class="caption">{caption(@pointed, plant)}</p>
+      <Caption plant={plant} pointed={@pointed}/>
     </header>
     <div class="circuits">
       for circuit in plant.circuits {
@@ -55,6 +55,17 @@ pub view Board(
       }
     </div>
   </section>
+}
+
+// A finger points at a machine before its tap is over, so the diagram mustn't move then. Every
+// caption is laid out unseen in the same place, which keeps room for the tallest.
+view Caption(plant: Plant, pointed: Machine?) {
+  live captions = [caption(none, plant)] + plant.machines.map(it => caption(it, plant))
+
+  <div class="captions">
+    for at, text in @captions key at { <p data-unseen={text}></p> }
+    <p class="caption">{caption(pointed, plant)}</p>
+  </div>
 }
 
 // The machines that hang from one battery's cable.
@@ -111,7 +122,7 @@ fn icon_for(kind: Kind) -> icons.Drawing {
   }
 }
 
-fn caption(pointed: Machine?, plant: Plant) -> Text {
+fn caption(pointed: read Machine?, plant: Plant) -> Text {
   machine = pointed else return "Point at a machine to see what it relies on."
   needs = plant.machines.filter(it => machine.needs(it.id)).map(it => it.name)
   if needs.is_empty() { return "{machine.name} relies on nothing else." }
