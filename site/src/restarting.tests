@@ -1,7 +1,7 @@
 import test_tabs { BrowserTab, css, open_tab, role, wait }
 import ./app
-import ./pages { begin_with, restart_with, shut_down, start_up }
-import ./rules/fixtures { workshop }
+import ./pages { begin_with, open_with, restart_with, shut_down, start_up }
+import ./rules/fixtures { tight, workshop }
 import ./rules/plant { Circuit }
 
 with test_tabs
@@ -188,4 +188,45 @@ test "until something is started, each restart says to tick what came on by itse
   shut_down(tab, ["Camera"])
   tab.click("The power is back")
   expect tab.is_visible(reminder)
+}
+
+fn tight_restart() -> BrowserTab {
+  tab = open_with(tight())
+  tab.click("Checklist")
+  expect tab.texts(css(".lists > :last-child li"))
+    == ["M3", "M2", "M1 (no room, don't start)", "M4 (no room, don't start)"]
+  tab.click("Begin the shutdown")
+  for _ in 0..4 { shut_down(tab, [pages.offered(tab)[0]]) }
+
+  for press in ["The power is cut", "The power is back"] { tab.click(press) }
+  tab
+}
+
+fn current(tab: BrowserTab) -> List<Text> { tab.texts(css(".now h2")) }
+
+test "when not everything fits, the checklist's machines come back, whichever is started first" {
+  (first, second) = each(("M2", "M3"), ("M3", "M2"))
+  tab = tight_restart()
+  expect current(tab) == ["M3", "M2"]
+  tab.click("Start {first}")
+  expect current(tab) == [first, second]
+  tab.click("{first} is up")
+  expect current(tab) == [second]
+  tab.reload()
+  expect current(tab) == [second]
+  start_up(tab, [second])
+  expect current(tab) == ["2 machines can't be started."]
+}
+
+test "starting a machine that the checklist has no room for overrules the guide" {
+  tab = tight_restart()
+  for press in ["Start M1 early", "Start it anyway", "M1 is up"] { tab.click(press) }
+
+  for name in ["M4", "M2"] {
+    expect current(tab) == [name]
+    start_up(tab, [name])
+  }
+
+  expect current(tab) == ["1 machine can't be started."]
+  expect tab.texts(css(".machine.off h4")) == ["M3"]
 }

@@ -142,6 +142,24 @@ pub fn pcs_on_small() -> Plant {
   plant
 }
 
+// Circuit A has room for M1 or M3, but not both. M4 relies on M1, and fits only before M2.
+pub fn tight() -> Plant {
+  battery = Battery { id: 200, name: "UPS A", circuit: 100, rated_watts: 2000, rated_minutes: 60 }
+  Plant {
+    circuits: [
+      Circuit { id: 100, name: "A", limit: 1700 },
+      Circuit { id: 101, name: "B", limit: 1200 },
+    ],
+    batteries: [battery, Battery { ..battery, id: 201, name: "UPS B", circuit: 101 }],
+    machines: [
+      Machine { id: 0, name: "M1", battery: 200, watts: 400, start_watts: 1600 },
+      Machine { id: 1, name: "M2", battery: 201, watts: 200, start_watts: 400 },
+      Machine { id: 2, name: "M3", battery: 200, watts: 400, start_watts: 1600 },
+      Machine { id: 3, name: "M4", battery: 201, watts: 400, start_watts: 1200, relies_on: [0] },
+    ],
+  }
+}
+
 pub fn begun(plant: Plant) -> Outage { Outage.begin(plant, 0) else panic("its roll call is sound") }
 
 pub fn switch_off(edit outage: Outage, at: Size, now: Time) {
