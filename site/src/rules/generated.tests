@@ -1,6 +1,6 @@
 // Generated plants and outages for the tests to share.
 import random { Rng }
-import ./fixtures { begun }
+import ./fixtures { begun, dark }
 import ./outage { Move, State, Time }
 import ./plant { Battery, Circuit, Id, Kind, Machine, Plant }
 import ./run { Event, Run }
@@ -35,6 +35,24 @@ pub fn any_contest(seed: Int) -> Plant {
   }
 
   plant
+}
+
+// There's seldom room to restart everything, and often a choice of what to leave off.
+pub fn any_tight_plant(seed: Int) -> Plant {
+  var dice = dice_for(seed)
+  draw_tight_plant(edit dice)
+}
+
+// Anywhere in such a plant's restart, or in another one after a second cut.
+pub fn any_tight_restart(seed: Int) -> Story {
+  var dice = dice_for(seed), story = Story { run: Run { outage: dark(draw_tight_plant(edit dice)) } }
+  story.wander(edit dice, 6)
+  if each(false, true) {
+    story.report(:cut_again)
+    story.wander(edit dice, 4)
+  }
+
+  restarted(story, edit dice)
 }
 
 // Anywhere in a first shutdown or a later one, or just after a battery has died.
@@ -75,6 +93,25 @@ fn draw_plant(edit dice: Rng) -> Plant {
   for id in ids[3..4 + dice.below(5)] { plant.batteries.push(draw_battery(edit dice, id, plant)) }
   for id in ids[8..8 + max(dice.below(8), dice.below(8))] {
     plant.machines.push(draw_machine(edit dice, id, plant))
+  }
+
+  dice.shuffle(edit plant.machines)
+  plant
+}
+
+fn draw_tight_plant(edit dice: Rng) -> Plant {
+  var plant = Plant.empty()
+  for n in 0..2 {
+    plant.circuits.push(Circuit { id: 100 + n, name: "Circuit {n}", limit: 1200 })
+    plant.batteries.push(Battery { ..draw_battery(edit dice, 200 + n, plant), circuit: 100 + n })
+  }
+
+  for id in 0..7 {
+    plant.machines.push(Machine {
+      ..draw_machine(edit dice, id, plant),
+      start_watts: pick(edit dice, [400, 800, 1100, 1200]),
+      switch: none,
+    })
   }
 
   dice.shuffle(edit plant.machines)

@@ -1,6 +1,8 @@
 import ./fixtures { begun, dark, workshop }
-import ./generated { any_plant, any_restart }
+import ./generated { any_plant, any_restart, any_tight_plant, any_tight_restart }
+import ./outage { State }
 import ./plant { Circuit, Machine, Plant, Watts }
+import ./preview
 
 fn with_limit(limit: Watts) -> Plant {
   var plant = workshop()
@@ -123,6 +125,57 @@ test "from anywhere in a restart, the guide leaves off only what it has to" (see
   for at in outage.positions_where(it => it.was_on() and it.state != :on) {
     expect not can_bring_up(up + [at], settled(story.run.outage))
   }
+}
+
+// The machines that are up in the end, for each order in which one can take the guide's offers and
+// report their outcomes. Every start works.
+fn endings(outage: Outage) -> Set<List<Size>> {
+  var found = Set<List<Size>>(), seen = Set<List<State>>(), waiting: List<Outage> = [outage]
+  while waiting.pop() is some(here) {
+    guide = plan(here, 0)
+    retries = here.positions_where(it => it.state == :failed).filter(it => not guide.holds.has(it))
+    var is_over = true
+    for at in 0..here.units.size {
+      var next = copy here
+      is_offered = guide.ready.has(at) or retries.has(at)
+      if is_offered {
+        expect next.make(:start, at, 0)
+      } else if not (next.make(:confirm_on, at, 0) or next.make(:confirm_off, at, 0)) {
+        continue
+      }
+
+      is_over = false
+      states = next.units.map(it => it.state)
+      if not seen.has(states) { waiting.push(next) }
+      seen.add(states)
+    }
+
+    if is_over { found.add(here.positions_where(it => it.state == :on)) }
+  }
+
+  found
+}
+
+test "after a full shutdown, the offers bring back just the checklist's machines, in any order" (
+  seed: Int,
+) {
+  plant = if each(false, true) { any_plant(seed) } else { any_tight_plant(seed) }
+  list = preview.of(plant)?.checklist else panic("the planners' orders pass")
+  expect endings(dark(plant)) == Set.of([list.restart.sorted()])
+}
+
+test "from anywhere, and in any order, the offers leave off nothing that could have come too" (
+  seed: Int,
+) {
+  outage = (if each(false, true) { any_restart(seed) } else { any_tight_restart(seed) }).run.outage
+  found = endings(outage)
+  for up in found {
+    for at in outage.positions_where(it => it.was_on()).filter(it => not up.has(it)) {
+      expect not can_bring_up(up + [at], settled(outage))
+    }
+  }
+
+  expect found.size == 1
 }
 
 test "a spare that's found running is allowed for in looking ahead" {
