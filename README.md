@@ -157,6 +157,8 @@ ticks on Compare.
 - That the guide gets to the end. From any point in those outages, following it switches everything
   off, and brings everything back whenever a search of every order can. Otherwise no order brings back
   the same machines and another too.
+- That the restart doesn't change sides. After a full shutdown, if you start only what's offered and
+  every start works, just the checklist's machines come back. Every order of the offers is tried.
 - Each battery's energy and load, which are compared with a meter.
 - That in Prepare, several at once never take longer, or run out more batteries, than one at a time.
 - The times of the later steps on screen, which are compared with a plain planner's.
@@ -199,6 +201,9 @@ ticks on Compare.
   Its times have 24 hours. **Finish anyway** clears it too, and **Abandon** keeps it as last changed.
 - A start that fits now, but would leave no room for a later one, is held back, and can be overruled.
   A machine that can't fit at all stays on the list, with the reason.
+- When not everything fits, room goes to the checklist's machines first, as far as they still fit after
+  a start of your own or a tick on Compare. After a corrected limit, that's the checklist that the new
+  limit would give.
 - After Compare, a machine that you unticked is offered again. One that you ticked counts at its running
   watts, so let it finish starting first. If it was off beforehand, or lacks something that it needs,
   it's shown as found running (a *stray*, in the code), and nothing that relies on it is started. Once

@@ -33,6 +33,13 @@ def all_dark(plant):
     return {"plant": plant, "run": {"outage": outage}}
 
 
+def short_of_room(plant):
+    """The same, where each circuit has room for only about three quarters of its machines."""
+    for circuit in plant["circuits"]:
+        circuit["limit"] = 3400
+    return all_dark(plant)
+
+
 def restarting(plant):
     """What the page has saved while each machine that nothing relies on is starting."""
     for circuit in plant["circuits"]:
@@ -49,6 +56,7 @@ def restarting(plant):
 def main():
     program, address = serve()
     cases = [("densest", all_dark, FULL_RESTART)]  # Its restart is the slowest to plan.
+    cases += [(shape, short_of_room, FULL_RESTART) for shape in ["shared core", "densest"]]
     cases += [(shape, restarting, SECOND_CUT) for shape in ["unconnected", "shared core", "densest"]]
     for shape, saved_for, presses in cases:
         saved, browser = saved_for(plant_with(SHAPES[shape])), Chromium(program)

@@ -45,7 +45,8 @@ pub fn any_tight_plant(seed: Int) -> Plant {
 
 // Anywhere in such a plant's restart, or in another one after a second cut.
 pub fn any_tight_restart(seed: Int) -> Story {
-  var dice = dice_for(seed), story = Story { run: Run { outage: dark(draw_tight_plant(edit dice)) } }
+  var dice = dice_for(seed)
+  var story = Story { run: Run { outage: dark(draw_tight_plant(edit dice)) } }
   story.wander(edit dice, 6)
   if each(false, true) {
     story.report(:cut_again)

@@ -17,8 +17,12 @@ pub type Lookahead {
 type Demand { circuit: Id, watts: Int = 0, surge: Int = 0 }
 
 fn Demand.new(unit: Unit) -> Demand {
+  if unit.state is :stray | :starting { return Demand { circuit: unit.circuit } }
+  Demand.when_dark(unit)
+}
+
+fn Demand.when_dark(unit: Unit) -> Demand {
   (circuit, watts) = (unit.circuit, unit.machine.watts)
-  if unit.state is :stray | :starting { return Demand { circuit } }
   Demand { circuit, watts, surge: unit.machine.start_watts - watts }
 }
 
@@ -27,21 +31,50 @@ fn Demand.fits(self, room: Map<Id, Int>) -> Bool { @watts == 0 or @surge <= room
 // Of the machines that were on, those at `down` have to be started. If no order fits them all, some
 // are left stranded, so that there's an order for the rest.
 pub fn Lookahead.new(outage: Outage, down: [Size]) -> Lookahead {
-  var room = Map.of(outage.circuits, it => (it.id, Int(it.limit)))
-  for unit in outage.units {
-    if unit.was_on() or unit.state == :stray { room[unit.circuit] -= unit.machine.watts }
-  }
-
   var ahead = Lookahead {
     users: outage.units.map(unit => outage.positions_where(it => it.was_on() and it.needs(unit))),
     demands: outage.units.map(it => Demand(it)),
-    room,
+    room: room_beside(outage, it => it.was_on() or it.state == :stray),
     wanted: down,
   }
 
-  while ahead.worst_misfit(ahead.wanted, copy ahead.room) is some(at) { ahead.strand(at) }
-  ahead.take_back(down.filter(at => not ahead.wanted.has(at)))
+  if ahead.worst_misfit(down, copy ahead.room) is none { return ahead }
+  for at in down { ahead.strand(at) }
+
+  ahead.take_back(precedence(outage, ahead.users).filter(at => down.has(at)))
   ahead
+}
+
+// The order in which machines get room, which begins with all that the checklist restarts. It takes
+// no notice of what's running, so starting one that has been given room can't change who else is.
+fn precedence(outage: Outage, users: List<List<Size>>) -> List<Size> {
+  listed = outage.positions_where(it => it.was_on())
+  var dark = Lookahead {
+    users,
+    demands: outage.units.map(it => Demand.when_dark(it)),
+    room: room_beside(outage, it => it.was_on()),
+    wanted: listed,
+  }
+
+  while dark.worst_misfit(dark.wanted, copy dark.room) is some(at) { dark.strand(at) }
+
+  // Each machine that's stranded frees room, which may be enough for one that went before it.
+  dark.take_back(dark.needs_first(listed.filter(at => not dark.wanted.has(at))))
+  dark.needs_first(
+    listed.sorted_by(
+      at => (not dark.wanted.has(at), -dark.user_count(at), outage.units[at].machine.start_watts)
+    )
+  )
+}
+
+// The watts that each circuit has to spare while these machines are running.
+fn room_beside(outage: Outage, is_counted: fn(Unit) -> Bool) -> Map<Id, Int> {
+  var room = Map.of(outage.circuits, it => (it.id, Int(it.limit)))
+  for unit in outage.units {
+    if is_counted(unit) { room[unit.circuit] -= unit.machine.watts }
+  }
+
+  room
 }
 
 pub fn Lookahead.user_count(self, at: Size) -> Size { @users[at].size }
@@ -70,21 +103,33 @@ fn Lookahead.strand(edit self, at: Size) {
   for user in copy @users[at] { @strand(user) }
 }
 
-// Each machine that's stranded frees room, which may be enough for one that was stranded before it.
-// So each has a second chance, once all that it needs has been taken back.
+// Gives room to each in turn, if it fits beside those that have it. They have to be needs first.
 fn Lookahead.take_back(edit self, stranded: [Size]) {
-  var unmet_needs = List.filled(@users.size, 0), left: List<Size> = stranded
+  var held_up = Set<Size>()
   for at in stranded {
+    if held_up.has(at) or @worst_misfit(copy @wanted + [at], @room_with(at)) is not none {
+      for user in @users[at] { held_up.add(user) }
+    } else {
+      @room = @room_with(at)
+      @wanted.push(at)
+    }
+  }
+}
+
+// Keeps the group's order, except that each machine waits for those in it that it needs.
+fn Lookahead.needs_first(self, group: [Size]) -> List<Size> {
+  var unmet_needs = List.filled(@users.size, 0), left: List<Size> = group, order = List<Size>()
+  for at in group {
     for user in @users[at] { unmet_needs[user] += 1 }
   }
 
   while left.find_where(at => unmet_needs[at] == 0) is some(next) {
     at = left.remove(next)
-    if @worst_misfit(copy @wanted + [at], @room_with(at)) is not none { continue }
-    @room = @room_with(at)
-    @wanted.push(at)
+    order.push(at)
     for user in @users[at] { unmet_needs[user] -= 1 }
   }
+
+  order
 }
 
 // Returns none if there's an order in which the whole group can start. It works backward, taking
