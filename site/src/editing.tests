@@ -1,8 +1,10 @@
+import json
 import test_tabs { BrowserTab, css, open_tab, role }
 import ./app
-import ./pages { open_with }
-import ./rules/fixtures { workshop }
-import ./rules/plant { Plant }
+import ./pages { open_file, open_with }
+import ./rules/example { press_shop }
+import ./rules/fixtures { pcs_on_small, workshop }
+import ./rules/plant { Battery, Circuit, Plant }
 
 with test_tabs
 
@@ -154,4 +156,66 @@ test "two tabs can have forms open at once for different things" {
   fill_in(open_tab("/"), "Add circuit", [("Name", "Yard"), ("Limit (W)", "500")])
   first.click("Save")
   expect first.texts(css(".breaker h3")) == ["Main", "Yard", "Office"]
+}
+
+const other_tab_message =
+  "That would overwrite a change from another tab. Look at that first, and start again."
+
+// The line, with a battery and a circuit that nothing is plugged into.
+fn with_spares() -> Plant {
+  var plant = pcs_on_small()
+  plant.circuits.push(Circuit { id: 101, name: "Spare circuit", limit: 500 })
+  plant.batteries.push(Battery { ..plant.batteries[0], id: 202, name: "Spare battery" })
+  plant
+}
+
+fn remove(tab: BrowserTab, name: Str) {
+  for press in ["Edit {name}", "Remove"] { tab.click(press) }
+}
+
+fn expect_save_refused(tab: BrowserTab) {
+  before = tab.stored(:unsent, "power-down")
+  tab.click("Save")
+  expect tab.stored(:unsent, "power-down") == before
+  expect tab.texts(css("dialog [role=alert]")) == [other_tab_message]
+}
+
+test "a form that was left open can't bring back what another tab has removed" {
+  name = each("PC 3", "Spare battery", "Spare circuit")
+  first = open_with(with_spares())
+  first.click("Edit {name}")
+  second = open_tab("/")
+  remove(second, name)
+  expect_save_refused(first)
+  first.click("Cancel")
+  for tab in [first, second] {
+    expect not tab.is_visible("Edit {name}")
+    expect tab.count(css(".machine, .battery, .breaker")) == 9
+  }
+}
+
+test "nor can it add its machine or battery to a plant that another tab has opened" {
+  var smaller = pcs_on_small()
+  smaller.machines.retain(it => it.kind != :terminal)
+  first = open_with(with_spares())
+  first.click(each("Edit PC 3", "Edit Spare battery"))
+  second = open_tab("/")
+  open_file(second, json.encode(each(smaller, press_shop(), Plant.empty())))
+  second.click("Replace it")
+  expect_save_refused(first)
+}
+
+test "a form is still saved after another tab has removed something else" {
+  first = open_with(pcs_on_small())
+  is_new = each(false, true)
+  first.click(if is_new { "Add machine" } else { "Edit PC 2" })
+  for (label, text) in [("Name", "Oven"), ("Running (W)", "50"), ("Starting (W)", "60")] {
+    first.type(role(:field, label), text)
+  }
+
+  second = open_tab("/")
+  remove(second, "PC 3")
+  first.click("Save")
+  expect second.texts(css(".machine h4")).sorted().join(", ")
+    == if is_new { "Oven, PC 1, PC 2, Server, Switch" } else { "Oven, PC 1, Server, Switch" }
 }
