@@ -99,6 +99,20 @@ pub fn Saved.apply(edit self, change: Change, clock: Time) {
         or seen.scheduled_cut == old @plant.scheduled_cut)
   }
 
+  // What has gone since the technician began an edit stays gone, unless they replace the whole
+  // plant.
+  claim if change is :edit_plant(wanted, seen) and wanted is not :replace(_) {
+    every circuit in seen.circuits {
+      @plant.circuit(circuit.id) is none or (old @plant).circuit(circuit.id) is not none
+    }
+      and every battery in seen.batteries {
+        @plant.battery(battery.id) is none or (old @plant).battery(battery.id) is not none
+      }
+      and every machine in seen.machines {
+        @plant.machine(machine.id) is none or (old @plant).machine(machine.id) is not none
+      }
+  }
+
   // Nothing but an edit or an Undo touches the machines and batteries that were entered.
   claim if change is not :edit_plant(_, _) | :undo(_, _) {
     @plant.machines == old @plant.machines and @plant.batteries == old @plant.batteries
