@@ -120,9 +120,11 @@ time, and that the browser saves it.
   or undo its beginning while every machine is still on and the power isn't cut. Which question is asked,
   and which earlier value Undo picks, are only tested.
 - **What you entered isn't lost unseen.** An edit never overwrites or removes what another tab has
-  changed since you began it, and only an edit or Undo changes the machines and batteries. That an edit
-  changes just what you asked is only tested. A circuit's limit that you correct in a real outage does
-  change the plant, even if you abandon that outage.
+  added or changed since you began it. Saving a form never brings back a machine, battery or circuit
+  that another tab has removed, though opening a file gives you all that's in it. Only an edit or Undo
+  changes the machines and batteries. That an edit changes just what you asked, and that forms for
+  different things work side by side, are only tested. A circuit's limit that you correct in a real
+  outage does change the plant, even if you abandon that outage.
 - **The settings change only as described above.** A change to Machines at once in a shutdown lasts
   through later cuts, and leaves the plant's number alone. Scheduling the cut changes nothing else
   that's saved. Finishing a real outage clears the schedule, and abandoning one keeps it. When the
@@ -213,7 +215,7 @@ ticks on Compare.
   top, and moves nothing. Room is kept there for the longest list, and one over ten lines scrolls.
 - Undo is forgotten on a reload, or when another tab changes something. A yes is ignored if another
   tab has changed the outage since the question, and an edit is refused if it would overwrite another
-  tab's change.
+  tab's change, or if its machine, battery or circuit is no longer there.
 - A cut is timed from the press, until you correct it to between 0 and 1,440 minutes ago. Each machine
   then counts from that time until you reported it off, and a battery with a reading still goes by it.
   Moving a cut later works out afresh which batteries are weak.

@@ -219,3 +219,16 @@ test "a form is still saved after another tab has removed something else" {
   expect second.texts(css(".machine h4")).sorted().join(", ")
     == if is_new { "Oven, PC 1, PC 2, Server, Switch" } else { "Oven, PC 1, Server, Switch" }
 }
+
+test "a new machine isn't put on a battery that another tab has removed" {
+  first = open_with(with_spares())
+  first.click("Add machine")
+  first.type(role(:field, "Fed by"), "Spare battery")
+  remove(open_tab("/"), "Spare battery")
+  for (label, text) in [("Name", "Oven"), ("Running (W)", "50"), ("Starting (W)", "60")] {
+    first.type(role(:field, label), text)
+  }
+
+  first.click("Save")
+  expect first.texts(role(:alert)) == ["Oven would be left without a battery."]
+}

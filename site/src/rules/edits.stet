@@ -39,8 +39,8 @@ fn put<T: Copy + Owned>(edit items: List<T>, item: T, is_same: fn(T) -> Bool) {
   if items.find_where(is_same) is some(at) { items[at] = item } else { items.push(item) }
 }
 
-pub fn unused_id(plant: Plant) -> Id {
-  used = Set.of(plant.ids())
+pub fn unused_id(ids: [Id]) -> Id {
+  used = Set.of(ids)
   var id: Id = 0
   while used.has(id) { id += 1 }
   id

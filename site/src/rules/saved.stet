@@ -151,6 +151,7 @@ pub fn Saved.apply(edit self, change: Change, clock: Time) {
 
   match change {
     :edit_plant(wanted, seen) if @can_edit(wanted) => {
+      if is_overtaken(wanted, @plant, seen) { fail Refusal.out_of_date }
       edited = edits.apply(copy @plant, wanted) catch fault { fail Refusal.unsound(fault) }
       if loses_unseen(@plant, edited, seen) { fail Refusal.out_of_date }
       @plant = edited
@@ -189,6 +190,20 @@ pub fn Saved.apply(edit self, change: Change, clock: Time) {
 fn Saved.can_edit(self, wanted: Edit) -> Bool {
   run = @run else return true
   wanted is :schedule_cut(_) and run.awaits_cut()
+}
+
+// Whether another tab has removed what a form is for, or made it other than the form would. That's
+// the thing to tell the technician, even if the form no longer fits the plant either.
+fn is_overtaken(wanted: Edit, plant: Plant, seen: Plant) -> Bool {
+  match wanted {
+    :put_circuit(put) =>
+      plant.circuit(put.id) != seen.circuit(put.id) and not plant.circuits.has(put)
+    :put_battery(put) =>
+      plant.battery(put.id) != seen.battery(put.id) and not plant.batteries.has(put)
+    :put_machine(put) =>
+      plant.machine(put.id) != seen.machine(put.id) and not plant.machines.has(put)
+    else => false
+  }
 }
 
 fn loses_unseen(before: Plant, after: Plant, seen: Plant) -> Bool {

@@ -26,7 +26,10 @@ pub fn submit(change: Edit) {
 
 pub fn refuse(reason: Str) { @problem = reason }
 
-pub fn id_or_new(id: Id?) -> Id { id else edits.unused_id(state.plant) }
+// Something new mustn't be taken for what another tab has removed since the form was opened.
+pub fn id_or_new(id: Id?) -> Id {
+  id else edits.unused_id(state.plant.ids() + @plant_at_opening.ids())
+}
 
 pub view Editor() {
   shown = @subject else return

@@ -57,7 +57,7 @@ pub view MachineForm(saved: Machine?) {
     </label>
     <label>
       "Fed by"
-      <select required value={edit @battery}>
+      <select value={edit @battery}>
         for choice in state.plant.batteries { <option value="{choice.id}">{choice.name}</option> }
       </select>
     </label>

@@ -54,7 +54,7 @@ pub view BatteryForm(saved: Battery?) {
     <label>"Name" <input required value={edit @name}/></label>
     <label>
       "Plugged into"
-      <select required value={edit @circuit}>
+      <select value={edit @circuit}>
         for choice in state.plant.circuits { <option value="{choice.id}">{choice.name}</option> }
       </select>
     </label>
