@@ -1,7 +1,7 @@
 import test_tabs { BrowserTab, css, wait }
 import ./app
-import ./pages { begin_with, restart_with, start_up }
-import ./rules/fixtures { workshop }
+import ./pages { begin_with, restart_with, shut_down, start_up }
+import ./rules/fixtures { pcs_on_small, workshop }
 
 with test_tabs
 
@@ -125,4 +125,57 @@ test "a machine that was seen to be off isn't said to have stayed on" {
   report_on_compare(tab, "Compare with before", ["App"])
   start_up(tab, ["App"])
   expect tab.count(css("small", text: "Never went off")) == 3
+}
+
+// The line goes dark at 9:00, and is all up again at 9:10.
+fn line_back_up() -> BrowserTab {
+  tab = begin_with(pcs_on_small())
+  tab.click("The power is cut")
+  shut_down(tab, ["PC 1", "PC 2", "PC 3", "Server", "Switch"])
+  wait(10m)
+  tab.click("The power is back")
+  start_up(tab, ["Switch", "Server", "PC 1", "PC 2", "PC 3"])
+  tab
+}
+
+fn clock_times(text: Str) -> Text { text.words().list().filter(it => it.has(':')).join("-") }
+
+// When each machine went dark and came back, as in "9:00-9:10". The report has to say the same.
+fn times(tab: BrowserTab) -> List<Text> {
+  shown = tab.texts(css("tbody tr")).map(it => clock_times(it))
+  tab.click("Download the report")
+  report = tab.downloads().last() else panic("it was downloaded")
+  expect report.text().lines()[1..].map(it => clock_times(it)) == shown
+  shown
+}
+
+test "a machine that outlives a dead battery keeps the time that it came back" {
+  tab = line_back_up()
+  wait(5m)
+  for press in ["The power is cut again", "Rack: It's dead", "Yes, it's dead"] { tab.click(press) }
+
+  wait(5m)
+  for press in ["Restart early", "Begin the restart"] { tab.click(press) }
+
+  start_up(tab, ["Switch", "Server"])
+  wait(10m)
+  for press in ["PC 1 is up", "Compare early"] { tab.click(press) }
+
+  for _ in 0..2 {
+    expect times(tab) == ["9:00-9:10", "9:00-9:10", "9:00-9:10", "9:15-9:20", "9:15-9:20"]
+    tab.reload()
+  }
+}
+
+test "so does one that's checked again, after what it needs was seen to be off" {
+  tab = line_back_up()
+  wait(10m)
+  report_on_compare(tab, "Compare with before", ["Server"])
+  start_up(tab, ["Server"])
+  wait(10m)
+  for press in ["PC 1 is up", "PC 2 is up", "PC 3 is up", "Compare with before"] {
+    tab.click(press)
+  }
+
+  expect times(tab) == ["9:00-9:10", "9:00-9:10", "9:00-9:10", "9:20-9:20", "9:00-9:10"]
 }
