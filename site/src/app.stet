@@ -64,7 +64,7 @@ view Page() {
 
 view Guide(run: Run) {
   if run.seen_on is some(seen_on) {
-    <Compare outage={run.outage} seen_on={seen_on}/>
+    <Compare run={run} seen_on={seen_on}/>
   } else if run.outage.phase == :restart {
     <Restart outage={run.outage} has_started={run.has_started()}/>
   } else {

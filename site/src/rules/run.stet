@@ -143,6 +143,16 @@ pub fn Run.apply(edit self, event: Event, now: Time) -> Bool {
         or (result and event is :battery_dead(dead) and dies_with(before, dead)))
   }
 
+  // A machine gets the time that it came back while it's up, and keeps it until it goes dark again.
+  claim every at, unit in @outage.units {
+    if not unit.is_running() {
+      @came_back(at) is none
+    } else {
+      @came_back(at) == old @came_back(at)
+        or (old @came_back(at) is none and unit.state == :on and @came_back(at) == now)
+    }
+  }
+
   // A limit changes only when the technician corrects that one, and to what was entered.
   claim @outage.circuits.size == old @outage.circuits.size
   claim every at, before in old @outage.circuits {
@@ -301,6 +311,12 @@ pub fn Run.objection_to_cut_at(self, time: Time) -> Objection? {
 
 fn Run.can_compare(self) -> Bool {
   @seen_on is none and @outage.phase == :restart and not @outage.units.any(it => it.is_changing())
+}
+
+// When a machine was first counted as up, after it last went dark.
+pub fn Run.came_back(self, at: Size) -> Time? {
+  unit = @outage.units[at]
+  if unit.state == :on and unit.went_dark is not none { unit.since } else { none }
 }
 
 // Whether the technician has started a machine since the power last came back.

@@ -2,6 +2,7 @@ import ./example
 import ./fixtures { begun, closet, dark, switch_off, workshop }
 import ./generated { Story, any_last_moment, any_plant, any_restart, any_shutdown }
 import ./meter { metered }
+import ./outage { Unit }
 import ./plant { Plant }
 import ./restart
 
@@ -234,14 +235,18 @@ test "a dead battery leaves the others' machines, loads and charges alone" (seed
   }
 }
 
-test "the marks are of just the machines that were running as their battery died" (seed: Int) {
-  story = if each(false, true) { any_shutdown(seed) } else { any_restart(seed) }
-
-  // The story has only its corrected limits, which may be too low for its earlier starts.
+// The story's run before anything happened. The story has only its corrected limits, which may be
+// too low for its earlier starts.
+fn rewound(story: Story) -> Run {
   var plant = story.run.outage.plant()
   for edit circuit in plant.circuits { circuit.limit = 1_000_000 }
 
-  var replay = Run { outage: begun(plant) }
+  Run { outage: begun(plant) }
+}
+
+test "the marks are of just the machines that were running as their battery died" (seed: Int) {
+  story = if each(false, true) { any_shutdown(seed) } else { any_restart(seed) }
+  var replay = rewound(story)
   var marks = List.filled(replay.outage.units.size, false)
   for (time, event) in story.log {
     for at, unit in replay.outage.units {
@@ -252,4 +257,19 @@ test "the marks are of just the machines that were running as their battery died
   }
 
   expect story.run.outage.units.map(it => it.lost_power) == marks
+}
+
+test "a machine came back when it was first up, after it was last dark" (seed: Int) {
+  story = if each(false, true) { any_shutdown(seed) } else { any_restart(seed) }
+  var replay = rewound(story), history = List<(Time, List<Unit>)>()
+  for (time, event) in story.log {
+    expect replay.apply(event, time)
+    history.push((time, replay.outage.units))
+  }
+
+  for at in 0..replay.outage.units.size {
+    last_dark = history.find_last_where(it => it.1[at].state is :off | :failed)
+    first_up = last_dark.map(step => history[step..].first_where(it => it.1[at].state == :on)?.0)
+    expect story.run.came_back(at) == (first_up else none)
+  }
 }

@@ -7,8 +7,9 @@ import locale
 import extra/data_table
 import widgets/dialog
 import ../rules/comparison { Verdict }
-import ../rules/outage { Outage, Time, Unit }
+import ../rules/outage { Time }
 import ../rules/plant { Id, max_machines }
+import ../rules/run { Run }
 import ../state
 import ./steps { CutAgain }
 
@@ -27,9 +28,9 @@ pub data Line {
 
 pub Line is fields.Fields
 
-pub view Compare(outage: Outage, seen_on: [Id]) {
-  live verdicts = comparison.verdicts(outage, seen_on)
-  live lines = List.filled_by(@verdicts.size, at => line_for(outage.units[at], @verdicts[at]))
+pub view Compare(run: Run, seen_on: [Id]) {
+  live verdicts = comparison.verdicts(run.outage, seen_on)
+  live lines = List.filled_by(@verdicts.size, at => line_for(run, at, @verdicts[at]))
   live differences = @lines.filter(it => it.verdict.is_difference)
 
   <div class="workspace">
@@ -46,7 +47,7 @@ pub view Compare(outage: Outage, seen_on: [Id]) {
         "Walk the floor, and correct the ticks to match what you see. Some machines start by themselves when the power returns."
       </p>
       <dl class="figures">
-        <div><dt>"On before"</dt><dd>{outage.units.count(it => it.was_on())}</dd></div>
+        <div><dt>"On before"</dt><dd>{run.outage.units.count(it => it.was_on())}</dd></div>
         <div><dt>"On now"</dt><dd>{@lines.count(it => it.is_on)}</dd></div>
         <div><dt>"Differences"</dt><dd>{@differences.size}</dd></div>
       </dl>
@@ -64,7 +65,7 @@ pub view Compare(outage: Outage, seen_on: [Id]) {
         <Icon name={icons.download}/>"Download the report"
       </button>
       <CutAgain/>
-      if outage.units.any(
+      if run.outage.units.any(
         it => it.was_on() and not (it.state == :on and seen_on.has(it.machine.id))
       ) {
         <button class="ghost" on.click={state.report(:back_to_restart)}>
@@ -114,7 +115,8 @@ view Lines(lines: List<Line>) {
   </data_table.Table>
 }
 
-fn line_for(unit: Unit, verdict: Verdict) -> Line {
+fn line_for(run: Run, at: Size, verdict: Verdict) -> Line {
+  unit = run.outage.units[at]
   Line {
     id: unit.machine.id,
     name: unit.machine.name,
@@ -123,11 +125,7 @@ fn line_for(unit: Unit, verdict: Verdict) -> Line {
     verdict,
     lost_power: unit.lost_power,
     went_dark: unit.went_dark.map(it => time_text(it)) else "",
-    came_back: if unit.state == :on and unit.went_dark is not none {
-      time_text(unit.since)
-    } else {
-      ""
-    },
+    came_back: run.came_back(at).map(it => time_text(it)) else "",
   }
 }
 
