@@ -115,6 +115,9 @@ time, and that the browser saves it.
   and that the rest is planned afresh, are only tested.
 - **A machine is marked Lost power exactly when it was running as you said that its battery was dead.**
   An outage begins with no marks, and only Undo takes one away.
+- **A machine's Came back time changes only if it goes dark again.** It's given one only while it's
+  counted as up, and that's the time of your report. That it gets one the first time that it's up is
+  only tested, and so are the times in a rehearsal, and in an outage that an earlier version saved.
 - **A real outage isn't overwritten.** Beginning another, rehearsing and editing the plant all leave it
   alone. It's forgotten only when you finish with both roll calls matching, answer yes to a question,
   or undo its beginning while every machine is still on and the power isn't cut. Which question is asked,
@@ -226,7 +229,12 @@ ticks on Compare.
   no other machine, though the figures shown count it in full. A start that failed is offered afresh in
   the next restart. A rehearsal has one cut.
 - Compare has the latest time that each machine went dark, which may be when your untick took effect.
-  It says when one came back only if it's up now.
+  **Came back** is when the guide first counted it as up after that. Losing what it needs, or being
+  checked again, doesn't change it. One that's found running, or finishes starting, without what it needs
+  isn't up until it has that and has been checked.
+- An outage that an earlier version saved keeps its Came back times if its restart was plain: one cut,
+  nothing dark since the power came back, and nothing ticked before what it needs. Otherwise the cell is
+  empty for each machine that was already running.
 - A restart that an earlier version saved doesn't say when the power came back. A machine that stayed on
   is counted until the first was restarted, or else until your next report.
 

@@ -179,3 +179,38 @@ test "so does one that's checked again, after what it needs was seen to be off" 
 
   expect times(tab) == ["9:00-9:10", "9:00-9:10", "9:00-9:10", "9:20-9:20", "9:00-9:10"]
 }
+
+// Leaves what the page has saved as it was before these times were kept.
+fn as_saved_earlier(tab: BrowserTab) {
+  saved = tab.stored(:unsent, "power-down") else panic("it was saved")
+  (before, some(_)) = saved.cut_text(`,"comebacks":`) else panic("the times come last")
+  tab.store(:unsent, "power-down", before + "\}\}")
+  tab.reload()
+}
+
+test "an outage that an earlier version saved keeps its times, if nothing has gone dark since" {
+  tab = line_back_up()
+  wait(10m)
+  tab.click("Compare with before")
+  as_saved_earlier(tab)
+  expect times(tab) == List.filled(5, "9:00-9:10")
+  for press in ["Server is running", "Back to the restart"] { tab.click(press) }
+
+  start_up(tab, ["Server"])
+  for press in ["PC 1 is up", "Compare early"] { tab.click(press) }
+
+  expect times(tab) == ["9:00-9:10", "9:00-9:10", "9:00-9:10", "9:20-9:20", "9:00-9:10"]
+}
+
+test "otherwise they aren't known, and checking a machine again doesn't give it one" {
+  tab = line_back_up()
+  wait(10m)
+  report_on_compare(tab, "Compare with before", ["Server", "PC 3"])
+  tab.click("Start Server")
+  as_saved_earlier(tab)
+  for press in ["Server is up", "PC 1 is up"] { tab.click(press) }
+
+  start_up(tab, ["PC 3"])
+  tab.click("Compare early")
+  expect times(tab) == ["9:00", "9:00", "9:20-9:20", "9:20-9:20", "9:00"]
+}

@@ -15,6 +15,7 @@ pub fn advance(edit run: Run, seconds: Int) {
   later = (restart.next_due(run.outage) else return).clamp(now, now + seconds)
   run.rehearsal_time = later
   restart.confirm_due(edit run.outage, later)
+  run.note_comebacks(later)
   begin_next(edit run, later)
 }
 

@@ -20,3 +20,11 @@ test "a rehearsal keeps to the timetable" {
   // These are the PCs, the server, the camera and the switch.
   expect run.outage.dark_times(0) == [2, 4, 6, 9, 4, 10].map(it => 60 * it)
 }
+
+test "a rehearsal notes when each machine came back" {
+  var run = Run { outage: dark(workshop()), rehearsal_time: 0 }
+  for _ in 0..100 { advance(edit run, 7) }
+
+  // These are the switch, the database, the app, the camera and the spare.
+  expect run.came_back() == [some(60), some(300), some(480), some(600), none]
+}

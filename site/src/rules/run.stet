@@ -1,13 +1,15 @@
 // An outage as the technician reports it, from the roll call on.
 import json { Json }
 import ./charge { Cut, Reading, Respite }
+import ./comeback { Comeback }
 import ./outage { Move, Outage, State, Time, dies_with, is_aftermath }
 import ./plant { AtOnce, Battery, Circuit, Id, Percent, Watts }
 import ./shutdown
 
 // `cut` is the latest, and `urgent` has the batteries that its shutdown has been favoring. Once the
 // restart is over, `seen_on` has the machines that answered the second roll call. A rehearsal has
-// its own clock. `at_once` begins as the plant's.
+// its own clock. `at_once` begins as the plant's. From the first event on, `comebacks` has one for
+// each unit.
 pub data Run {
   outage: Outage,
   cut: Cut? = none,
@@ -16,6 +18,7 @@ pub data Run {
   seen_on: List<Id>? = none,
   rehearsal_time: Time? = none,
   at_once: AtOnce = 1,
+  comebacks: List<Comeback> = [],
 }
 
 pub Run is Json
@@ -146,10 +149,10 @@ pub fn Run.apply(edit self, event: Event, now: Time) -> Bool {
   // A machine gets the time that it came back while it's up, and keeps it until it goes dark again.
   claim every at, unit in @outage.units {
     if not unit.is_running() {
-      @came_back(at) is none
+      @came_back()[at] is none
     } else {
-      @came_back(at) == old @came_back(at)
-        or (old @came_back(at) is none and unit.state == :on and @came_back(at) == now)
+      @came_back()[at] == old @came_back()[at]
+        or (old @came_back()[at] is none and unit.state == :on and @came_back()[at] == now)
     }
   }
 
@@ -206,6 +209,13 @@ pub fn Run.apply(edit self, event: Event, now: Time) -> Bool {
     }
   }
 
+  @comebacks = @known_comebacks()
+  is_accepted = @take_event(event, now)
+  @note_comebacks(now)
+  is_accepted
+}
+
+fn Run.take_event(edit self, event: Event, now: Time) -> Bool {
   if @outage.phase == :restart and @respite is none { @respite = Respite.guess(@outage, @cut, now) }
   match event {
     :move(move, at) if @seen_on is none => {
@@ -313,10 +323,19 @@ fn Run.can_compare(self) -> Bool {
   @seen_on is none and @outage.phase == :restart and not @outage.units.any(it => it.is_changing())
 }
 
-// When a machine was first counted as up, after it last went dark.
-pub fn Run.came_back(self, at: Size) -> Time? {
-  unit = @outage.units[at]
-  if unit.state == :on and unit.went_dark is not none { unit.since } else { none }
+// When each unit was first counted as up, after it last went dark.
+pub fn Run.came_back(self) -> List<Time?> {
+  @known_comebacks().map(it => if it is :at(time) { some(time) } else { none })
+}
+
+fn Run.known_comebacks(self) -> List<Comeback> {
+  if @comebacks.size == @outage.units.size { @comebacks } else { comeback.guess(@outage, @respite) }
+}
+
+// This has to follow any change to the machines' states.
+pub fn Run.note_comebacks(edit self, now: Time) {
+  before = @known_comebacks()
+  @comebacks = List.filled_by(before.size, at => before[at].after(@outage.units[at].state, now))
 }
 
 // Whether the technician has started a machine since the power last came back.

@@ -270,6 +270,14 @@ test "a machine came back when it was first up, after it was last dark" (seed: I
   for at in 0..replay.outage.units.size {
     last_dark = history.find_last_where(it => it.1[at].state is :off | :failed)
     first_up = last_dark.map(step => history[step..].first_where(it => it.1[at].state == :on)?.0)
-    expect story.run.came_back(at) == (first_up else none)
+    expect story.run.came_back()[at] == (first_up else none)
+  }
+}
+
+test "an outage that was saved without those times is given none that's wrong" (seed: Int) {
+  story = any_restart(seed)
+  older = Run { ..copy story.run, comebacks: [] }
+  for at in 0..older.outage.units.size {
+    expect older.came_back()[at] is none or older.came_back()[at] == story.run.came_back()[at]
   }
 }

@@ -7,7 +7,7 @@ import locale
 import extra/data_table
 import widgets/dialog
 import ../rules/comparison { Verdict }
-import ../rules/outage { Time }
+import ../rules/outage { Time, Unit }
 import ../rules/plant { Id, max_machines }
 import ../rules/run { Run }
 import ../state
@@ -30,7 +30,8 @@ pub Line is fields.Fields
 
 pub view Compare(run: Run, seen_on: [Id]) {
   live verdicts = comparison.verdicts(run.outage, seen_on)
-  live lines = List.filled_by(@verdicts.size, at => line_for(run, at, @verdicts[at]))
+  live came_back = run.came_back()
+  live lines = List.filled_by(@verdicts.size, at => line_for(run.outage.units[at], @verdicts[at], @came_back[at]))
   live differences = @lines.filter(it => it.verdict.is_difference)
 
   <div class="workspace">
@@ -115,8 +116,7 @@ view Lines(lines: List<Line>) {
   </data_table.Table>
 }
 
-fn line_for(run: Run, at: Size, verdict: Verdict) -> Line {
-  unit = run.outage.units[at]
+fn line_for(unit: Unit, verdict: Verdict, came_back: Time?) -> Line {
   Line {
     id: unit.machine.id,
     name: unit.machine.name,
@@ -125,7 +125,7 @@ fn line_for(run: Run, at: Size, verdict: Verdict) -> Line {
     verdict,
     lost_power: unit.lost_power,
     went_dark: unit.went_dark.map(it => time_text(it)) else "",
-    came_back: run.came_back(at).map(it => time_text(it)) else "",
+    came_back: came_back.map(it => time_text(it)) else "",
   }
 }
 
