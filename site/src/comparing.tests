@@ -214,3 +214,20 @@ test "otherwise they aren't known, and checking a machine again doesn't give it 
   tab.click("Compare early")
   expect times(tab) == ["9:00", "9:00", "9:20-9:20", "9:20-9:20", "9:00"]
 }
+
+test "a machine has no time of coming back while it's unticked" {
+  tab = line_back_up()
+  for press in ["Compare with before", "PC 3 is running"] { tab.click(press) }
+
+  expect tab.texts(css("td .badge"))[2] == "Missing"
+  expect times(tab) == ["9:00-9:10", "9:00-9:10", "9:00", "9:00-9:10", "9:00-9:10"]
+  wait(10m)
+  tab.click("PC 3 is running")
+  expect times(tab)[2] == "9:00-9:10"
+  for press in ["PC 3 is running", "Back to the restart"] { tab.click(press) }
+
+  wait(5m)
+  start_up(tab, ["PC 3"])
+  tab.click("Compare with before")
+  expect times(tab)[2] == "9:20-9:25"
+}
