@@ -1,6 +1,7 @@
 // Compares what's running after an outage with what was running before it.
-import ./outage { Outage }
+import ./outage { Outage, Time }
 import ./plant { Id }
+import ./run { Run }
 
 pub table Verdict | label: Str        | is_difference: Bool {
   missing         | "Missing"         | true
@@ -24,4 +25,17 @@ pub fn verdicts(outage: Outage, seen_on: [Id]) -> List<Verdict> {
   }
 
   outage.units.map(unit => verdict(unit.was_on(), seen_on.has(unit.machine.id)))
+}
+
+// Returns the time to show for each unit's coming back. The run hears of a tick only once Compare
+// is left, so it still has the time for a machine that's ticked again.
+pub fn came_back(run: Run, seen_on: [Id]) -> List<Time?> {
+  claim result.size == run.outage.units.size
+
+  // No machine is said both to be off and to have come back, and no other loses its time.
+  claim every at, verdict in verdicts(run.outage, seen_on) {
+    result[at] == if verdict is :missing | :left_off { none } else { run.came_back()[at] }
+  }
+
+  run.came_back()
 }

@@ -30,8 +30,11 @@ pub Line is fields.Fields
 
 pub view Compare(run: Run, seen_on: [Id]) {
   live verdicts = comparison.verdicts(run.outage, seen_on)
-  live came_back = run.came_back()
-  live lines = List.filled_by(@verdicts.size, at => line_for(run.outage.units[at], @verdicts[at], @came_back[at]))
+  live came_back = comparison.came_back(run, seen_on)
+  live lines = List.filled_by(
+    @verdicts.size,
+    at => line_for(run.outage.units[at], @verdicts[at], @came_back[at]),
+  )
   live differences = @lines.filter(it => it.verdict.is_difference)
 
   <div class="workspace">
