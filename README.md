@@ -116,8 +116,9 @@ time, and that the browser saves it.
 - **A machine is marked Lost power exactly when it was running as you said that its battery was dead.**
   An outage begins with no marks, and only Undo takes one away.
 - **A machine's Came back time changes only if it goes dark again.** It's given one only while it's
-  counted as up, and that's the time of your report. That it gets one the first time that it's up is
-  only tested, and so are the times in a rehearsal, and in an outage that an earlier version saved.
+  counted as up, and that's the time of your report. Compare has none for it while it's unticked, and
+  the same one once it's ticked again. That it gets one the first time that it's up is only tested, and
+  so are the times in a rehearsal, and in an outage that an earlier version saved.
 - **A real outage isn't overwritten.** Beginning another, rehearsing and editing the plant all leave it
   alone. It's forgotten only when you finish with both roll calls matching, answer yes to a question,
   or undo its beginning while every machine is still on and the power isn't cut. Which question is asked,

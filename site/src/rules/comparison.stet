@@ -37,5 +37,6 @@ pub fn came_back(run: Run, seen_on: [Id]) -> List<Time?> {
     result[at] == if verdict is :missing | :left_off { none } else { run.came_back()[at] }
   }
 
-  run.came_back()
+  (times, units) = (run.came_back(), run.outage.units)
+  List.filled_by(units.size, at => if seen_on.has(units[at].machine.id) { times[at] } else { none })
 }
