@@ -1,5 +1,5 @@
 import random
-import test_tabs { BrowserTab, css, open_blank_tab }
+import test_tabs { BrowserTab, css, open_blank_tab, wait }
 import ./app
 import ./pages { open_with, with_plant }
 import ./rules/example { press_shop }
@@ -56,6 +56,26 @@ test "on a phone, a tap on a machine's tick or pencil works on just that machine
     expect changed.map(it => it.name) == [machine.name]
     tab.click("Undo")
   }
+}
+
+test "so does each of several taps in a row, on any kind of control" {
+  set_time_limit(240s)
+  tab = on_phone(long_line(), 360)
+  for name in ["PC 3", "PC 2", "PC 1"] {
+    tab.tap("{name} is running")
+    wait(1s)
+    expect tab.has_text(css(".caption"), "{name} relies on Server")
+  }
+
+  expect tab.texts(css(".machine.off h4")) == ["PC 1", "PC 2", "PC 3"]
+  for press in ["PC 3 is running", "Begin the shutdown", "The power is cut"] {
+    tab.tap(press)
+    wait(1s)
+  }
+
+  tab.tap(css("h4", text: "PC 3"))
+  tab.tap(css(".feed:last-child .dead"))
+  expect tab.is_visible("Is Small dead?")
 }
 
 // Each machine's name may be short or long, in English or Japanese, and it may rely on many others.
