@@ -80,6 +80,15 @@ its minutes. It asks first, naming those machines. The guide never decides this 
 
 One Undo takes all of it back.
 
+### Limits
+
+- When not everything fits, the guide doesn't always bring back the most machines. Starting one by hand
+  overrules it.
+- Setting the device's clock during an outage makes the batteries' figures wrong.
+- A private window forgets everything when it's closed.
+- A misspelt optional field in a hand-edited file is ignored.
+- **Finish** forgets the Lost power marks, so download the report first.
+
 ## The rules, and what's proved
 
 These are proved of the page's record of an outage, for any plant, any order of steps and any number
@@ -115,10 +124,10 @@ time, and that the browser saves it.
   and that the rest is planned afresh, are only tested.
 - **A machine is marked Lost power exactly when it was running as you said that its battery was dead.**
   An outage begins with no marks, and only Undo takes one away.
-- **A machine's Came back time changes only if it goes dark again.** It's given one only while it's
-  counted as up, and that's the time of your report. Compare has none for it while it's unticked, and
-  the same one once it's ticked again. That it gets one the first time that it's up is only tested, and
-  so are the times in a rehearsal, and in an outage that an earlier version saved.
+- **A machine's Came back time changes only if it goes dark again,** or you use Undo. It's given one
+  only while it's counted as up, and that's the time of your report. Compare has none for it while it's
+  unticked, and the same one once it's ticked again. That it gets one the first time that it's up is only
+  tested, and so are the times in a rehearsal, and in an outage that an earlier version saved.
 - **A real outage isn't overwritten.** Beginning another, rehearsing and editing the plant all leave it
   alone. It's forgotten only when you finish with both roll calls matching, answer yes to a question,
   or undo its beginning while every machine is still on and the power isn't cut. Which question is asked,
@@ -164,7 +173,8 @@ ticks on Compare.
   off, and brings everything back whenever a search of every order can. Otherwise no order brings back
   the same machines and another too.
 - That the restart doesn't change sides. After a full shutdown, if you start only what's offered and
-  every start works, just the checklist's machines come back. Every order of the offers is tried.
+  every start works, just the checklist's machines come back. From any other point, the same machines
+  come back whichever offer you take first. Both are tried with every order of the offers.
 - Each battery's energy and load, which are compared with a meter.
 - That in Prepare, several at once never take longer, or run out more batteries, than one at a time.
 - The times of the later steps on screen, which are compared with a plain planner's.
@@ -179,6 +189,8 @@ ticks on Compare.
   out a slower plant, where each machine relies on all that were entered after it. A press in its
   restart takes three or four seconds.
 - Refusing a plant that has a ring of reliance or a loose end.
+- That a tap in a diagram works on just its own control. That's tried with Chromium's touch emulation,
+  and hasn't been on a real phone.
 - All that's drawn, including the checklist's names, and saving, files, Undo and opening offline.
 
 ## Where the brief was silent
@@ -231,8 +243,8 @@ ticks on Compare.
   the next restart. A rehearsal has one cut.
 - Compare has the latest time that each machine went dark, which may be when your untick took effect.
   **Came back** is when the guide first counted it as up after that. Losing what it needs, or being
-  checked again, doesn't change it. One that's found running, or finishes starting, without what it needs
-  isn't up until it has that and has been checked.
+  checked again, doesn't change it. One that's found running, or finishes starting, without what it
+  needs isn't up until it has that and has been checked.
 - An outage that an earlier version saved keeps its Came back times if its restart was plain: one cut,
   nothing dark since the power came back, and nothing ticked before what it needs. Otherwise the cell is
   empty for each machine that was already running.
