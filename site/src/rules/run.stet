@@ -295,6 +295,8 @@ pub fn Run.can_say_dead(self, battery: Id) -> Bool {
 }
 
 fn Run.move_cut(edit self, time: Time) -> Bool {
+  claim identical(self, Run { ..old self, cut: @cut, urgent: @urgent })
+
   if @has_mains() or @objection_to_cut_at(time) is not none { return false }
   edit cut = @cut else return false
 
@@ -334,6 +336,8 @@ fn Run.known_comebacks(self) -> List<Comeback> {
 
 // This has to follow any change to the machines' states.
 pub fn Run.note_comebacks(edit self, now: Time) {
+  claim identical(self, Run { ..old self, comebacks: @comebacks })
+
   before = @known_comebacks()
   @comebacks = List.filled_by(before.size, at => before[at].after(@outage.units[at].state, now))
 }

@@ -167,6 +167,7 @@ pub fn Saved.apply(edit self, change: Change, clock: Time) {
     :play(seconds) if @run is some(before) => {
       var run = copy before
       rehearsal.advance(edit run, seconds)
+      prove before.rehearsal_time is not none or run == before
       if run == before { fail Refusal.not_now }
       @run = run
     }
