@@ -1,6 +1,8 @@
 import test_tabs { BrowserTab, css, wait }
 import ./app
-import ./pages { begin_with, restart_with, shut_down, start_up }
+import ./pages {
+  begin_with, click_all, current, restart_early, restart_with, say_dead, shut_down, start_up,
+}
 import ./rules/fixtures { pcs_on_small, workshop }
 
 with test_tabs
@@ -99,7 +101,7 @@ test "a machine that was seen to be off is offered again" {
   tab = after_full_restart()
   tab.click("Switch is running")
   tab.click("Back to the restart")
-  expect tab.texts(css(".now h2")) == ["Switch"]
+  expect current(tab) == ["Switch"]
   expect tab.is_visible("Starting it takes Main to 700 of 1,000 W.")
 }
 
@@ -107,7 +109,7 @@ test "nothing is started through a switch that was seen to be off" {
   tab = restart_with(workshop())
   start_up(tab, ["Switch"])
   report_on_compare(tab, "Compare early", ["Switch"])
-  expect tab.texts(css(".now h2")) == ["Switch"] and tab.count(css(".steps button")) == 0
+  expect current(tab) == ["Switch"] and tab.count(css(".steps button")) == 0
 }
 
 test "finishing with a difference takes a yes" {
@@ -120,15 +122,14 @@ test "finishing with a difference takes a yes" {
 
 test "a machine that was seen to be off isn't said to have stayed on" {
   tab = begin_with(workshop())
-  tab.click("Restart early")
-  tab.click("Begin the restart")
+  restart_early(tab)
   report_on_compare(tab, "Compare with before", ["App"])
   start_up(tab, ["App"])
   expect tab.count(css("small", text: "Never went off")) == 3
 }
 
-// The line goes dark at 9:00, and is all up again at 9:10.
-fn line_back_up() -> BrowserTab {
+// The PCs' plant goes dark at 9:00, and is all up again at 9:10.
+fn pcs_back_up() -> BrowserTab {
   tab = begin_with(pcs_on_small())
   tab.click("The power is cut")
   shut_down(tab, ["PC 1", "PC 2", "PC 3", "Server", "Switch"])
@@ -150,17 +151,15 @@ fn times(tab: BrowserTab) -> List<Text> {
 }
 
 test "a machine that outlives a dead battery keeps the time that it came back" {
-  tab = line_back_up()
+  tab = pcs_back_up()
   wait(5m)
-  for press in ["The power is cut again", "Rack: It's dead", "Yes, it's dead"] { tab.click(press) }
-
+  tab.click("The power is cut again")
+  say_dead(tab, "Rack")
   wait(5m)
-  for press in ["Restart early", "Begin the restart"] { tab.click(press) }
-
+  restart_early(tab)
   start_up(tab, ["Switch", "Server"])
   wait(10m)
-  for press in ["PC 1 is up", "Compare early"] { tab.click(press) }
-
+  click_all(tab, ["PC 1 is up", "Compare early"])
   for _ in 0..2 {
     expect times(tab) == ["9:00-9:10", "9:00-9:10", "9:00-9:10", "9:15-9:20", "9:15-9:20"]
     tab.reload()
@@ -168,15 +167,12 @@ test "a machine that outlives a dead battery keeps the time that it came back" {
 }
 
 test "so does one that's checked again, after what it needs was seen to be off" {
-  tab = line_back_up()
+  tab = pcs_back_up()
   wait(10m)
   report_on_compare(tab, "Compare with before", ["Server"])
   start_up(tab, ["Server"])
   wait(10m)
-  for press in ["PC 1 is up", "PC 2 is up", "PC 3 is up", "Compare with before"] {
-    tab.click(press)
-  }
-
+  click_all(tab, ["PC 1 is up", "PC 2 is up", "PC 3 is up", "Compare with before"])
   expect times(tab) == ["9:00-9:10", "9:00-9:10", "9:00-9:10", "9:20-9:20", "9:00-9:10"]
 }
 
@@ -189,43 +185,38 @@ fn as_saved_earlier(tab: BrowserTab) {
 }
 
 test "an outage that an earlier version saved keeps its times, if nothing has gone dark since" {
-  tab = line_back_up()
+  tab = pcs_back_up()
   wait(10m)
   tab.click("Compare with before")
   as_saved_earlier(tab)
   expect times(tab) == List.filled(5, "9:00-9:10")
-  for press in ["Server is running", "Back to the restart"] { tab.click(press) }
-
+  click_all(tab, ["Server is running", "Back to the restart"])
   start_up(tab, ["Server"])
-  for press in ["PC 1 is up", "Compare early"] { tab.click(press) }
-
+  click_all(tab, ["PC 1 is up", "Compare early"])
   expect times(tab) == ["9:00-9:10", "9:00-9:10", "9:00-9:10", "9:20-9:20", "9:00-9:10"]
 }
 
 test "otherwise they aren't known, and checking a machine again doesn't give it one" {
-  tab = line_back_up()
+  tab = pcs_back_up()
   wait(10m)
   report_on_compare(tab, "Compare with before", ["Server", "PC 3"])
   tab.click("Start Server")
   as_saved_earlier(tab)
-  for press in ["Server is up", "PC 1 is up"] { tab.click(press) }
-
+  click_all(tab, ["Server is up", "PC 1 is up"])
   start_up(tab, ["PC 3"])
   tab.click("Compare early")
   expect times(tab) == ["9:00", "9:00", "9:20-9:20", "9:20-9:20", "9:00"]
 }
 
 test "a machine has no time of coming back while it's unticked" {
-  tab = line_back_up()
-  for press in ["Compare with before", "PC 3 is running"] { tab.click(press) }
-
+  tab = pcs_back_up()
+  click_all(tab, ["Compare with before", "PC 3 is running"])
   expect tab.texts(css("td .badge"))[2] == "Missing"
   expect times(tab) == ["9:00-9:10", "9:00-9:10", "9:00", "9:00-9:10", "9:00-9:10"]
   wait(10m)
   tab.click("PC 3 is running")
   expect times(tab)[2] == "9:00-9:10"
-  for press in ["PC 3 is running", "Back to the restart"] { tab.click(press) }
-
+  click_all(tab, ["PC 3 is running", "Back to the restart"])
   wait(5m)
   start_up(tab, ["PC 3"])
   tab.click("Compare with before")

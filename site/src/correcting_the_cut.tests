@@ -1,6 +1,6 @@
 import test_tabs { BrowserTab, css, role, wait }
 import ./app
-import ./pages { batteries, begin_with, correct_cut, enter_reading, shut_down, timer }
+import ./pages { batteries, begin_with, correct_cut, current, enter_reading, shut_down, timer }
 import ./rules/fixtures { closet, workshop }
 
 with test_tabs
@@ -66,12 +66,12 @@ test "the order follows a correction, and one that was a mistake leaves no mark 
   plant.batteries[1].health = 100
   tab = begin_with(plant)
   tab.click("The power is cut")
-  expect tab.texts(css(".now h2")) == ["App"]
+  expect current(tab) == ["App"]
   correct_cut(tab, "5")
-  expect tab.texts(css(".now h2")) == ["Camera"]
+  expect current(tab) == ["Camera"]
   shut_down(tab, ["App"])
   correct_cut(tab, "0")
-  expect tab.texts(css(".now h2")) == ["Database"]
+  expect current(tab) == ["Database"]
 }
 
 // Takes a step of the shutdown each minute, for five minutes.

@@ -1,7 +1,8 @@
 import test_tabs { BrowserTab, css, open_tab, role, wait }
 import ./app
 import ./pages {
-  batteries, begin_with, correct_cut, enter_reading, open_with, shut_down, start_up, timer,
+  batteries, begin_with, click_all, correct_cut, correct_limit, current, enter_reading, open_with,
+  restart_early, shut_down, start_up, timer,
 }
 import ./rules/fixtures { closet }
 
@@ -60,10 +61,10 @@ test "a machine that's starting draws its starting watts, and holds its switch o
 test "a spare that's ticked on Compare is shut down too, and isn't restarted" {
   tab = after_first_outage()
   start_up(tab, ["Switch"])
-  for button in ["Compare early", "Spare is running", cut_again] { tab.click(button) }
+  click_all(tab, ["Compare early", "Spare is running", cut_again])
   expect batteries(tab) == ["89%, 71 min at 150 W"]
   for step, name in ["Spare", "Switch"] {
-    expect tab.texts(css(".now h2")) == [name] and tab.is_visible("Step {step + 1} of 2")
+    expect current(tab) == [name] and tab.is_visible("Step {step + 1} of 2")
     shut_down(tab, [name])
   }
 
@@ -88,7 +89,7 @@ test "a second cut can't be put before the power came back" {
 test "a second cut can be undone, survives a reload, and takes a reading" {
   tab = after_first_outage()
   start_up(tab, ["Switch"])
-  for button in ["Compare early", "Spare is running", cut_again, "Undo"] { tab.click(button) }
+  click_all(tab, ["Compare early", "Spare is running", cut_again, "Undo"])
   expect tab.is_checked("Spare is running")
   tab.click(cut_again)
   tab.reload()
@@ -123,7 +124,7 @@ test "wherever the power goes in a restart, and however often, all that's runnin
   follow_the_shutdown(tab)
   tab.click("The power is back")
   for count in 0..=presses.size {
-    for button in presses[..count] { tab.click(button) }
+    click_all(tab, presses[..count])
     tab.click(cut_again)
     follow_the_shutdown(tab)
     expect tab.count(css(".machine.off")) == 3
@@ -135,7 +136,7 @@ test "wherever the power goes in a restart, and however often, all that's runnin
 test "a start that ends on the battery is counted at its starting watts, and is then shut down" {
   tab = after_first_outage()
   start_up(tab, ["Switch"])
-  for button in ["Start Server", cut_again] { tab.click(button) }
+  click_all(tab, ["Start Server", cut_again])
   expect tab.texts(css(".steps .when")) == ["+1:00", "+3:00"]
   wait(90s)
   tab.click("Server is up")
@@ -146,11 +147,8 @@ test "a start that ends on the battery is counted at its starting watts, and is 
 
 test "a stop carries on through the power's coming and going, even a spare's" {
   tab = after_first_outage()
-  for button in ["Compare early", "Spare is running", cut_again, "Shut down Spare"] {
-    tab.click(button)
-  }
-
-  for button in ["Restart early", "Begin the restart"] { tab.click(button) }
+  click_all(tab, ["Compare early", "Spare is running", cut_again, "Shut down Spare"])
+  restart_early(tab)
   expect tab.is_visible("Spare is off") and restart_list(tab) == ["Switch", "Server"]
   tab.click(cut_again)
   tab.click("It didn't shut down")
@@ -160,12 +158,9 @@ test "a stop carries on through the power's coming and going, even a spare's" {
 test "an unticked machine is off, a corrected limit stays, and an uncut battery is full" {
   tab = begin_with(closet())
   wait(1m)
-  for button in ["Restart early", "Begin the restart", "Correct Main"] { tab.click(button) }
-  tab.type("Its real limit (W)", "1200")
-  for button in ["Recalculate", "Compare with before", "Server is running", cut_again] {
-    tab.click(button)
-  }
-
+  restart_early(tab)
+  correct_limit(tab, "Main", 1200)
+  click_all(tab, ["Compare with before", "Server is running", cut_again])
   expect batteries(tab) == ["100%, 120 min at 100 W"] and tab.is_visible("Step 1 of 1")
   shut_down(tab, ["Switch"])
   tab.click("The power is back")
@@ -185,7 +180,7 @@ test "the report has the latest times, and a stop that was taken back isn't one 
 
   for each_minute in presses {
     wait(1m)
-    for button in each_minute { tab.click(button) }
+    click_all(tab, each_minute)
   }
 
   tab.click("Download the report")
@@ -207,6 +202,7 @@ test "a later cut's chart begins at the charge that was left, even after a readi
 
 test "a rehearsal doesn't offer another cut" {
   tab = open_with(closet())
-  for button in ["Watch a rehearsal", "Restart early", "Begin the restart"] { tab.click(button) }
+  tab.click("Watch a rehearsal")
+  restart_early(tab)
   expect tab.is_visible("Restart list") and not tab.is_visible(cut_again)
 }

@@ -1,8 +1,8 @@
 import test_tabs { BrowserTab, css, open_tab, role, wait }
 import ./app
 import ./pages {
-  batteries, begin_with, correct_cut, enter_reading, offered, open_with, set_at_once, shut_down,
-  start_up, timer,
+  batteries, begin_with, click_all, correct_cut, current, enter_reading, offered, open_with,
+  restart_early, say_dead, set_at_once, shut_down, start_up, timer,
 }
 import ./rules/fixtures { large, pcs_on_small }
 
@@ -16,11 +16,6 @@ fn button(battery: Str) -> Text { "{battery}: It's dead" }
 fn ask(tab: BrowserTab, battery: Str) -> Text {
   tab.click(button(battery))
   tab.texts(css("dialog p")).join("").cut_text(" will count as off").0
-}
-
-fn say_dead(tab: BrowserTab, battery: Str) {
-  tab.click(button(battery))
-  tab.click(yes)
 }
 
 fn dark(tab: BrowserTab) -> List<Text> { tab.texts(css(".machine.off h4")) }
@@ -122,9 +117,9 @@ test "machines that outlive what they rely on are still shut down, and then rest
 test "if the power comes back first, they're checked once what they rely on is up" {
   tab = a_minute_into_the_cut()
   say_dead(tab, "Rack")
-  for press in ["Restart early", "Begin the restart"] { tab.click(press) }
+  restart_early(tab)
   start_up(tab, ["Switch"])
-  expect tab.texts(css(".now h2")) == ["Server"]
+  expect current(tab) == ["Server"]
   start_up(tab, ["Server"])
   for name in ["PC 1", "PC 2", "PC 3"] { tab.click("{name} is up") }
   expect tab.is_visible("Everything on the list is up.")
@@ -155,9 +150,9 @@ fn results(tab: BrowserTab) -> List<Text> { tab.texts(css("tbody tr > :nth-child
 
 test "Compare and its report mark just the machines that were running as the battery died" {
   tab = begin_with(pcs_on_small())
-  for press in ["The power is cut", "Shut down PC 1"] { tab.click(press) }
+  click_all(tab, ["The power is cut", "Shut down PC 1"])
   wait(2m)
-  for press in ["PC 1 is off", "Shut down PC 2"] { tab.click(press) }
+  click_all(tab, ["PC 1 is off", "Shut down PC 2"])
   expect ask(tab, "Small") == "PC 2 and PC 3"
   tab.click(yes)
   expect offered(tab) == ["Server"]
@@ -200,17 +195,10 @@ test "a battery can die again in a later cut, and the earlier marks last" {
 
 test "the mark stays beside any result, and Undo takes it back" {
   tab = after_small_died()
-  for press in [
-    "Undo",
-    button("Rack"),
-    yes,
-    "Restart early",
-    "Begin the restart",
-    "Compare early",
-  ] {
-    tab.click(press)
-  }
-
+  tab.click("Undo")
+  say_dead(tab, "Rack")
+  restart_early(tab)
+  tab.click("Compare early")
   tab.click("Switch is running")
   expect results(tab) == [back, back, back, "Missing Lost power", back_and_marked]
   expect tab.texts(css(".figures dd")) == ["5", "4", "1"]

@@ -1,7 +1,7 @@
 import json
 import test_tabs { BrowserTab, css, open_tab, role }
 import ./app
-import ./pages { open_file, open_with }
+import ./pages { click_all, open_file, open_with }
 import ./rules/example { press_shop }
 import ./rules/fixtures { pcs_on_small, workshop }
 import ./rules/plant { Battery, Circuit, Plant }
@@ -161,7 +161,7 @@ test "two tabs can have forms open at once for different things" {
 const other_tab_message =
   "That would overwrite a change from another tab. Look at that first, and start again."
 
-// The line, with a battery and a circuit that nothing is plugged into.
+// The PCs' plant, with a battery and a circuit that nothing is plugged into.
 fn with_spares() -> Plant {
   var plant = pcs_on_small()
   plant.circuits.push(Circuit { id: 101, name: "Spare circuit", limit: 500 })
@@ -169,9 +169,7 @@ fn with_spares() -> Plant {
   plant
 }
 
-fn remove(tab: BrowserTab, name: Str) {
-  for press in ["Edit {name}", "Remove"] { tab.click(press) }
-}
+fn remove(tab: BrowserTab, name: Str) { click_all(tab, ["Edit {name}", "Remove"]) }
 
 fn expect_save_refused(tab: BrowserTab) {
   before = tab.stored(:unsent, "power-down")

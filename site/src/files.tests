@@ -1,7 +1,7 @@
 import json
 import test_tabs { css, open_tab, role }
 import ./app
-import ./pages { batteries, open_file, open_with }
+import ./pages { batteries, click_all, current, open_file, open_with, say_dead }
 import ./rules/fixtures { workshop }
 
 with test_tabs
@@ -55,7 +55,7 @@ test "an outage that was saved in the page's first layout goes on" {
   tab.reload()
   expect tab.texts(css(".breaker small")) == ["800 of 1,200 W"]
   tab.click("Database is up")
-  expect tab.texts(css(".now h2")) == ["App", "Camera"]
+  expect current(tab) == ["App", "Camera"]
 }
 
 test "an outage that was saved before there were second cuts can have one" {
@@ -70,15 +70,9 @@ test "an outage that was saved before batteries could die has no marks, and can 
   tab = open_tab("/")
   tab.store(:unsent, "power-down", first_layout)
   tab.reload()
-  presses = [
-    "The power is cut again",
-    "Big: It's dead",
-    "Yes, it's dead",
-    "The power is back",
-    "Compare early",
-  ]
-
-  for button in presses { tab.click(button) }
+  tab.click("The power is cut again")
+  say_dead(tab, "Big")
+  click_all(tab, ["The power is back", "Compare early"])
   expect tab.texts(css("td .badge"))
     == ["Missing", "Lost power", "Missing", "Lost power", "Missing", "Missing", "Left off"]
 }

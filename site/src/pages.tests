@@ -11,6 +11,10 @@ pub fn with_plant(tab: BrowserTab, plant: Plant) -> BrowserTab {
   tab
 }
 
+pub fn click_all(tab: BrowserTab, buttons: [Str]) {
+  for button in buttons { tab.click(button) }
+}
+
 pub fn open_file(tab: BrowserTab, text: Str) {
   tab.add_file("plant.json", "application/json", text.bytes)
   tab.type(css("input[type=file]"), "plant.json")
@@ -29,12 +33,22 @@ pub fn shut_down(tab: BrowserTab, names: [Str]) {
   }
 }
 
-// Takes the workshop, or a variation on it, through its shutdown.
+// Takes the guide's first offer, until every machine is dark.
+pub fn shut_all_down(tab: BrowserTab) {
+  while offered(tab).first() is some(name) { shut_down(tab, [name]) }
+}
+
 pub fn restart_with(plant: Plant) -> BrowserTab {
   tab = begin_with(plant)
-  shut_down(tab, ["Camera", "App", "Database", "Switch"])
+  shut_all_down(tab)
   tab.click("The power is back")
   tab
+}
+
+pub fn restart_early(tab: BrowserTab) { click_all(tab, ["Restart early", "Begin the restart"]) }
+
+pub fn say_dead(tab: BrowserTab, battery: Str) {
+  click_all(tab, ["{battery}: It's dead", "Yes, it's dead"])
 }
 
 pub fn start_up(tab: BrowserTab, names: [Str]) {
@@ -50,11 +64,20 @@ pub fn correct_cut(tab: BrowserTab, minutes_ago: Str) {
   tab.click("Recalculate")
 }
 
+pub fn correct_limit(tab: BrowserTab, circuit: Str, watts: Int) {
+  if not tab.is_visible("Its real limit (W)") { tab.click("Correct {circuit}") }
+  tab.type("Its real limit (W)", "{watts}")
+  tab.click("Recalculate")
+}
+
 pub fn set_at_once(tab: BrowserTab, typed: Str) {
   if not tab.is_visible("Recalculate") { tab.click("Change machines at once") }
   tab.type(role(:field, "Machines at once"), typed)
   tab.click("Recalculate")
 }
+
+// The headings of what the guide says to do now.
+pub fn current(tab: BrowserTab) -> List<Text> { tab.texts(css(".now h2")) }
 
 // The machines that the guide says to shut down now.
 pub fn offered(tab: BrowserTab) -> List<Text> { tab.texts(css(".offers .steps b, .offer h2")) }

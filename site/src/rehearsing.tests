@@ -1,6 +1,6 @@
 import test_tabs { becomes_true, css, open_tab, role, wait }
 import ./app
-import ./pages { open_with }
+import ./pages { correct_limit, open_with }
 import ./rules/fixtures { workshop }
 
 with test_tabs
@@ -44,9 +44,7 @@ test "a limit that's tried out in a rehearsal doesn't change the plant" {
   tab.click("Watch a rehearsal")
   wait(12s)
   tab.click("The power is back")
-  tab.click("Correct Main")
-  tab.type("Its real limit (W)", "5000")
-  tab.click("Recalculate")
+  correct_limit(tab, "Main", 5000)
   expect tab.has_text(css(".breaker small"), "of 5,000 W")
   tab.click("End the rehearsal")
   expect tab.texts(css(".breaker small")) == ["700 of 1,000 W"]

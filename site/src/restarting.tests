@@ -1,6 +1,9 @@
 import test_tabs { BrowserTab, css, open_tab, role, wait }
 import ./app
-import ./pages { begin_with, open_with, restart_with, shut_down, start_up }
+import ./pages {
+  begin_with, click_all, correct_limit, current, open_with, restart_early, restart_with,
+  shut_all_down, shut_down, start_up,
+}
 import ./rules/fixtures { tight, workshop }
 import ./rules/plant { Circuit }
 
@@ -27,7 +30,7 @@ test "a start isn't offered while another's surge fills the circuit, however lon
   expect tab.texts(css(".battery small")) == ["Carrying 800 W", "Carrying 0 W"]
   expect tab.texts(css(".steps small"))
     == ["Waits for Database", "No room. Starting it takes Main to 1,100 of 1,000 W."]
-  expect tab.texts(css(".now h2")) == ["Database"] and tab.count(css(".steps button")) == 0
+  expect current(tab) == ["Database"] and tab.count(css(".steps button")) == 0
 }
 
 test "machines that fit together are offered together" {
@@ -77,8 +80,7 @@ test "an early restart leaves on what never went off" {
   tab = begin_with(workshop())
   shut_down(tab, ["Camera"])
   tab.click("Shut down App")
-  tab.click("Restart early")
-  tab.click("Begin the restart")
+  restart_early(tab)
   expect tab.count(css("small", text: "Never went off")) == 2
   tab.click("App is off")
   start_up(tab, ["App", "Camera"])
@@ -91,12 +93,9 @@ test "correcting a limit frees a machine that had no room, and the plant keeps i
   tab = restart_with(plant)
   start_up(tab, ["Switch"])
   tab.click("Start Camera")
-  tab.click("Correct Main")
-  tab.type("Its real limit (W)", "150")
-  tab.click("Recalculate")
+  correct_limit(tab, "Main", 150)
   expect tab.has_text(role(:alert), "A start is drawing more than that.")
-  tab.type("Its real limit (W)", "1500")
-  tab.click("Recalculate")
+  correct_limit(tab, "Main", 1500)
   tab.click("Camera is up")
   expect tab.is_visible("Starting it takes Main to 900 of 1,500 W.")
   tab.click("Abandon")
@@ -145,7 +144,7 @@ fn asking(yes: Str) -> (BrowserTab, List<Text>) {
 
   tab = with_no_room_to_spare()
   if yes == "Finish anyway" {
-    for button in ["Compare early", "Finish"] { tab.click(button) }
+    click_all(tab, ["Compare early", "Finish"])
     return (tab, ["Spare is running"])
   }
 
@@ -157,7 +156,7 @@ test "no yes changes an outage that another tab has changed since the question" 
   yes = each("Abandon it", "Finish anyway", "Start it anyway", "Begin the restart")
   (first, meanwhile) = asking(yes)
   second = open_tab("/")
-  for button in meanwhile { second.click(button) }
+  click_all(second, meanwhile)
   before = second.stored(:unsent, "power-down")
   first.click(yes)
   expect second.stored(:unsent, "power-down") == before
@@ -166,18 +165,16 @@ test "no yes changes an outage that another tab has changed since the question" 
 test "a limit that's corrected to below the load stops any more starts there" {
   tab = restart_with(workshop())
   start_up(tab, ["Switch", "Database"])
-  tab.click("Correct Main")
-  tab.type("Its real limit (W)", "390")
-  tab.click("Recalculate")
+  correct_limit(tab, "Main", 390)
   expect tab.texts(css(".breaker small")) == ["400 of 390 W"]
-  expect tab.texts(css(".now h2")) == ["2 machines can't be started."]
+  expect current(tab) == ["2 machines can't be started."]
 }
 
 test "until something is started, each restart says to tick what came on by itself" {
   reminder =
     "If any machine came on by itself, let it finish starting, and then tick it on Compare early."
   tab = restart_with(workshop())
-  for button in ["Compare early", "Camera is running", "Back to the restart"] { tab.click(button) }
+  click_all(tab, ["Compare early", "Camera is running", "Back to the restart"])
   expect tab.is_visible(reminder)
   tab.click("Start Switch")
   expect not tab.is_visible(reminder)
@@ -196,13 +193,10 @@ fn tight_restart() -> BrowserTab {
   expect tab.texts(css(".lists > :last-child li"))
     == ["M3", "M2", "M1 (no room, don't start)", "M4 (no room, don't start)"]
   tab.click("Begin the shutdown")
-  for _ in 0..4 { shut_down(tab, [pages.offered(tab)[0]]) }
-
-  for press in ["The power is cut", "The power is back"] { tab.click(press) }
+  shut_all_down(tab)
+  click_all(tab, ["The power is cut", "The power is back"])
   tab
 }
-
-fn current(tab: BrowserTab) -> List<Text> { tab.texts(css(".now h2")) }
 
 test "when not everything fits, the checklist's machines come back, whichever is started first" {
   (first, second) = each(("M2", "M3"), ("M3", "M2"))
@@ -220,8 +214,7 @@ test "when not everything fits, the checklist's machines come back, whichever is
 
 test "starting a machine that the checklist has no room for overrules the guide" {
   tab = tight_restart()
-  for press in ["Start M1 early", "Start it anyway", "M1 is up"] { tab.click(press) }
-
+  click_all(tab, ["Start M1 early", "Start it anyway", "M1 is up"])
   for name in ["M4", "M2"] {
     expect current(tab) == [name]
     start_up(tab, [name])

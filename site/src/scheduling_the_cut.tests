@@ -1,6 +1,6 @@
 import test_tabs { BrowserTab, css, open_blank_tab, role, wait }
 import ./app
-import ./pages { correct_cut, offered, open_file, with_plant }
+import ./pages { correct_cut, offered, open_file, restart_early, with_plant }
 import ./rules/fixtures { line }
 
 with test_tabs
@@ -131,8 +131,7 @@ fn charges(tab: BrowserTab) -> List<Text> {
 }
 
 fn compare_early(tab: BrowserTab) {
-  tab.click("Restart early")
-  tab.click("Begin the restart")
+  restart_early(tab)
   tab.click("Compare with before")
 }
 
@@ -197,8 +196,7 @@ test "a rehearsal and a later cut ignore the schedule" {
   tab.click("End the rehearsal")
   tab.click("Begin the shutdown")
   expect notice(tab).starts_with("You'll finish 5 minutes late")
-  tab.click("Restart early")
-  tab.click("Begin the restart")
+  restart_early(tab)
   tab.click("The power is cut again")
   expect notice(tab) == "" and not tab.is_visible(pencil)
 }

@@ -1,13 +1,13 @@
 import test_tabs { css, open_tab, role, wait }
 import ./app
-import ./pages { begin_with, open_with, shut_down }
+import ./pages { begin_with, current, enter_reading, open_with, shut_down }
 import ./rules/fixtures { workshop }
 
 with test_tabs
 
 test "the weak battery's machine leads, and only what nothing relies on has a button" {
   tab = begin_with(workshop())
-  expect tab.texts(css(".now h2")) == ["Camera"] and tab.is_visible("Brought forward for Small")
+  expect current(tab) == ["Camera"] and tab.is_visible("Brought forward for Small")
   expect tab.texts(css(".steps b")) == ["App", "Database", "Switch"]
   expect tab.texts(css(".steps .when")) == ["+1:00", "+3:00", "+6:00"]
   expect tab.texts(css(".steps small"))
@@ -89,11 +89,9 @@ test "a battery's own reading brings its machine forward" {
   plant.batteries[1].health = 100
   tab = begin_with(plant)
   tab.click("The power is cut")
-  expect tab.texts(css(".now h2")) == ["App"]
-  tab.click("Correct Small")
-  tab.type("Charge on its display (%)", "30")
-  tab.click("Recalculate")
-  expect tab.texts(css(".now h2")) == ["Camera"]
+  expect current(tab) == ["App"]
+  enter_reading(tab, "Small", 30)
+  expect current(tab) == ["Camera"]
   expect tab.texts(css(".finding")) == ["Small is weak, and will finish with only 20%."]
 }
 

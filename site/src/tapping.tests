@@ -1,7 +1,7 @@
 import random
 import test_tabs { BrowserTab, css, open_blank_tab, wait }
 import ./app
-import ./pages { open_with, with_plant }
+import ./pages { click_all, open_with, with_plant }
 import ./rules/example { press_shop }
 import ./rules/fixtures { large, pcs_on_small }
 import ./rules/plant { Machine, Plant }
@@ -25,8 +25,8 @@ fn on_phone(plant: Plant, width: Int) -> BrowserTab {
   with_plant(tab, plant)
 }
 
-// PC 3 relies on six more servers.
-fn long_line() -> Plant {
+// The PCs' plant, where PC 3 relies on six more servers.
+fn with_more_servers() -> Plant {
   var plant = pcs_on_small()
   for n in 1..=6 {
     plant.machines.push(Machine { ..plant.machines[3], id: 10 + n, name: "Production server {n}" })
@@ -45,7 +45,7 @@ fn tap_afresh(tab: BrowserTab, control: Str) {
 
 test "on a phone, a tap on a machine's tick or pencil works on just that machine" {
   set_time_limit(240s)
-  plant = each(press_shop(), long_line())
+  plant = each(press_shop(), with_more_servers())
   tab = on_phone(plant, each(390, 360))
   for machine in plant.machines {
     tap_afresh(tab, "Edit {machine.name}")
@@ -60,7 +60,7 @@ test "on a phone, a tap on a machine's tick or pencil works on just that machine
 
 test "so does each of several taps in a row, on any kind of control" {
   set_time_limit(240s)
-  tab = on_phone(long_line(), 360)
+  tab = on_phone(with_more_servers(), 360)
   for name in ["PC 3", "PC 2", "PC 1"] {
     tab.tap("{name} is running")
     wait(1s)
@@ -102,7 +102,7 @@ test "in each diagram, pointing at a machine says what it relies on, and moves n
   // The window is tall enough that nothing scrolls.
   tab.resize(width, 6000)
   for presses in each_stage {
-    for press in presses { tab.click(press) }
+    click_all(tab, presses)
 
     places = tab.bounding_boxes(controls)
     for machine in plant.machines {

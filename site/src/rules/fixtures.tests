@@ -131,7 +131,8 @@ pub fn line(at_once: AtOnce) -> Plant {
   }
 }
 
-// The line without its camera, and with the PCs on the small battery.
+// The PCs' plant. Three PCs on the small battery rely on the server, which shares the rack with the
+// switch. The other four are reached through that.
 pub fn pcs_on_small() -> Plant {
   var plant = line(1)
   plant.machines.retain(it => it.name != "Camera")
