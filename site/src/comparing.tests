@@ -1,7 +1,7 @@
 import test_tabs { BrowserTab, css, wait }
 import ./app
 import ./pages {
-  begin_with, click_all, current, restart_early, restart_with, say_dead, shut_down, start_up,
+  begin_with, click_all, current, restart_early, restart_with, say_dead, shut_down, start_up, times,
 }
 import ./rules/fixtures { pcs_on_small, workshop }
 
@@ -139,17 +139,6 @@ fn pcs_back_up() -> BrowserTab {
   tab
 }
 
-fn clock_times(text: Str) -> Text { text.words().list().filter(it => it.has(':')).join("-") }
-
-// When each machine went dark and came back, as in "9:00-9:10". The report has to say the same.
-fn times(tab: BrowserTab) -> List<Text> {
-  shown = tab.texts(css("tbody tr")).map(it => clock_times(it))
-  tab.click("Download the report")
-  report = tab.downloads().last() else panic("it was downloaded")
-  expect report.text().lines()[1..].map(it => clock_times(it)) == shown
-  shown
-}
-
 test "a machine that outlives a dead battery keeps the time that it came back" {
   tab = pcs_back_up()
   wait(5m)
@@ -221,4 +210,17 @@ test "a machine has no time of coming back while it's unticked" {
   start_up(tab, ["PC 3"])
   tab.click("Compare with before")
   expect times(tab)[2] == "9:20-9:25"
+}
+
+test "a machine that didn't shut down after all has neither time" {
+  tab = begin_with(pcs_on_small())
+  tab.click("Shut down PC 1")
+  restart_early(tab)
+  expect current(tab) == ["PC 1"]
+  expect tab.is_visible("It was still shutting down when the restart began.")
+  tab.click("It didn't shut down")
+  expect current(tab) == ["Everything on the list is up."]
+  expect tab.count(css("small", text: "Never went off")) == 5
+  tab.click("Compare with before")
+  expect times(tab) == List.filled(5, "")
 }

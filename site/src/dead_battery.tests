@@ -2,7 +2,7 @@ import test_tabs { BrowserTab, css, open_tab, role, wait }
 import ./app
 import ./pages {
   batteries, begin_with, click_all, correct_cut, current, enter_reading, offered, open_with,
-  restart_early, say_dead, set_at_once, shut_down, start_up, timer,
+  restart_early, say_dead, set_at_once, shut_all_down, shut_down, start_up, timer, times,
 }
 import ./rules/fixtures { large, pcs_on_small }
 
@@ -236,4 +236,26 @@ test "random presses before and after a battery has died cause no panic" {
   tab = a_minute_into_the_cut()
   if each(false, true) { say_dead(tab, "Rack") }
   tab.run_random_steps(60)
+}
+
+test "a machine that finishes starting without what it needs comes back only once it's checked" {
+  tab = begin_with(pcs_on_small())
+  tab.click("The power is cut")
+  shut_all_down(tab)
+  wait(10m)
+  tab.click("The power is back")
+  start_up(tab, ["Switch", "Server"])
+  click_all(tab, ["Start PC 1", "The power is cut again"])
+  say_dead(tab, "Rack")
+  tab.click("PC 1 is up")
+  expect tab.texts(css(".machine small"))[2] == "Lost what it needs, 100 W"
+
+  wait(10m)
+  restart_early(tab)
+  start_up(tab, ["Switch", "Server"])
+  expect tab.is_visible("It was running without something that it needs, so check that it works.")
+  wait(5m)
+  click_all(tab, ["PC 1 is up", "Compare early"])
+  expect times(tab) == ["9:00-9:25", "9:00", "9:00", "9:10-9:20", "9:10-9:20"]
+  expect results(tab) == [back, "Missing", "Missing", back_and_marked, back_and_marked]
 }

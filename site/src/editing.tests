@@ -230,3 +230,19 @@ test "a new machine isn't put on a battery that another tab has removed" {
   first.click("Save")
   expect first.texts(role(:alert)) == ["Oven would be left without a battery."]
 }
+
+test "a form that another tab has saved first is refused only if it differs from that" {
+  first = open_with(pcs_on_small())
+  first.click("Edit PC 3")
+  fill_in(open_tab("/"), "Edit PC 3", [("Running (W)", "120")])
+  is_same = each(true, false)
+  first.type(role(:field, "Running (W)"), if is_same { "120" } else { "150" })
+  if is_same {
+    first.click("Save")
+    expect not first.is_visible("Save") and first.count(role(:alert)) == 0
+  } else {
+    expect_save_refused(first)
+  }
+
+  expect first.texts(css(".machine small")).last() == "120 W"
+}

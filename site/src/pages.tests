@@ -95,3 +95,14 @@ pub fn batteries(tab: BrowserTab) -> List<Text> {
 }
 
 pub fn timer(tab: BrowserTab) -> Text { tab.texts(css("[role=timer] b")).join("") }
+
+fn clock_times(text: Str) -> Text { text.words().list().filter(it => it.has(':')).join("-") }
+
+// When each machine went dark and came back, as in "9:00-9:10". The report has to say the same.
+pub fn times(tab: BrowserTab) -> List<Text> {
+  shown = tab.texts(css("tbody tr")).map(it => clock_times(it))
+  tab.click("Download the report")
+  report = tab.downloads().last() else panic("it was downloaded")
+  expect report.text().lines()[1..].map(it => clock_times(it)) == shown
+  shown
+}

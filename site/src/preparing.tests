@@ -1,6 +1,6 @@
-import test_tabs { css, role }
+import test_tabs { BrowserTab, css, open_tab, role }
 import ./app
-import ./pages { open_with }
+import ./pages { open_with, set_at_once }
 import ./rules/fixtures { workshop }
 
 with test_tabs
@@ -52,4 +52,29 @@ test "the checklist has both orders, and marks a machine that there's no room fo
   expect tab.texts(css(".lists > :first-child .name")) == ["Camera", "App", "Database", "Switch"]
   expect tab.texts(css(".lists > :last-child li"))
     == ["Switch", "Database", "Camera", "App (no room, don't start)"]
+}
+
+fn planned_stops(tab: BrowserTab) -> List<Text> {
+  (names, minutes) = (tab.texts(css(".lists .name")), tab.texts(css(".lists .at")))
+  List.filled_by(names.size, at => "{names[at]} {minutes[at]}")
+}
+
+test "on a first visit, three at once halves the shutdown, and leaves the restart alone" {
+  tab = open_tab("/")
+  tab.click("Checklist")
+  expect tab.texts(css(".figures dd")) == ["11 of 12", "18 min", "16 min"]
+  expect tab.texts(css(".finding"))
+    == ["Line-side UPS is weak. With its machines brought forward, it finishes with 63%."]
+  expect planned_stops(tab)[..2] == ["Vision inspection at minute 0", "Press line PC at minute 2"]
+  expect planned_stops(tab).last() == "Core switch at minute 17"
+
+  restart = tab.texts(css(".lists > :last-child li"))
+  set_at_once(tab, "3")
+  expect tab.texts(css(".figures dd")) == ["11 of 12", "9 min", "16 min"]
+  expect tab.texts(css(".finding"))
+    == ["Every battery should last, and every machine has room to restart."]
+  expect planned_stops(tab)[..3]
+    == ["Press line PC", "Andon board", "Lot tracing"].map(it => "{it} at minute 0")
+  expect planned_stops(tab).last() == "Core switch at minute 8"
+  expect tab.texts(css(".lists > :last-child li")) == restart
 }

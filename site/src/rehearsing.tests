@@ -1,7 +1,7 @@
 import test_tabs { becomes_true, css, open_tab, role, wait }
 import ./app
-import ./pages { correct_limit, open_with }
-import ./rules/fixtures { workshop }
+import ./pages { correct_limit, open_with, times }
+import ./rules/fixtures { pcs_on_small, workshop }
 
 with test_tabs
 
@@ -57,4 +57,15 @@ test "a yes still counts though the rehearsal has played on behind the question"
   wait(3s)
   tab.click("Begin the restart")
   expect tab.texts(css("[aria-current=step]")) == ["Restart"]
+}
+
+test "Compare has the rehearsal's own times" {
+  tab = open_with(pcs_on_small())
+  tab.click("Watch a rehearsal")
+  expect becomes_true(1m, () => tab.is_visible("Every machine is dark."))
+  expect tab.texts(css(".charge")) == ["69% now", "80% now"]
+  tab.click("The power is back")
+  expect becomes_true(1m, () => tab.is_visible("Everything on the list is up."))
+  tab.click("Compare with before")
+  expect times(tab) == ["9:02-9:13", "9:04-9:13", "9:06-9:13", "9:09-9:12", "9:10-9:11"]
 }

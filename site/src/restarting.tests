@@ -223,3 +223,24 @@ test "starting a machine that the checklist has no room for overrules the guide"
   expect current(tab) == ["1 machine can't be started."]
   expect tab.texts(css(".machine.off h4")) == ["M3"]
 }
+
+test "a machine that didn't start keeps its room" {
+  tab = tight_restart()
+  click_all(tab, ["Start M3", "M3 didn't start"])
+  expect tab.texts(css(".now button")) == ["Start M2", "Try M3 again"]
+  expect tab.texts(css(".steps li")).has("Held M1 Leaves room for M3 Start")
+  start_up(tab, ["M2"])
+  click_all(tab, ["Try M3 again", "M3 is up"])
+  expect current(tab) == ["2 machines can't be started."]
+}
+
+test "a corrected limit gives out the room afresh" {
+  tab = tight_restart()
+  correct_limit(tab, "A", 2000)
+  expect current(tab) == ["M1"]
+  expect tab.texts(css(".steps li")).any(it => it.contains("M2 Leaves room for M4"))
+  start_up(tab, ["M1"])
+  expect current(tab) == ["M3", "M4"]
+  start_up(tab, ["M4", "M3", "M2"])
+  expect current(tab) == ["Everything on the list is up."]
+}
