@@ -1,23 +1,17 @@
 #!/usr/bin/env python3
-"""Times a whole restart and a second cut in Chromium, on largest.py's plants."""
-import json
+"""Times a whole restart and a second cut in Chromium."""
 import sys
 import time
 
 sys.dont_write_bytecode = True
-from largest import DRIVE, SHAPES, Chromium, judge, plant_with, serve
+from plants import SHAPES, plant_with
+from timing import fresh_page
 
 FULL_RESTART = ["The power is back", "Start Machine", "is up", "Abandon", "Abandon it"]
 SECOND_CUT = [
     "The power is cut again", "Correct the time of the cut", "Recalculate", "is up", "Abandon",
     "Abandon it",
 ]
-
-# Replaces what the page has saved.
-STORE = """saved => {
-  const key = Object.keys(localStorage).find(it => it.endsWith('power-down'))
-  localStorage.setItem(key, JSON.stringify(saved))
-}"""
 
 
 def all_dark(plant):
@@ -53,22 +47,10 @@ def restarting(plant):
     return saved
 
 
-def main():
-    program, address = serve()
-    cases = [("densest", all_dark, FULL_RESTART)]  # Its restart is the slowest to plan.
-    cases += [(shape, short_of_room, FULL_RESTART) for shape in ["shared core", "densest"]]
-    cases += [(shape, restarting, SECOND_CUT) for shape in ["unconnected", "shared core", "densest"]]
-    for shape, saved_for, presses in cases:
-        saved, browser = saved_for(plant_with(SHAPES[shape])), Chromium(program)
-        try:
-            # The page has to have saved something, for STORE to find its key.
-            browser.evaluate(address, f"({DRIVE})([], {json.dumps(saved['plant'])})")
-            browser.evaluate(address, f"({STORE})({json.dumps(saved)})")
-            times = browser.evaluate(address, f"({DRIVE})({json.dumps(presses)})")
-        finally:
-            browser.close()
-        judge(shape, times)
-
-
-if __name__ == "__main__":
-    main()
+cases = [("densest", all_dark, FULL_RESTART)]  # Its restart is the slowest to plan.
+cases += [(shape, short_of_room, FULL_RESTART) for shape in ["shared core", "densest"]]
+cases += [(shape, restarting, SECOND_CUT) for shape in ["unconnected", "shared core", "densest"]]
+for shape, saved_for, presses in cases:
+    with fresh_page(shape) as page:
+        page.store(saved_for(plant_with(SHAPES[shape])))
+        page.time(presses)
