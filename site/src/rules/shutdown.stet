@@ -1,21 +1,14 @@
 // Plans the rest of a shutdown, and brings forward the machines that are on weak batteries.
 // A plan is only advice, since the Outage decides whether each step may be taken.
-import ./charge { Cut, Drain, Load, Respite }
+import ./charge { Cut, Load, Respite }
+import ./forecast { Forecast, reserve_percent }
 import ./outage { Outage, Time }
-import ./plant { AtOnce, Battery, Id }
+import ./plant { AtOnce, Id }
+import ./stop_order { StopOrder }
 import ./timetable { Step, Timetable }
-
-// A battery is weak if its last machine would go dark with less than this left.
-pub const reserve_percent = 25
 
 // How many stops a plan may timetable in search of each battery's best place, and still be quick.
 const search_budget = 40_000
-
-// Once a battery is `clear`, nothing is left running on it.
-pub type Outlook = clear | enough | tight | runs_out
-
-// `clear_at` is when the battery's last machine goes dark.
-pub data Forecast { battery: Battery, drain: Drain, clear_at: Time, watts: Int }
 
 // `urgent` has the batteries whose machines go first, in order. `usual` has the forecasts for the
 // usual order, to compare with.
@@ -29,36 +22,14 @@ pub data Plan {
 // When the last machine goes dark, unless they all have.
 pub fn Plan.ends(self) -> Time? { @steps.map(it => it.ends).max() }
 
-pub fn Forecast.spare_energy(self) -> Int { @drain.energy_at(@clear_at) }
-
-pub fn Forecast.percent_at(self, time: Time) -> Int { @percent_of(@drain.energy_at(time)) }
-
-pub fn Forecast.percent_of(self, energy: Int) -> Int {
-  max(0, energy) * 100 / max(1, @battery.capacity())
-}
-
-pub fn Forecast.outlook(self) -> Outlook { @outlook_with(@spare_energy()) }
-
-fn Forecast.outlook_with(self, spare_energy: Int) -> Outlook {
-  if @watts == 0 { return :clear }
-  if spare_energy <= 0 { return :runs_out }
-  if @percent_of(spare_energy) < reserve_percent { :tight } else { :enough }
-}
-
-pub fn Forecast.is_weak(self) -> Bool { @outlook() is :tight | :runs_out }
-
-pub fn Forecast.seconds_left(self, now: Time) -> Int? {
-  charge.seconds_left(@drain.energy_at(now), @watts)
-}
-
 // How many batteries run out, and then how far below their reserves they end up, in thousandths of
 // their capacities. So one more running out is worse than any shortfall.
 type Risk = (Int, Int)
 
-fn Forecast.risk_with(self, spare_energy: Int) -> Risk {
-  outlook = @outlook_with(spare_energy)
+fn risk_with(expected: Forecast, spare_energy: Int) -> Risk {
+  outlook = expected.outlook_with(spare_energy)
   if outlook is :clear | :enough { return (0, 0) }
-  shortfall = reserve_percent * 10 - spare_energy * 1000 / max(1, @battery.capacity())
+  shortfall = reserve_percent * 10 - spare_energy * 1000 / max(1, expected.battery.capacity())
   (if outlook == :runs_out { 1 } else { 0 }, shortfall)
 }
 
@@ -85,21 +56,15 @@ pub fn plan(
   Plan { forecasts: planner.forecasts(steps), usual: planner.forecasts(usual_steps), steps, urgent }
 }
 
-// Of the units still to be stopped, `users` has those that rely on each unit, `fed_by` has each
-// battery's, and `by_kind` has them all. At `free_at`, the stops that are under way are over.
-// Until a unit's `ready_at`, it or one that relies on it is still starting.
+// At `free_at`, the stops that are under way are over.
 type Planner {
   outage: read Outage,
   cut: Cut?,
   respite: read Respite?,
   now: Time,
-  users: List<List<Size>>,
-  all_users: List<Set<Size>>,
-  fed_by: Map<Id, List<Size>>,
-  by_kind: List<Size>,
+  order: StopOrder,
   timetable: Timetable,
   free_at: Time,
-  ready_at: List<Time>,
 }
 
 fn Planner.new(
@@ -109,61 +74,10 @@ fn Planner.new(
   at_once: AtOnce,
   now: Time,
 ) -> Planner {
-  units = outage.units
   timetable = Timetable(outage, at_once, now)
-  waiting = outage.positions_where(it => it.state is :on | :stray | :starting)
-
-  // Those that shed the most watts for each minute spent, on them and their users, go first.
-  reliant = all_users(outage, timetable)
-  var minutes = units.map(it => Int(it.machine.stop_minutes))
-  for at, users in reliant {
-    for user in users { minutes[at] += units[user].machine.stop_minutes }
-  }
-
-  var by_rate = copy waiting, fed_by = Map<Id, List<Size>>()
-  by_rate.sort_with(
-    (a, b) => units[a].machine.watts * minutes[b] > units[b].machine.watts * minutes[a]
-  )
-  for at in by_rate { fed_by.get_or_insert(units[at].machine.battery, []).push(at) }
-
-  starting = outage.positions_where(it => it.state == :starting)
-  var ready_at = List.filled(units.size, now)
-  for at, users in reliant {
-    for other in starting {
-      if other == at or users.has(other) { ready_at[at] = max(ready_at[at], units[other].due()) }
-    }
-  }
-
-  Planner {
-    outage,
-    cut,
-    respite,
-    now,
-    users: timetable.users_among(waiting),
-    all_users: reliant,
-    fed_by,
-    by_kind: waiting.sorted_by(at => Int(units[at].machine.kind)),
-    free_at: timetable.under_way.map(it => it.ends).max() else now,
-    timetable,
-    ready_at,
-  }
-}
-
-// For each unit, all that rely on it, however indirectly. This goes by what the shutdown began
-// with, so that a battery's order doesn't shift as it's followed. A dead battery begins it afresh.
-fn all_users(outage: Outage, timetable: Timetable) -> List<Set<Size>> {
-  users = timetable.users_among(outage.positions_where(it => outage.is_planned_for(it)))
-  List.filled_by(users.size, first => {
-    var is_found = List.filled(users.size, false), left: List<Size> = [first], found = Set<Size>()
-    while left.pop() is some(at) {
-      if at != first { found.add(at) }
-      for user in users[at] {
-        if not replace(edit is_found[user], true) { left.push(user) }
-      }
-    }
-
-    found
-  })
+  order = StopOrder(outage, timetable)
+  free_at = timetable.under_way.map(it => it.ends).max() else now
+  Planner { outage, cut, respite, now, order, timetable, free_at }
 }
 
 // With several at once, the search can miss a good ranking that it finds for one at a time. Given a
@@ -171,7 +85,7 @@ fn all_users(outage: Outage, timetable: Timetable) -> List<Set<Size>> {
 // one never runs out more batteries than one at a time would.
 fn Planner.choose_urgent(self, already_urgent: [Id]) -> List<Id> {
   steps = @steps(already_urgent)
-  var ledger = Ledger(@outage, steps, @forecasts(steps), @ready_at)
+  var ledger = Ledger(@outage, steps, @forecasts(steps), @order.ready_times(@outage, @now))
   if @timetable.at_once == 1 { return @with_weak(already_urgent, :in_turn, edit ledger) }
 
   chosen = @with_weak(already_urgent, :by_timetable, edit ledger)
@@ -215,8 +129,8 @@ fn Planner.without_needless(self, take urgent: List<Id>, edit ledger: Ledger) ->
 // Has the ledger show what comes of putting these batteries first.
 fn Planner.weigh(self, urgent: [Id], pace: Pace, edit ledger: Ledger) -> ignorable Risk {
   match pace {
-    :in_turn => ledger.schedule(@order(urgent), @free_at, 1)
-    :by_timetable => ledger.follow(@timetable.steps(@order(urgent)))
+    :in_turn => ledger.schedule(@order.machines(urgent), @free_at, 1)
+    :by_timetable => ledger.follow(@timetable.steps(@order.machines(urgent)))
   }
 
   ledger.risk
@@ -251,9 +165,9 @@ fn Planner.best_place_in_turn(
   edit ledger: Ledger,
 ) -> (Int, Risk) {
   var time = if at_once == 1 { @free_at } else { @now }
-  ledger.schedule(@order([battery] + others), time, at_once)
-  var own = copy @turns([battery])[0], best = 0, least = ledger.risk
-  for at, turn in @turns(others)[..others.size] {
+  ledger.schedule(@order.machines([battery] + others), time, at_once)
+  var own = copy @order.turns([battery])[0], best = 0, least = ledger.risk
+  for at, turn in @order.turns(others)[..others.size] {
     if not turn.is_empty() {
       time = ledger.schedule(turn, time, at_once)
       own.retain(it => not turn.has(it))
@@ -292,64 +206,17 @@ fn Planner.best_place_by_timetable(
 
 // The machines that are already shutting down come first, and then the others as they begin.
 fn Planner.steps(self, urgent: [Id]) -> List<Step> {
-  var reasons = List<Text?>.filled(@users.size, none)
-  for place, turn in @turns(urgent) {
+  var reasons = List<Text?>.filled(@outage.units.size, none)
+  for place, turn in @order.turns(urgent) {
     sake_of = @outage.batteries.first_where(it => it.id == urgent.get(place))?.name
     for at in turn { reasons[at] = sake_of }
   }
 
-  @timetable.steps(@order(urgent)).map(it => Step { ..it, sake_of: reasons[it.at] })
-}
-
-fn Planner.order(self, urgent: [Id]) -> List<Size> { @turns(urgent).flat_map(it => it) }
-
-// Each urgent battery has a turn for its machines, and there's a last turn for the rest.
-fn Planner.turns(self, urgent: [Id]) -> List<List<Size>> {
-  var turns = List.filled(urgent.size + 1, List<Size>())
-  var is_queued = List.filled(@users.size, false)
-  for place, battery in urgent {
-    own = @fed_by.get(battery) else continue
-    for at in own { @add_after_users(edit turns[place], edit is_queued, at, own) }
-  }
-
-  for at in @by_kind {
-    @add_after_users(edit turns[urgent.size], edit is_queued, at, [])
-  }
-
-  turns
-}
-
-// Of the machines that have to go before this one, the `favored` go first.
-fn Planner.add_after_users(
-  self,
-  edit turn: List<Size>,
-  edit is_queued: List<Bool>,
-  at: Size,
-  favored: [Size],
-) {
-  if is_queued[at] { return }
-  is_queued[at] = true
-  for user in favored {
-    if @all_users[at].has(user) { @add_after_users(edit turn, edit is_queued, user, favored) }
-  }
-
-  // Most are queued already, and skipping their calls matters where many machines rely on many.
-  for user in @users[at] {
-    if not is_queued[user] { @add_after_users(edit turn, edit is_queued, user, favored) }
-  }
-
-  turn.push(at)
+  @timetable.steps(@order.machines(urgent)).map(it => Step { ..it, sake_of: reasons[it.at] })
 }
 
 fn Planner.forecasts(self, steps: [Step]) -> List<Forecast> {
-  var dark_times = @outage.dark_times(@now)
-  for step in steps { dark_times[step.at] = step.ends }
-
-  @outage.batteries.map(battery => {
-    drain = charge.drain(battery, @outage, @cut, dark_times, @now, respite: @respite)
-    clear_at = drain.loads.map(it => it.until).max() else @now
-    Forecast { battery, drain, clear_at, watts: charge.load(battery.id, @outage) }
-  })
+  forecast.for_steps(steps, @outage, @cut, @respite, @now)
 }
 
 // What each battery would end with, and the risk of that, kept up to date as machines are moved.
@@ -365,7 +232,7 @@ fn Ledger.new(outage: Outage, steps: [Step], forecasts: [Forecast], ready_at: [T
   accounts = forecasts.map(it => Account {
     forecast: it,
     spare_energy: it.spare_energy(),
-    risk: it.risk_with(it.spare_energy()),
+    risk: risk_with(it, it.spare_energy()),
   })
 
   var entries = Map<Size, Entry>()
@@ -413,6 +280,6 @@ fn Ledger.move(edit self, at: Size, until: Time) {
   account.spare_energy += entry.load.used(account.forecast.drain.from, entry.load.until)
   entry.load.until = until
   account.spare_energy -= entry.load.used(account.forecast.drain.from, until)
-  before = replace(edit account.risk, account.forecast.risk_with(account.spare_energy))
+  before = replace(edit account.risk, risk_with(account.forecast, account.spare_energy))
   @risk = (@risk.0 + account.risk.0 - before.0, @risk.1 + account.risk.1 - before.1)
 }

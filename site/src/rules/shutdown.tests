@@ -2,6 +2,7 @@ import ./charge { Reading }
 import ./fixtures { begun, dark, large, line, switch_off, workshop }
 import ./generated { any_contest, any_last_moment, any_plant, any_shutdown }
 import ./plain_shutdown { PlainPlanner, with_users }
+import ./plant { Battery }
 import ./run { Run }
 
 fn summary(found: Plan, outage: Outage) -> List<Text> {

@@ -1,9 +1,9 @@
 // The wiring during a shutdown, with the time that each battery has left.
 import locale
 import widgets/dialog
+import ../rules/forecast { Forecast }
 import ../rules/plant { Battery }
 import ../rules/run { Run }
-import ../rules/shutdown { Forecast }
 import ../state
 import ./board { Board, Gauge }
 import ./corrections { CorrectCharge }

@@ -2,7 +2,8 @@
 import ../rules/outage { Time }
 import ../rules/plant { Circuit }
 import ../rules/restart { Span }
-import ../rules/shutdown { Forecast, Plan }
+import ../rules/forecast { Forecast }
+import ../rules/shutdown { Plan }
 import ./words
 
 // Every chart is drawn in a square this wide, which the styles stretch.
