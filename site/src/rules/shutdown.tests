@@ -3,6 +3,7 @@ import ./fixtures { begun, dark, large, line, switch_off, workshop }
 import ./generated { any_contest, any_last_moment, any_plant, any_shutdown }
 import ./plain_shutdown { PlainPlanner, with_users }
 import ./plant { Battery }
+import ./ranking { search_budget }
 import ./run { Run }
 
 fn summary(found: Plan, outage: Outage) -> List<Text> {
