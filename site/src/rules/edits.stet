@@ -1,5 +1,4 @@
 // The changes that the technician can make to a plant.
-import ./faults { SoundPlant }
 import ./plant { AtOnce, Battery, Circuit, Id, Machine, Plant }
 
 pub type Edit =
@@ -12,8 +11,12 @@ pub type Edit =
   | remove(Id)
   | replace(Plant)
 
-// Fails with the fault that the change would cause, so nothing can be removed while it's relied on.
-pub fn apply(take plant: Plant, change: Edit) -> SoundPlant {
+pub fn Edit.is_saving_form(self) -> Bool {
+  self is :put_circuit(_) | :put_battery(_) | :put_machine(_)
+}
+
+// The result may have a fault, as when something is removed while it's relied on.
+pub fn apply(take plant: Plant, change: Edit) -> Plant {
   match change {
     :put_circuit(circuit) => put(edit plant.circuits, circuit, it => it.id == circuit.id)
     :put_battery(battery) => put(edit plant.batteries, battery, it => it.id == battery.id)
@@ -31,7 +34,6 @@ pub fn apply(take plant: Plant, change: Edit) -> SoundPlant {
     :replace(other) => plant = other
   }
 
-  if faults.find(plant) is some(fault) { fail fault }
   plant
 }
 

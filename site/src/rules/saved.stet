@@ -150,12 +150,7 @@ pub fn Saved.apply(edit self, change: Change, clock: Time) {
   }
 
   match change {
-    :edit_plant(wanted, seen) if @can_edit(wanted) => {
-      if is_overtaken(wanted, @plant, seen) { fail Refusal.out_of_date }
-      edited = edits.apply(copy @plant, wanted) catch fault { fail Refusal.unsound(fault) }
-      if loses_unseen(@plant, edited, seen) { fail Refusal.out_of_date }
-      @plant = edited
-    }
+    :edit_plant(wanted, seen) if @can_edit(wanted) => @plant = edited(@plant, wanted, seen)
     :begin_run | :begin_rehearsal if @run is none => {
       outage = Outage.begin(@plant, clock) else fail Refusal.not_now
       var run = Run { outage, at_once: @plant.at_once }
@@ -193,26 +188,37 @@ fn Saved.can_edit(self, wanted: Edit) -> Bool {
   wanted is :schedule_cut(_) and run.awaits_cut()
 }
 
-// Whether another tab has removed what a form is for, or made it other than the form would. That's
-// the thing to tell the technician, even if the form no longer fits the plant either.
-fn is_overtaken(wanted: Edit, plant: Plant, seen: Plant) -> Bool {
-  match wanted {
-    :put_circuit(put) =>
-      plant.circuit(put.id) != seen.circuit(put.id) and not plant.circuits.has(put)
-    :put_battery(put) =>
-      plant.battery(put.id) != seen.battery(put.id) and not plant.batteries.has(put)
-    :put_machine(put) =>
-      plant.machine(put.id) != seen.machine(put.id) and not plant.machines.has(put)
-    else => false
-  }
+// `seen` is the plant as it was when the technician began the edit.
+fn edited(plant: Plant, wanted: Edit, seen: Plant) -> SoundPlant {
+  after = edits.apply(copy plant, wanted)
+  is_overtaken = undoes_another_tab(plant, after, seen, may_restore: wanted is :replace(_))
+
+  // Mending a form's fault would be no use if it's overtaken too, so that's the thing to say.
+  if is_overtaken and wanted.is_saving_form() { fail Refusal.out_of_date }
+  if faults.find(after) is some(fault) { fail Refusal.unsound(fault) }
+  if is_overtaken { fail Refusal.out_of_date }
+  after
 }
 
-fn loses_unseen(before: Plant, after: Plant, seen: Plant) -> Bool {
-  before.circuits.any(it => not after.circuits.has(it) and not seen.circuits.has(it))
-    or before.batteries.any(it => not after.batteries.has(it) and not seen.batteries.has(it))
-    or before.machines.any(it => not after.machines.has(it) and not seen.machines.has(it))
-    or (before.at_once != after.at_once and before.at_once != seen.at_once)
-    or (before.scheduled_cut != after.scheduled_cut and before.scheduled_cut != seen.scheduled_cut)
+// Whether going from `before` to `after` takes back a change that was made since `seen`. This goes
+// by the plants alone, so it covers any kind of edit. Only a new field of Plant has to join it.
+fn undoes_another_tab(before: Plant, after: Plant, seen: Plant, may_restore: Bool = false) -> Bool {
+  loses_unseen(before.circuits, after.circuits, seen.circuits)
+    or loses_unseen(before.batteries, after.batteries, seen.batteries)
+    or loses_unseen(before.machines, after.machines, seen.machines)
+    or loses_unseen([before.at_once], [after.at_once], [seen.at_once])
+    or loses_unseen([before.scheduled_cut], [after.scheduled_cut], [seen.scheduled_cut])
+    or (not may_restore and restores_removed(before, after, seen))
+}
+
+fn loses_unseen<T: Equal>(before: [T], after: [T], seen: [T]) -> Bool {
+  before.any(it => not after.has(it) and not seen.has(it))
+}
+
+fn restores_removed(before: Plant, after: Plant, seen: Plant) -> Bool {
+  seen.circuits.any(it => before.circuit(it.id) is none and after.circuit(it.id) is not none)
+    or seen.batteries.any(it => before.battery(it.id) is none and after.battery(it.id) is not none)
+    or seen.machines.any(it => before.machine(it.id) is none and after.machine(it.id) is not none)
 }
 
 fn has_nothing_to_lose(run: Run) -> Bool {

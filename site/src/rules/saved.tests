@@ -1,5 +1,6 @@
 import json
 import ./fixtures { workshop }
+import ./plant { Battery, Machine }
 
 fn after(changes: [Change]) -> Saved {
   var saved = Saved(workshop())
@@ -54,4 +55,17 @@ test "during an outage only the cut's schedule can be edited, and only until the
 
   saved = after([:begin_rehearsal])
   expect saved.apply(schedule, 0) fails :not_now
+}
+
+test "a form is told of another tab before a fault, and any other edit is told of the fault" {
+  seen = workshop()
+  var saved = after([
+    :edit_plant(:put_battery(Battery { ..seen.batteries[1], health: 90 }), seen),
+    :edit_plant(:put_machine(Machine { ..seen.machines[3], watts: 50 }), seen),
+  ])
+
+  misnamed = Machine { ..seen.machines[3], name: "App" }
+  expect saved.apply(:edit_plant(:put_machine(misnamed), seen), 0) fails :out_of_date
+  expect saved.apply(:edit_plant(:remove(201), seen), 0) fails :unsound(:no_battery("Camera"))
+  expect saved.apply(:edit_plant(:remove(3), seen), 0) fails :out_of_date
 }
