@@ -63,11 +63,9 @@ view Page() {
 }
 
 view Guide(run: Run) {
-  if run.seen_on is some(seen_on) {
-    <Compare run={run} seen_on={seen_on}/>
-  } else if run.outage.phase == :restart {
-    <Restart outage={run.outage} has_started={run.has_started()}/>
-  } else {
-    <Shutdown run={run}/>
+  match run.stage() {
+    :shutdown => <Shutdown run={run}/>
+    :restart => <Restart outage={run.outage} has_started={run.has_started()}/>
+    :compare(seen_on) => <Compare run={run} seen_on={seen_on}/>
   }
 }

@@ -342,6 +342,13 @@ pub fn Run.note_comebacks(edit self, now: Time) {
   @comebacks = List.filled_by(before.size, at => before[at].after(@outage.units[at].state, now))
 }
 
+pub type Stage = shutdown | restart | compare(seen_on: [Id])
+
+pub fn Run.stage(self) -> Stage {
+  if @seen_on is some(ticked) { return :compare(ticked) }
+  if @outage.phase == :restart { :restart } else { :shutdown }
+}
+
 // Whether the technician has started a machine since the power last came back.
 pub fn Run.has_started(self) -> Bool {
   @respite?.has_started else @outage.units.any(it => it.was_restarted())

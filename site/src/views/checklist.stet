@@ -21,7 +21,7 @@ pub view Checklist(plant: Plant, previewed: Preview?) {
       </header>
       <div class="lists">
         <ShutdownOrder plant={plant} stops={list.stops}/>
-        <RestartOrder plant={plant} steps={list.restart} barred={list.stranded}/>
+        <RestartOrder plant={plant} steps={list.restart} stranded={list.stranded}/>
       </div>
     } else {
       <p class="muted">"The checklist will be here once the roll call is in order."</p>
@@ -60,13 +60,13 @@ fn time_of(stop: Stop, start: Time?) -> Text {
   words.time_and_date((start else return "minute {stop.begins}") + 60 * stop.begins)
 }
 
-view RestartOrder(plant: Plant, steps: [Size], barred: [Size]) {
+view RestartOrder(plant: Plant, steps: [Size], stranded: [Size]) {
   <div>
     <h3>"Restart"</h3>
     <p class="muted">"Take one machine at a time, and wait until it's fully up before the next."</p>
     <ol>
       for at in steps { <li>{plant.machines[at].name}</li> }
-      for at in barred {
+      for at in stranded {
         <li>{plant.machines[at].name}<b class="danger">" (no room, don't start)"</b></li>
       }
     </ol>

@@ -6,7 +6,7 @@ import ../rules/restart { Hold, Plan }
 import ../state
 import ./charts { LoadCharts }
 import ./circuit_board { CircuitBoard }
-import ./steps { CutAgain, StartOutcome }
+import ./steps { CutAgain, StartOutcome, StopOutcome }
 import ./words
 
 pub view Restart(outage: Outage, has_started: Bool) {
@@ -86,12 +86,7 @@ view CurrentStep(outage: Outage, plan: Plan, at: Size) {
       }
       :stopping => {
         <p class="muted">"It was still shutting down when the restart began."</p>
-        <button class="primary large" on.click={state.report(:move(:confirm_off, at))}>
-          "{@name} is off"
-        </button>
-        <button class="ghost small" on.click={state.report(:move(:resume, at))}>
-          "It didn't shut down"
-        </button>
+        <StopOutcome unit={@unit} at={at}/>
       }
       else => {
         <p class="muted">{surge(outage, at)}</p>

@@ -33,7 +33,7 @@ pub view Shutdown(run: Run) {
       }
       <MinutesLeft run={run} forecasts={@plan.forecasts}/>
       if @stopping is [at] and run.at_once == 1 {
-        <Stopping outage={run.outage} at={at}/>
+        <Stopping unit={run.outage.units[at]} at={at}/>
       } else if not @stopping.is_empty() {
         <SeveralStopping outage={run.outage} positions={@stopping}/>
       }

@@ -20,6 +20,16 @@ pub view Progress(unit: Unit) {
   </p>
 }
 
+// Waits to be told how a stop has ended.
+pub view StopOutcome(unit: Unit, at: Size) {
+  <button class="primary large" on.click={state.report(:move(:confirm_off, at))}>
+    "{unit.machine.name} is off"
+  </button>
+  <button class="ghost small" on.click={state.report(:move(:resume, at))}>
+    "It didn't shut down"
+  </button>
+}
+
 // Waits to be told how a start has ended.
 pub view StartOutcome(unit: Unit, at: Size) {
   <Progress unit={unit}/>

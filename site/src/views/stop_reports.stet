@@ -1,21 +1,14 @@
 // The machines that are shutting down, each waiting to be reported off.
-import ../rules/outage { Outage }
+import ../rules/outage { Outage, Unit }
 import ../state
-import ./steps { Progress }
+import ./steps { Progress, StopOutcome }
 
-pub view Stopping(outage: Outage, at: Size) {
-  live name = outage.units[at].machine.name
-
+pub view Stopping(unit: Unit, at: Size) {
   <section class="panel now">
     <p class="eyebrow">"Shutting down"</p>
-    <h2 class="headline">{@name}</h2>
-    <Progress unit={outage.units[at]}/>
-    <button class="primary large" on.click={state.report(:move(:confirm_off, at))}>
-      "{@name} is off"
-    </button>
-    <button class="ghost small" on.click={state.report(:move(:resume, at))}>
-      "It didn't shut down"
-    </button>
+    <h2 class="headline">{unit.machine.name}</h2>
+    <Progress unit={unit}/>
+    <StopOutcome unit={unit} at={at}/>
   </section>
 }
 

@@ -1,29 +1,36 @@
 // The page's name, how far the outage has got, and the ways back.
 import icons { Icon }
 import widgets/dialog
-import ../rules/run { Run }
+import ../rules/run { Run, Stage }
 import ../state
 import ./plant_menu { PlantMenu }
 
-table Stage | label: Str {
-  prepare   | "Prepare"
-  shutdown  | "Shut down"
-  restart   | "Restart"
-  compare   | "Compare"
+table Heading | label: Str {
+  prepare | "Prepare"
+  shutdown | "Shut down"
+  restart | "Restart"
+  compare | "Compare"
+}
+
+table heading_for(stage: Stage?) -> Heading {
+  none => :prepare
+  some(:shutdown) => :shutdown
+  some(:restart) => :restart
+  some(:compare(_)) => :compare
 }
 
 pub view TopBar() {
-  live current = stage_of(state.current_run)
+  live current = heading_for(state.current_run?.stage())
 
   <header>
     <h1><span class="mark"><Icon name={icons.power}/></span>"Power-Down Guide"</h1>
     <ol aria-label="Stages">
-      for stage in Stage.all {
+      for heading in Heading.all {
         <li
-          class.done={Int(stage) < Int(@current)}
-          aria-current={if stage == @current { "step" } else { "false" }}
+          class.done={Int(heading) < Int(@current)}
+          aria-current={if heading == @current { "step" } else { "false" }}
         >
-          {stage.label}
+          {heading.label}
         </li>
       }
     </ol>
@@ -58,12 +65,6 @@ view RehearsalBar() {
     </button>
     <button class="small" on.click={state.end_run()}>"End the rehearsal"</button>
   </aside>
-}
-
-fn stage_of(current_run: Run?) -> Stage {
-  run = current_run else return :prepare
-  if run.seen_on is not none { return :compare }
-  if run.outage.phase == :shutdown { :shutdown } else { :restart }
 }
 
 action abandon(run: Run) {
