@@ -1,13 +1,13 @@
 // Lets the technician put right a figure in the middle of an outage, when the plant can't be
 // edited.
-import icons { Icon }
 import widgets/menus
 import ../rules/plant { Battery, Circuit, Percent, Plant, Watts }
 import ../rules/run { MinutesAgo, Objection }
 import ../state
+import ./pencil { Pencil, Problem }
 
 pub view CorrectCharge(battery: Battery) {
-  <Correction title="Correct {battery.name}"><ChargeForm battery={battery}/></Correction>
+  <Pencil title="Correct {battery.name}"><ChargeForm battery={battery}/></Pencil>
 }
 
 view ChargeForm(battery: Battery) {
@@ -28,17 +28,18 @@ view ChargeForm(battery: Battery) {
 }
 
 pub view CorrectCut() {
-  <Correction title="Correct the time of the cut"><CutForm/></Correction>
+  <Pencil title="Correct the time of the cut"><CutTimeForm/></Pencil>
 }
 
-view CutForm() {
+view CutTimeForm() {
   var minutes: MinutesAgo? = none
-  var objection: Objection? = none
+  var problem: Text? = none
 
   fn submit() {
     ago = @minutes else return
     if state.report(:correct_cut(ago)) { return menus.close_popover() }
-    @objection = state.current_run?.objection_to_cut_at(state.now - 60 * ago)
+    objection = state.current_run?.objection_to_cut_at(state.now - 60 * ago)
+    @problem = if objection is some(reason) { explain(reason, state.plant) } else { none }
   }
 
   <form on.submit={submit()}>
@@ -47,9 +48,7 @@ view CutForm() {
       "Minutes ago" <input required autofocus inputmode="numeric" value={edit @minutes}/>
     </label>
     <small class="muted">"A whole number, from 0 to 1,440."</small>
-    if @objection is some(reason) {
-      <p class="danger" role="alert">{explain(reason, state.plant)}</p>
-    }
+    <Problem problem={@problem}/>
     <button class="primary">"Recalculate"</button>
   </form>
 }
@@ -65,34 +64,26 @@ fn explain(objection: Objection, plant: Plant) -> Text {
 }
 
 pub view CorrectLimit(circuit: Circuit) {
-  <Correction title="Correct {circuit.name}"><LimitForm circuit={circuit}/></Correction>
+  <Pencil title="Correct {circuit.name}"><LimitForm circuit={circuit}/></Pencil>
 }
+
+const too_low =
+  "A start is drawing more than that. Start nothing else here, and enter it again once that's over."
 
 view LimitForm(circuit: Circuit) {
   var limit: Watts? = none
-  var was_refused = false
+  var problem: Text? = none
 
   fn submit() {
-    @was_refused = not state.report(:limit(circuit.id, @limit else return))
-    if not @was_refused { menus.close_popover() }
+    @problem = if state.report(:limit(circuit.id, @limit else return)) { none } else { too_low }
+    if @problem is none { menus.close_popover() }
   }
 
   <form on.submit={submit()}>
     <label>
       "Its real limit (W)" <input required autofocus inputmode="numeric" value={edit @limit}/>
     </label>
-    if @was_refused {
-      <p class="danger" role="alert">
-        "A start is drawing more than that. Start nothing else here, and enter it again once that's over."
-      </p>
-    }
+    <Problem problem={@problem}/>
     <button class="primary">"Recalculate"</button>
   </form>
-}
-
-pub view Correction(title: Str, children: view()) {
-  <menus.Popover class="ghost icon small" aria-label={title} data-tip={title} popup_label={title}>
-    view label() { <Icon name={icons.pencil}/> }
-    children()
-  </menus.Popover>
 }

@@ -13,7 +13,7 @@ import ./machine_table { MachineTable }
 import ./plant_board { AddButtons, PlantBoard }
 import ./plant_menu
 import ./schedule { WhenToBegin }
-import ./settings { AtOnceSetting, CutSetting }
+import ./settings { AtOnceSetting, ScheduleSetting }
 
 pub view Prepare(plant: Plant) {
   // This is live so that it isn't worked out afresh at each tick of the clock.
@@ -27,7 +27,7 @@ pub view Prepare(plant: Plant) {
         "Enter your machines, and tick those that are running now. The guide leads you through "
         "switching them off, watches each battery, and brings the same ones back."
       </p>
-      <div><AtOnceSetting at_once={plant.at_once}/><CutSetting/></div>
+      <div><AtOnceSetting at_once={plant.at_once}/><ScheduleSetting/></div>
       <Readiness plant={plant} previewed={@previewed}/>
       if plant == example.press_shop() {
         <p class="muted">

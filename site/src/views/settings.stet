@@ -2,13 +2,13 @@
 import widgets/menus
 import ../rules/plant { AtOnce, Plant, at_once_rule, parse_at_once }
 import ../state
-import ./corrections { Correction }
+import ./pencil { Pencil, Problem }
 import ./words
 
 pub view AtOnceSetting(at_once: AtOnce) {
   <div class="setting">
     <span>"Machines at once: " <b>"{at_once}"</b></span>
-    <Correction title="Change machines at once"><AtOnceForm/></Correction>
+    <Pencil title="Change machines at once"><AtOnceForm/></Pencil>
   </div>
 }
 
@@ -34,7 +34,7 @@ view AtOnceForm() {
       "How many you can have shutting down together, from 1 to 200."
       if state.current_run is not none { " This is for the rest of this outage only." }
     </small>
-    if @problem is some(reason) { <p class="danger" role="alert">{reason}</p> }
+    <Problem problem={@problem}/>
     <button class="primary">"Recalculate"</button>
   </form>
 }
@@ -45,16 +45,16 @@ fn set_at_once(number: AtOnce, seen: Plant) -> Text? {
   if state.report(:set_at_once(number)) { none } else { "The shutdown is over." }
 }
 
-pub view CutSetting() {
+pub view ScheduleSetting() {
   <div class="setting cut">
     <span>
       "Scheduled cut: " <b>{state.scheduled_cut.map(it => words.time_and_date(it)) else "none"}</b>
     </span>
-    <Correction title="Change the scheduled cut"><CutForm/></Correction>
+    <Pencil title="Change the scheduled cut"><ScheduleForm/></Pencil>
   </div>
 }
 
-view CutForm() {
+view ScheduleForm() {
   var seen: Plant = state.plant
   var entered: Moment? = state.plant.scheduled_cut
   var problem: Text? = none
@@ -71,7 +71,7 @@ view CutForm() {
     <small class="muted">
       "By this device's clock. It changes no order and no battery's figures."
     </small>
-    if @problem is some(reason) { <p class="danger" role="alert">{reason}</p> }
+    <Problem problem={@problem}/>
     <footer>
       if @seen.scheduled_cut is not none {
         <button type="button" on.click={save(none)}>"Clear"</button>

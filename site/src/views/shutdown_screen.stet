@@ -12,7 +12,7 @@ import ./charts { ChargeCharts }
 import ./corrections { CorrectCut }
 import ./findings { Findings }
 import ./schedule { Margin }
-import ./settings { AtOnceSetting, CutSetting }
+import ./settings { AtOnceSetting, ScheduleSetting }
 import ./steps { StartOutcome }
 import ./stop_reports { SeveralStopping, Stopping }
 import ./words
@@ -193,7 +193,7 @@ view Mains(run: Run) {
   </div>
   <div class="toolbar row">
     <AtOnceSetting at_once={run.at_once}/>
-    if run.awaits_cut() { <CutSetting/> }
+    if run.awaits_cut() { <ScheduleSetting/> }
   </div>
 }
 
