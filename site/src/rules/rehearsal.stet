@@ -14,8 +14,8 @@ pub fn advance(edit run: Run, seconds: Int) {
   begin_next(edit run, now)
   later = (restart.next_due(run.outage) else return).clamp(now, now + seconds)
   run.rehearsal_time = later
-  restart.confirm_due(edit run.outage, later)
-  run.note_comebacks(later)
+  for (move, at) in restart.due_reports(run.outage, later) { _ = run.apply(:move(move, at), later) }
+
   begin_next(edit run, later)
 }
 

@@ -1,6 +1,6 @@
 // Plans a staggered restart, by playing the rest of it through on a copy of the Outage.
 import ./headroom { Lookahead }
-import ./outage { Outage, Time, load_on }
+import ./outage { Move, Outage, Time, load_on }
 
 pub data Step { key at: Size, begins: Time, ends: Time }
 
@@ -96,15 +96,16 @@ fn awaited(outage: Outage) -> List<Size> {
 
 pub fn next_due(outage: Outage) -> Time? { awaited(outage).map(at => outage.units[at].due()).min() }
 
-// Supposes that each machine takes just as long as was entered.
-pub fn confirm_due(edit outage: Outage, now: Time) {
-  for at in awaited(outage).filter(at => outage.units[at].due() <= now) {
-    _ = outage.make(
-      if outage.units[at].state == :stopping { :confirm_off } else { :confirm_on },
-      at,
-      now,
-    )
-  }
+// What would be reported by now, if each machine took just as long as was entered.
+pub fn due_reports(outage: Outage, now: Time) -> List<(Move, Size)> {
+  due = awaited(outage).filter(at => outage.units[at].due() <= now)
+  due.map(
+    at => (if outage.units[at].state == :stopping { Move.confirm_off } else { Move.confirm_on }, at)
+  )
+}
+
+fn confirm_due(edit outage: Outage, now: Time) {
+  for (move, at) in due_reports(outage, now) { _ = outage.make(move, at, now) }
 }
 
 // The restart list, with those that are back first, and those that have no step last.

@@ -334,8 +334,7 @@ fn Run.known_comebacks(self) -> List<Comeback> {
   if @comebacks.size == @outage.units.size { @comebacks } else { comeback.guess(@outage, @respite) }
 }
 
-// This has to follow any change to the machines' states.
-pub fn Run.note_comebacks(edit self, now: Time) {
+fn Run.note_comebacks(edit self, now: Time) {
   claim identical(self, Run { ..old self, comebacks: @comebacks })
 
   before = @known_comebacks()

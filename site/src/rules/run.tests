@@ -6,6 +6,14 @@ import ./outage { Unit }
 import ./plant { Plant }
 import ./restart
 
+// Reports the stops that are due first, and returns when that is.
+fn report_next_off(edit run: Run) -> Time {
+  due = restart.next_due(run.outage) else panic("something is stopping")
+  for (move, at) in restart.due_reports(run.outage, due) { expect run.apply(:move(move, at), due) }
+
+  due
+}
+
 // Returns the energy that the first plan said each battery would end with, and what it does end
 // with.
 fn promised_and_actual(plant: Plant) -> (List<Int>, List<Int>) {
@@ -13,8 +21,7 @@ fn promised_and_actual(plant: Plant) -> (List<Int>, List<Int>) {
   promised = run.shutdown_plan(0).forecasts.map(it => it.spare_energy())
   while run.outage.units.any(it => it.is_running()) {
     expect run.apply(:stop_all(run.offered(run.shutdown_plan(now))), now)
-    now = restart.next_due(run.outage) else panic("something is stopping")
-    restart.confirm_due(edit run.outage, now)
+    now = report_next_off(edit run)
   }
 
   (promised, run.shutdown_plan(now).forecasts.map(it => it.spare_energy()))
@@ -38,8 +45,7 @@ test "a guide that's followed keeps to its timetable, unless it ranks the batter
   while run.outage.units.any(it => it.is_running()) {
     expect run.apply(:stop_all(run.offered(run.shutdown_plan(now))), now)
     if run.urgent != first.urgent { return }
-    now = restart.next_due(run.outage) else panic("something is stopping")
-    restart.confirm_due(edit run.outage, now)
+    now = report_next_off(edit run)
   }
 
   for step in first.steps { expect run.outage.units[step.at].went_dark == step.ends }
