@@ -102,25 +102,6 @@ pub fn Respite.end_surge(edit self, unit: Unit, now: Time) {
   @surges.get_or_insert(unit.machine.battery, []).push(surge(unit, now))
 }
 
-// For a restart that was saved before the page noted when the power came back. That was after the
-// last machine went dark, and before the first was restarted. A machine that never went off is
-// counted for the longest that it could have drawn.
-pub fn Respite.guess(outage: Outage, cut: Cut?, now: Time) -> Respite {
-  latest = outage.units.filter(it => it.was_restarted()).map(it => it.since).min() else now
-  reports = outage.units.filter(it => it.was_on()).map(it => it.went_dark else it.since)
-  earliest = max(reports.max() else latest, cut?.at else 0)
-  dark_times = outage.units.map(it => if it.was_on() { it.went_dark else latest } else { 0 })
-  energies = Map.of(
-    outage.batteries,
-    it => (it.id, max(0, drain(it, outage, cut, dark_times, latest).energy_at(latest))),
-  )
-  Respite {
-    began: min(earliest, latest),
-    energies,
-    has_started: outage.units.any(it => it.was_restarted()),
-  }
-}
-
 // This goes below zero by as much as the battery falls short.
 pub fn Drain.energy_at(self, time: Time) -> Int {
   claim result <= @energy

@@ -1,6 +1,7 @@
 // Plants for the tests to share.
 import ./outage { Outage, Time }
 import ./plant { AtOnce, Battery, Circuit, Id, Machine, Minutes, Plant, Watts, max_machines }
+import ./run { Run }
 
 // The app relies on the database, and both are reached through the switch. The camera has a small
 // battery to itself, and the spare is off.
@@ -167,8 +168,7 @@ pub fn switch_off(edit outage: Outage, at: Size, now: Time) {
   expect outage.make(:stop, at, now) and outage.make(:confirm_off, at, now)
 }
 
-// The plant after a whole shutdown, when the power has just come back.
-pub fn dark(plant: Plant) -> Outage {
+fn all_off(plant: Plant) -> Outage {
   var outage = begun(plant)
   while outage.units.any(it => it.is_running()) {
     for at in 0..plant.machines.size {
@@ -176,8 +176,33 @@ pub fn dark(plant: Plant) -> Outage {
     }
   }
 
+  outage
+}
+
+// The plant after a whole shutdown, when the power has just come back.
+pub fn dark(plant: Plant) -> Outage {
+  var outage = all_off(plant)
   outage.begin_restart()
   outage
+}
+
+// A run whose power was cut as it began.
+pub fn cut_run(plant: Plant, at_once: AtOnce = 1) -> Run {
+  var run = Run(begun(plant), at_once: at_once)
+  expect run.apply(:power_cut, 0)
+  run
+}
+
+// A run whose power has just come back, after a whole shutdown.
+pub fn dark_run(plant: Plant) -> Run {
+  var run = Run(all_off(plant))
+  expect run.apply(:power_back, 0)
+  run
+}
+
+pub fn as_rehearsal(take run: Run) -> Run {
+  run.rehearsal_time = 0
+  run
 }
 
 // A tree of machines on weak batteries and five circuits.

@@ -1,6 +1,6 @@
 // Generated plants and outages for the tests to share.
 import random { Rng }
-import ./fixtures { begun, dark }
+import ./fixtures { begun, dark_run }
 import ./outage { Move, State, Time }
 import ./plant { Battery, Circuit, Id, Kind, Machine, Plant }
 import ./run { Event, Run }
@@ -46,7 +46,7 @@ pub fn any_tight_plant(seed: Int) -> Plant {
 // Anywhere in such a plant's restart, or in another one after a second cut.
 pub fn any_tight_restart(seed: Int) -> Story {
   var dice = dice_for(seed)
-  var story = Story { run: Run { outage: dark(draw_tight_plant(edit dice)) } }
+  var story = Story { run: dark_run(draw_tight_plant(edit dice)) }
   story.wander(edit dice, 6)
   if each(false, true) {
     story.report(:cut_again)
@@ -153,7 +153,7 @@ fn draw_machine(edit dice: Rng, id: Id, plant: Plant) -> Machine {
 }
 
 fn draw_shutdown(edit dice: Rng, max_events: Int = 12) -> Story {
-  var story = Story { run: Run { outage: begun(draw_plant(edit dice)) } }
+  var story = Story { run: Run(begun(draw_plant(edit dice))) }
   story.wander(edit dice, max_events)
   story
 }
@@ -182,7 +182,7 @@ fn draw_later_shutdown(edit dice: Rng) -> Story {
 
 // Where it can, this picks a battery that a machine on another one depends on.
 fn draw_last_moment(edit dice: Rng) -> (Story, Id) {
-  var plant = draw_plant(edit dice), story = Story { run: Run { outage: begun(plant) } }
+  var plant = draw_plant(edit dice), story = Story { run: Run(begun(plant)) }
   story.report(:power_cut)
   if dice.chance(0.7) {
     story.make_moves(edit dice, 2 * plant.machines.size)

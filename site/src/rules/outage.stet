@@ -33,7 +33,6 @@ pub data BeforeStop { was_stray: Bool, since: Time }
 pub fn Unit.was_on(self) -> Bool { @machine.is_on }
 pub fn Unit.is_running(self) -> Bool { @state is not :off | :failed }
 pub fn Unit.is_changing(self) -> Bool { @state is :stopping | :starting }
-pub fn Unit.was_restarted(self) -> Bool { @went_dark is not none and @state != :off }
 pub fn Unit.needs(self, other: Unit) -> Bool { @machine.needs(other.machine.id) }
 
 pub fn Unit.runs_on(self, battery: Id) -> Bool { @machine.battery == battery and @is_running() }

@@ -11,7 +11,9 @@ pub data PlainPlanner { run: Run, now: Time }
 pub fn PlainPlanner.urgent(self) -> List<Id> {
   chosen = @placed()
   if @run.at_once == 1 or not @run.urgent.is_empty() { return chosen }
-  var kept = PlainPlanner { run: Run { ..copy @run, at_once: 1 }, now: @now }.placed()
+  var alone = copy self
+  alone.run.at_once = 1
+  var kept = alone.placed()
   if @risk(kept).0 >= @risk(chosen).0 { return chosen }
   for id in kept.reversed() {
     if @risk(kept.filter(it => it != id)) <= @risk(kept) { kept.retain(it => it != id) }

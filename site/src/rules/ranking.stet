@@ -108,7 +108,8 @@ fn Search.with_best_place(edit self, urgent: [Id], battery: Id, pace: Pace) -> L
 }
 
 // In a queue, going behind one more battery only changes the times of those two batteries' turns.
-fn Search.best_place_in_queue(edit self, battery: Id, others: [Id], take queue: Queue) -> Placing {
+fn Search.best_place_in_queue(edit self, battery: Id, others: [Id], from: Queue) -> Placing {
+  var queue = from
   @ledger.follow_queue(@order.machines([battery] + others), queue)
   var own = copy @order.turns([battery])[0], best = Placing { place: 0, risk: @ledger.risk }
   for at, turn in @order.turns(others)[..others.size] {

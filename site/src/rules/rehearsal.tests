@@ -1,9 +1,12 @@
-import ./charge { Cut }
-import ./fixtures { begun, dark, line, workshop }
+import ./fixtures { as_rehearsal, cut_run, dark_run, line, workshop }
+import ./run { Event }
 
 test "a rehearsal checks a stray once what it needs is up, and its clock never goes back" {
-  var run = Run { outage: dark(workshop()), rehearsal_time: 0 }
-  run.outage.record_seen([1], 0)
+  var run = as_rehearsal(dark_run(workshop()))
+  for event in [Event.compare, Event.seen(1, true), Event.back_to_restart] {
+    expect run.apply(event, 0)
+  }
+
   for _ in 0..60 {
     before = run.rehearsal_time else panic("it's a rehearsal")
     advance(edit run, 10)
@@ -14,7 +17,7 @@ test "a rehearsal checks a stray once what it needs is up, and its clock never g
 }
 
 test "a rehearsal keeps to the timetable" {
-  var run = Run { outage: begun(line(2)), cut: Cut { at: 0 }, rehearsal_time: 0, at_once: 2 }
+  var run = as_rehearsal(cut_run(line(2), at_once: 2))
   for _ in 0..100 { advance(edit run, 7) }
 
   // These are the PCs, the server, the camera and the switch.
@@ -22,7 +25,7 @@ test "a rehearsal keeps to the timetable" {
 }
 
 test "a rehearsal notes when each machine came back" {
-  var run = Run { outage: dark(workshop()), rehearsal_time: 0 }
+  var run = as_rehearsal(dark_run(workshop()))
   for _ in 0..100 { advance(edit run, 7) }
 
   // These are the switch, the database, the app, the camera and the spare.

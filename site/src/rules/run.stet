@@ -6,22 +6,31 @@ import ./outage { Move, Outage, State, Time, dies_with, is_aftermath }
 import ./plant { AtOnce, Battery, Circuit, Id, Percent, Watts }
 import ./shutdown
 
-// `cut` is the latest, and `urgent` has the batteries that its shutdown has been favoring. Once the
-// restart is over, `seen_on` has the machines that answered the second roll call. A rehearsal has
-// its own clock. `at_once` begins as the plant's. From the first event on, `comebacks` has one for
-// each unit.
-pub data Run {
-  outage: Outage,
-  cut: Cut? = none,
-  respite: Respite? = none,
-  urgent: List<Id> = [],
-  seen_on: List<Id>? = none,
-  rehearsal_time: Time? = none,
-  at_once: AtOnce = 1,
-  comebacks: List<Comeback> = [],
+// `cut` is the latest, and `urgent` has the batteries that its shutdown has been favoring. There's
+// a `respite` once the power has come back. Once the restart is over, `seen_on` has the machines
+// that answered the second roll call. A rehearsal has its own clock. `at_once` begins as the
+// plant's. `comebacks` has one for each unit, and only `apply` can change the outage, which keeps
+// the two in step.
+pub type Run {
+  pub readonly outage: Outage,
+  pub cut: Cut? = none,
+  pub respite: Respite? = none,
+  pub urgent: List<Id> = [],
+  pub seen_on: List<Id>? = none,
+  pub rehearsal_time: Time? = none,
+  pub at_once: AtOnce = 1,
+  pub comebacks: List<Comeback> = [],
 }
 
 pub Run is Json
+
+pub fn Run.new(take outage: Outage, at_once: AtOnce = 1) -> Run {
+  comebacks =
+    outage.units.map(it => if it.is_running() { Comeback.untimed } else { Comeback.awaited })
+  Run { outage, at_once, comebacks }
+}
+
+pub type Stage = shutdown | restart | compare(seen_on: [Id])
 
 pub type MinutesAgo = Int where 0 <= it <= 1440, "Enter whole minutes, from 0 to 1,440."
 
@@ -209,14 +218,12 @@ pub fn Run.apply(edit self, event: Event, now: Time) -> Bool {
     }
   }
 
-  @comebacks = @known_comebacks()
   is_accepted = @take_event(event, now)
   @note_comebacks(now)
   is_accepted
 }
 
 fn Run.take_event(edit self, event: Event, now: Time) -> Bool {
-  if @outage.phase == :restart and @respite is none { @respite = Respite.guess(@outage, @cut, now) }
   match event {
     :move(move, at) if @seen_on is none => {
       if move == :stop { @urgent = @shutdown_plan(now).urgent }
@@ -327,21 +334,15 @@ fn Run.can_compare(self) -> Bool {
 
 // When each unit was first counted as up, after it last went dark.
 pub fn Run.came_back(self) -> List<Time?> {
-  @known_comebacks().map(it => if it is :at(time) { some(time) } else { none })
-}
-
-fn Run.known_comebacks(self) -> List<Comeback> {
-  if @comebacks.size == @outage.units.size { @comebacks } else { comeback.guess(@outage, @respite) }
+  List.filled_by(@outage.units.size, at => @comebacks[at].time())
 }
 
 fn Run.note_comebacks(edit self, now: Time) {
   claim identical(self, Run { ..old self, comebacks: @comebacks })
 
-  before = @known_comebacks()
-  @comebacks = List.filled_by(before.size, at => before[at].after(@outage.units[at].state, now))
+  units = @outage.units
+  @comebacks = List.filled_by(units.size, at => @comebacks[at].after(units[at].state, now))
 }
-
-pub type Stage = shutdown | restart | compare(seen_on: [Id])
 
 pub fn Run.stage(self) -> Stage {
   if @seen_on is some(ticked) { return :compare(ticked) }
@@ -349,9 +350,7 @@ pub fn Run.stage(self) -> Stage {
 }
 
 // Whether the technician has started a machine since the power last came back.
-pub fn Run.has_started(self) -> Bool {
-  @respite?.has_started else @outage.units.any(it => it.was_restarted())
-}
+pub fn Run.has_started(self) -> Bool { @respite?.has_started == true }
 
 // Whether this is a real outage's first shutdown, and the cut hasn't been reported.
 pub fn Run.awaits_cut(self) -> Bool {

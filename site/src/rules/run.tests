@@ -1,5 +1,5 @@
 import ./example
-import ./fixtures { begun, closet, dark, switch_off, workshop }
+import ./fixtures { as_rehearsal, begun, closet, cut_run, dark_run, workshop }
 import ./generated { Story, any_last_moment, any_plant, any_restart, any_shutdown }
 import ./meter { metered }
 import ./outage { Unit }
@@ -17,7 +17,7 @@ fn report_next_off(edit run: Run) -> Time {
 // Returns the energy that the first plan said each battery would end with, and what it does end
 // with.
 fn promised_and_actual(plant: Plant) -> (List<Int>, List<Int>) {
-  var run = Run { outage: begun(plant), cut: Cut { at: 0 }, at_once: plant.at_once }, now = 0
+  var run = cut_run(plant, at_once: plant.at_once), now = 0
   promised = run.shutdown_plan(0).forecasts.map(it => it.spare_energy())
   while run.outage.units.any(it => it.is_running()) {
     expect run.apply(:stop_all(run.offered(run.shutdown_plan(now))), now)
@@ -40,7 +40,7 @@ test "following the guide runs out no more batteries than it first said" (seed: 
 test "a guide that's followed keeps to its timetable, unless it ranks the batteries anew" (
   seed: Int,
 ) {
-  var run = Run { outage: begun(any_plant(seed)), cut: Cut { at: 0 }, at_once: each(2, 3) }, now = 0
+  var run = cut_run(any_plant(seed), at_once: each(2, 3)), now = 0
   first = run.shutdown_plan(0)
   while run.outage.units.any(it => it.is_running()) {
     expect run.apply(:stop_all(run.offered(run.shutdown_plan(now))), now)
@@ -127,12 +127,12 @@ test "neither another cut nor an earlier one raises a battery's charge" (seed: I
   expect charges(run, now + 3600) == before
 }
 
-fn charges(run: Run, now: Time) -> List<Int> {
+pub fn charges(run: Run, now: Time) -> List<Int> {
   run.shutdown_plan(now).forecasts.map(it => max(0, it.drain.energy_at(now)))
 }
 
 test "the second roll call waits for a start to end, and no start is made during it" {
-  var run = Run { outage: dark(workshop()) }
+  var run = dark_run(workshop())
   expect run.apply(:move(:start, 0), 0) and not run.apply(:compare, 0)
   expect run.apply(:move(:confirm_on, 0), 0) and run.apply(:compare, 0)
   expect not run.apply(:move(:start, 1), 0)
@@ -141,7 +141,7 @@ test "the second roll call waits for a start to end, and no start is made during
 
 // The closet's battery holds 720,000 watt-seconds. Returns what it has left at the end.
 fn left_after(log: [(Time, Event)], now: Time) -> Int {
-  var run = Run { outage: begun(closet()) }
+  var run = Run(begun(closet()))
   for (time, event) in log { expect run.apply(event, time) }
 
   run.shutdown_plan(now).forecasts[0].drain.energy_at(now)
@@ -181,39 +181,14 @@ test "a start's surge counts for as much of it as the cut turns out to have cove
 }
 
 test "a rehearsal has one cut" {
-  var run = Run { outage: dark(closet()), rehearsal_time: 0 }
+  var run = as_rehearsal(dark_run(closet()))
   expect not run.apply(:cut_again, 0)
 }
 
-test "a restart that was saved without its charges is never given more than it had" (seed: Int) {
-  story = any_restart(seed)
-  if story.log.any(it => it.1 is :cut_again) { return }
-  var whole = copy story.run, older = Run { ..copy story.run, respite: none }
-  expect whole.apply(:cut_again, story.now) and older.apply(:cut_again, story.now)
-  real = charges(whole, story.now)
-  for at, guessed in charges(older, story.now) { expect guessed <= real[at] }
-}
-
-test "such a restart's charge and time are worked out from when its machines went dark" {
-  var run = Run { outage: begun(closet()), cut: Cut { at: 0 } }
-  switch_off(edit run.outage, 1, 120)
-  is_early = each(false, true)
-  if not is_early { switch_off(edit run.outage, 0, 180) }
-  run.outage.begin_restart()
-  expect run.outage.make(:start, if is_early { 1 } else { 0 }, 600)
-  expect run.apply(:cut_again, 3600)
-
-  // A switch that stayed on may have drawn until the server was started.
-  expect charges(run, 3600) == [720_000 - 500 * 120 - 100 * if is_early { 600 } else { 180 }]
-  last_dark = if is_early { 120 } else { 180 }
-  expect run.objection_to_cut_at(last_dark) is none
-  expect run.objection_to_cut_at(last_dark - 1) == :before_power_back
-}
-
 test "a battery can be said to be dead only in a real cut, while it has a machine running" {
-  var run = Run { outage: begun(workshop()) }
+  var run = Run(begun(workshop()))
   expect not run.apply(:battery_dead(201), 0) and run.apply(:power_cut, 0)
-  var rehearsal = Run { ..copy run, rehearsal_time: 0 }
+  var rehearsal = as_rehearsal(copy run)
   expect not rehearsal.apply(:battery_dead(201), 0)
   expect run.apply(:battery_dead(201), 7) and not run.apply(:battery_dead(201), 8)
   expect run.cut?.readings.get(201) == Reading { percent: 0, at: 7 }
@@ -247,7 +222,7 @@ fn rewound(story: Story) -> Run {
   var plant = story.run.outage.plant()
   for edit circuit in plant.circuits { circuit.limit = 1_000_000 }
 
-  Run { outage: begun(plant) }
+  Run(begun(plant))
 }
 
 test "the marks are of just the machines that were running as their battery died" (seed: Int) {
@@ -277,13 +252,5 @@ test "a machine came back when it was first up, after it was last dark" (seed: I
     last_dark = history.find_last_where(it => it.1[at].state is :off | :failed)
     first_up = last_dark.map(step => history[step..].first_where(it => it.1[at].state == :on)?.0)
     expect story.run.came_back()[at] == (first_up else none)
-  }
-}
-
-test "an outage that was saved without those times is given none that's wrong" (seed: Int) {
-  story = any_restart(seed)
-  older = Run { ..copy story.run, comebacks: [] }
-  for at in 0..older.outage.units.size {
-    expect older.came_back()[at] is none or older.came_back()[at] == story.run.came_back()[at]
   }
 }

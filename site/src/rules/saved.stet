@@ -5,6 +5,7 @@ import ./charge { Cut }
 import ./comparison
 import ./edits { Edit }
 import ./faults { Fault, SoundPlant }
+import ./older_saves
 import ./outage { Outage, Time, has_same_marks, is_same_outage }
 import ./plant { Plant }
 import ./rehearsal
@@ -17,8 +18,29 @@ pub type Saved { pub readonly plant: SoundPlant, pub readonly run: Run? = none }
       and current.outage.units.size == @plant.machines.size
       and every at, unit in current.outage.units { unit.machine == @plant.machines[at] }
   }
+  // However old the outage is, its machines all have their comebacks.
+  claim if @run is some(current) { current.comebacks.size == current.outage.units.size }
 
-pub Saved is Json
+// A Saved as the browser holds it, which an earlier version may have written.
+pub data Stored { plant: SoundPlant, run: Run? = none }
+pub Stored is Json
+
+pub Saved is StandIn {
+  fn stand_in(self) -> Stored { Stored { plant: @plant, run: @run } }
+
+  fn from_stand_in(take stored: Stored) -> Saved? {
+    if edit stored.run is some(run) {
+      if not is_outage_of(run.outage, stored.plant) { return none }
+      older_saves.repair_on_reading(edit run)
+    }
+
+    Saved { plant: stored.plant, run: stored.run }
+  }
+}
+
+fn is_outage_of(outage: Outage, plant: Plant) -> Bool {
+  outage.batteries == plant.batteries and outage.units.map(it => it.machine) == plant.machines
+}
 
 pub fn Saved.new(take plant: SoundPlant) -> Saved { Saved { plant } }
 
@@ -153,16 +175,16 @@ pub fn Saved.apply(edit self, change: Change, clock: Time) {
     :edit_plant(wanted, seen) if @can_edit(wanted) => @plant = edited(@plant, wanted, seen)
     :begin_run | :begin_rehearsal if @run is none => {
       outage = Outage.begin(@plant, clock) else fail Refusal.not_now
-      var run = Run { outage, at_once: @plant.at_once }
+      var run = Run(outage, at_once: @plant.at_once)
 
       // A rehearsal supposes the worst, which is that the power is cut before anything is off.
       if change is :begin_rehearsal { (run.cut, run.rehearsal_time) = (Cut { at: clock }, clock) }
       @run = run
     }
-    :play(seconds) if @run is some(before) => {
+    :play(seconds) if @run is some(before) and before.rehearsal_time is some(now) => {
       var run = copy before
+      older_saves.repair_before_event(edit run, now)
       rehearsal.advance(edit run, seconds)
-      prove before.rehearsal_time is not none or run == before
       if run == before { fail Refusal.not_now }
       @run = run
     }
@@ -172,8 +194,10 @@ pub fn Saved.apply(edit self, change: Change, clock: Time) {
         fail Refusal.out_of_date
       }
 
+      now = before.rehearsal_time else clock
       var run = copy before
-      if not run.apply(event, run.rehearsal_time else clock) { fail Refusal.not_now }
+      older_saves.repair_before_event(edit run, now)
+      if not run.apply(event, now) { fail Refusal.not_now }
       @run = run
     }
     :end if @run is some(run) and has_nothing_to_lose(run) => @forget_run(:finished)

@@ -1,5 +1,5 @@
 import ./charge { Reading }
-import ./fixtures { begun, dark, large, line, switch_off, workshop }
+import ./fixtures { begun, cut_run, dark, large, line, switch_off, workshop }
 import ./generated { any_contest, any_last_moment, any_plant, any_shutdown }
 import ./plain_shutdown { PlainPlanner, with_users }
 import ./plant { Battery }
@@ -125,7 +125,7 @@ test "the plan is the plain planner's at each step, when many batteries compete"
   var plant = large(each(8, 20), machines: 20)
   for at in 0..20 { plant.machines[at].stop_minutes = 4 + at * 7 % 20 }
 
-  var run = Run { outage: begun(plant), cut: Cut { at: 0 } }, now = 0
+  var run = cut_run(plant), now = 0
   while run.shutdown_plan(now).steps.first() is some(step) {
     expect run.shutdown_plan(now).urgent == PlainPlanner { run, now }.urgent()
     expect run.apply(:move(:stop, step.at), now)
@@ -264,8 +264,7 @@ test "batteries that nothing can save don't take the places of two that one at a
   alone = plan(begun(plant), none, 0)
   found = plan(begun(plant), none, 0, at_once: 2)
   expect emptied(alone) == 2 and emptied(found) == 2
-  expect found.urgent
-    == PlainPlanner { run: Run { outage: begun(plant), at_once: 2 }, now: 0 }.urgent()
+  expect found.urgent == PlainPlanner { run: Run(begun(plant), at_once: 2), now: 0 }.urgent()
 
   // The last battery is weak only one at a time.
   expect alone.urgent.has(2004) and not found.urgent.has(2004)
@@ -275,7 +274,7 @@ test "with several at once, every place is still tried when a dozen batteries co
   var plant = large(12, machines: 24)
   for at in 0..24 { plant.machines[at].stop_minutes = 10 + at * 7 % 40 }
 
-  run = Run { outage: begun(plant), cut: Cut { at: 0 }, at_once: 3 }
+  run = cut_run(plant, at_once: 3)
   urgent = run.shutdown_plan(0).urgent
   expect urgent == PlainPlanner { run, now: 0 }.urgent() and urgent.size > 5
 }
@@ -299,9 +298,10 @@ test "once a battery is dead, the rest is planned as if the shutdown began then"
   _ = run.apply(:move(:stop, run.outage.stoppable().first() else 0), story.now)
   if not run.apply(:battery_dead(battery), story.now) { return }
 
-  var afresh = Run { ..copy run, urgent: [] }
-  afresh.outage.shut_down_again()
-  expect run.shutdown_plan(story.now) == afresh.shutdown_plan(story.now)
+  var afresh = copy run.outage
+  afresh.shut_down_again()
+  expect run.shutdown_plan(story.now)
+    == plan(afresh, run.cut, story.now, respite: run.respite, at_once: run.at_once)
 }
 
 test "a weak battery's machine isn't put back for the sake of a dead one that relied on it" {
@@ -310,7 +310,7 @@ test "a weak battery's machine isn't put back for the sake of a dead one that re
   plant.batteries.push(Battery { ..plant.batteries[0], id: 202, name: "Third" })
   (plant.machines[1].battery, plant.machines[1].stop_minutes) = (201, 1)
   (plant.machines[2].battery, plant.machines[2].stop_minutes) = (202, 10)
-  var run = Run { outage: begun(plant), cut: Cut { at: 0 } }
+  var run = cut_run(plant)
   expect run.shutdown_plan(0).steps[0].at == 3
   expect run.apply(:battery_dead(202), 0)
   expect run.shutdown_plan(0).steps.map(it => it.at) == [1, 3, 0]

@@ -6,16 +6,16 @@ import ../state
 import ./plant_menu { PlantMenu }
 
 table Heading | label: Str {
-  prepare | "Prepare"
-  shutdown | "Shut down"
-  restart | "Restart"
-  compare | "Compare"
+  prepare     | "Prepare"
+  shutdown    | "Shut down"
+  restart     | "Restart"
+  compare     | "Compare"
 }
 
 table heading_for(stage: Stage?) -> Heading {
-  none => :prepare
-  some(:shutdown) => :shutdown
-  some(:restart) => :restart
+  none              => :prepare
+  some(:shutdown)   => :shutdown
+  some(:restart)    => :restart
   some(:compare(_)) => :compare
 }
 
