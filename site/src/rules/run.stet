@@ -54,6 +54,8 @@ pub type Event =
 
 // Returns false if the event was refused.
 pub fn Run.apply(edit self, event: Event, now: Time) -> Bool {
+  // --- Stops and starts ---
+
   // Nothing that happens later changes the record of what was on beforehand.
   claim @outage.units.size == old @outage.units.size
   claim every at, before in old @outage.units { @outage.units[at].machine == before.machine }
@@ -71,6 +73,8 @@ pub fn Run.apply(edit self, event: Event, now: Time) -> Bool {
           == if result and shown.has(at) { State.stopping } else { before.state }
       }
   }
+
+  // --- Cuts, and the power's coming back ---
 
   // The restart begins when the technician says that the power is back, and at no other time. Only
   // another cut ends it, and that's never refused in a real outage.
@@ -95,6 +99,8 @@ pub fn Run.apply(edit self, event: Event, now: Time) -> Bool {
       and after.at == if result { now - 60 * minutes } else { before.at }
   }
 
+  // --- The batteries' charge ---
+
   // Neither another cut nor an earlier one raises a battery's charge.
   claim if event == :cut_again and old @respite is not none {
     every battery in @outage.batteries { @energy(battery, now) <= old @energy(battery, now) }
@@ -117,6 +123,8 @@ pub fn Run.apply(edit self, event: Event, now: Time) -> Bool {
   claim if old @outage.phase == :restart and old @respite is some(before) {
     @respite is some(after) and after.energies == before.energies and after.began == before.began
   }
+
+  // --- A dead battery ---
 
   // A battery can be said to be dead in any real cut, while it has a machine running. Those
   // machines are then off, and it reads 0%.
@@ -155,6 +163,8 @@ pub fn Run.apply(edit self, event: Event, now: Time) -> Bool {
         or (result and event is :battery_dead(dead) and dies_with(before, dead)))
   }
 
+  // --- When a machine came back ---
+
   // A machine gets the time that it came back while it's up, and keeps it until it goes dark again.
   claim every at, unit in @outage.units {
     if not unit.is_running() {
@@ -164,6 +174,8 @@ pub fn Run.apply(edit self, event: Event, now: Time) -> Bool {
         or (old @came_back()[at] is none and unit.state == :on and @came_back()[at] == now)
     }
   }
+
+  // --- Limits, and the number at once ---
 
   // A limit changes only when the technician corrects that one, and to what was entered.
   claim @outage.circuits.size == old @outage.circuits.size
@@ -182,6 +194,8 @@ pub fn Run.apply(edit self, event: Event, now: Time) -> Bool {
 
   // Stops that are under way carry on.
   claim if event is :set_at_once(_) { @outage == old @outage }
+
+  // --- Compare ---
 
   // Compare is never open during a shutdown.
   claim if old @seen_on is none or old @outage.phase == :restart {
@@ -276,6 +290,7 @@ fn Run.take_event(edit self, event: Event, now: Time) -> Bool {
   true
 }
 
+// Nothing is started in the first shutdown, which has no respite.
 fn Run.note_move(edit self, move: Move, at: Size, now: Time) {
   edit respite = @respite else return
   if move == :start { respite.has_started = true }
