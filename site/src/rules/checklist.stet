@@ -144,7 +144,7 @@ fn left_down(plant: Plant, take outage: Outage, order: [Size]) -> List<Size>? {
     invariant has_needs_first(order[..step], plant.machines)
     invariant is_within_limits(order[..step], plant)
     invariant every other, unit in outage.units {
-      order[..step].count(it => it == other) == if unit.state == :on { 1 } else { 0 }
+      order[..step].count(it => it == other) == if unit.is_up() { 1 } else { 0 }
     }
 
     invariant every circuit in plant.circuits {
@@ -154,5 +154,5 @@ fn left_down(plant: Plant, take outage: Outage, order: [Size]) -> List<Size>? {
     if not (outage.make(:start, at, 0) and outage.make(:confirm_on, at, 0)) { return none }
   }
 
-  outage.positions_where(it => it.was_on() and it.state != :on)
+  outage.positions_where(it => it.was_on() and not it.is_up())
 }

@@ -305,11 +305,14 @@ test "the generated outages have every mishap often" {
 
   restarts = List.filled_by(200, _ => draw_restart(edit dice).run.outage.units)
   expect restarts.count(units => units.any(it => it.state == :failed)) > 10
-  expect restarts.count(units => units.any(it => it.state == :stray and it.was_on())) > 10
-  expect restarts.count(units => units.any(it => it.state == :stray and not it.was_on())) > 10
+  expect restarts.count(units => units.any(it => it.state == :on and it.is_stray() and it.was_on()))
+    > 10
+  expect restarts.count(
+    units => units.any(it => it.state == :on and it.is_stray() and not it.was_on())
+  ) > 10
   expect restarts.count(units => units.any(it => it.state == :stopping)) > 10
   expect restarts.count(units => units.any(it => it.state == :starting)) > 10
-  expect restarts.count(units => units.any(it => it.state == :on and it.went_dark is none)) > 10
+  expect restarts.count(units => units.any(it => it.is_up() and it.went_dark is none)) > 10
 }
 
 test "the generated later cuts have every mishap often" {
@@ -322,8 +325,12 @@ test "the generated later cuts have every mishap often" {
   shutdowns = runs.map(it => it.outage.units)
   expect shutdowns.count(units => units.any(it => it.state == :starting)) > 10
   expect shutdowns.count(units => units.any(it => it.state == :failed)) > 10
-  expect shutdowns.count(units => units.any(it => it.state == :stray and it.was_on())) > 10
-  expect shutdowns.count(units => units.any(it => it.state == :stray and not it.was_on())) > 10
+  expect shutdowns.count(
+    units => units.any(it => it.state == :on and it.is_stray() and it.was_on())
+  ) > 10
+  expect shutdowns.count(
+    units => units.any(it => it.state == :on and it.is_stray() and not it.was_on())
+  ) > 10
   expect shutdowns.count(units => units.any(it => it.state == :stopping and it.is_stray())) > 10
 }
 
@@ -331,7 +338,8 @@ test "the generated dead batteries have every mishap often" {
   var dice = random.new(1)
   shutdowns = List.filled_by(1500, _ => draw_dead_battery(edit dice).run.outage.units)
   expect shutdowns.count(units => units.any(it => it.lost_power and it.is_running())) > 10
-  for state in [State.stray, State.starting, State.stopping] {
-    expect shutdowns.count(units => units.any(it => it.is_orphan and it.state == state)) > 10
+  for state in [State.on, State.starting, State.stopping] {
+    expect shutdowns.count(units => units.any(it => it.stray == :orphaned and it.state == state))
+      > 10
   }
 }

@@ -3,38 +3,33 @@
 import ./outage { Outage, Unit }
 import ./plant { Id }
 
-// `users` has, for each unit, those that rely on it. `room` has the watts that each circuit will
-// have to spare once all the `wanted` machines have joined those that are up.
+// `users` has, for each unit, those that rely on it. Only a unit that needs a start has a demand,
+// so a stray may ask for nothing, and still hold up its users. `room` has the watts that each
+// circuit will have to spare once all the `wanted` machines have joined those that are up.
 pub type Lookahead {
   users: List<List<Size>>,
-  demands: List<Demand>,
+  demands: List<Demand?>,
   room: Map<Id, Int>,
   wanted: List<Size>,
 }
 
-// `surge` is how much more than `watts` the machine draws as it starts. A stray has started
-// already, so it asks for nothing, though it still holds up those that rely on it.
-type Demand { circuit: Id, watts: Int = 0, surge: Int = 0 }
+// `surge` is how much more than `watts` the machine draws as it starts.
+type Demand { circuit: Id, watts: Int, surge: Int }
 
 fn Demand.new(unit: Unit) -> Demand {
-  if unit.state is :stray | :starting { return Demand { circuit: unit.circuit } }
-  Demand.when_dark(unit)
-}
-
-fn Demand.when_dark(unit: Unit) -> Demand {
   (circuit, watts) = (unit.circuit, unit.machine.watts)
   Demand { circuit, watts, surge: unit.machine.start_watts - watts }
 }
 
-fn Demand.fits(self, room: Map<Id, Int>) -> Bool { @watts == 0 or @surge <= room[@circuit] }
+fn Demand.fits(self, room: Map<Id, Int>) -> Bool { @surge <= room[@circuit] }
 
-// Of the machines that were on, those at `down` have to be started. If no order fits them all, some
-// are left stranded, so that there's an order for the rest.
+// Of the machines that were on, those at `down` have to be started or checked. If no order fits
+// them all, some are left stranded, so that there's an order for the rest.
 pub fn Lookahead.new(outage: Outage, down: [Size]) -> Lookahead {
   var ahead = Lookahead {
     users: outage.units.map(unit => outage.positions_where(it => it.was_on() and it.needs(unit))),
-    demands: outage.units.map(it => Demand(it)),
-    room: room_beside(outage, it => it.was_on() or it.state == :stray),
+    demands: outage.units.map(it => if it.needs_start() { some(Demand(it)) } else { none }),
+    room: room_beside(outage, it => it.was_on() or it.state == :on),
     wanted: down,
   }
 
@@ -51,7 +46,7 @@ fn precedence(outage: Outage, users: List<List<Size>>) -> List<Size> {
   listed = outage.positions_where(it => it.was_on())
   var dark = Lookahead {
     users,
-    demands: outage.units.map(it => Demand.when_dark(it)),
+    demands: outage.units.map(it => some(Demand(it))),
     room: room_beside(outage, it => it.was_on()),
     wanted: listed,
   }
@@ -92,14 +87,14 @@ pub fn Lookahead.note_start(edit self, at: Size) {
 // A stranded machine has no room kept for it, though it may turn out to fit.
 fn Lookahead.room_with(self, at: Size) -> Map<Id, Int> {
   var room = @room
-  if not @wanted.has(at) { room[@demands[at].circuit] -= @demands[at].watts }
+  if not @wanted.has(at) and @demands[at] is some(demand) { room[demand.circuit] -= demand.watts }
   room
 }
 
 fn Lookahead.strand(edit self, at: Size) {
   if not @wanted.has(at) { return }
   @wanted.retain(it => it != at)
-  @room[@demands[at].circuit] += @demands[at].watts
+  if @demands[at] is some(demand) { @room[demand.circuit] += demand.watts }
   for user in copy @users[at] { @strand(user) }
 }
 
@@ -138,14 +133,17 @@ fn Lookahead.worst_misfit(self, group: [Size], take room: Map<Id, Int>) -> Size?
   var left = Set.of(group)
   loop {
     last_ones = group.filter(at => left.has(at) and not @users[at].any(user => left.has(user)))
-    fitting = last_ones.filter(at => @demands[at].fits(room))
+    fitting = last_ones.filter(at => @demands[at]?.fits(room) else true)
     if fitting.is_empty() {
-      return last_ones.max_by(at => @demands[at].watts + @demands[at].surge)
+      return last_ones.max_by(at => {
+        demand = @demands[at] else panic("a machine with no demand always fits")
+        demand.watts + demand.surge
+      })
     }
 
     for at in fitting {
       _ = left.swap_remove(at)
-      room[@demands[at].circuit] += @demands[at].watts
+      if @demands[at] is some(demand) { room[demand.circuit] += demand.watts }
     }
   }
 }

@@ -57,11 +57,11 @@ fn guess_comebacks(run: Run) -> List<Comeback> {
 }
 
 fn is_ahead_of_needs(unit: Unit, outage: Outage) -> Bool {
-  unit.state == :on and outage.units.any(it => it.since > unit.since and unit.needs(it))
+  unit.is_up() and outage.units.any(it => it.since > unit.since and unit.needs(it))
 }
 
 fn guess_comeback(unit: Unit, is_plain: Bool) -> Comeback {
   if unit.state is :off | :failed | :starting { return :awaited }
   if unit.went_dark is none or not is_plain { return :untimed }
-  Comeback.awaited.after(unit.state, unit.since)
+  Comeback.awaited.after(unit, unit.since)
 }

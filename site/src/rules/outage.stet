@@ -2,47 +2,56 @@
 // claims on this type, and hold whatever the planners propose or the technician presses.
 import json { Json }
 import ./plant { Battery, Circuit, Id, Machine, Plant, Watts, max_machines }
+import ./stored_unit { StoredUnit }
 
 // Seconds since 1970.
 pub type Time = Int
 
 pub type Draw = Int where 0 <= it <= 1_000_000
 
-// A machine that has `failed` didn't come up, and has been switched off again. A `stray` was seen
-// running, or outlived a dead battery, though it was off beforehand or something that it needs
-// isn't up. It draws its watts, but nothing can be started on the strength of it.
-pub type State = on | stopping | off | starting | failed | stray
+// A machine that has `failed` didn't come up, and has been switched off again.
+pub type State = on | stopping | off | starting | failed
 pub type Phase = shutdown | restart
 
-// A machine, the circuit that its power cable leads back to, and how it's doing. It has
-// `lost_power` if its own battery has ever died under it. An orphan is a stray because another did.
+// A stray is running, though it was off beforehand or has been without something that it needs. It
+// was `found` so on Compare, or `orphaned` by another machine's dead battery. It draws its watts,
+// but nothing can be started on the strength of it until it has been checked.
+pub type Stray = found | orphaned
+
+// A machine, the circuit that its power cable leads back to, and how it's doing. `state` is only
+// about its power, so a stray is `on`, `stopping` or `starting` like any other machine.
+// `since_before_stop` is kept in case its latest shutdown is taken back. It has `lost_power` if its
+// own battery has ever died under it.
 pub data Unit {
   machine: Machine,
   circuit: Id,
   state: State,
+  stray: Stray? = none,
   since: Time,
+  since_before_stop: Time? = none,
   went_dark: Time? = none,
-  before_stop: BeforeStop? = none,
   lost_power: Bool = false,
-  is_orphan: Bool = false,
 }
 
-// How a machine stood when its latest shutdown began, in case that's taken back.
-pub data BeforeStop { was_stray: Bool, since: Time }
+pub Unit is StandIn {
+  fn stand_in(self) -> StoredUnit { StoredUnit(self) }
+  fn from_stand_in(take stored: StoredUnit) -> Unit? { stored.unit() }
+}
 
 pub fn Unit.was_on(self) -> Bool { @machine.is_on }
 pub fn Unit.is_running(self) -> Bool { @state is not :off | :failed }
 pub fn Unit.is_changing(self) -> Bool { @state is :stopping | :starting }
+pub fn Unit.is_stray(self) -> Bool { @stray is not none }
+
+// Whether others can rely on it, and it counts as back.
+pub fn Unit.is_up(self) -> Bool { @state == :on and not @is_stray() }
+
+// Whether it's dark, or soon will be.
+pub fn Unit.needs_start(self) -> Bool { @state is :off | :failed | :stopping }
+
 pub fn Unit.needs(self, other: Unit) -> Bool { @machine.needs(other.machine.id) }
 
 pub fn Unit.runs_on(self, battery: Id) -> Bool { @machine.battery == battery and @is_running() }
-
-// A stray is still one while it shuts down, and an orphan may have been starting or shutting down.
-pub fn Unit.is_stray(self) -> Bool {
-  @state == :stray
-    or (@state == :stopping and @before_stop?.was_stray == true)
-    or (@is_changing() and @is_orphan)
-}
 
 // This is none while the machine is running, and if it has been off all along.
 pub fn Unit.dark_since(self) -> Time? {
@@ -63,7 +72,7 @@ pub fn Unit.draw(self) -> Draw {
   claim if @state is :off | :failed { result == 0 }
 
   match @state {
-    :on | :stopping | :stray => @machine.watts
+    :on | :stopping => @machine.watts
     :starting => @machine.start_watts
     :off | :failed => 0
   }
@@ -115,7 +124,7 @@ pub type Outage {
   claim every user in @units {
     every used in @units {
       if user.is_running() and user.needs(used) {
-        if user.is_stray() { used.state != :stopping } else { used.state == :on }
+        if user.is_stray() { used.state != :stopping } else { used.is_up() }
       }
     }
   }
@@ -131,6 +140,15 @@ pub type Outage {
   // A machine that was off beforehand is never started, though it may be found running.
   claim every unit in @units {
     unit.was_on() or unit.state == :off or (unit.is_stray() and unit.state != :starting)
+  }
+  // A stray is running. One that was found so had finished starting, and is on until it's stopped.
+  claim every unit in @units {
+    match unit.stray {
+      none => true
+      some(:orphaned) => unit.is_running()
+      some(:found) =>
+        unit.state == :on or (unit.state == :stopping and unit.since_before_stop is not none)
+    }
   }
   // Only the technician's own report makes a stray.
   claim every method except [record_seen, lose_battery] {
@@ -157,16 +175,16 @@ pub spec fn has_same_marks(before: Outage, after: Outage) -> Bool {
 }
 
 pub spec fn dies_with(unit: Unit, battery: Id) -> Bool {
-  unit.machine.battery == battery and unit.state is :on | :stopping | :starting | :stray
+  unit.machine.battery == battery and unit.state is :on | :stopping | :starting
 }
 
 // What becomes of a machine when a battery dies, whether or not that's its own.
 pub spec fn is_aftermath(before: Unit, after: Unit, battery: Id, now: Time) -> Bool {
   if dies_with(before, battery) {
-    after == Unit { ..before, state: :off, since: now, went_dark: now, lost_power: true }
+    after
+      == Unit { ..before, state: :off, stray: none, since: now, went_dark: now, lost_power: true }
   } else {
-    after == Unit { ..before, state: after.state, is_orphan: after.is_orphan }
-      and (after.state == before.state or (before.state == :on and after.state == :stray))
+    after == before or (not before.is_stray() and after == Unit { ..before, stray: :orphaned })
   }
 }
 
@@ -228,19 +246,19 @@ pub fn Outage.begin(plant: Plant, now: Time) -> Outage? {
 spec fn is_fresh(unit: Unit, machine: Machine) -> Bool {
   unit.machine == machine
     and not unit.lost_power
+    and not unit.is_stray()
     and unit.state == if machine.is_on { State.on } else { State.off }
 }
 
 // What the technician can say of one machine. `resume` takes back a shutdown that has begun.
 pub type Move = stop | resume | confirm_off | start | confirm_on | give_up
 
-table Move.leads_to(self, stays_stray: Bool) -> State {
-  :stop                  | _    => :stopping
-  :resume or :confirm_on | true => :stray
-  :resume or :confirm_on | _    => :on
-  :confirm_off           | _    => :off
-  :start                 | _    => :starting
-  :give_up               | _    => :failed
+table Move.leads_to(self) -> State {
+  :stop                  => :stopping
+  :resume or :confirm_on => :on
+  :confirm_off           => :off
+  :start                 => :starting
+  :give_up               => :failed
 }
 
 pub fn Outage.allows(self, move: Move, at: Size) -> Bool {
@@ -248,7 +266,7 @@ pub fn Outage.allows(self, move: Move, at: Size) -> Bool {
   claim if move == :stop and @units.get(at) is some(unit) {
     result
       == (@phase == :shutdown
-        and unit.state is :on | :stray
+        and unit.state == :on
         and every user in @units { not (user.is_running() and user.needs(unit)) })
   }
 
@@ -257,7 +275,7 @@ pub fn Outage.allows(self, move: Move, at: Size) -> Bool {
       == (@phase == :restart
         and unit.machine.is_on
         and unit.state is :off | :failed
-        and every used in @units { used.state == :on or not unit.needs(used) }
+        and every used in @units { used.is_up() or not unit.needs(used) }
         and every circuit in @circuits {
           if circuit.id == unit.circuit {
             load_on(@units, circuit.id) + unit.machine.start_watts <= circuit.limit
@@ -267,14 +285,15 @@ pub fn Outage.allows(self, move: Move, at: Size) -> Bool {
 
   unit = @units.get(at) else return false
   match move {
-    :stop => @phase == :shutdown and unit.state is :on | :stray and not @is_needed(unit)
+    :stop => @phase == :shutdown and unit.state == :on and not @is_needed(unit)
     :resume | :confirm_off => unit.state == :stopping
     :start => @phase == :restart
       and unit.was_on()
       and not unit.is_running()
       and is_supplied(unit, @units)
       and @has_room(unit)
-    :confirm_on if unit.state == :stray => unit.was_on() and is_supplied(unit, @units)
+    :confirm_on if unit.state == :on =>
+      unit.is_stray() and unit.was_on() and is_supplied(unit, @units)
     :confirm_on | :give_up => unit.state == :starting
   }
 }
@@ -298,7 +317,7 @@ fn Outage.is_needed(self, unit: Unit) -> Bool {
 }
 
 fn is_supplied(unit: Unit, units: [Unit]) -> Bool {
-  units.all(other => other.state == :on or not unit.needs(other))
+  units.all(other => other.is_up() or not unit.needs(other))
 }
 
 fn Outage.has_room(self, unit: Unit) -> Bool {
@@ -306,9 +325,9 @@ fn Outage.has_room(self, unit: Unit) -> Bool {
   @circuits.all(circuit => circuit.id != unit.circuit or peak <= circuit.limit)
 }
 
-// Only being reported up, with all that it needs, makes a stray an ordinary machine again.
-fn Outage.stays_stray(self, move: Move, at: Size) -> Bool {
-  @units[at].is_stray() and not (move == :confirm_on and is_supplied(@units[at], @units))
+// A machine stops being a stray when it goes dark, or is reported up with all that it needs.
+fn Outage.ends_straying(self, move: Move, at: Size) -> Bool {
+  move is :confirm_off | :give_up or (move == :confirm_on and is_supplied(@units[at], @units))
 }
 
 // Returns false, and changes nothing, if the move isn't allowed.
@@ -336,13 +355,15 @@ pub fn Outage.make(edit self, move: Move, at: Size, now: Time) -> Bool {
   }
 
   claim if result {
-    (@units[at].state == :on)
+    @units[at].is_up()
       == ((move == :confirm_on and is_supplied((old @units)[at], old @units))
         or (move == :resume and not (old @units)[at].is_stray()))
   }
 
   claim if result {
-    @units[at].state == move.leads_to(old @stays_stray(move, at))
+    @units[at].state == move.leads_to()
+      and @units[at].stray
+        == if old @ends_straying(move, at) { none } else { (old @units)[at].stray }
   } else {
     identical(self, old self)
   }
@@ -351,19 +372,16 @@ pub fn Outage.make(edit self, move: Move, at: Size, now: Time) -> Bool {
   claim every i, before in old @units {
     @units[i].machine == before.machine
       and @units[i].circuit == before.circuit
-      and (i == at or @units[i].state == before.state)
+      and (i == at or (@units[i].state == before.state and @units[i].stray == before.stray))
   }
 
   if not @allows(move, at) { return false }
-  stays_stray = @stays_stray(move, at)
+  ends_straying = @ends_straying(move, at)
   edit unit = @units[at]
-  if move == :stop {
-    unit.before_stop = BeforeStop { was_stray: stays_stray, since: unit.since }
-  }
-
-  unit.state = move.leads_to(stays_stray)
-  if not stays_stray { unit.is_orphan = false }
-  unit.since = if move == :resume and unit.before_stop is some(before) { before.since } else { now }
+  unit.state = move.leads_to()
+  if ends_straying { unit.stray = none }
+  if move == :stop { unit.since_before_stop = unit.since }
+  unit.since = if move == :resume { unit.since_before_stop else now } else { now }
   if move == :confirm_off { unit.went_dark = now }
   true
 }
@@ -375,6 +393,7 @@ pub fn Outage.stop_all(edit self, positions: [Size], now: Time) -> Bool {
   claim identical(@circuits, old @circuits) and @phase == old @phase
   claim @units.size == old @units.size and every at, before in old @units {
     @units[at].state == if result and positions.has(at) { State.stopping } else { before.state }
+      and @units[at].stray == before.stray
   }
 
   if not positions.all(at => @allows(:stop, at)) { return false }
@@ -396,16 +415,20 @@ pub fn Outage.lose_battery(edit self, battery: Id, now: Time) {
 
   for edit unit in @units {
     if unit.runs_on(battery) {
-      (unit.state, unit.since, unit.went_dark, unit.lost_power) = (:off, now, now, true)
+      unit.go_dark(now)
+      unit.lost_power = true
     }
   }
 
   while @units.find_where(it => is_newly_orphaned(it, @units)) is some(at) {
-    @units[at].is_orphan = true
-    if @units[at].state == :on { @units[at].state = :stray }
+    @units[at].stray = :orphaned
   }
 
   @survivors = Set.of(@running_ids())
+}
+
+fn Unit.go_dark(edit self, now: Time) {
+  (@state, @stray, @since, @went_dark) = (:off, none, now, now)
 }
 
 fn is_newly_orphaned(unit: Unit, units: [Unit]) -> Bool {
@@ -496,25 +519,23 @@ pub fn Outage.record_seen(edit self, seen_on: [Id], now: Time) {
   claim identical(@circuits, old @circuits) and @phase == old @phase
   claim every unit in @units { unit.is_running() == seen_on.has(unit.machine.id) }
   claim every unit in @units {
-    if unit.state == :stray { not unit.was_on() or not is_supplied(unit, @units) }
+    if unit.is_stray() { not unit.was_on() or not is_supplied(unit, @units) }
   }
 
   for edit unit in @units {
-    is_seen = seen_on.has(unit.machine.id)
-    if is_seen != unit.is_running() { unit.since = now }
-    unit.is_orphan = false
-    if is_seen {
-      unit.state = if unit.was_on() { :on } else { :stray }
+    if seen_on.has(unit.machine.id) {
+      if not unit.is_running() { unit.since = now }
+      unit.state = :on
+      unit.stray = if unit.was_on() { none } else { :found }
     } else if unit.is_running() {
-      unit.state = :off
-      unit.went_dark = now
+      unit.go_dark(now)
     }
   }
 
-  while @units.find_where(it => it.state == :on and not is_supplied(it, @units)) is some(at) {
+  while @units.find_where(it => it.is_up() and not is_supplied(it, @units)) is some(at) {
     invariant every unit in @units { not unit.is_changing() }
 
-    @units[at].state = :stray
+    @units[at].stray = :found
   }
 }
 
@@ -561,8 +582,9 @@ pub fn Outage.circuit_of(self, unit: Unit) -> Circuit {
   @circuits.first_where(it => it.id == unit.circuit) else panic("each unit's circuit is listed")
 }
 
-// When a shutdown or a start that's under way should be over. A stray only has to be checked.
+// When a shutdown or a start that's under way should be over. A stray that's on only has to be
+// checked.
 pub fn Unit.due(self) -> Time {
-  if @state == :stray { return @since }
+  if @state == :on { return @since }
   @since + 60 * if @state == :stopping { @machine.stop_minutes } else { @machine.start_minutes }
 }

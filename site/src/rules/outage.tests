@@ -104,7 +104,8 @@ test "a stop that's taken back leaves a machine as it stood, even a stray" {
   at = each(app, camera, spare)
   before = copy outage.units[at]
   expect outage.make(:stop, at, 60) and outage.make(:resume, at, 90)
-  expect outage.units[at].state == before.state and outage.units[at].since == 5
+  expect outage.units[at].state == before.state and outage.units[at].stray == before.stray
+  expect outage.units[at].since == 5
 }
 
 const big = 200
@@ -112,12 +113,14 @@ const small = 201
 
 fn states(outage: Outage) -> List<State> { outage.units.map(it => it.state) }
 
+fn orphans(outage: Outage) -> List<Size> { outage.positions_where(it => it.stray == :orphaned) }
+
 test "a dead battery's running machines go dark and are marked, and no others" {
   var outage = begun(workshop())
   switch_off(edit outage, app, 5)
   expect outage.make(:stop, database, 5)
   outage.lose_battery(big, 9)
-  expect states(outage) == [:off, :off, :off, :stray, :off]
+  expect states(outage) == [:off, :off, :off, :on, :off] and orphans(outage) == [camera]
   expect outage.units.map(it => it.went_dark) == [9, 9, 5, none, none]
   expect outage.positions_where(it => it.lost_power) == [switch, database]
 }
@@ -128,7 +131,8 @@ test "what relied on a dead machine, however indirectly, is still shut down in o
   plant.machines[app].switch = none
   var outage = begun(plant)
   outage.lose_battery(small, 0)
-  expect states(outage) == [:off, :stray, :stray, :stray, :off]
+  expect states(outage) == [:off, :on, :on, :on, :off]
+    and orphans(outage) == [database, app, camera]
   expect outage.stoppable() == [app, camera]
   expect json.try_decode<Outage>(json.encode(outage)) == outage
 }
@@ -138,7 +142,8 @@ test "a stop carries on without its switch, and is a stray's if it's taken back"
   expect outage.make(:stop, camera, 5)
   outage.lose_battery(big, 9)
   expect outage.units[camera].state == :stopping and outage.units[camera].due() == 65
-  expect outage.make(:resume, camera, 20) and outage.units[camera].state == :stray
+  expect outage.make(:resume, camera, 20) and outage.units[camera].state == :on
+  expect orphans(outage) == [camera]
 }
 
 test "a start carries on without its switch, and counts as up only if that's back" {
@@ -154,7 +159,7 @@ test "a start carries on without its switch, and counts as up only if that's bac
   is_switch_back = each(false, true)
   if is_switch_back { switch_on(edit outage, switch) }
   expect outage.make(:confirm_on, camera, 60)
-  expect outage.units[camera].state == if is_switch_back { State.on } else { State.stray }
+  expect outage.units[camera].state == :on and outage.units[camera].is_up() == is_switch_back
 }
 
 test "an orphan that has been shut down is restarted like any other machine" {

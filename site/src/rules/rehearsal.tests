@@ -13,7 +13,7 @@ test "a rehearsal checks a stray once what it needs is up, and its clock never g
     expect run.rehearsal_time is some(after) and after >= before
   }
 
-  expect run.outage.units.all(it => it.was_on() == (it.state == :on))
+  expect run.outage.units.all(it => it.was_on() == it.is_up())
 }
 
 test "a rehearsal keeps to the timetable" {

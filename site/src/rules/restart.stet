@@ -23,8 +23,7 @@ pub fn Plan.crowded_out_by(self, at: Size, outage: Outage) -> Text? {
 }
 
 pub fn plan(outage: Outage, now: Time) -> Plan {
-  down =
-    outage.positions_where(it => it.was_on() and (it.state is not :on | :starting or it.is_stray()))
+  down = outage.positions_where(it => it.was_on() and (it.needs_start() or it.is_stray()))
   ahead = Lookahead(outage, down)
   var holds = Map<Size, Hold>()
   for at in down {
@@ -81,7 +80,7 @@ fn Trial.wait_for_next(edit self) -> Bool {
 }
 
 fn hold_on(at: Size, outage: Outage, ahead: Lookahead) -> Hold? {
-  missing = outage.positions_where(it => it.state != :on and outage.units[at].needs(it))
+  missing = outage.positions_where(it => not it.is_up() and outage.units[at].needs(it))
   if not missing.is_empty() { return :needs(missing) }
   if outage.units[at].is_running() { return none }
   if not outage.allows(:start, at) { return :no_room }
@@ -115,8 +114,7 @@ pub fn listed(outage: Outage, found: Plan) -> List<Size> {
     result.count(it => it == at) == if unit.machine.is_on { 1 } else { 0 }
   }
 
-  var ranks =
-    outage.units.map(it => if it.state is :on | :stray { -1 } else { Int(found.steps.size) })
+  var ranks = outage.units.map(it => if it.state == :on { -1 } else { Int(found.steps.size) })
   for rank, step in found.steps { ranks[step.at] = rank }
   outage.restart_list(ranks)
 }

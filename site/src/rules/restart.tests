@@ -60,10 +60,10 @@ fn some_order_works(outage: Outage) -> Bool {
 
 // Tries every order, one machine at a time.
 fn can_bring_up(group: [Size], outage: Outage) -> Bool {
-  down = group.filter(at => outage.units[at].state != :on)
+  down = group.filter(at => not outage.units[at].is_up())
   down.is_empty() or down.any(at => {
     var next = copy outage
-    has_power = next.units[at].state == :stray or next.make(:start, at, 0)
+    has_power = next.units[at].state == :on or next.make(:start, at, 0)
     has_power and next.make(:confirm_on, at, 0) and can_bring_up(group, next)
   })
 }
@@ -79,7 +79,7 @@ test "the guide brings everything back if any order would" (seed: Int) {
     confirm_due(edit outage, now)
   }
 
-  expect outage.units.all(it => it.was_on() == (it.state == :on)) == is_possible
+  expect outage.units.all(it => it.was_on() == it.is_up()) == is_possible
 }
 
 test "the list can be followed one machine at a time, as it is on paper" (seed: Int) {
@@ -118,11 +118,11 @@ test "from anywhere in a restart, the guide leaves off only what it has to" (see
     }
   }
 
-  expect outage.units.all(it => it.was_on() == (it.state == :on)) == is_possible
+  expect outage.units.all(it => it.was_on() == it.is_up()) == is_possible
 
   // No order would have brought up all of these, and another as well.
-  up = outage.positions_where(it => it.state == :on)
-  for at in outage.positions_where(it => it.was_on() and it.state != :on) {
+  up = outage.positions_where(it => it.is_up())
+  for at in outage.positions_where(it => it.was_on() and not it.is_up()) {
     expect not can_bring_up(up + [at], settled(story.run.outage))
   }
 }
@@ -130,7 +130,7 @@ test "from anywhere in a restart, the guide leaves off only what it has to" (see
 // The machines that are up in the end, for each order in which one can take the guide's offers and
 // report their outcomes. Every start works.
 fn endings(outage: Outage) -> Set<List<Size>> {
-  var found = Set<List<Size>>(), seen = Set<List<State>>(), waiting: List<Outage> = [outage]
+  var found = Set<List<Size>>(), seen = Set<List<(State, Bool)>>(), waiting: List<Outage> = [outage]
   while waiting.pop() is some(here) {
     guide = plan(here, 0)
     retries = here.positions_where(it => it.state == :failed).filter(it => not guide.holds.has(it))
@@ -145,12 +145,12 @@ fn endings(outage: Outage) -> Set<List<Size>> {
       }
 
       is_over = false
-      states = next.units.map(it => it.state)
+      states = next.units.map(it => (it.state, it.is_up()))
       if not seen.has(states) { waiting.push(next) }
       seen.add(states)
     }
 
-    if is_over { found.add(here.positions_where(it => it.state == :on)) }
+    if is_over { found.add(here.positions_where(it => it.is_up())) }
   }
 
   found

@@ -70,7 +70,8 @@ pub fn Run.apply(edit self, event: Event, now: Time) -> Bool {
     result == (old @seen_on is none and every at in shown { (old @outage).allows(:stop, at) })
       and every at, before in old @outage.units {
         @outage.units[at].state
-          == if result and shown.has(at) { State.stopping } else { before.state }
+            == if result and shown.has(at) { State.stopping } else { before.state }
+          and @outage.units[at].stray == before.stray
       }
   }
 
@@ -171,7 +172,7 @@ pub fn Run.apply(edit self, event: Event, now: Time) -> Bool {
       @came_back()[at] is none
     } else {
       @came_back()[at] == old @came_back()[at]
-        or (old @came_back()[at] is none and unit.state == :on and @came_back()[at] == now)
+        or (old @came_back()[at] is none and unit.is_up() and @came_back()[at] == now)
     }
   }
 
@@ -356,7 +357,7 @@ fn Run.note_comebacks(edit self, now: Time) {
   claim identical(self, Run { ..old self, comebacks: @comebacks })
 
   units = @outage.units
-  @comebacks = List.filled_by(units.size, at => @comebacks[at].after(units[at].state, now))
+  @comebacks = List.filled_by(units.size, at => @comebacks[at].after(units[at], now))
 }
 
 pub fn Run.stage(self) -> Stage {

@@ -250,7 +250,7 @@ test "a machine came back when it was first up, after it was last dark" (seed: I
 
   for at in 0..replay.outage.units.size {
     last_dark = history.find_last_where(it => it.1[at].state is :off | :failed)
-    first_up = last_dark.map(step => history[step..].first_where(it => it.1[at].state == :on)?.0)
+    first_up = last_dark.map(step => history[step..].first_where(it => it.1[at].is_up())?.0)
     expect story.run.came_back()[at] == (first_up else none)
   }
 }

@@ -6,7 +6,7 @@ import ./comparison
 import ./edits { Edit }
 import ./faults { Fault, SoundPlant }
 import ./older_saves
-import ./outage { Outage, Time, has_same_marks, is_same_outage }
+import ./outage { Outage, Time, Unit, has_same_marks, is_same_outage }
 import ./plant { Plant }
 import ./rehearsal
 import ./run { Event, Run }
@@ -77,9 +77,13 @@ spec fn may_forget(run: Run, change: Change) -> Bool {
     :discard(agreed, _) => agreed == run
     :undo(_, _) => run.cut is none
       and run.outage.phase == :shutdown
-      and every unit in run.outage.units { unit.state == :on or not unit.machine.is_on }
+      and every unit in run.outage.units { unit.is_up() or not unit.machine.is_on }
     else => false
   }
+}
+
+spec fn has_moved(before: Unit, after: Unit) -> Bool {
+  after.state != before.state or after.is_up() != before.is_up()
 }
 
 pub fn Saved.apply(edit self, change: Change, clock: Time) {
@@ -154,7 +158,7 @@ pub fn Saved.apply(edit self, change: Change, clock: Time) {
   claim if change is :report(:move(move, at), none) and old @run is some(before) {
     succeeds == (before.seen_on is none and before.outage.allows(move, at))
       and (fails
-        or (@run is some(after) and after.outage.units[at].state != before.outage.units[at].state))
+        or (@run is some(after) and has_moved(before.outage.units[at], after.outage.units[at])))
   }
 
   // An outage begins with no machine marked, and only a dead battery or Undo changes the marks.
@@ -271,5 +275,5 @@ fn Saved.can_go_back_to(self, earlier: Saved) -> Bool {
 fn is_untouched(run: Run) -> Bool {
   run.cut is none
     and run.outage.phase == :shutdown
-    and run.outage.units.all(it => it.state == :on or not it.was_on())
+    and run.outage.units.all(it => it.is_up() or not it.was_on())
 }

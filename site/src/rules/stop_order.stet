@@ -14,7 +14,7 @@ pub type StopOrder {
 
 pub fn StopOrder.new(outage: Outage, timetable: Timetable) -> StopOrder {
   units = outage.units
-  waiting = outage.positions_where(it => it.state is :on | :stray | :starting)
+  waiting = outage.positions_where(it => it.state is :on | :starting)
 
   // Those that shed the most watts for each minute spent, on them and their users, go first.
   reliant = all_users(outage, timetable)

@@ -5,7 +5,7 @@ import ../rules/forecast { Forecast }
 import ../rules/plant { Battery }
 import ../rules/run { Run }
 import ../state
-import ./board { Board, Gauge }
+import ./board { Board, Gauge, lamp_for }
 import ./corrections { CorrectCharge }
 import ./steps
 import ./words
@@ -13,7 +13,7 @@ import ./words
 pub view BatteryBoard(run: Run, forecasts: [Forecast]) {
   <Board
     plant={run.outage.plant()}
-    states={run.outage.units.map(it => it.state)}
+    lamps={run.outage.units.map(lamp_for)}
     has_mains={run.has_mains()}
   >
     view circuit_body(_) {

@@ -1,13 +1,26 @@
 // The wiring diagram, from the mains down to each machine. A cable glows while it carries power.
 import icons { Icon }
 import locale
-import ../rules/outage { State }
+import ../rules/outage { Unit }
 import ../rules/plant { Battery, Circuit, Id, Kind, Machine, Plant }
 
-// `states` has one for each of the plant's machines. Each screen fills in the cards as it likes.
+// How a machine's card is lit. Each name is a class in board.css.
+pub type Lamp = on | stray | stopping | starting | off | failed
+
+pub fn lamp_for(unit: Unit) -> Lamp {
+  match unit.state {
+    :on => if unit.is_up() { :on } else { :stray }
+    :stopping => :stopping
+    :starting => :starting
+    :off => :off
+    :failed => :failed
+  }
+}
+
+// `lamps` has one for each of the plant's machines. Each screen fills in the cards as it likes.
 pub view Board(
   plant: Plant,
-  states: [State],
+  lamps: [Lamp],
   has_mains: Bool,
   circuit_body: view(Circuit),
   battery_body: view(Battery),
@@ -41,7 +54,7 @@ pub view Board(
                 </article>
                 <Drops
                   plant={plant}
-                  states={states}
+                  lamps={lamps}
                   battery={battery.id}
                   pointed={@pointed}
                   on.point={@pointed_id = value}
@@ -71,7 +84,7 @@ view Caption(plant: Plant, pointed: Machine?) {
 // The machines that hang from one battery's cable.
 view Drops(
   plant: Plant,
-  states: [State],
+  lamps: [Lamp],
   battery: Id,
   pointed: Machine?,
   body: view(Size),
@@ -80,7 +93,7 @@ view Drops(
   live own = List
     .filled_by(plant.machines.size, at => at)
     .filter(at => plant.machines[at].battery == battery)
-  live lit = @own.filter(at => states[at] is not :off | :failed)
+  live lit = @own.filter(at => lamps[at] is not :off | :failed)
 
   <ul>
     for at in @own key plant.machines[at].id {
@@ -88,7 +101,7 @@ view Drops(
       <li class="drop" class.lit={@lit.has(at)} class.passes={@lit.any(it => it >= at)}>
         <span class="cable"></span>
         <div
-          class="machine {states[at].name}"
+          class="machine {lamps[at].name}"
           class.needed={pointed?.needs(machine.id) else false}
           class.needing={pointed is some(other) and machine.needs(other.id)}
           tabindex="0"

@@ -1,13 +1,13 @@
 // The wiring during a restart, with the load on each circuit.
 import ../rules/charge
 import ../rules/outage { Outage, load_on }
-import ./board { Board, Gauge }
+import ./board { Board, Gauge, lamp_for }
 import ./corrections { CorrectLimit }
 import ./steps
 import ./words
 
 pub view CircuitBoard(outage: Outage) {
-  <Board plant={outage.plant()} states={outage.units.map(it => it.state)} has_mains={true}>
+  <Board plant={outage.plant()} lamps={outage.units.map(lamp_for)} has_mains={true}>
     view circuit_body(circuit) {
       load = load_on(outage.units, circuit.id)
       <small>"{load.with_commas()} of {words.watts(circuit.limit)}"</small>

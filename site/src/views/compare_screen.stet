@@ -70,7 +70,7 @@ pub view Compare(run: Run, seen_on: [Id]) {
       </button>
       <CutAgain/>
       if run.outage.units.any(
-        it => it.was_on() and not (it.state == :on and seen_on.has(it.machine.id))
+        it => it.was_on() and not (it.is_up() and seen_on.has(it.machine.id))
       ) {
         <button class="ghost" on.click={state.report(:back_to_restart)}>
           "Back to the restart"

@@ -1,17 +1,16 @@
 // The wiring before a shutdown, where the plant is edited and the roll call is taken.
 import icons { Icon }
 import ../rules/charge
-import ../rules/outage { State }
 import ../rules/plant { Battery, Machine, Plant }
 import ../state
-import ./board { Board }
+import ./board { Board, Lamp }
 import ./editor { Subject }
 import ./words
 
 pub view PlantBoard(plant: Plant) {
-  live states = plant.machines.map(it => if it.is_on { State.on } else { State.off })
+  live lamps = plant.machines.map(it => if it.is_on { Lamp.on } else { Lamp.off })
 
-  <Board plant={plant} states={@states} has_mains={true}>
+  <Board plant={plant} lamps={@lamps} has_mains={true}>
     view circuit_body(circuit) {
       <small>
         "{plant.circuit_load(circuit.id).with_commas()} of {words.watts(circuit.limit)}"

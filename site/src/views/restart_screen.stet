@@ -14,7 +14,7 @@ pub view Restart(outage: Outage, has_started: Bool) {
   live listed = restart.listed(outage, @plan)
   live unlisted = outage.positions_where(it => not it.was_on())
   live current = (@listed + @unlisted).filter(at => is_current(at, outage, @plan))
-  live back = @listed.count(at => outage.units[at].state == :on)
+  live back = @listed.count(at => outage.units[at].is_up())
 
   <div class="workspace">
     <div class="guide stack" tabindex="-1">
@@ -28,7 +28,7 @@ pub view Restart(outage: Outage, has_started: Bool) {
       if @current.is_empty() {
         <Ending missing={@listed.count(at => not outage.units[at].is_running())}/>
       }
-      for unit in outage.units.filter(it => it.state == :stray and not it.was_on())
+      for unit in outage.units.filter(it => it.state == :on and not it.was_on())
           key unit.machine.id {
         <p class="finding alert warning">
           "{unit.machine.name} shouldn't be on. Its {words.watts(unit.draw())} count until you untick it on Compare."
@@ -60,8 +60,7 @@ fn is_current(at: Size, outage: Outage, plan: Plan) -> Bool {
   match outage.units[at].state {
     :stopping | :starting | :failed => true
     :off => plan.ready.has(at)
-    :stray => outage.allows(:confirm_on, at)
-    :on => false
+    :on => outage.allows(:confirm_on, at)
   }
 }
 
@@ -76,7 +75,7 @@ view CurrentStep(outage: Outage, plan: Plan, at: Size) {
     <h2 class="headline">{@name}</h2>
     match @unit.state {
       :starting => <StartOutcome unit={@unit} at={at}/>
-      :stray => {
+      :on => {
         <p class="muted">
           "It was running without something that it needs, so check that it works."
         </p>
@@ -129,11 +128,11 @@ view Entry(outage: Outage, plan: Plan, at: Size) {
 
   <li>
     <span class="when">
-      if @unit.state == :on {
+      if @unit.is_up() {
         <span class="success"><Icon name={icons.check}/><span class="sr-only">"Up"</span></span>
       } else if is_current(at, outage, plan) {
         "Now"
-      } else if @unit.state == :stray {
+      } else if @unit.state == :on {
         "On"
       } else if plan.step_for(at) is some(step) {
         "+{words.stopwatch(step.begins - state.now)}"
@@ -146,7 +145,7 @@ view Entry(outage: Outage, plan: Plan, at: Size) {
       if plan.holds.get(at) is some(hold) {
         <small class="muted">{explain(hold, outage, at)}</small>
       }
-      if @unit.state == :on and @unit.went_dark is none {
+      if @unit.is_up() and @unit.went_dark is none {
         <small class="muted">"Never went off"</small>
       }
     </div>

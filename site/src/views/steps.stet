@@ -55,11 +55,11 @@ pub view CutAgain() {
 
 pub fn status(unit: Unit) -> Text {
   match unit.state {
+    :on if unit.stray == :orphaned => "Lost what it needs, {words.watts(unit.draw())}"
+    :on if unit.stray == :found => "Found running, {words.watts(unit.draw())}"
     :on => words.watts(unit.draw())
     :stopping => "Stopping, {words.watts(unit.draw())}"
     :starting => "Starting, {words.watts(unit.draw())}"
-    :stray if unit.is_orphan => "Lost what it needs, {words.watts(unit.draw())}"
-    :stray => "Found running, {words.watts(unit.draw())}"
     :failed => "Didn't start"
     :off => if unit.was_on() { "Dark" } else { "Off beforehand" }
   }
