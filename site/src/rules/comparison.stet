@@ -30,6 +30,7 @@ pub fn verdicts(outage: Outage, seen_on: [Id]) -> List<Verdict> {
 // Returns the time to show for each unit's coming back. The run hears of a tick only once Compare
 // is left, so it still has the time for a machine that's ticked again.
 pub fn came_back(run: Run, seen_on: [Id]) -> List<Time?> {
+  require run.comebacks.size == run.outage.units.size
   claim result.size == run.outage.units.size
 
   // No machine is said both to be off and to have come back, and no other loses its time.

@@ -5,9 +5,12 @@ import ./run { Run }
 
 // Takes a rehearsal on by a few seconds. Its clock stands still while there's nothing to wait for.
 pub fn advance(edit run: Run, seconds: Int) {
+  require run.comebacks.size == run.outage.units.size
+
   // A real outage is never played for the technician.
   claim if (old run).rehearsal_time is none { identical(run, old run) }
   claim is_same_outage(old run.outage, run.outage) and has_same_marks(old run.outage, run.outage)
+  claim run.comebacks.size == run.outage.units.size
 
   now = run.rehearsal_time else return
   if run.seen_on is not none { return }

@@ -54,6 +54,8 @@ pub type Event =
 
 // Returns false if the event was refused.
 pub fn Run.apply(edit self, event: Event, now: Time) -> Bool {
+  require @comebacks.size == @outage.units.size
+
   // --- Stops and starts ---
 
   // Nothing that happens later changes the record of what was on beforehand.
@@ -165,6 +167,8 @@ pub fn Run.apply(edit self, event: Event, now: Time) -> Bool {
   }
 
   // --- When a machine came back ---
+
+  claim @comebacks.size == @outage.units.size
 
   // A machine gets the time that it came back while it's up, and keeps it until it goes dark again.
   claim every at, unit in @outage.units {
@@ -349,9 +353,7 @@ fn Run.can_compare(self) -> Bool {
 }
 
 // When each unit was first counted as up, after it last went dark.
-pub fn Run.came_back(self) -> List<Time?> {
-  List.filled_by(@outage.units.size, at => @comebacks[at].time())
-}
+pub fn Run.came_back(self) -> List<Time?> { @comebacks.map(it => it.time()) }
 
 fn Run.note_comebacks(edit self, now: Time) {
   claim identical(self, Run { ..old self, comebacks: @comebacks })
