@@ -1,5 +1,8 @@
 import test_tabs { css, open_tab, wait }
-import ./pages { begin_with, open_with, restart_with }
+import ./pages {
+  begin_with, click_all, current, offered, open_with, restart_with, set_at_once, shut_all_down,
+  start_up,
+}
 import ./rules/fixtures { large, workshop }
 
 with test_tabs
@@ -11,6 +14,30 @@ test "the wiring follows each cable, and gives each battery's minutes at its loa
   expect tab.texts(css(".circuit:last-child h4"))
     == ["Floor switch", "Vision inspection", "Press line PC", "Andon board"]
   expect tab.texts(css(".drop:not(.lit) h4")) == ["Test server"]
+}
+
+test "the outage in README.md runs as shown" {
+  tab = open_tab("/")
+  set_at_once(tab, "3")
+  click_all(tab, [
+    "Begin the shutdown",
+    "The power is cut",
+    "Shut down these 3",
+    "Press line PC is off",
+  ])
+  expect offered(tab).size == 1
+  click_all(tab, ["Andon board is off", "Lot tracing is off"])
+  shut_all_down(tab)
+  expect current(tab) == ["Every machine is dark."]
+
+  click_all(tab, ["The power is back", "Start Core switch", "Core switch is up"])
+  for _ in 0..10 { start_up(tab, [current(tab)[0]]) }
+
+  expect current(tab) == ["Everything on the list is up."]
+  tab.click("Compare with before")
+  expect current(tab) == ["The plant is as you left it."]
+  tab.click("Finish")
+  expect tab.is_visible("Begin the shutdown")
 }
 
 test "pointing at a machine marks what it relies on, and what relies on it" {
