@@ -44,7 +44,12 @@ pub fn Unit.is_changing(self) -> Bool { @state is :stopping | :starting }
 pub fn Unit.is_stray(self) -> Bool { @stray is not none }
 
 // Whether others can rely on it, and it counts as back.
-pub fn Unit.is_up(self) -> Bool { @state == :on and not @is_stray() }
+pub fn Unit.is_up(self) -> Bool {
+  // The first rule is stated with this, so a slip here would weaken that unseen.
+  claim result == (@state == :on and @stray is none)
+
+  @state == :on and not @is_stray()
+}
 
 // Whether it's dark, or soon will be.
 pub fn Unit.needs_start(self) -> Bool { @state is :off | :failed | :stopping }
@@ -327,6 +332,7 @@ fn Outage.has_room(self, unit: Unit) -> Bool {
 
 // A machine stops being a stray when it goes dark, or is reported up with all that it needs.
 fn Outage.ends_straying(self, move: Move, at: Size) -> Bool {
+  if not @units[at].is_stray() { return false }
   move is :confirm_off | :give_up or (move == :confirm_on and is_supplied(@units[at], @units))
 }
 
@@ -415,8 +421,8 @@ pub fn Outage.lose_battery(edit self, battery: Id, now: Time) {
 
   for edit unit in @units {
     if unit.runs_on(battery) {
-      unit.go_dark(now)
-      unit.lost_power = true
+      (unit.state, unit.stray) = (:off, none)
+      (unit.since, unit.went_dark, unit.lost_power) = (now, now, true)
     }
   }
 
@@ -425,10 +431,6 @@ pub fn Outage.lose_battery(edit self, battery: Id, now: Time) {
   }
 
   @survivors = Set.of(@running_ids())
-}
-
-fn Unit.go_dark(edit self, now: Time) {
-  (@state, @stray, @since, @went_dark) = (:off, none, now, now)
 }
 
 fn is_newly_orphaned(unit: Unit, units: [Unit]) -> Bool {
@@ -523,19 +525,29 @@ pub fn Outage.record_seen(edit self, seen_on: [Id], now: Time) {
   }
 
   for edit unit in @units {
-    if seen_on.has(unit.machine.id) {
-      if not unit.is_running() { unit.since = now }
+    is_seen = seen_on.has(unit.machine.id)
+    if is_seen != unit.is_running() { unit.since = now }
+    unit.stray = if is_seen and not unit.was_on() { :found } else { none }
+    if is_seen {
       unit.state = :on
-      unit.stray = if unit.was_on() { none } else { :found }
     } else if unit.is_running() {
-      unit.go_dark(now)
+      unit.state = :off
+      unit.went_dark = now
     }
   }
 
+  prove every unit in @units { not (unit.is_stray() and unit.was_on()) }
   while @units.find_where(it => it.is_up() and not is_supplied(it, @units)) is some(at) {
     invariant every unit in @units { not unit.is_changing() }
+    invariant every unit in @units {
+      if unit.is_stray() and unit.was_on() { not is_supplied(unit, @units) }
+    }
 
+    spec before = @units
     @units[at].stray = :found
+    prove every unit in @units {
+      if is_supplied(unit, @units) { is_supplied(unit, before) }
+    }
   }
 }
 
