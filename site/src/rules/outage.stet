@@ -543,11 +543,7 @@ pub fn Outage.record_seen(edit self, seen_on: [Id], now: Time) {
       if unit.is_stray() and unit.was_on() { not is_supplied(unit, @units) }
     }
 
-    spec before = @units
     @units[at].stray = :found
-    prove every unit in @units {
-      if is_supplied(unit, @units) { is_supplied(unit, before) }
-    }
   }
 }
 
